@@ -49,11 +49,18 @@ fn volume_of(recorded: Sample?, sense: Sense, plan: Plan) -> i128 {
 
 pub fn Column.average(self, plan: Plan) -> Average {
   claim never panics
+  claim result.volume == @samples.sum(sample => volume_of(sample, @sense, plan))
+  claim result.minutes == @samples.sum(sample => minutes_of(sample))
 
-  Average {
-    volume: @samples.sum(sample => volume_of(sample, @sense, plan)),
-    minutes: @samples.sum(sample => minutes_of(sample)),
+  var volume: i128 = 0, minutes = 0
+  for i, sample in @samples {
+    invariant 0 <= minutes <= i * 4_000_000_000 and 0 <= volume <= minutes * ceiling
+
+    volume += volume_of(sample, @sense, plan)
+    minutes += minutes_of(sample)
   }
+
+  Average { volume, minutes }
 }
 
 // A sample after every step. A statistic that wasn't recorded counts as average.
