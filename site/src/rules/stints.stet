@@ -1,0 +1,82 @@
+// A player's rows for one season, and which of them count. A table often lists a transferred player
+// once for each club, and once more with his total.
+import ./columns { max_players }
+import ./steps { Played, Sample, Sense, Strength, Value, ceiling }
+
+pub const minutes_in_a_year = 366 * 24 * 60
+
+pub type RowMinutes = Int where 0 <= it <= minutes_in_a_year
+
+// One row of a table. `cells` has only the statistics that were recorded, by their keys.
+pub data Row {
+  club: Text,
+  league: Text,
+  position: Text,
+  minutes: RowMinutes,
+  cells: Map<Text, Value>,
+  is_total: Bool = false,
+}
+
+// Nothing else in the program can choose the rows that count.
+pub type Stints { pub readonly counted: List<Row>, pub readonly set_aside: List<Row> }
+  // A season total is only ever counted by itself.
+  claim every row in @counted { not row.is_total or @counted.size == 1 }
+
+// Counts every club row. If there are none, it counts the total that covers the most minutes.
+pub fn Stints.of(rows: [Row]) -> Stints {
+  spec clubs = rows.filter(row => not row.is_total)
+  claim if clubs.size > 0 { result.counted == clubs }
+  claim if clubs.size == 0 and rows.size > 0 {
+    result.counted.size == 1 and every row in rows { row.minutes <= result.counted[0].minutes }
+  }
+
+  // No row is lost or used twice.
+  claim result.counted.size + result.set_aside.size == rows.size
+  claim every row in result.counted { rows.has(row) }
+
+  var counted = rows.filter(row => not row.is_total)
+  var set_aside = rows.filter(row => row.is_total)
+  if counted.is_empty() and set_aside.find_max_by(row => row.minutes) is some(fullest) {
+    counted.push(set_aside.remove(fullest))
+  }
+
+  Stints { counted, set_aside }
+}
+
+pub fn Stints.minutes(self) -> Int { @counted.sum(row => Int(row.minutes)) }
+
+// One statistic at one club.
+pub data Spell { amount: Value, minutes: RowMinutes, strength: Strength }
+
+// Joins a statistic's spells into one sample. Counts add up, while a rate and the leagues' strength
+// are averaged by minutes.
+pub fn combined(spells: [Spell], sense: Sense) -> Sample? {
+  require spells.size <= max_players
+
+  claim (result is none) == (spells.sum(spell => Int(spell.minutes)) == 0)
+  claim if result is some(sample) and not sense.is_rate {
+    sample.amount == min(spells.sum(spell => Int(spell.amount)), ceiling)
+  }
+
+  minutes = spells.sum(spell => Int(spell.minutes))
+  if minutes == 0 { return none }
+
+  strength = (spells.sum(spell => spell.strength * spell.minutes) + minutes / 2) / minutes
+  amount = if sense.is_rate {
+    spells.sum(spell => i128(spell.amount) * spell.minutes) / minutes
+  } else {
+    spells.sum(spell => i128(spell.amount))
+  }
+
+  Sample { amount: Int(min(amount, ceiling)), played: Played { minutes, strength } }
+}
+
+// A higher number at one club never makes a lower sample, and changes nothing else about it.
+pub proof fn combined_keeps_order(spells: [Spell], at: Int, more: Value, sense: Sense) {
+  require 0 <= at < spells.size <= max_players, spells[at].amount <= more
+
+  spec raised = spells[..at] + [Spell { ..spells[at], amount: more }] + spells[at + 1..]
+  claim if combined(spells, sense) returns was and combined(raised, sense) returns now {
+    was?.played == now?.played and (was?.amount else 0) <= (now?.amount else 0)
+  }
+}
