@@ -1,0 +1,75 @@
+// What a table's column headers mean.
+import unicode
+import ../rules/steps { Sense }
+
+pub table Role | label: Str | names: Str {
+  player       | "Player"   | "player|name|player name"
+  tag          | "ID"       | "id|player id|born|dob"
+  position     | "Position" | "pos|position"
+  club         | "Club"     | "club|team|squad|tm"
+  league       | "League"   | "league|lg|comp|competition|division"
+  // In football "MP" is matches played, so it's the last resort.
+  minutes      | "Minutes"  | "min|mins|minutes|minutes played|toi|mp"
+  rating       | "Rating"   | "rating|overall|ovr|last year"
+}
+
+// The column that has this role. An earlier name in the table above wins.
+pub fn find(headers: [Text], role: Role) -> Size? {
+  for name in role.names.split('|') {
+    if headers.find_where(header => unicode.name_key(header) == name) is some(at) { return at }
+  }
+
+  none
+}
+
+// Whether a column says who a player is or how often he played, and not how well.
+pub fn is_about_the_player(header: Str) -> Bool {
+  key = unicode.name_key(header)
+  Role.all.any(role => is_among(key, role.names))
+    or is_among(key, "|#|rk|rank|no|age|season|year|apps|matches|games|gp|gs|starts|90s")
+}
+
+// Leagues abbreviate differently, and these have to land in the same column.
+pub fn stat_name(header: Str) -> Text {
+  match unicode.name_key(header) {
+    "gls" => "Goals"
+    "ast" => "Assists"
+    "tkl" => "Tackles"
+    "int" => "Interceptions"
+    "kp" => "Key passes"
+    "ga" => "Conceded"
+    "fls" => "Fouls"
+    "err" => "Errors"
+    else => header
+  }
+}
+
+// A first guess at how to read a statistic, which the designer can change.
+pub fn guess_sense(key: Str) -> Sense {
+  marks_of_rates = ["%", "/", "pct", "per ", "avg", "average"]
+  marks_of_faults = ["conceded", "against", "error", "foul", "card", "crd", "turnover", "lost"]
+  Sense {
+    is_rate: marks_of_rates.any(mark => key.contains(mark)),
+    is_lower_better: marks_of_faults.any(mark => key.contains(mark)) or key is "tov" | "pf",
+  }
+}
+
+// Whether a club or a league such as "TOT", "2TM" or "3 Clubs" stands for a whole season.
+pub fn is_total_label(cell: Str) -> Bool {
+  key = unicode.name_key(cell).replace("(", "").replace(")", "")
+  after_count = key[key.bytes.skip(0, digits)..]
+  if after_count.size == key.size {
+    return is_among(
+      key,
+      "tot|tot.|total|totals|all|combined|overall|season|both clubs|all clubs|all teams",
+    )
+      or key.starts_with("total ")
+      or key.ends_with(" total")
+  }
+
+  is_among(after_count.trim(), "tm|tms|teams|clubs|squads|lg|lgs|leagues|comps")
+}
+
+const digits = ascii_set("0123456789")
+
+fn is_among(key: Str, names: Str) -> Bool { names.split('|').any(name => name == key) }

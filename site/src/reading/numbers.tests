@@ -1,0 +1,23 @@
+test "the usual ways to write a number are read" {
+  for (text, number) in [
+    ("12", 12.0), ("12.5", 12.5), ("12,5", 12.5), (".312", 0.312), ("0,125", 0.125),
+    ("1,234", 1234.0), ("1,234.5", 1234.5), ("1.234,5", 1234.5), ("1 234", 1234.0),
+    ("85%", 85.0), ("85.5 %", 85.5), ("+3", 3.0), ("-3", -3.0), ("−3", -3.0),
+  ] {
+    expect read(text) == number
+  }
+}
+
+test "other text isn't a number" {
+  expect read(each("", ".", "-", "12x", "1e5", "inf", "NaN", "1.2.3", "24-113", "--3")) is none
+}
+
+test "minutes are whole, and a point in them may separate thousands" {
+  expect read_minutes(each("2,430", "2.430", "2430'", "2429.6")) == 2430
+  expect read_minutes(each("-5", "ninety", "")) is none
+}
+
+test "any text can be tried" (cell: Text) {
+  _ = read(cell)
+  _ = read_minutes(cell)
+}
