@@ -1,0 +1,147 @@
+// Reads one pasted table of season statistics.
+import unicode
+import ../rules/steps { Value, one }
+import ../rules/stints { Row, RowMinutes }
+import ./grid { Grid, Line, Unreadable }
+import ./headers
+import ./numbers
+
+const largest_cell = 1_000_000
+
+// A statistic, a league or a position. Those with the same key are one, however they were typed.
+pub data Named { key key: Text, name: Text }
+
+pub fn Named.new(name: Str) -> Named { Named { key: unicode.name_key(name), name } }
+
+// `tag` is an id or a year of birth, which tells namesakes apart.
+pub data Entry { name: Text, tag: Text, row: Row }
+
+pub data Sheet {
+  stats: List<Named>,
+  unused_headers: List<Text>,
+  entries: List<Entry>,
+  notes: List<Text>,
+}
+
+data StatColumn { at: Size, stat: Named }
+
+// `title` is the league of any row that doesn't name its own.
+pub fn Sheet.read(title: Str, text: Str) -> Sheet {
+  table = Grid.read(text)
+  minutes_at = table.required(:minutes)
+  found = stat_columns(table)
+  var entries = List<Entry>(), notes = copy table.notes
+  for line in table.lines {
+    if minutes_in(line.cell(minutes_at)) is some(minutes) {
+      entries.push(read_entry(table, line, title, minutes, read_cells(line, found, edit notes)))
+    } else {
+      notes.push(
+        "Line {line.number} is left out, because “{line.cell(minutes_at)}” isn't a season's minutes."
+      )
+    }
+  }
+
+  if entries.is_empty() {
+    fail Unreadable { reason: "There are no players with minutes below the header." }
+  }
+
+  if found.is_empty() {
+    fail Unreadable { reason: "There's no column of statistics, such as goals." }
+  }
+
+  Sheet {
+    stats: found.map(column => column.stat),
+    unused_headers: unused(table, found),
+    entries,
+    notes,
+  }
+}
+
+fn minutes_in(cell: Str) -> RowMinutes? {
+  if numbers.is_missing(cell) { return 0 }
+  RowMinutes.of(try numbers.read_minutes(cell))
+}
+
+// Every column that's mostly numbers. If a header comes twice, the first is taken.
+fn stat_columns(table: Grid) -> List<StatColumn> {
+  var found = List<StatColumn>()
+  for at, header in table.headers {
+    stat = Named(headers.stat_name(header))
+    if headers.is_about_the_player(header) or found.any(other => other.stat.key == stat.key) {
+      continue
+    }
+
+    filled = table.lines.count(line => not numbers.is_missing(line.cell(at)))
+    numeric = table.lines.count(line => numbers.read(line.cell(at)) is not none)
+    if 2 * numeric > filled { found.push(StatColumn { at, stat }) }
+  }
+
+  found
+}
+
+fn unused(table: Grid, found: [StatColumn]) -> List<Text> {
+  roles = [headers.Role.player, :tag, :position, :club, :league, :minutes]
+  used = roles.filter_map(role => table.column(role)) + found.map(column => column.at)
+  var names = List<Text>()
+  for at, header in table.headers {
+    if not used.has(at) and not header.is_empty() { names.push(header) }
+  }
+
+  names
+}
+
+fn read_cells(line: Line, found: [StatColumn], edit notes: List<Text>) -> Map<Text, Value> {
+  var cells = Map<Text, Value>()
+  for column in found {
+    cell = line.cell(column.at)
+    if numbers.is_missing(cell) { continue }
+    number = numbers.read(cell) else {
+      notes.push(
+        "Line {line.number}: {column.stat.name} is “{cell}”, so it counts as not recorded."
+      )
+      continue
+    }
+
+    // Leaving such a number out would make it average, and -5 would then beat 0.
+    held = number.clamp(0.0, F64(largest_cell))
+    if held != number {
+      counted = held.to_int_clamped().with_commas()
+      notes.push("Line {line.number}: {column.stat.name} is {cell}, which counts as {counted}.")
+    }
+
+    cells[column.stat.key] = (held * F64(one)).round().to_int_clamped(0, largest_cell * one)
+  }
+
+  cells
+}
+
+fn read_entry(
+  table: Grid,
+  line: Line,
+  title: Str,
+  minutes: RowMinutes,
+  take cells: Map<Text, Value>,
+) -> Entry {
+  club = line.cell(table.column(:club))
+  league = line.cell(table.column(:league))
+  names_a_league = not numbers.is_missing(league) and not headers.is_total_label(league)
+  Entry {
+    name: line.cell(table.column(:player)),
+    tag: line.cell(table.column(:tag)),
+    row: Row {
+      club: if numbers.is_missing(club) { "" } else { club },
+      league: if names_a_league { league } else { title },
+      position: first_position(line.cell(table.column(:position))),
+      minutes,
+      cells,
+      is_total: headers.is_total_label(club) or headers.is_total_label(league),
+    },
+  }
+}
+
+// "FW,MF" and "SG-PG" list the main position first.
+fn first_position(cell: Str) -> Text {
+  if numbers.is_missing(cell) { return "" }
+  (first, _) = cell.replace("/", ",").replace("-", ",").cut(',')
+  first.trim()
+}

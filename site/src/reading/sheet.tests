@@ -1,0 +1,81 @@
+fn stat_names(sheet: Sheet) -> List<Text> { sheet.stats.map(stat => stat.name) }
+
+test "a table from the web is read, with its title, its repeated header and its footer" {
+  sheet = Sheet.read(
+    "Coast",
+    """
+      \t\t\tPlaying time\t\tPerformance\t
+      Rk\tPlayer\tNation\tPos\tSquad\tMP\tMin\tGls\tPass %\tGls
+      1\tAda Roe\tEN\tFW,MF\tAsh\t30\t2,430\t12\t81.5%\t0.44
+      Rk\tPlayer\tNation\tPos\tSquad\tMP\tMin\tGls\tPass %\tGls
+      2\tBo Lind\tSE\tDF\t2 Clubs\t9\t700\t0
+      \tSquad Total\t\t\t\t38\t3,420\t50\t80\t1.3
+      """,
+  )
+
+  expect stat_names(sheet) == ["Goals", "Pass %"]
+  expect sheet.unused_headers == ["Rk", "Nation", "MP", "Gls"]
+  expect sheet.notes == ["Line 6 is left out, because it's a total, and not a player."]
+  [ada, bo] = sheet.entries else panic("there are two players")
+  expect (ada.name, ada.row.position, ada.row.club, ada.row.league)
+    == ("Ada Roe", "FW", "Ash", "Coast")
+  expect ada.row.minutes == 2430 and not ada.row.is_total
+  expect ada.row.cells.get("goals") == 12 * one and ada.row.cells.get("pass %") == 81_500_000
+  expect bo.row.is_total and bo.row.cells.keys() == ["goals"]
+}
+
+test "commas and semicolons separate cells too, and a row can name its league" {
+  text = each("Name,League,Min,xG\nAda,Isles,90,1.5", "Name;League;Min;xG\r\nAda;Isles;90;1,5\r\n")
+  row = Sheet.read("Coast", text).entries[0].row
+  expect row.league == "Isles" and row.cells.get("xg") == 1_500_000
+}
+
+test "whatever is left out or changed gets a note" {
+  sheet = Sheet.read(
+    "Coast",
+    """
+      Player,Min,Goals
+      Ada,1,200,3
+      ,90,1
+      Cy,lots,1
+      Di,90,x
+      Ed,90,-2
+      Flo,90,5000000
+      Gus,,1
+      """,
+  )
+
+  expect sheet.notes == [
+    "Line 2 is left out, because it has more cells than the header.",
+    "Line 3 is left out, because it has no player's name.",
+    "Line 4 is left out, because “lots” isn't a season's minutes.",
+    "Line 5: Goals is “x”, so it counts as not recorded.",
+    "Line 6: Goals is -2, which counts as 0.",
+    "Line 7: Goals is 5000000, which counts as 1,000,000.",
+  ]
+  expect sheet.entries.map(entry => entry.row.cells.get("goals")) == [none, 0, 1_000_000 * one, one]
+}
+
+test "a table that can't be used says why" {
+  for (text, reason) in [
+    ("", "The header row needs a column called “Player”."),
+    ("Player,Goals\nAda,3", "The header row needs a column called “Minutes”."),
+    ("Player,Min,Goals", "There are no players with minutes below the header."),
+    ("Player,Min,Foot\nAda,90,left", "There's no column of statistics, such as goals."),
+    ("Player,Min,Goals\n\"Ada,90,1", "Line 2 can't be read. Look for a stray quotation mark."),
+  ] {
+    found = {
+      _ = Sheet.read("Coast", text)
+      Text("")
+    } catch e {
+      copy e.reason
+    }
+
+    expect found == reason
+  }
+}
+
+test "any cells can be tried" (rows: List<List<Text>>) {
+  text = "Player\tClub\tMin\tPos\tGoals\n" + rows.map(cells => cells.join("\t")).join("\n")
+  _ = Sheet.read("Coast", text) catch _ { return }
+}
