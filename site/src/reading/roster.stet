@@ -1,0 +1,96 @@
+// Gathers every table's rows into one list of players.
+import unicode
+import ../rules/columns { max_players }
+import ../rules/stints { Stints }
+import ./sheet { Entry, Named, Sheet }
+import ./transfers { Listed }
+
+// `key` comes from the name, so it's the same in every season's tables.
+pub data Player { key key: Text, name: Text, position: Named, stints: Stints }
+
+pub fn Player.clubs(self) -> Text { listed(@stints.counted.map(row => row.club)) }
+pub fn Player.leagues(self) -> Text { listed(@stints.counted.map(row => row.league)) }
+
+fn listed(names: [Text]) -> Text {
+  distinct(names.filter(name => not name.is_empty()).map(name => Named(name)))
+    .map(named => named.name)
+    .join(", ")
+}
+
+// Each list is in the order of first appearance.
+pub data Roster {
+  players: List<Player>,
+  stats: List<Named>,
+  leagues: List<Named>,
+  positions: List<Named>,
+  rows_left_out: Size,
+}
+
+pub fn Roster.of(sheets: [Sheet]) -> Roster {
+  var entries = List<(Size, Entry)>()
+  for table, sheet in sheets {
+    for entry in sheet.entries { entries.push((table, entry)) }
+  }
+
+  rows_left_out = max(entries.size - max_players, 0)
+  entries.truncate(max_players)
+
+  var players = gather(entries)
+  positions = distinct(players.map(player => player.position))
+  for edit player in players {
+    player.position = positions.first_where(first => first.key == player.position.key)
+      else panic("every player's position is listed")
+  }
+
+  leagues =
+    distinct(players.flat_map(player => player.stints.counted.map(row => Named(row.league))))
+  Roster {
+    players,
+    stats: distinct(sheets.flat_map(sheet => sheet.stats)),
+    leagues,
+    positions,
+    rows_left_out,
+  }
+}
+
+fn gather(entries: [(Size, Entry)]) -> List<Player> {
+  shared = shared_names(entries)
+  var found = Map<Text, (Text, List<Listed>)>()
+  for (table, entry) in entries {
+    is_shared = shared.has(unicode.name_key(entry.name)) and not entry.tag.is_empty()
+    name = if is_shared { "{entry.name} ({entry.tag})" } else { copy entry.name }
+    found.get_or_insert(unicode.name_key(name), (name, [])).1.push(Listed { table, row: entry.row })
+  }
+
+  var players = List<Player>()
+  for key, (name, rows) in found {
+    stints = transfers.stints_of(rows)
+    players.push(Player { key, name, position: main_position(stints), stints })
+  }
+
+  players
+}
+
+// The names that one table gives to two ids. Tables aren't compared, since each league may have
+// ids of its own.
+fn shared_names(entries: [(Size, Entry)]) -> Set<Text> {
+  var tags = Map<(Size, Text), Text>(), shared = Set<Text>()
+  for (table, entry) in entries {
+    if entry.tag.is_empty() { continue }
+    key = unicode.name_key(entry.name)
+    if tags.get_or_insert((table, key), entry.tag) != entry.tag { shared.add(key) }
+  }
+
+  shared
+}
+
+// The position on his longest row.
+fn main_position(stints: Stints) -> Named {
+  rows = (stints.counted + stints.set_aside).filter(row => not row.position.is_empty())
+  Named(rows.max_by(row => (not row.is_total, row.minutes))?.position else "Any")
+}
+
+fn distinct(all: [Named]) -> List<Named> {
+  var seen = Set<Text>()
+  all.filter(named => seen.add(named.key))
+}
