@@ -1,0 +1,81 @@
+// Everything that the designer chooses about how ratings are worked out.
+import ../reading/headers
+import ./columns { Plan, Weight }
+import ./curve { Scale, Spread }
+import ./steps { Minutes, Sense, Step, Strength }
+
+pub table Stage | title: Str        | short: Str {
+  rate          | "Totals to rates" | "Rates"
+  league        | "League strength" | "League"
+  pull          | "Pull to average" | "Pull"
+  cap           | "Cap extremes"    | "Cap"
+}
+
+pub type Order = List<Stage> where it.size == 4, Stage.all.all(stage => it.has(stage))
+pub type RateMinutes = Int where 1 <= it <= 1000, "Give a whole number of minutes, from 1 to 1,000."
+pub type CapPercent = Int where 100 <= it <= 500
+
+// The maps go by keys, and keep their entries when a table is removed, so that next year's tables
+// find their settings waiting.
+pub data Recipe {
+  order: Order = [:rate, :league, :pull, :cap],
+  skipped: List<Stage> = [],
+  rate_minutes: RateMinutes = 90,
+  pull_minutes: u16 = 900,
+  cap_percent: CapPercent = 250,
+  strengths: Map<Text, Strength> = Map(),
+  senses: Map<Text, Sense> = Map(),
+  weights: Map<Text, Map<Text, Weight>> = Map(),
+  scale: Scale = Scale { lowest: 1, highest: 99 },
+  spread: Spread = Spread { shape: :bell, middle: 683_673, width: 9 },
+}
+
+pub fn Recipe.strength(self, league: Str) -> Strength { @strengths.get(league) else 100 }
+
+pub fn Recipe.sense(self, stat: Str) -> Sense { @senses.get(stat) else headers.guess_sense(stat) }
+
+// A statistic counts a little until the designer says otherwise.
+pub fn Recipe.weight(self, position: Str, stat: Str) -> Weight {
+  @weights.get(position)?.get(stat) else 1
+}
+
+pub fn Recipe.set_weight(edit self, position: Str, stat: Str, weight: Weight) {
+  @weights.get_or_insert(position, Map())[stat] = weight
+}
+
+pub fn Recipe.is_on(self, stage: Stage) -> Bool { not @skipped.has(stage) }
+
+pub fn Recipe.switch(edit self, stage: Stage, is_on: Bool) {
+  @skipped.retain(other => other != stage)
+  if not is_on { @skipped.push(stage) }
+}
+
+// The stages that are switched on, in order.
+pub fn Recipe.stages(self) -> List<Stage> { @order.filter(stage => @is_on(stage)) }
+
+// Whether totals are compared with the average before they become rates, which inflates cameos.
+pub fn Recipe.has_late_rates(self) -> Bool {
+  stages = @stages()
+  rate_at = stages.find(:rate) else return false
+  stages[..rate_at].any(stage => @step(stage).needs_average())
+}
+
+fn Recipe.step(self, stage: Stage) -> Step {
+  match stage {
+    :rate => :rate(@rate_minutes)
+    :league => :league
+    :pull => :pull(@pull_minutes)
+    :cap => :cap(u16(@cap_percent))
+  }
+}
+
+// The comparison with the average comes as late as it can. A rate that follows it is taken over the
+// position's usual minutes, so that 100% still means average.
+pub fn Recipe.plan(self, stages: [Stage], usual_minutes: Minutes) -> Plan {
+  all = stages.map(stage => @step(stage))
+  split = all.find_where(step => step.needs_average()) else all.size
+  Plan {
+    before: all[..split].list(),
+    after: all[split..].map(step => if step is :rate(_) { Step.rate(usual_minutes) } else { step }),
+  }
+}
