@@ -9,12 +9,10 @@ pub data Listed { table: Size, row: Row }
 pub fn stints_of(listed: [Listed]) -> Stints {
   // Copies go first, or they would hide a total. Updates go last, or a total could pass for one.
   distinct = joined(listed, (earlier, later) => is_copy(earlier.row, later.row))
-  marked = List.filled_by(distinct.size, at => {
-    var one = copy distinct[at]
-    one.row.is_total =
-      one.row.is_total or is_unlabeled_total(one, distinct[..at] + distinct[at + 1..])
-    one
-  })
+  var marked = copy distinct
+  for at in 0..distinct.size {
+    if is_unlabeled_total(distinct, at) { marked[at].row.is_total = true }
+  }
 
   Stints.of(joined(marked, is_update).map(one => one.row))
 }
@@ -35,19 +33,23 @@ fn is_update(earlier: Listed, later: Listed) -> Bool {
     and is_same(earlier.row.club, later.row.club)
 }
 
-fn is_unlabeled_total(one: Listed, others: [Listed]) -> Bool {
-  clubs = others.filter(other => not other.row.is_total and other.row.minutes > 0)
-  nearby =
-    clubs.filter(other => other.table == one.table or is_same(other.row.league, one.row.league))
-  adds_up(one.row, clubs)
-    or adds_up(one.row, nearby)
-    or (one.row.club.is_empty() and nearby.any(other => not other.row.club.is_empty()))
-    or clubs.count(other => lists_club(one.row.club, other.row.club)) >= 2
+fn is_unlabeled_total(listed: [Listed], at: Size) -> Bool {
+  (table, row) = (listed[at].table, listed[at].row)
+  var everywhere = List<Int>(), nearby = List<Int>(), clubs_listed = 0
+  for i, other in listed {
+    if i == at or other.row.is_total or other.row.minutes == 0 { continue }
+    everywhere.push(other.row.minutes)
+    if lists_club(row.club, other.row.club) { clubs_listed += 1 }
+    if other.table == table or is_same(other.row.league, row.league) {
+      if row.club.is_empty() and not other.row.club.is_empty() { return true }
+      nearby.push(other.row.minutes)
+    }
+  }
+
+  clubs_listed >= 2 or adds_up(everywhere, row.minutes) or adds_up(nearby, row.minutes)
 }
 
-fn adds_up(row: Row, parts: [Listed]) -> Bool {
-  parts.size >= 2 and parts.sum(part => Int(part.row.minutes)) == row.minutes
-}
+fn adds_up(parts: [Int], whole: Int) -> Bool { parts.size >= 2 and parts.sum() == whole }
 
 // Whether a cell such as "Ash / Elm" has this club as one of several.
 fn lists_club(cell: Str, club: Str) -> Bool {

@@ -1,0 +1,119 @@
+// Runs the whole pipeline, from the roster and the project to every player's rating.
+import unicode
+import ../reading/roster { Player, Roster }
+import ../reading/sheet { Named }
+import ./columns { Average, Column, Plan }
+import ./curve { Curve, Rating }
+import ./field { Field, Grade }
+import ./project { Override, Project }
+import ./recipe { Recipe }
+import ./steps { Minutes, Sample }
+import ./stints { Spell }
+
+// One position, with a column and an average for each statistic that counts there.
+pub data Group {
+  position: Named,
+  stats: List<Named>,
+  field: Field,
+  plan: Plan,
+  averages: List<Average>,
+}
+
+pub data Rated {
+  player: Player,
+  // Where he is among the groups, and in his group's columns.
+  group: Size,
+  place: Size,
+  // What he would be rated with no steps, then with the first one, and so on to all of them.
+  journey: List<Rating>,
+  grade: Grade,
+  rank: Int,
+  override: Override?,
+  rating: Rating,
+  last_year: Rating?,
+}
+
+pub fn Rated.change(self) -> Int? { @rating - (try @last_year) }
+
+// The players are listed from the highest rating down.
+pub data Ratings { groups: List<Group>, players: List<Rated> }
+
+pub fn Ratings.of(roster: Roster, project: Project, last_year: Map<Text, Rating>) -> Ratings {
+  var ratings = Ratings { groups: [], players: [] }
+  for position in roster.positions {
+    members = roster.players.filter(player => player.position.key == position.key)
+    ratings.add_group(position, members, roster.stats, project, last_year)
+  }
+
+  ratings.players.sort_by(rated => (-rated.rating, -rated.grade.standing, rated.player.key[..]))
+  ratings
+}
+
+fn Ratings.add_group(
+  edit self,
+  position: Named,
+  members: [Player],
+  all_stats: [Named],
+  project: Project,
+  last_year: Map<Text, Rating>,
+) {
+  recipe = project.recipe
+  stats = all_stats.filter(stat => recipe.weight(position.key, stat.key) > 0)
+  field = Field {
+    size: members.size,
+    columns: stats.map(stat => column_of(members, position, stat, recipe)),
+  }
+
+  (stages, usual, curve) =
+    (recipe.stages(), usual_minutes(members), Curve(recipe.scale, recipe.spread))
+  runs =
+    List.filled_by(stages.size + 1, done => field.grades(recipe.plan(stages[..done], usual), curve))
+  grades = runs[stages.size]
+  for place, player in members {
+    grade = grades[place]
+    @players.push(Rated {
+      player,
+      group: @groups.size,
+      place,
+      journey: runs.map(run => run[place].rating),
+      grade,
+      rank: 1 + grades.count(other => other.points > grade.points),
+      override: project.overrides.get(player.key),
+      rating: project.final_rating(player.key, grade.rating),
+      last_year: last_year.get(player.key),
+    })
+  }
+
+  plan = recipe.plan(stages, usual)
+  averages = field.columns.map(column => column.average(plan))
+  @groups.push(Group { position, stats, field, plan, averages })
+}
+
+fn usual_minutes(members: [Player]) -> Minutes {
+  max(members.sum(player => player.stints.minutes()) / members.size, 1)
+}
+
+fn column_of(members: [Player], position: Named, stat: Named, recipe: Recipe) -> Column {
+  Column {
+    sense: recipe.sense(stat.key),
+    weight: recipe.weight(position.key, stat.key),
+    samples: members.map(player => sample_of(player, stat.key, recipe)),
+  }
+}
+
+// Minutes in a league that doesn't record a statistic aren't held against it.
+fn sample_of(player: Player, stat: Str, recipe: Recipe) -> Sample? {
+  spells = player.stints.counted.filter_map(row => Spell {
+    amount: try row.cells.get(stat),
+    minutes: row.minutes,
+    strength: recipe.strength(unicode.name_key(row.league)),
+  })
+
+  stints.combined(spells, recipe.sense(stat))
+}
+
+// Everyone whose rating differs from last year's, with the largest change first.
+pub fn Ratings.movers(self) -> List<Rated> {
+  moved = @players.filter(rated => (rated.change() else 0) != 0)
+  moved.sorted_by(rated => -(rated.change() else 0).abs())
+}

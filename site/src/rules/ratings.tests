@@ -1,0 +1,131 @@
+import ../reading/sheet { Sheet }
+import ./curve { Scale, Spread }
+import ./recipe { Stage }
+import ./steps { one }
+
+fn rate(text: Str, project: Project, last_year: Map<Text, Rating> = Map()) -> Ratings {
+  Ratings.of(Roster.of([Sheet.read("Top", text)]), project, last_year)
+}
+
+fn find(ratings: Ratings, name: Str) -> Rated {
+  ratings.players.first_where(rated => rated.player.name == name) else panic("he's listed")
+}
+
+// A rating is 20 + 60 × the standing, so five players get 26, 38, 50, 62 and 74.
+fn even_project() -> Project {
+  var project = Project()
+  project.recipe.scale = Scale { lowest: 0, highest: 100 }
+  project.recipe.spread = Spread { shape: :even, middle: one / 2, width: 20 }
+  project.recipe.strengths["low"] = 50
+  project
+}
+
+// Per 90, these are 0.5, 0.6, 1, 0.8 and 0.1. Di's is 0.4 after her league, and the average is
+// 0.39. The pull then makes them 121%, 127%, 114%, 102% and 44%.
+const forwards = """
+  Player,Pos,League,Min,Goals
+  Ada,FW,Top,2700,15
+  Bo,FW,Top,900,6
+  Cy,FW,Top,90,1
+  Di,FW,Low,2700,24
+  Ed,FW,Top,2700,3
+  """
+
+test "each step changes the order as it should" {
+  ratings = rate(forwards, even_project())
+  expect ratings.players.map(
+    rated => "{rated.rank} {rated.player.name} {rated.journey.map(rating => "{rating}").join(" ")}"
+  )
+    == [
+      "1 Bo 50 50 62 74 74",
+      "2 Ada 62 38 50 62 62",
+      "3 Cy 26 74 74 50 50",
+      "4 Di 74 62 38 38 38",
+      "5 Ed 38 26 26 26 26",
+    ]
+}
+
+test "each position gets the whole spread, from its own weights" {
+  var project = even_project()
+  project.recipe.set_weight("df", "goals", 0)
+  text = "Player,Pos,Min,Goals,Tackles\nA,FW,900,9,1\nB,FW,900,5,1\nC,DF,900,0,50\nD,DF,900,2,40"
+  expect rate(text, project).players.map(rated => "{rated.player.name} {rated.rating}")
+    == ["A 65", "C 65", "B 35", "D 35"]
+}
+
+test "an override moves nobody else, and counts as a change from last year" {
+  var project = even_project()
+  project.set_override("ed", Override { name: "Ed", rating: 90, reason: "" })
+  last_year = Map.of(
+    [("ed", 30), ("bo", 74), ("ada", 60), ("di", 50)],
+    ((key, rating)) => (Text(key), Rating(rating)),
+  )
+  ratings = rate(forwards, project, last_year)
+  expect ratings.players.map(rated => Int(rated.rating)) == [90, 74, 62, 50, 38]
+  expect ratings.movers().map(rated => "{rated.player.name} {rated.change() else 0}")
+    == ["Ed 60", "Di -12", "Ada 2"]
+}
+
+type Name = ada | bo | cy | di
+type Club = ash | elm | oak | total
+type Few = Int where 0 <= it <= 30
+
+data Drawn {
+  name: Name,
+  club: Club,
+  is_back: Bool,
+  matches: Few,
+  goals: Few?,
+  errors: Few,
+  passing: Few,
+}
+
+fn table_of(rows: [Drawn]) -> Text {
+  lines = rows.map(row => {
+    league = if row.club == :oak { "Low" } else { "Top" }
+    goals = row.goals.map(goals => "{goals}") else ""
+    "{row.name.name},{row.is_back},{row.club.name},{league},{row.matches * 90},{goals},{row.errors},{row.passing}"
+  })
+
+  "Player,Pos,Club,League,Min,Goals,Errors,Pass %\n{lines.join("\n")}"
+}
+
+fn drawn_project(take recipe: Recipe, first: [Stage]) -> Project {
+  var project = Project()
+  project.recipe = recipe
+  project.recipe.strengths["low"] = 55
+  project.recipe.order = Stage.all.sorted_by(stage => first.find(stage) else first.size)
+  project
+}
+
+// The proofs start from a position's samples. This covers the way there from the pasted text.
+test "improving any cell of a pasted table never lowers that player's rating" (
+  row: Drawn,
+  others: List<Drawn>,
+  recipe: Recipe,
+  first: List<Stage>,
+  by: Few,
+) {
+  project = drawn_project(recipe, first)
+  was = find(rate(table_of([row] + others), project), row.name.name).rating
+  expect recipe.scale.has(was)
+  for better in [
+    Drawn { ..row, goals: row.goals.map(goals => min(goals + by, 30)) },
+    Drawn { ..row, errors: max(row.errors - by, 0) },
+    Drawn { ..row, passing: min(row.passing + by, 30) },
+  ] {
+    expect find(rate(table_of([better] + others), project), row.name.name).rating >= was
+  }
+}
+
+test "a total row beside club rows changes nobody's rating" (
+  row: Drawn,
+  others: List<Drawn>,
+  total: Drawn,
+) {
+  rows = [Drawn { ..row, club: :ash }] + others
+  with_total = [Drawn { ..total, name: row.name, club: :total }] + rows
+  expect rate(table_of(with_total), even_project()).players
+      .map(rated => (rated.player.key, rated.grade))
+    == rate(table_of(rows), even_project()).players.map(rated => (rated.player.key, rated.grade))
+}
