@@ -1,0 +1,48 @@
+import json
+import test_tabs { BrowserTab, css, open_blank_tab }
+import ./rules/curve { Scale, Spread }
+import ./rules/project { Project }
+
+// Per 90, the forwards score 0.5, 0.6, 1, 0.8 and 0.1. Di's is 0.4 after her league, and the
+// average is then 0.37. The pull makes them 127%, 132%, 116%, 107% and 45% of that.
+const top = """
+  Player,Pos,Club,Min,Goals
+  Ada,FW,Ash,1800,9
+  Ada,FW,Elm,900,6
+  Ada,FW,TOT,2700,15
+  Bo,FW,Ash,900,6
+  Cy,FW,Elm,90,1
+  Ed,FW,Elm,2700,3
+  Gus,GK,Ash,2700,0
+  """
+
+const low = "Player,Pos,Club,Min,Goals\nDi,FW,Oak,2700,24"
+
+// A season that's small enough to work out by hand. A rating is 20 + 60 × the standing, so five
+// forwards get 74, 62, 50, 38 and 26.
+pub fn small_season() -> Project {
+  var project = Project()
+  project.save_table(none, "Top", top)
+  project.save_table(none, "Low", low)
+  project.last_year = "Player,Rating\nAda,60\nBo,74\nDi,50\nEd,31\nGus,41\nRetired,80"
+  project.recipe.scale = Scale { lowest: 0, highest: 100 }
+  project.recipe.spread = Spread { shape: :even, middle: 500_000, width: 20 }
+  project.recipe.strengths["low"] = 50
+  project
+}
+
+pub fn open_desk(project: Project = small_season()) -> BrowserTab {
+  tab = open_blank_tab()
+  tab.visit("/")
+  tab.store(:local, "project", json.encode(project))
+  tab.reload()
+  tab
+}
+
+// The table of ratings, as in "Bo 74, Ada 62".
+pub fn listed(tab: BrowserTab) -> Text {
+  (names, ratings) = (tab.texts(css(".players .name")), tab.texts(css(".players .rating")))
+  List.filled_by(names.size, i => "{names[i]} {ratings[i]}").join(", ")
+}
+
+pub const usual_list = "Bo 74, Ada 62, Cy 50, Gus 50, Di 38, Ed 26"

@@ -1,0 +1,65 @@
+// Every player's rating, in a table to search, filter and sort.
+import fields
+import extra/data_table { DataTable, column }
+import ../desk
+import ../rules/ratings { Rated }
+import ./marks { ChangeMark, RatingBadge }
+
+data Line {
+  key: Text,
+  name: Text,
+  clubs: Text,
+  position: Text,
+  league: Text,
+  minutes: Int,
+  change: Int?,
+  rating: Int,
+}
+
+Line is fields.Fields
+
+fn line_of(rated: Rated) -> Line {
+  player = rated.player
+  Line {
+    key: player.key,
+    name: player.name,
+    clubs: player.clubs(),
+    position: player.position.name,
+    league: player.leagues(),
+    minutes: player.stints.minutes(),
+    change: rated.change(),
+    rating: rated.rating,
+  }
+}
+
+pub view PlayerTable() {
+  live columns = [
+    column("name", "Player", also_shows: ["clubs"]),
+    column("rating", "Rating", cell_class: "card-top", searchable: false),
+    column("change", "Change", searchable: false),
+    column("position", "Position", filter: true),
+    column("league", "League", filter: true),
+    column("minutes", "Minutes", searchable: false),
+  ]
+  live lines = desk.ratings.players.map(line_of)
+  live table = data_table.table(@lines, line => line.key, @columns, default_sort: "-rating")
+
+  <DataTable table={@table} label="Ratings" class="players in-pane">
+    view cell(line, field) {
+      match field {
+        "name" => {
+          <span class="name">{line.name}</span>
+          <small class="clubs">{line.clubs}</small>
+        }
+        "rating" => <RatingBadge rating={line.rating}/>
+        "change" => if line.change is some(change) {
+          <ChangeMark change={change}/>
+        } else {
+          <span class="change">"new"</span>
+        }
+        "minutes" => <span class="minutes">{line.minutes.with_commas()}</span>
+        else => "{@table.cell_text(line, field)}"
+      }
+    }
+  </DataTable>
+}
