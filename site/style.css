@@ -9,9 +9,28 @@
   --pitch-line: #ffffff1c;
   --chalk: #f2f7f1;
   --lime: #c8f169;
+  --elite: var(--pitch);
+  --on-elite: var(--lime);
+
+  @media (prefers-color-scheme: dark) {
+    --elite: var(--lime);
+    --on-elite: var(--pitch);
+  }
+}
+
+/* The frame */
+
+.desk {
+  display: grid;
+  grid-template: "bar bar" auto "steps main" 1fr / 21.5rem minmax(0, 1fr);
+  min-height: 100dvh;
 }
 
 .bar {
+  grid-area: bar;
+  position: sticky;
+  top: 0;
+  z-index: 10;
   display: flex;
   align-items: center;
   gap: 1rem;
@@ -30,10 +49,89 @@
   }
 
   h1 svg { color: var(--lime) }
-  p { margin: 0; opacity: 0.7 }
+  > p { margin: 0; opacity: 0.7 }
 }
 
-main { padding: 1rem 1.5rem 2rem }
+.tools {
+  display: flex;
+  gap: 0.25rem;
+  margin-inline-start: auto;
+
+  > .ghost { color: inherit }
+  > .ghost:hover:enabled, > .ghost[aria-expanded="true"] { background: var(--pitch-line) }
+}
+
+main { grid-area: main; padding: 0.75rem 1.5rem 2rem }
+
+h2 { margin: 0; font-size: 1rem }
+hgroup p, .hint { margin: 0; color: var(--muted-foreground); font-size: 0.86rem }
+
+/* The steps */
+
+.pipeline {
+  grid-area: steps;
+  position: sticky;
+  top: 3.5rem;
+  display: grid;
+  align-content: start;
+  gap: 0.75rem;
+  height: calc(100dvh - 3.5rem);
+  padding: 1rem;
+  overflow-y: auto;
+  border-inline-end: 1px solid var(--border);
+  background: var(--sidebar);
+
+  li { align-items: start }
+}
+
+.step {
+  display: grid;
+  flex: 1;
+  gap: 0.35rem;
+  min-width: 0;
+  padding-block: 0.35rem;
+
+  &.off h3 { color: var(--muted-foreground) }
+}
+
+.step-title {
+  display: flex;
+  flex-direction: row;
+  align-items: center;
+  justify-content: space-between;
+
+  h3 { margin: 0; font-size: 1rem }
+}
+
+.effect {
+  margin: 0;
+  padding-top: 0.45rem;
+  border-top: 1px dashed var(--border);
+  color: var(--muted-foreground);
+  font-size: 0.82rem;
+
+  b { display: inline-block; color: var(--foreground); font-weight: 600 }
+}
+
+.inline {
+  display: flex;
+  align-items: center;
+  gap: 0.5rem;
+  font-weight: 400;
+
+  input { width: 4.25rem; text-align: center }
+}
+
+.slider {
+  display: grid;
+  grid-template-columns: minmax(0, 1fr) auto;
+  gap: 0 0.5rem;
+  font-weight: 400;
+
+  span { grid-column: 1; overflow-wrap: anywhere }
+  output { grid-column: 2; font-weight: 600; font-variant-numeric: tabular-nums }
+  input { grid-column: 1 / -1; width: 100%; min-height: 0; height: 1.35rem; margin: 0 }
+}
 
 /* Ratings and changes */
 
@@ -48,9 +146,9 @@ main { padding: 1rem 1.5rem 2rem }
   font-variant-numeric: tabular-nums;
   text-align: center;
 
-  &.fair { background: light-dark(#e3f1e4, #23392e) }
+  &.fair { background: var(--success-soft) }
   &.good { background: #a9e0b4; color: #0c2b22 }
-  &.elite { background: light-dark(var(--pitch), var(--lime)); color: light-dark(var(--lime), var(--pitch)) }
+  &.elite { background: var(--elite); color: var(--on-elite) }
 }
 
 .change {

@@ -1,15 +1,36 @@
 // Ratings Desk turns a season's statistics into a sports game's ratings.
-import icons { Icon }
+import widgets/shortcuts { Command }
+import widgets/tooltips
+import ./desk
+import ./views/pipeline { Pipeline }
 import ./views/player_table { PlayerTable }
+import ./views/top_bar { TopBar }
+
+type Shortcut = undo | redo
+
+const commands = [
+  Command { id: Shortcut.undo, label: "Undo", keys: "mod+z" },
+  Command { id: Shortcut.redo, label: "Redo", keys: "mod+shift+z" },
+]
 
 view Page() {
-  <div class="desk">
-    <header class="bar">
-      <h1><Icon name={icons.shirt}/>"Ratings Desk"</h1>
-      <p class="wide-only">"Season statistics in, game ratings out"</p>
-    </header>
+  var listener = shortcuts.Listener()
+
+  <div
+    class="desk"
+    on.keydown={
+      shortcut = @listener.press(event, commands) else return
+      match shortcut {
+        :undo => desk.undo_change()
+        :redo => desk.redo_change()
+      }
+    }
+  >
+    <TopBar/>
+    <Pipeline/>
     <main>
       <PlayerTable/>
     </main>
+    <tooltips.Tooltips/>
   </div>
 }

@@ -1,12 +1,20 @@
 // The page's state: the project, which is saved in the browser, and all that follows from it.
 import storage
+import extra/undo
 import ./reading/last_year { LastYear }
 import ./reading/roster { Roster }
 import ./reading/sheet { Sheet }
+import ./rules/project { Project }
 import ./rules/ratings { Ratings }
 import ./sample/sample
 
-live store = storage.slot("project", sample.season())
+// Undoing past another tab's change would erase it.
+live store = storage.slot("project", sample.season(), on.outside_change: forget_history())
+
+var history = undo.History<Project>.new(100)
+
+// The slider that made the latest change, for as long as it's being moved.
+var sliding: Text? = none
 
 pub live project = @store.value
 pub live recipe = @project.recipe
@@ -24,3 +32,38 @@ pub live sheets = @tables.map(table => Sheet.read(table.title, table.text) catch
 pub live last_year = LastYear.read(@last_year_text) catch _ { LastYear {} }
 pub live roster = Roster.of(@sheets)
 pub live ratings = Ratings.of(@roster, @project, @last_year.ratings)
+
+pub live can_undo = @history.can_undo()
+pub live can_redo = @history.can_redo()
+
+// Every change to the project goes through here. One drag of a slider is one step to undo.
+pub fn change(make_change: pure fn(edit Project), slider: Text? = none) {
+  replaced = @store.change(saved => {
+    before = copy saved
+    make_change(edit saved)
+    if saved == before { none } else { some(before) }
+  })
+
+  before = replaced else return
+  if slider is none or slider != @sliding { @history.record(before) }
+  @sliding = slider
+}
+
+pub fn end_slide() { @sliding = none }
+
+pub fn undo_change() {
+  var restored = copy @project
+  if @history.undo(edit restored) { @store.set(restored) }
+  end_slide()
+}
+
+pub fn redo_change() {
+  var restored = copy @project
+  if @history.redo(edit restored) { @store.set(restored) }
+  end_slide()
+}
+
+fn forget_history() {
+  @history.clear()
+  end_slide()
+}

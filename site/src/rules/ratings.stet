@@ -117,3 +117,18 @@ pub fn Ratings.movers(self) -> List<Rated> {
   moved = @players.filter(rated => (rated.change() else 0) != 0)
   moved.sorted_by(rated => -(rated.change() else 0).abs())
 }
+
+// How many ratings one step moves, and whose it moves furthest.
+pub data Effect { moved: Size, furthest: Text, by: Int }
+
+// `at` is the step's place among those that are on. The result is none if it moves nobody.
+pub fn Ratings.effect(self, at: Size) -> Effect? {
+  shifts = @players.map(rated => rated.journey[at + 1] - Int(rated.journey[at]))
+  furthest = try shifts.find_max_by(shift => shift.abs())
+  if shifts[furthest] == 0 { return none }
+  Effect {
+    moved: shifts.count(shift => shift != 0),
+    furthest: @players[furthest].player.name,
+    by: shifts[furthest],
+  }
+}

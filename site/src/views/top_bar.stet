@@ -1,0 +1,29 @@
+import icons { Icon }
+import ../desk
+
+pub view TopBar() {
+  <header class="bar">
+    <h1><Icon name={icons.shirt}/>"Ratings Desk"</h1>
+    <p class="wide-only">"Season statistics in, game ratings out"</p>
+    <div class="tools">
+      <button
+        class="ghost icon"
+        aria-label="Undo"
+        data-tip="Undo"
+        disabled={not desk.can_undo}
+        on.click={desk.undo_change()}
+      >
+        <Icon name={icons.undo_2}/>
+      </button>
+      <button
+        class="ghost icon"
+        aria-label="Redo"
+        data-tip="Redo"
+        disabled={not desk.can_redo}
+        on.click={desk.redo_change()}
+      >
+        <Icon name={icons.redo_2}/>
+      </button>
+    </div>
+  </header>
+}
