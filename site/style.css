@@ -161,3 +161,63 @@ hgroup p, .hint { margin: 0; color: var(--muted-foreground); font-size: 0.86rem 
 
 .name { font-weight: 600 }
 .clubs { margin-inline-start: 0.5rem; color: var(--muted-foreground) }
+
+/* The charts */
+
+.charts {
+  display: grid;
+  grid-template-columns: repeat(auto-fit, minmax(min(24rem, 100%), 1fr));
+  gap: 1rem;
+}
+
+.card {
+  display: grid;
+  align-content: space-between;
+  gap: 0.5rem;
+  padding: 0.9rem 1rem;
+
+  > header {
+    display: flex;
+    flex-wrap: wrap;
+    align-items: baseline;
+    justify-content: space-between;
+    gap: 0 1rem;
+  }
+}
+
+.legend { display: flex; gap: 0.8rem; margin: 0; color: var(--muted-foreground); font-size: 0.82rem }
+
+.key::before {
+  content: "";
+  display: inline-block;
+  width: 0.8rem;
+  margin-inline-end: 0.3rem;
+  border-top: 3px solid var(--chart-1);
+  vertical-align: middle;
+}
+
+.key.wanted::before { border-top: 2px dotted var(--foreground) }
+
+.chart {
+  display: block;
+  width: 100%;
+
+  text { fill: var(--muted-foreground); font-size: 11px }
+  rect { fill: var(--chart-1) }
+  .grid { stroke: var(--border) }
+  .wanted { fill: none; stroke: var(--foreground); stroke-dasharray: 2 3; pointer-events: none }
+}
+
+.spread-controls {
+  display: grid;
+  grid-template-columns: 1fr 1fr;
+  align-items: center;
+  gap: 0.6rem 1.25rem;
+
+  .segmented { justify-self: start; white-space: nowrap }
+  .inline { gap: 0.35rem; justify-content: end }
+  .inline input { width: 3.4rem; padding-inline: 0.2rem }
+  .problem { grid-column: 1 / -1 }
+}
+
+.problem { margin: 0; color: var(--destructive); font-size: 0.9rem }

@@ -4,6 +4,7 @@ import widgets/tooltips
 import ./desk
 import ./views/pipeline { Pipeline }
 import ./views/player_table { PlayerTable }
+import ./views/spread_card { SpreadCard }
 import ./views/top_bar { TopBar }
 
 type Shortcut = undo | redo
@@ -29,6 +30,7 @@ view Page() {
     <TopBar/>
     <Pipeline/>
     <main>
+      <div class="charts"><SpreadCard/></div>
       <PlayerTable/>
     </main>
     <tooltips.Tooltips/>

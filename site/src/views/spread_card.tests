@@ -1,0 +1,59 @@
+import test_tabs { BrowserTab, css, role }
+import ../helpers { listed, open_desk, usual_list }
+
+with test_tabs
+
+fn set_end(tab: BrowserTab, end: Str, typed: Str) {
+  tab.type("{end} rating", typed)
+  tab.press("enter")
+}
+
+test "the chart has a bar for each range of ratings, as tall as its count" {
+  tab = open_desk()
+  bars = List.filled_by(tab.count(css(".spread rect")), i => {
+    bar = css(".spread rect:nth-of-type({i + 1})")
+    "{tab.attribute(bar, "data-tip") else ""}: {tab.attribute(bar, "height") else ""}"
+  })
+
+  expect bars == [
+    "1 player rated 24 to 26: 52",
+    "1 player rated 36 to 38: 52",
+    "2 players rated 48 to 50: 104",
+    "1 player rated 60 to 62: 52",
+    "1 player rated 72 to 74: 52",
+  ]
+}
+
+test "the middle, the width and the shape each move the ratings" {
+  tab = open_desk()
+  tab.type("Middle rating", "60")
+  expect listed(tab) == "Bo 84, Ada 72, Cy 60, Gus 60, Di 48, Ed 36"
+  tab.type("Width", "10")
+  expect listed(tab) == "Bo 72, Ada 66, Cy 60, Gus 60, Di 54, Ed 48"
+
+  // On a bell, the 90th and 70th percentiles are 1.28 and 0.52 widths above the middle.
+  tab.click("Bell")
+  expect listed(tab) == "Bo 73, Ada 65, Cy 60, Gus 60, Di 55, Ed 47"
+}
+
+test "the spread keeps its look on another scale, and Undo brings the fields back" {
+  tab = open_desk()
+  set_end(tab, "Highest", "20")
+  expect listed(tab) == "Bo 15, Ada 12, Cy 10, Gus 10, Di 8, Ed 5"
+  expect tab.value("Middle rating") == "10"
+  tab.click("Undo")
+  expect tab.value("Highest rating") == "100" and tab.value("Middle rating") == "50"
+}
+
+test "a scale that makes no sense is refused, until its other end mends it" {
+  tab = open_desk()
+  for typed in ["", "1.5", "-1", "100", "200"] {
+    set_end(tab, "Lowest", typed)
+    expect tab.has_text(css(".problem"), "The scale is still 0 to 100.")
+      and listed(tab) == usual_list
+  }
+
+  set_end(tab, "Highest", "300")
+  expect not tab.is_visible(css(".problem"))
+  expect listed(tab) == "Bo 274, Ada 262, Cy 250, Gus 250, Di 238, Ed 226"
+}
