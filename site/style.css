@@ -208,6 +208,29 @@ hgroup p, .hint { margin: 0; color: var(--muted-foreground); font-size: 0.86rem 
   .wanted { fill: none; stroke: var(--foreground); stroke-dasharray: 2 3; pointer-events: none }
 }
 
+.key.thin::before { border-color: var(--warning-mark) }
+
+.journeys {
+  path { fill: none; stroke: var(--chart-1); stroke-opacity: 0.22 }
+  path.thin { stroke: var(--warning-mark); stroke-opacity: 0.55 }
+  .picked path { stroke: var(--foreground); stroke-opacity: 1; stroke-width: 2 }
+  .picked circle { fill: var(--foreground); stroke: var(--card) }
+
+  .picked text {
+    fill: var(--foreground);
+    stroke: var(--card);
+    stroke-width: 4px;
+    stroke-linejoin: round;
+    paint-order: stroke;
+    font-size: 12px;
+    font-weight: 700;
+  }
+
+  /* The pointer mustn't change the card's height, or the chart would move under it. */
+  .caption { overflow: hidden; text-overflow: ellipsis; white-space: nowrap }
+  .caption b { color: var(--foreground) }
+}
+
 .spread-controls {
   display: grid;
   grid-template-columns: 1fr 1fr;

@@ -2,6 +2,7 @@
 import widgets/shortcuts { Command }
 import widgets/tooltips
 import ./desk
+import ./views/journey_card { JourneyCard }
 import ./views/pipeline { Pipeline }
 import ./views/player_table { PlayerTable }
 import ./views/spread_card { SpreadCard }
@@ -30,7 +31,7 @@ view Page() {
     <TopBar/>
     <Pipeline/>
     <main>
-      <div class="charts"><SpreadCard/></div>
+      <div class="charts"><JourneyCard/><SpreadCard/></div>
       <PlayerTable/>
     </main>
     <tooltips.Tooltips/>

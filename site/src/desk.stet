@@ -19,6 +19,7 @@ var sliding: Text? = none
 pub live project = @store.value
 pub live recipe = @project.recipe
 pub live scale = @recipe.scale
+pub live stop_names = @recipe.stop_names()
 
 // These stand between the project and its readers, so that moving a slider reads nothing again.
 pub live tables = @project.tables

@@ -53,6 +53,11 @@ pub fn Recipe.switch(edit self, stage: Stage, is_on: Bool) {
 // The stages that are switched on, in order.
 pub fn Recipe.stages(self) -> List<Stage> { @order.filter(stage => @is_on(stage)) }
 
+// What to call each point on a player's way through those stages.
+pub fn Recipe.stop_names(self) -> List<Text> {
+  [Text("Totals")] + @stages().map(stage => Text(stage.short))
+}
+
 // Whether totals are compared with the average before they become rates, which inflates cameos.
 pub fn Recipe.has_late_rates(self) -> Bool {
   stages = @stages()
