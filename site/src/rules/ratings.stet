@@ -35,6 +35,9 @@ pub data Rated {
 
 pub fn Rated.change(self) -> Int? { @rating - (try @last_year) }
 
+// What one step does to his rating. `at` is its place among the steps that are on.
+pub fn Rated.shift(self, at: Size) -> Int { Int(@journey[at + 1]) - @journey[at] }
+
 // The players are listed from the highest rating down.
 pub data Ratings { groups: List<Group>, players: List<Rated> }
 
@@ -121,9 +124,9 @@ pub fn Ratings.movers(self) -> List<Rated> {
 // How many ratings one step moves, and whose it moves furthest.
 pub data Effect { moved: Size, furthest: Text, by: Int }
 
-// `at` is the step's place among those that are on. The result is none if it moves nobody.
+// The result is none if the step moves nobody.
 pub fn Ratings.effect(self, at: Size) -> Effect? {
-  shifts = @players.map(rated => rated.journey[at + 1] - Int(rated.journey[at]))
+  shifts = @players.map(rated => rated.shift(at))
   furthest = try shifts.find_max_by(shift => shift.abs())
   if shifts[furthest] == 0 { return none }
   Effect {

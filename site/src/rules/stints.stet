@@ -45,6 +45,11 @@ pub fn Stints.of(rows: [Row]) -> Stints {
 
 pub fn Stints.minutes(self) -> Int { @counted.sum(row => Int(row.minutes)) }
 
+// Whether a total covers more minutes than the club rows do, by more than each could be rounded.
+pub fn Stints.may_lack_a_club(self) -> Bool {
+  @set_aside.any(total => total.minutes > @minutes() + @counted.size)
+}
+
 // One statistic at one club.
 pub data Spell { amount: Value, minutes: RowMinutes, strength: Strength }
 

@@ -49,9 +49,7 @@ fn Frame.distance(self, rated: Rated, x: F64, y: F64) -> F64 {
 }
 
 fn travel(rated: Rated) -> Int {
-  List
-    .filled_by(rated.journey.size - 1, i => (Int(rated.journey[i + 1]) - rated.journey[i]).abs())
-    .sum()
+  List.filled_by(rated.journey.size - 1, at => rated.shift(at).abs()).sum()
 }
 
 pub view JourneyCard() {

@@ -1,0 +1,76 @@
+// Why a player has his rating, in sentences. The page and the exports tell the same story.
+import ../rules/ratings { Group, Rated }
+import ../rules/recipe { Recipe }
+import ../rules/stints { Stints }
+import ../words
+import ./workings { Working, Workings }
+
+pub fn story(rated: Rated, group: Group, recipe: Recipe) -> List<Text> {
+  found = Workings.of(rated, group)
+  [
+    some(standing(rated, group, found.score)),
+    strengths(found.lines),
+    journey(rated, recipe),
+    total_note(rated.player.stints),
+    override_note(rated),
+  ].filter_map(sentence => sentence)
+}
+
+fn standing(rated: Rated, group: Group, score: F64) -> Text {
+  (position, rating) = (group.position.name, rated.grade.rating)
+  if group.field.size == 1 {
+    return "There's nobody else at {position} to compare with, which gives the middle rating, {rating}."
+  }
+
+  "A score of {score.to_fixed(1)}, where 100 is average, ranks {words.ordinal(rated.rank)} of {group.field.size} at {position}, which the spread turns into {rating}."
+}
+
+fn strengths(lines: [Working]) -> Text? {
+  best = lines.filter(line => line.points >= 0.05).max_by(line => line.points.ordered_bits())
+  worst = lines.filter(line => line.points <= -0.05).min_by(line => line.points.ordered_bits())
+  match (best.map(mention), worst.map(mention)) {
+    (some(good), some(bad)) => "The score gains most from {good}, and loses most from {bad}."
+    (some(good), none) => "The score gains most from {good}."
+    (none, some(bad)) => "The score loses most from {bad}."
+    (none, none) => none
+  }
+}
+
+fn mention(line: Working) -> Text { "{line.stat} ({words.signed_tenths(line.points)})" }
+
+fn journey(rated: Rated, recipe: Recipe) -> Text? {
+  var shifts = List<Text>()
+  for at, stage in recipe.stages() {
+    shift = rated.shift(at)
+    if shift != 0 {
+      shifts.push("{stage.title.lower_ascii()} {words.signed(shift)}")
+    }
+  }
+
+  if shifts.is_empty() { return none }
+  "Raw totals would give {rated.journey[0]}, and the steps move that: {shifts.join(", ")}."
+}
+
+// What became of a season total, if he has one.
+pub fn total_note(stints: Stints) -> Text? {
+  if stints.counted.any(row => row.is_total) {
+    return "There are no club rows, so the season total is used."
+  }
+
+  total = try stints.set_aside.max_by(row => row.minutes)
+  note = "A season total of {total.minutes.with_commas()} minutes is set aside"
+  if not stints.may_lack_a_club() { return "{note}, and only the club rows count." }
+  "{note}. The club rows have only {stints.minutes().with_commas()}, so one may be missing."
+}
+
+fn override_note(rated: Rated) -> Text? {
+  override = try rated.override
+  held = if override.rating == rated.rating {
+    ""
+  } else {
+    ", which this scale holds at {rated.rating}"
+  }
+
+  reason = if override.reason.is_empty() { "" } else { " (“{override.reason}”)" }
+  "It's set by hand to {override.rating}{reason}{held}."
+}
