@@ -159,7 +159,8 @@ hgroup p, .hint { margin: 0; color: var(--muted-foreground); font-size: 0.86rem 
   &.down { color: var(--destructive); font-weight: 600 }
 }
 
-.name { font-weight: 600 }
+.name { display: inline; width: auto; font-weight: 600 }
+button.name:hover { text-decoration: underline }
 .clubs { margin-inline-start: 0.5rem; color: var(--muted-foreground) }
 
 /* The charts */
@@ -168,6 +169,7 @@ hgroup p, .hint { margin: 0; color: var(--muted-foreground); font-size: 0.86rem 
   display: grid;
   grid-template-columns: repeat(auto-fit, minmax(min(24rem, 100%), 1fr));
   gap: 1rem;
+  margin-bottom: 1rem;
 }
 
 .card {
@@ -228,7 +230,8 @@ hgroup p, .hint { margin: 0; color: var(--muted-foreground); font-size: 0.86rem 
 
   /* The pointer mustn't change the card's height, or the chart would move under it. */
   .caption { overflow: hidden; text-overflow: ellipsis; white-space: nowrap }
-  .caption b { color: var(--foreground) }
+  .caption .name { color: var(--foreground) }
+  svg { cursor: pointer }
 }
 
 .spread-controls {
@@ -244,3 +247,101 @@ hgroup p, .hint { margin: 0; color: var(--muted-foreground); font-size: 0.86rem 
 }
 
 .problem { margin: 0; color: var(--destructive); font-size: 0.9rem }
+
+/* A player's sheet */
+
+dialog.player {
+  display: block;
+  width: min(50rem, 100vw);
+  max-width: none;
+  padding: 0;
+
+  h3 { margin: 0; font-size: 1rem }
+  section { display: grid; grid-template-columns: minmax(0, 1fr); gap: 0.6rem }
+}
+
+.sheet-body { display: grid; grid-template-columns: minmax(0, 1fr); gap: 1.6rem; padding: 1.25rem 1.5rem 2rem }
+
+.banner {
+  display: grid;
+  grid-template: "shield who close" auto "shield stops stops" auto / auto minmax(0, 1fr) auto;
+  align-items: start;
+  gap: 0.6rem 1.4rem;
+  margin: 0;
+  padding: 1.4rem 1.5rem;
+  background: repeating-linear-gradient(100deg, var(--pitch) 0 4rem, #0f3329 4rem 8rem);
+  color: var(--chalk);
+
+  h2 { font-size: 1.7rem; overflow-wrap: anywhere }
+  p { margin: 0; color: #c3d6cc }
+  .ghost { color: inherit }
+  .ghost:hover { background: var(--pitch-line) }
+  .change { color: inherit }
+  .change.up { color: var(--lime) }
+  .change.down { color: #ffa79b }
+}
+
+.shield {
+  grid-area: shield;
+  display: grid;
+  align-content: center;
+  justify-items: center;
+  width: 7rem;
+  height: 8.6rem;
+  padding-bottom: 1.1rem;
+  background: linear-gradient(160deg, #e6fbaf, var(--lime) 45%, #94cf4b);
+  color: var(--pitch);
+  clip-path: polygon(0 8%, 50% 0, 100% 8%, 100% 78%, 50% 100%, 0 78%);
+
+  b { font-size: 3.1rem; font-weight: 800; line-height: 1; letter-spacing: -0.04em }
+  span { max-width: 90%; overflow: hidden; font-weight: 700; text-overflow: ellipsis; white-space: nowrap }
+}
+
+.stops {
+  grid-area: stops;
+  display: flex;
+  gap: 3px;
+  margin: 0;
+  padding: 0;
+  list-style: none;
+
+  li {
+    display: grid;
+    flex: 0 1 5.5rem;
+    margin: 0;
+    padding: 0.3rem 0.3rem 0.3rem 1.1rem;
+    background: var(--pitch-line);
+    line-height: 1.25;
+    clip-path: polygon(0 0, calc(100% - 8px) 0, 100% 50%, calc(100% - 8px) 100%, 0 100%, 8px 50%);
+  }
+
+  small { color: #c3d6cc }
+  b { font-size: 1.15rem }
+}
+
+.story { display: grid; gap: 0.25rem; margin: 0; padding-inline-start: 1.1rem }
+.story li { margin: 0 }
+
+.edges {
+  display: grid;
+  grid-template-columns: auto 1fr 3rem;
+  align-items: center;
+  gap: 0.3rem 1rem;
+  margin: 0;
+
+  dt, dd { margin: 0 }
+  dt { color: var(--foreground); font-weight: 400 }
+  .number { text-align: end }
+
+  .track {
+    position: relative;
+    height: 0.8rem;
+    border-radius: 3px;
+    background: linear-gradient(var(--input) 0 0) center / 1px 100% no-repeat var(--secondary);
+  }
+
+  i { position: absolute; inset: 0 auto 0 50%; border-radius: 0 3px 3px 0; background: var(--chart-1) }
+  i.down { inset: 0 50% 0 auto; border-radius: 3px 0 0 3px; background: var(--destructive) }
+}
+
+:is(.workings, .rows) :is(td, th) { height: 2rem; padding: 0.2rem 0.4rem; font-size: 0.9rem }

@@ -4,6 +4,7 @@ import widgets/tooltips
 import ./desk
 import ./views/journey_card { JourneyCard }
 import ./views/pipeline { Pipeline }
+import ./views/player_sheet { PlayerSheet }
 import ./views/player_table { PlayerTable }
 import ./views/spread_card { SpreadCard }
 import ./views/top_bar { TopBar }
@@ -34,6 +35,7 @@ view Page() {
       <div class="charts"><JourneyCard/><SpreadCard/></div>
       <PlayerTable/>
     </main>
+    <PlayerSheet/>
     <tooltips.Tooltips/>
   </div>
 }

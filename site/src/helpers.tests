@@ -46,3 +46,6 @@ pub fn listed(tab: BrowserTab) -> Text {
 }
 
 pub const usual_list = "Bo 74, Ada 62, Cy 50, Gus 50, Di 38, Ed 26"
+
+// Clicks a player's name in the table of ratings.
+pub fn open_player(tab: BrowserTab, name: Str) { tab.click(css(".players .name", text: name)) }

@@ -5,6 +5,9 @@ import ../rules/ratings { Group, Rated }
 import ../rules/steps { Sample, Step, one }
 import ../words
 
+pub const key_to_marks =
+  "↓ marks a statistic where less is better. One that wasn't recorded (–) counts as average."
+
 // `points` is what the statistic adds to a score of 100. `cells` has one for each heading.
 pub data Working { stat: Text, points: F64, cells: List<Text> }
 

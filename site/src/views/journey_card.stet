@@ -2,6 +2,7 @@
 import ../desk
 import ../rules/histogram
 import ../rules/ratings { Rated }
+import ./player_sheet { PlayerLink, open_player }
 
 const chart_width = 400.0
 const chart_height = 222.0
@@ -87,6 +88,10 @@ pub view JourneyCard() {
       role="img"
       aria-label="Each player's rating after each step"
       on.pointermove={point(event)}
+      on.click={
+        point(event)
+        if @pointed_at is some(key) { open_player(key) }
+      }
     >
       <Axes frame={@frame}/>
       for rated in @players key rated.player.key {
@@ -96,7 +101,7 @@ pub view JourneyCard() {
     </svg>
     if @picked is some(rated) {
       <p class="hint caption">
-        <b>{rated.player.name}</b>
+        <PlayerLink player={rated.player.key} name={rated.player.name}/>
         ", {rated.player.position.name}, {rated.player.stints.minutes().with_commas()} minutes. Point at any line."
       </p>
     }

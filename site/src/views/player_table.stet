@@ -4,6 +4,7 @@ import extra/data_table { DataTable, column }
 import ../desk
 import ../rules/ratings { Rated }
 import ./marks { ChangeMark, RatingBadge }
+import ./player_sheet { PlayerLink }
 
 data Line {
   key: Text,
@@ -48,7 +49,7 @@ pub view PlayerTable() {
     view cell(line, field) {
       match field {
         "name" => {
-          <span class="name">{line.name}</span>
+          <PlayerLink class="row-link" player={line.key} name={line.name}/>
           <small class="clubs">{line.clubs}</small>
         }
         "rating" => <RatingBadge rating={line.rating}/>

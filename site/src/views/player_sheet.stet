@@ -1,0 +1,131 @@
+// One player's rating, and everything that went into it.
+import icons { Icon }
+import widgets/dialog
+import ../desk
+import ../explaining/story { story }
+import ../explaining/workings { Workings }
+import ../rules/ratings { Group, Rated }
+import ../rules/stints { Row }
+import ../words
+import ./marks { ChangeMark }
+import ./plain_table { TextTable }
+
+var opened: Text? = none
+
+pub fn open_player(key: Str) { @opened = key }
+
+// A player's name, as a button that opens his sheet.
+pub view PlayerLink(player: Str, name: Str, ...button) {
+  <button type="button" class="plain name" on.click={open_player(player)} ...>{name}</button>
+}
+
+pub view PlayerSheet() {
+  if desk.ratings.players.first_where(rated => rated.player.key == @opened) is some(rated) {
+    group = desk.ratings.groups[rated.group]
+    <dialog.Sheet
+      side={:right}
+      class="player"
+      aria-label={rated.player.name}
+      on.close={@opened = none}
+    >
+      <Banner rated={rated}/>
+      <div class="sheet-body">
+        <section>
+          <h3>"Why {rated.rating}?"</h3>
+          <ul class="story">
+            for i, sentence in story(rated, group, desk.recipe) key i { <li>{sentence}</li> }
+          </ul>
+        </section>
+        <Score rated={rated} group={group}/>
+        <Rows rated={rated} group={group}/>
+      </div>
+    </dialog.Sheet>
+  }
+}
+
+view Banner(rated: Rated) {
+  player = rated.player
+
+  <header class="banner">
+    <div class="shield"><b>"{rated.rating}"</b><span>{player.position.name}</span></div>
+    <div class="who">
+      <h2>{player.name}</h2>
+      <p>{[player.clubs(), player.leagues()].filter(part => not part.is_empty()).join(" · ")}</p>
+      if rated.last_year is some(was) {
+        <p class="since">"Last year {was} " <ChangeMark change={Int(rated.rating) - was}/></p>
+      }
+    </div>
+    <button class="ghost icon" aria-label="Close" on.click={@opened = none}>
+      <Icon name={icons.x}/>
+    </button>
+    <ol class="stops" aria-label="Rating after each step">
+      for stop, name in desk.stop_names key stop {
+        <li><small>{name}</small><b>"{rated.journey[stop]}"</b></li>
+      }
+    </ol>
+  </header>
+}
+
+view Score(rated: Rated, group: Group) {
+  live found = Workings.of(rated, group)
+  live longest = max(@found.lines.map(line => line.points.abs()).max() else 0.0, 10.0)
+
+  <section>
+    <h3>"A score of {@found.score.to_fixed(1)}"</h3>
+    if @found.lines.is_empty() {
+      <p class="hint">
+        "No statistic has a weight at {group.position.name}, so everyone there is average."
+      </p>
+    } else {
+      <dl class="edges">
+        for line in @found.lines key line.stat {
+          <dt>{line.stat}</dt>
+          <dd class="track">
+            <i
+              class.down={line.points < 0.0}
+              style.width="{50.0 * line.points.abs() / @longest}%"
+            ></i>
+          </dd>
+          <dd class="number">{words.signed_tenths(line.points)}</dd>
+        }
+      </dl>
+      <TextTable
+        class="workings"
+        label="Workings"
+        headings={@found.headings}
+        rows={@found.lines.map(line => line.cells)}
+      />
+      <p class="hint">{workings.key_to_marks}</p>
+    }
+  </section>
+}
+
+view Rows(rated: Rated, group: Group) {
+  fn cells(row: Row, is_counted: Bool) -> List<Text> {
+    about: List<Text> = [
+      row.club,
+      row.league,
+      if is_counted { "Yes" } else { "No, it's a total" },
+      row.minutes.with_commas(),
+    ]
+    about + group.stats.map(
+      stat => row.cells.get(stat.key).map(amount => words.figure(amount)) else "–"
+    )
+  }
+
+  stints = rated.player.stints
+  headings: List<Text> = ["Club", "League", "Counted", "Minutes"]
+
+  <section>
+    <h3>"Rows in the tables"</h3>
+    <TextTable
+      class="rows"
+      label="Rows in the tables"
+      headings={headings + group.stats.map(stat => stat.name)}
+      rows={
+        stints.counted.map(row => cells(row, true)) + stints.set_aside.map(row => cells(row, false))
+      }
+      first_number={3}
+    />
+  </section>
+}
