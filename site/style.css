@@ -61,7 +61,9 @@
   > .ghost:hover:enabled, > .ghost[aria-expanded="true"] { background: var(--pitch-line) }
 }
 
-main { grid-area: main; padding: 0.75rem 1.5rem 2rem }
+main { grid-area: main; padding: 0.4rem 1.5rem 2rem }
+.screen { display: grid; grid-template-columns: minmax(0, 1fr); gap: 1rem; margin: 0; padding-top: 1rem }
+[role="tab"] .badge { font-variant-numeric: tabular-nums }
 
 h2 { margin: 0; font-size: 1rem }
 hgroup p, .hint { margin: 0; color: var(--muted-foreground); font-size: 0.86rem }
@@ -169,7 +171,6 @@ button.name:hover { text-decoration: underline }
   display: grid;
   grid-template-columns: repeat(auto-fit, minmax(min(24rem, 100%), 1fr));
   gap: 1rem;
-  margin-bottom: 1rem;
 }
 
 .card {
@@ -345,3 +346,21 @@ dialog.player {
 }
 
 :is(.workings, .rows) :is(td, th) { height: 2rem; padding: 0.2rem 0.4rem; font-size: 0.9rem }
+
+.override {
+  display: flex;
+  flex-flow: row wrap;
+  align-items: end;
+  gap: 0.5rem;
+  max-width: none;
+  margin-top: 0.4rem;
+  padding: 0.75rem;
+  border-radius: var(--radius);
+  background: var(--secondary);
+
+  label { width: 6.5rem }
+  .reason { flex: 1 1 12rem }
+  .problem { flex-basis: 100% }
+}
+
+.pin { margin-inline-end: 0.35rem; color: var(--warning); vertical-align: -0.1em }

@@ -2,11 +2,9 @@
 import widgets/shortcuts { Command }
 import widgets/tooltips
 import ./desk
-import ./views/journey_card { JourneyCard }
 import ./views/pipeline { Pipeline }
 import ./views/player_sheet { PlayerSheet }
-import ./views/player_table { PlayerTable }
-import ./views/spread_card { SpreadCard }
+import ./views/screens { Screens }
 import ./views/top_bar { TopBar }
 
 type Shortcut = undo | redo
@@ -31,10 +29,7 @@ view Page() {
   >
     <TopBar/>
     <Pipeline/>
-    <main>
-      <div class="charts"><JourneyCard/><SpreadCard/></div>
-      <PlayerTable/>
-    </main>
+    <main><Screens/></main>
     <PlayerSheet/>
     <tooltips.Tooltips/>
   </div>

@@ -1,5 +1,5 @@
 import json
-import test_tabs { BrowserTab, css, open_blank_tab }
+import test_tabs { BrowserTab, css, open_blank_tab, role }
 import ./rules/curve { Scale, Spread }
 import ./rules/project { Project }
 
@@ -49,3 +49,14 @@ pub const usual_list = "Bo 74, Ada 62, Cy 50, Gus 50, Di 38, Ed 26"
 
 // Clicks a player's name in the table of ratings.
 pub fn open_player(tab: BrowserTab, name: Str) { tab.click(css(".players .name", text: name)) }
+
+pub fn show(tab: BrowserTab, screen: Str) { tab.click(role(:tab, screen)) }
+
+// Overrides a rating from the player's sheet, and closes that.
+pub fn set_by_hand(tab: BrowserTab, name: Str, rating: Str, reason: Str = "") {
+  open_player(tab, name)
+  tab.type(role(:field, "Set by hand"), rating)
+  tab.type("Reason", reason)
+  tab.click("Override")
+  tab.click("Close")
+}

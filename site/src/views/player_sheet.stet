@@ -8,6 +8,7 @@ import ../rules/ratings { Group, Rated }
 import ../rules/stints { Row }
 import ../words
 import ./marks { ChangeMark }
+import ./overrides { OverrideForm }
 import ./plain_table { TextTable }
 
 var opened: Text? = none
@@ -20,7 +21,16 @@ pub view PlayerLink(player: Str, name: Str, ...button) {
 }
 
 pub view PlayerSheet() {
-  if desk.ratings.players.first_where(rated => rated.player.key == @opened) is some(rated) {
+  live found = desk.ratings.players.first_where(rated => rated.player.key == @opened)
+
+  // If another tab removes his table, his sheet mustn't spring open again when he comes back.
+  task close_when_gone {
+    run while @opened is not none and @found is none
+
+    @opened = none
+  }
+
+  if @found is some(rated) {
     group = desk.ratings.groups[rated.group]
     <dialog.Sheet
       side={:right}
@@ -35,6 +45,7 @@ pub view PlayerSheet() {
           <ul class="story">
             for i, sentence in story(rated, group, desk.recipe) key i { <li>{sentence}</li> }
           </ul>
+          <OverrideForm rated={rated} key={rated.override}/>
         </section>
         <Score rated={rated} group={group}/>
         <Rows rated={rated} group={group}/>
@@ -62,6 +73,7 @@ view Banner(rated: Rated) {
       for stop, name in desk.stop_names key stop {
         <li><small>{name}</small><b>"{rated.journey[stop]}"</b></li>
       }
+      if rated.override is not none { <li><small>"By hand"</small><b>"{rated.rating}"</b></li> }
     </ol>
   </header>
 }

@@ -1,5 +1,6 @@
 // Every player's rating, in a table to search, filter and sort.
 import fields
+import icons { Icon }
 import extra/data_table { DataTable, column }
 import ../desk
 import ../rules/ratings { Rated }
@@ -15,6 +16,7 @@ data Line {
   minutes: Int,
   change: Int?,
   rating: Int,
+  is_overridden: Bool,
 }
 
 Line is fields.Fields
@@ -30,6 +32,7 @@ fn line_of(rated: Rated) -> Line {
     minutes: player.stints.minutes(),
     change: rated.change(),
     rating: rated.rating,
+    is_overridden: rated.override is not none,
   }
 }
 
@@ -52,7 +55,14 @@ pub view PlayerTable() {
           <PlayerLink class="row-link" player={line.key} name={line.name}/>
           <small class="clubs">{line.clubs}</small>
         }
-        "rating" => <RatingBadge rating={line.rating}/>
+        "rating" => {
+          if line.is_overridden {
+            <span class="pin" role="img" aria-label="Set by hand" data-tip="Set by hand">
+              <Icon name={icons.pin}/>
+            </span>
+          }
+          <RatingBadge rating={line.rating}/>
+        }
         "change" => if line.change is some(change) {
           <ChangeMark change={change}/>
         } else {
