@@ -364,3 +364,42 @@ dialog.player {
 }
 
 .pin { margin-inline-end: 0.35rem; color: var(--warning); vertical-align: -0.1em }
+
+/* Pasting */
+
+dialog.paste {
+  width: min(46rem, calc(100vw - 2rem));
+  max-width: none;
+
+  form { max-width: none; grid-template-columns: minmax(0, 1fr) }
+  h2 { font-size: 1.2rem }
+  .drop-zone { padding: 0; border: 0 }
+
+  textarea {
+    display: block;
+    width: 100%;
+    height: 14rem;
+    field-sizing: fixed;
+    font-family: ui-monospace, monospace;
+    font-size: 0.88rem;
+    white-space: pre;
+  }
+}
+
+.paste-help { display: flex; align-items: start; justify-content: space-between; gap: 1rem }
+.paste-help button { flex: none }
+.preview { display: grid; gap: 0.5rem }
+.preview p { margin: 0 }
+
+.notes {
+  max-height: 6.5rem;
+  margin: 0;
+  padding: 0.5rem 0.75rem;
+  overflow-y: auto;
+  border-radius: var(--radius);
+  background: var(--warning-soft);
+  font-size: 0.88rem;
+  list-style: none;
+
+  li { margin: 0; overflow-wrap: anywhere }
+}

@@ -1,7 +1,9 @@
 // Ratings Desk turns a season's statistics into a sports game's ratings.
 import widgets/shortcuts { Command }
+import widgets/toasts
 import widgets/tooltips
 import ./desk
+import ./views/paste_dialog { PasteDialog }
 import ./views/pipeline { Pipeline }
 import ./views/player_sheet { PlayerSheet }
 import ./views/screens { Screens }
@@ -31,6 +33,8 @@ view Page() {
     <Pipeline/>
     <main><Screens/></main>
     <PlayerSheet/>
+    <PasteDialog/>
+    <toasts.ToastList/>
     <tooltips.Tooltips/>
   </div>
 }

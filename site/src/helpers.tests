@@ -52,6 +52,13 @@ pub fn open_player(tab: BrowserTab, name: Str) { tab.click(css(".players .name",
 
 pub fn show(tab: BrowserTab, screen: Str) { tab.click(role(:tab, screen)) }
 
+pub fn paste_table(tab: BrowserTab, league: Str, text: Str) {
+  tab.click("Paste a table")
+  tab.type(role(:field, "League"), league)
+  tab.type("Table", text)
+  tab.click("Save")
+}
+
 // Overrides a rating from the player's sheet, and closes that.
 pub fn set_by_hand(tab: BrowserTab, name: Str, rating: Str, reason: Str = "") {
   open_player(tab, name)

@@ -1,6 +1,6 @@
 // An invented football season to start from. Its three leagues name their columns differently, one
 // of them records fewer statistics, and each lists its transferred players' totals in its own way.
-import ../rules/project { Project }
+import ../rules/project { Project, Table }
 
 const meridian: Str = embed "meridian.csv"
 const costera: Str = embed "costera.csv"
@@ -34,4 +34,12 @@ pub fn season() -> Project {
   }
 
   sample
+}
+
+pub fn is_invented(table: Table) -> Bool { [meridian, costera, isles].has(table.text[..]) }
+
+// Removes whatever is still just as it was invented.
+pub fn remove_from(edit project: Project) {
+  for table in project.tables.filter(is_invented) { project.remove_table(table.id) }
+  if project.last_year == last_year { project.last_year = "" }
 }

@@ -1,5 +1,6 @@
 import icons { Icon }
 import ../desk
+import ./paste_dialog { open_paste_dialog }
 
 pub view TopBar() {
   <header class="bar">
@@ -23,6 +24,9 @@ pub view TopBar() {
         on.click={desk.redo_change()}
       >
         <Icon name={icons.redo_2}/>
+      </button>
+      <button class="ghost" aria-label="Paste a table" on.click={open_paste_dialog(:new_table)}>
+        <Icon name={icons.clipboard_paste}/><span class="wide-only">"Paste a table"</span>
       </button>
     </div>
   </header>

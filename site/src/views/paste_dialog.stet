@@ -1,0 +1,181 @@
+// The dialog in which a season table, or last year's ratings, are pasted or corrected.
+import icons { Icon }
+import uploads
+import widgets/dialog
+import widgets/toasts
+import ../desk
+import ../reading/last_year { LastYear }
+import ../reading/sheet { Sheet }
+import ../rules/project { Table }
+import ../sample/sample
+
+pub type Target = new_table | table(Table) | last_year
+
+var target: Target? = none
+
+pub fn open_paste_dialog(take what: Target) { @target = what }
+
+pub view PasteDialog() {
+  if @target is some(what) {
+    <dialog.AlertDialog class="paste" aria-label="Paste" on.close={@target = none}>
+      match what {
+        :new_table => <TableForm table={none} key={0}/>
+        :table(table) => <TableForm table={table} key={table.id}/>
+        :last_year => <LastYearForm/>
+      }
+    </dialog.AlertDialog>
+  }
+}
+
+type Preview = blank | unreadable(reason: Text) | readable(findings: List<Text>, notes: List<Text>)
+
+fn preview_table(text: Str) -> Preview {
+  if text.is_blank() { return :blank }
+  sheet = Sheet.read("", text) catch e { return :unreadable(e.reason) }
+  stats = sheet.stats.map(stat => stat.name).join(", ")
+  var findings: List<Text> = ["{sheet.entries.size.with_noun("row", "rows")}, with {stats}."]
+  if not sheet.unused_headers.is_empty() {
+    findings.push("Not used: {sheet.unused_headers.join(", ")}.")
+  }
+
+  :readable(findings, sheet.notes)
+}
+
+fn preview_last_year(text: Str) -> Preview {
+  if text.is_blank() { return :blank }
+  found = LastYear.read(text) catch e { return :unreadable(e.reason) }
+  :readable(["{found.ratings.size.with_noun("rating", "ratings")}."], found.notes)
+}
+
+view TableForm(table: Table?) {
+  var title = table?.title else ""
+  var text = table?.text else ""
+  var drops_sample = true
+
+  live preview = preview_table(@text)
+  live offers_to_drop = table is none and desk.tables.any(sample.is_invented)
+
+  fn save() {
+    if @preview is not :readable(..) { return }
+    league: Text = if @title.is_blank() { "Unnamed league" } else { @title.trim() }
+    (id, pasted, drops) = (table?.id, @text, @offers_to_drop and @drops_sample)
+    desk.change(project => {
+      if drops { sample.remove_from(edit project) }
+      project.save_table(id, league, pasted)
+    })
+
+    toasts.show("Saved “{league}”, and rated everyone again.", kind: :success)
+    @target = none
+  }
+
+  <form on.submit={save()}>
+    <h2>
+      if table is none { "Paste a season table" } else { "Edit a season table" }
+    </h2>
+    <label>
+      "League"
+      <input placeholder="For rows that don't name their own" value={edit @title}/>
+    </label>
+    <PasteBox
+      text={edit @text}
+      preview={@preview}
+      example="Player,Pos,Club,Minutes,Goals,Assists\nAda Roe,FW,Ashby,2430,14,6"
+      help="From a spreadsheet, a web page or a CSV file. It needs columns for Player and Minutes, and can have Position, Club, League and ID. Other columns of numbers are statistics."
+    />
+    if @offers_to_drop {
+      <label>
+        <input type="checkbox" checked={edit @drops_sample}/>"Remove the invented players"
+      </label>
+    }
+    <Buttons can_save={@preview is :readable(..)}/>
+  </form>
+}
+
+view LastYearForm() {
+  var text = desk.project.last_year
+
+  live preview = preview_last_year(@text)
+
+  fn save() {
+    if @preview is :unreadable(_) { return }
+    pasted = @text
+    desk.change(project => project.last_year = copy pasted)
+    @target = none
+  }
+
+  <form on.submit={save()}>
+    <h2>"Last year's ratings"</h2>
+    <PasteBox
+      text={edit @text}
+      preview={@preview}
+      example="Player,Rating\nAda Roe,78"
+      help="It needs columns for Player and Rating. Last year's exported spreadsheet has both."
+    />
+    <Buttons can_save={@preview is not :unreadable(_)}/>
+  </form>
+}
+
+view PasteBox(edit text: Text, preview: Preview, example: Str, help: Str) {
+  action load(files: List<File>) {
+    restart if running
+
+    file = files.first() else return
+    if await Files.read_text(file) is some(contents) {
+      @text = contents
+    } else {
+      toasts.show(
+        "That file isn't UTF-8 text. Save it as “CSV UTF-8”, or copy its cells.",
+        kind: :error,
+      )
+    }
+  }
+
+  <uploads.DropZone on.files={load(value)}>
+    <textarea
+      aria-label="Table"
+      wrap="off"
+      spellcheck="false"
+      placeholder={example}
+      value={edit @text}
+    ></textarea>
+  </uploads.DropZone>
+  <div class="paste-help">
+    <p class="hint">{help}</p>
+    <uploads.FileButton
+      class="small"
+      accept=".csv,.tsv,.txt"
+      multiple={false}
+      on.files={load(value)}
+    >
+      <Icon name={icons.file_up}/>"Choose a file"
+    </uploads.FileButton>
+  </div>
+  <div class="preview" role="status">
+    match preview {
+      :blank => {}
+      :unreadable(reason) => <p class="alert danger">{reason}</p>
+      :readable(findings, notes) => {
+        <p class="alert success">{findings.join(" ")}</p>
+        <Notes notes={notes}/>
+      }
+    }
+  </div>
+}
+
+const most_notes = 50
+
+// What was left out of a table, or changed.
+pub view Notes(notes: List<Text>) {
+  if notes.is_empty() { return }
+  <ul class="notes">
+    for i, note in notes.first_items(most_notes) key i { <li>{note}</li> }
+    if notes.size > most_notes { <li>"And {notes.size - most_notes} more."</li> }
+  </ul>
+}
+
+view Buttons(can_save: Bool) {
+  <footer>
+    <button type="button" on.click={@target = none}>"Cancel"</button>
+    <button class="primary" disabled={not can_save}>"Save"</button>
+  </footer>
+}
