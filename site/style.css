@@ -403,3 +403,33 @@ dialog.paste {
 
   li { margin: 0; overflow-wrap: anywhere }
 }
+
+/* The tables */
+
+.table-cards {
+  display: grid;
+  grid-template-columns: repeat(auto-fill, minmax(min(16rem, 100%), 1fr));
+  gap: 1rem;
+
+  .card { display: flex; flex-direction: column }
+  h2 { overflow-wrap: anywhere }
+  p { margin: 0 }
+  footer { display: flex; gap: 0.4rem; margin-top: auto; padding-top: 0.25rem }
+}
+
+.add-table {
+  display: flex;
+  align-items: center;
+  justify-content: center;
+  gap: 0.5rem;
+  min-height: 6rem;
+  border: 1.5px dashed var(--input);
+  border-radius: calc(var(--radius) * 1.5);
+  color: var(--primary-text);
+  font-weight: 600;
+
+  &:hover { background: var(--selected) }
+}
+
+.screen > p { margin: 0 }
+.transfers del { color: var(--muted-foreground) }

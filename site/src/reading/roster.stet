@@ -23,6 +23,7 @@ pub data Roster {
   stats: List<Named>,
   leagues: List<Named>,
   positions: List<Named>,
+  repeats: Int,
   rows_left_out: Size,
 }
 
@@ -49,6 +50,7 @@ pub fn Roster.of(sheets: [Sheet]) -> Roster {
     stats: distinct(sheets.flat_map(sheet => sheet.stats)),
     leagues,
     positions,
+    repeats: entries.size - players.sum(player => player.stints.row_count()),
     rows_left_out,
   }
 }

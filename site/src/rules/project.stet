@@ -30,6 +30,7 @@ pub fn Project.new() -> Project {
 // Replaces the table that has this id. If there's none, the table is added at the end.
 pub fn Project.save_table(edit self, id: Int?, title: Str, text: Str) {
   if edit @tables.first_where(table => table.id == id) is some(table) {
+    @recipe.rename_league(table.title, title)
     (table.title, table.text) = (title, text)
   } else {
     newest = @tables.map(table => table.id).max() else 0

@@ -1,4 +1,5 @@
 // Everything that the designer chooses about how ratings are worked out.
+import unicode
 import ../reading/headers
 import ./columns { Plan, Weight }
 import ./curve { Scale, Spread }
@@ -31,6 +32,12 @@ pub data Recipe {
 }
 
 pub fn Recipe.strength(self, league: Str) -> Strength { @strengths.get(league) else 100 }
+
+// A league takes its strength along to a new name, unless that has one of its own.
+pub fn Recipe.rename_league(edit self, from: Str, to: Str) {
+  strength = @strengths.get(unicode.name_key(from)) else return
+  _ = @strengths.get_or_insert(unicode.name_key(to), strength)
+}
 
 pub fn Recipe.sense(self, stat: Str) -> Sense { @senses.get(stat) else headers.guess_sense(stat) }
 

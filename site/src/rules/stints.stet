@@ -43,6 +43,7 @@ pub fn Stints.of(rows: [Row]) -> Stints {
   Stints { counted, set_aside }
 }
 
+pub fn Stints.row_count(self) -> Int { @counted.size + @set_aside.size }
 pub fn Stints.minutes(self) -> Int { @counted.sum(row => Int(row.minutes)) }
 
 // Whether a total covers more minutes than the club rows do, by more than each could be rounded.

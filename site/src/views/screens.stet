@@ -1,14 +1,18 @@
 // The tabs of the main area.
 import widgets/tabs
 import ../desk
+import ../rules/columns { max_players }
 import ./journey_card { JourneyCard }
 import ./overrides { OverrideList }
+import ./paste_dialog { open_paste_dialog }
 import ./player_table { PlayerTable }
 import ./spread_card { SpreadCard }
+import ./tables_screen { TablesScreen }
 
 table Screen | title: Str {
   ratings    | "Ratings"
   overrides  | "Overrides"
+  tables     | "Tables"
 }
 
 pub view Screens() {
@@ -29,9 +33,16 @@ pub view Screens() {
     }
   </tabs.Tabs>
   <tabs.Panel id="screens" class="screen">
+    if desk.roster.rows_left_out > 0 {
+      <p class="alert warning">
+        "Only the first {max_players.with_commas()} rows are rated, which leaves out {desk.roster.rows_left_out.with_commas()}."
+      </p>
+    }
     match @shown {
+      :ratings if desk.ratings.players.is_empty() => <NoPlayers/>
       :ratings => <RatingsScreen/>
       :overrides => <OverrideList/>
+      :tables => <TablesScreen/>
     }
   </tabs.Panel>
 }
@@ -40,7 +51,18 @@ fn count(screen: Screen) -> Int {
   match screen {
     :ratings => desk.ratings.players.size
     :overrides => desk.project.overrides.size
+    :tables => desk.tables.size
   }
+}
+
+view NoPlayers() {
+  <div class="empty">
+    <h2>"There's nobody to rate yet"</h2>
+    <p>"Copy a league's season table from a spreadsheet or a web page, with its header row."</p>
+    <button class="primary" on.click={open_paste_dialog(:new_table)}>
+      "Paste your first table"
+    </button>
+  </div>
 }
 
 view RatingsScreen() {

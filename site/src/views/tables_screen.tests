@@ -1,0 +1,67 @@
+import test_tabs { BrowserTab, css }
+import ../helpers { listed, open_desk, paste_table, set_by_hand, show, usual_list }
+
+with test_tabs
+
+fn ratings(tab: BrowserTab) -> Text {
+  show(tab, "Ratings")
+  listed(tab)
+}
+
+test "the cards count each table's rows, and a transfer shows what was counted" {
+  tab = open_desk()
+  show(tab, "Tables")
+  expect tab.texts(css(".card header p")) == ["7 rows", "1 row", "6 ratings"]
+  expect tab.is_visible("Found by name for 5 of this season's 6 players")
+  expect tab.texts(css(".transfers td")) == ["Ada", "Ash 1,800 + Elm 900", "TOT 2,700", "2,700"]
+  expect not tab.is_visible(css(".screen > .alert"))
+}
+
+test "repeated rows, missing statistics and a missing club are pointed out" {
+  tab = open_desk()
+  paste_table(tab, "Top", "Player,Club,Min,Tkl\nBo,Ash,900,4\nCy,2 Clubs,500,1")
+  show(tab, "Tables")
+  expect tab.has_text(css(".screen > .alert"), "1 row repeats a player's spell")
+  expect tab.texts(css(".card > .hint"))
+    == ["Not recorded here: Tackles", "Not recorded here: Tackles", "Not recorded here: Goals"]
+  expect tab.texts(css(".transfers td"))[4..]
+    == ["Cy", "Elm 90", "2 Clubs 500 A club row may be missing", "90"]
+}
+
+test "a corrected table is rated again, and a renamed league keeps its strength" {
+  tab = open_desk()
+  show(tab, "Tables")
+  tab.click("Edit Low")
+  tab.type("League", "Lower")
+  tab.type("Table", tab.value("Table").replace("2700,24", "2700,48"))
+  tab.click("Save")
+  expect tab.value("Lower") == "50" and tab.count(css(".card")) == 3
+  expect ratings(tab) == "Di 74, Bo 62, Cy 50, Gus 50, Ada 38, Ed 26"
+}
+
+test "an override waits while its player's table is gone" {
+  tab = open_desk()
+  set_by_hand(tab, "Di", "99")
+  show(tab, "Tables")
+  tab.click("Remove Low")
+  tab.click("Remove Top")
+  expect ratings(tab) == "" and tab.is_visible("There's nobody to rate yet")
+  paste_table(tab, "New", "Player,Min,Goals\nDI,90,0")
+  expect listed(tab) == "DI 99"
+}
+
+test "last year's ratings can be replaced or cleared, but not with nonsense" {
+  tab = open_desk()
+  for (text, changes) in [
+    ("Name;OVR\nbo;70", "+4 new new new new new"),
+    ("", "new new new new new new"),
+  ] {
+    show(tab, "Tables")
+    tab.click("Edit last year's ratings")
+    tab.type("Table", "Player,Goals\nBo,3")
+    expect tab.is_disabled("Save")
+    tab.type("Table", text)
+    tab.click("Save")
+    expect ratings(tab) == usual_list and tab.texts(css(".players .change")).join(" ") == changes
+  }
+}
