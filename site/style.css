@@ -433,3 +433,29 @@ dialog.paste {
 
 .screen > p { margin: 0 }
 .transfers del { color: var(--muted-foreground) }
+
+/* The weights */
+
+.weight {
+  display: inline-flex;
+  align-items: center;
+  gap: 0.4rem;
+  vertical-align: middle;
+
+  input { width: 5.5rem; height: 1.35rem; min-height: 0 }
+  b { width: 1.2rem; font-variant-numeric: tabular-nums }
+  &.unused input { filter: grayscale(1); opacity: 0.45 }
+  &.unused b { color: var(--muted-foreground); font-weight: 400 }
+}
+
+.leaders {
+  display: grid;
+  grid-template-columns: repeat(auto-fill, minmax(13rem, 1fr));
+  gap: 1rem;
+
+  .card { align-content: start }
+  ol { display: grid; gap: 0.35rem; margin: 0; padding: 0 }
+  li { display: flex; align-items: center; justify-content: space-between; gap: 0.5rem; margin: 0 }
+}
+
+.card > header { margin: 0 }

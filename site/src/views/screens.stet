@@ -8,9 +8,11 @@ import ./paste_dialog { open_paste_dialog }
 import ./player_table { PlayerTable }
 import ./spread_card { SpreadCard }
 import ./tables_screen { TablesScreen }
+import ./weights_screen { WeightsScreen }
 
 table Screen | title: Str {
   ratings    | "Ratings"
+  weights    | "Weights"
   overrides  | "Overrides"
   tables     | "Tables"
 }
@@ -39,8 +41,9 @@ pub view Screens() {
       </p>
     }
     match @shown {
-      :ratings if desk.ratings.players.is_empty() => <NoPlayers/>
+      :ratings | :weights if desk.ratings.players.is_empty() => <NoPlayers/>
       :ratings => <RatingsScreen/>
+      :weights => <WeightsScreen/>
       :overrides => <OverrideList/>
       :tables => <TablesScreen/>
     }
@@ -52,6 +55,7 @@ fn count(screen: Screen) -> Int {
     :ratings => desk.ratings.players.size
     :overrides => desk.project.overrides.size
     :tables => desk.tables.size
+    else => 0
   }
 }
 
