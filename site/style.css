@@ -459,3 +459,48 @@ dialog.paste {
 }
 
 .card > header { margin: 0 }
+
+/* The changes */
+
+.rises { --tone: var(--success-mark) }
+.falls { --tone: var(--destructive) }
+.rises, .falls { align-content: start }
+
+.movers {
+  display: grid;
+  grid-template-columns: minmax(0, 10.5rem) minmax(2rem, 1fr) auto auto 2.2rem;
+  margin: 0;
+  padding: 0;
+
+  li {
+    display: grid;
+    grid-column: 1 / -1;
+    grid-template-columns: subgrid;
+    align-items: center;
+    gap: 0.6rem;
+    margin: 0;
+    padding-block: 0.4rem;
+    border-top: 1px solid var(--border);
+  }
+
+  small { display: block; color: var(--muted-foreground) }
+  .was { color: var(--muted-foreground); white-space: nowrap }
+  .change { text-align: end }
+}
+
+.arrow {
+  position: relative;
+  height: 12px;
+
+  i {
+    position: absolute;
+    height: 100%;
+    background: var(--tone);
+    clip-path: polygon(0 40%, calc(100% - 8px) 30%, calc(100% - 8px) 0, 100% 50%, calc(100% - 8px) 100%, calc(100% - 8px) 70%, 0 60%);
+  }
+
+  .falls & i { scale: -1 1 }
+}
+
+.stats { grid-template-columns: repeat(auto-fit, minmax(5.5rem, 1fr)); gap: 0.5rem 1rem; margin: 0 }
+.stats > div { padding: 0; border: 0 }

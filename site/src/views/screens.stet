@@ -2,6 +2,7 @@
 import widgets/tabs
 import ../desk
 import ../rules/columns { max_players }
+import ./changes_screen { ChangesScreen }
 import ./journey_card { JourneyCard }
 import ./overrides { OverrideList }
 import ./paste_dialog { open_paste_dialog }
@@ -12,6 +13,7 @@ import ./weights_screen { WeightsScreen }
 
 table Screen | title: Str {
   ratings    | "Ratings"
+  changes    | "Changes"
   weights    | "Weights"
   overrides  | "Overrides"
   tables     | "Tables"
@@ -41,8 +43,9 @@ pub view Screens() {
       </p>
     }
     match @shown {
-      :ratings | :weights if desk.ratings.players.is_empty() => <NoPlayers/>
+      :ratings | :changes | :weights if desk.ratings.players.is_empty() => <NoPlayers/>
       :ratings => <RatingsScreen/>
+      :changes => <ChangesScreen/>
       :weights => <WeightsScreen/>
       :overrides => <OverrideList/>
       :tables => <TablesScreen/>
