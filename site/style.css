@@ -59,6 +59,22 @@
 
   > .ghost { color: inherit }
   > .ghost:hover:enabled, > .ghost[aria-expanded="true"] { background: var(--pitch-line) }
+  > .export { margin-inline-start: 0.25rem; background: var(--lime); color: var(--pitch); font-weight: 600 }
+}
+
+.choices [role="menuitem"] {
+  display: grid;
+  justify-content: start;
+  justify-items: start;
+  gap: 0;
+  height: auto;
+  max-width: 21rem;
+  padding-block: 0.45rem;
+  text-align: start;
+  white-space: normal;
+
+  b { font-weight: 600 }
+  small { color: var(--muted-foreground) }
 }
 
 main { grid-area: main; padding: 0.4rem 1.5rem 2rem }
@@ -406,7 +422,7 @@ dialog.paste {
 
 /* The tables */
 
-.table-cards {
+.sources {
   display: grid;
   grid-template-columns: repeat(auto-fill, minmax(min(16rem, 100%), 1fr));
   gap: 1rem;

@@ -15,3 +15,9 @@ test "the table lists each player once, with his clubs, minutes and change" {
   expect tab.texts(css(".players .minutes")) == ["900", "2,700", "90", "2,700", "2,700", "2,700"]
   expect tab.texts(css(".players .change")) == ["0", "+2", "new", "+9", "−12", "−5"]
 }
+
+test "the table of ratings is as wide as the charts above it" {
+  tab = open_tab("/")
+  (table, charts) = (tab.bounding_box(css(".players table")), tab.bounding_box(css(".charts")))
+  expect (table.x - charts.x).abs() < 1.0 and (table.width - charts.width).abs() < 1.0
+}

@@ -11,7 +11,7 @@ import ./plain_table { PlainTable }
 import ./player_sheet { PlayerLink }
 
 pub view TablesScreen() {
-  <div class="table-cards">
+  <div class="sources">
     for at, table in desk.tables key table.id { <TableCard table={table} sheet={desk.sheets[at]}/> }
     <LastYearCard/>
     <button class="plain add-table" on.click={open_paste_dialog(:new_table)}>

@@ -1,5 +1,6 @@
 import icons { Icon }
 import ../desk
+import ./export_menu { ExportMenu }
 import ./paste_dialog { open_paste_dialog }
 
 pub view TopBar() {
@@ -28,6 +29,7 @@ pub view TopBar() {
       <button class="ghost" aria-label="Paste a table" on.click={open_paste_dialog(:new_table)}>
         <Icon name={icons.clipboard_paste}/><span class="wide-only">"Paste a table"</span>
       </button>
+      <ExportMenu/>
     </div>
   </header>
 }

@@ -1,0 +1,105 @@
+// The report: one HTML file that has the largest changes, the method and every player's workings.
+import markup
+import ../reading/roster { Roster }
+import ../rules/curve { Rating }
+import ../rules/ratings { Rated, Ratings }
+import ../rules/recipe { Recipe, Stage }
+import ../words
+import ./changes { Changes, scale_warning }
+import ./story { story }
+import ./workings { Workings, key_to_marks }
+
+const style: Html = embed "report_style.html"
+
+pub fn report(
+  ratings: Ratings,
+  roster: Roster,
+  recipe: Recipe,
+  last_year: Map<Text, Rating>,
+) -> Html {
+  """
+    <!doctype html>
+    <html lang="en">
+    <meta charset="utf-8">
+    <meta name="viewport" content="width=device-width, initial-scale=1">
+    <title>Player ratings</title>
+    {style}
+    <h1>Ratings for {ratings.players.size.with_noun("player", "players")}</h1>
+    <h2>Largest changes from last year</h2>
+    {changes_section(ratings, recipe, last_year)}
+    <h2>Method</h2>
+    {method(roster, recipe)}
+    <h2>Every player</h2>
+    <p>{key_to_marks}</p>
+    {ratings.players.map(rated => player_section(rated, ratings, recipe))}
+    </html>
+    """
+}
+
+fn changes_section(ratings: Ratings, recipe: Recipe, last_year: Map<Text, Rating>) -> Html {
+  if last_year.is_empty() { return "<p>Last year's ratings weren't given.</p>" }
+  found = Changes.of(ratings, last_year)
+  """
+    <p>{found.up.size} up, {found.down.size} down, {found.unchanged} unchanged, {found.new} new and {found.gone} gone.
+    {scale_warning(last_year, recipe.scale) else ""}</p>
+    <div class="changes">{movers("Rises", found.largest_rises())}{movers("Falls", found.largest_falls())}</div>
+    """
+}
+
+fn movers(title: Str, players: [Rated]) -> Html {
+  if players.is_empty() { return "<div><h3>{title}</h3><p>There are none.</p></div>" }
+  rows = players.map(rated => {
+    (was, change) = (rated.last_year else panic("a mover was rated"), rated.change() else 0)
+    link: Html = "<a href=\"#player-{rated.group}-{rated.place}\">{rated.player.name}</a>"
+    row: Html = "<tr><td>{link}<td>{was}<td>{rated.rating}<td>{words.signed(change)}</tr>"
+    row
+  })
+
+  "<div><h3>{title}</h3><table><tr><th>Player<th>Last year<th>Now<th>Change</tr>{rows}</table></div>"
+}
+
+fn method(roster: Roster, recipe: Recipe) -> Html {
+  (scale, spread) = (recipe.scale, recipe.spread)
+  var sentences = recipe.stages().map(stage => "{stage.title}: {setting(stage, roster, recipe)}.")
+  sentences.push(
+    "A score is 100 plus the points from each statistic, which are its distance from the position's average times its weight."
+  )
+  sentences.push(
+    "Each position is ranked by score, and fitted to the “{spread.shape.label}” spread around {spread.middle_on(scale)} ± {spread.width_on(scale).to_fixed(1)}, on a scale from {scale.lowest} to {scale.highest}."
+  )
+  "<ol>{sentences.map(list_item)}</ol>"
+}
+
+fn setting(stage: Stage, roster: Roster, recipe: Recipe) -> Text {
+  match stage {
+    :rate if recipe.has_late_rates() => "per the average minutes played at each position"
+    :rate => "per {recipe.rate_minutes} minutes"
+    :league =>
+      roster.leagues.map(league => "{league.name} {recipe.strength(league.key)}%").join(", ")
+    :pull => "{recipe.pull_minutes} minutes of average play are added to each record"
+    :cap => "nothing counts for more than {recipe.cap_percent}% of the average"
+  }
+}
+
+fn player_section(rated: Rated, ratings: Ratings, recipe: Recipe) -> Html {
+  (player, group) = (rated.player, ratings.groups[rated.group])
+  found = Workings.of(rated, group)
+  about = [
+    player.position.name,
+    player.clubs(),
+    player.leagues(),
+    "{player.stints.minutes().with_commas()} minutes",
+  ]
+  """
+    <article id="player-{rated.group}-{rated.place}">
+    <h3><b>{rated.rating}</b> {player.name} <small>{about.filter(part => not part.is_empty()).join(" · ")}</small></h3>
+    <p>{story(rated, group, recipe).join(" ")}</p>
+    <table><tr>{found.headings.map(heading_cell)}</tr>{found.lines.map(line => table_row(line.cells))}</table>
+    </article>
+    """
+}
+
+fn list_item(text: Text) -> Html { "<li>{text}</li>" }
+fn heading_cell(text: Text) -> Html { "<th>{text}</th>" }
+fn data_cell(text: Text) -> Html { "<td>{text}</td>" }
+fn table_row(cells: [Text]) -> Html { "<tr>{cells.map(data_cell)}</tr>" }

@@ -1,0 +1,32 @@
+// The ratings as CSV files.
+import csv
+import ../rules/ratings { Rated, Ratings }
+import ../rules/recipe { Recipe }
+import ./story { story }
+
+// A row for each of `players`, in their order.
+pub fn explained(players: [Rated], ratings: Ratings, recipe: Recipe) -> Text {
+  var sheet = csv.Writer.for_people(',')
+  sheet.write_row([
+    "Player", "Position", "Club", "League", "Minutes", "Rating", "Calculated", "Last year",
+    "Change", "Explanation",
+  ])
+  for rated in players {
+    player = rated.player
+    sheet.write_row([
+      player.name,
+      player.position.name,
+      player.clubs(),
+      player.leagues(),
+      "{player.stints.minutes()}",
+      "{rated.rating}",
+      "{rated.grade.rating}",
+      rated.last_year.map(rating => "{rating}") else "",
+      rated.change().map(change => "{change}") else "",
+      story(rated, ratings.groups[rated.group], recipe).join(" "),
+    ])
+  }
+
+  // Without this mark, Excel misreads accents.
+  "\u{feff}{sheet.take_text()}"
+}
