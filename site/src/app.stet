@@ -1,4 +1,5 @@
 // Ratings Desk turns a season's statistics into a sports game's ratings.
+import widgets/dialog
 import widgets/shortcuts { Command }
 import widgets/toasts
 import widgets/tooltips
@@ -34,6 +35,7 @@ view Page() {
     <main><Screens/></main>
     <PlayerSheet/>
     <PasteDialog/>
+    <dialog.ConfirmDialog/>
     <toasts.ToastList/>
     <tooltips.Tooltips/>
   </div>

@@ -30,3 +30,12 @@ pub fn explained(players: [Rated], ratings: Ratings, recipe: Recipe) -> Text {
   // Without this mark, Excel misreads accents.
   "\u{feff}{sheet.take_text()}"
 }
+
+// Just the names and the ratings, to compare with next year.
+pub fn bare(players: [Rated]) -> Text {
+  var sheet = csv.Writer.for_people(',', line_ending: :lf)
+  sheet.write_row(["Player", "Rating"])
+  for rated in players { sheet.write_row([rated.player.name, "{rated.rating}"]) }
+
+  sheet.take_text()
+}

@@ -2,6 +2,7 @@ import icons { Icon }
 import ../desk
 import ./export_menu { ExportMenu }
 import ./paste_dialog { open_paste_dialog }
+import ./project_menu { ProjectMenu }
 
 pub view TopBar() {
   <header class="bar">
@@ -26,6 +27,7 @@ pub view TopBar() {
       >
         <Icon name={icons.redo_2}/>
       </button>
+      <ProjectMenu/>
       <button class="ghost" aria-label="Paste a table" on.click={open_paste_dialog(:new_table)}>
         <Icon name={icons.clipboard_paste}/><span class="wide-only">"Paste a table"</span>
       </button>
