@@ -520,3 +520,50 @@ dialog.paste {
 
 .stats { grid-template-columns: repeat(auto-fit, minmax(5.5rem, 1fr)); gap: 0.5rem 1rem; margin: 0 }
 .stats > div { padding: 0; border: 0 }
+
+/* Narrow windows */
+
+.fold { display: none }
+
+@media (max-width: 56rem) {
+  .desk { grid-template: "bar" auto "steps" auto "main" 1fr / minmax(0, 1fr) }
+  .bar > p { display: none }
+  main { padding-inline: 1rem }
+
+  .pipeline {
+    position: static;
+    grid-template-columns: minmax(0, 1fr);
+    height: auto;
+    padding-block: 0.6rem;
+    border-inline-end: 0;
+    border-bottom: 1px solid var(--border);
+
+    &:not(.unfolded) > :not(.fold), hgroup h2 { display: none }
+    &.unfolded .fold svg { rotate: 180deg }
+  }
+
+  .fold {
+    display: flex;
+    align-items: center;
+    gap: 0.6rem;
+
+    span { flex: 1; color: var(--muted-foreground); font-size: 0.86rem }
+  }
+}
+
+@media (max-width: 34rem) {
+  .bar { gap: 0.25rem; padding-inline: 0.75rem }
+  .bar h1 span { position: absolute; clip-path: inset(50%) }
+  .tools { gap: 0 }
+  [role="tab"] .badge { display: none }
+  .movers { grid-template-columns: minmax(0, 1fr) auto auto 2.2rem }
+  .arrow { display: none }
+  .spread-controls { grid-template-columns: 1fr }
+  .spread-controls .inline { justify-content: start }
+  .banner { grid-template-areas: "shield who close" "stops stops stops"; gap: 0.8rem; padding: 1rem }
+  .banner h2 { font-size: 1.3rem }
+  .shield { width: 5rem; height: 6.2rem }
+  .shield b { font-size: 2.2rem }
+  .stops li { padding-inline-start: 0.85rem }
+  .sheet-body { padding-inline: 1rem }
+}

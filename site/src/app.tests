@@ -21,3 +21,22 @@ test "the table of ratings is as wide as the charts above it" {
   (table, charts) = (tab.bounding_box(css(".players table")), tab.bounding_box(css(".charts")))
   expect (table.x - charts.x).abs() < 1.0 and (table.width - charts.width).abs() < 1.0
 }
+
+test "every screen fits a phone, where the steps unfold" {
+  tab = open_tab("/")
+  tab.resize(375, 760)
+  for screen in ["Ratings", "Changes", "Weights", "Overrides", "Tables"] {
+    helpers.show(tab, screen)
+    expect not tab.overflows_horizontally(css("html"))
+  }
+
+  expect not tab.is_visible("Pull to average")
+  tab.click("Show the steps")
+  expect tab.is_visible("Pull to average") and not tab.overflows_horizontally(css("html"))
+}
+
+test "nothing that's clicked or typed at random breaks the page" {
+  set_time_limit(120s)
+  tab = open_desk()
+  tab.run_random_steps(150)
+}

@@ -1,12 +1,21 @@
 // The steps, to switch on and off, to tune, and to drag into another order.
 import extra/sortable { Sortable }
+import icons { Icon }
 import ../desk
 import ../rules/recipe { RateMinutes, Stage }
 import ../words
 import ./slider { Slider }
 
 pub view Pipeline() {
-  <aside class="pipeline" aria-label="Steps">
+  // In a narrow window the steps are above the ratings, and start folded.
+  var is_unfolded = false
+
+  <aside class="pipeline" class.unfolded={@is_unfolded} aria-label="Steps">
+    <button class="plain fold" aria-label="Show the steps" aria-expanded={@is_unfolded} on.click={@is_unfolded = not @is_unfolded}>
+      <b>"Steps"</b>
+      <span>{desk.stop_names.join(" → ")}</span>
+      <Icon name={icons.chevron_down}/>
+    </button>
     <hgroup>
       <h2>"Steps"</h2>
       <p>"Each statistic runs through them from the top. Drag one by its handle to reorder."</p>

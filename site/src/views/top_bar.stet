@@ -6,7 +6,7 @@ import ./project_menu { ProjectMenu }
 
 pub view TopBar() {
   <header class="bar">
-    <h1><Icon name={icons.shirt}/>"Ratings Desk"</h1>
+    <h1><Icon name={icons.shirt}/><span>"Ratings Desk"</span></h1>
     <p class="wide-only">"Season statistics in, game ratings out"</p>
     <div class="tools">
       <button
