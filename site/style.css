@@ -121,14 +121,19 @@ hgroup p, .hint { margin: 0; color: var(--muted-foreground); font-size: 0.86rem 
   h3 { margin: 0; font-size: 1rem }
 }
 
+/* This stays on one line, or the slider below it would jump while it's being dragged. */
 .effect {
+  display: flex;
+  min-width: 0;
+  white-space: pre;
   margin: 0;
   padding-top: 0.45rem;
   border-top: 1px dashed var(--border);
   color: var(--muted-foreground);
   font-size: 0.82rem;
 
-  b { display: inline-block; color: var(--foreground); font-weight: 600 }
+  b { color: var(--foreground); font-weight: 600 }
+  .who { overflow: hidden; text-overflow: ellipsis }
 }
 
 .inline {
@@ -372,9 +377,10 @@ dialog.player {
   margin-top: 0.4rem;
   padding: 0.75rem;
   border-radius: var(--radius);
-  background: var(--secondary);
+  border: 1px solid var(--border);
 
   label { width: 6.5rem }
+  button { align-self: end }
   .reason { flex: 1 1 12rem }
   .problem { flex-basis: 100% }
 }
@@ -448,6 +454,7 @@ dialog.paste {
 }
 
 .screen > p { margin: 0 }
+.welcome { color: var(--muted-foreground) }
 .transfers del { color: var(--muted-foreground) }
 
 /* The weights */

@@ -1,4 +1,4 @@
-import test_tabs { css, open_tab }
+import test_tabs { css, open_tab, role }
 import ./helpers { listed, open_desk, usual_list }
 
 with test_tabs
@@ -6,6 +6,7 @@ with test_tabs
 test "the first visit rates the invented season" {
   tab = open_tab("/")
   expect tab.count(css(".players .rating")) == 25
+  expect tab.is_visible(css(".welcome")) and not open_desk().is_visible(css(".welcome"))
 }
 
 test "the table lists each player once, with his clubs, minutes and change" {
@@ -14,6 +15,31 @@ test "the table lists each player once, with his clubs, minutes and change" {
   expect tab.texts(css(".players .clubs")) == ["Ash", "Ash, Elm", "Elm", "Ash", "Oak", "Elm"]
   expect tab.texts(css(".players .minutes")) == ["900", "2,700", "90", "2,700", "2,700", "2,700"]
   expect tab.texts(css(".players .change")) == ["0", "+2", "new", "+9", "−12", "−5"]
+}
+
+test "the table can be searched by club, and a player of two leagues is found under each" {
+  tab = open_desk()
+  tab.type("Search", "elm")
+  expect listed(tab) == "Ada 62, Cy 50, Ed 26"
+  tab.type("Search", "")
+  helpers.paste_table(tab, "Low", "Player,Club,Min,Goals\nGus,Oak,90,0")
+  tab.click("Filter by League")
+  tab.click(role(:checkbox, "Low"))
+  expect listed(tab) == "Gus 50, Di 38"
+}
+
+test "a saved project that can't be read is reported" {
+  tab = open_desk()
+  tab.store(:local, "project", "damaged")
+  tab.reload()
+  expect tab.is_visible("Your saved project couldn't be read, so this is the invented season.")
+}
+
+test "when the browser's storage is full, the designer is told" {
+  tab = open_desk()
+  tab.set_storage_full(true)
+  helpers.set_by_hand(tab, "Ed", "90")
+  expect tab.has_text(role(:alert), "couldn't be saved") and listed(tab).starts_with("Ed 90")
 }
 
 test "the table of ratings is as wide as the charts above it" {

@@ -17,6 +17,7 @@ var history = undo.History<Project>.new(100)
 var sliding: Text? = none
 
 pub live project = @store.value
+pub live is_save_unreadable = @store.is_unreadable
 pub live recipe = @project.recipe
 pub live scale = @recipe.scale
 pub live stop_names = @recipe.stop_names()

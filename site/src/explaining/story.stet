@@ -26,9 +26,11 @@ fn standing(rated: Rated, group: Group, score: F64) -> Text {
 }
 
 fn strengths(lines: [Working]) -> Text? {
-  best = lines.filter(line => line.points >= 0.05).max_by(line => line.points.ordered_bits())
-  worst = lines.filter(line => line.points <= -0.05).min_by(line => line.points.ordered_bits())
-  match (best.map(mention), worst.map(mention)) {
+  best = try lines.max_by(line => line.points.ordered_bits())
+  worst = try lines.min_by(line => line.points.ordered_bits())
+  gain = if best.points >= 0.05 { some(mention(best)) } else { none }
+  loss = if worst.points <= -0.05 { some(mention(worst)) } else { none }
+  match (gain, loss) {
     (some(good), some(bad)) => "The score gains most from {good}, and loses most from {bad}."
     (some(good), none) => "The score gains most from {good}."
     (none, some(bad)) => "The score loses most from {bad}."

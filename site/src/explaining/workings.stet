@@ -62,8 +62,9 @@ fn figures(recorded: Sample?, column: Column, average: Average, plan: Plan) -> L
   }
 
   all.push(if average.minutes == 0 { "–" } else { words.figure(average.value()) })
+  var so_far = Plan { before: plan.before, after: [] }
   for done in 0..=plan.after.size {
-    so_far = Plan { before: plan.before, after: plan.after[..done].list() }
+    so_far.after = plan.after[..done].list()
     all.push(words.percent(columns.outcome(recorded, column.sense, average, so_far)))
   }
 

@@ -8,13 +8,13 @@ import ./transfers { Listed }
 // `key` comes from the name, so it's the same in every season's tables.
 pub data Player { key key: Text, name: Text, position: Named, stints: Stints }
 
-pub fn Player.clubs(self) -> Text { listed(@stints.counted.map(row => row.club)) }
-pub fn Player.leagues(self) -> Text { listed(@stints.counted.map(row => row.league)) }
+pub fn Player.clubs(self) -> Text { once_each(@stints.counted.map(row => row.club)).join(", ") }
+pub fn Player.league_names(self) -> List<Text> { once_each(@stints.counted.map(row => row.league)) }
+pub fn Player.leagues(self) -> Text { @league_names().join(", ") }
 
-fn listed(names: [Text]) -> Text {
-  distinct(names.filter(name => not name.is_empty()).map(name => Named(name)))
-    .map(named => named.name)
-    .join(", ")
+fn once_each(names: [Text]) -> List<Text> {
+  given = names.filter(name => not name.is_empty())
+  distinct(given.map(name => Named(name))).map(named => named.name)
 }
 
 // Each list is in the order of first appearance.

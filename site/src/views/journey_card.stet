@@ -74,6 +74,11 @@ pub view JourneyCard() {
       @players.min_by(rated => @frame.distance(rated, x, y).to_int_clamped())?.player.key
   }
 
+  fn open_nearest(event: PointerEvent) {
+    point(event)
+    if @pointed_at is some(key) { open_player(key) }
+  }
+
   <section class="card journeys">
     <header>
       <h2>"Through the steps"</h2>
@@ -82,23 +87,21 @@ pub view JourneyCard() {
         <span class="key thin">"Under {thin_minutes} minutes"</span>
       </p>
     </header>
-    <svg
-      class="chart"
-      viewBox="0 0 {chart_width} {chart_height}"
-      role="img"
-      aria-label="Each player's rating after each step"
-      on.pointermove={point(event)}
-      on.click={
-        point(event)
-        if @pointed_at is some(key) { open_player(key) }
-      }
-    >
-      <Axes frame={@frame}/>
-      for rated in @players key rated.player.key {
-        <path class.thin={rated.player.stints.minutes() < thin_minutes} d={@frame.path(rated)}/>
-      }
-      if @picked is some(rated) { <PickedLine frame={@frame} rated={rated}/> }
-    </svg>
+    // A click is only a shortcut. The keyboard opens a player from the caption or the table.
+    <div role="presentation" on.pointermove={point(event)} on.click={open_nearest(event)}>
+      <svg
+        class="chart"
+        viewBox="0 0 {chart_width} {chart_height}"
+        role="img"
+        aria-label="Each player's rating after each step"
+      >
+        <Axes frame={@frame}/>
+        for rated in @players key rated.player.key {
+          <path class.thin={rated.player.stints.minutes() < thin_minutes} d={@frame.path(rated)}/>
+        }
+        if @picked is some(rated) { <PickedLine frame={@frame} rated={rated}/> }
+      </svg>
+    </div>
     if @picked is some(rated) {
       <p class="hint caption">
         <PlayerLink player={rated.player.key} name={rated.player.name}/>

@@ -1,6 +1,6 @@
 // The steps, to switch on and off, to tune, and to drag into another order.
-import extra/sortable { Sortable }
 import icons { Icon }
+import extra/sortable { Sortable }
 import ../desk
 import ../rules/recipe { RateMinutes, Stage }
 import ../words
@@ -11,7 +11,12 @@ pub view Pipeline() {
   var is_unfolded = false
 
   <aside class="pipeline" class.unfolded={@is_unfolded} aria-label="Steps">
-    <button class="plain fold" aria-label="Show the steps" aria-expanded={@is_unfolded} on.click={@is_unfolded = not @is_unfolded}>
+    <button
+      class="plain fold"
+      aria-label="Show the steps"
+      aria-expanded={@is_unfolded}
+      on.click={@is_unfolded = not @is_unfolded}
+    >
       <b>"Steps"</b>
       <span>{desk.stop_names.join(" → ")}</span>
       <Icon name={icons.chevron_down}/>
@@ -78,8 +83,9 @@ fn switch_step(stage: Stage, is_on: Bool) {
 view StepEffect(at: Size) {
   <p class="effect">
     if desk.ratings.effect(at) is some(effect) {
-      "Moves {effect.moved.with_noun("rating", "ratings")} · most: "
-      <b>"{effect.furthest} {words.signed(effect.by)}"</b>
+      <span>"Moves {effect.moved}, led by "</span>
+      <b class="who">"{effect.furthest} "</b>
+      <b>{words.signed(effect.by)}</b>
     } else {
       "Moves no ratings"
     }

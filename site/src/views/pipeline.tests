@@ -7,9 +7,9 @@ test "each step says whose rating it moves" {
   // The journeys are Ada 62 38 50 62, Bo 50 50 62 74, Cy 26 74 74 50, Di 74 62 38 38 and Ed 38 26
   // 26 26.
   expect open_desk().texts(css(".effect")) == [
-    "Moves 4 ratings · most: Cy +48",
-    "Moves 3 ratings · most: Di −24",
-    "Moves 3 ratings · most: Cy −24",
+    "Moves 4, led by Cy +48",
+    "Moves 3, led by Di −24",
+    "Moves 3, led by Cy −24",
     "Moves no ratings",
   ]
 }

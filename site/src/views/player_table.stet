@@ -12,7 +12,7 @@ data Line {
   name: Text,
   clubs: Text,
   position: Text,
-  league: Text,
+  leagues: List<Text>,
   minutes: Int,
   change: Int?,
   rating: Int,
@@ -28,7 +28,7 @@ fn line_of(rated: Rated) -> Line {
     name: player.name,
     clubs: player.clubs(),
     position: player.position.name,
-    league: player.leagues(),
+    leagues: player.league_names(),
     minutes: player.stints.minutes(),
     change: rated.change(),
     rating: rated.rating,
@@ -42,7 +42,7 @@ pub view PlayerTable() {
     column("rating", "Rating", cell_class: "card-top", searchable: false),
     column("change", "Change", searchable: false),
     column("position", "Position", filter: true),
-    column("league", "League", filter: true),
+    column("leagues", "League", filter: true),
     column("minutes", "Minutes", searchable: false),
   ]
   live lines = desk.ratings.players.map(line_of)

@@ -2,6 +2,7 @@
 import widgets/tabs
 import ../desk
 import ../rules/columns { max_players }
+import ../sample/sample
 import ./changes_screen { ChangesScreen }
 import ./journey_card { JourneyCard }
 import ./overrides { OverrideList }
@@ -37,6 +38,11 @@ pub view Screens() {
     }
   </tabs.Tabs>
   <tabs.Panel id="screens" class="screen">
+    if desk.is_save_unreadable {
+      <p class="alert danger">
+        "Your saved project couldn't be read, so this is the invented season."
+      </p>
+    }
     if desk.roster.rows_left_out > 0 {
       <p class="alert warning">
         "Only the first {max_players.with_commas()} rows are rated, which leaves out {desk.roster.rows_left_out.with_commas()}."
@@ -73,6 +79,13 @@ view NoPlayers() {
 }
 
 view RatingsScreen() {
+  if desk.tables.all(sample.is_invented) {
+    <p class="welcome">
+      "These players are invented. Try the steps, open a player to see the reasons for his number, or "
+      <button class="link" on.click={open_paste_dialog(:new_table)}>"paste your own season"</button>
+      "."
+    </p>
+  }
   <div class="charts"><JourneyCard/><SpreadCard/></div>
   <PlayerTable/>
 }

@@ -6,8 +6,8 @@ import ../rules/steps { one }
 import ./slider { Slider }
 
 const chart_width = 400.0
-const floor = 112.0
-const tallest = 104.0
+const floor = 138.0
+const tallest = 130.0
 
 pub view SpreadCard() {
   <section class="card spread">
@@ -45,7 +45,7 @@ view Histogram() {
 
   <svg
     class="chart"
-    viewBox="-8 0 {chart_width + 16.0} 130"
+    viewBox="-8 0 {chart_width + 16.0} {floor + 18.0}"
     role="img"
     aria-label="Players at each rating"
   >
@@ -63,7 +63,7 @@ view Histogram() {
     }
     <polyline class="wanted" points={@bars.map(bar => top_of_wanted(bar)).join(" ")}/>
     for tick in histogram.ticks(desk.scale.lowest, desk.scale.highest) {
-      <text x={(x(tick) + x(tick + 1)) / 2.0} y="126" text-anchor="middle">"{tick}"</text>
+      <text x={(x(tick) + x(tick + 1)) / 2.0} y={floor + 14.0} text-anchor="middle">"{tick}"</text>
     }
   </svg>
 }

@@ -16,11 +16,11 @@ test "the chart has a bar for each range of ratings, as tall as its count" {
   })
 
   expect bars == [
-    "1 player rated 24 to 26: 52",
-    "1 player rated 36 to 38: 52",
-    "2 players rated 48 to 50: 104",
-    "1 player rated 60 to 62: 52",
-    "1 player rated 72 to 74: 52",
+    "1 player rated 24 to 26: 65",
+    "1 player rated 36 to 38: 65",
+    "2 players rated 48 to 50: 130",
+    "1 player rated 60 to 62: 65",
+    "1 player rated 72 to 74: 65",
   ]
 }
 
