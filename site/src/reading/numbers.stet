@@ -6,6 +6,22 @@ pub fn is_missing(cell: Str) -> Bool {
   unicode.name_key(cell) is "" | "-" | "–" | "—" | "n/a" | "na" | "?"
 }
 
+// Whether a column is written the continental way, in which 1.234 is over a thousand and 1,250 is
+// not. One such cell can't say, so this looks for a "12,5", or for a "980" beside the "1.234".
+pub fn has_decimal_commas(cells: [Str]) -> Bool {
+  dotted = cells.filter(cell => cell.has('.'))
+  cells.any(cell => cell.has(',') and read(cell) is not none and not is_grouped(cell.cut('.').0, ','))
+    or (dotted.all(cell => is_grouped(cell, '.'))
+      and not cells.any(cell => cell.has(','))
+      and cells.any(cell => cell.size == 3 and cell.parse_digits(10) is not none))
+}
+
+// Reads a cell of a column for which `has_decimal_commas` is true.
+pub fn read_continental(cell: Str) -> F64? {
+  ungrouped = if is_grouped(cell.cut(',').0, '.') { cell.replace(".", "") } else { Text(cell) }
+  read(ungrouped.replace(",", "."))
+}
+
 // Reads "1,234", "12.5", "12,5", ".312", "85%" and "-3".
 pub fn read(cell: Str) -> F64? {
   bare = without_spaces(cell).replace("−", "-")

@@ -23,7 +23,7 @@ pub data Sheet {
   notes: List<Text>,
 }
 
-data StatColumn { at: Size, stat: Named }
+data StatColumn { at: Size, stat: Named, is_continental: Bool }
 
 // `title` is the league of any row that doesn't name its own.
 pub fn Sheet.read(title: Str, text: Str) -> Sheet {
@@ -71,9 +71,10 @@ fn stat_columns(table: Grid) -> List<StatColumn> {
       continue
     }
 
-    filled = table.lines.count(line => not numbers.is_missing(line.cell(at)))
-    numeric = table.lines.count(line => numbers.read(line.cell(at)) is not none)
-    if 2 * numeric > filled { found.push(StatColumn { at, stat }) }
+    filled = table.lines.map(line => line.cell(at)).filter(cell => not numbers.is_missing(cell))
+    if 2 * filled.count(cell => numbers.read(cell) is not none) > filled.size {
+      found.push(StatColumn { at, stat, is_continental: numbers.has_decimal_commas(filled) })
+    }
   }
 
   found
@@ -95,7 +96,8 @@ fn read_cells(line: Line, found: [StatColumn], edit notes: List<Text>) -> Map<Te
   for column in found {
     cell = line.cell(column.at)
     if numbers.is_missing(cell) { continue }
-    number = numbers.read(cell) else {
+    read = if column.is_continental { numbers.read_continental(cell) } else { numbers.read(cell) }
+    number = read else {
       notes.push(
         "Line {line.number}: {column.stat.name} is “{cell}”, so it counts as not recorded."
       )

@@ -30,6 +30,17 @@ test "commas and semicolons separate cells too, and a row can name its league" {
   expect row.league == "Isles" and row.cells.get("xg") == 1_500_000
 }
 
+test "a column's other cells decide whether 1.234 or 1,250 is over a thousand" {
+  for (first, second, thousandths) in [
+    ("1.234", "980", 1_234_000), ("1.234", "0.98", 1234), ("1.234", "1", 1234),
+    ("1.234", "12,5", 1_234_000), ("1,250", "980", 1_250_000), ("1,250", "1,3", 1250),
+    ("1,250", "1,300.5", 1_250_000), ("12.5", "980", 12_500),
+  ] {
+    sheet = Sheet.read("Coast", "Player;Min;Passes\nAda;90;{first}\nBo;90;{second}")
+    expect sheet.entries[0].row.cells.get("passes") == thousandths * 1000
+  }
+}
+
 test "whatever is left out or changed gets a note" {
   sheet = Sheet.read(
     "Coast",
