@@ -4,7 +4,8 @@ import ../rules/steps { Sense }
 
 pub table Role | label: Str | names: Str {
   player       | "Player"   | "player|name|player name"
-  tag          | "ID"       | "id|player id|born|dob"
+  born         | "Born"     | "born|year of birth|birth year"
+  id           | "ID"       | "id|player id"
   position     | "Position" | "pos|position"
   club         | "Club"     | "club|team|squad|tm"
   league       | "League"   | "league|lg|comp|competition|division"

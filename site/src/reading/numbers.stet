@@ -10,7 +10,9 @@ pub fn is_missing(cell: Str) -> Bool {
 // not. One such cell can't say, so this looks for a "12,5", or for a "980" beside the "1.234".
 pub fn has_decimal_commas(cells: [Str]) -> Bool {
   dotted = cells.filter(cell => cell.has('.'))
-  cells.any(cell => cell.has(',') and read(cell) is not none and not is_grouped(cell.cut('.').0, ','))
+  cells.any(
+    cell => cell.has(',') and read(cell) is not none and not is_grouped(cell.cut('.').0, ',')
+  )
     or (dotted.all(cell => is_grouped(cell, '.'))
       and not cells.any(cell => cell.has(','))
       and cells.any(cell => cell.size == 3 and cell.parse_digits(10) is not none))

@@ -2,6 +2,7 @@
 import unicode
 import ../rules/columns { max_players }
 import ../rules/stints { Stints }
+import ./numbers
 import ./sheet { Entry, Named, Sheet }
 import ./transfers { Listed }
 
@@ -56,11 +57,10 @@ pub fn Roster.of(sheets: [Sheet]) -> Roster {
 }
 
 fn gather(entries: [(Size, Entry)]) -> List<Player> {
-  shared = shared_names(entries)
+  names = full_names(entries)
   var found = Map<Text, (Text, List<Listed>)>()
-  for (table, entry) in entries {
-    is_shared = shared.has(unicode.name_key(entry.name)) and not entry.tag.is_empty()
-    name = if is_shared { "{entry.name} ({entry.tag})" } else { copy entry.name }
+  for at, (table, entry) in entries {
+    name = names[at]
     found.get_or_insert(unicode.name_key(name), (name, [])).1.push(Listed { table, row: entry.row })
   }
 
@@ -73,14 +73,32 @@ fn gather(entries: [(Size, Entry)]) -> List<Player> {
   players
 }
 
-// The names that one table gives to two ids. Tables aren't compared, since each league may have
-// ids of its own.
-fn shared_names(entries: [(Size, Entry)]) -> Set<Text> {
-  var tags = Map<(Size, Text), Text>(), shared = Set<Text>()
-  for (table, entry) in entries {
-    if entry.tag.is_empty() { continue }
+// Each entry's name, with his year of birth or his id added if someone else has that name. Years
+// are compared across the tables, but ids only within one, since each league may have its own.
+fn full_names(entries: [(Size, Entry)]) -> List<Text> {
+  by_birth = shared_names(entries.map(((_, entry)) => (Size(0), entry.name[..], entry.born[..])))
+  by_id = shared_names(entries.map(((table, entry)) => (table, entry.name[..], entry.id[..])))
+  entries.map(((_, entry)) => {
     key = unicode.name_key(entry.name)
-    if tags.get_or_insert((table, key), entry.tag) != entry.tag { shared.add(key) }
+    tag = if by_birth.has(key) {
+      entry.born[..]
+    } else if by_id.has(key) {
+      entry.id[..]
+    } else {
+      ""
+    }
+
+    if numbers.is_missing(tag) { copy entry.name } else { "{entry.name} ({tag})" }
+  })
+}
+
+// The names that have two different tags within one scope.
+fn shared_names(tagged: [(Size, Str, Str)]) -> Set<Text> {
+  var first_tags = Map<(Size, Text), Text>(), shared = Set<Text>()
+  for (scope, name, tag) in tagged {
+    if numbers.is_missing(tag) { continue }
+    key = unicode.name_key(name)
+    if first_tags.get_or_insert((scope, key), tag) != tag { shared.add(key) }
   }
 
   shared

@@ -59,11 +59,24 @@ test "a second table for a league adds its columns, and not its minutes" {
   expect found.stats.map(stat => stat.name) == ["Goals", "Tackles"]
 }
 
-test "namesakes are told apart by an id" {
+test "namesakes are told apart by their years of birth" {
   text =
     "Player,Born,Club,Min,Goals\nDanilo,1991,Ash,900,1\nDanilo,2001,Elm,800,4\nAda,1999,Ash,90,0"
   expect roster([("Coast", text)]).players.map(player => player.name)
     == ["Danilo (1991)", "Danilo (2001)", "Ada"]
+}
+
+test "a year of birth separates namesakes in two leagues, but each league's own id doesn't" {
+  for (column, names) in [("Born", "Danilo (1991), Danilo (2001)"), ("ID", "Danilo")] {
+    top = "Player,{column},Club,Min,Goals"
+    found =
+      roster([("Coast", "{top}\nDanilo,1991,Ash,900,1"), ("Isles", "{top}\nDanilo,2001,Elm,800,4")])
+    expect found.players.map(player => player.name).join(", ") == names
+  }
+
+  text = "Player,ID,Club,Min,Goals\nDanilo,7,Ash,900,1\nDanilo,8,Elm,800,4"
+  expect roster([("Coast", text)]).players.map(player => player.name)
+    == ["Danilo (7)", "Danilo (8)"]
 }
 
 test "a player's position is that of his longest row" {

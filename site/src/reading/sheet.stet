@@ -13,8 +13,8 @@ pub data Named { key key: Text, name: Text }
 
 pub fn Named.new(name: Str) -> Named { Named { key: unicode.name_key(name), name } }
 
-// `tag` is an id or a year of birth, which tells namesakes apart.
-pub data Entry { name: Text, tag: Text, row: Row }
+// `born` and `id` tell namesakes apart, and are empty if the table doesn't have them.
+pub data Entry { name: Text, born: Text, id: Text, row: Row }
 
 pub data Sheet {
   stats: List<Named>,
@@ -81,7 +81,7 @@ fn stat_columns(table: Grid) -> List<StatColumn> {
 }
 
 fn unused(table: Grid, found: [StatColumn]) -> List<Text> {
-  roles = [headers.Role.player, :tag, :position, :club, :league, :minutes]
+  roles = [headers.Role.player, :born, :id, :position, :club, :league, :minutes]
   used = roles.filter_map(role => table.column(role)) + found.map(column => column.at)
   var names = List<Text>()
   for at, header in table.headers {
@@ -129,7 +129,8 @@ fn read_entry(
   names_a_league = not numbers.is_missing(league) and not headers.is_total_label(league)
   Entry {
     name: line.cell(table.column(:player)),
-    tag: line.cell(table.column(:tag)),
+    born: line.cell(table.column(:born)),
+    id: line.cell(table.column(:id)),
     row: Row {
       club: if numbers.is_missing(club) { "" } else { club },
       league: if names_a_league { league } else { title },

@@ -80,7 +80,7 @@ view TableForm(table: Table?) {
       text={edit @text}
       preview={@preview}
       example="Player,Pos,Club,Minutes,Goals,Assists\nAda Roe,FW,Ashby,2430,14,6"
-      help="From a spreadsheet, a web page or a CSV file. It needs columns for Player and Minutes, and can have Position, Club, League and ID. Other columns of numbers are statistics."
+      help="From a spreadsheet, a web page or a CSV file. It needs columns for Player and Minutes, and can have Position, Club, League and Born. Other columns of numbers are statistics."
     />
     if @offers_to_drop {
       <label>

@@ -90,7 +90,7 @@ view Transfers() {
   <hgroup>
     <h2>"Transfers"</h2>
     <p>
-      "Rows with the same name are one player. If two people share a name, add an ID or Born column."
+      "Rows with the same name are one player. If two people share a name, give their years in a Born column, or edit one name."
     </p>
   </hgroup>
   <PlainTable
