@@ -78,7 +78,6 @@ pub proof fn better_player_is_never_lower(
   }
 
   prove everyone[better] >= everyone[worse]
-  standing_keeps_order(everyone, everyone[worse], everyone, everyone[better])
   curve_keeps_order(
     curve,
     standing(everyone[worse], everyone),

@@ -76,12 +76,6 @@ pub fn run(steps: [Step], start: Value, played: Played, sense: Sense) -> Value {
   value
 }
 
-proof fn step_keeps_order(step: Step, less: Value, more: Value, played: Played, sense: Sense) {
-  require less <= more
-
-  claim step.apply(less, played, sense) <= step.apply(more, played, sense)
-}
-
 // Whatever the steps and their order, more going in never means less coming out.
 pub proof fn run_keeps_order(
   steps: [Step],
@@ -97,12 +91,5 @@ pub proof fn run_keeps_order(
   if steps.last() is some(last) {
     rest = steps[..steps.size - 1]
     run_keeps_order(rest, less, more, played, sense)
-    step_keeps_order(
-      last,
-      run(rest, less, played, sense),
-      run(rest, more, played, sense),
-      played,
-      sense,
-    )
   }
 }

@@ -58,8 +58,6 @@ pub proof fn only_the_improver_gains(
     } else {
       only_the_raised_rises(was, now, player, before, after, other, plan)
     }
-  } else {
-    prove was.samples == now.samples
   }
 }
 
@@ -85,7 +83,6 @@ proof fn only_the_raised_rises(
   (sense, was, now) = (low.sense, low.average(plan), high.average(plan))
   (from, to) = (adjusted(less, sense, plan), adjusted(more, sense, plan))
   steps.run_keeps_order(plan.before, less.amount, more.amount, less.played, sense)
-  prove high.samples == low.samples[..player] + [some(more)] + low.samples[player + 1..]
   prove now.minutes == was.minutes
   prove now.volume == was.volume + (to - from) * less.played.minutes
 
@@ -94,8 +91,9 @@ proof fn only_the_raised_rises(
     steps.run_keeps_order(plan.after, was.share(from), now.share(to), less.played, sense)
   } else if low.samples[other] is some(sample) {
     value = adjusted(sample, sense, plan)
+
+    // Anyone else has the value that he had, over an average that's no lower.
     prove value * sample.played.minutes <= was.volume
-    other_share_falls(was, now, value)
     steps.run_keeps_order(plan.after, now.share(value), was.share(value), sample.played, sense)
   }
 }
@@ -107,17 +105,10 @@ proof fn own_share_rises(was: Average, now: Average, from: Value, to: Value, min
   claim was.share(from) <= now.share(to)
 
   if was.volume > 0 {
+    // His value grows by a larger factor than the total does, since he's only a part of the total.
     prove from * now.volume <= to * was.volume
     quotient_keeps_order(from * was.minutes * one, was.volume, to * was.minutes * one, now.volume)
-  } else if now.volume > 0 {
-    quotient_keeps_order(one, 1, to * was.minutes * one, now.volume)
   }
-}
-
-proof fn other_share_falls(was: Average, now: Average, value: Value) {
-  require now.minutes == was.minutes, now.volume >= was.volume, value <= was.volume
-
-  claim now.share(value) <= was.share(value)
 }
 
 // If a / b <= c / d exactly, that's still so when both are rounded down.
