@@ -15,6 +15,7 @@ test "the table lists each player once, with his clubs, minutes and change" {
   expect tab.texts(css(".players .clubs")) == ["Ash", "Ash, Elm", "Elm", "Ash", "Oak", "Elm"]
   expect tab.texts(css(".players .minutes")) == ["900", "2,700", "90", "2,700", "2,700", "2,700"]
   expect tab.texts(css(".players .change")) == ["0", "+2", "new", "+9", "−12", "−5"]
+  expect tab.texts(css(".players .up")) == ["+2", "+9"]
 }
 
 test "the table can be searched by club, and a player of two leagues is found under each" {

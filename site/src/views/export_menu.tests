@@ -72,6 +72,14 @@ test "the report has the largest changes, the method and everyone's workings" {
   ])
 }
 
+test "the report gives an override as the rating, with its reason" {
+  tab = open_desk()
+  set_by_hand(tab, "Ed", "90", "Cover star")
+  expect_in_order(export(tab, "Report"), [
+    "Ed</a><td>31<td>90<td>+59", "<b>90</b> Ed", "into 26", "Cover star",
+  ])
+}
+
 test "a name can't run as a script or a formula, and the export reads back as last year's" {
   tab = open_desk()
   paste_table(tab, "Odd", "Player,Min,Goals\n=1+1,90,1\n<script>x</script>,90,0")

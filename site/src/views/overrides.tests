@@ -19,6 +19,16 @@ test "an override outlasts new steps, a new spread and a reload" {
   expect override_cells(tab) == "Ed|Cover star|In use|36|90"
 }
 
+test "the override, and not the calculated rating, is shown everywhere" {
+  tab = open_desk()
+  set_by_hand(tab, "Ed", "90")
+  expect tab.attribute(css(".spread rect:last-of-type"), "data-tip") == "1 player rated 90 to 92"
+  show(tab, "Weights")
+  expect tab.texts(css(".leaders li > *")).join(" ") == "Ed 90 Bo 74 Ada 62 Gus 50"
+  tab.click("Ed")
+  expect tab.texts(css(".shield b")) == ["90"] and tab.is_visible("Why 90?")
+}
+
 test "an override has to be a whole number on the scale" {
   tab = open_desk()
   open_player(tab, "Ed")

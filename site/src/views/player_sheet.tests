@@ -25,6 +25,9 @@ test "a weakness is drawn to the left" {
   tab.press("escape")
   helpers.open_player(tab, "Di")
   expect tab.texts(css(".edges .number")) == ["+6.9"] and tab.count(css(".edges i.down")) == 0
+
+  // Half the track stands for ten points, unless a bar needs more.
+  expect (tab.attribute(css(".edges i"), "style") else "").contains("width: 34.")
 }
 
 test "a click on a line of the chart opens its player" {

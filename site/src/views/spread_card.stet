@@ -40,7 +40,8 @@ view Histogram() {
 
   fn height(players: F64) -> F64 { players * tallest / @peak }
   fn top_of_wanted(bar: Bar) -> Text {
-    "{(x(bar.first) + x(bar.last + 1)) / 2.0},{floor - height(bar.wanted)}"
+    middle = (x(bar.first) + x(bar.last + 1)) / 2.0
+    "{middle.to_fixed(1)},{(floor - height(bar.wanted)).to_fixed(1)}"
   }
 
   <svg

@@ -24,6 +24,15 @@ test "the chart has a bar for each range of ratings, as tall as its count" {
   ]
 }
 
+test "the dotted line is the spread that was asked for" {
+  // Six players spread evenly over 60 points are 0.3 to a bar, or 19.5 of the 130 that two take.
+  points = (open_desk().attribute(css(".spread polyline"), "points") else "").split(' ')
+    .list()
+    .map(point => Text(point))
+  expect points.count(point => point.ends_with(",118.5")) == 19
+  expect points[0] == "5.9,138.0" and points[16] == "196.0,118.5"
+}
+
 test "the middle, the width and the shape each move the ratings" {
   tab = open_desk()
   tab.type("Middle rating", "60")
