@@ -1,4 +1,5 @@
 // Ratings Desk turns a season's statistics into a sports game's ratings.
+import site
 import widgets/dialog
 import widgets/shortcuts { Command }
 import widgets/toasts
@@ -9,6 +10,9 @@ import ./views/pipeline { Pipeline }
 import ./views/player_sheet { PlayerSheet }
 import ./views/screens { Screens }
 import ./views/top_bar { TopBar }
+
+// The built site works in any folder.
+const config = site.Config { base: "./" }
 
 type Shortcut = undo | redo
 

@@ -66,6 +66,9 @@ view StepCard(stage: Stage) {
     </label>
     if @place is some(at) {
       match stage {
+        :rate if desk.recipe.has_late_rates() => <p class="hint">
+          "Counted per the average minutes played at each position."
+        </p>
         :rate => <RateSettings/>
         :league => <LeagueSettings/>
         :pull => <PullSettings/>
