@@ -390,22 +390,14 @@ dialog.player {
 /* Pasting */
 
 dialog.paste {
+  --code-min-height: 13rem;
+  --code-max-height: 13rem;
   width: min(46rem, calc(100vw - 2rem));
   max-width: none;
 
   form { max-width: none; grid-template-columns: minmax(0, 1fr) }
   h2 { font-size: 1.2rem }
   .drop-zone { padding: 0; border: 0 }
-
-  textarea {
-    display: block;
-    width: 100%;
-    height: 14rem;
-    field-sizing: fixed;
-    font-family: ui-monospace, monospace;
-    font-size: 0.88rem;
-    white-space: pre;
-  }
 }
 
 .paste-help { display: flex; align-items: start; justify-content: space-between; gap: 1rem }

@@ -1,6 +1,7 @@
 // The dialog in which a season table, or last year's ratings, are pasted or corrected.
 import icons { Icon }
 import uploads
+import extra/code_view
 import widgets/dialog
 import widgets/toasts
 import ../desk
@@ -130,14 +131,17 @@ view PasteBox(edit text: Text, preview: Preview, example: Str, help: Str) {
     }
   }
 
-  <uploads.DropZone on.files={load(value)}>
-    <textarea
+  // Escape frees the Tab key to leave the field, so there it mustn't close the dialog too.
+  <uploads.DropZone on.files={load(value)} on.keydown.escape={event.prevent_default()}>
+    // A spreadsheet copies a picture of its cells along with their text, and that's no file to
+    // open.
+    <code_view.CodeField
       aria-label="Table"
-      wrap="off"
-      spellcheck="false"
       placeholder={example}
+      indent="\t"
       value={edit @text}
-    ></textarea>
+      on.paste={if not event.text.is_empty() { event.stop_propagation() }}
+    />
   </uploads.DropZone>
   <div class="paste-help">
     <p class="hint">{help}</p>

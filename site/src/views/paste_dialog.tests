@@ -32,6 +32,15 @@ test "a table that can't be read says why, and can't be saved" {
   expect tab.value("Table") == ""
 }
 
+test "the keyboard can leave the table's field without losing what was pasted" {
+  tab = open_desk()
+  tab.click("Paste a table")
+  tab.paste("Table", keepers)
+  tab.press("escape")
+  tab.press("tab")
+  expect tab.value("Table") == keepers and not tab.is_focused("Table")
+}
+
 test "pasting a table twice counts it once" {
   tab = open_desk()
   paste_table(tab, "Top", helpers.small_season().tables[0].text)
