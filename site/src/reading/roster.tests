@@ -91,3 +91,8 @@ test "rows past the limit are left out, and counted" {
   found = roster([("Coast", text)])
   expect (found.players.size, found.rows_left_out) == (5000, 3)
 }
+
+test "a hyphenated position is one position, in capitals or not" {
+  found = roster([("Coast", "{header}\nAda,Centre-Back,Ash,90,0\nBo,CENTRE-BACK,Ash,90,0")])
+  expect found.positions.map(position => position.name) == ["Centre-Back"]
+}

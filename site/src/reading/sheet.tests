@@ -90,3 +90,15 @@ test "any cells can be tried" (rows: List<List<Text>>) {
   text = "Player\tClub\tMin\tPos\tGoals\n" + rows.map(cells => cells.join("\t")).join("\n")
   _ = Sheet.read("Coast", text) catch _ { return }
 }
+
+test "a hyphen parts positions only if every part is short" {
+  for (cell, position) in [
+    ("SG-PG", "SG"), ("F-C", "F"), ("FW,MF", "FW"), ("Fly-half", "Fly-half"),
+    ("Left-Back / Left Winger", "Left-Back"), ("SG - PG", "SG"), ("SG-PG/Point Guard", "SG"),
+    ("LWB-LB-LM", "LWB"), ("LB-RB-Wing", "LB-RB-Wing"), ("Wing-LB", "Wing-LB"), ("DÉF-MIL", "DÉF"),
+    ("DE\u{301}F-MIL", "DE\u{301}F"), ("-", ""),
+  ] {
+    sheet = Sheet.read("Coast", "Player;Pos;Min;Goals\nAda;{cell};90;1")
+    expect sheet.entries[0].row.position == position
+  }
+}

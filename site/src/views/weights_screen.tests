@@ -1,5 +1,6 @@
 import test_tabs { BrowserTab, css }
-import ../helpers { open_desk, show, small_season }
+import ../helpers { listed, open_desk, paste_table, show, small_season }
+import ../rules/project { Project }
 
 with test_tabs
 
@@ -40,4 +41,26 @@ test "a statistic that's a rate already isn't divided by minutes" {
   tab.type("Goals at FW", "0")
   tab.click("Slips: already a rate")
   expect leaders(tab) == "Al 50 Ben 50 Cal 50"
+}
+
+test "centre-backs are ranked and weighted apart from centre-forwards" {
+  var project = Project()
+  project.recipe.set_weight("centre", "goals", 0)
+  tab = open_desk(project)
+  paste_table(
+    tab,
+    "Top",
+    """
+      Player,Pos,Club,Min,Goals
+      Ada,Centre-Forward,Ash,2700,20
+      Bo,Centre-Forward,Elm,2700,8
+      Cy,Centre-Back,Ash,2700,4
+      Di,Centre-Back,Elm,2700,1
+      """,
+  )
+  expect listed(tab) == "Ada 74, Cy 74, Bo 62, Di 62"
+  show(tab, "Weights")
+  expect tab.texts(css(".weights th")).join("|")
+    == "Statistic|Centre-Forward|Centre-Back|Less is better|Already a rate"
+  expect tab.value("Goals at Centre-Forward") == "1" and tab.value("Goals at Centre-Back") == "1"
 }
