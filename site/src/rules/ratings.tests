@@ -129,3 +129,37 @@ test "a total row beside club rows changes nobody's rating" (
       .map(rated => (rated.player.key, rated.grade))
     == rate(table_of(rows), even_project()).players.map(rated => (rated.player.key, rated.grade))
 }
+
+// Many of these begin or end alike, and `cell` lists a second position for some.
+table Post       | position: Str    | cell: Str {
+  centre_back    | "Centre-Back"    | "Centre-Back"
+  centre_forward | "Centre-Forward" | "Centre-Forward/Left-Wing"
+  centre         | "Centre"         | "Centre, Left-Back"
+  left_back      | "Left-Back"      | "Left-Back / Left Winger"
+  left_wing_back | "Left-Wing-Back" | "Left-Wing-Back"
+  left_winger    | "Left Winger"    | "Left Winger"
+  fly_half       | "Fly-half"       | "Fly-half"
+  fly            | "Fly"            | "Fly-SH"
+  guard          | "SG"             | "SG-PG"
+  point_guard    | "PG"             | "PG-SG/Fly-half"
+}
+
+data Posted { post: Post, matches: Few, goals: Few }
+
+test "a player is rated just as if the other positions weren't there" (players: List<Posted>) {
+  header = "Player;Pos;Min;Goals\n"
+  lines = List.filled_by(players.size, i => {
+    player = players[i]
+    (player.post, "{i};{player.post.cell};{player.matches * 90};{player.goals}\n")
+  })
+
+  for post in Post.all {
+    own = lines.filter(line => line.0 == post)
+    if own.is_empty() { continue }
+    together = rate(header + lines.map(line => line.1).join(""), even_project())
+    for alone in rate(header + own.map(line => line.1).join(""), even_project()).players {
+      rated = find(together, alone.player.name)
+      expect rated.grade == alone.grade and rated.player.position.name == post.position
+    }
+  }
+}
