@@ -42,6 +42,8 @@ Reading the pasted text, and passing those figures to the proved code, is only t
 - its club lists two of his others, as in "Ash / Elm", or
 - it has no club, and he has a row with one in the same table or league.
 
+**Players at different positions are never ranked against each other.** This is only tested, on generated tables. A cell that lists several positions gives the first. Commas and slashes part them, and so does a hyphen where every part has at most three characters, as in "SG-PG". Otherwise a name keeps its hyphens, as "Centre-Back" does. Capitals make no difference.
+
 **Only tested:** that the scores are the right numbers (against sums done by hand, and a plain model in floats), that the ratings follow the spread, the explanations, the exports and all that the page draws. The proofs are about runs that finish, and don't rule out a panic.
 
     stet prove --thorough
@@ -54,7 +56,7 @@ Reading the pasted text, and passing those figures to the proved code, is only t
 - A total that has no club rows beside it is used. The Tables screen lists what was counted for each transfer, and warns if a club row seems to be missing. Check it if a real club is called "TOT", which has to be spelled out, or if one club's minutes happen to be the sum of the others'.
 - A player in two leagues gets their strengths blended by minutes, and the position of his longest row.
 - A statistic that wasn't recorded counts as average. One below 0 counts as 0, and one above a million as a million, with a note.
-- A new league starts at 100%, and a new statistic at a weight of 1. Whether less is better, and whether it's a rate already, are guessed from its name, and can be changed under Weights.
+- A new league starts at 100%, and a new statistic or position at weights of 1. Whether less of a statistic is better, and whether it's a rate already, are guessed from its name, and can be changed under Weights.
 - Rates may be taken after the pull or the cap, though that inflates thin records. The page warns of it.
 - Only the first 5,000 rows are rated. Sliders keep up with a thousand players, and lag at the limit.
 

@@ -142,9 +142,10 @@ fn read_entry(
   }
 }
 
-// "FW,MF" and "SG-PG" list the main position first.
+// "FW,MF" and "SG-PG" list the main position first, but "Centre-Back" is one name.
 fn first_position(cell: Str) -> Text {
   if numbers.is_missing(cell) { return "" }
-  (first, _) = cell.replace("/", ",").replace("-", ",").cut(',')
-  first.trim()
+  (first, _) = cell.replace("/", ",").cut(',')
+  is_list = first.split('-').all(part => unicode.grapheme_count(unicode.trim(part)) <= 3)
+  if is_list { first.cut('-').0.trim() } else { first.trim() }
 }
