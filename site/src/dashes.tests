@@ -1,0 +1,69 @@
+// A dash in a pasted table, which is 0 or not recorded, depending on the statistic.
+import test_tabs { BrowserTab, css, role }
+import ./helpers { listed, open_desk, open_player, paste_table, show }
+import ./rules/project { Project }
+
+with test_tabs
+
+fn forwards(last_cell: Str) -> Text {
+  "Player,Pos,Club,Min,Goals\nAda,FW,Ash,2700,12\nBo,FW,Ash,2700,1\nCy,FW,Elm,2700,{last_cell}"
+}
+
+// Pastes a table as "Top", and returns what its preview said.
+fn previewed(tab: BrowserTab, text: Str) -> Text {
+  tab.click("Paste a table")
+  tab.type(role(:field, "League"), "Top")
+  tab.type("Table", text)
+  preview = tab.texts(css(".preview .alert")).join(" ")
+  tab.click("Save")
+  preview
+}
+
+// Cy's goals in his workings, and in his row.
+fn shown_for_cy(tab: BrowserTab) -> (Text, Text) {
+  open_player(tab, "Cy")
+  shown = (tab.texts(css(".workings td"))[1], tab.texts(css(".rows td"))[4])
+  tab.click("Close")
+  shown
+}
+
+test "a forward with a dash for his goals is below one who scored" {
+  tab = open_desk(Project())
+  preview = previewed(tab, forwards("-"))
+  expect listed(tab) == "Ada 77, Bo 68, Cy 59" and shown_for_cy(tab) == ("0", "0")
+  expect preview
+    == "3 rows, with Goals. A dash counts as 0 in Goals, so empty any that means “unknown”."
+}
+
+test "an empty cell, n/a and a question mark are not recorded" {
+  set_time_limit(120s)
+  tab = open_desk(Project())
+  expect previewed(tab, forwards(each("", "n/a", "?"))) == "3 rows, with Goals."
+  expect listed(tab) == "Ada 77, Cy 68, Bo 59"
+}
+
+test "a dash is not recorded for as long as its statistic is marked as a rate" {
+  tab = open_desk(Project())
+  paste_table(tab, "Top", forwards("-"))
+  show(tab, "Weights")
+  tab.click("Goals: already a rate")
+  show(tab, "Ratings")
+  expect listed(tab) == "Ada 77, Cy 68, Bo 59" and shown_for_cy(tab) == ("–", "–")
+  expect previewed(tab, forwards("-")) == "3 rows, with Goals."
+  show(tab, "Weights")
+  tab.click("Goals: already a rate")
+  show(tab, "Ratings")
+  expect listed(tab) == "Ada 77, Bo 68, Cy 59"
+}
+
+test "a dash in a percentage is not recorded, and a column of dashes is unused" {
+  tab = open_desk(Project())
+  text = """
+    Player,Pos,Club,Min,Pass %,Saves
+    Ada,FW,Ash,2700,90,-
+    Bo,FW,Ash,2700,70,-
+    Cy,FW,Elm,2700,-,-
+    """
+  expect previewed(tab, text) == "3 rows, with Pass %. Not used: Saves."
+  expect listed(tab) == "Ada 77, Cy 68, Bo 59"
+}
