@@ -1,7 +1,11 @@
 // A dash in a pasted table, which is 0 or not recorded, depending on the statistic.
 import test_tabs { BrowserTab, css, role }
 import ./helpers { listed, open_desk, open_player, paste_table, show }
+import ./reading/roster { Roster }
+import ./reading/sheet { Sheet }
 import ./rules/project { Project }
+import ./rules/ratings { Ratings }
+import ./sample/sample
 
 with test_tabs
 
@@ -66,4 +70,21 @@ test "a dash in a percentage is not recorded, and a column of dashes is unused" 
     """
   expect previewed(tab, text) == "3 rows, with Pass %. Not used: Saves."
   expect listed(tab) == "Ada 77, Cy 68, Bo 59"
+}
+
+test "the invented season is rated the same with its zeros written as dashes" {
+  project = sample.season()
+  written = project.tables.map(table => Sheet.read(table.title, table.text))
+  dashed = project.tables.map(table => {
+    lines = table.text.lines().map(line => {
+      line.split(',').list().map(cell => Text(if cell == "0" { "-" } else { cell })).join(",")
+    })
+
+    Sheet.read(table.title, lines.join("\n"))
+  })
+
+  expect Ratings.of(Roster.of(dashed), project, Map()).players
+      .map(rated => (rated.player.key, rated.rating))
+    == Ratings.of(Roster.of(written), project, Map()).players
+      .map(rated => (rated.player.key, rated.rating))
 }

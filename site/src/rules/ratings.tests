@@ -1,7 +1,7 @@
 import ../reading/sheet { Sheet }
 import ./curve { Scale, Spread }
 import ./recipe { Stage }
-import ./steps { one }
+import ./steps { Sense, one }
 
 fn rate(text: Str, project: Project, last_year: Map<Text, Rating> = Map()) -> Ratings {
   Ratings.of(Roster.of([Sheet.read("Top", text)]), project, last_year)
@@ -161,5 +161,58 @@ test "a player is rated just as if the other positions weren't there" (players: 
       rated = find(together, alone.player.name)
       expect rated.grade == alone.grade and rated.player.position.name == post.position
     }
+  }
+}
+
+type Cell = number(Few) | zero | empty | unreadable
+
+table Dash | text: Str {
+  hyphen   | "-"
+  en       | "–"
+  em       | "—"
+}
+
+data Dashed { name: Name, club: Club, is_later: Bool, matches: Few, cell: Cell, dash: Dash }
+
+// Two tables for one league, so that rows repeat and update each other, with transfers and totals.
+// Each has a number in its column. `zero` writes a row's cell, if that's a zero.
+fn rate_dashed(rows: [Dashed], stat: Str, is_rate: Bool, zero: fn(Dashed) -> Text) -> List<Text> {
+  var project = even_project(), sheets = List<Sheet>()
+  project.recipe.senses[unicode.name_key(stat)] = Sense { is_rate }
+  for is_later in [false, true] {
+    var text = "Player,Club,Min,Tackles,{stat}\nEd,Ash,900,1,3"
+    for row in rows.filter(row => row.is_later == is_later) {
+      cell: Text = match row.cell {
+        :number(number) => "{number}"
+        :zero => zero(row)
+        :empty => ""
+        :unreadable => "x"
+      }
+
+      text.add("\n{row.name.name},{row.club.name},{row.matches * 90},1,{cell}")
+    }
+
+    sheets.push(Sheet.read("Top", text))
+  }
+
+  Ratings.of(Roster.of(sheets), project, Map()).players
+    .map(rated => "{rated.player.name} {rated.grade.points} {rated.rating}")
+}
+
+test "in a counted statistic, writing dashes for zeros changes nobody's rating" (
+  rows: List<Dashed>,
+) {
+  for stat in ["Goals", "Shots/blocks"] {
+    expect rate_dashed(rows, stat, false, row => row.dash.text)
+      == rate_dashed(rows, stat, false, _ => "0")
+  }
+}
+
+// Unreadable cells are left out, since there a dash can decide whether the column is a statistic.
+test "in a rate, a dash is the same as an empty cell" (drawn: List<Dashed>) {
+  rows = drawn.filter(row => row.cell is not :unreadable)
+  for stat in ["Goals", "Pass %"] {
+    expect rate_dashed(rows, stat, true, row => row.dash.text)
+      == rate_dashed(rows, stat, true, _ => "")
   }
 }
