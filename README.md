@@ -44,6 +44,8 @@ Reading the pasted text, and passing those figures to the proved code, is only t
 
 **Players at different positions are never ranked against each other.** This is only tested, on generated tables. A cell that lists several positions gives the first. Commas and slashes part them, and so does a hyphen where every part has at most three characters, as in "SG-PG". Otherwise a name keeps its hyphens, as "Centre-Back" does. Capitals make no difference.
 
+**Writing a dash for a 0 changes nobody's rating,** in a counted column that still has a number. This is only tested, on generated tables and the invented season. A dash (-, – or —) is 0 in a statistic that's counted, and the preview says when a table has such dashes. In one that's marked "Already a rate" it's not recorded, as an empty cell, "n/a" and "?" are everywhere. A table can't say which it means, so **a dash that stands for "unknown" has to be emptied.** A column is a statistic if it has a number, and its numbers and dashes outnumber its unreadable cells.
+
 **Only tested:** that the scores are the right numbers (against sums done by hand, and a plain model in floats), that the ratings follow the spread, the explanations, the exports and all that the page draws. The proofs are about runs that finish, and don't rule out a panic.
 
     stet prove --thorough

@@ -1,10 +1,12 @@
 // Numbers as they're written in tables of statistics.
 import unicode
 
-// Whether a cell says that nothing was recorded.
+// Whether a cell has nothing to read. Under a statistic, a dash may still stand for 0.
 pub fn is_missing(cell: Str) -> Bool {
-  unicode.name_key(cell) is "" | "-" | "–" | "—" | "n/a" | "na" | "?"
+  is_dash(cell) or unicode.name_key(cell) is "" | "n/a" | "na" | "?"
 }
+
+pub fn is_dash(cell: Str) -> Bool { cell is "-" | "–" | "—" }
 
 // Whether a column is written the continental way, in which 1.234 is over a thousand and 1,250 is
 // not. One such cell can't say, so this looks for a "12,5", or for a "980" beside the "1.234".

@@ -1,4 +1,4 @@
-import ../rules/steps { one }
+import ../rules/steps { Sense, one }
 
 const header = "Player,Pos,Club,Min,Goals"
 
@@ -95,4 +95,14 @@ test "rows past the limit are left out, and counted" {
 test "a hyphenated position is one position, in capitals or not" {
   found = roster([("Coast", "{header}\nAda,Centre-Back,Ash,90,0\nBo,CENTRE-BACK,Ash,90,0")])
   expect found.positions.map(position => position.name) == ["Centre-Back"]
+}
+
+test "a later table's dash replaces a count but not a rate, and a later number replaces a dash" {
+  for (earlier, later, count, rate) in [("2", "-", 0, 2), ("-", "3", 3, 3)] {
+    tables = [earlier, later].map(cell => "{header}\nAda,FW,Ash,600,{cell}\nBo,FW,Ash,90,1")
+    [row] = roster([("Coast", tables[0]), ("Coast", tables[1])]).players[0].stints.counted
+      else panic("there's one row")
+    expect row.amount("goals", Sense {}) == count * one
+    expect row.amount("goals", Sense { is_rate: true }) == rate * one
+  }
 }

@@ -33,7 +33,7 @@ pub fn Sheet.read(title: Str, text: Str) -> Sheet {
   var entries = List<Entry>(), notes = copy table.notes
   for line in table.lines {
     if minutes_in(line.cell(minutes_at)) is some(minutes) {
-      entries.push(read_entry(table, line, title, minutes, read_cells(line, found, edit notes)))
+      entries.push(read_entry(table, line, title, minutes, found, edit notes))
     } else {
       notes.push(
         "Line {line.number} is left out, because “{line.cell(minutes_at)}” isn't a season's minutes."
@@ -57,12 +57,15 @@ pub fn Sheet.read(title: Str, text: Str) -> Sheet {
   }
 }
 
+pub fn Sheet.has_dash(self, stat: Str) -> Bool { @entries.any(entry => entry.row.dashes.has(stat)) }
+
 fn minutes_in(cell: Str) -> RowMinutes? {
   if numbers.is_missing(cell) { return 0 }
   RowMinutes.of(try numbers.read_minutes(cell))
 }
 
-// Every column that's mostly numbers. If a header comes twice, the first is taken.
+// Every column that has a number, and is mostly numbers or dashes, which may be zeros. If a header
+// comes twice, the first is taken.
 fn stat_columns(table: Grid) -> List<StatColumn> {
   var found = List<StatColumn>()
   for at, header in table.headers {
@@ -72,7 +75,9 @@ fn stat_columns(table: Grid) -> List<StatColumn> {
     }
 
     filled = table.lines.map(line => line.cell(at)).filter(cell => not numbers.is_missing(cell))
-    if 2 * filled.count(cell => numbers.read(cell) is not none) > filled.size {
+    readable = filled.count(cell => numbers.read(cell) is not none)
+    dashes = table.lines.count(line => numbers.is_dash(line.cell(at)))
+    if readable > 0 and readable + dashes > filled.size - readable {
       found.push(StatColumn { at, stat, is_continental: numbers.has_decimal_commas(filled) })
     }
   }
@@ -117,12 +122,22 @@ fn read_cells(line: Line, found: [StatColumn], edit notes: List<Text>) -> Map<Te
   cells
 }
 
+fn dashed_stats(line: Line, found: [StatColumn]) -> Set<Text> {
+  var keys = Set<Text>()
+  for column in found {
+    if numbers.is_dash(line.cell(column.at)) { keys.add(column.stat.key) }
+  }
+
+  keys
+}
+
 fn read_entry(
   table: Grid,
   line: Line,
   title: Str,
   minutes: RowMinutes,
-  take cells: Map<Text, Value>,
+  found: [StatColumn],
+  edit notes: List<Text>,
 ) -> Entry {
   club = line.cell(table.column(:club))
   league = line.cell(table.column(:league))
@@ -136,7 +151,8 @@ fn read_entry(
       league: if names_a_league { league } else { title },
       position: first_position(line.cell(table.column(:position))),
       minutes,
-      cells,
+      cells: read_cells(line, found, edit notes),
+      dashes: dashed_stats(line, found),
       is_total: headers.is_total_label(club) or headers.is_total_label(league),
     },
   }

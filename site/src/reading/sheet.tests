@@ -1,3 +1,5 @@
+import ../rules/steps { Sense }
+
 fn stat_names(sheet: Sheet) -> List<Text> { sheet.stats.map(stat => stat.name) }
 
 test "a table from the web is read, with its title, its repeated header and its footer" {
@@ -101,4 +103,12 @@ test "a hyphen parts positions only if every part is short" {
     sheet = Sheet.read("Coast", "Player;Pos;Min;Goals\nAda;{cell};90;1")
     expect sheet.entries[0].row.position == position
   }
+}
+
+test "dashes help a column to be a statistic as zeros would, but not without a number" {
+  sheet =
+    Sheet.read("Coast", "Player,Min,Goals,Saves,Note\nAda,90,3,-,-\nBo,90,x,-,hurt\nCy,90,—,-,-")
+  expect stat_names(sheet) == ["Goals"] and sheet.unused_headers == ["Saves", "Note"]
+  expect sheet.entries.map(entry => entry.row.amount("goals", Sense {})) == [3 * one, none, 0]
+  expect sheet.entries.all(entry => entry.row.amount("saves", Sense {}) is none)
 }

@@ -66,7 +66,12 @@ fn joined(listed: [Listed], is_repeat: fn(Listed, Listed) -> Bool) -> List<Liste
       earlier.row.minutes = later.row.minutes
       if not later.row.club.is_empty() { earlier.row.club = later.row.club }
       if not later.row.position.is_empty() { earlier.row.position = later.row.position }
-      for stat, amount in later.row.cells { earlier.row.cells[stat] = amount }
+      for stat, amount in later.row.cells {
+        earlier.row.cells[stat] = amount
+        earlier.row.dashes.swap_remove(stat)
+      }
+
+      for stat in later.row.dashes { earlier.row.dashes.add(stat) }
     } else {
       kept.push(later)
     }

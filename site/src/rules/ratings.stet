@@ -106,13 +106,14 @@ fn column_of(members: [Player], position: Named, stat: Named, recipe: Recipe) ->
 
 // Minutes in a league that doesn't record a statistic aren't held against it.
 fn sample_of(player: Player, stat: Str, recipe: Recipe) -> Sample? {
+  sense = recipe.sense(stat)
   spells = player.stints.counted.filter_map(row => Spell {
-    amount: try row.cells.get(stat),
+    amount: try row.amount(stat, sense),
     minutes: row.minutes,
     strength: recipe.strength(unicode.name_key(row.league)),
   })
 
-  stints.combined(spells, recipe.sense(stat))
+  stints.combined(spells, sense)
 }
 
 // Everyone whose rating differs from last year's, with the largest change first.

@@ -7,14 +7,23 @@ pub const minutes_in_a_year = 366 * 24 * 60
 
 pub type RowMinutes = Int where 0 <= it <= minutes_in_a_year
 
-// One row of a table. `cells` has only the statistics that were recorded, by their keys.
+// One row of a table. `cells` has the statistics that have a number, by their keys, and `dashes`
+// those that have a dash. One is in both if a later table has a dash where an earlier had a number.
 pub data Row {
   club: Text,
   league: Text,
   position: Text,
   minutes: RowMinutes,
   cells: Map<Text, Value>,
+  dashes: Set<Text> = Set(),
   is_total: Bool = false,
+}
+
+// A dash is 0 of something that's counted, but says nothing about a rate. The result is none if the
+// statistic wasn't recorded.
+pub fn Row.amount(self, stat: Str, sense: Sense) -> Value? {
+  if @dashes.has(stat) and not sense.is_rate { return 0 }
+  @cells.get(stat)
 }
 
 // Nothing else in the program can choose the rows that count.

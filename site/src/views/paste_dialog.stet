@@ -8,6 +8,7 @@ import ../desk
 import ../reading/last_year { LastYear }
 import ../reading/sheet { Sheet }
 import ../rules/project { Table }
+import ../rules/recipe { Recipe }
 import ../sample/sample
 
 pub type Target = new_table | table(Table) | last_year
@@ -30,13 +31,20 @@ pub view PasteDialog() {
 
 type Preview = blank | unreadable(reason: Text) | readable(findings: List<Text>, notes: List<Text>)
 
-fn preview_table(text: Str) -> Preview {
+fn preview_table(text: Str, recipe: Recipe) -> Preview {
   if text.is_blank() { return :blank }
   sheet = Sheet.read("", text) catch e { return :unreadable(e.reason) }
   stats = sheet.stats.map(stat => stat.name).join(", ")
   var findings: List<Text> = ["{sheet.entries.size.with_noun("row", "rows")}, with {stats}."]
   if not sheet.unused_headers.is_empty() {
     findings.push("Not used: {sheet.unused_headers.join(", ")}.")
+  }
+
+  zeroed =
+    sheet.stats.filter(stat => not recipe.sense(stat.key).is_rate and sheet.has_dash(stat.key))
+  if not zeroed.is_empty() {
+    names = zeroed.map(stat => stat.name).join(", ")
+    findings.push("A dash counts as 0 in {names}, so empty any that means “unknown”.")
   }
 
   :readable(findings, sheet.notes)
@@ -53,7 +61,7 @@ view TableForm(table: Table?) {
   var text = table?.text else ""
   var drops_sample = true
 
-  live preview = preview_table(@text)
+  live preview = preview_table(@text, desk.recipe)
   live offers_to_drop = table is none and desk.tables.any(sample.is_invented)
 
   fn save() {

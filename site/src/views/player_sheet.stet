@@ -120,9 +120,8 @@ view Rows(rated: Rated, group: Group) {
       if is_counted { "Yes" } else { "No, it's a total" },
       row.minutes.with_commas(),
     ]
-    about + group.stats.map(
-      stat => row.cells.get(stat.key).map(amount => words.figure(amount)) else "–"
-    )
+    amounts = group.stats.map(stat => row.amount(stat.key, desk.recipe.sense(stat.key)))
+    about + amounts.map(recorded => recorded.map(amount => words.figure(amount)) else "–")
   }
 
   stints = rated.player.stints
