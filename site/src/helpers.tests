@@ -67,3 +67,15 @@ pub fn set_by_hand(tab: BrowserTab, name: Str, rating: Str, reason: Str = "") {
   tab.click("Override")
   tab.click("Close")
 }
+
+// Chooses from the Project menu.
+pub fn choose(tab: BrowserTab, choice: Str) {
+  tab.click("Project")
+  tab.click(css("[role=menuitem] b", text: choice))
+}
+
+pub fn export(tab: BrowserTab, choice: Str) -> Text {
+  tab.click("Export")
+  tab.click(css("[role=menuitem] b", text: choice))
+  (tab.downloads().last() else panic("nothing was downloaded")).text()
+}

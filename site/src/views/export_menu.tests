@@ -1,14 +1,8 @@
 import csv
-import test_tabs { BrowserTab, css }
-import ../helpers { open_desk, paste_table, set_by_hand, show }
+import test_tabs { css }
+import ../helpers { export, open_desk, paste_table, set_by_hand, show }
 
 with test_tabs
-
-fn export(tab: BrowserTab, choice: Str) -> Text {
-  tab.click("Export")
-  tab.click(css("[role=menuitem] b", text: choice))
-  (tab.downloads().last() else panic("nothing was downloaded")).text()
-}
 
 fn expect_in_order(text: Str, parts: [Str]) {
   var rest = text

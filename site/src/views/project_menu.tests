@@ -1,12 +1,7 @@
-import test_tabs { BrowserTab, css, open_tab }
-import ../helpers { listed, open_desk, paste_table, set_by_hand, usual_list }
+import test_tabs { css, open_tab }
+import ../helpers { choose, listed, open_desk, paste_table, set_by_hand, usual_list }
 
 with test_tabs
-
-fn choose(tab: BrowserTab, choice: Str) {
-  tab.click("Project")
-  tab.click(css("[role=menuitem] b", text: choice))
-}
 
 test "next season keeps the overrides and the steps, and compares with this one" {
   tab = open_desk()

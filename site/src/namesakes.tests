@@ -1,0 +1,85 @@
+// Overrides among players who share a name.
+import csv
+import test_tabs { BrowserTab, css }
+import ./helpers { choose, export, listed, open_desk, paste_table, set_by_hand, show }
+import ./rules/project { Project }
+
+with test_tabs
+
+const top = "Player,Born,Pos,Club,Min,Goals\nDanilo,1991,DF,Ash,2700,1\nBo,1995,DF,Ash,2700,3"
+const low = "Player,Born,Pos,Club,Min,Goals\nDanilo,2001,FW,Oak,900,2"
+const top_without_years = "Player,Pos,Club,Min,Goals\nDanilo,DF,Ash,2700,1\nBo,DF,Ash,2700,3"
+
+fn remove_table(tab: BrowserTab, title: Str) {
+  show(tab, "Tables")
+  tab.click("Remove {title}")
+  show(tab, "Ratings")
+}
+
+// What the Ratings screen says is waiting, up to the comma.
+fn waiting(tab: BrowserTab) -> Text { tab.texts(css(".waiting")).join("").cut(',').0 }
+
+test "an override stays with its player when a namesake comes, and waits when he goes" {
+  set_time_limit(120s)
+  tab = open_desk(Project())
+  paste_table(tab, "Top", top)
+  set_by_hand(tab, "Danilo", "88")
+  paste_table(tab, "Low", low)
+  for _ in 0..2 {
+    expect listed(tab) == "Danilo (1991) 88, Bo 74, Danilo (2001) 68" and waiting(tab) == ""
+    rows = csv.rows(export(tab, "Ratings spreadsheet"), ',')
+    expect rows[1..].map(row => "{row[0]} {row[5]}").join(", ") == listed(tab)
+    tab.reload()
+  }
+
+  expect not export(tab, "Report").contains("waiting")
+  remove_table(tab, "Top")
+  expect listed(tab) == "Danilo 68" and waiting(tab) == "1 override is waiting"
+  expect export(tab, "Report").contains("1 override is waiting")
+}
+
+test "an override stays when a namesake goes, and next season, in a table with no years" {
+  set_time_limit(120s)
+  tab = open_desk(Project())
+  paste_table(tab, "Top", top)
+  paste_table(tab, "Low", low)
+  set_by_hand(tab, "Danilo (1991)", "88")
+  remove_table(tab, "Low")
+  expect listed(tab) == "Danilo 88, Bo 74"
+  choose(tab, "Start next season")
+  tab.click("Start")
+  expect waiting(tab) == "1 override is waiting"
+  paste_table(tab, "Top", top_without_years)
+  expect listed(tab) == "Danilo 88, Bo 74" and waiting(tab) == ""
+}
+
+// The page saved this when overrides had no years.
+const first_version = [
+  `{"recipe":{"order":["rate","league","pull","cap"],"skipped":[],"rate_minutes":90,`,
+  `"pull_minutes":900,"cap_percent":250,"strengths":{},"senses":{},"weights":{},`,
+  `"scale":{"lowest":1,"highest":99},"spread":{"shape":"bell","middle":683673,"width":9}},`,
+  `"last_year":"","tables":[{"id":1,"title":"Top","text":"Player,Born,Pos,Club,Min,Goals\n`,
+  `Danilo,1991,DF,Ash,2700,1\nBo,1995,DF,Ash,2700,3"}],`,
+  `"overrides":{"danilo":{"name":"Danilo","rating":88,"reason":""}}}`,
+].join("")
+
+fn open_first_version() -> BrowserTab {
+  tab = open_desk()
+  tab.store(:local, "project", first_version)
+  tab.reload()
+  tab
+}
+
+test "an override that was saved with no year goes by the name as shown" {
+  set_time_limit(120s)
+  tab = open_first_version()
+  expect listed(tab) == "Danilo 88, Bo 74"
+  paste_table(tab, "Low", low)
+  expect listed(tab) == "Bo 74, Danilo (2001) 68, Danilo (1991) 62"
+  expect waiting(tab) == "1 override is waiting"
+
+  tab.add_file("old.json", "application/json", first_version.bytes)
+  choose(tab, "Open a file")
+  tab.drop_files(css(".drop-zone"), ["old.json"])
+  expect listed(tab) == "Danilo 88, Bo 74" and waiting(tab) == ""
+}
