@@ -33,7 +33,15 @@ Reading the pasted text, and passing those figures to the proved code, is only t
 
 **Ratings are whole numbers within the chosen scale.** It's proved that a calculated rating is on its scale, and that it stays there with any override. That the page and the exports show that number is only tested.
 
-**Overrides survive reruns.** It's proved that no change to the tables, the steps or the season alters an override, and that setting or removing one leaves the others alone. It's also proved that a player's rating is his override, or the nearer end of the scale if that has become too small for it. Saving, reloading and finding the player by name are only tested. Undo, opening a file and starting over replace the whole project, overrides included.
+**Overrides survive reruns.** It's proved that no change to the tables, the steps or the season alters an override, that removing one from the list leaves the others alone, and that setting one replaces only the one that its player had. It's also proved that a player's rating is his override, or the nearer end of the scale if that has become too small for it. Saving and reloading are only tested. Undo, opening a file and starting over replace the whole project, overrides included.
+
+**An override stays with the player that it was set on, and never goes to one with another year of birth.**
+
+- One that's set on a player who has a Born year belongs to that name and year, whether or not the page shows the year. If nobody has them, it applies to the only player of that name, provided that he has no year. Otherwise it waits.
+- One that's set on a player with no year, or was saved before overrides had years, goes by the name as shown. **So it waits if the page adds a year to his name, and it can go to a namesake who takes his place.** Set it again once he has a year, and it's tied to that.
+- If one of each kind fits a player, the one with the year is used, and the other waits.
+
+It's proved that a player has the override that was just set on him, with his year if he has one. It's proved that one with a year is never used for another name or another year, nor for a player who has no year and has a namesake. And it's proved that it's used for the player of its name and year, or the only one of its name if he has no year, so long as no other override with a year matches him, and no two players have had to be told apart by ID. Reading the names, years and IDs, counting namesakes, and telling players apart by ID are only tested, by hand and on generated histories of tables.
 
 **A season total is never counted on top of club rows.** It's proved that a row marked as a total only ever counts by itself, and that if a player has club rows, just those count. Recognizing a total is only tested. A row is taken for one if:
 
@@ -53,7 +61,9 @@ Reading the pasted text, and passing those figures to the proved code, is only t
 
 ## Choices where the brief is silent
 
-- Rows with the same name are one player, unless their Born years differ, or their IDs within one table. Namesakes are then called "Danilo (1991)". Overrides and last year's ratings go by that name, so an override waits under Overrides if the name changes.
+- Rows with the same name are one player, unless their Born years differ, or their IDs within one table. Namesakes are then called "Danilo (1991)". Last year's ratings go by that name. Years are compared as they're written.
+- If two players share a name and a year, an override goes by their IDs too, and waits if those don't settle it. If overrides with different years all fit one player who has no year, they all wait.
+- Changing an override keeps its year, even while the player's tables give none. "Go back" on his sheet also removes any that would take its place.
 - A row that repeats a player's club and league adds no minutes, if it's in a later table or has the same minutes. Its figures win. So a table can be pasted twice, but a list of single matches isn't a season table.
 - A total that has no club rows beside it is used. The Tables screen lists what was counted for each transfer, and warns if a club row seems to be missing. Check it if a real club is called "TOT", which has to be spelled out, or if one club's minutes happen to be the sum of the others'.
 - A player in two leagues gets their strengths blended by minutes, and the position of his longest row.

@@ -1,6 +1,7 @@
 import json
 import test_tabs { BrowserTab, css, open_blank_tab, role }
 import ./rules/curve { Scale, Spread }
+import ./rules/owners { Identity }
 import ./rules/project { Project }
 
 // Per 90, the forwards score 0.5, 0.6, 1, 0.8 and 0.1. Di's is 0.4 after her league, and the
@@ -78,4 +79,9 @@ pub fn export(tab: BrowserTab, choice: Str) -> Text {
   tab.click("Export")
   tab.click(css("[role=menuitem] b", text: choice))
   (tab.downloads().last() else panic("nothing was downloaded")).text()
+}
+
+// A player who has no year of birth and no namesake.
+pub fn called(key: Str) -> Identity {
+  Identity { shown: key, name: key, year: none, id: none, has_twin: false }
 }

@@ -1,4 +1,4 @@
-import ../helpers { small_season }
+import ../helpers { called, small_season }
 import ../reading/roster { Roster }
 import ../reading/sheet { Sheet }
 import ../rules/project { Override, Project }
@@ -50,7 +50,7 @@ test "the workings follow the steps' order, the weights and the gaps in the reco
 
 test "a transferred player's story has his steps, his total and his override" {
   var project = small_season()
-  project.set_override("ada", Override { name: "Ada", rating: 120, reason: "Cover star" })
+  project.set_override(called("ada"), Override { name: "Ada", rating: 120, reason: "Cover star" })
   expect story_of(project, "Ada") == [
     "A score of 127.4, where 100 is average, ranks 2nd of 5 at FW, which the spread turns into 62.",
     "The score gains most from Goals (+27.4).",

@@ -1,13 +1,14 @@
 // Gathers every table's rows into one list of players.
 import unicode
 import ../rules/columns { max_players }
+import ../rules/owners { Identity }
 import ../rules/stints { Stints }
 import ./numbers
 import ./sheet { Entry, Named, Sheet }
 import ./transfers { Listed }
 
-// `key` comes from the name, so it's the same in every season's tables.
-pub data Player { key key: Text, name: Text, position: Named, stints: Stints }
+// `key` comes from the name as shown, and finds last year's rating. `identity` finds an override.
+pub data Player { key key: Text, name: Text, identity: Identity, position: Named, stints: Stints }
 
 pub fn Player.clubs(self) -> Text { once_each(@stints.counted.map(row => row.club)).join(", ") }
 pub fn Player.league_names(self) -> List<Text> { once_each(@stints.counted.map(row => row.league)) }
@@ -56,21 +57,43 @@ pub fn Roster.of(sheets: [Sheet]) -> Roster {
   }
 }
 
+// One player's rows. His year and his id may be on only some of them.
+data Gathered {
+  name: Text,
+  bare_key: Text,
+  year: Text? = none,
+  id: Text? = none,
+  rows: List<Listed> = [],
+}
+
 fn gather(entries: [(Size, Entry)]) -> List<Player> {
   names = full_names(entries)
-  var found = Map<Text, (Text, List<Listed>)>()
+  var found = Map<Text, Gathered>()
   for at, (table, entry) in entries {
-    name = names[at]
-    found.get_or_insert(unicode.name_key(name), (name, [])).1.push(Listed { table, row: entry.row })
+    (name, key) = (names[at], unicode.name_key(names[at]))
+    edit gathered =
+      found.get_or_insert_by(key, () => Gathered { name, bare_key: unicode.name_key(entry.name) })
+    if not numbers.is_missing(entry.born) {
+      (gathered.bare_key, gathered.year) = (unicode.name_key(entry.name), entry.born)
+    }
+
+    if gathered.id is none and not numbers.is_missing(entry.id) { gathered.id = entry.id }
+    gathered.rows.push(Listed { table, row: entry.row })
   }
 
-  var players = List<Player>()
-  for key, (name, rows) in found {
-    stints = transfers.stints_of(rows)
-    players.push(Player { key, name, position: main_position(stints), stints })
+  var with_name = Map<Text, Int>(), with_birth = Map<(Text, Text?), Int>()
+  for _, gathered in found {
+    with_name.increment(gathered.bare_key)
+    with_birth.increment((gathered.bare_key, gathered.year))
   }
 
-  players
+  found.map((key, gathered) => {
+    (name, year) = (gathered.bare_key, gathered.year)
+    alike = if year is none { with_name[name] } else { with_birth[(name, year)] }
+    identity = Identity { shown: key, name, year, id: gathered.id, has_twin: alike > 1 }
+    stints = transfers.stints_of(gathered.rows)
+    Player { key, name: gathered.name, identity, position: main_position(stints), stints }
+  })
 }
 
 // Each entry's name, with his year of birth or his id added if someone else has that name. Years

@@ -10,7 +10,7 @@ fn rate(project: Project) -> Ratings {
 }
 
 fn set_by_hand(edit project: Project, player: Player, rating: Int) {
-  project.set_override(player.key, Override { name: player.name, rating, reason: "" })
+  project.set_override(player.identity, Override { name: player.name, rating, reason: "" })
 }
 
 table Person | called: Str | year: Int {
@@ -79,6 +79,115 @@ test "an override stays with the person that it was set on, whatever becomes of 
     everyone = rate(project).players
     for rated in everyone {
       expect rated.rating == (expected(rated, everyone, by_hand) else rated.grade.rating)
+    }
+  }
+}
+
+// Makes the project's only table, from the year and the id of each Danilo, such as "1991,7".
+fn list_danilos(edit project: Project, danilos: [Str]) {
+  lines = danilos.map(about => "Danilo,{about},{about.replace(",", " ")},900,1")
+  project.save_table(1, "Top", "Player,Born,ID,Club,Min,Goals\n{lines.join("\n")}")
+}
+
+fn player_called(project: Project, name: Str) -> Player {
+  rate(project).players.first_where(rated => rated.player.name == name)?.player
+    else panic("he's listed")
+}
+
+fn set_named(edit project: Project, name: Str, rating: Int) {
+  player = player_called(project, name)
+  set_by_hand(edit project, player, rating)
+}
+
+// Who has an override among these Danilos, as in "Danilo (7) 88".
+fn overridden(take project: Project, danilos: [Str]) -> Text {
+  list_danilos(edit project, danilos)
+  pinned = rate(project).players.filter(rated => rated.override is not none)
+  pinned.map(rated => "{rated.player.name} {rated.rating}").join(", ")
+}
+
+test "two who share a name and a year each keep their own override" {
+  var project = Project()
+  list_danilos(edit project, ["1991,7", "1991,8"])
+  set_named(edit project, "Danilo (7)", 88)
+  expect overridden(project, ["1991,7", "1991,8"]) == "Danilo (7) 88"
+  expect overridden(project, ["1991,8"]) == ""
+  set_named(edit project, "Danilo (8)", 50)
+  expect overridden(project, ["1991,8", "1991,7"]) == "Danilo (7) 88, Danilo (8) 50"
+  expect overridden(project, ["1991,7"]) == "Danilo 88"
+  expect overridden(project, ["1991,8"]) == "Danilo 50"
+  expect overridden(project, ["1991,"]) == ""
+}
+
+test "an id only matters once there's another player of his name and year" {
+  var project = Project()
+  list_danilos(edit project, ["1991,7"])
+  set_named(edit project, "Danilo", 88)
+  expect overridden(project, ["1991,55"]) == "Danilo 88"
+  expect overridden(project, ["1991,55", ",56"]) == "Danilo (55) 88"
+  expect overridden(project, ["1991,8", "1991,7"]) == "Danilo (7) 88"
+  expect overridden(project, ["1991,55", "1991,56"]) == ""
+  expect overridden(project, ["2001,7"]) == ""
+  expect overridden(project, [",7", ",8"]) == ""
+}
+
+test "an override with a year comes before one without, and going back removes both" {
+  var project = Project()
+  list_danilos(edit project, [","])
+  set_named(edit project, "Danilo", 70)
+  list_danilos(edit project, ["1991,", "2001,"])
+  set_named(edit project, "Danilo (1991)", 88)
+  expect overridden(project, ["1991,"]) == "Danilo 88" and overridden(project, [","]) == "Danilo 88"
+  expect overridden(project, ["2001,"]) == "Danilo 70"
+  list_danilos(edit project, ["1991,"])
+  danilo = player_called(project, "Danilo")
+  project.clear_overrides(danilo.identity)
+  expect project.overrides.is_empty()
+}
+
+test "changing an override gives it the player's year, or keeps its own if he has none" {
+  var project = Project()
+  for at, danilo in [",", "1991,", ","] {
+    list_danilos(edit project, [danilo])
+    set_named(edit project, "Danilo", 80 + at)
+    expect overridden(project, [danilo]) == "Danilo {80 + at}" and project.overrides.size == 1
+  }
+
+  expect overridden(project, ["1991,", "2001,"]) == "Danilo (1991) 82"
+  expect overridden(project, ["2001,"]) == ""
+}
+
+test "two overrides with different years both wait for a player who has none" {
+  var project = Project()
+  list_danilos(edit project, ["1991,", "2001,"])
+  set_named(edit project, "Danilo (1991)", 88)
+  set_named(edit project, "Danilo (2001)", 50)
+  expect overridden(project, [","]) == ""
+  list_danilos(edit project, [","])
+  set_named(edit project, "Danilo", 70)
+  expect overridden(project, [","]) == "Danilo 70"
+  expect overridden(project, ["1991,", "2001,"]) == "Danilo (1991) 88, Danilo (2001) 50"
+}
+
+type Year = Int where 1991 <= it <= 1992
+
+test "whatever the years and ids, setting an override rates that player and nobody else" (
+  seasons: List<(Year?, Slot?, List<(Year?, Slot?)>)>,
+) {
+  var project = Project()
+  for at, (first_year, first_id, others) in seasons.first_items(10) {
+    danilos = ([(first_year, first_id)] + others.first_items(3)).map(((year, id)) => {
+      "{year.map(given => "{given}") else ""},{id.map(given => "{given}") else ""}"
+    })
+
+    list_danilos(edit project, danilos.map(about => about[..]))
+    before = rate(project).players
+    chosen = before[at % before.size].player
+    set_by_hand(edit project, chosen, at + 1)
+    after = rate(project).players
+    for was in before {
+      rating = if was.player.key == chosen.key { at + 1 } else { Int(was.rating) }
+      expect after.any(now => now.player.key == was.player.key and now.rating == rating)
     }
   }
 }

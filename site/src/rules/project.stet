@@ -2,6 +2,7 @@
 // it at each change, and so a rerun has nothing to overwrite.
 import json { Json }
 import ./curve { Rating }
+import ./owners { Birth, Identity, Owner }
 import ./recipe { Recipe }
 
 // A table is kept just as it was pasted.
@@ -14,14 +15,35 @@ pub type Project {
   pub recipe: Recipe,
   pub last_year: Text,
   pub readonly tables: List<Table>,
-  pub readonly overrides: Map<Text, Override>,
+  pub readonly overrides: Map<Owner, Override>,
 }
   // No change to the tables, the recipe or the season can touch an override.
-  claim every method except [set_override, remove_override] {
+  claim every method except [set_override, remove_override, clear_overrides] {
     identical(@overrides, old @overrides)
   }
 
-pub Project is Json
+pub Project is Json {
+  is_saved = true
+  version = 2
+  fn upgrade(take old: ProjectV1) -> Project {
+    Project {
+      recipe: old.recipe,
+      last_year: old.last_year,
+      tables: old.tables,
+      overrides: Map.of_pairs(old.overrides.map((key, override) => (Owner.shown(key), override))),
+    }
+  }
+}
+
+// A project from when every override went by the name as shown.
+data ProjectV1 {
+  recipe: Recipe,
+  last_year: Text,
+  tables: List<Table>,
+  overrides: Map<Text, Override>,
+}
+
+pub ProjectV1 is Json
 
 pub fn Project.new() -> Project {
   Project { recipe: Recipe {}, last_year: "", tables: [], overrides: Map() }
@@ -46,36 +68,101 @@ pub fn Project.start_next_season(edit self, ratings: Str) {
   @tables.clear()
 }
 
-pub fn Project.set_override(edit self, player: Str, override: Override) {
-  claim @overrides.get(player) == override
-  claim every other: Text {
-    other == player or @overrides.get(other) == (old @overrides).get(other)
+// Whose override a player has, or none if he's left to his calculated rating. One with a year comes
+// first, unless there are several that could be his.
+pub fn Project.owner_in_use(self, player: Identity) -> Owner? {
+  // Nobody has an override that was set on another name, or on another year of birth.
+  claim match result {
+    some(:born(birth)) =>
+      birth.name == player.name and (player.year is none or player.year == birth.year)
+    some(:shown(key)) => key == player.shown
+    none => not @overrides.has(:shown(player.shown))
   }
 
-  @overrides[player] = override
-}
+  claim if result is some(owner) { @overrides.has(owner) }
 
-pub fn Project.remove_override(edit self, player: Str) {
-  claim not @overrides.has(player)
-  claim every other: Text {
-    other == player or @overrides.get(other) == (old @overrides).get(other)
+  // One with a year never goes to a player who has none, if he has a namesake.
+  claim if player.year is none and player.has_twin { result is not some(:born(_)) }
+
+  // It stays with its name and year, however he's shown, unless there are twins.
+  claim every birth: Birth {
+    if is_only_one_for(@overrides, birth, player) and not birth.had_twin and not player.has_twin {
+      result == some(Owner.born(birth))
+    }
   }
 
-  @overrides.swap_remove(player)
+  own = player.owner()
+  if own is :born(_) and @overrides.has(own) { return own }
+  fitting = @overrides.filter((owner, _) => owner is :born(_) and owner.fits(player))
+  if fitting.size == 1 { return fitting.key_at(0) }
+  by_name = Owner.shown(player.shown)
+  if @overrides.has(by_name) { by_name } else { none }
 }
+
+// Whether just one override has the player's name and, if he has a year, that year.
+spec fn is_only_one_for(overrides: Map<Owner, Override>, birth: Birth, player: Identity) -> Bool {
+  every other: Birth {
+    (other == birth)
+      == (overrides.has(:born(other))
+        and other.name == player.name
+        and (player.year is none or player.year == other.year))
+  }
+}
+
+// Takes the place of the override that he has. That keeps its year while his tables give none.
+pub fn Project.set_override(edit self, player: Identity, override: Override) {
+  claim @owner_in_use(player) is some(owner) and @overrides.get(owner) == override
+  claim if player.year is some(year) {
+    @owner_in_use(player) is some(:born(birth)) and birth.name == player.name and birth.year == year
+  }
+
+  claim every other: Owner {
+    other == @owner_in_use(player)
+      or other == (old self).owner_in_use(player)
+      or @overrides.get(other) == (old @overrides).get(other)
+  }
+
+  var owner = player.owner()
+  if @owner_in_use(player) is some(replaced) {
+    if player.year is none { owner = replaced } else { @overrides.swap_remove(replaced) }
+  }
+
+  @overrides[owner] = override
+}
+
+// Leaves a player to his calculated rating, though one override may be waiting behind another.
+pub fn Project.clear_overrides(edit self, player: Identity) {
+  claim @owner_in_use(player) is none
+  claim every other: Owner {
+    other.fits(player) or @overrides.get(other) == (old @overrides).get(other)
+  }
+
+  while @owner_in_use(player) is some(owner) { @overrides.swap_remove(owner) }
+}
+
+pub fn Project.remove_override(edit self, owner: Owner) {
+  claim not @overrides.has(owner)
+  claim every other: Owner {
+    other == owner or @overrides.get(other) == (old @overrides).get(other)
+  }
+
+  @overrides.swap_remove(owner)
+}
+
+pub fn Project.override_of(self, owner: Owner?) -> Override? { @overrides.get(try owner) }
 
 // The rating that goes into the game. An override that the scale has left behind is shown at the
 // nearer end, and is back to itself once the scale has room for it.
-pub fn Project.final_rating(self, player: Str, calculated: Rating) -> Rating {
+pub fn Project.final_rating(self, owner: Owner?, calculated: Rating) -> Rating {
   spec scale = @recipe.scale
   claim if scale.has(calculated) { scale.lowest <= result <= scale.highest }
-  claim match @overrides.get(player) {
+  claim match @override_of(owner) {
     none => result == calculated
     some(override) if override.rating > scale.highest => result == scale.highest
     some(override) if override.rating < scale.lowest => result == scale.lowest
     some(override) => result == override.rating
   }
 
-  override = @overrides.get(player) else return calculated
+  override = @override_of(owner) else return calculated
   override.rating.clamp(@recipe.scale.lowest, @recipe.scale.highest)
 }

@@ -1,18 +1,20 @@
+import ../helpers { called }
 import ./curve { Scale }
 
 fn with_override() -> Project {
   var project = Project()
-  project.set_override("ada", Override { name: "Ada", rating: 85, reason: "Cover star" })
+  project.set_override(called("ada"), Override { name: "Ada", rating: 85, reason: "Cover star" })
   project
 }
 
 test "an override is held inside a smaller scale, and comes back with a larger one" {
   var project = with_override()
-  expect project.final_rating("ada", 60) == 85 and project.final_rating("bo", 60) == 60
+  expect project.final_rating(Owner.shown("ada"), 60) == 85
+    and project.final_rating(Owner.shown("bo"), 60) == 60
   project.recipe.scale = Scale { lowest: 1, highest: 20 }
-  expect project.final_rating("ada", 12) == 20
+  expect project.final_rating(Owner.shown("ada"), 12) == 20
   project.recipe.scale = Scale { lowest: 1, highest: 99 }
-  expect project.final_rating("ada", 60) == 85
+  expect project.final_rating(Owner.shown("ada"), 60) == 85
 }
 
 test "a table is replaced in its place, and one that has gone meanwhile is added" {

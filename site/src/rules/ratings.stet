@@ -5,6 +5,7 @@ import ../reading/sheet { Named }
 import ./columns { Average, Column, Plan }
 import ./curve { Curve, Rating }
 import ./field { Field, Grade }
+import ./owners { Owner }
 import ./project { Override, Project }
 import ./recipe { Recipe }
 import ./steps { Minutes, Sample }
@@ -28,7 +29,9 @@ pub data Rated {
   journey: List<Rating>,
   grade: Grade,
   rank: Int,
+  // His override, and what it's kept under.
   override: Override?,
+  owner: Owner?,
   rating: Rating,
   last_year: Rating?,
 }
@@ -73,7 +76,7 @@ fn Ratings.add_group(
     List.filled_by(stages.size + 1, done => field.grades(recipe.plan(stages[..done], usual), curve))
   grades = runs[stages.size]
   for place, player in members {
-    grade = grades[place]
+    (grade, owner) = (grades[place], project.owner_in_use(player.identity))
     @players.push(Rated {
       player,
       group: @groups.size,
@@ -81,8 +84,9 @@ fn Ratings.add_group(
       journey: runs.map(run => run[place].rating),
       grade,
       rank: 1 + grades.count(other => other.points > grade.points),
-      override: project.overrides.get(player.key),
-      rating: project.final_rating(player.key, grade.rating),
+      override: project.override_of(owner),
+      owner,
+      rating: project.final_rating(owner, grade.rating),
       last_year: last_year.get(player.key),
     })
   }

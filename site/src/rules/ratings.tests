@@ -1,3 +1,4 @@
+import ../helpers { called }
 import ../reading/sheet { Sheet }
 import ./curve { Scale, Spread }
 import ./recipe { Stage }
@@ -55,7 +56,7 @@ test "each position gets the whole spread, from its own weights" {
 
 test "an override moves nobody else, and counts as a change from last year" {
   var project = even_project()
-  project.set_override("ed", Override { name: "Ed", rating: 90, reason: "" })
+  project.set_override(called("ed"), Override { name: "Ed", rating: 90, reason: "" })
   last_year = Map.of(
     [("ed", 30), ("bo", 74), ("ada", 60), ("di", 50)],
     ((key, rating)) => (Text(key), Rating(rating)),

@@ -1,12 +1,16 @@
 // Ratings that are set by hand: the form for one player, and the list of them all.
 import icons { Icon }
+import unicode
 import ../desk
+import ../reading/roster { Roster }
+import ../rules/owners { Identity, Owner }
 import ../rules/project { Override }
 import ../rules/ratings { Rated }
 import ./plain_table { PlainTable }
 import ./player_sheet { PlayerLink }
 
-fn remove(player: Str) { desk.change(project => project.remove_override(player)) }
+fn remove(owner: Owner) { desk.change(project => project.remove_override(owner)) }
+fn clear(player: Identity) { desk.change(project => project.clear_overrides(player)) }
 
 // Give it the override as its key, so that its fields start over when that changes.
 pub view OverrideForm(rated: Rated) {
@@ -20,7 +24,7 @@ pub view OverrideForm(rated: Rated) {
     if @is_refused { return }
 
     (player, override) =
-      (rated.player.key, Override { name: rated.player.name, rating, reason: @reason.trim() })
+      (rated.player.identity, Override { name: rated.player.name, rating, reason: @reason.trim() })
     desk.change(project => project.set_override(player, override))
   }
 
@@ -34,7 +38,7 @@ pub view OverrideForm(rated: Rated) {
     </label>
     <button class="primary"><Icon name={icons.pin}/>"Override"</button>
     if rated.override is not none {
-      <button type="button" on.click={remove(rated.player.key)}>
+      <button type="button" on.click={clear(rated.player.identity)}>
         "Go back to {rated.grade.rating}"
       </button>
     }
@@ -46,11 +50,27 @@ pub view OverrideForm(rated: Rated) {
   </form>
 }
 
-// `rated` is none while the player is in none of the tables.
-data Line { player: Text, override: Override, rated: Rated? }
+// `rated` is none while the override is waiting.
+data Line { owner: Owner, override: Override, rated: Rated? }
 
-fn status(line: Line) -> Text {
-  rated = line.rated else return "Waiting: not in the tables"
+// One that's waiting shows its year, since a namesake may be in the tables.
+fn Line.name(self) -> Text {
+  if @rated is some(rated) { return rated.player.name }
+  :born(birth) = @owner else return @override.name
+  year = " ({birth.year})"
+  if @override.name.ends_with(year) { @override.name } else { @override.name + year }
+}
+
+fn status(line: Line, roster: Roster) -> Text {
+  rated = line.rated else {
+    is_rivaled = roster.players.any(player => line.owner.fits(player.identity))
+    return if is_rivaled {
+      "Waiting: another override fits him too"
+    } else {
+      "Waiting: not in the tables"
+    }
+  }
+
   if rated.rating == line.override.rating {
     "In use"
   } else {
@@ -60,12 +80,12 @@ fn status(line: Line) -> Text {
 
 pub view OverrideList() {
   live lines = desk.project.overrides
-    .map((player, override) => Line {
-      player,
+    .map((owner, override) => Line {
+      owner,
       override,
-      rated: desk.ratings.players.first_where(rated => rated.player.key == player),
+      rated: desk.ratings.players.first_where(rated => rated.owner == owner),
     })
-    .sorted_by(line => line.player[..])
+    .sorted_by(line => unicode.name_key(line.name()))
 
   <hgroup>
     <h2>"Ratings set by hand"</h2>
@@ -89,19 +109,22 @@ pub view OverrideList() {
 }
 
 view OverrideCell(line: Line, column: Int) {
-  name = line.override.name
+  name = line.name()
 
   match column {
-    0 if line.rated is none => "{name}"
-    0 => <PlayerLink player={line.player} name={name}/>
+    0 => if line.rated is some(rated) {
+      <PlayerLink player={rated.player.key} name={name}/>
+    } else {
+      "{name}"
+    }
     1 => "{line.override.reason}"
-    2 => "{status(line)}"
+    2 => "{status(line, desk.roster)}"
     3 => if line.rated is some(rated) { "{rated.grade.rating}" } else { "–" }
     4 => <b>"{line.override.rating}"</b>
     else => <button
       class="ghost icon small"
       aria-label="Remove the override for {name}"
-      on.click={remove(line.player)}
+      on.click={remove(line.owner)}
     >
       <Icon name={icons.trash_2}/>
     </button>

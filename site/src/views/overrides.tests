@@ -1,5 +1,7 @@
 import test_tabs { BrowserTab, css, role }
-import ../helpers { listed, open_desk, open_player, set_by_hand, show, small_season, usual_list }
+import ../helpers {
+  called, listed, open_desk, open_player, set_by_hand, show, small_season, usual_list,
+}
 
 with test_tabs
 
@@ -62,7 +64,7 @@ test "a smaller scale holds an override at its end, and says so" {
 
 test "an override can be taken back from the sheet or from the list" {
   var project = small_season()
-  project.set_override("zed", Override { name: "Zed", rating: 70, reason: "" })
+  project.set_override(called("zed"), Override { name: "Zed", rating: 70, reason: "" })
   tab = open_desk(project)
   set_by_hand(tab, "Ed", "90")
   open_player(tab, "Ed")
