@@ -40,6 +40,7 @@ Reading the pasted text, and passing those figures to the proved code, is only t
 - One that's set on a player who has a Born year belongs to that name and year, whether or not the page shows the year. If nobody has them, it applies to the only player of that name, provided that he has no year. Otherwise it waits.
 - One that's set on a player with no year, or was saved before overrides had years, goes by the name as shown. **So it waits if the page adds a year to his name, and it can go to a namesake who takes his place.** Set it again once he has a year, and it's tied to that.
 - If one of each kind fits a player, the one with the year is used, and the other waits.
+- While any override is waiting, the Ratings screen and the report say how many are, and the Overrides screen says which.
 
 It's proved that a player has the override that was just set on him, with his year if he has one. It's proved that one with a year is never used for another name or another year, nor for a player who has no year and has a namesake. And it's proved that it's used for the player of its name and year, or the only one of its name if he has no year, so long as no other override with a year matches him, and no two players have had to be told apart by ID. Reading the names, years and IDs, counting namesakes, and telling players apart by ID are only tested, by hand and on generated histories of tables.
 

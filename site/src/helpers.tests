@@ -85,3 +85,8 @@ pub fn export(tab: BrowserTab, choice: Str) -> Text {
 pub fn called(key: Str) -> Identity {
   Identity { shown: key, name: key, year: none, id: none, has_twin: false }
 }
+
+pub fn override_cells(tab: BrowserTab) -> Text {
+  show(tab, "Overrides")
+  tab.texts(css(".override-list td")).filter(cell => not cell.is_empty()).join("|")
+}

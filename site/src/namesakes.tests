@@ -1,7 +1,9 @@
 // Overrides among players who share a name.
 import csv
-import test_tabs { BrowserTab, css }
-import ./helpers { choose, export, listed, open_desk, paste_table, set_by_hand, show }
+import test_tabs { BrowserTab, css, wait }
+import ./helpers {
+  choose, export, listed, open_desk, open_player, override_cells, paste_table, set_by_hand, show,
+}
 import ./rules/project { Project }
 
 with test_tabs
@@ -36,6 +38,10 @@ test "an override stays with its player when a namesake comes, and waits when he
   remove_table(tab, "Top")
   expect listed(tab) == "Danilo 68" and waiting(tab) == "1 override is waiting"
   expect export(tab, "Report").contains("1 override is waiting")
+  expect override_cells(tab) == "Danilo (1991)|Waiting: not in the tables|–|88"
+  tab.click("Remove the override for Danilo (1991)")
+  show(tab, "Ratings")
+  expect waiting(tab) == ""
 }
 
 test "an override stays when a namesake goes, and next season, in a table with no years" {
@@ -49,6 +55,9 @@ test "an override stays when a namesake goes, and next season, in a table with n
   choose(tab, "Start next season")
   tab.click("Start")
   expect waiting(tab) == "1 override is waiting"
+
+  // The three toasts so far would cover Save, since the test's clock has stood still.
+  wait(30s)
   paste_table(tab, "Top", top_without_years)
   expect listed(tab) == "Danilo 88, Bo 74" and waiting(tab) == ""
 }
@@ -82,4 +91,25 @@ test "an override that was saved with no year goes by the name as shown" {
   choose(tab, "Open a file")
   tab.drop_files(css(".drop-zone"), ["old.json"])
   expect listed(tab) == "Danilo 88, Bo 74" and waiting(tab) == ""
+}
+
+test "an override with no year waits behind one with a year, and going back removes both" {
+  set_time_limit(120s)
+  tab = open_first_version()
+  paste_table(tab, "Low", low)
+  set_by_hand(tab, "Danilo (1991)", "90")
+  set_by_hand(tab, "Danilo (2001)", "50")
+  remove_table(tab, "Low")
+  expect listed(tab) == "Danilo 90, Bo 74" and waiting(tab) == "2 overrides are waiting"
+  expect override_cells(tab)
+    == [
+      "Danilo|Waiting: another override fits him too|–|88",
+      "Danilo|In use|62|90",
+      "Danilo (2001)|Waiting: not in the tables|–|50",
+    ].join("|")
+  show(tab, "Ratings")
+  open_player(tab, "Danilo")
+  tab.click("Go back to 62")
+  tab.click("Close")
+  expect listed(tab) == "Bo 74, Danilo 62" and waiting(tab) == "1 override is waiting"
 }

@@ -6,7 +6,7 @@ import ../rules/ratings { Rated, Ratings }
 import ../rules/recipe { Recipe, Stage }
 import ../words
 import ./changes { Changes, scale_warning }
-import ./story { story }
+import ./story { story, waiting_note }
 import ./workings { Workings, key_to_marks }
 
 const style: Html = embed "report_style.html"
@@ -25,6 +25,7 @@ pub fn report(
     <title>Player ratings</title>
     {style}
     <h1>Ratings for {ratings.players.size.with_noun("player", "players")}</h1>
+    {waiting_section(ratings)}
     <h2>Largest changes from last year</h2>
     {changes_section(ratings, recipe, last_year)}
     <h2>Method</h2>
@@ -34,6 +35,11 @@ pub fn report(
     {ratings.players.map(rated => player_section(rated, ratings, recipe))}
     </html>
     """
+}
+
+fn waiting_section(ratings: Ratings) -> Html {
+  note = waiting_note(ratings) else return ""
+  "<p><b>{note}</b></p>"
 }
 
 fn changes_section(ratings: Ratings, recipe: Recipe, last_year: Map<Text, Rating>) -> Html {

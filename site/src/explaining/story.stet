@@ -1,5 +1,5 @@
 // Why a player has his rating, in sentences. The page and the exports tell the same story.
-import ../rules/ratings { Group, Rated }
+import ../rules/ratings { Group, Rated, Ratings }
 import ../rules/recipe { Recipe }
 import ../rules/stints { Stints }
 import ../words
@@ -75,4 +75,9 @@ fn override_note(rated: Rated) -> Text? {
 
   reason = if override.reason.is_empty() { "" } else { " (“{override.reason}”)" }
   "It's set by hand to {override.rating}{reason}{held}."
+}
+
+pub fn waiting_note(ratings: Ratings) -> Text? {
+  if ratings.waiting == 0 { return none }
+  "{ratings.waiting.with_noun("override is", "overrides are")} waiting, and not used in these ratings."
 }

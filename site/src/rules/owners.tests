@@ -76,7 +76,10 @@ test "an override stays with the person that it was set on, whatever becomes of 
       :save_and_open => project = json.decode<Project>(json.encode(project))
     }
 
-    everyone = rate(project).players
+    ratings = rate(project)
+    everyone = ratings.players
+    expect ratings.waiting == by_hand.values()
+      .count(rating => not everyone.any(rated => expected(rated, everyone, by_hand) == rating))
     for rated in everyone {
       expect rated.rating == (expected(rated, everyone, by_hand) else rated.grade.rating)
     }

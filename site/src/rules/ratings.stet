@@ -41,8 +41,8 @@ pub fn Rated.change(self) -> Int? { @rating - (try @last_year) }
 // What one step does to his rating. `at` is its place among the steps that are on.
 pub fn Rated.shift(self, at: Size) -> Int { Int(@journey[at + 1]) - @journey[at] }
 
-// The players are listed from the highest rating down.
-pub data Ratings { groups: List<Group>, players: List<Rated> }
+// The players are listed from the highest rating down. `waiting` counts the overrides not in use.
+pub data Ratings { groups: List<Group>, players: List<Rated>, waiting: Int = 0 }
 
 pub fn Ratings.of(roster: Roster, project: Project, last_year: Map<Text, Rating>) -> Ratings {
   var ratings = Ratings { groups: [], players: [] }
@@ -52,6 +52,7 @@ pub fn Ratings.of(roster: Roster, project: Project, last_year: Map<Text, Rating>
   }
 
   ratings.players.sort_by(rated => (-rated.rating, -rated.grade.standing, rated.player.key[..]))
+  ratings.waiting = project.overrides.size - ratings.players.count(rated => rated.owner is not none)
   ratings
 }
 

@@ -1,14 +1,10 @@
-import test_tabs { BrowserTab, css, role }
+import test_tabs { css, role }
 import ../helpers {
-  called, listed, open_desk, open_player, set_by_hand, show, small_season, usual_list,
+  called, listed, open_desk, open_player, override_cells, set_by_hand, show, small_season,
+  usual_list,
 }
 
 with test_tabs
-
-fn override_cells(tab: BrowserTab) -> Text {
-  show(tab, "Overrides")
-  tab.texts(css(".override-list td")).filter(cell => not cell.is_empty()).join("|")
-}
 
 test "an override outlasts new steps, a new spread and a reload" {
   tab = open_desk()

@@ -1,6 +1,7 @@
 // The tabs of the main area.
 import widgets/tabs
 import ../desk
+import ../explaining/story { waiting_note }
 import ../rules/columns { max_players }
 import ../sample/sample
 import ./changes_screen { ChangesScreen }
@@ -47,6 +48,9 @@ pub view Screens() {
       <p class="alert warning">
         "Only the first {max_players.with_commas()} rows are rated, which leaves out {desk.roster.rows_left_out.with_commas()}."
       </p>
+    }
+    if @shown == :ratings and waiting_note(desk.ratings) is some(note) {
+      <p class="alert warning waiting">"{note} See the Overrides screen."</p>
     }
     match @shown {
       :ratings | :changes | :weights if desk.ratings.players.is_empty() => <NoPlayers/>
