@@ -316,7 +316,16 @@ dialog.player {
   clip-path: polygon(0 8%, 50% 0, 100% 8%, 100% 78%, 50% 100%, 0 78%);
 
   b { font-size: 3.1rem; font-weight: 800; line-height: 1; letter-spacing: -0.04em }
-  span { max-width: 90%; overflow: hidden; font-weight: 700; text-overflow: ellipsis; white-space: nowrap }
+
+  span {
+    max-width: 90%;
+    max-height: 2lh;
+    overflow: hidden;
+    font-weight: 700;
+    line-height: 1.15;
+    text-align: center;
+    text-overflow: ellipsis;
+  }
 }
 
 .stops {
