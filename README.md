@@ -42,7 +42,7 @@ Reading the pasted text, and passing those figures to the proved code, is only t
 - If one of each kind fits a player, the one with the year is used, and the other waits.
 - While any override is waiting, the Ratings screen and the report say how many are, and the Overrides screen says which.
 
-It's proved that a player has the override that was just set on him, with his year if he has one. It's proved that one with a year is never used for another name or another year, nor for a player who has no year and has a namesake. And it's proved that it's used for the player of its name and year, or the only one of its name if he has no year, so long as no other override with a year matches him, and no two players have had to be told apart by ID. Reading the names, years and IDs, counting namesakes, and telling players apart by ID are only tested, by hand and on generated histories of tables.
+It's proved that a player has the override that was just set on him, with his year if he has one. It's proved that one with a year is never used for another name or another year, nor for a player who has no year and has a namesake. And it's proved that it's used for the player of its name and year, or the only one of its name if he has no year, so long as no other override with a year matches him, and no two players have had to be told apart by ID. Reading the names, years and IDs, counting namesakes, telling players apart by ID, passing the override that's found on to the rating, and counting those that wait are only tested, by hand and on generated histories of tables.
 
 **A season total is never counted on top of club rows.** It's proved that a row marked as a total only ever counts by itself, and that if a player has club rows, just those count. Recognizing a total is only tested. A row is taken for one if:
 

@@ -130,7 +130,7 @@ pub fn Project.set_override(edit self, player: Identity, override: Override) {
   @overrides[owner] = override
 }
 
-// Leaves a player to his calculated rating, though one override may be waiting behind another.
+// Leaves a player to his calculated rating, so any that's waiting behind his override goes too.
 pub fn Project.clear_overrides(edit self, player: Identity) {
   claim @owner_in_use(player) is none
   claim every other: Owner {
@@ -149,7 +149,11 @@ pub fn Project.remove_override(edit self, owner: Owner) {
   @overrides.swap_remove(owner)
 }
 
-pub fn Project.override_of(self, owner: Owner?) -> Override? { @overrides.get(try owner) }
+pub fn Project.override_of(self, owner: Owner?) -> Override? {
+  claim if owner is some(known) { result == @overrides.get(known) } else { result is none }
+
+  @overrides.get(try owner)
+}
 
 // The rating that goes into the game. An override that the scale has left behind is shown at the
 // nearer end, and is back to itself once the scale has room for it.
