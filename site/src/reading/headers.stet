@@ -45,12 +45,14 @@ pub fn stat_name(header: Str) -> Text {
   }
 }
 
+pub fn is_percentage(key: Str) -> Bool { key.has('%') or key.contains("pct") }
+
 // A first guess at how to read a statistic, which the designer can change.
 pub fn guess_sense(key: Str) -> Sense {
-  marks_of_rates = ["%", "/", "pct", "per ", "avg", "average"]
+  marks_of_rates = ["/", "per ", "avg", "average"]
   marks_of_faults = ["conceded", "against", "error", "foul", "card", "crd", "turnover", "lost"]
   Sense {
-    is_rate: marks_of_rates.any(mark => key.contains(mark)),
+    is_rate: is_percentage(key) or marks_of_rates.any(mark => key.contains(mark)),
     is_lower_better: marks_of_faults.any(mark => key.contains(mark)) or key is "tov" | "pf",
   }
 }

@@ -8,54 +8,87 @@ pub fn is_missing(cell: Str) -> Bool {
 
 pub fn is_dash(cell: Str) -> Bool { cell is "-" | "–" | "—" }
 
-// Whether a column is written the continental way, in which 1.234 is over a thousand and 1,250 is
-// not. One such cell can't say, so this looks for a "12,5", or for a "980" beside the "1.234".
-pub fn has_decimal_commas(cells: [Str]) -> Bool {
-  dotted = cells.filter(cell => cell.has('.'))
-  cells.any(
-    cell => cell.has(',') and read(cell) is not none and not is_grouped(cell.cut('.').0, ',')
-  )
-    or (dotted.all(cell => is_grouped(cell, '.'))
-      and not cells.any(cell => cell.has(','))
-      and cells.any(cell => cell.size == 3 and cell.parse_digits(10) is not none))
+// What comes before a number's decimals. The other mark separates thousands.
+pub table Mark | decimal: Ascii | thousands: Ascii {
+  point        | '.'            | ','
+  comma        | ','            | '.'
 }
 
-// Reads a cell of a column for which `has_decimal_commas` is true.
-pub fn read_continental(cell: Str) -> F64? {
-  ungrouped = if is_grouped(cell.cut(',').0, '.') { cell.replace(".", "") } else { Text(cell) }
-  read(ungrouped.replace(",", "."))
+// Reads "1,234", "12.5", "12,5", ".312", "85%" and "-3". `mark` only matters to a cell that's
+// ambiguous.
+pub fn read(cell: Str, mark: Mark) -> F64? {
+  (is_negative, digits) = sign_and_digits(cell)
+  size = try unsigned(digits, mark)
+  if is_negative { -size } else { size }
 }
 
-// Reads "1,234", "12.5", "12,5", ".312", "85%" and "-3".
-pub fn read(cell: Str) -> F64? {
-  bare = without_spaces(cell).replace("−", "-")
-  signed = bare.strip_suffix("%") else bare[..]
-  if signed.strip_prefix("-") is some(digits) { return -(try unsigned(digits)) }
-  unsigned(signed.strip_prefix("+") else signed)
+// No percentage runs to thousands, so here "71.429" and "71,429" are the same.
+pub fn read_percentage(cell: Str) -> F64? {
+  read(cell, if cell.has(',') { :comma } else { :point })
 }
 
 // Nobody counts thousandths of a minute, so here "2.430" is a German 2,430.
 pub fn read_minutes(cell: Str) -> Int? {
   bare = without_spaces(cell).replace("'", "")
-  minutes = try unsigned(if is_grouped(bare, '.') { bare.replace(".", "") } else { copy bare })
+  minutes = try unsigned(bare, mark_of_minutes(bare) else :point)
   minutes.round().to_int()
+}
+
+// Whether a cell such as "1.234" could be over a thousand, or just over one.
+pub fn is_ambiguous(cell: Str) -> Bool { read(cell, :point) != read(cell, :comma) }
+
+// How a table seems to be written: as most of its figures show, or else as its minutes do. The
+// size of a figure is no guide, or going from 99 to 100 could change how the others are read.
+pub fn guess_mark(figures: [Str], minutes: [Str]) -> Mark? {
+  most_shown(figures.filter_map(cell => mark_of_figure(cell)))
+    else most_shown(minutes.filter_map(cell => mark_of_minutes(cell.replace("'", ""))))
+}
+
+fn most_shown(marks: [Mark]) -> Mark? {
+  if marks.is_empty() { return none }
+  if 2 * marks.count(mark => mark == :comma) > marks.size { :comma } else { :point }
+}
+
+fn mark_of_figure(cell: Str) -> Mark? {
+  if not cell.has('.') and not cell.has(',') or read(cell, :point) is none { return none }
+  own_mark(sign_and_digits(cell).1)
+}
+
+fn mark_of_minutes(digits: Str) -> Mark? {
+  if is_grouped(digits, '.') { return :comma }
+  if is_grouped(digits, ',') { return :point }
+  own_mark(digits)
+}
+
+// The mark that a number shows by itself, as "12,5" and "1.234.567" do, and "12" and "1.234" don't.
+fn own_mark(digits: Str) -> Mark? {
+  last = try digits.bytes.last_where(byte => byte is '.' | ',')
+  (mark, other) = if last == '.' { (Mark.point, Mark.comma) } else { (Mark.comma, Mark.point) }
+  if not is_grouped(digits, mark.decimal) { return mark }
+  if digits.bytes.count(byte => byte == last) > 1 { other } else { none }
+}
+
+fn sign_and_digits(cell: Str) -> (Bool, Text) {
+  bare = without_spaces(cell).replace("−", "-")
+  signed = bare.strip_suffix("%") else bare[..]
+  if signed.strip_prefix("-") is some(digits) { return (true, digits) }
+  (false, signed.strip_prefix("+") else signed)
 }
 
 fn without_spaces(cell: Str) -> Text {
   cell.replace(" ", "").replace("\u{a0}", "").replace("\u{202f}", "")
 }
 
-fn unsigned(text: Str) -> F64? {
-  (whole, _) = text.cut('.')
-  (before_comma, _) = text.cut_last(',')
-  plain = if is_grouped(whole, ',') {
-    text.replace(",", "")
-  } else if text.has(',') and is_grouped(before_comma, '.') {
-    text.replace(".", "").replace(",", ".")
+fn unsigned(digits: Str, usual: Mark) -> F64? {
+  mark = own_mark(digits) else usual
+  (whole, decimals) = digits.cut(mark.decimal)
+  ungrouped = if is_grouped(whole, mark.thousands) {
+    whole.split(mark.thousands).list().join("")
   } else {
-    text.replace(",", ".")
+    Text(whole)
   }
 
+  plain = "{ungrouped}.{decimals else ""}"
   if not plain.bytes.all(byte => byte is '0'..='9' | '.') { return none }
   plain.to_float()
 }

@@ -4,7 +4,7 @@ import ../rules/steps { Value, one }
 import ../rules/stints { Row, RowMinutes }
 import ./grid { Grid, Line, Unreadable }
 import ./headers
-import ./numbers
+import ./numbers { Mark }
 
 const largest_cell = 1_000_000
 
@@ -23,17 +23,18 @@ pub data Sheet {
   notes: List<Text>,
 }
 
-data StatColumn { at: Size, stat: Named, is_continental: Bool }
+data StatColumn { at: Size, stat: Named, is_percentage: Bool }
 
-// `title` is the league of any row that doesn't name its own.
-pub fn Sheet.read(title: Str, text: Str) -> Sheet {
+// `title` is the league of any row that doesn't name its own. If no `mark` is given, it's guessed.
+pub fn Sheet.read(title: Str, text: Str, mark: Mark? = none) -> Sheet {
   table = Grid.read(text)
   minutes_at = table.required(:minutes)
   found = stat_columns(table)
+  used = mark else guessed_mark(table, found, minutes_at) else :point
   var entries = List<Entry>(), notes = copy table.notes
   for line in table.lines {
     if minutes_in(line.cell(minutes_at)) is some(minutes) {
-      entries.push(read_entry(table, line, title, minutes, found, edit notes))
+      entries.push(read_entry(table, line, title, minutes, found, used, edit notes))
     } else {
       notes.push(
         "Line {line.number} is left out, because “{line.cell(minutes_at)}” isn't a season's minutes."
@@ -75,14 +76,19 @@ fn stat_columns(table: Grid) -> List<StatColumn> {
     }
 
     filled = table.lines.map(line => line.cell(at)).filter(cell => not numbers.is_missing(cell))
-    readable = filled.count(cell => numbers.read(cell) is not none)
+    readable = filled.count(cell => numbers.read(cell, :point) is not none)
     dashes = table.lines.count(line => numbers.is_dash(line.cell(at)))
     if readable > 0 and readable + dashes > filled.size - readable {
-      found.push(StatColumn { at, stat, is_continental: numbers.has_decimal_commas(filled) })
+      found.push(StatColumn { at, stat, is_percentage: headers.is_percentage(stat.key) })
     }
   }
 
   found
+}
+
+fn guessed_mark(table: Grid, found: [StatColumn], minutes_at: Size) -> Mark? {
+  figures = found.flat_map(column => table.lines.map(line => line.cell(column.at)))
+  numbers.guess_mark(figures, table.lines.map(line => line.cell(minutes_at)))
 }
 
 fn unused(table: Grid, found: [StatColumn]) -> List<Text> {
@@ -96,12 +102,23 @@ fn unused(table: Grid, found: [StatColumn]) -> List<Text> {
   names
 }
 
-fn read_cells(line: Line, found: [StatColumn], edit notes: List<Text>) -> Map<Text, Value> {
+// It sees only one line, so no player's figures can change how another's are read.
+fn read_cells(
+  line: Line,
+  found: [StatColumn],
+  mark: Mark,
+  edit notes: List<Text>,
+) -> Map<Text, Value> {
   var cells = Map<Text, Value>()
   for column in found {
     cell = line.cell(column.at)
     if numbers.is_missing(cell) { continue }
-    read = if column.is_continental { numbers.read_continental(cell) } else { numbers.read(cell) }
+    read = if column.is_percentage {
+      numbers.read_percentage(cell)
+    } else {
+      numbers.read(cell, mark)
+    }
+
     number = read else {
       notes.push(
         "Line {line.number}: {column.stat.name} is “{cell}”, so it counts as not recorded."
@@ -137,6 +154,7 @@ fn read_entry(
   title: Str,
   minutes: RowMinutes,
   found: [StatColumn],
+  mark: Mark,
   edit notes: List<Text>,
 ) -> Entry {
   club = line.cell(table.column(:club))
@@ -151,7 +169,7 @@ fn read_entry(
       league: if names_a_league { league } else { title },
       position: first_position(line.cell(table.column(:position))),
       minutes,
-      cells: read_cells(line, found, edit notes),
+      cells: read_cells(line, found, mark, edit notes),
       dashes: dashed_stats(line, found),
       is_total: headers.is_total_label(club) or headers.is_total_label(league),
     },

@@ -34,13 +34,33 @@ test "commas and semicolons separate cells too, and a row can name its league" {
 
 test "a column's other cells decide whether 1.234 or 1,250 is over a thousand" {
   for (first, second, thousandths) in [
-    ("1.234", "980", 1_234_000), ("1.234", "0.98", 1234), ("1.234", "1", 1234),
+    ("1.234", "980", 1234), ("1.234", "0.98", 1234), ("1.234", "1", 1234),
     ("1.234", "12,5", 1_234_000), ("1,250", "980", 1_250_000), ("1,250", "1,3", 1250),
     ("1,250", "1,300.5", 1_250_000), ("12.5", "980", 12_500),
   ] {
     sheet = Sheet.read("Coast", "Player;Min;Passes\nAda;90;{first}\nBo;90;{second}")
     expect sheet.entries[0].row.cells.get("passes") == thousandths * 1000
   }
+}
+
+test "where the figures don't show the mark, the minutes do, and one that's given comes first" {
+  for (minutes, second, mark, thousandths) in [
+    ("90", "9", some(Mark.comma), 1_234_000),
+    ("2.430", "12,5", some(Mark.point), 1234),
+    ("2.430", "9", none, 1_234_000),
+    ("2,430", "9", none, 1234),
+    ("2.430", "0.98", none, 1234),
+  ] {
+    text = "Player;Min;Passes;Shots\nAda;{minutes};1.234;1\nBo;90;980;{second}"
+    expect Sheet.read("Coast", text, mark: mark).entries[0].row.cells.get("passes")
+      == thousandths * 1000
+  }
+}
+
+test "a percentage is never in thousands" {
+  text = "Player;Min;{each("Pass %", "FG Pct")}\nAda;90;{each("71.429", "71,429")}\nBo;90;100"
+  sheet = Sheet.read("Coast", text, mark: each(Mark.point, Mark.comma))
+  expect sheet.entries[0].row.cells.values() == [71_429_000]
 }
 
 test "whatever is left out or changed gets a note" {

@@ -67,6 +67,13 @@ test "an override moves nobody else, and counts as a change from last year" {
     == ["Ed 60", "Di -12", "Ada 2"]
 }
 
+test "going from 99 to 100 doesn't turn the others' decimals into thousands" {
+  (stat, best) = (each("Pass %", "Distance"), each("99", "100"))
+  text = "Player,Pos,Min,{stat}\nAda,MF,900,71.429\nBo,MF,900,66.667\nCy,MF,900,{best}"
+  expect rate(text, Project()).players.map(rated => "{rated.player.name} {rated.rating}")
+    == ["Cy 77", "Ada 68", "Bo 59"]
+}
+
 type Name = ada | bo | cy | di
 type Club = ash | elm | oak | total
 type Few = Int where 0 <= it <= 30
