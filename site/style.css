@@ -411,6 +411,8 @@ dialog.paste {
 
 .paste-help { display: flex; align-items: start; justify-content: space-between; gap: 1rem }
 .paste-help button { flex: none }
+.mark-choice { display: flex; flex-wrap: wrap; align-items: center; gap: 0.5rem }
+.mark-choice select { width: auto }
 .preview { display: grid; gap: 0.5rem }
 .preview p { margin: 0 }
 

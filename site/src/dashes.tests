@@ -74,7 +74,7 @@ test "a dash in a percentage is not recorded, and a column of dashes is unused" 
 
 test "the invented season is rated the same with its zeros written as dashes" {
   project = sample.season()
-  written = project.tables.map(table => Sheet.read(table.title, table.text))
+  written = project.tables.map(table => table.read())
   dashed = project.tables.map(table => {
     lines = table.text.lines().map(line => {
       line.split(',').list().map(cell => Text(if cell == "0" { "-" } else { cell })).join(",")

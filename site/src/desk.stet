@@ -27,7 +27,7 @@ pub live tables = @project.tables
 live last_year_text = @project.last_year
 
 // The page only saves a table that it can read, but an opened file may have any text.
-pub live sheets = @tables.map(table => Sheet.read(table.title, table.text) catch e {
+pub live sheets = @tables.map(table => table.read() catch e {
   Sheet { stats: [], unused_headers: [], entries: [], notes: [e.reason] }
 })
 

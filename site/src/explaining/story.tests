@@ -1,11 +1,10 @@
 import ../helpers { called, small_season }
 import ../reading/roster { Roster }
-import ../reading/sheet { Sheet }
 import ../rules/project { Override, Project }
 import ../rules/ratings { Ratings }
 
 fn look_up(project: Project, name: Str) -> (Rated, Group) {
-  roster = Roster.of(project.tables.map(table => Sheet.read(table.title, table.text)))
+  roster = Roster.of(project.tables.map(table => table.read()))
   all = Ratings.of(roster, project, Map())
   rated = all.players.first_where(rated => rated.player.name == name) else panic("he's listed")
   (rated, all.groups[rated.group])

@@ -35,7 +35,11 @@ pub fn read_minutes(cell: Str) -> Int? {
 }
 
 // Whether a cell such as "1.234" could be over a thousand, or just over one.
-pub fn is_ambiguous(cell: Str) -> Bool { read(cell, :point) != read(cell, :comma) }
+pub fn is_ambiguous(cell: Str) -> Bool {
+  has_mark(cell) and read(cell, :point) != read(cell, :comma)
+}
+
+fn has_mark(cell: Str) -> Bool { cell.has('.') or cell.has(',') }
 
 // How a table seems to be written: as most of its figures show, or else as its minutes do. The
 // size of a figure is no guide, or going from 99 to 100 could change how the others are read.
@@ -50,7 +54,7 @@ fn most_shown(marks: [Mark]) -> Mark? {
 }
 
 fn mark_of_figure(cell: Str) -> Mark? {
-  if not cell.has('.') and not cell.has(',') or read(cell, :point) is none { return none }
+  if not has_mark(cell) or read(cell, :point) is none { return none }
   own_mark(sign_and_digits(cell).1)
 }
 

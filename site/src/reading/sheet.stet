@@ -16,11 +16,15 @@ pub fn Named.new(name: Str) -> Named { Named { key: unicode.name_key(name), name
 // `born` and `id` tell namesakes apart, and are empty if the table doesn't have them.
 pub data Entry { name: Text, born: Text, id: Text, row: Row }
 
+// `mark` is what its numbers were read by, or none if nothing in it shows or needs one. `ambiguous`
+// is the first cell that the other mark would change.
 pub data Sheet {
   stats: List<Named>,
   unused_headers: List<Text>,
   entries: List<Entry>,
   notes: List<Text>,
+  mark: Mark? = none,
+  ambiguous: Text? = none,
 }
 
 data StatColumn { at: Size, stat: Named, is_percentage: Bool }
@@ -30,7 +34,8 @@ pub fn Sheet.read(title: Str, text: Str, mark: Mark? = none) -> Sheet {
   table = Grid.read(text)
   minutes_at = table.required(:minutes)
   found = stat_columns(table)
-  used = mark else guessed_mark(table, found, minutes_at) else :point
+  known = if mark is none { guessed_mark(table, found, minutes_at) } else { mark }
+  used = known else :point
   var entries = List<Entry>(), notes = copy table.notes
   for line in table.lines {
     if minutes_in(line.cell(minutes_at)) is some(minutes) {
@@ -50,11 +55,14 @@ pub fn Sheet.read(title: Str, text: Str, mark: Mark? = none) -> Sheet {
     fail Unreadable { reason: "There's no column of statistics, such as goals." }
   }
 
+  ambiguous = first_ambiguous(table, found)
   Sheet {
     stats: found.map(column => column.stat),
     unused_headers: unused(table, found),
     entries,
     notes,
+    mark: if ambiguous is none { known } else { used },
+    ambiguous,
   }
 }
 
@@ -89,6 +97,16 @@ fn stat_columns(table: Grid) -> List<StatColumn> {
 fn guessed_mark(table: Grid, found: [StatColumn], minutes_at: Size) -> Mark? {
   figures = found.flat_map(column => table.lines.map(line => line.cell(column.at)))
   numbers.guess_mark(figures, table.lines.map(line => line.cell(minutes_at)))
+}
+
+fn first_ambiguous(table: Grid, found: [StatColumn]) -> Text? {
+  for column in found.filter(column => not column.is_percentage) {
+    for line in table.lines {
+      if numbers.is_ambiguous(line.cell(column.at)) { return line.cell(column.at) }
+    }
+  }
+
+  none
 }
 
 fn unused(table: Grid, found: [StatColumn]) -> List<Text> {

@@ -1,11 +1,10 @@
 import json
 import ../reading/roster { Player, Roster }
-import ../reading/sheet { Sheet }
 import ./project { Override, Project }
 import ./ratings { Rated, Ratings }
 
 fn rate(project: Project) -> Ratings {
-  sheets = project.tables.map(table => Sheet.read(table.title, table.text))
+  sheets = project.tables.map(table => table.read())
   Ratings.of(Roster.of(sheets), project, Map())
 }
 

@@ -1,12 +1,17 @@
 // A designer's whole piece of work. Ratings aren't part of it, since they're worked out afresh from
 // it at each change, and so a rerun has nothing to overwrite.
 import json { Json }
+import ../reading/numbers { Mark }
+import ../reading/sheet { Sheet }
 import ./curve { Rating }
 import ./owners { Birth, Identity, Owner }
 import ./recipe { Recipe }
 
-// A table is kept just as it was pasted.
-pub data Table { key id: Int, title: Text, text: Text }
+// A table is kept just as it was pasted. Its decimal mark is kept too, so that correcting one cell
+// can't change the guess, and with it the other cells.
+pub data Table { key id: Int, title: Text, text: Text, mark: Mark? = none }
+
+pub fn Table.read(self) -> Sheet { Sheet.read(@title, @text, mark: @mark) }
 
 // It has the player's name, to show while he's in none of the tables.
 pub data Override { name: Text, rating: Rating, reason: Text }
@@ -50,13 +55,13 @@ pub fn Project.new() -> Project {
 }
 
 // Replaces the table that has this id. If there's none, the table is added at the end.
-pub fn Project.save_table(edit self, id: Int?, title: Str, text: Str) {
+pub fn Project.save_table(edit self, id: Int?, title: Str, text: Str, mark: Mark? = none) {
   if edit @tables.first_where(table => table.id == id) is some(table) {
     @recipe.rename_league(table.title, title)
-    (table.title, table.text) = (title, text)
+    (table.title, table.text, table.mark) = (title, text, mark)
   } else {
     newest = @tables.map(table => table.id).max() else 0
-    @tables.push(Table { id: newest + 1, title, text })
+    @tables.push(Table { id: newest + 1, title, text, mark })
   }
 }
 

@@ -6,6 +6,7 @@ import widgets/dialog
 import widgets/toasts
 import ../desk
 import ../reading/last_year { LastYear }
+import ../reading/numbers { Mark }
 import ../reading/sheet { Sheet }
 import ../rules/project { Table }
 import ../rules/recipe { Recipe }
@@ -31,9 +32,14 @@ pub view PasteDialog() {
 
 type Preview = blank | unreadable(reason: Text) | readable(findings: List<Text>, notes: List<Text>)
 
-fn preview_table(text: Str, recipe: Recipe) -> Preview {
-  if text.is_blank() { return :blank }
-  sheet = Sheet.read("", text) catch e { return :unreadable(e.reason) }
+// The sheet is none if the text can't be read.
+fn try_table(text: Str, mark: Mark?, recipe: Recipe) -> (Preview, Sheet?) {
+  if text.is_blank() { return (:blank, none) }
+  sheet = Sheet.read("", text, mark: mark) catch e { return (:unreadable(e.reason), none) }
+  (preview_table(sheet, recipe), sheet)
+}
+
+fn preview_table(sheet: Sheet, recipe: Recipe) -> Preview {
   stats = sheet.stats.map(stat => stat.name).join(", ")
   var findings: List<Text> = ["{sheet.entries.size.with_noun("row", "rows")}, with {stats}."]
   if not sheet.unused_headers.is_empty() {
@@ -56,21 +62,29 @@ fn preview_last_year(text: Str) -> Preview {
   :readable(["{found.ratings.size.with_noun("rating", "ratings")}."], found.notes)
 }
 
+// A table that was saved with no mark is read by the guess, which then has to outlast the edit.
+fn mark_in_use(table: Table?) -> Mark? {
+  sheet = (try table).read() catch _ { return none }
+  sheet.mark
+}
+
 view TableForm(table: Table?) {
   var title = table?.title else ""
   var text = table?.text else ""
+  var mark = mark_in_use(table)
   var drops_sample = true
 
-  live preview = preview_table(@text, desk.recipe)
+  live tried = try_table(@text, @mark, desk.recipe)
+  live preview = @tried.0
   live offers_to_drop = table is none and desk.tables.any(sample.is_invented)
 
   fn save() {
-    if @preview is not :readable(..) { return }
+    sheet = @tried.1 else return
     league: Text = if @title.is_blank() { "Unnamed league" } else { @title.trim() }
-    (id, pasted, drops) = (table?.id, @text, @offers_to_drop and @drops_sample)
+    (id, pasted, used, drops) = (table?.id, @text, sheet.mark, @offers_to_drop and @drops_sample)
     desk.change(project => {
       if drops { sample.remove_from(edit project) }
-      project.save_table(id, league, pasted)
+      project.save_table(id, league, pasted, mark: used)
     })
 
     toasts.show("Saved “{league}”, and rated everyone again.", kind: :success)
@@ -91,6 +105,9 @@ view TableForm(table: Table?) {
       example="Player,Pos,Club,Minutes,Goals,Assists\nAda Roe,FW,Ashby,2430,14,6"
       help="From a spreadsheet, a web page or a CSV file. It needs columns for Player and Minutes, and can have Position, Club, League and Born. Other columns of numbers are statistics."
     />
+    if @tried.1 is some(sheet) and sheet.ambiguous is some(cell) {
+      <MarkChoice cell={cell} mark={sheet.mark else :point} on.choose={@mark = value}/>
+    }
     if @offers_to_drop {
       <label>
         <input type="checkbox" checked={edit @drops_sample}/>"Remove the invented players"
@@ -98,6 +115,19 @@ view TableForm(table: Table?) {
     }
     <Buttons can_save={@preview is :readable(..)}/>
   </form>
+}
+
+view MarkChoice(cell: Str, mark: Mark, on.choose: Mark) {
+  <label class="mark-choice">
+    "Read numbers such as “{cell}” as"
+    <select value={mark} on.change={on.choose(value)}>
+      for choice in Mark.all {
+        <option value={choice.name}>
+          {if cell.has(choice.decimal) { "decimals" } else { "thousands" }}
+        </option>
+      }
+    </select>
+  </label>
 }
 
 view LastYearForm() {

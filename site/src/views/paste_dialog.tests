@@ -1,5 +1,6 @@
-import test_tabs { css, open_tab }
-import ../helpers { listed, open_desk, paste_table, usual_list }
+import test_tabs { BrowserTab, css, open_tab, role }
+import ../helpers { listed, open_desk, paste_table, show, usual_list }
+import ../rules/project { Project }
 
 with test_tabs
 
@@ -69,4 +70,57 @@ test "a file can be dropped in, if it's text" {
   expect tab.value("Table") == keepers
   tab.drop_files("Table", ["keepers.xlsx"])
   expect tab.has_text(css(".toast"), "isn't UTF-8 text") and tab.value("Table") == keepers
+}
+
+fn forwards(cells: [Str]) -> Text {
+  "Player;Min;Shots\nAda;900;{cells[0]}\nBo;900;{cells[1]}\nCy;900;{cells[2]}"
+}
+
+fn correct(tab: BrowserTab, text: Str) {
+  show(tab, "Tables")
+  tab.click("Edit Top")
+  tab.type("Table", text)
+  tab.click("Save")
+  show(tab, "Ratings")
+}
+
+test "the designer can say that 1.234 is over a thousand, and that's kept" {
+  set_time_limit(120s)
+  tab = open_desk(Project())
+  tab.click("Paste a table")
+  tab.type(role(:field, "League"), "Top")
+  tab.type("Table", forwards(["999", "980", "500"]))
+  expect not tab.is_visible(css(".mark-choice"))
+  tab.type("Table", forwards(["1.234", "980", "500"]))
+  expect tab.has_text(css(".mark-choice"), "“1.234”")
+    and tab.value(css(".mark-choice select")) == "point"
+  expect tab.texts(css(".mark-choice option")) == ["decimals", "thousands"]
+  tab.type(css(".mark-choice select"), "thousands")
+  tab.click("Save")
+  tab.reload()
+  expect listed(tab) == "Ada 77, Bo 68, Cy 59"
+  correct(tab, forwards(["1.234", "980", "1.300"]))
+  expect listed(tab) == "Cy 77, Ada 68, Bo 59"
+}
+
+test "improving the one cell that showed the mark doesn't change how the others are read" {
+  set_time_limit(120s)
+  (text, is_old) = (forwards(["1,250", "1,125", "1,3"]), each(false, true))
+
+  // A table from before marks were kept has none.
+  var project = Project()
+  if is_old { project.save_table(none, "Top", text) }
+  tab = open_desk(project)
+  if not is_old { paste_table(tab, "Top", text) }
+  expect listed(tab) == "Cy 77, Ada 68, Bo 59"
+  correct(tab, forwards(["1,250", "1,125", "2"]))
+  expect listed(tab) == "Cy 77, Ada 68, Bo 59"
+}
+
+test "a table of whole numbers has no mark to keep, so its replacement's is guessed" {
+  set_time_limit(120s)
+  tab = open_desk(Project())
+  paste_table(tab, "Top", forwards(["1", "2", "3"]))
+  correct(tab, forwards(["1,250", "1,125", "1,3"]))
+  expect listed(tab) == "Cy 77, Ada 68, Bo 59"
 }
