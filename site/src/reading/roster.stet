@@ -4,8 +4,9 @@ import ../rules/columns { max_players }
 import ../rules/owners { Identity }
 import ../rules/stints { Stints }
 import ./numbers
+import ./repeats { Listed }
 import ./sheet { Entry, Named, Sheet }
-import ./transfers { Listed }
+import ./transfers
 
 // `key` comes from the name as shown, and finds last year's rating. `identity` finds an override.
 pub data Player { key key: Text, name: Text, identity: Identity, position: Named, stints: Stints }
@@ -78,7 +79,7 @@ fn gather(entries: [(Size, Entry)]) -> List<Player> {
     }
 
     if gathered.id is none and not numbers.is_missing(entry.id) { gathered.id = entry.id }
-    gathered.rows.push(Listed { table, row: entry.row })
+    gathered.rows.push(Listed { tables: [table], row: entry.row })
   }
 
   var with_name = Map<Text, Int>(), with_birth = Map<(Text, Text?), Int>()

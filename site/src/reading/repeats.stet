@@ -1,0 +1,59 @@
+// A player's rows that give the same spell more than once.
+import unicode
+import ../rules/stints { Row }
+
+// A row, and the positions of the tables that have it.
+pub data Listed { tables: List<Size>, row: Row }
+
+pub fn Listed.shares_a_table(self, other: Listed) -> Bool {
+  @tables.any(table => other.tables.has(table))
+}
+
+fn Listed.latest_table(self) -> Size { @tables.max() else panic("a row is in a table") }
+
+pub fn is_same(a: Str, b: Str) -> Bool { unicode.name_key(a) == unicode.name_key(b) }
+
+// The same spell again, as when a league's attacking and defending tables are both pasted.
+pub fn is_copy(a: Row, b: Row) -> Bool {
+  a.minutes == b.minutes
+    and a.is_total == b.is_total
+    and is_same(a.league, b.league)
+    and (is_same(a.club, b.club) or a.club.is_empty() or b.club.is_empty())
+}
+
+// Within one table, two rows for a club are two spells there. In a later table, it's newer figures.
+pub fn is_update(a: Listed, b: Listed) -> Bool {
+  not a.shares_a_table(b)
+    and a.row.is_total == b.row.is_total
+    and is_same(a.row.league, b.row.league)
+    and is_same(a.row.club, b.row.club)
+}
+
+// Adds a row, or folds it into the one that it repeats.
+pub fn add_row(edit kept: List<Listed>, added: Listed, is_repeat: fn(Listed) -> Bool) {
+  at = kept.find_where(is_repeat) else {
+    kept.push(added)
+    return
+  }
+
+  if kept[at].latest_table() > added.latest_table() {
+    later = replace(edit kept[at], added)
+    kept[at].fold_in(later)
+  } else {
+    kept[at].fold_in(added)
+  }
+}
+
+// Where both have a figure, the later one wins.
+fn Listed.fold_in(edit self, later: Listed) {
+  @tables = Set.of(@tables + later.tables).keys()
+  @row.minutes = later.row.minutes
+  if not later.row.club.is_empty() { @row.club = later.row.club }
+  if not later.row.position.is_empty() { @row.position = later.row.position }
+  for stat, amount in later.row.cells {
+    @row.cells[stat] = amount
+    @row.dashes.swap_remove(stat)
+  }
+
+  for stat in later.row.dashes { @row.dashes.add(stat) }
+}

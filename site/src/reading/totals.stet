@@ -1,0 +1,126 @@
+// Recognizes a player's totals that have no label, by their club cells or their minutes.
+import unicode
+import ../rules/stints { Row }
+import ./repeats { Listed, is_same, is_update }
+
+// Whether a row's club cell lists two of his other clubs, or is empty beside one that isn't.
+pub fn has_a_totals_club(listed: [Listed], at: Size) -> Bool {
+  row = listed[at].row
+  var clubs_listed = 0, minutes_listed = 0
+  for i, other in listed {
+    if i == at or other.row.is_total { continue }
+    if lists_club(row.club, other.row.club) {
+      clubs_listed += 1
+      minutes_listed += other.row.minutes
+    }
+
+    if row.club.is_empty() and not other.row.club.is_empty() and other.row.minutes > 0 {
+      if other.shares_a_table(listed[at]) or is_same(other.row.league, row.league) { return true }
+    }
+  }
+
+  clubs_listed >= 2 and minutes_listed > 0
+}
+
+// Whether a cell such as "Ash / Elm" has this club as one of several.
+fn lists_club(cell: Str, club: Str) -> Bool {
+  names = cell.replace(",", "/").split('/').list().map(name => Text(name))
+  names.size >= 2 and names.any(name => is_same(name, club))
+}
+
+// Which of his club rows a total may add up.
+type Scope = league(key: Text) | table(Size) | season
+
+fn Scope.has(self, one: Listed) -> Bool {
+  if one.row.is_total { return false }
+  match self {
+    :league(key) => unicode.name_key(one.row.league) == key
+    :table(table) => one.tables.has(table)
+    :season => true
+  }
+}
+
+fn club_rows(listed: [Listed], scope: Scope) -> List<Listed> {
+  listed.filter(one => scope.has(one))
+}
+
+// The season comes last, since a total that's found sooner is left out of its sum.
+fn scopes(listed: [Listed]) -> Set<Scope> {
+  leagues = listed.map(one => Scope.league(unicode.name_key(one.row.league)))
+  tables = listed.flat_map(one => one.tables.map(table => Scope.table(table)))
+  Set.of(leagues + tables + [Scope.season])
+}
+
+pub fn is_a_sum(one: Listed, others: [Listed]) -> Bool {
+  scopes([one]).any(scope => adds_up(club_rows(others, scope), one.row.minutes))
+}
+
+// Marks the totals that only their minutes give away.
+pub fn mark_sums(edit listed: List<Listed>) {
+  if listed.size < 3 { return }
+
+  // A season's total would hide a league's beside it, and that would hide the season's. So suppose
+  // that his longest row is the season's total, and see whether the rest then add up to it.
+  longest = listed.max_by(one => one.row.minutes)?.row else panic("there are rows")
+  var supposed = copy listed
+  mark_alike(edit supposed, longest)
+  mark_in_each_scope(edit supposed)
+  if adds_up(club_rows(supposed, :season), longest.minutes) {
+    listed = supposed
+  } else {
+    mark_in_each_scope(edit listed)
+  }
+}
+
+fn mark_in_each_scope(edit listed: List<Listed>) {
+  for scope in scopes(listed) {
+    rows = club_rows(listed, scope)
+
+    // Rows that add up to a total are all club rows, even if one is as long as the rest together.
+    if has_their_total(listed, :season) or has_their_total(listed, scope) { continue }
+
+    longest = rows.max_by(one => one.row.minutes)?.row else continue
+    if adds_up(rows.filter(one => not is_alike(one.row, longest)), longest.minutes) {
+      mark_alike(edit listed, longest)
+    } else if is_one_spell(rows.map(one => one.row), longest.minutes) {
+      mark_all_but_the_first(edit listed, scope)
+    }
+  }
+}
+
+fn has_their_total(listed: [Listed], scope: Scope) -> Bool {
+  minutes = listed.sum(one => if scope.has(one) { Int(one.row.minutes) } else { 0 })
+  listed.any(one => one.row.is_total and one.row.minutes == minutes)
+}
+
+// A spell's older and newer figures aren't two parts of anything.
+fn adds_up(parts: [Listed], whole: Int) -> Bool {
+  parts.count(one => one.row.minutes > 0) >= 2
+    and parts.sum(one => Int(one.row.minutes)) == whole
+    and not parts.any(one => parts.any(other => is_update(one, other)))
+}
+
+// Each league's table may give the same total for the season.
+fn is_alike(a: Row, b: Row) -> Bool { a.minutes == b.minutes and is_same(a.club, b.club) }
+
+fn mark_alike(edit listed: List<Listed>, total: Row) {
+  for edit one in listed {
+    if is_alike(one.row, total) { one.row.is_total = true }
+  }
+}
+
+// If he never played for one of his two clubs, a total only repeats the other's row.
+fn is_one_spell(rows: [Row], minutes: Int) -> Bool {
+  played = rows.filter(row => row.minutes > 0)
+  played.all(row => row.minutes == minutes)
+    and rows.any(idle => idle.minutes == 0 and not played.all(row => is_same(row.club, idle.club)))
+}
+
+fn mark_all_but_the_first(edit listed: List<Listed>, scope: Scope) {
+  var is_first = true
+  for edit one in listed {
+    if not scope.has(one) or one.row.minutes == 0 { continue }
+    one.row.is_total = not is_first
+    is_first = false
+  }
+}

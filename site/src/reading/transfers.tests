@@ -1,0 +1,217 @@
+// Draws a transferred player's season, writes it out with totals in the ways that tables do, and
+// expects to get that season back.
+import ../rules/steps { one }
+import ./roster { Roster }
+import ./sheet { Sheet }
+
+type League = top | low
+type Goals = Int where 0 <= it <= 9
+type Spells = List<(League, Goals)> where 2 <= it.size <= 4
+
+// What a total has in its club cell, or for `league_label`, in its league cell.
+type Sign = label | league_label | listing | no_club | foreign_word | last_club
+
+// A season's total may be in one league's table, in all of them, or in a table of its own.
+type Place = beside | in_each | apart
+
+data Total { sign: Sign, place: Place, is_first: Bool, is_rounded: Bool }
+
+// The same tables may have been pasted before, as they are or while his last spell was shorter.
+type Earlier = nothing | same | shorter
+
+data Season {
+  spells: Spells,
+  turn: u8,
+  // He was listed at his first club, and never played.
+  began_idle: Bool,
+  is_one_table: Bool,
+  league_total: Total?,
+  season_total: Total?,
+  earlier: Earlier,
+}
+
+data Line { club: Text, league: Text, minutes: Int, goals: Int }
+
+// None of these happens to be a sum of the others.
+const lengths = [613, 907, 149, 2311]
+
+fn club_lines(season: Season, is_shorter: Bool) -> List<Line> {
+  List.filled_by(season.spells.size, i => {
+    (league, goals) = season.spells[i]
+    is_idle = i == 0 and season.began_idle
+    cut = if is_shorter and i == season.spells.size - 1 { 53 } else { 0 }
+    Line {
+      club: ["Ash", "Elm", "Oak", "Yew"][i],
+      league: league.name,
+      minutes: if is_idle { 0 } else { lengths[(i + season.turn) % 4] - cut },
+      goals: if is_idle or cut > 0 { 0 } else { goals },
+    }
+  })
+}
+
+// `league` is empty for a whole season's total. Only one that says what it is can be a minute off.
+fn total_line(parts: [Line], total: Total, league: Str) -> Line {
+  is_off = total.is_rounded and total.sign is :label | :league_label | :listing
+  Line {
+    club: match total.sign {
+      :label => "{parts.size} Clubs"
+      :listing => parts.map(part => part.club).join(" / ")
+      :no_club => ""
+      :foreign_word => "Gesamt"
+      :last_club | :league_label => parts[parts.size - 1].club
+    },
+    league: if total.sign == :league_label { "Total" } else { league },
+    minutes: parts.sum(part => part.minutes) + Int(is_off),
+    goals: parts.sum(part => part.goals),
+  }
+}
+
+fn put(edit tables: Map<Text, List<Line>>, name: Str, line: Line, is_first: Bool = false) {
+  edit lines = tables.get_or_insert(name, [])
+  lines.insert(if is_first { 0 } else { lines.size }, line)
+}
+
+// A table's title is its name up to any comma.
+fn sheets_of(season: Season, is_shorter: Bool) -> List<Sheet> {
+  clubs = club_lines(season, is_shorter)
+  homes = clubs.map(club => Text(if season.is_one_table { "top" } else { club.league[..] }))
+  var tables = Map<Text, List<Line>>()
+  for i, club in clubs { put(edit tables, homes[i], club) }
+
+  for league in League.all {
+    parts = clubs.filter(club => club.league == league.name)
+    if parts.size >= 2 and season.league_total is some(total) {
+      home = if season.is_one_table { "top" } else { league.name }
+      name: Text = if total.place == :apart { "{league.name}, totals" } else { home }
+      put(edit tables, name, total_line(parts, total, league.name), is_first: total.is_first)
+    }
+  }
+
+  if season.season_total is some(total) {
+    names: List<Text> = match total.place {
+      :beside => [homes[homes.size - 1]]
+      :in_each => Set.of(homes).keys()
+      :apart => ["everywhere"]
+    }
+
+    for name in names {
+      put(edit tables, name, total_line(clubs, total, ""), is_first: total.is_first)
+    }
+  }
+
+  tables.map((name, lines) => {
+    rows = lines.map(line => "Ada,{line.club},{line.league},{line.minutes},{line.goals}")
+    Sheet.read(name.cut(',').0, "Player,Club,League,Min,Goals\n{rows.join("\n")}")
+  })
+}
+
+test "whatever totals stand beside his club rows, and wherever, just those rows count" (
+  season: Season,
+) {
+  earlier = match season.earlier {
+    :nothing => List<Sheet>()
+    :same => sheets_of(season, false)
+    :shorter => sheets_of(season, true)
+  }
+
+  [player] = Roster.of(earlier + sheets_of(season, false)).players else panic("there's one player")
+  counted = player.stints.counted.map(row => Line {
+    club: row.club,
+    league: row.league,
+    minutes: row.minutes,
+    goals: (row.cells.get("goals") else 0) / one,
+  })
+
+  clubs = club_lines(season, false)
+  expect counted.sum(line => line.minutes) == clubs.sum(line => line.minutes)
+  expect counted.sum(line => line.goals) == clubs.sum(line => line.goals)
+
+  // Beside an idle spell, a total and a club row can have the same figures, and either will do.
+  if not season.began_idle { expect counted.sorted_by(line => line.club[..]) == clubs }
+}
+
+type Matches = Int where 1 <= it <= 4
+type ShortSpells = List<(League, Matches)> where 2 <= it.size <= 4
+
+// With so few matches, one club's minutes are often the sum of the others'.
+test "no club row is taken for a total, if they all add up to one" (
+  spells: ShortSpells,
+  is_labeled: Bool,
+) {
+  var text = "Player,Club,League,Min,Goals"
+  for i, (league, matches) in spells { text.add("\nAda,Club {i},{league.name},{matches * 90},1") }
+
+  minutes = spells.sum(spell => spell.1 * 90)
+  text.add("\nAda,{if is_labeled { "TOT" } else { "Gesamt" }},,{minutes},{spells.size}")
+  stints = Roster.of([Sheet.read("Top", text)]).players[0].stints
+  expect stints.counted.size == spells.size and stints.minutes() == minutes
+}
+
+type Pastes = List<Matches> where 1 <= it.size <= 5
+
+test "of one club's row in several pastes, the latest counts, even if it's the sum of the others" (
+  pastes: Pastes,
+) {
+  tables = pastes.map(matches => "Top: Ash,,{matches * 900}")
+  expect counted_minutes(tables.map(table => table[..])) == pastes[pastes.size - 1] * 900
+}
+
+// Each table is its title, a colon, and its rows' clubs, leagues and minutes.
+fn counted_minutes(tables: [Str]) -> Int {
+  sheets = tables.map(table => {
+    (title, rows) = table.cut(':')
+    lines = (rows else "").split(';').list().map(row => "Ada,{row.trim()},1")
+    Sheet.read(title, "Player,Club,League,Min,Goals\n{lines.join("\n")}")
+  })
+
+  Roster.of(sheets).players[0].stints.minutes()
+}
+
+test "a league's total is known in a table that has several leagues, and beside the season's" {
+  rows = "Top: Ash,Top,600; Elm,Top,900; Gesamt,Top,1500; Oak,Low,100"
+  expect counted_minutes([rows]) == 1600 and counted_minutes(["{rows}; Gesamt,,1600"]) == 1600
+}
+
+test "a season's total is known when each league's table has it" {
+  expect counted_minutes(["Top: Ash,,600; Gesamt,,1500", "Low: Elm,,900; Gesamt,,1500"]) == 1500
+}
+
+test "a total is known after its table has been pasted again with newer figures" {
+  club = each("Gesamt", "Elm")
+  expect counted_minutes([
+    "Top: Ash,,600; Elm,,250; {club},,850",
+    "Top: Ash,,600; Elm,,900; {club},,1500",
+  ]) == 1500
+  expect counted_minutes([
+    "Top: Ash,,600; Elm,,250",
+    "Top: {club},,850",
+    "Top: Ash,,600; Elm,,900",
+    "Top: {club},,1500",
+  ]) == 1500
+}
+
+test "a total isn't taken for newer figures when his first club's table comes last" {
+  expect counted_minutes(["Low: Elm,,900", "Low: Elm,,1500", "Top: Ash,,600"]) == 1500
+}
+
+test "a total is known when he never played for one of his clubs" {
+  expect counted_minutes(["Top: Ash,,0; Elm,,900; {each("Ash / Elm", "Gesamt")},,900"]) == 900
+}
+
+test "two spells at a club stay apart when a later table repeats one of them" {
+  expect counted_minutes(["Top: Ash,,600; Ash,,250", "Top: Ash,,600"]) == 850
+}
+
+test "one club's rows for several competitions aren't taken for totals" {
+  expect counted_minutes(["Top: Ash,League,0; Ash,Cup,90; Ash,Shield,90"]) == 180
+  expect counted_minutes(["Top: Ash,Cup,90; Ash,Shield,90; Ash,Europe,180; Ash,League,2700"])
+    == 3060
+}
+
+test "a total may add up just one table's leagues" {
+  expect counted_minutes(["Home: Ash,Top,600; Elm,Low,900; Gesamt,,1500", "Away: Oak,,100"]) == 1600
+}
+
+test "a league's total vouches for its club rows, though he has another league" {
+  expect counted_minutes(["Top: Ash,,90; Elm,,90; Oak,,180; TOT,,360", "Low: Yew,,100"]) == 460
+}
