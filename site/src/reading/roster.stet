@@ -21,14 +21,19 @@ fn once_each(names: [Text]) -> List<Text> {
 }
 
 // Each list is in the order of first appearance.
-pub data Roster {
-  players: List<Player>,
-  stats: List<Named>,
-  leagues: List<Named>,
-  positions: List<Named>,
-  repeats: Int,
-  rows_left_out: Size,
+pub type Roster {
+  pub readonly players: List<Player>,
+  pub readonly stats: List<Named>,
+  pub readonly leagues: List<Named>,
+  pub readonly positions: List<Named>,
+  pub readonly repeats: Int,
+  pub readonly rows_left_out: Size,
 }
+  // Each player's position is listed, and none is listed twice.
+  claim every player in @players {
+    @positions.any(position => position.key == player.position.key)
+  }
+  claim @positions.all_distinct(position => position.key)
 
 pub fn Roster.of(sheets: [Sheet]) -> Roster {
   var entries = List<(Size, Entry)>()
@@ -135,6 +140,8 @@ fn main_position(stints: Stints) -> Named {
 }
 
 fn distinct(all: [Named]) -> List<Named> {
+  claim result.all_distinct(named => named.key)
+
   var seen = Set<Text>()
   all.filter(named => seen.add(named.key))
 }

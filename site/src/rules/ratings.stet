@@ -45,10 +45,22 @@ pub fn Rated.shift(self, at: Size) -> Int { Int(@journey[at + 1]) - @journey[at]
 pub data Ratings { groups: List<Group>, players: List<Rated>, waiting: Int = 0 }
 
 pub fn Ratings.of(roster: Roster, project: Project, last_year: Map<Text, Rating>) -> Ratings {
+  // Everyone is rated, and only once.
+  claim is_permutation(result.players.map(rated => rated.player), roster.players)
+  claim every rated in result.players { has_his_own_rating(rated, project) }
+
   var ratings = Ratings { groups: [], players: [] }
-  for position in roster.positions {
+  for at, position in roster.positions {
+    invariant is_permutation(
+      ratings.players.map(rated => rated.player),
+      players_at(roster.players, roster.positions[..at]),
+    )
+    invariant every rated in ratings.players { has_his_own_rating(rated, project) }
+
     members = roster.players.filter(player => player.position.key == position.key)
-    ratings.add_group(position, members, roster.stats, project, last_year)
+    (group, rated) = rate_position(position, at, members, roster.stats, project, last_year)
+    ratings.groups.push(group)
+    ratings.players.append(rated)
   }
 
   ratings.players.sort_by(rated => (-rated.rating, -rated.grade.standing, rated.player.key[..]))
@@ -56,14 +68,36 @@ pub fn Ratings.of(roster: Roster, project: Project, last_year: Map<Text, Rating>
   ratings
 }
 
-fn Ratings.add_group(
-  edit self,
+// A player's rating is on the scale. It's the override that was found for him, as near as the scale
+// allows, or else his calculated rating.
+spec fn has_his_own_rating(rated: Rated, project: Project) -> Bool {
+  scale = project.recipe.scale
+  scale.lowest <= rated.rating <= scale.highest
+    and rated.owner == project.owner_in_use(rated.player.identity)
+    and match rated.owner {
+      none => rated.override is none and rated.rating == rated.grade.rating
+      some(owner) => rated.override is some(override)
+        and project.overrides.get(owner) == override
+        and rated.rating == min(max(override.rating, scale.lowest), scale.highest)
+    }
+}
+
+spec fn players_at(players: [Player], positions: [Named]) -> [Player] {
+  players.filter(player => positions.any(position => position.key == player.position.key))
+}
+
+// `group` is where this position is among them all.
+fn rate_position(
   position: Named,
+  group: Size,
   members: [Player],
   all_stats: [Named],
   project: Project,
   last_year: Map<Text, Rating>,
-) {
+) -> (Group, List<Rated>) {
+  claim identical(result.1.map(rated => rated.player), members)
+  claim every rated in result.1 { has_his_own_rating(rated, project) }
+
   recipe = project.recipe
   stats = all_stats.filter(stat => recipe.weight(position.key, stat.key) > 0)
   field = Field {
@@ -76,11 +110,12 @@ fn Ratings.add_group(
   runs =
     List.filled_by(stages.size + 1, done => field.grades(recipe.plan(stages[..done], usual), curve))
   grades = runs[stages.size]
+  var players = List<Rated>()
   for place, player in members {
     (grade, owner) = (grades[place], project.owner_in_use(player.identity))
-    @players.push(Rated {
+    players.push(Rated {
       player,
-      group: @groups.size,
+      group,
       place,
       journey: runs.map(run => run[place].rating),
       grade,
@@ -94,7 +129,7 @@ fn Ratings.add_group(
 
   plan = recipe.plan(stages, usual)
   averages = field.columns.map(column => column.average(plan))
-  @groups.push(Group { position, stats, field, plan, averages })
+  (Group { position, stats, field, plan, averages }, players)
 }
 
 fn usual_minutes(members: [Player]) -> Minutes {
