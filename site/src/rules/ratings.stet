@@ -8,7 +8,7 @@ import ./field { Field, Grade }
 import ./owners { Owner }
 import ./project { Override, Project }
 import ./recipe { Recipe }
-import ./steps { Minutes, Sample }
+import ./steps { Minutes, Sample, ceiling }
 import ./stints { Spell }
 
 // One position, with a column and an average for each statistic that counts there.
@@ -48,6 +48,15 @@ pub fn Ratings.of(roster: Roster, project: Project, last_year: Map<Text, Rating>
   // Everyone is rated, and only once.
   claim is_permutation(result.players.map(rated => rated.player), roster.players)
   claim every rated in result.players { has_his_own_rating(rated, project) }
+  claim every rated in result.players {
+    rated.group < result.groups.size
+      and is_graded_among(
+        rivals(roster.players, rated.player),
+        rated,
+        result.groups[rated.group],
+        project.recipe,
+      )
+  }
 
   var ratings = Ratings { groups: [], players: [] }
   for at, position in roster.positions {
@@ -56,9 +65,20 @@ pub fn Ratings.of(roster: Roster, project: Project, last_year: Map<Text, Rating>
       players_at(roster.players, roster.positions[..at]),
     )
     invariant every rated in ratings.players { has_his_own_rating(rated, project) }
+    invariant ratings.groups.size == at
+    invariant every rated in ratings.players {
+      rated.group < at
+        and is_graded_among(
+          rivals(roster.players, rated.player),
+          rated,
+          ratings.groups[rated.group],
+          project.recipe,
+        )
+    }
 
     members = roster.players.filter(player => player.position.key == position.key)
     (group, rated) = rate_position(position, at, members, roster.stats, project, last_year)
+    prove every one in rated { identical(rivals(roster.players, one.player), members) }
     ratings.groups.push(group)
     ratings.players.append(rated)
   }
@@ -82,6 +102,37 @@ spec fn has_his_own_rating(rated: Rated, project: Project) -> Bool {
     }
 }
 
+// Those at his position, himself included.
+spec fn rivals(players: [Player], player: Player) -> [Player] {
+  players.filter(other => other.position.key == player.position.key)
+}
+
+// His grade is the one that Field's proofs are about, for a field of just these players' figures.
+spec fn is_graded_among(members: [Player], rated: Rated, group: Group, recipe: Recipe) -> Bool {
+  opaque
+
+  is_field_of(members, group, recipe)
+    and rated.place < members.size
+    and identical(members[rated.place], rated.player)
+    and if group.field.grades(group.plan, Curve(recipe.scale, recipe.spread)) returns grades {
+      rated.grade == grades[rated.place]
+    }
+}
+
+spec fn is_field_of(members: [Player], group: Group, recipe: Recipe) -> Bool {
+  group.field.size == members.size
+    and group.plan == recipe.plan(recipe.stages(), usual_minutes(members))
+    and group.field.columns.size == group.stats.size
+    and every i, stat in group.stats {
+      column = group.field.columns[i]
+      column.sense == recipe.sense(stat.key)
+        and column.weight == recipe.weight(group.position.key, stat.key)
+        and every place, player in members {
+          column.samples[place] == sample_of(player, stat.key, recipe)
+        }
+    }
+}
+
 spec fn players_at(players: [Player], positions: [Named]) -> [Player] {
   players.filter(player => positions.any(position => position.key == player.position.key))
 }
@@ -97,6 +148,9 @@ fn rate_position(
 ) -> (Group, List<Rated>) {
   claim identical(result.1.map(rated => rated.player), members)
   claim every rated in result.1 { has_his_own_rating(rated, project) }
+  claim every rated in result.1 {
+    rated.group == group and is_graded_among(members, rated, result.0, project.recipe)
+  }
 
   recipe = project.recipe
   stats = all_stats.filter(stat => recipe.weight(position.key, stat.key) > 0)
@@ -146,6 +200,15 @@ fn column_of(members: [Player], position: Named, stat: Named, recipe: Recipe) ->
 
 // Minutes in a league that doesn't record a statistic aren't held against it.
 fn sample_of(player: Player, stat: Str, recipe: Recipe) -> Sample? {
+  // Only the rows that count are added up, and each of them once.
+  spec recorded =
+    player.stints.counted.filter(row => row.amount(stat, recipe.sense(stat)) is not none)
+  claim (result?.played.minutes else 0) == recorded.sum(row => Int(row.minutes))
+  claim if result is some(sample) and not recipe.sense(stat).is_rate {
+    sample.amount
+      == min(recorded.sum(row => Int(row.amount(stat, recipe.sense(stat)) else 0)), ceiling)
+  }
+
   sense = recipe.sense(stat)
   spells = player.stints.counted.filter_map(row => Spell {
     amount: try row.amount(stat, sense),

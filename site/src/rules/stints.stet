@@ -69,6 +69,10 @@ pub fn combined(spells: [Spell], sense: Sense) -> Sample? {
   require spells.size <= max_players
 
   claim (result is none) == (spells.sum(spell => Int(spell.minutes)) == 0)
+  claim if result is some(sample) {
+    sample.played.minutes == spells.sum(spell => Int(spell.minutes))
+  }
+
   claim if result is some(sample) and not sense.is_rate {
     sample.amount == min(spells.sum(spell => Int(spell.amount)), ceiling)
   }
