@@ -8,8 +8,10 @@ import ./field { Field, Grade }
 import ./owners { Owner }
 import ./project { Override, Project }
 import ./recipe { Recipe }
-import ./steps { Minutes, Sample, ceiling }
-import ./stints { Spell }
+import ./steps { Minutes, Sample, Sense, ceiling }
+import ./stints { Row, Spell }
+
+part proofs/ratings
 
 // One position, with a column and an average for each statistic that counts there.
 pub data Group {
@@ -52,6 +54,7 @@ pub fn Ratings.of(roster: Roster, project: Project, last_year: Map<Text, Rating>
     rated.group < result.groups.size
       and is_graded_among(
         rivals(roster.players, rated.player),
+        roster.stats,
         rated,
         result.groups[rated.group],
         project.recipe,
@@ -70,6 +73,7 @@ pub fn Ratings.of(roster: Roster, project: Project, last_year: Map<Text, Rating>
       rated.group < at
         and is_graded_among(
           rivals(roster.players, rated.player),
+          roster.stats,
           rated,
           ratings.groups[rated.group],
           project.recipe,
@@ -108,19 +112,30 @@ spec fn rivals(players: [Player], player: Player) -> [Player] {
 }
 
 // His grade is the one that Field's proofs are about, for a field of just these players' figures.
-spec fn is_graded_among(members: [Player], rated: Rated, group: Group, recipe: Recipe) -> Bool {
+spec fn is_graded_among(
+  members: [Player],
+  stats: [Named],
+  rated: Rated,
+  group: Group,
+  recipe: Recipe,
+) -> Bool {
   opaque
 
-  is_field_of(members, group, recipe)
+  group.position.key == rated.player.position.key
+    and group.stats == stats.filter(stat => recipe.weight(group.position.key, stat.key) > 0)
+    and is_field_of(members, group, recipe)
     and rated.place < members.size
     and identical(members[rated.place], rated.player)
-    and if group.field.grades(group.plan, Curve(recipe.scale, recipe.spread)) returns grades {
-      rated.grade == grades[rated.place]
-    }
+    and group.field.grades(group.plan, Curve(recipe.scale, recipe.spread)) returns _
+    and rated.grade
+      == group.field.grades(group.plan, Curve(recipe.scale, recipe.spread))[rated.place]
 }
 
 spec fn is_field_of(members: [Player], group: Group, recipe: Recipe) -> Bool {
+  opaque
+
   group.field.size == members.size
+    and usual_minutes(members) returns _
     and group.plan == recipe.plan(recipe.stages(), usual_minutes(members))
     and group.field.columns.size == group.stats.size
     and every i, stat in group.stats {
@@ -128,7 +143,8 @@ spec fn is_field_of(members: [Player], group: Group, recipe: Recipe) -> Bool {
       column.sense == recipe.sense(stat.key)
         and column.weight == recipe.weight(group.position.key, stat.key)
         and every place, player in members {
-          column.samples[place] == sample_of(player, stat.key, recipe)
+          sample_of(player, stat.key, recipe) returns _
+            and column.samples[place] == sample_of(player, stat.key, recipe)
         }
     }
 }
@@ -146,10 +162,11 @@ fn rate_position(
   project: Project,
   last_year: Map<Text, Rating>,
 ) -> (Group, List<Rated>) {
+  proved require every player in members { player.position.key == position.key }
   claim identical(result.1.map(rated => rated.player), members)
   claim every rated in result.1 { has_his_own_rating(rated, project) }
   claim every rated in result.1 {
-    rated.group == group and is_graded_among(members, rated, result.0, project.recipe)
+    rated.group == group and is_graded_among(members, all_stats, rated, result.0, project.recipe)
   }
 
   recipe = project.recipe
@@ -186,7 +203,11 @@ fn rate_position(
   (Group { position, stats, field, plan, averages }, players)
 }
 
+spec fn minutes_of(player: Player) -> Int { player.stints.counted.sum(row => Int(row.minutes)) }
+
 fn usual_minutes(members: [Player]) -> Minutes {
+  claim result == max(members.sum(player => minutes_of(player)) / members.size, 1)
+
   max(members.sum(player => player.stints.minutes()) / members.size, 1)
 }
 
@@ -210,13 +231,17 @@ fn sample_of(player: Player, stat: Str, recipe: Recipe) -> Sample? {
   }
 
   sense = recipe.sense(stat)
-  spells = player.stints.counted.filter_map(row => Spell {
+  spells = player.stints.counted.filter_map(row => spell_of(row, stat, sense, recipe))
+  proof spells_add_up(player.stints.counted, stat, sense, recipe)
+  stints.combined(spells, sense)
+}
+
+fn spell_of(row: Row, stat: Str, sense: Sense, recipe: Recipe) -> Spell? {
+  Spell {
     amount: try row.amount(stat, sense),
     minutes: row.minutes,
     strength: recipe.strength(unicode.name_key(row.league)),
-  })
-
-  stints.combined(spells, sense)
+  }
 }
 
 // Everyone whose rating differs from last year's, with the largest change first.

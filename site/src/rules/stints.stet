@@ -70,6 +70,15 @@ pub fn combined(spells: [Spell], sense: Sense) -> Sample? {
 
   claim (result is none) == (spells.sum(spell => Int(spell.minutes)) == 0)
   claim if result is some(sample) {
+    weight = sample.played.minutes
+    sample.played.strength
+        == (spells.sum(spell => spell.strength * spell.minutes) + weight / 2) / weight
+      and if sense.is_rate {
+        sample.amount == min(spells.sum(spell => spell.amount * spell.minutes) / weight, ceiling)
+      }
+  }
+
+  claim if result is some(sample) {
     sample.played.minutes == spells.sum(spell => Int(spell.minutes))
   }
 
@@ -98,4 +107,38 @@ pub proof fn combined_keeps_order(spells: [Spell], at: Int, more: Value, sense: 
   claim if combined(spells, sense) returns was and combined(raised, sense) returns now {
     was?.played == now?.played and (was?.amount else 0) <= (now?.amount else 0)
   }
+
+  all_combined_keep_order(spells, raised, sense)
+}
+
+pub spec fn is_no_higher(low: [Spell], high: [Spell]) -> Bool {
+  low.size == high.size and every i in 0..low.size {
+    low[i].minutes == high[i].minutes
+      and low[i].strength == high[i].strength
+      and low[i].amount <= high[i].amount
+  }
+}
+
+// The same, for any number of clubs at once.
+pub proof fn all_combined_keep_order(low: [Spell], high: [Spell], sense: Sense) {
+  require is_no_higher(low, high), low.size <= max_players
+
+  claim if combined(low, sense) returns was and combined(high, sense) returns now {
+    was?.played == now?.played and (was?.amount else 0) <= (now?.amount else 0)
+  }
+
+  sums_keep_order(low, high)
+}
+
+proof fn sums_keep_order(low: [Spell], high: [Spell]) {
+  require is_no_higher(low, high)
+
+  claim low.sum(spell => Int(spell.minutes)) == high.sum(spell => Int(spell.minutes))
+  claim low.sum(spell => spell.strength * spell.minutes)
+    == high.sum(spell => spell.strength * spell.minutes)
+  claim low.sum(spell => spell.amount * spell.minutes)
+    <= high.sum(spell => spell.amount * spell.minutes)
+  claim low.sum(spell => Int(spell.amount)) <= high.sum(spell => Int(spell.amount))
+
+  if low.size > 0 { sums_keep_order(low[..low.size - 1], high[..high.size - 1]) }
 }

@@ -1,0 +1,211 @@
+part of ratings
+
+// If one player's rows improve and everyone is rated again, his rating doesn't fall. That's the
+// rating that goes into the game, with any override.
+pub proof fn better_rows_never_lower(
+  was: Roster,
+  now: Roster,
+  at: Int,
+  project: Project,
+  last_year: Map<Text, Rating>,
+) {
+  require was.stats == now.stats,
+    only_he_improves(now.players, was.players, at, was.stats, project.recipe)
+
+  spec key = was.players[at].key
+  claim if Ratings.of(was, project, last_year) returns earlier
+      and Ratings.of(now, project, last_year) returns later {
+    every before in earlier.players {
+      every after in later.players {
+        if before.player.key == key and after.player.key == key { after.rating >= before.rating }
+      }
+    }
+  }
+
+  if Ratings.of(was, project, last_year) returns earlier
+      and Ratings.of(now, project, last_year) returns later {
+    prove every before in earlier.players {
+      every after in later.players {
+        if before.player.key == key and after.player.key == key { after.rating >= before.rating }
+      }
+    } by {
+      prove was.players.has(before.player) and now.players.has(after.player)
+      prove identical(before.player, was.players[at]) and identical(after.player, now.players[at])
+      (was_rivals, now_rivals) =
+        (rivals(was.players, before.player), rivals(now.players, after.player))
+      rivals_keep_their_places(now.players, was.players, at, was.stats, project.recipe)
+      place = rivals(was.players[..at], before.player).size
+      prove only_he_improves(now_rivals, was_rivals, place, was.stats, project.recipe)
+      prove before.place == place and after.place == place
+      grade_keeps_order(
+        now_rivals,
+        was_rivals,
+        was.stats,
+        after,
+        before,
+        later.groups[after.group],
+        earlier.groups[before.group],
+        project.recipe,
+      )
+    }
+  }
+}
+
+// Whether two lists differ only in one player's counted figures, and none of those is worse.
+spec fn only_he_improves(
+  now: [Player],
+  was: [Player],
+  at: Int,
+  stats: [Named],
+  recipe: Recipe,
+) -> Bool {
+  now.size == was.size
+    and 0 <= at < was.size
+    and is_no_worse_player(now[at], was[at], stats, recipe)
+    and every other in 0..was.size {
+      other == at or (identical(now[other], was[other]) and was[other].key != was[at].key)
+    }
+}
+
+spec fn is_no_worse_player(now: Player, was: Player, stats: [Named], recipe: Recipe) -> Bool {
+  now.key == was.key
+    and now.identity == was.identity
+    and now.position == was.position
+    and minutes_of(now) == minutes_of(was)
+    and every stat in stats {
+      has_no_worse_rows(now.stints.counted, was.stints.counted, stat.key, recipe.sense(stat.key))
+    }
+}
+
+proof fn rivals_keep_their_places(
+  now: [Player],
+  was: [Player],
+  at: Int,
+  stats: [Named],
+  recipe: Recipe,
+) {
+  require only_he_improves(now, was, at, stats, recipe)
+
+  spec place = rivals(was[..at], was[at]).size
+  claim only_he_improves(rivals(now, now[at]), rivals(was, was[at]), place, stats, recipe)
+  claim rivals(was, was[at])[place].key == was[at].key
+
+  (front, back) = (rivals(was[..at], was[at]), rivals(was[at + 1..], was[at]))
+  prove identical(now, was[..at] + [now[at]] + was[at + 1..])
+  prove identical(was, was[..at] + [was[at]] + was[at + 1..])
+  prove identical(rivals(was, was[at]), front + [was[at]] + back)
+  prove identical(rivals(now, now[at]), front + [now[at]] + back)
+  prove every other in front + back { other.key != was[at].key }
+}
+
+proof fn grade_keeps_order(
+  now: [Player],
+  was: [Player],
+  stats: [Named],
+  after: Rated,
+  before: Rated,
+  now_group: Group,
+  was_group: Group,
+  recipe: Recipe,
+) {
+  require only_he_improves(now, was, before.place, stats, recipe), after.place == before.place
+  require is_graded_among(now, stats, after, now_group, recipe)
+  require is_graded_among(was, stats, before, was_group, recipe)
+
+  claim after.grade.rating >= before.grade.rating
+
+  at = before.place
+  prove is_field_of(now, now_group, recipe) by {
+    unfold is_graded_among(now, stats, after, now_group, recipe) 1
+  }
+
+  prove is_field_of(was, was_group, recipe) by {
+    unfold is_graded_among(was, stats, before, was_group, recipe) 1
+  }
+
+  prove now_group.position.key == was_group.position.key
+  prove now_group.stats == was_group.stats
+  prove identical(now, was.with_item_at(at, now[at]))
+  prove now.sum(player => minutes_of(player)) == was.sum(player => minutes_of(player))
+  prove usual_minutes(now) == usual_minutes(was)
+  prove now_group.plan == was_group.plan
+  prove every i, stat in was_group.stats {
+    columns.is_improved(was_group.field.columns[i], now_group.field.columns[i], at)
+  } by {
+    sample_keeps_order(now[at], was[at], stat.key, recipe)
+  }
+
+  field.improving_never_lowers(
+    was_group.field,
+    now_group.field,
+    at,
+    was_group.plan,
+    Curve(recipe.scale, recipe.spread),
+  )
+}
+
+// Whether a row has the same minutes and league as it had, and is no worse at this statistic.
+spec fn is_no_worse_row(now: Row, was: Row, stat: Str, sense: Sense) -> Bool {
+  now.minutes == was.minutes
+    and now.league == was.league
+    and match (now.amount(stat, sense), was.amount(stat, sense)) {
+      (some(a), some(b)) => if sense.is_lower_better { a <= b } else { a >= b }
+      (none, none) => true
+      else => false
+    }
+}
+
+spec fn has_no_worse_rows(now: [Row], was: [Row], stat: Str, sense: Sense) -> Bool {
+  now.size == was.size and every i in 0..was.size { is_no_worse_row(now[i], was[i], stat, sense) }
+}
+
+proof fn spells_keep_order(now: [Row], was: [Row], stat: Str, sense: Sense, recipe: Recipe) {
+  require has_no_worse_rows(now, was, stat, sense)
+  require every row in now { spell_of(row, stat, sense, recipe) returns _ }
+  require every row in was { spell_of(row, stat, sense, recipe) returns _ }
+
+  spec before = was.filter_map(row => spell_of(row, stat, sense, recipe))
+  spec after = now.filter_map(row => spell_of(row, stat, sense, recipe))
+  claim if sense.is_lower_better {
+    stints.is_no_higher(after, before)
+  } else {
+    stints.is_no_higher(before, after)
+  }
+
+  if was.size > 0 {
+    spells_keep_order(now[..now.size - 1], was[..was.size - 1], stat, sense, recipe)
+  }
+}
+
+proof fn sample_keeps_order(now: Player, was: Player, stat: Str, recipe: Recipe) {
+  require has_no_worse_rows(now.stints.counted, was.stints.counted, stat, recipe.sense(stat))
+  require sample_of(now, stat, recipe) returns _, sample_of(was, stat, recipe) returns _
+
+  claim columns.is_no_worse(
+    sample_of(now, stat, recipe),
+    sample_of(was, stat, recipe),
+    recipe.sense(stat),
+  )
+
+  sense = recipe.sense(stat)
+  before = was.stints.counted.filter_map(row => spell_of(row, stat, sense, recipe))
+  after = now.stints.counted.filter_map(row => spell_of(row, stat, sense, recipe))
+  spells_keep_order(now.stints.counted, was.stints.counted, stat, sense, recipe)
+  if sense.is_lower_better {
+    stints.all_combined_keep_order(after, before, sense)
+  } else {
+    stints.all_combined_keep_order(before, after, sense)
+  }
+}
+
+proof fn spells_add_up(rows: [Row], stat: Str, sense: Sense, recipe: Recipe) {
+  require every row in rows { spell_of(row, stat, sense, recipe) returns _ }
+
+  spec spells = rows.filter_map(row => spell_of(row, stat, sense, recipe))
+  spec recorded = rows.filter(row => row.amount(stat, sense) is not none)
+  claim spells.sum(spell => Int(spell.minutes)) == recorded.sum(row => Int(row.minutes))
+  claim spells.sum(spell => Int(spell.amount))
+    == recorded.sum(row => Int(row.amount(stat, sense) else 0))
+
+  if rows.size > 0 { spells_add_up(rows[..rows.size - 1], stat, sense, recipe) }
+}
