@@ -102,27 +102,18 @@ fn gather(entries: [(Size, Entry)]) -> List<Player> {
   })
 }
 
-// Each entry's name, with his year of birth or his id added if someone else has that name. Years
-// are compared across the tables, but ids only within one, since each league may have its own.
+// Each entry's name, with his year of birth added if someone else has that name, and then his id if
+// that isn't enough. Years are compared across the tables, but ids only within one, since each
+// league may have its own.
 fn full_names(entries: [(Size, Entry)]) -> List<Text> {
-  by_birth = shared_names(entries.map(((_, entry)) => (Size(0), entry.name[..], entry.born[..])))
-  by_id = shared_names(entries.map(((table, entry)) => (table, entry.name[..], entry.id[..])))
-  entries.map(((_, entry)) => {
-    key = unicode.name_key(entry.name)
-    tag = if by_birth.has(key) {
-      entry.born[..]
-    } else if by_id.has(key) {
-      entry.id[..]
-    } else {
-      ""
-    }
-
-    if numbers.is_missing(tag) { copy entry.name } else { "{entry.name} ({tag})" }
-  })
+  with_years = told_apart(entries.map(((_, entry)) => (Size(0), entry.name[..], entry.born[..])))
+  told_apart(
+    List.filled_by(entries.size, at => (entries[at].0, with_years[at][..], entries[at].1.id[..]))
+  )
 }
 
-// The names that have two different tags within one scope.
-fn shared_names(tagged: [(Size, Str, Str)]) -> Set<Text> {
+// Adds the tag to each name that has two different tags within one scope.
+fn told_apart(tagged: [(Size, Str, Str)]) -> List<Text> {
   var first_tags = Map<(Size, Text), Text>(), shared = Set<Text>()
   for (scope, name, tag) in tagged {
     if numbers.is_missing(tag) { continue }
@@ -130,7 +121,10 @@ fn shared_names(tagged: [(Size, Str, Str)]) -> Set<Text> {
     if first_tags.get_or_insert((scope, key), tag) != tag { shared.add(key) }
   }
 
-  shared
+  tagged.map(((_, name, tag)) => {
+    is_needed = not shared.is_empty() and shared.has(unicode.name_key(name))
+    if is_needed and not numbers.is_missing(tag) { "{name} ({tag})" } else { Text(name) }
+  })
 }
 
 // The position on his longest row.

@@ -24,6 +24,10 @@ pub fn Owner.fits(self, player: Identity) -> Bool {
   }
 }
 
+pub fn Birth.has_id_of(self, player: Identity) -> Bool {
+  @name == player.name and player.year == @year and @id is not none and player.id == @id
+}
+
 fn Birth.fits(self, player: Identity) -> Bool {
   if @name != player.name { return false }
   if player.year is some(year) {

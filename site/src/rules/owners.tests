@@ -121,6 +121,31 @@ test "two who share a name and a year each keep their own override" {
   expect overridden(project, ["1991,"]) == ""
 }
 
+test "twins are told apart though a third namesake has another year" {
+  var project = Project()
+  list_danilos(edit project, ["1991,7", "1991,8"])
+  set_named(edit project, "Danilo (8)", 88)
+  expect overridden(project, ["1991,7", "1991,8", "2001,9"]) == "Danilo (1991) (8) 88"
+}
+
+test "a twin keeps his override when the other goes, though the other's was set before he came" {
+  var project = Project()
+  list_danilos(edit project, ["1991,7"])
+  set_named(edit project, "Danilo", 88)
+  list_danilos(edit project, ["1991,7", "1991,8"])
+  set_named(edit project, "Danilo (8)", 50)
+  expect overridden(project, ["1991,8"]) == "Danilo 50"
+}
+
+test "changing an override while his twin is away doesn't open it to that twin" {
+  var project = Project()
+  list_danilos(edit project, ["1991,7", "1991,8"])
+  set_named(edit project, "Danilo (7)", 88)
+  list_danilos(edit project, ["1991,7"])
+  set_named(edit project, "Danilo", 90)
+  expect overridden(project, ["1991,7"]) == "Danilo 90" and overridden(project, ["1991,8"]) == ""
+}
+
 test "an id only matters once there's another player of his name and year" {
   var project = Project()
   list_danilos(edit project, ["1991,7"])

@@ -96,8 +96,19 @@ pub fn Project.owner_in_use(self, player: Identity) -> Owner? {
     }
   }
 
-  own = player.owner()
-  if own is :born(_) and @overrides.has(own) { return own }
+  // If it has his id too, it's his whichever twins come or go.
+  claim every birth: Birth {
+    if @overrides.has(:born(birth)) and birth.has_id_of(player) {
+      result is some(:born(found)) and found.has_id_of(player)
+    }
+  }
+
+  if player.owner() is :born(own) {
+    if @overrides.has(:born(own)) { return :born(own) }
+    other = Owner.born(Birth { ..own, had_twin: not own.had_twin })
+    if own.id is not none and @overrides.has(other) { return other }
+  }
+
   fitting = @overrides.filter((owner, _) => owner is :born(_) and owner.fits(player))
   if fitting.size == 1 { return fitting.key_at(0) }
   by_name = Owner.shown(player.shown)
@@ -114,7 +125,8 @@ spec fn is_only_one_for(overrides: Map<Owner, Override>, birth: Birth, player: I
   }
 }
 
-// Takes the place of the override that he has. That keeps its year while his tables give none.
+// Takes the place of the override that he has. That keeps its year while his tables give none, and
+// doesn't forget a twin who has left them.
 pub fn Project.set_override(edit self, player: Identity, override: Override) {
   claim @owner_in_use(player) is some(owner) and @overrides.get(owner) == override
   claim if player.year is some(year) {
@@ -129,7 +141,8 @@ pub fn Project.set_override(edit self, player: Identity, override: Override) {
 
   var owner = player.owner()
   if @owner_in_use(player) is some(replaced) {
-    if player.year is none { owner = replaced } else { @overrides.swap_remove(replaced) }
+    knows_his_twin = replaced is :born(birth) and birth.had_twin and birth.has_id_of(player)
+    if player.year is none or knows_his_twin { owner = replaced } else { @overrides.swap_remove(replaced) }
   }
 
   @overrides[owner] = override

@@ -58,7 +58,7 @@ fn Line.name(self) -> Text {
   if @rated is some(rated) { return rated.player.name }
   :born(birth) = @owner else return @override.name
   year = " ({birth.year})"
-  if @override.name.ends_with(year) { @override.name } else { @override.name + year }
+  if @override.name.contains(year) { @override.name } else { @override.name + year }
 }
 
 fn status(line: Line, roster: Roster) -> Text {
