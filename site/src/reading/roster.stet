@@ -1,7 +1,7 @@
 // Gathers every table's rows into one list of players.
 import unicode
 import ../rules/columns { max_players }
-import ../rules/owners { Identity }
+import ../rules/owners { Identity, Known }
 import ../rules/stints { Stints }
 import ./numbers
 import ./repeats { Listed }
@@ -34,6 +34,13 @@ pub type Roster {
     @positions.any(position => position.key == player.position.key)
   }
   claim @positions.all_distinct(position => position.key)
+  claim are_all_told_apart(@players)
+
+pub spec fn are_all_told_apart(players: [Player]) -> Bool {
+  every i, a in players {
+    every j, b in players { i == j or owners.are_told_apart(a.identity, b.identity) }
+  }
+}
 
 pub fn Roster.of(sheets: [Sheet]) -> Roster {
   var entries = List<(Size, Entry)>()
@@ -73,6 +80,8 @@ data Gathered {
 }
 
 fn gather(entries: [(Size, Entry)]) -> List<Player> {
+  claim are_all_told_apart(result)
+
   names = full_names(entries)
   var found = Map<Text, Gathered>()
   for at, (table, entry) in entries {
@@ -87,18 +96,23 @@ fn gather(entries: [(Size, Entry)]) -> List<Player> {
     gathered.rows.push(Listed { tables: [table], row: entry.row })
   }
 
-  var with_name = Map<Text, Int>(), with_birth = Map<(Text, Text?), Int>()
-  for _, gathered in found {
-    with_name.increment(gathered.bare_key)
-    with_birth.increment((gathered.bare_key, gathered.year))
-  }
+  identities = owners.identities(found.map((key, one) => Known {
+    shown: key,
+    name: one.bare_key,
+    year: one.year,
+    id: one.id,
+  }))
 
-  found.map((key, gathered) => {
-    (name, year) = (gathered.bare_key, gathered.year)
-    alike = if year is none { with_name[name] } else { with_birth[(name, year)] }
-    identity = Identity { shown: key, name, year, id: gathered.id, has_twin: alike > 1 }
+  List.filled_by(found.size, at => {
+    (gathered, identity) = (found.value_at(at), identities[at])
     stints = transfers.stints_of(gathered.rows)
-    Player { key, name: gathered.name, identity, position: main_position(stints), stints }
+    Player {
+      key: identity.shown,
+      name: gathered.name,
+      identity,
+      position: main_position(stints),
+      stints,
+    }
   })
 }
 

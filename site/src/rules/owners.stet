@@ -11,6 +11,114 @@ pub type Owner = shown(key: Text) | born(Birth)
 // page adds to it. He has a twin if someone else has his name and year, or with no year, his name.
 pub data Identity { shown: Text, name: Text, year: Text?, id: Text?, has_twin: Bool }
 
+// What a player's rows say of him. `shown` is different for each player.
+pub data Known { shown: Text, name: Text, year: Text?, id: Text? }
+
+// Whether an override can tell two players apart.
+pub spec fn are_told_apart(a: Identity, b: Identity) -> Bool {
+  a.shown != b.shown
+    and if a.name == b.name {
+      (a.year is not none or a.has_twin)
+        and (b.year is not none or b.has_twin)
+        and if a.year is not none and a.year == b.year {
+          a.has_twin and b.has_twin and a.id != b.id
+        }
+    }
+}
+
+spec fn sharing_name(players: [Known], one: Known) -> Int {
+  players.count(other => other.name == one.name)
+}
+
+spec fn sharing_year(players: [Known], one: Known) -> Int {
+  players.count(other => other.name == one.name and other.year == one.year)
+}
+
+spec fn sharing_id(players: [Known], one: Known) -> Int {
+  players.count(other => other.name == one.name and other.year == one.year and other.id == one.id)
+}
+
+// Two who share even an id can only go by their names as shown, as if they had no year.
+spec fn is_identity_of(found: Identity, one: Known, players: [Known]) -> Bool {
+  (found.shown, found.name, found.id) == (one.shown, one.name, one.id)
+    and found.year == (if sharing_id(players, one) > 1 { none } else { one.year })
+    and found.has_twin
+      == ((if one.year is none { sharing_name(players, one) } else { sharing_year(players, one) })
+        > 1)
+}
+
+// Works out who has a twin.
+pub fn identities(players: [Known]) -> List<Identity> {
+  proved require players.all_distinct(one => one.shown)
+  claim result.size == players.size
+  claim every i, one in players { is_identity_of(result[i], one, players) }
+  claim every i, a in result {
+    every j, b in result { i == j or are_told_apart(a, b) }
+  }
+
+  var with_name = Map<Text, Int>(), with_year = Map<(Text, Text?), Int>()
+  var with_id = Map<(Text, Text?, Text?), Int>()
+  for at, one in players {
+    invariant every other: Known {
+      (with_name.get(other.name) else 0) == sharing_name(players[..at], other)
+    }
+
+    invariant every other: Known {
+      (with_year.get((other.name, other.year)) else 0) == sharing_year(players[..at], other)
+    }
+
+    invariant every other: Known {
+      (with_id.get((other.name, other.year, other.id)) else 0) == sharing_id(players[..at], other)
+    }
+
+    with_name.increment(one.name)
+    with_year.increment((one.name, one.year))
+    with_id.increment((one.name, one.year, one.id))
+  }
+
+  found = players.map(one => {
+    (name, year, id) = (one.name, one.year, one.id)
+    alike = if year is none { with_name[name] } else { with_year[(name, year)] }
+    is_double = with_id[(name, year, id)] > 1
+    Identity {
+      shown: one.shown,
+      name,
+      year: if is_double { none } else { year },
+      id,
+      has_twin: alike > 1,
+    }
+  })
+
+  prove every i, one in players { is_identity_of(found[i], one, players) }
+  prove every i, a in found {
+    every j, b in found { i == j or are_told_apart(a, b) }
+  } by {
+    if i != j { counting_tells_apart(players, i, j, a, b) }
+  }
+
+  found
+}
+
+proof fn counting_tells_apart(players: [Known], i: Int, j: Int, a: Identity, b: Identity) {
+  require 0 <= i < players.size, 0 <= j < players.size, players[i].shown != players[j].shown
+  require is_identity_of(a, players[i], players), is_identity_of(b, players[j], players)
+
+  claim are_told_apart(a, b)
+
+  both_are_counted(players, i, j)
+  both_are_counted(players, j, i)
+}
+
+proof fn both_are_counted(players: [Known], i: Int, j: Int) {
+  require 0 <= i < players.size, 0 <= j < players.size, i != j
+
+  spec (a, b) = (players[i], players[j])
+  claim if a.name == b.name { sharing_name(players, a) > 1 }
+  claim if a.name == b.name and a.year == b.year { sharing_year(players, a) > 1 }
+  claim if a.name == b.name and a.year == b.year and a.id == b.id { sharing_id(players, a) > 1 }
+  claim sharing_id(players, a) <= sharing_year(players, a)
+}
+
 pub fn Identity.owner(self) -> Owner {
   year = @year else return :shown(@shown)
   :born(Birth { name: @name, year, id: @id, had_twin: @has_twin })
@@ -38,4 +146,10 @@ fn Birth.fits(self, player: Identity) -> Bool {
   // Each league has its own ids, so a different one only counts against him where there were twins.
   could_be_the_twin = @had_twin and player.id is not none and player.id != @id
   not player.has_twin and not could_be_the_twin
+}
+
+pub proof fn fits_only_one(owner: Owner, a: Identity, b: Identity) {
+  require are_told_apart(a, b)
+
+  claim not (owner.fits(a) and owner.fits(b))
 }

@@ -146,6 +146,19 @@ test "changing an override while his twin is away doesn't open it to that twin" 
   expect overridden(project, ["1991,7"]) == "Danilo 90" and overridden(project, ["1991,8"]) == ""
 }
 
+test "two players who end up with one name, year and id don't share an override" {
+  var project = Project()
+
+  // The first row is joined to the second by its name, and gives it the third's id.
+  text = "Player,Born,ID,Min,Goals\nDanilo (7),,8,90,1\nDanilo,1991,7,900,1\nDanilo,1991,8,900,2"
+  project.save_table(none, "Top", text)
+  set_named(edit project, "Danilo (8)", 88)
+  ratings = rate(project)
+  expect ratings.players.filter(rated => rated.rating == 88).map(rated => rated.player.name)
+    == ["Danilo (8)"]
+  expect ratings.waiting == 0
+}
+
 test "an id only matters once there's another player of his name and year" {
   var project = Project()
   list_danilos(edit project, ["1991,7"])

@@ -84,7 +84,7 @@ pub fn Project.owner_in_use(self, player: Identity) -> Owner? {
     none => not @overrides.has(:shown(player.shown))
   }
 
-  claim if result is some(owner) { @overrides.has(owner) }
+  claim if result is some(owner) { @overrides.has(owner) and owner.fits(player) }
 
   // One with a year never goes to a player who has none, if he has a namesake.
   claim if player.year is none and player.has_twin { result is not some(:born(_)) }
@@ -142,7 +142,11 @@ pub fn Project.set_override(edit self, player: Identity, override: Override) {
   var owner = player.owner()
   if @owner_in_use(player) is some(replaced) {
     knows_his_twin = replaced is :born(birth) and birth.had_twin and birth.has_id_of(player)
-    if player.year is none or knows_his_twin { owner = replaced } else { @overrides.swap_remove(replaced) }
+    if player.year is none or knows_his_twin {
+      owner = replaced
+    } else {
+      @overrides.swap_remove(replaced)
+    }
   }
 
   @overrides[owner] = override

@@ -61,6 +61,14 @@ pub fn Ratings.of(roster: Roster, project: Project, last_year: Map<Text, Rating>
       )
   }
 
+  // No override is used for two players, and the rest are counted as waiting.
+  claim every i, a in result.players {
+    every j, b in result.players { i == j or a.owner is none or a.owner != b.owner }
+  }
+
+  claim result.waiting
+    == project.overrides.count((owner, _) => not result.players.any(rated => rated.owner == owner))
+
   var ratings = Ratings { groups: [], players: [] }
   for at, position in roster.positions {
     invariant is_permutation(
@@ -88,7 +96,13 @@ pub fn Ratings.of(roster: Roster, project: Project, last_year: Map<Text, Rating>
   }
 
   ratings.players.sort_by(rated => (-rated.rating, -rated.grade.standing, rated.player.key[..]))
-  ratings.waiting = project.overrides.size - ratings.players.count(rated => rated.owner is not none)
+  proof no_owner_is_shared(ratings.players, roster.players, project)
+  in_use = Set.of(ratings.players.filter_map(rated => rated.owner))
+  prove every owner: Owner {
+    in_use.has(owner) == ratings.players.any(rated => rated.owner == owner)
+  }
+
+  ratings.waiting = project.overrides.count((owner, _) => not in_use.has(owner))
   ratings
 }
 

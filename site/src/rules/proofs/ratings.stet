@@ -209,3 +209,22 @@ proof fn spells_add_up(rows: [Row], stat: Str, sense: Sense, recipe: Recipe) {
 
   if rows.size > 0 { spells_add_up(rows[..rows.size - 1], stat, sense, recipe) }
 }
+
+proof fn no_owner_is_shared(everyone: [Rated], players: [Player], project: Project) {
+  require is_permutation(everyone.map(rated => rated.player), players),
+    roster.are_all_told_apart(players)
+  require every rated in everyone { has_his_own_rating(rated, project) }
+
+  claim every i, a in everyone {
+    every j, b in everyone { i == j or a.owner is none or a.owner != b.owner }
+  }
+
+  prove roster.are_all_told_apart(everyone.map(rated => rated.player))
+  prove every i, a in everyone {
+    every j, b in everyone { i == j or a.owner is none or a.owner != b.owner }
+  } by {
+    if i != j and a.owner is some(owner) {
+      owners.fits_only_one(owner, a.player.identity, b.player.identity)
+    }
+  }
+}
