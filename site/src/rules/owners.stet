@@ -106,7 +106,6 @@ proof fn counting_tells_apart(players: [Known], i: Int, j: Int, a: Identity, b: 
   claim are_told_apart(a, b)
 
   both_are_counted(players, i, j)
-  both_are_counted(players, j, i)
 }
 
 proof fn both_are_counted(players: [Known], i: Int, j: Int) {

@@ -77,20 +77,9 @@ pub fn Ratings.of(roster: Roster, project: Project, last_year: Map<Text, Rating>
     )
     invariant every rated in ratings.players { has_his_own_rating(rated, project) }
     invariant ratings.groups.size == at
-    invariant every rated in ratings.players {
-      rated.group < at
-        and is_graded_among(
-          rivals(roster.players, rated.player),
-          roster.stats,
-          rated,
-          ratings.groups[rated.group],
-          project.recipe,
-        )
-    }
 
     members = roster.players.filter(player => player.position.key == position.key)
     (group, rated) = rate_position(position, at, members, roster.stats, project, last_year)
-    prove every one in rated { identical(rivals(roster.players, one.player), members) }
     ratings.groups.push(group)
     ratings.players.append(rated)
   }

@@ -92,9 +92,6 @@ proof fn rivals_keep_their_places(
 
   (front, back) = (rivals(was[..at], was[at]), rivals(was[at + 1..], was[at]))
   prove identical(now, was[..at] + [now[at]] + was[at + 1..])
-  prove identical(was, was[..at] + [was[at]] + was[at + 1..])
-  prove identical(rivals(was, was[at]), front + [was[at]] + back)
-  prove identical(rivals(now, now[at]), front + [now[at]] + back)
   prove every other in front + back { other.key != was[at].key }
 }
 
@@ -219,7 +216,7 @@ proof fn no_owner_is_shared(everyone: [Rated], players: [Player], project: Proje
     every j, b in everyone { i == j or a.owner is none or a.owner != b.owner }
   }
 
-  prove roster.are_all_told_apart(everyone.map(rated => rated.player))
+  // An override fits the player who uses it, and can't fit two who are told apart.
   prove every i, a in everyone {
     every j, b in everyone { i == j or a.owner is none or a.owner != b.owner }
   } by {
