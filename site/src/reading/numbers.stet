@@ -36,7 +36,7 @@ pub fn read_minutes(cell: Str) -> Int? {
 
 // Whether a cell such as "1.234" could be over a thousand, or just over one.
 pub fn is_ambiguous(cell: Str) -> Bool {
-  has_mark(cell) and read(cell, :point) != read(cell, :comma)
+  has_mark(cell) and own_mark(sign_and_digits(cell).1) is none and read(cell, :point) is not none
 }
 
 fn has_mark(cell: Str) -> Bool { cell.has('.') or cell.has(',') }

@@ -36,3 +36,11 @@ test "any text can be tried" (cell: Text) {
   _ = read(cell, :comma)
   _ = read_minutes(cell)
 }
+
+type Piece = one | twelve | zero | three_digits | point | comma | minus | percent
+
+test "a cell is called ambiguous just when the mark changes it" (pieces: List<Piece>) {
+  texts = ["1", "12", "0", "250", ".", ",", "-", "%"]
+  cell = pieces.first_items(6).map(piece => Text(texts[Int(piece)])).join("")
+  expect is_ambiguous(cell) == (read(cell, :point) != read(cell, :comma))
+}

@@ -44,6 +44,10 @@ fn club_rows(listed: [Listed], scope: Scope) -> List<Listed> {
   listed.filter(one => scope.has(one))
 }
 
+fn minutes_in(listed: [Listed], scope: Scope) -> Int {
+  listed.sum(one => if scope.has(one) { Int(one.row.minutes) } else { 0 })
+}
+
 // The season comes last, since a total that's found sooner is left out of its sum.
 fn scopes(listed: [Listed]) -> Set<Scope> {
   leagues = listed.map(one => Scope.league(unicode.name_key(one.row.league)))
@@ -52,7 +56,9 @@ fn scopes(listed: [Listed]) -> Set<Scope> {
 }
 
 pub fn is_a_sum(one: Listed, others: [Listed]) -> Bool {
-  scopes([one]).any(scope => adds_up(club_rows(others, scope), one.row.minutes))
+  scopes([one]).any(scope => {
+    minutes_in(others, scope) == one.row.minutes and adds_up(club_rows(others, scope), one.row.minutes)
+  })
 }
 
 // Marks the totals that only their minutes give away.
@@ -74,11 +80,12 @@ pub fn mark_sums(edit listed: List<Listed>) {
 
 fn mark_in_each_scope(edit listed: List<Listed>) {
   for scope in scopes(listed) {
-    rows = club_rows(listed, scope)
+    if listed.count(one => scope.has(one)) < 3 { continue }
 
     // Rows that add up to a total are all club rows, even if one is as long as the rest together.
     if has_their_total(listed, :season) or has_their_total(listed, scope) { continue }
 
+    rows = club_rows(listed, scope)
     longest = rows.max_by(one => one.row.minutes)?.row else continue
     if adds_up(rows.filter(one => not is_alike(one.row, longest)), longest.minutes) {
       mark_alike(edit listed, longest)
@@ -89,7 +96,7 @@ fn mark_in_each_scope(edit listed: List<Listed>) {
 }
 
 fn has_their_total(listed: [Listed], scope: Scope) -> Bool {
-  minutes = listed.sum(one => if scope.has(one) { Int(one.row.minutes) } else { 0 })
+  minutes = minutes_in(listed, scope)
   listed.any(one => one.row.is_total and one.row.minutes == minutes)
 }
 

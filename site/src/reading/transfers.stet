@@ -25,11 +25,12 @@ pub fn stints_of(listed: [Listed]) -> Stints {
 }
 
 fn with_updates(take listed: List<Listed>) -> List<Listed> {
-  var kept = List<Listed>()
+  var kept = List<Listed>(), updating = Set<Size>()
   for edit later in listed {
     if kept.any(earlier => is_update(earlier, later)) {
-      // An old total can only be known while the figures that it adds up are still here.
-      totals.mark_sums(edit kept)
+      // An old total can only be known while the figures that it adds up are still here, which is
+      // until a table's first update.
+      if updating.add(later.tables[0]) { totals.mark_sums(edit kept) }
 
       // A new one that's listed under his last club would replace that club's row.
       if totals.is_a_sum(later, kept) { later.row.is_total = true }
