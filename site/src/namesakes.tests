@@ -113,3 +113,19 @@ test "an override with no year waits behind one with a year, and going back remo
   tab.click("Close")
   expect listed(tab) == "Bo 74, Danilo 62" and waiting(tab) == "1 override is waiting"
 }
+
+test "twins beside a third namesake are listed apart, and a waiting override names its twin" {
+  set_time_limit(120s)
+  tab = open_desk(Project())
+  paste_table(
+    tab,
+    "Top",
+    "Player,Born,ID,Pos,Min,Goals\nDanilo,1991,7,DF,900,1\nDanilo,1991,8,DF,900,3",
+  )
+  paste_table(tab, "Low", low)
+  set_by_hand(tab, "Danilo (1991) (7)", "88")
+  expect listed(tab) == "Danilo (1991) (7) 88, Danilo (1991) (8) 74, Danilo (2001) 68"
+  remove_table(tab, "Top")
+  expect waiting(tab) == "1 override is waiting"
+  expect override_cells(tab) == "Danilo (1991) (7)|Waiting: not in the tables|–|88"
+}

@@ -57,6 +57,22 @@ test "where the figures don't show the mark, the minutes do, and one that's give
   }
 }
 
+test "one stray comma doesn't outvote a table's decimal points" {
+  sheet = Sheet.read("Coast", "Player;Min;xG\nAda;90;1.234\nBo;90;0,5\nCy;90;0.7\nDi;90;2.1")
+  expect sheet.entries.map(entry => entry.row.cells.get("xg"))
+    == [1_234_000, 500_000, 700_000, 2_100_000]
+}
+
+test "a table has a mark to keep if it shows one or needs one, and asks only if it needs one" {
+  for (stat, cell, mark, is_asked) in [
+    ("xG", "1.234", "point", true), ("xG", "1,2", "comma", false), ("xG", "12", "", false),
+    ("Pass %", "71.429", "", false),
+  ] {
+    sheet = Sheet.read("Coast", "Player;Min;{stat}\nAda;90;{cell}")
+    expect sheet.mark == Mark.from_name(mark) and (sheet.ambiguous is not none) == is_asked
+  }
+}
+
 test "a percentage is never in thousands" {
   text = "Player;Min;{each("Pass %", "FG Pct")}\nAda;90;{each("71.429", "71,429")}\nBo;90;100"
   sheet = Sheet.read("Coast", text, mark: each(Mark.point, Mark.comma))

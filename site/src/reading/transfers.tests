@@ -215,3 +215,18 @@ test "a total may add up just one table's leagues" {
 test "a league's total vouches for its club rows, though he has another league" {
   expect counted_minutes(["Top: Ash,,90; Elm,,90; Oak,,180; TOT,,360", "Low: Yew,,100"]) == 460
 }
+
+// These minutes add up to nothing, so only the club cell can decide.
+test "a row with no club is a total beside a club's row in its table or league, and nowhere else" {
+  expect counted_minutes(["Top: Ash,Top,600; ,Low,1000"]) == 600
+  expect counted_minutes(["Top: Ash,,600", "Top: ,,1000"]) == 600
+  expect counted_minutes(["Top: Ash,,600", "Low: ,,1000"]) == 1600
+}
+
+test "a club cell that names only one of his other clubs isn't a total's" {
+  expect counted_minutes(["Top: Ash,,600; Ash / Glimt,,1000"]) == 1600
+}
+
+test "club rows that have no minutes don't set aside the one row that has them" {
+  expect counted_minutes(["Top: Ash,,0; Elm,,0; {each("", "Ash / Elm")},,1000"]) == 1000
+}
