@@ -57,7 +57,8 @@ fn scopes(listed: [Listed]) -> Set<Scope> {
 
 pub fn is_a_sum(one: Listed, others: [Listed]) -> Bool {
   scopes([one]).any(scope => {
-    minutes_in(others, scope) == one.row.minutes and adds_up(club_rows(others, scope), one.row.minutes)
+    minutes_in(others, scope) == one.row.minutes
+      and adds_up(club_rows(others, scope), one.row.minutes)
   })
 }
 

@@ -50,6 +50,8 @@ pub fn Ratings.of(roster: Roster, project: Project, last_year: Map<Text, Rating>
   // Everyone is rated, and only once.
   claim is_permutation(result.players.map(rated => rated.player), roster.players)
   claim every rated in result.players { has_his_own_rating(rated, project) }
+
+  // He's graded among those at his position, and nobody else.
   claim every rated in result.players {
     rated.group < result.groups.size
       and is_graded_among(

@@ -22,6 +22,12 @@ pub data Row {
 // A dash is 0 of something that's counted, but says nothing about a rate. The result is none if the
 // statistic wasn't recorded.
 pub fn Row.amount(self, stat: Str, sense: Sense) -> Value? {
+  claim if @dashes.has(stat) and not sense.is_rate {
+    result == 0
+  } else {
+    result == @cells.get(stat)
+  }
+
   if @dashes.has(stat) and not sense.is_rate { return 0 }
   @cells.get(stat)
 }
