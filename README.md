@@ -23,17 +23,23 @@ Each statistic runs through the steps, and becomes a percentage of the position'
 
 ## The rules, and what's proved
 
-**A better statistic never earns a lower rating.** This is about calculated ratings, since an override can be anything. It's proved for any steps in any order, any weights and any spread, with all the rounding:
+The proofs begin with the roster, which is the players and their rows as they've been read, and end with the list of ratings. Reading the pasted text before that, and drawing or exporting the list after it, are only tested.
 
-- Of two players in one position, with the same minutes in equally strong leagues, one who is no worse at anything is never rated lower.
-- If one player's statistics improve and his position is rated again, with its new averages and its new order, his rating doesn't fall.
-- A higher number on one club's row never makes a lower figure for the season.
+**A better statistic never earns a lower rating.** It's proved for any steps in any order, any weights and any spread, with all the rounding:
 
-Reading the pasted text, and passing those figures to the proved code, is only tested. One test improves cells of generated tables, and checks the rating at the far end.
+- If figures on a player's counted rows improve, nothing else changes, and everyone is rated again, his rating doesn't fall.
+- Of two players in one position, with the same minutes in equally strong leagues, one whose season is no worse at anything never has a lower calculated rating. An override can be anything.
 
-**Ratings are whole numbers within the chosen scale.** It's proved that a calculated rating is on its scale, and that it stays there with any override. That the page and the exports show that number is only tested.
+That a better cell makes a better figure, and changes no other, is only tested. The tests draw several tables with decimals and thousands in both notations, and improve one cell step by step.
 
-**Overrides survive reruns.** It's proved that no change to the tables, the steps or the season alters an override, that removing one from the list leaves the others alone, and that setting one replaces only the one that its player had. It's also proved that a player's rating is his override, or the nearer end of the scale if that has become too small for it. Saving and reloading are only tested. Undo, opening a file and starting over replace the whole project, overrides included.
+A number such as "1.234" or "1,234" can be read two ways, so each table has one decimal mark. It's guessed when the table is pasted: from the figures that can only be read one way, or else from the minutes, or else it's a point. If any cell depends on it, the dialog shows how that's read, and offers the other way. The mark is kept when the table is edited, so **one cell can't change how the others are read.** A percentage is never in thousands. There are two limits:
+
+- A table with decimal commas that shows no sign of them is misread until you choose in the dialog, and that includes "1.234" beside "980". One that was saved before marks were kept goes by the guess until it's edited.
+- A statistic that wasn't recorded counts as average, so filling in an empty cell can lower a rating. So can giving a column its only number, or turning that into a dash, since a column with no number is unused.
+
+**Ratings are whole numbers within the chosen scale.** It's proved that each player of the roster is rated just once, and that his rating is on the scale, with or without an override. That the page and the exports show that number is only tested.
+
+**Overrides survive reruns.** It's proved that no change to the tables, the steps or the season alters an override, that removing one from the list leaves the others alone, and that setting one replaces only the one that its player had. It's also proved that each player's rating is the override that the rules below find for him, or the nearer end of the scale if that has become too small for it, and his calculated rating if they find none. Saving and reloading are only tested. Undo, opening a file and starting over replace the whole project, overrides included.
 
 **An override stays with the player that it was set on, and never goes to one with another year of birth.**
 
@@ -42,31 +48,42 @@ Reading the pasted text, and passing those figures to the proved code, is only t
 - If one of each kind fits a player, the one with the year is used, and the other waits.
 - While any override is waiting, the Ratings screen and the report say how many are, and the Overrides screen says which.
 
-It's proved that a player has the override that was just set on him, with his year if he has one. It's proved that one with a year is never used for another name or another year, nor for a player who has no year and has a namesake. And it's proved that it's used for the player of its name and year, or the only one of its name if he has no year, so long as no other override with a year matches him, and no two players have had to be told apart by ID. Reading the names, years and IDs, counting namesakes, telling players apart by ID, passing the override that's found on to the rating, and counting those that wait are only tested, by hand and on generated histories of tables.
+It's proved that:
 
-**A season total is never counted on top of club rows.** It's proved that a row marked as a total only ever counts by itself, and that if a player has club rows, just those count. Recognizing a total is only tested. A row is taken for one if:
+- a player has the override that was just set on him, with his year if he has one,
+- one with a year is never used for another name or another year, nor for a player who has no year and has a namesake,
+- it's used for the player of its name and year, or the only one of its name if he has no year, so long as no other override with a year matches him, and no two players have had to be told apart by ID,
+- if an override has a player's name, year and ID, he gets one that has all three,
+- no override is used for two players, and the count of those that wait is the count of those that nobody uses, and
+- namesakes are counted rightly from the names, years and IDs that were read.
+
+Reading those, and deciding which rows are one player, are only tested, by hand and on generated histories of tables with and without years and IDs. So is the rest of what IDs decide.
+
+**A season total is never counted on top of club rows.** It's proved that a row marked as a total only ever counts by itself, that if a player has club rows, just those count, and that the minutes and counts that he's rated on are the sums of the counted rows that record them. Recognizing a total, and joining rows that repeat, are only tested. That's on generated seasons with league and season totals of each kind, in one table or several, and pasted more than once. A row is taken for a total if:
 
 - its club or league says so, as "TOT", "Total", "2TM" and "3 Clubs" do,
-- its minutes are exactly the sum of two or more others, being all his other rows, or all those in its table or league,
-- its club lists two of his others, as in "Ash / Elm", or
-- it has no club, and he has a row with one in the same table or league.
+- its club lists two of his others, as in "Ash / Elm",
+- it has no club, and he has a row with one in the same table or league, or
+- its minutes are exactly the sum of two or more club rows, being all of his in its league, in its table or in the season. It isn't if all those rows, itself included, add up to another total. Where he never played for one of two clubs, a row that repeats the other's minutes is a total too.
 
-**Players at different positions are never ranked against each other.** This is only tested, on generated tables. A cell that lists several positions gives the first. Commas and slashes part them, and so does a hyphen where every part has at most three characters, as in "SG-PG". Otherwise a name keeps its hyphens, as "Centre-Back" does. Capitals make no difference.
+**A total with none of these signs counts as a club,** as "Gesamt" does if it's a minute off, or if a club row is missing. Call it "Total". The Tables screen lists what was counted for each transfer.
+
+**Players at different positions are never ranked against each other.** It's proved that a player's calculated rating comes from the figures of those at his position, and nobody else's. Reading his position is only tested, on generated tables. A cell that lists several positions gives the first. Commas and slashes part them, and so does a hyphen where every part has at most three characters, as in "SG-PG". Otherwise a name keeps its hyphens, as "Centre-Back" does. Capitals make no difference.
 
 **Writing a dash for a 0 changes nobody's rating,** in a counted column that still has a number. This is only tested, on generated tables and the invented season. A dash (-, – or —) is 0 in a statistic that's counted, and the preview says when a table has such dashes. In one that's marked "Already a rate" it's not recorded, as an empty cell, "n/a" and "?" are everywhere. A table can't say which it means, so **a dash that stands for "unknown" has to be emptied.** A column is a statistic if it has a number, and its numbers and dashes outnumber its unreadable cells.
 
-**Only tested:** that the scores are the right numbers (against sums done by hand, and a plain model in floats), that the ratings follow the spread, the explanations, the exports and all that the page draws. The proofs are about runs that finish, and don't rule out a panic.
+**Only tested:** that the scores are the right numbers (against sums done by hand, and a plain model in floats), that the ratings follow the spread, the explanations, the exports and all that the page draws. The proofs are about runs that finish, and don't rule out a panic. At run time, a saved or opened project is checked against the limits on its scale, ratings and settings, and refused if it breaks one.
 
     stet prove --thorough
     stet test --thorough --scripts
 
 ## Choices where the brief is silent
 
-- Rows with the same name are one player, unless their Born years differ, or their IDs within one table. Namesakes are then called "Danilo (1991)". Last year's ratings go by that name. Years are compared as they're written.
-- If two players share a name and a year, an override goes by their IDs too, and waits if those don't settle it. If overrides with different years all fit one player who has no year, they all wait.
+- Rows with the same name are one player, unless their Born years differ, or their IDs within one table. Namesakes are then called "Danilo (1991)", or "Danilo (7)" by ID, or "Danilo (1991) (7)" where it takes both. Last year's ratings go by that name. Years are compared as they're written.
+- If two players share a name and a year, an override goes by their IDs too, and waits if those don't settle it. One that was only ever set while the other was absent can go to that other while he's listed alone, since he may be the same man under another league's ID. Two who end up with one ID as well are treated as having no year. If overrides with different years all fit one player who has no year, they all wait.
 - Changing an override keeps its year, even while the player's tables give none. "Go back" on his sheet also removes any that would take its place.
 - A row that repeats a player's club and league adds no minutes, if it's in a later table or has the same minutes. Its figures win. So a table can be pasted twice, but a list of single matches isn't a season table.
-- A total that has no club rows beside it is used. The Tables screen lists what was counted for each transfer, and warns if a club row seems to be missing. Check it if a real club is called "TOT", which has to be spelled out, or if one club's minutes happen to be the sum of the others'.
+- A total that has no club rows beside it is used. The Tables screen warns if a club row seems to be missing. Check it if a real club is called "TOT", which has to be spelled out, or if one club's minutes happen to be the sum of the others' and no total says otherwise.
 - A player in two leagues gets their strengths blended by minutes, and the position of his longest row.
 - A statistic that wasn't recorded counts as average. One below 0 counts as 0, and one above a million as a million, with a note.
 - A new league starts at 100%, and a new statistic or position at weights of 1. Whether less of a statistic is better, and whether it's a rate already, are guessed from its name, and can be changed under Weights.
