@@ -16,3 +16,36 @@ test "a statistic's sense is guessed from its name" {
   expect guess_sense("pass %") == Sense { is_rate: true }
   expect guess_sense("goals conceded") == Sense { is_lower_better: true }
 }
+
+table Noun  | words: Str         | is_fault: Bool {
+  saves     | "saves"            | false
+  keeping   | "goalkeeper saves" | false
+  sweeping  | "sweeper actions"  | false
+  passes    | "accurate passes"  | false
+  drawn     | "fouls drawn"      | false
+  fouled    | "times fouled"     | false
+  forced    | "turnovers forced" | false
+  fouls     | "fouls"            | true
+  own_goals | "own goals"        | true
+  cards     | "yellow cards"     | true
+  duels     | "duels lost"       | true
+}
+
+// Each has a place for the noun.
+const totals = ["*", "total *", "* (season)"]
+
+const rates = [
+  "* %", "*%", "* pct", "* percent", "* percentage", "percentage of *", "* accuracy", "* rate",
+  "* ratio", "*/90", "* per 90", "* per90", "* p90", "* (per match)", "avg *", "average *",
+]
+
+test "a name's sense comes from its words, however they're put together" (
+  noun: Noun,
+  form: u8,
+  is_rate: Bool,
+  has_underscores: Bool,
+) {
+  pattern = if is_rate { rates[form % rates.size] } else { totals[form % totals.size] }
+  name = pattern.replace("*", noun.words).replace(" ", if has_underscores { "_" } else { " " })
+  expect guess_sense(name) == Sense { is_rate, is_lower_better: noun.is_fault }
+}
