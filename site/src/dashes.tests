@@ -53,7 +53,8 @@ test "a dash is not recorded for as long as its statistic is marked as a rate" {
   tab.click("Goals: already a rate")
   show(tab, "Ratings")
   expect listed(tab) == "Ada 77, Cy 68, Bo 59" and shown_for_cy(tab) == ("–", "–")
-  expect previewed(tab, forwards("-")) == "3 rows, with Goals."
+  expect previewed(tab, forwards("-"))
+    == "3 rows, with Goals. Already a rate: Goals. Change that under Weights."
   show(tab, "Weights")
   tab.click("Goals: already a rate")
   show(tab, "Ratings")
@@ -68,7 +69,8 @@ test "a dash in a percentage is not recorded, and a column of dashes is unused" 
     Bo,FW,Ash,2700,70,-
     Cy,FW,Elm,2700,-,-
     """
-  expect previewed(tab, text) == "3 rows, with Pass %. Not used: Saves."
+  expect previewed(tab, text)
+    == "3 rows, with Pass %. Not used: Saves. Already a rate: Pass %. Change that under Weights."
   expect listed(tab) == "Ada 77, Cy 68, Bo 59"
 }
 

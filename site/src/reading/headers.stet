@@ -45,16 +45,35 @@ pub fn stat_name(header: Str) -> Text {
   }
 }
 
-pub fn is_percentage(key: Str) -> Bool { key.has('%') or key.contains("pct") }
+pub fn is_percentage(key: Str) -> Bool {
+  ["%", "pct", "percent", "accuracy"].any(mark => key.contains(mark))
+}
 
 // A first guess at how to read a statistic, which the designer can change.
 pub fn guess_sense(key: Str) -> Sense {
-  marks_of_rates = ["/", "per ", "avg", "average"]
-  marks_of_faults = ["conceded", "against", "error", "foul", "card", "crd", "turnover", "lost"]
-  Sense {
-    is_rate: is_percentage(key) or marks_of_rates.any(mark => key.contains(mark)),
-    is_lower_better: marks_of_faults.any(mark => key.contains(mark)) or key is "tov" | "pf",
-  }
+  Sense { is_rate: names_a_rate(key), is_lower_better: names_a_fault(key) }
+}
+
+// "Per" and "rate" have to be whole words, since "keeper" and "accurate" have them too.
+fn names_a_rate(key: Str) -> Bool {
+  is_percentage(key)
+    or ["/", "avg", "average"].any(mark => key.contains(mark))
+    or has_word(key, "per|per90|p90|rate|ratio")
+}
+
+// A foul that he drew, or a turnover that he forced, is someone else's fault.
+fn names_a_fault(key: Str) -> Bool {
+  marks = ["conceded", "against", "error", "foul", "card", "crd", "turnover", "lost"]
+  (marks.any(mark => key.contains(mark))
+      or key is "tov" | "pf"
+      or (has_word(key, "own") and has_word(key, "goal|goals")))
+    and not has_word(key, "drawn|won|suffered|forced|fouled")
+}
+
+fn has_word(key: Str, words: Str) -> Bool {
+  unicode
+    .split_where(key, c => not (unicode.is_letter(c) or unicode.is_digit(c)))
+    .any(word => is_among(word, words))
 }
 
 // Whether a club or a league such as "TOT", "2TM" or "3 Clubs" stands for a whole season.

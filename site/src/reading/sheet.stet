@@ -17,7 +17,8 @@ pub fn Named.new(name: Str) -> Named { Named { key: unicode.name_key(name), name
 pub data Entry { name: Text, born: Text, id: Text, row: Row }
 
 // `mark` is what its numbers were read by, or none if nothing in it shows or needs one. `ambiguous`
-// is the first cell that the other mark would change.
+// is the first cell that the other mark would change. `percentages` has the keys of the statistics
+// whose figures end in %.
 pub data Sheet {
   stats: List<Named>,
   unused_headers: List<Text>,
@@ -25,6 +26,7 @@ pub data Sheet {
   notes: List<Text>,
   mark: Mark? = none,
   ambiguous: Text? = none,
+  percentages: List<Text> = [],
 }
 
 data StatColumn { at: Size, stat: Named, is_percentage: Bool }
@@ -63,7 +65,17 @@ pub fn Sheet.read(title: Str, text: Str, mark: Mark? = none) -> Sheet {
     notes,
     mark: if ambiguous is none { known } else { used },
     ambiguous,
+    percentages: found
+      .filter(column => has_percent_signs(table, column))
+      .map(column => column.stat.key),
   }
+}
+
+// A 0 is often written without its sign.
+fn has_percent_signs(table: Grid, column: StatColumn) -> Bool {
+  cells = table.lines.map(line => line.cell(column.at))
+  cells.any(cell => cell.ends_with("%"))
+    and cells.all(cell => cell.ends_with("%") or (numbers.read(cell, :point) else 0.0) == 0.0)
 }
 
 pub fn Sheet.has_dash(self, stat: Str) -> Bool { @entries.any(entry => entry.row.dashes.has(stat)) }

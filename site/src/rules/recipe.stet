@@ -41,6 +41,13 @@ pub fn Recipe.rename_league(edit self, from: Str, to: Str) {
 
 pub fn Recipe.sense(self, stat: Str) -> Sense { @senses.get(stat) else headers.guess_sense(stat) }
 
+// Takes these statistics for rates, whatever their names, unless the designer has said otherwise.
+pub fn Recipe.suggest_rates(edit self, stats: [Text]) {
+  for stat in stats {
+    _ = @senses.get_or_insert(stat, Sense { ..headers.guess_sense(stat), is_rate: true })
+  }
+}
+
 // A statistic counts a little until the designer says otherwise.
 pub fn Recipe.weight(self, position: Str, stat: Str) -> Weight {
   @weights.get(position)?.get(stat) else 1

@@ -7,7 +7,7 @@ import widgets/toasts
 import ../desk
 import ../reading/last_year { LastYear }
 import ../reading/numbers { Mark }
-import ../reading/sheet { Sheet }
+import ../reading/sheet { Named, Sheet }
 import ../rules/project { Table }
 import ../rules/recipe { Recipe }
 import ../sample/sample
@@ -39,22 +39,32 @@ fn try_table(text: Str, mark: Mark?, recipe: Recipe) -> (Preview, Sheet?) {
   (preview_table(sheet, recipe), sheet)
 }
 
-fn preview_table(sheet: Sheet, recipe: Recipe) -> Preview {
-  stats = sheet.stats.map(stat => stat.name).join(", ")
-  var findings: List<Text> = ["{sheet.entries.size.with_noun("row", "rows")}, with {stats}."]
+fn preview_table(sheet: Sheet, saved: Recipe) -> Preview {
+  var recipe = copy saved
+  recipe.suggest_rates(sheet.percentages)
+  var findings: List<Text> = [
+    "{sheet.entries.size.with_noun("row", "rows")}, with {names_of(sheet.stats)}.",
+  ]
   if not sheet.unused_headers.is_empty() {
     findings.push("Not used: {sheet.unused_headers.join(", ")}.")
   }
 
+  rates = sheet.stats.filter(stat => recipe.sense(stat.key).is_rate)
+  faults = sheet.stats.filter(stat => recipe.sense(stat.key).is_lower_better)
+  if not rates.is_empty() { findings.push("Already a rate: {names_of(rates)}.") }
+  if not faults.is_empty() { findings.push("Less is better: {names_of(faults)}.") }
+  if not (rates.is_empty() and faults.is_empty()) { findings.push("Change that under Weights.") }
+
   zeroed =
     sheet.stats.filter(stat => not recipe.sense(stat.key).is_rate and sheet.has_dash(stat.key))
   if not zeroed.is_empty() {
-    names = zeroed.map(stat => stat.name).join(", ")
-    findings.push("A dash counts as 0 in {names}, so empty any that means “unknown”.")
+    findings.push("A dash counts as 0 in {names_of(zeroed)}, so empty any that means “unknown”.")
   }
 
   :readable(findings, sheet.notes)
 }
+
+fn names_of(stats: [Named]) -> Text { stats.map(stat => stat.name).join(", ") }
 
 fn preview_last_year(text: Str) -> Preview {
   if text.is_blank() { return :blank }
@@ -85,6 +95,7 @@ view TableForm(table: Table?) {
     desk.change(project => {
       if drops { sample.remove_from(edit project) }
       project.save_table(id, league, pasted, mark: used)
+      project.recipe.suggest_rates(sheet.percentages)
     })
 
     toasts.show("Saved “{league}”, and rated everyone again.", kind: :success)
