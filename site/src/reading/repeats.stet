@@ -2,8 +2,9 @@
 import unicode
 import ../rules/stints { Row }
 
-// A row, and the positions of the tables that have it.
-pub data Listed { tables: List<Size>, row: Row }
+// A row, the positions of the tables that have it, and where it is among the player's rows as they
+// were read. If it's there more than once, `joined` gives its figures.
+pub data Listed { tables: List<Size>, places: List<Size>, row: Row }
 
 pub fn Listed.shares_a_table(self, other: Listed) -> Bool {
   @tables.any(table => other.tables.has(table))
@@ -44,16 +45,30 @@ pub fn add_row(edit kept: List<Listed>, added: Listed, is_repeat: fn(Listed) -> 
   }
 }
 
-// Where both have a figure, the later one wins.
 fn Listed.fold_in(edit self, later: Listed) {
   @tables = Set.of(@tables + later.tables).keys()
+  @places.extend(later.places)
   @row.minutes = later.row.minutes
   if not later.row.club.is_empty() { @row.club = later.row.club }
   if not later.row.position.is_empty() { @row.position = later.row.position }
-  for stat, amount in later.row.cells {
-    @row.cells[stat] = amount
-    @row.dashes.swap_remove(stat)
+}
+
+// The row with the latest figure for each statistic, and the minutes that stood beside that.
+pub fn Listed.joined(self, as_read: [Listed]) -> Row {
+  var row = copy @row
+  if @places.size == 1 { return row }
+  for place in @places.sorted() {
+    source = as_read[place].row
+    for stat, amount in source.cells {
+      (row.cells[stat], row.cell_minutes[stat]) = (amount, source.minutes)
+      row.dashes.swap_remove(stat)
+    }
+
+    for stat in source.dashes {
+      row.dashes.add(stat)
+      row.dash_minutes[stat] = source.minutes
+    }
   }
 
-  for stat in later.row.dashes { @row.dashes.add(stat) }
+  row
 }

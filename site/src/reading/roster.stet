@@ -93,7 +93,7 @@ fn gather(entries: [(Size, Entry)]) -> List<Player> {
     }
 
     if gathered.id is none and not numbers.is_missing(entry.id) { gathered.id = entry.id }
-    gathered.rows.push(Listed { tables: [table], row: entry.row })
+    gathered.rows.push(Listed { tables: [table], places: [gathered.rows.size], row: entry.row })
   }
 
   identities = owners.identities(found.map((key, one) => Known {

@@ -21,7 +21,7 @@ pub fn stints_of(listed: [Listed]) -> Stints {
   totals.mark_sums(edit marked)
   var updated = with_updates(marked)
   totals.mark_sums(edit updated)
-  Stints.of(updated.map(one => one.row))
+  Stints.of(updated.map(one => one.joined(listed)))
 }
 
 fn with_updates(take listed: List<Listed>) -> List<Listed> {

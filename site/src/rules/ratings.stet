@@ -229,7 +229,8 @@ fn sample_of(player: Player, stat: Str, recipe: Recipe) -> Sample? {
   // Only the rows that count are added up, and each of them once.
   spec recorded =
     player.stints.counted.filter(row => row.amount(stat, recipe.sense(stat)) is not none)
-  claim (result?.played.minutes else 0) == recorded.sum(row => Int(row.minutes))
+  claim (result?.played.minutes else 0)
+    == recorded.sum(row => Int(row.minutes_for(stat, recipe.sense(stat))))
   claim if result is some(sample) and not recipe.sense(stat).is_rate {
     sample.amount
       == min(recorded.sum(row => Int(row.amount(stat, recipe.sense(stat)) else 0)), ceiling)
@@ -244,7 +245,7 @@ fn sample_of(player: Player, stat: Str, recipe: Recipe) -> Sample? {
 fn spell_of(row: Row, stat: Str, sense: Sense, recipe: Recipe) -> Spell? {
   Spell {
     amount: try row.amount(stat, sense),
-    minutes: row.minutes,
+    minutes: row.minutes_for(stat, sense),
     strength: recipe.strength(unicode.name_key(row.league)),
   }
 }

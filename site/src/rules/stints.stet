@@ -17,6 +17,10 @@ pub data Row {
   cells: Map<Text, Value>,
   dashes: Set<Text> = Set(),
   is_total: Bool = false,
+  // A row that's joined from several has the minutes that stood beside each number and each dash,
+  // since the tables may be from different days.
+  cell_minutes: Map<Text, RowMinutes> = Map(),
+  dash_minutes: Map<Text, RowMinutes> = Map(),
 }
 
 // A dash is 0 of something that's counted, but says nothing about a rate. The result is none if the
@@ -30,6 +34,14 @@ pub fn Row.amount(self, stat: Str, sense: Sense) -> Value? {
 
   if @dashes.has(stat) and not sense.is_rate { return 0 }
   @cells.get(stat)
+}
+
+// The minutes that his amount of a statistic was recorded over.
+pub fn Row.minutes_for(self, stat: Str, sense: Sense) -> RowMinutes {
+  claim if @cell_minutes.is_empty() and @dash_minutes.is_empty() { result == @minutes }
+
+  if @dashes.has(stat) and not sense.is_rate { return @dash_minutes.get(stat) else @minutes }
+  @cell_minutes.get(stat) else @minutes
 }
 
 // Nothing else in the program can choose the rows that count.

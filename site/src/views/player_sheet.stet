@@ -5,6 +5,7 @@ import ../desk
 import ../explaining/story { story }
 import ../explaining/workings { Workings }
 import ../rules/ratings { Group, Rated }
+import ../rules/steps { Sense }
 import ../rules/stints { Row }
 import ../words
 import ./marks { ChangeMark }
@@ -112,6 +113,12 @@ view Score(rated: Rated, group: Group) {
   </section>
 }
 
+fn figure(row: Row, stat: Str, sense: Sense) -> Text {
+  amount = words.figure(row.amount(stat, sense) else return "–")
+  minutes = row.minutes_for(stat, sense)
+  if minutes == row.minutes { amount } else { "{amount} in {minutes.with_commas()} minutes" }
+}
+
 view Rows(rated: Rated, group: Group) {
   fn cells(row: Row, is_counted: Bool) -> List<Text> {
     about: List<Text> = [
@@ -120,8 +127,7 @@ view Rows(rated: Rated, group: Group) {
       if is_counted { "Yes" } else { "No, it's a total" },
       row.minutes.with_commas(),
     ]
-    amounts = group.stats.map(stat => row.amount(stat.key, desk.recipe.sense(stat.key)))
-    about + amounts.map(recorded => recorded.map(amount => words.figure(amount)) else "–")
+    about + group.stats.map(stat => figure(row, stat.key, desk.recipe.sense(stat.key)))
   }
 
   stints = rated.player.stints

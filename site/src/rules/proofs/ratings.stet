@@ -143,7 +143,7 @@ proof fn grade_keeps_order(
 
 // Whether a row has the same minutes and league as it had, and is no worse at this statistic.
 spec fn is_no_worse_row(now: Row, was: Row, stat: Str, sense: Sense) -> Bool {
-  now.minutes == was.minutes
+  now.minutes_for(stat, sense) == was.minutes_for(stat, sense)
     and now.league == was.league
     and match (now.amount(stat, sense), was.amount(stat, sense)) {
       (some(a), some(b)) => if sense.is_lower_better { a <= b } else { a >= b }
@@ -200,7 +200,8 @@ proof fn spells_add_up(rows: [Row], stat: Str, sense: Sense, recipe: Recipe) {
 
   spec spells = rows.filter_map(row => spell_of(row, stat, sense, recipe))
   spec recorded = rows.filter(row => row.amount(stat, sense) is not none)
-  claim spells.sum(spell => Int(spell.minutes)) == recorded.sum(row => Int(row.minutes))
+  claim spells.sum(spell => Int(spell.minutes))
+    == recorded.sum(row => Int(row.minutes_for(stat, sense)))
   claim spells.sum(spell => Int(spell.amount))
     == recorded.sum(row => Int(row.amount(stat, sense) else 0))
 
