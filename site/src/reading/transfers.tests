@@ -230,3 +230,19 @@ test "a club cell that names only one of his other clubs isn't a total's" {
 test "club rows that have no minutes don't set aside the one row that has them" {
   expect counted_minutes(["Top: Ash,,0; Elm,,0; {each("", "Ash / Elm")},,1000"]) == 1000
 }
+
+test "a total is known when rounding has left it a minute off" {
+  expect counted_minutes(["Top: Ash,,600; Elm,,900; Gesamt,,{each(1499, 1501)}"]) == 1500
+  expect counted_minutes(["Top: Ash,,90; Elm,,90; Oak,,180; TOT,,361"]) == 360
+}
+
+test "a total is known beside two spells of one length, with no clubs to tell them apart" {
+  expect counted_minutes(["Top: ,,900; ,,900; ,,1800"]) == 1800
+  expect counted_minutes(["Top: Ash,,90; Elm,,300; Ash,,90; {each("Gesamt", "TOT")},,480"]) == 480
+}
+
+test "a label is known with a colon after it, in a club cell or as a footer" {
+  expect counted_minutes(["Top: Ash,,600; Total:,,1500"]) == 600
+  sheet = Sheet.read("Top", "Player,Min,Goals\nAda,90,1\n{each("Total:", "League Average")},900,9")
+  expect sheet.entries.map(entry => entry.name) == ["Ada"]
+}
