@@ -49,3 +49,11 @@ test "a name's sense comes from its words, however they're put together" (
   name = pattern.replace("*", noun.words).replace(" ", if has_underscores { "_" } else { " " })
   expect guess_sense(name) == Sense { is_rate, is_lower_better: noun.is_fault }
 }
+
+test "neither the marks around a label nor the kind of space in it change what it is" {
+  (cell, is_total) =
+    each(("TOT", true), ("2 Clubs", true), ("All competitions", true), ("1860 Munich", false))
+  pattern = each("_", "_:", "_ :", "_*", "[_]", "- _ -")
+  spaced = cell.replace(" ", each(" ", "  ", "\u{a0}"))
+  expect is_total_label(pattern.replace("_", spaced)) == is_total
+}

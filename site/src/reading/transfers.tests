@@ -49,9 +49,11 @@ fn club_lines(season: Season, is_shorter: Bool) -> List<Line> {
   })
 }
 
-// `league` is empty for a whole season's total. Only one that says what it is can be a minute off.
+// `league` is empty for a whole season's total. Rounding may leave it a minute off.
 fn total_line(parts: [Line], total: Total, league: Str) -> Line {
-  is_off = total.is_rounded and total.sign is :label | :league_label | :listing
+  is_off = total.is_rounded
+    and (total.sign is :label | :league_label | :listing
+      or parts.count(part => part.minutes > 0) >= 2)
   Line {
     club: match total.sign {
       :label => "{parts.size} Clubs"
@@ -145,6 +147,26 @@ test "no club row is taken for a total, if they all add up to one" (
   text.add("\nAda,{if is_labeled { "TOT" } else { "Gesamt" }},,{minutes},{spells.size}")
   stints = Roster.of([Sheet.read("Top", text)]).players[0].stints
   expect stints.counted.size == spells.size and stints.minutes() == minutes
+}
+
+type Club = ash | elm | oak
+type Visits = List<(Club, Matches)> where 2 <= it.size <= 4
+
+test "spells of any length add up to their total, with or without clubs to tell them apart" (
+  visits: Visits,
+  has_clubs: Bool,
+  is_labeled: Bool,
+  is_rounded: Bool,
+  is_pasted_twice: Bool,
+  total_at: u8,
+) {
+  minutes = visits.sum(visit => visit.1 * 90)
+  var rows =
+    visits.map(((club, matches)) => "{if has_clubs { club.name } else { "" }},,{matches * 90}")
+  label = if is_labeled { "TOT" } else if has_clubs { "Gesamt" } else { "" }
+  rows.insert(total_at % (rows.size + 1), "{label},,{minutes + Int(is_rounded)}")
+  table = "Top: {rows.join(";")}"
+  expect counted_minutes(List.filled(1 + Int(is_pasted_twice), table[..])) == minutes
 }
 
 type Pastes = List<Matches> where 1 <= it.size <= 5
