@@ -50,7 +50,7 @@ fn flaw(line: Line, width: Size, player: Size) -> Str? {
   }
 
   if line.cell(player).is_empty() { return "it has no player's name" }
-  if headers.is_total_label(line.cell(player)) { return "it's a total, and not a player" }
+  if headers.is_footer_label(line.cell(player)) { return "it's a total, and not a player" }
   none
 }
 

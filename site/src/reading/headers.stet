@@ -78,18 +78,30 @@ fn has_word(key: Str, words: Str) -> Bool {
 
 // Whether a club or a league such as "TOT", "2TM" or "3 Clubs" stands for a whole season.
 pub fn is_total_label(cell: Str) -> Bool {
-  key = unicode.name_key(cell).replace("(", "").replace(")", "")
+  key = label_key(cell)
   after_count = key[key.bytes.skip(0, digits)..]
   if after_count.size == key.size {
     return is_among(
       key,
-      "tot|tot.|total|totals|all|combined|overall|season|both clubs|all clubs|all teams",
+      "tot|total|totals|all|combined|overall|season|both clubs|all clubs|all teams",
     )
+      or is_among(key, "all leagues|all comps|all competitions")
       or key.starts_with("total ")
       or key.ends_with(" total")
   }
 
   is_among(after_count.trim(), "tm|tms|teams|clubs|squads|lg|lgs|leagues|comps")
+}
+
+// Whether a row with this for its player sums up the table.
+pub fn is_footer_label(cell: Str) -> Bool {
+  is_total_label(cell) or is_among(label_key(cell), "average|league average")
+}
+
+// A label's words, without the marks around them.
+fn label_key(cell: Str) -> Text {
+  key = unicode.name_key(cell).replace("(", "").replace(")", "")
+  unicode.words(unicode.trim_where(key, unicode.is_punctuation_or_symbol)).join(" ")
 }
 
 const digits = ascii_set("0123456789")

@@ -44,10 +44,6 @@ fn club_rows(listed: [Listed], scope: Scope) -> List<Listed> {
   listed.filter(one => scope.has(one))
 }
 
-fn minutes_in(listed: [Listed], scope: Scope) -> Int {
-  listed.sum(one => if scope.has(one) { Int(one.row.minutes) } else { 0 })
-}
-
 // The season comes last, since a total that's found sooner is left out of its sum.
 fn scopes(listed: [Listed]) -> Set<Scope> {
   leagues = listed.map(one => Scope.league(unicode.name_key(one.row.league)))
@@ -56,10 +52,14 @@ fn scopes(listed: [Listed]) -> Set<Scope> {
 }
 
 pub fn is_a_sum(one: Listed, others: [Listed]) -> Bool {
-  scopes([one]).any(scope => {
-    minutes_in(others, scope) == one.row.minutes
-      and adds_up(club_rows(others, scope), one.row.minutes)
-  })
+  scopes([one]).any(scope => adds_up(club_rows(others, scope), one.row.minutes))
+}
+
+// Whether his other club rows in a table add up to his longest row there.
+pub fn table_adds_up(listed: [Listed], table: Size) -> Bool {
+  var rows = listed.filter(one => one.tables.has(table))
+  longest = rows.remove(rows.find_max_by(one => one.row.minutes) else return false)
+  adds_up(club_rows(rows, :season), longest.row.minutes)
 }
 
 // Marks the totals that only their minutes give away.
@@ -97,15 +97,24 @@ fn mark_in_each_scope(edit listed: List<Listed>) {
 }
 
 fn has_their_total(listed: [Listed], scope: Scope) -> Bool {
-  minutes = minutes_in(listed, scope)
-  listed.any(one => one.row.is_total and one.row.minutes == minutes)
+  rows = club_rows(listed, scope)
+  listed.any(one => one.row.is_total and comes_to(rows, one.row.minutes))
 }
 
 // A spell's older and newer figures aren't two parts of anything.
 fn adds_up(parts: [Listed], whole: Int) -> Bool {
   parts.count(one => one.row.minutes > 0) >= 2
-    and parts.sum(one => Int(one.row.minutes)) == whole
+    and comes_to(parts, whole)
     and not parts.any(one => parts.any(other => is_update(one, other)))
+}
+
+// Each part may have been rounded by half a minute. That's no reason to take a row for the sum of
+// one that's as long and a cameo.
+fn comes_to(parts: [Listed], whole: Int) -> Bool {
+  off = (parts.sum(one => Int(one.row.minutes)) - whole).abs()
+  off == 0
+    or (2 * off <= parts.count(one => one.row.minutes > 0)
+      and parts.all(one => one.row.minutes < whole))
 }
 
 // Each league's table may give the same total for the season.

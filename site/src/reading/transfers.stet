@@ -6,11 +6,7 @@ import ./totals
 
 pub fn stints_of(listed: [Listed]) -> Stints {
   // Copies go first, or they would hide a total.
-  var distinct = List<Listed>()
-  for later in listed {
-    add_row(edit distinct, later, earlier => is_copy(earlier.row, later.row))
-  }
-
+  distinct = without_copies(listed)
   var marked = copy distinct
   for at in 0..distinct.size {
     if totals.has_a_totals_club(distinct, at) { marked[at].row.is_total = true }
@@ -22,6 +18,21 @@ pub fn stints_of(listed: [Listed]) -> Stints {
   var updated = with_updates(marked)
   totals.mark_sums(edit updated)
   Stints.of(updated.map(one => one.joined(listed)))
+}
+
+// Two like rows in one table are two spells if it takes both to make up his total there.
+fn without_copies(listed: [Listed]) -> List<Listed> {
+  var kept = List<Listed>(), has_no_copies = Map<Size, Bool>()
+  for later in listed {
+    table = later.tables[0]
+    add_row(edit kept, later, earlier => {
+      is_copy(earlier.row, later.row)
+        and not (earlier.shares_a_table(later)
+          and has_no_copies.get_or_insert_by(table, () => totals.table_adds_up(listed, table)))
+    })
+  }
+
+  kept
 }
 
 fn with_updates(take listed: List<Listed>) -> List<Listed> {

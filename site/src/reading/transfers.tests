@@ -268,3 +268,13 @@ test "a label is known with a colon after it, in a club cell or as a footer" {
   sheet = Sheet.read("Top", "Player,Min,Goals\nAda,90,1\n{each("Total:", "League Average")},900,9")
   expect sheet.entries.map(entry => entry.name) == ["Ada"]
 }
+
+test "a club row isn't a total if it's further off than rounding, or no longer than another" {
+  expect counted_minutes(["Top: Ash,,600; Elm,,900; Oak,,1502"]) == 3002
+  expect counted_minutes(["Top: Ash,,900; Elm,,900; Oak,,1"]) == 1801
+}
+
+test "a row that's twice in one table still counts once, unless his total needs both" {
+  expect counted_minutes(["Top: Ash,,600; Ash,,600"]) == 600
+  expect counted_minutes(["Top: Ash,,600; Ash,,600; Elm,,900; Gesamt,,1500"]) == 1500
+}
