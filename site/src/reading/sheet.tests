@@ -148,3 +148,10 @@ test "dashes help a column to be a statistic as zeros would, but not without a n
   expect sheet.entries.map(entry => entry.row.amount("goals", Sense {})) == [3 * one, none, 0]
   expect sheet.entries.all(entry => entry.row.amount("saves", Sense {}) is none)
 }
+
+test "the keepers' table under the forwards' isn't read as more goals" {
+  sheet = Sheet.read("Coast", "Player,Min,Goals\nAda,900,9\n\nPlayer,Min,Conceded\nGus,900,40")
+  expect sheet.entries.map(entry => entry.name) == ["Ada"]
+  expect sheet.notes
+    == ["Line 4 starts a table with other columns, which is left out. Paste it by itself."]
+}
