@@ -155,3 +155,48 @@ test "the keepers' table under the forwards' isn't read as more goals" {
   expect sheet.notes
     == ["Line 4 starts a table with other columns, which is left out. Paste it by itself."]
 }
+
+table Column | header: Str | alias: Str | cell: Str {
+  minutes    | "Min"       | "Minutes"  | "900"
+  goals      | "Goals"     | "GLS"      | "1"
+  assists    | "Assists"   | "Ast"      | "2"
+  role       | "Role"      | "role"     | "Player"
+  player     | "Player"    | "Name"     | ""
+}
+
+// The columns in `first` come first.
+data Section { first: List<Column>, has_assists: Bool, has_aliases: Bool }
+type Sections = List<Section> where 1 <= it.size <= 4
+
+fn Section.columns(self) -> List<Column> {
+  Column.all
+    .filter(column => @has_assists or column != :assists)
+    .sorted_by(column => @first.find(column) else @first.size)
+}
+
+test "of tables pasted together, just those with the first one's columns are read" (
+  sections: Sections,
+) {
+  var lines = List<Text>(), names = List<Text>()
+  for i, section in sections {
+    columns = section.columns()
+    lines.push(
+      columns
+        .map(column => Text(if section.has_aliases { column.alias } else { column.header }))
+        .join(",")
+    )
+    lines.push(
+      columns
+        .map(column => "{column.cell}{if column == :player { "P{i}" } else { Text() }}")
+        .join(",")
+    )
+    if columns == sections[0].columns() { names.push("P{i}") }
+  }
+
+  sheet = Sheet.read("Coast", lines.join("\n"))
+  expect sheet.entries.map(entry => entry.name) == names
+  expect sheet.notes.size == sections.size - names.size
+  expect sheet.entries.all(
+    entry => entry.row.minutes == 900 and entry.row.cells.get("goals") == one
+  )
+}
