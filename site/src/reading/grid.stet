@@ -2,6 +2,7 @@
 import csv
 import unicode
 import ./headers { Role }
+import ./numbers
 
 // Why a table can't be used, in a sentence for the designer.
 pub data Unreadable { reason: Text }
@@ -30,9 +31,21 @@ pub fn Grid.read(text: Str) -> Grid {
 
   var grid = Grid { headers: all[top].cells, lines: [], notes: [] }
   player = grid.required(:player)
+  var is_in_another_table = false
   for line in all[top + 1..] {
-    // Long tables repeat their header every so often.
-    if line.cells == grid.headers or line.cells.all(cell => cell.is_empty()) { continue }
+    // Long tables repeat their header every so often, and a page may have several tables.
+    if line.cells == grid.headers or is_a_header(line, player) {
+      is_in_another_table = headers.meanings(line.cells) != headers.meanings(grid.headers)
+      if is_in_another_table {
+        grid.notes.push(
+          "Line {line.number} starts a table with other columns, which is left out. Paste it by itself."
+        )
+      }
+
+      continue
+    }
+
+    if is_in_another_table or line.cells.all(cell => cell.is_empty()) { continue }
     if flaw(line, grid.headers.size, player) is some(why) {
       grid.notes.push("Line {line.number} is left out, because {why}.")
     } else {
@@ -41,6 +54,13 @@ pub fn Grid.read(text: Str) -> Grid {
   }
 
   grid
+}
+
+// An ordinary row may have "Player" in a cell too, as his role at the club.
+fn is_a_header(line: Line, player: Size) -> Bool {
+  if line.cells.any(cell => numbers.read(cell, :point) is not none) { return false }
+  at = headers.find(line.cells, :player) else return false
+  at == player or headers.find(line.cells, :minutes) is not none
 }
 
 fn flaw(line: Line, width: Size, player: Size) -> Str? {

@@ -45,6 +45,17 @@ pub fn stat_name(header: Str) -> Text {
   }
 }
 
+// What a header row says, without the ways in which two can differ and say the same.
+pub fn meanings(headers: [Text]) -> List<Text> {
+  last = headers.find_last_where(header => not header.is_empty()) else return []
+  var all = headers[..last + 1].map(header => unicode.name_key(stat_name(header)))
+  for role in Role.all {
+    if find(headers, role) is some(at) { all[at] = role.label }
+  }
+
+  all
+}
+
 pub fn is_percentage(key: Str) -> Bool {
   ["%", "pct", "percent", "accuracy"].any(mark => key.contains(mark))
 }
