@@ -129,3 +129,17 @@ test "twins beside a third namesake are listed apart, and a waiting override nam
   expect waiting(tab) == "1 override is waiting"
   expect override_cells(tab) == "Danilo (1991) (7)|Waiting: not in the tables|–|88"
 }
+
+test "last year's rating stays with its player when a namesake comes, or takes his place" {
+  set_time_limit(120s)
+  tab = open_desk(Project())
+  paste_table(tab, "Top", top)
+  set_by_hand(tab, "Danilo", "88")
+  choose(tab, "Start next season")
+  tab.click("Start")
+  paste_table(tab, "Low", low)
+  expect listed(tab) == "Danilo 68" and tab.texts(css(".players .change")) == ["new"]
+  paste_table(tab, "Top", top)
+  expect listed(tab) == "Danilo (1991) 88, Bo 74, Danilo (2001) 68"
+  expect tab.texts(css(".players .change")) == ["0", "0", "new"]
+}
