@@ -33,7 +33,8 @@ pub live sheets = @tables.map(table => table.read() catch e {
 
 pub live last_year = LastYear.read(@last_year_text) catch _ { LastYear {} }
 pub live roster = Roster.of(@sheets)
-pub live ratings = Ratings.of(@roster, @project, @last_year.ratings)
+live last_ratings = @last_year.by_player(@roster.players.map(player => player.identity))
+pub live ratings = Ratings.of(@roster, @project, @last_ratings)
 
 pub live can_undo = @history.can_undo()
 pub live can_redo = @history.can_redo()

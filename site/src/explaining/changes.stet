@@ -1,5 +1,6 @@
 // How this season's ratings differ from last year's.
-import ../rules/curve { Rating, Scale }
+import ../reading/last_year { LastYear }
+import ../rules/curve { Scale }
 import ../rules/ratings { Rated, Ratings }
 
 // The page and the report each list this many rises, and this many falls.
@@ -8,7 +9,7 @@ const most_listed = 10
 // `up` and `down` have everyone who moved, with the largest change first.
 pub data Changes { up: List<Rated>, down: List<Rated>, unchanged: Int, new: Int, gone: Int }
 
-pub fn Changes.of(ratings: Ratings, last_year: Map<Text, Rating>) -> Changes {
+pub fn Changes.of(ratings: Ratings, last_year: LastYear) -> Changes {
   movers = ratings.movers()
   returning = ratings.players.count(rated => rated.last_year is not none)
   Changes {
@@ -16,14 +17,14 @@ pub fn Changes.of(ratings: Ratings, last_year: Map<Text, Rating>) -> Changes {
     down: movers.filter(rated => (rated.change() else 0) < 0),
     unchanged: returning - movers.size,
     new: ratings.players.size - returning,
-    gone: last_year.size - returning,
+    gone: last_year.ratings.size - returning,
   }
 }
 
 pub fn Changes.largest_rises(self) -> [Rated] { @up.first_items(most_listed) }
 pub fn Changes.largest_falls(self) -> [Rated] { @down.first_items(most_listed) }
 
-pub fn scale_warning(last_year: Map<Text, Rating>, scale: Scale) -> Text? {
-  if last_year.all((_, rating) => scale.has(rating)) { return none }
+pub fn scale_warning(last_year: LastYear, scale: Scale) -> Text? {
+  if last_year.ratings.all((_, rating) => scale.has(rating)) { return none }
   "Some of last year's ratings are outside {scale.lowest} to {scale.highest}, so the changes may only reflect a change of scale."
 }

@@ -1,7 +1,7 @@
 // The report: one HTML file that has the largest changes, the method and every player's workings.
 import markup
+import ../reading/last_year { LastYear }
 import ../reading/roster { Roster }
-import ../rules/curve { Rating }
 import ../rules/ratings { Rated, Ratings }
 import ../rules/recipe { Recipe, Stage }
 import ../words
@@ -15,7 +15,7 @@ pub fn report(
   ratings: Ratings,
   roster: Roster,
   recipe: Recipe,
-  last_year: Map<Text, Rating>,
+  last_year: LastYear,
 ) -> Html {
   """
     <!doctype html>
@@ -42,8 +42,8 @@ fn waiting_section(ratings: Ratings) -> Html {
   "<p><b>{note}</b></p>"
 }
 
-fn changes_section(ratings: Ratings, recipe: Recipe, last_year: Map<Text, Rating>) -> Html {
-  if last_year.is_empty() { return "<p>Last year's ratings weren't given.</p>" }
+fn changes_section(ratings: Ratings, recipe: Recipe, last_year: LastYear) -> Html {
+  if last_year.ratings.is_empty() { return "<p>Last year's ratings weren't given.</p>" }
   found = Changes.of(ratings, last_year)
   """
     <p>{found.up.size} up, {found.down.size} down, {found.unchanged} unchanged, {found.new} new and {found.gone} gone.

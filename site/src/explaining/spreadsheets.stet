@@ -9,7 +9,7 @@ pub fn explained(players: [Rated], ratings: Ratings, recipe: Recipe) -> Text {
   var sheet = csv.Writer.for_people(',')
   sheet.write_row([
     "Player", "Position", "Club", "League", "Minutes", "Rating", "Calculated", "Last year",
-    "Change", "Explanation",
+    "Change", "Explanation", "Born",
   ])
   for rated in players {
     player = rated.player
@@ -24,6 +24,7 @@ pub fn explained(players: [Rated], ratings: Ratings, recipe: Recipe) -> Text {
       rated.last_year.map(rating => "{rating}") else "",
       rated.change().map(change => "{change}") else "",
       story(rated, ratings.groups[rated.group], recipe).join(" "),
+      player.identity.year else "",
     ])
   }
 
@@ -31,11 +32,11 @@ pub fn explained(players: [Rated], ratings: Ratings, recipe: Recipe) -> Text {
   "\u{feff}{sheet.take_text()}"
 }
 
-// Just the names and the ratings, to compare with next year.
+// Just the players and their ratings, to compare with next year.
 pub fn bare(players: [Rated]) -> Text {
   var sheet = csv.Writer.for_people(',', line_ending: :lf)
-  sheet.write_row(["Player", "Rating"])
-  for rated in players { sheet.write_row([rated.player.name, "{rated.rating}"]) }
+  sheet.write_row(["Player", "Born", "Rating"])
+  for rated in players { sheet.write_row([rated.player.name, rated.player.identity.year else "", "{rated.rating}"]) }
 
   sheet.take_text()
 }

@@ -2,14 +2,34 @@
 import csv
 import unicode
 import ../rules/curve { Rating }
+import ../rules/owners { Identity }
 import ./grid { Grid, Unreadable }
+import ./numbers
 
-// The ratings go by the players' keys.
-pub data LastYear { ratings: Map<Text, Rating> = Map(), notes: List<Text> = [] }
+// Someone who was rated. `name` is a key, without the year that the page may have added to it.
+pub data Past { name: Text, born: Text? }
+
+fn Past.new(key: Str, born: Text?) -> Past {
+  year = born else return Past { name: key, born }
+  Past { name: key.replace(" ({unicode.name_key(year)})", ""), born }
+}
+
+// One list may have the year of birth where the other has the date, or nothing.
+fn Past.could_be(self, other: Past) -> Bool {
+  (some(a), some(b)) = (@born, other.born) else return true
+  year_in(a) == year_in(b)
+}
+
+fn year_in(born: Str) -> Str {
+  unicode.split_where(born, c => not c.is_digit()).first_where(part => part.size == 4) else born
+}
+
+pub data LastYear { ratings: Map<Past, Rating> = Map(), notes: List<Text> = [] }
 
 pub fn LastYear.read(text: Str) -> LastYear {
   table = Grid.read(text)
   (player_at, rating_at) = (table.required(:player), table.required(:rating))
+  born_at = table.column(:born)
   var found = LastYear { notes: table.notes }
   for line in table.lines {
     (name, cell) = (csv.unescape_formula(line.cell(player_at)), line.cell(rating_at))
@@ -18,7 +38,8 @@ pub fn LastYear.read(text: Str) -> LastYear {
       continue
     }
 
-    key = unicode.name_key(name)
+    born = line.cell(born_at)
+    key = Past(unicode.name_key(name), if numbers.is_missing(born) { none } else { born })
     if found.ratings.has(key) {
       found.notes.push("Line {line.number} is left out, because {name} is listed already.")
     } else {
@@ -35,9 +56,55 @@ pub fn LastYear.read(text: Str) -> LastYear {
 
 fn rating_in(cell: Str) -> Rating? { Rating.of(try cell.to_int()) }
 
+// Each player's rating last year, by his key. It's the one that has his name and year, or else the
+// only one that could be his, if it couldn't be anyone else's.
+pub fn LastYear.by_player(self, players: [Identity]) -> Map<Text, Rating> {
+  today = players.map(player => Past(player.shown, player.year))
+  (was_named, is_named) = (by_name(@ratings.keys()), by_name(today))
+  var found = Map<Text, Rating>(), taken = Set<Past>()
+  for at, player in players {
+    past = listings(player).first_where(listing => @ratings.has(listing)) else {
+      candidate = only_match(today[at], was_named) else continue
+      if only_match(candidate, is_named) is none { continue }
+      candidate
+    }
+
+    if taken.add(past) { found[player.shown] = @ratings[past] }
+  }
+
+  found
+}
+
+// A list with no Born column may have his year in his name.
+fn listings(player: Identity) -> List<Past> {
+  own = Past(player.shown, player.year)
+  year = player.year else return [own]
+  [own, Past("{own.name} ({unicode.name_key(year)})", none), Past(player.shown, none)]
+}
+
+fn by_name(all: [Past]) -> Map<Text, List<Past>> {
+  var named = Map<Text, List<Past>>()
+  for one in all { named.get_or_insert(one.name, []).push(one) }
+
+  named
+}
+
+fn only_match(one: Past, named: Map<Text, List<Past>>) -> Past? {
+  [only] = (try named.get(one.name)).filter(other => one.could_be(other)) else return none
+  only
+}
+
+test "a year in a name will do for a Born column, and no rating is used twice" {
+  found = LastYear.read("Player,Rating\nDanilo (1991),71\nDanilo (2001),50")
+  alone = Identity { shown: "danilo", name: "danilo", year: "1991", id: none, has_twin: false }
+  typed = Identity { ..alone, shown: "danilo (1991)", name: "danilo (1991)", year: none }
+  expect found.by_player([alone]).values() == [71]
+  expect found.by_player([typed, alone]).keys() == ["danilo (1991)"]
+}
+
 test "ratings are found by name, and odd lines get a note" {
   found = LastYear.read("Name\tClub\tOVR\nAda ROE\tAsh\t71\nBo\tElm\t6.5\nada roe\tElm\t40")
-  expect found.ratings.keys() == ["ada roe"] and found.ratings.get("ada roe") == 71
+  expect found.ratings.keys() == [Past("ada roe", none)] and found.ratings.values() == [71]
   expect found.notes == [
     "Line 3 is left out, because “6.5” isn't a whole rating.",
     "Line 4 is left out, because ada roe is listed already.",

@@ -37,7 +37,7 @@ fn rate(season: Season, last_year: LastYear) -> Ratings {
   })
 
   roster = Roster.of([Sheet.read("Top", "Player,Born,Club,Min,Goals\n{lines.join("\n")}")])
-  Ratings.of(roster, Project(), last_year.ratings)
+  Ratings.of(roster, Project(), last_year.by_player(roster.players.map(player => player.identity)))
 }
 
 fn person_of(rated: Rated) -> Person {

@@ -7,7 +7,7 @@ import ./paste_dialog { open_paste_dialog }
 import ./player_sheet { PlayerLink }
 
 pub view ChangesScreen() {
-  live found = Changes.of(desk.ratings, desk.last_year.ratings)
+  live found = Changes.of(desk.ratings, desk.last_year)
 
   // Both lists draw their arrows on one axis, so that their lengths compare.
   live ends = (@found.largest_rises() + @found.largest_falls()).flat_map(
@@ -26,7 +26,7 @@ pub view ChangesScreen() {
     return
   }
 
-  if scale_warning(desk.last_year.ratings, desk.scale) is some(warning) {
+  if scale_warning(desk.last_year, desk.scale) is some(warning) {
     <p class="alert warning">{warning}</p>
   }
   <dl class="stats">

@@ -159,7 +159,7 @@ view LastYearForm() {
       text={edit @text}
       preview={@preview}
       example="Player,Rating\nAda Roe,78"
-      help="It needs columns for Player and Rating. Last year's exported spreadsheet has both."
+      help="It needs columns for Player and Rating, and Born tells namesakes apart. Last year's exported spreadsheet has all three."
     />
     <Buttons can_save={@preview is not :unreadable(_)}/>
   </form>
