@@ -200,3 +200,8 @@ test "of tables pasted together, just those with the first one's columns are rea
     entry => entry.row.minutes == 900 and entry.row.cells.get("goals") == one
   )
 }
+
+test "245.333 minutes aren't 245,333" {
+  sheet = Sheet.read("Coast", "Player,Min,PTS\nAda,1834.517,900\nBo,245.333,200\nCy,2.667,1")
+  expect sheet.entries.map(entry => entry.row.minutes) == [1835, 245, 3]
+}
