@@ -140,3 +140,25 @@ test "as one cell of several tables improves, its player's rating never falls" (
     was = rated.rating
   }
 }
+
+// In thousandths of a minute.
+type Played = Int where 0 <= it < 6_000_000
+
+// Most of a season's players have a hundred minutes, so each cameo here comes with two who do.
+test "minutes are read as they were meant, with or without decimals" (
+  drawn: List<Played>,
+  style: Style,
+  is_whole: Bool,
+) {
+  all = drawn.first_items(5).flat_map(played => [played, 100_333, 999_667].list())
+    + [2_430_125, 245_333]
+  amounts = all.map(played => if is_whole { played - played % 1000 } else { played })
+  between = style.separator.text
+  lines = amounts.map(played => ["Ada", written(played, style), "1"].join(between))
+  var project = Project()
+  project.save_table(none, "Top", "{["Player", "Min", "Goals"].join(between)}\n{lines.join("\n")}")
+  sheet = project.tables[0].read()
+  expect sheet.entries.map(entry => Int(entry.row.minutes))
+    == amounts.map(played => (played + 500) / 1000)
+  expect (sheet.mark else style.mark) == style.mark
+}
