@@ -27,12 +27,24 @@ pub fn read_percentage(cell: Str) -> F64? {
   read(cell, if cell.has(',') { :comma } else { :point })
 }
 
-// Nobody counts thousandths of a minute, so here "2.430" is a German 2,430.
-pub fn read_minutes(cell: Str) -> Int? {
-  bare = without_spaces(cell).replace("'", "")
-  minutes = try unsigned(bare, mark_of_minutes(bare) else :point)
+// Here "2.430" is a German 2,430, unless the column is known to have `decimals`.
+pub fn read_minutes(cell: Str, decimals: Mark? = none) -> Int? {
+  bare = bare_minutes(cell)
+  minutes = try unsigned(bare, decimals else mark_of_minutes(bare) else :point)
   minutes.round().to_int()
 }
+
+// The mark before the decimals in a column of minutes, if it has them. No season has 245,333
+// minutes, so cells such as "245.333" show it, provided that they outnumber those such as "2.430".
+pub fn decimals_in_minutes(cells: [Str]) -> Mark? {
+  Mark.all.first_where(mark => {
+    marked = cells.filter(cell => cell.has(mark.decimal)).map(cell => bare_minutes(cell))
+    marked.count(digits => digits.cut(mark.decimal).0.size >= 3)
+      > marked.count(digits => digits.size == 5 and is_grouped(digits, mark.decimal))
+  })
+}
+
+fn bare_minutes(cell: Str) -> Text { without_spaces(cell).replace("'", "") }
 
 // Whether a cell such as "1.234" could be over a thousand, or just over one.
 pub fn is_ambiguous(cell: Str) -> Bool {
@@ -45,7 +57,8 @@ fn has_mark(cell: Str) -> Bool { cell.has('.') or cell.has(',') }
 // size of a figure is no guide, or going from 99 to 100 could change how the others are read.
 pub fn guess_mark(figures: [Str], minutes: [Str]) -> Mark? {
   most_shown(figures.filter_map(cell => mark_of_figure(cell)))
-    else most_shown(minutes.filter_map(cell => mark_of_minutes(cell.replace("'", ""))))
+    else decimals_in_minutes(minutes)
+    else most_shown(minutes.filter_map(cell => mark_of_minutes(bare_minutes(cell))))
 }
 
 fn most_shown(marks: [Mark]) -> Mark? {

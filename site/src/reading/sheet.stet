@@ -38,9 +38,10 @@ pub fn Sheet.read(title: Str, text: Str, mark: Mark? = none) -> Sheet {
   found = stat_columns(table)
   known = if mark is none { guessed_mark(table, found, minutes_at) } else { mark }
   used = known else :point
+  decimals = numbers.decimals_in_minutes(table.lines.map(line => line.cell(minutes_at)))
   var entries = List<Entry>(), notes = copy table.notes
   for line in table.lines {
-    if minutes_in(line.cell(minutes_at)) is some(minutes) {
+    if minutes_in(line.cell(minutes_at), decimals) is some(minutes) {
       entries.push(read_entry(table, line, title, minutes, found, used, edit notes))
     } else {
       notes.push(
@@ -80,9 +81,9 @@ fn has_percent_signs(table: Grid, column: StatColumn) -> Bool {
 
 pub fn Sheet.has_dash(self, stat: Str) -> Bool { @entries.any(entry => entry.row.dashes.has(stat)) }
 
-fn minutes_in(cell: Str) -> RowMinutes? {
+fn minutes_in(cell: Str, decimals: Mark?) -> RowMinutes? {
   if numbers.is_missing(cell) { return 0 }
-  RowMinutes.of(try numbers.read_minutes(cell))
+  RowMinutes.of(try numbers.read_minutes(cell, decimals: decimals))
 }
 
 // Every column that has a number, and is mostly numbers or dashes, which may be zeros. If a header

@@ -205,3 +205,8 @@ test "245.333 minutes aren't 245,333" {
   sheet = Sheet.read("Coast", "Player,Min,PTS\nAda,1834.517,900\nBo,245.333,200\nCy,2.667,1")
   expect sheet.entries.map(entry => entry.row.minutes) == [1835, 245, 3]
 }
+
+test "one stray decimal doesn't turn a German table's minutes into decimals" {
+  sheet = Sheet.read("Coast", "Player;Min;Goals\nAda;2.430;9\nBo;245.5;2")
+  expect sheet.entries.map(entry => entry.row.minutes) == [2430, 246]
+}
