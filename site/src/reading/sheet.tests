@@ -210,3 +210,14 @@ test "one stray decimal doesn't turn a German table's minutes into decimals" {
   sheet = Sheet.read("Coast", "Player;Min;Goals\nAda;2.430;9\nBo;245.5;2")
   expect sheet.entries.map(entry => entry.row.minutes) == [2430, 246]
 }
+
+test "matches played aren't a statistic, and aren't taken for the minutes beside them" {
+  header = each("Matches played,Min", "MP,Min.")
+  sheet = Sheet.read("Coast", "Player,{header},Goals\nAda,10,900,6")
+  expect stat_names(sheet) == ["Goals"] and sheet.entries[0].row.minutes == 900
+}
+
+test "the designer is told if MP is taken for the minutes" {
+  expect Sheet.read("Coast", "Player,MP,Goals\nAda,10,6").notes
+    == ["“MP” is read as minutes. If it's matches played, add a column for Minutes."]
+}
