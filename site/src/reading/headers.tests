@@ -57,3 +57,19 @@ test "neither the marks around a label nor the kind of space in it change what i
   spaced = cell.replace(" ", each(" ", "  ", "\u{a0}"))
   expect is_total_label(pattern.replace("_", spaced)) == is_total
 }
+
+fn spelled(name: Str) -> Text {
+  "{name.replace(" ", each(" ", "_", "\u{a0}"))}{each("", ".", ":")}"
+}
+
+test "a column keeps its role however its name is punctuated" {
+  role = each(Role.all)
+  name = each(role.names.split('|').list())
+  expect find(["Goals", spelled(name.upper_ascii()), "MP"], role) == 1
+}
+
+test "how often he played is never a statistic, and what he did in those matches is" {
+  how_often = each("Matches played", "Games played", "Games started", "Appearances", "Pld", "No")
+  expect is_about_the_player(spelled(how_often))
+  expect not is_about_the_player(each("Goals per game", "Passes played", "Games won", "+/-", "%"))
+}
