@@ -10,12 +10,17 @@ pub data Unreadable { reason: Text }
 pub data Line { number: Int, cells: List<Text> }
 
 // `notes` tells the designer of whatever was left out or changed on the way in.
-pub data Grid { headers: List<Text>, lines: List<Line>, notes: List<Text> }
+pub data Grid {
+  headers: List<Text>,
+  columns: Map<Role, Size?>,
+  lines: List<Line>,
+  notes: List<Text>,
+}
 
 // A spreadsheet leaves off a row's last cells if they're empty.
 pub fn Line.cell(self, column: Size?) -> Str { @cells.get(column else return "") else "" }
 
-pub fn Grid.column(self, role: Role) -> Size? { headers.find(@headers, role) }
+pub fn Grid.column(self, role: Role) -> Size? { @columns[role] }
 
 pub fn Grid.required(self, role: Role) -> Size { @column(role) else fail missing_column(role) }
 
@@ -29,7 +34,8 @@ pub fn Grid.read(text: Str) -> Grid {
   top = all.find_where(line => headers.find(line.cells, :player) is not none)
     else fail missing_column(:player)
 
-  var grid = Grid { headers: all[top].cells, lines: [], notes: [] }
+  columns = Map.of(Role.all, role => (role, headers.find(all[top].cells, role)))
+  var grid = Grid { headers: all[top].cells, columns, lines: [], notes: [] }
   player = grid.required(:player)
   var is_in_another_table = false
   for line in all[top + 1..] {

@@ -10,24 +10,36 @@ pub table Role | label: Str | names: Str {
   club         | "Club"     | "club|team|squad|tm"
   league       | "League"   | "league|lg|comp|competition|division"
   // In football "MP" is matches played, so it's the last resort.
-  minutes      | "Minutes"  | "min|mins|minutes|minutes played|toi|mp"
+  minutes      | "Minutes"  | "min|mins|minutes|minutes played|mins played|toi|mp"
   rating       | "Rating"   | "rating|overall|ovr|last year"
+}
+
+// A header's words, so that "Min." and "player_id" are known too.
+fn header_key(header: Str) -> Text {
+  key = unicode.name_key(header).replace("_", " ")
+  unicode.words(unicode.trim_where(key, c => c is '.' | ':')).join(" ")
 }
 
 // The column that has this role. An earlier name in the table above wins.
 pub fn find(headers: [Text], role: Role) -> Size? {
+  keys = headers.map(header => header_key(header))
   for name in role.names.split('|') {
-    if headers.find_where(header => unicode.name_key(header) == name) is some(at) { return at }
+    if keys.find_where(key => key == name) is some(at) { return at }
   }
 
   none
 }
 
+// Whether a header of minutes might mean matches played.
+pub fn may_be_matches(header: Str) -> Bool { header_key(header) == "mp" }
+
 // Whether a column says who a player is or how often he played, and not how well.
 pub fn is_about_the_player(header: Str) -> Bool {
-  key = unicode.name_key(header)
+  key = header_key(header)
   Role.all.any(role => is_among(key, role.names))
-    or is_among(key, "|#|rk|rank|no|age|season|year|apps|matches|games|gp|gs|starts|90s")
+    or is_among(key, "|#|rk|rank|no|age|season|year")
+    or is_among(key, "apps|appearances|matches|games|gp|gs|starts|90s|pld|played")
+    or is_among(key, "matches played|matches started|games played|games started")
 }
 
 // Leagues abbreviate differently, and these have to land in the same column.

@@ -40,6 +40,10 @@ pub fn Sheet.read(title: Str, text: Str, mark: Mark? = none) -> Sheet {
   used = known else :point
   decimals = numbers.decimals_in_minutes(table.lines.map(line => line.cell(minutes_at)))
   var entries = List<Entry>(), notes = copy table.notes
+  if headers.may_be_matches(table.headers[minutes_at]) {
+    notes.push("“MP” is read as minutes. If it's matches played, add a column for Minutes.")
+  }
+
   for line in table.lines {
     if minutes_in(line.cell(minutes_at), decimals) is some(minutes) {
       entries.push(read_entry(table, line, title, minutes, found, used, edit notes))
