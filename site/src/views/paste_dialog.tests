@@ -143,3 +143,15 @@ test "the preview names just the statistics that will be rated as rates, or as f
       == Sense { is_rate: as_rates.contains(name), is_lower_better: as_faults.contains(name) }
   }
 }
+
+test "saving an edit doesn't replace a table that another tab has pasted meanwhile" {
+  set_time_limit(120s)
+  (tab, other) = (open_desk(), open_tab("/"))
+  show(tab, "Tables")
+  tab.click("Edit Low")
+  show(other, "Tables")
+  other.click("Remove Low")
+  paste_table(other, "New", keepers)
+  tab.click("Save")
+  expect tab.texts(css(".sources h2")) == ["Top", "New", "Low", "Last year"]
+}
