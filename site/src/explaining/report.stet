@@ -11,12 +11,7 @@ import ./workings { Workings, key_to_marks }
 
 const style: Html = embed "report_style.html"
 
-pub fn report(
-  ratings: Ratings,
-  roster: Roster,
-  recipe: Recipe,
-  last_year: LastYear,
-) -> Html {
+pub fn report(ratings: Ratings, roster: Roster, recipe: Recipe, last_year: LastYear) -> Html {
   """
     <!doctype html>
     <html lang="en">

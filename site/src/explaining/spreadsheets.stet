@@ -36,7 +36,9 @@ pub fn explained(players: [Rated], ratings: Ratings, recipe: Recipe) -> Text {
 pub fn bare(players: [Rated]) -> Text {
   var sheet = csv.Writer.for_people(',', line_ending: :lf)
   sheet.write_row(["Player", "Born", "Rating"])
-  for rated in players { sheet.write_row([rated.player.name, rated.player.identity.year else "", "{rated.rating}"]) }
+  for rated in players {
+    sheet.write_row([rated.player.name, rated.player.identity.year else "", "{rated.rating}"])
+  }
 
   sheet.take_text()
 }

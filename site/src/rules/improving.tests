@@ -71,10 +71,11 @@ fn text_of(pasted: Pasted, stat: Stat) -> Text {
 
 // The page keeps a table's mark while it's edited. One with decimal points needs none, so unless
 // `is_kept`, it's guessed afresh.
-fn paste(edit project: Project, id: Int, pasted: Pasted, stat: Stat, is_kept: Bool) {
+fn paste(edit project: Project, at: Int, pasted: Pasted, stat: Stat, is_kept: Bool) {
   mark = if is_kept or pasted.style.mark == :comma { some(pasted.style.mark) } else { none }
+  opened = project.tables.get(at)
   project.save_table(
-    id,
+    opened,
     if pasted.is_low { "Low" } else { "Top" },
     text_of(pasted, stat),
     mark: mark,
@@ -87,7 +88,7 @@ test "every figure is read as it was meant, whatever else is in its column" (
   is_kept: Bool,
 ) {
   var project = Project()
-  paste(edit project, 1, pasted, stat, is_kept)
+  paste(edit project, 0, pasted, stat, is_kept)
   entries = project.tables[0].read().entries
   for at, row in pasted.rows {
     expect entries[at].row.minutes == row.matches * 90
@@ -120,7 +121,7 @@ test "as one cell of several tables improves, its player's rating never falls" (
   }
 
   project.recipe.strengths["low"] = 55
-  for at, pasted in tables { paste(edit project, at + 1, pasted, stat, is_kept) }
+  for at, pasted in tables { paste(edit project, at, pasted, stat, is_kept) }
 
   at = chosen % tables.size
   var was = 0
@@ -131,7 +132,7 @@ test "as one cell of several tables improves, its player's rating never falls" (
       step
     }
 
-    paste(edit project, at + 1, tables[at], stat, is_kept)
+    paste(edit project, at, tables[at], stat, is_kept)
     everyone =
       Ratings.of(Roster.of(project.tables.map(table => table.read())), project, Map()).players
     rated = everyone.first_where(rated => rated.player.name == tables[at].rows[0].name.name)

@@ -62,8 +62,8 @@ test "an override stays with the person that it was set on, whatever becomes of 
   for at, event in events.first_items(30) {
     match event {
       :paste(slot, first, second, has_years) => {
-        id = project.tables.get(slot)?.id
-        project.save_table(id, "{slot}", table_of([first, second else first], has_years))
+        opened = project.tables.get(slot)
+        project.save_table(opened, "{slot}", table_of([first, second else first], has_years))
       }
       :remove(slot) => if project.tables.get(slot)?.id is some(id) { project.remove_table(id) }
       :set(person) => if rate(project).players.first_where(rated => person_of(rated) == person)
@@ -88,7 +88,8 @@ test "an override stays with the person that it was set on, whatever becomes of 
 // Makes the project's only table, from the year and the id of each Danilo, such as "1991,7".
 fn list_danilos(edit project: Project, danilos: [Str]) {
   lines = danilos.map(about => "Danilo,{about},{about.replace(",", " ")},900,1")
-  project.save_table(1, "Top", "Player,Born,ID,Club,Min,Goals\n{lines.join("\n")}")
+  opened = project.tables.first()
+  project.save_table(opened, "Top", "Player,Born,ID,Club,Min,Goals\n{lines.join("\n")}")
 }
 
 fn player_called(project: Project, name: Str) -> Player {

@@ -21,9 +21,10 @@ test "a table is replaced in its place, and one that has gone meanwhile is added
   var project = Project()
   project.save_table(none, "Coast", "a")
   project.save_table(none, "Isles", "b")
-  project.save_table(1, "Coast", "c")
-  project.remove_table(2)
-  project.save_table(2, "Isles", "d")
+  (coast, isles) = (project.tables[0], project.tables[1])
+  project.save_table(coast, "Coast", "c")
+  project.remove_table(isles.id)
+  project.save_table(isles, "Isles", "d")
   expect project.tables.map(table => "{table.title} {table.text}") == ["Coast c", "Isles d"]
 }
 

@@ -31,11 +31,7 @@ fn paste(edit project: Project, slot: Int, pasted: Pasted) {
   })
 
   text = "Player,Born,ID,Club,Min,Goals\n{lines.join("\n")}"
-  project.save_table(
-    project.tables.first_where(table => table.title == "{slot}")?.id,
-    "{slot}",
-    text,
-  )
+  project.save_table(project.tables.first_where(table => table.title == "{slot}"), "{slot}", text)
 }
 
 fn rate(project: Project) -> Ratings {

@@ -91,10 +91,10 @@ view TableForm(table: Table?) {
   fn save() {
     sheet = @tried.1 else return
     league: Text = if @title.is_blank() { "Unnamed league" } else { @title.trim() }
-    (id, pasted, used, drops) = (table?.id, @text, sheet.mark, @offers_to_drop and @drops_sample)
+    (opened, pasted, used, drops) = (table, @text, sheet.mark, @offers_to_drop and @drops_sample)
     desk.change(project => {
       if drops { sample.remove_from(edit project) }
-      project.save_table(id, league, pasted, mark: used)
+      project.save_table(opened, league, pasted, mark: used)
       project.recipe.suggest_rates(sheet.percentages)
     })
 

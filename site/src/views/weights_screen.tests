@@ -9,7 +9,7 @@ fn open_weights() -> BrowserTab {
   var project = small_season()
   project.remove_table(2)
   project.save_table(
-    1,
+    project.tables[0],
     "Top",
     "Player,Pos,Min,Goals,Slips\nAl,FW,1800,8,2\nBen,FW,900,2,2\nCal,DF,90,0,0",
   )
