@@ -54,13 +54,14 @@ pub fn Project.new() -> Project {
   Project { recipe: Recipe {}, last_year: "", tables: [], overrides: Map() }
 }
 
-// Replaces the table that was opened for editing. If there's none, the table is added at the end.
+// Replaces the table that was opened for editing. If there's none, or another tab has changed or
+// removed it since, the table is added at the end.
 pub fn Project.save_table(edit self, opened: Table?, title: Str, text: Str, mark: Mark? = none) {
   // It's saved, and no table is lost but the one that the designer was looking at.
   claim @tables.any(table => table.title == title and table.text == text and table.mark == mark)
   claim every i, table in old @tables { table == opened or @tables.get(i) == table }
 
-  if edit @tables.first_where(table => table.id == opened?.id) is some(table) {
+  if edit @tables.first_where(table => table == opened) is some(table) {
     @recipe.rename_league(table.title, title)
     (table.title, table.text, table.mark) = (title, text, mark)
   } else {
