@@ -5,17 +5,30 @@ A web page that turns uneven season statistics into a sports game's ratings, and
     stet run --watch    # serves it at http://127.0.0.1:8080
     stet release        # writes the site to site/dist
 
+## Questions for the owner
+
+Each of these can give a wrong rating today, and the brief doesn't settle what should happen.
+
+1. **Should a column of nothing but dashes count as zeros?** It's unused, so its players count as average. Giving one of them the column's first goal took him from 70 to 63. Filling in any empty cell can do the same.
+2. **Should a total that can't be recognized be asked about?** "Ash 600" beside "Gesamt 1,500", with his other club's row missing, counts as 2,100 minutes. So does any row that's repeated under another League or another spelling of the club. The Tables screen lists these as transfers, with no warning.
+3. **Can "TOT" be Tottenham?** It's always a total, so "TOT 900" beside "CHE 1,200" loses the 900, with no warning.
+4. **Should a total supply a statistic that his club rows lack?** If a league's second table has one row for each player, a transferred player's is set aside, and he counts as average at its statistics.
+5. **Should namesakes be kept apart when a year is missing?** A keeper and a striker called Danilo are one player unless both have years. An override that was set with no year goes to next season's Danilo, whoever he is. Neither gets a warning.
+6. **Should spellings be matched?** "1991" and "1991-05-03" make two players, as do "Müller" and "Muller", or a name with and without a no-break space. "FW" and "Forward" are ranked apart.
+7. **Should leagues' units be checked?** A "Pass %" of 0.9 in one league is far below 50 in another, with no warning.
+8. **Should a statistic be able to go below 0?** A plus-minus of −1 and one of −30 both count as 0, with a note.
+
 ## Using it
 
 It opens on an invented season, with 231 footballers in three leagues.
 
-1. **Paste a table** for each league. It needs columns for Player and Minutes, and can have Position, Club, League, Born and ID. Other columns of numbers are statistics, apart from age, matches played and the like.
+1. **Paste a table** for each league. It needs columns for Player and Minutes, and can have Position, Club, League, Born and ID. Other columns of numbers are statistics, apart from age, matches played and the like. Check the preview, which says which are taken as rates already, and for which less is better.
 2. **Arrange the steps:** totals to rates, league strength, a pull to the position's average, and a cap on extremes. Each can be tuned, switched off or dragged into another order.
 3. **Weight** the statistics for each position, and choose the **scale and spread**.
 4. **Open a player** to see his workings, or to override his rating.
 5. **Export** a report that has the largest changes from last year and every player's workings, or spreadsheets of the ratings and the changes.
 
-The Project menu saves and opens a file, and starts the next season. Every change can be undone until the page is reloaded, or another tab changes the project.
+The Project menu saves and opens a file, and starts the next season. The last 100 changes can be undone until the page is reloaded, or another tab changes the project.
 
 ## How a rating is made
 
@@ -30,9 +43,9 @@ The proofs begin with the roster, which is the players and their rows as they've
 - If figures on a player's counted rows improve, nothing else changes, and everyone is rated again, his rating doesn't fall.
 - Of two players in one position, with the same minutes in equally strong leagues, one whose season is no worse at anything never has a lower calculated rating. An override can be anything.
 
-That a better cell makes a better figure, and changes no other, is only tested. The tests draw several tables with decimals and thousands in both notations, and improve one cell step by step.
+The proofs take "better" from the Weights screen, where it begins as a guess, and they would also allow everyone to get the same rating. That a better cell makes a better figure, and changes no other, is only tested. The tests draw several tables with decimals and thousands in both notations, and improve one cell step by step.
 
-A number such as "1.234" or "1,234" can be read two ways, so each table has one decimal mark. It's guessed when the table is pasted: from the figures that can only be read one way, or else from the minutes, or else it's a point. If any cell depends on it, the dialog shows how that's read, and offers the other way. The mark is kept when the table is edited, so **one cell can't change how the others are read.** A percentage is never in thousands. There are two limits:
+A number such as "1.234" or "1,234" can be read two ways, so each table has one decimal mark. It's guessed when the table is pasted: from the figures that can only be read one way, or else from the minutes, or else it's a point. If any cell depends on it, the dialog shows how that's read, and offers the other way. The mark is kept when the table is edited, so **one figure can't change how the others are read.** A column that's named as a percentage is never in thousands. Minutes such as "2.430" are thousands, unless more of their column is like "245.333". There are two limits:
 
 - A table with decimal commas that shows no sign of them is misread until you choose in the dialog, and that includes "1.234" beside "980". One that was saved before marks were kept goes by the guess until it's edited.
 - A statistic that wasn't recorded counts as average, so filling in an empty cell can lower a rating. So can giving a column its only number, or turning that into a dash, since a column with no number is unused.
@@ -64,9 +77,9 @@ Reading those, and deciding which rows are one player, are only tested, by hand 
 - its club or league says so, as "TOT", "Total", "2TM" and "3 Clubs" do,
 - its club lists two of his others, as in "Ash / Elm",
 - it has no club, and he has a row with one in the same table or league, or
-- its minutes are exactly the sum of two or more club rows, being all of his in its league, in its table or in the season. It isn't if all those rows, itself included, add up to another total. Where he never played for one of two clubs, a row that repeats the other's minutes is a total too.
+- its minutes are the sum of two or more club rows, give or take half a minute for each, being all of his in its league, in its table or in the season. It isn't if all those rows, itself included, add up to another total. Where he never played for one of two clubs, a row that repeats the other's minutes is a total too.
 
-**A total with none of these signs counts as a club,** as "Gesamt" does if it's a minute off, or if a club row is missing. Call it "Total". The Tables screen lists what was counted for each transfer.
+**A total with none of these signs counts as a club,** as "Gesamt" does if a club row is missing. Call it "Total". The Tables screen lists what was counted for each transfer.
 
 **Players at different positions are never ranked against each other.** It's proved that a player's calculated rating comes from the figures of those at his position, and nobody else's. Reading his position is only tested, on generated tables. A cell that lists several positions gives the first. Commas and slashes part them, and so does a hyphen where every part has at most three characters, as in "SG-PG". Otherwise a name keeps its hyphens, as "Centre-Back" does. Capitals make no difference.
 
@@ -79,14 +92,17 @@ Reading those, and deciding which rows are one player, are only tested, by hand 
 
 ## Choices where the brief is silent
 
-- Rows with the same name are one player, unless their Born years differ, or their IDs within one table. Namesakes are then called "Danilo (1991)", or "Danilo (7)" by ID, or "Danilo (1991) (7)" where it takes both. Last year's ratings go by that name. Years are compared as they're written.
+- Rows with the same name are one player, unless their Born years differ, or their IDs within one table. Namesakes are then called "Danilo (1991)", or "Danilo (7)" by ID, or "Danilo (1991) (7)" where it takes both. Years are compared as they're written.
+- A player's rating last year is the one with his name and year of birth. Where either list lacks the year, or has a date, it's the only one that could be his, if it could be nobody else's. The spreadsheets have a Born column for this. One with no year can go to a namesake who takes his place.
 - If two players share a name and a year, an override goes by their IDs too, and waits if those don't settle it. One that was only ever set while the other was absent can go to that other while he's listed alone, since he may be the same man under another league's ID. Two who end up with one ID as well are treated as having no year. If overrides with different years all fit one player who has no year, they all wait.
 - Changing an override keeps its year, even while the player's tables give none. "Go back" on his sheet also removes any that would take its place.
-- A row that repeats a player's club and league adds no minutes, if it's in a later table or has the same minutes. Its figures win. So a table can be pasted twice, but a list of single matches isn't a season table.
+- A row that repeats a player's club and league adds no minutes, if it's in a later table or has the same minutes. Its figures win, and an earlier figure that it lacks is still rated over the minutes that stood beside it. So a table can be pasted twice under one League, but a list of single matches isn't a season table. Two like rows do both count if his rows in that table then add up to his longest there.
+- A table that's pasted under another, with other columns, is left out with a note.
+- If another tab changes or removes a table while you edit it, yours is saved as a new table. It's proved that saving a table loses none but the one that was opened.
 - A total that has no club rows beside it is used. The Tables screen warns if a club row seems to be missing. Check it if a real club is called "TOT", which has to be spelled out, or if one club's minutes happen to be the sum of the others' and no total says otherwise.
 - A player in two leagues gets their strengths blended by minutes, and the position of his longest row.
 - A statistic that wasn't recorded counts as average. One below 0 counts as 0, and one above a million as a million, with a note.
-- A new league starts at 100%, and a new statistic or position at weights of 1. Whether less of a statistic is better, and whether it's a rate already, are guessed from its name, and can be changed under Weights.
+- A new league starts at 100%, and a new statistic or position at weights of 1. Whether less of a statistic is better, and whether it's a rate already, are guessed from its name, and can be changed under Weights. One whose figures end in % is marked as a rate when its table is saved, unless you've already chosen.
 - Rates may be taken after the pull or the cap, though that inflates thin records. The page warns of it.
 - Only the first 5,000 rows are rated. Sliders keep up with a thousand players, and lag at the limit.
 
