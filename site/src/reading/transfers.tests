@@ -278,3 +278,11 @@ test "a row that's twice in one table still counts once, unless his total needs 
   expect counted_minutes(["Top: Ash,,600; Ash,,600"]) == 600
   expect counted_minutes(["Top: Ash,,600; Ash,,600; Elm,,900; Gesamt,,1500"]) == 1500
 }
+
+test "a labeled total that adds up nothing doesn't hide those with no label" {
+  rows = "Top: Ash,Top,600; Elm,Top,900; Gesamt,Top,1500; Oak,Low,100; Gesamt,,1600"
+  expect counted_minutes([rows, "Later: TOT,,1700"]) == 1600
+  expect counted_minutes(["Top: ,,900; ,,900; ,,1800; TOT,,1900"]) == 1800
+  cameos = "Ash,Top,180; Elm,Top,180; Elm,Top,90; Oak,Low,90"
+  expect counted_minutes(["Top: TOT,Top,180; {cameos}"]) == counted_minutes(["Top: {cameos}"])
+}
