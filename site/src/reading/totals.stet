@@ -55,20 +55,23 @@ pub fn is_a_sum(one: Listed, others: [Listed]) -> Bool {
   scopes([one]).any(scope => adds_up(club_rows(others, scope), one.row.minutes))
 }
 
-// Whether his other club rows in a table add up to his longest row there.
+// Whether his club rows in a table add up to a total there, which may be the longest of them.
 pub fn table_adds_up(listed: [Listed], table: Size) -> Bool {
-  var rows = listed.filter(one => one.tables.has(table))
+  all = listed.filter(one => one.tables.has(table))
+  if has_their_total(all, :season) { return true }
+  var rows = club_rows(all, :season)
   longest = rows.remove(rows.find_max_by(one => one.row.minutes) else return false)
-  adds_up(club_rows(rows, :season), longest.row.minutes)
+  adds_up(rows, longest.row.minutes)
 }
 
 // Marks the totals that only their minutes give away.
 pub fn mark_sums(edit listed: List<Listed>) {
-  if listed.size < 3 { return }
+  if listed.size < 3 or has_their_total(listed, :season) { return }
 
   // A season's total would hide a league's beside it, and that would hide the season's. So suppose
-  // that his longest row is the season's total, and see whether the rest then add up to it.
-  longest = listed.max_by(one => one.row.minutes)?.row else panic("there are rows")
+  // that his longest club row is the season's total, and see whether the rest then add up to it.
+  rows = club_rows(listed, :season)
+  longest = rows.max_by(one => one.row.minutes)?.row else return
   var supposed = copy listed
   mark_alike(edit supposed, longest)
   mark_in_each_scope(edit supposed)

@@ -126,6 +126,16 @@ test "improving any cell of a pasted table never lowers that player's rating" (
   }
 }
 
+// Whether some of his club rows come to so many matches.
+fn may_add_up(rows: [Drawn], name: Name, matches: Int) -> Bool {
+  var sums = Set.of([0])
+  for row in rows.filter(row => row.name == name and row.club != :total) {
+    for sum in sums.keys() { sums.add(sum + row.matches) }
+  }
+
+  sums.has(matches)
+}
+
 test "a total row beside club rows changes nobody's rating" (
   row: Drawn,
   others: List<Drawn>,
@@ -133,9 +143,15 @@ test "a total row beside club rows changes nobody's rating" (
 ) {
   rows = [Drawn { ..row, club: :ash }] + others
   with_total = [Drawn { ..total, name: row.name, club: :total }] + rows
-  expect rate(table_of(with_total), even_project()).players
-      .map(rated => (rated.player.key, rated.grade))
-    == rate(table_of(rows), even_project()).players.map(rated => (rated.player.key, rated.grade))
+  (was, now) = (rate(table_of(rows), even_project()), rate(table_of(with_total), even_project()))
+  expect find(now, row.name.name).player.stints.counted.all(counted => counted.club != "total")
+
+  // It may show that a club row which looked like a sum or a copy is neither.
+  club_rows = rows.count(other => other.name == row.name and other.club != :total)
+  had_doubts = find(was, row.name.name).player.stints.counted.size < club_rows
+  if had_doubts and may_add_up(rows, row.name, total.matches) { return }
+  expect now.players.map(rated => (rated.player.key, rated.grade))
+    == was.players.map(rated => (rated.player.key, rated.grade))
 }
 
 // Many of these begin or end alike, and `cell` lists a second position for some.
