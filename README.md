@@ -96,10 +96,10 @@ Reading those, and deciding which rows are one player, are only tested, by hand 
 - A player's rating last year is the one with his name and year of birth. Where either list lacks the year, or has a date, it's the only one that could be his, if it could be nobody else's. The spreadsheets have a Born column for this. One with no year can go to a namesake who takes his place.
 - If two players share a name and a year, an override goes by their IDs too, and waits if those don't settle it. One that was only ever set while the other was absent can go to that other while he's listed alone, since he may be the same man under another league's ID. Two who end up with one ID as well are treated as having no year. If overrides with different years all fit one player who has no year, they all wait.
 - Changing an override keeps its year, even while the player's tables give none. "Go back" on his sheet also removes any that would take its place.
-- A row that repeats a player's club and league adds no minutes, if it's in a later table or has the same minutes. Its figures win, and an earlier figure that it lacks is still rated over the minutes that stood beside it. So a table can be pasted twice under one League, but a list of single matches isn't a season table. Two like rows do both count if his rows in that table then add up to his longest there.
+- A row that repeats a player's club and league adds no minutes, if it's in a later table or has the same minutes. Its figures win, and an earlier figure that it lacks is still rated over the minutes that stood beside it. So a table can be pasted twice under one League, but a list of single matches isn't a season table. Two like rows do both count if his club rows in that table then add up to a total there.
 - A table that's pasted under another, with other columns, is left out with a note.
 - If another tab changes or removes a table while you edit it, yours is saved as a new table. It's proved that saving a table loses none but the one that was opened.
-- A total that has no club rows beside it is used. The Tables screen warns if a club row seems to be missing. Check it if a real club is called "TOT", which has to be spelled out, or if one club's minutes happen to be the sum of the others' and no total says otherwise.
+- A total that has no club rows beside it is used. The Tables screen warns if a club row seems to be missing. Check it if a real club is called "TOT", which has to be spelled out, or if one club's minutes happen to be the sum of the others', to within rounding, and no total says otherwise.
 - A player in two leagues gets their strengths blended by minutes, and the position of his longest row.
 - A statistic that wasn't recorded counts as average. One below 0 counts as 0, and one above a million as a million, with a note.
 - A new league starts at 100%, and a new statistic or position at weights of 1. Whether less of a statistic is better, and whether it's a rate already, are guessed from its name, and can be changed under Weights. One whose figures end in % is marked as a rate when its table is saved, unless you've already chosen.
