@@ -90,3 +90,29 @@ test "the invented season is rated the same with its zeros written as dashes" {
     == Ratings.of(Roster.of(written), project, Map()).players
       .map(rated => (rated.player.key, rated.rating))
 }
+
+fn low(di: Str, ed: Str) -> Text {
+  "Player,Pos,Club,Min,Goals,Shots\nDi,FW,Oak,2700,{di},9\nEd,FW,Oak,2700,{ed},9"
+}
+
+fn open_top() -> BrowserTab {
+  var project = Project()
+  project.save_table(none, "Top", forwards("2").replace("2700,1\n", "2700,8\n"))
+  open_desk(project)
+}
+
+test "a league's first goal lifts its scorer above where a column of dashes had him" {
+  set_time_limit(120s)
+  for (text, ratings) in [
+    (low("-", "-"), "Ada 79, Bo 73, Cy 68, Di 61, Ed 61"),
+    (low("0", "0"), "Ada 79, Bo 73, Cy 68, Di 61, Ed 61"),
+    (low("-", "-").replace(",Shots", "").replace(",9", ""), "Ada 79, Bo 73, Cy 68, Di 61, Ed 61"),
+    (low("1", "-"), "Ada 79, Bo 73, Cy 68, Di 63, Ed 57"),
+    (low("", ""), "Ada 79, Bo 73, Di 66, Ed 66, Cy 57"),
+  ] {
+    tab = open_top()
+    paste_table(tab, "Low", text)
+    expect listed(tab) == ratings
+    tab.close()
+  }
+}
