@@ -199,12 +199,18 @@ table Dash | text: Str {
 data Dashed { name: Name, club: Club, is_later: Bool, matches: Few, cell: Cell, dash: Dash }
 
 // Two tables for one league, so that rows repeat and update each other, with transfers and totals.
-// Each has a number in its column. `zero` writes a row's cell, if that's a zero.
-fn rate_dashed(rows: [Dashed], stat: Str, is_rate: Bool, zero: fn(Dashed) -> Text) -> List<Text> {
+// `zero` writes a row's cell, if that's a zero. Ed's cell may be the column's only number.
+fn rate_dashed(
+  rows: [Dashed],
+  eds: [Str],
+  stat: Str,
+  is_rate: Bool,
+  zero: fn(Dashed) -> Text,
+) -> List<Text> {
   var project = even_project(), sheets = List<Sheet>()
   project.recipe.senses[unicode.name_key(stat)] = Sense { is_rate }
   for is_later in [false, true] {
-    var text = "Player,Club,Min,Tackles,{stat}\nEd,Ash,900,1,3"
+    var text = "Player,Club,Min,Tackles,{stat}\nEd,Ash,900,1,{eds[Int(is_later)]}"
     for row in rows.filter(row => row.is_later == is_later) {
       cell: Text = match row.cell {
         :number(number) => "{number}"
@@ -226,9 +232,14 @@ fn rate_dashed(rows: [Dashed], stat: Str, is_rate: Bool, zero: fn(Dashed) -> Tex
 test "in a counted statistic, writing dashes for zeros changes nobody's rating" (
   rows: List<Dashed>,
 ) {
-  for stat in ["Goals", "Shots/blocks"] {
-    expect rate_dashed(rows, stat, false, row => row.dash.text)
-      == rate_dashed(rows, stat, false, _ => "0")
+  for (stat, eds) in [
+    ("Goals", ["3", "3"]),
+    ("Shots/blocks", ["3", "3"]),
+    ("Goals", ["3", ""]),
+    ("Goals", ["", ""]),
+  ] {
+    expect rate_dashed(rows, eds, stat, false, row => row.dash.text)
+      == rate_dashed(rows, eds, stat, false, _ => "0")
   }
 }
 
@@ -236,7 +247,9 @@ test "in a counted statistic, writing dashes for zeros changes nobody's rating" 
 test "in a rate, a dash is the same as an empty cell" (drawn: List<Dashed>) {
   rows = drawn.filter(row => row.cell is not :unreadable)
   for stat in ["Goals", "Pass %"] {
-    expect rate_dashed(rows, stat, true, row => row.dash.text)
-      == rate_dashed(rows, stat, true, _ => "")
+    for eds in [["3", "3"], ["3", ""], ["", ""]] {
+      expect rate_dashed(rows, eds, stat, true, row => row.dash.text)
+        == rate_dashed(rows, eds, stat, true, _ => "")
+    }
   }
 }
