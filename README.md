@@ -5,19 +5,6 @@ A web page that turns uneven season statistics into a sports game's ratings, and
     stet run --watch    # serves it at http://127.0.0.1:8080
     stet release        # writes the site to site/dist
 
-## Questions for the owner
-
-Each of these can give a wrong rating today, and the brief doesn't settle what should happen.
-
-1. **Should a column of nothing but dashes count as zeros?** It's unused, so its players count as average. Giving one of them the column's first goal took him from 70 to 63. Filling in any empty cell can do the same.
-2. **Should a total that can't be recognized be asked about?** "Ash 600" beside "Gesamt 1,500", with his other club's row missing, counts as 2,100 minutes. So does any row that's repeated under another League or another spelling of the club. The Tables screen lists these as transfers, with no warning.
-3. **Can "TOT" be Tottenham?** It's always a total, so "TOT 900" beside "CHE 1,200" loses the 900, with no warning.
-4. **Should a total supply a statistic that his club rows lack?** If a league's second table has one row for each player, a transferred player's is set aside, and he counts as average at its statistics.
-5. **Should namesakes be kept apart when a year is missing?** A keeper and a striker called Danilo are one player unless both have years. An override that was set with no year goes to next season's Danilo, whoever he is. Neither gets a warning.
-6. **Should spellings be matched?** "1991" and "1991-05-03" make two players, as do "Müller" and "Muller", or a name with and without a no-break space. "FW" and "Forward" are ranked apart.
-7. **Should leagues' units be checked?** A "Pass %" of 0.9 in one league is far below 50 in another, with no warning.
-8. **Should a statistic be able to go below 0?** A plus-minus of −1 and one of −30 both count as 0, with a note.
-
 ## Using it
 
 It opens on an invented season, with 231 footballers in three leagues.
@@ -48,7 +35,7 @@ The proofs take "better" from the Weights screen, where it begins as a guess, an
 A number such as "1.234" or "1,234" can be read two ways, so each table has one decimal mark. It's guessed when the table is pasted: from the figures that can only be read one way, or else from the minutes, or else it's a point. If any cell depends on it, the dialog shows how that's read, and offers the other way. The mark is kept when the table is edited, so **one figure can't change how the others are read.** A column that's named as a percentage is never in thousands. Minutes such as "2.430" are thousands, unless more of their column is like "245.333". There are two limits:
 
 - A table with decimal commas that shows no sign of them is misread until you choose in the dialog, and that includes "1.234" beside "980". One that was saved before marks were kept goes by the guess until it's edited.
-- A statistic that wasn't recorded counts as average, so filling in an empty cell can lower a rating. So can giving a column its only number, or turning that into a dash, since a column with no number is unused.
+- A statistic that wasn't recorded counts as average, so filling in an empty cell can lower a rating.
 
 **Ratings are whole numbers within the chosen scale.** It's proved that each player of the roster is rated just once, and that his rating is on the scale, with or without an override. That the page and the exports show that number is only tested.
 
@@ -83,12 +70,22 @@ Reading those, and deciding which rows are one player, are only tested, by hand 
 
 **Players at different positions are never ranked against each other.** It's proved that a player's calculated rating comes from the figures of those at his position, and nobody else's. Reading his position is only tested, on generated tables. A cell that lists several positions gives the first. Commas and slashes part them, and so does a hyphen where every part has at most three characters, as in "SG-PG". Otherwise a name keeps its hyphens, as "Centre-Back" does. Capitals make no difference.
 
-**Writing a dash for a 0 changes nobody's rating,** in a counted column that still has a number. This is only tested, on generated tables and the invented season. A dash (-, – or —) is 0 in a statistic that's counted, and the preview says when a table has such dashes. In one that's marked "Already a rate" it's not recorded, as an empty cell, "n/a" and "?" are everywhere. A table can't say which it means, so **a dash that stands for "unknown" has to be emptied.** A column is a statistic if it has a number, and its numbers and dashes outnumber its unreadable cells.
+**Writing a dash for a 0 changes nobody's rating,** in any counted column. This is only tested, on generated tables and the invented season. A dash (-, – or —) is 0 in a statistic that's counted, and the preview says when a table has such dashes, and names any column that has nothing else. In one that's marked "Already a rate" it's not recorded, as an empty cell, "n/a" and "?" are everywhere. A table can't say which it means, so **a dash that stands for "unknown" has to be emptied.** A column is a statistic if its numbers and dashes outnumber its unreadable cells.
 
 **Only tested:** that the scores are the right numbers (against sums done by hand, and a plain model in floats), that the ratings follow the spread, the explanations, the exports and all that the page draws. The proofs are about runs that finish, and don't rule out a panic. At run time, a saved or opened project is checked against the limits on its scale, ratings and settings, and refused if it breaks one.
 
     stet prove --thorough
     stet test --thorough --scripts
+
+## Limits
+
+The owner has decided that these stay, though each can give a wrong rating.
+
+- "TOT" is always a total, even for Tottenham, and a total with no sign of being one is a club.
+- Namesakes with no year are one player, and an override with no year goes by name, so it can go to next season's namesake.
+- "Müller" isn't "Muller", and "FW" isn't "Forward".
+- Figures below 0 count as 0, with a note, so a plus-minus of −1 is no better than one of −30.
+- Filling in an empty cell can lower a rating.
 
 ## Choices where the brief is silent
 

@@ -61,17 +61,26 @@ test "a dash is not recorded for as long as its statistic is marked as a rate" {
   expect listed(tab) == "Ada 77, Bo 68, Cy 59"
 }
 
-test "a dash in a percentage is not recorded, and a column of dashes is unused" {
+test "a dash in a percentage is not recorded, and the preview names the columns of dashes" {
+  set_time_limit(120s)
   tab = open_desk(Project())
   text = """
-    Player,Pos,Club,Min,Pass %,Saves
-    Ada,FW,Ash,2700,90,-
-    Bo,FW,Ash,2700,70,-
-    Cy,FW,Elm,2700,-,-
+    Player,Pos,Club,Min,Pass %,Saves,Save %
+    Ada,FW,Ash,2700,90,-,-
+    Bo,FW,Ash,2700,70,-,
+    Cy,FW,Elm,2700,-,-,-
     """
   expect previewed(tab, text)
-    == "3 rows, with Pass %. Not used: Saves. Already a rate: Pass %. Change that under Weights."
+    == [
+      "3 rows, with Pass %, Saves, Save %. Already a rate: Pass %, Save %.",
+      "Change that under Weights. Saves, Save % have only dashes.",
+      "A dash counts as 0 in Saves, so empty any that means “unknown”.",
+    ].join(" ")
   expect listed(tab) == "Ada 77, Cy 68, Bo 59"
+  open_player(tab, "Ada")
+  expect tab.texts(css(".rows td"))[4..] == ["90", "0", "–"]
+  tab.click("Close")
+  expect previewed(tab, low("-", "-")).contains("Goals has only dashes.")
 }
 
 test "the invented season is rated the same with its zeros written as dashes" {

@@ -18,7 +18,7 @@ pub data Entry { name: Text, born: Text, id: Text, row: Row }
 
 // `mark` is what its numbers were read by, or none if nothing in it shows or needs one. `ambiguous`
 // is the first cell that the other mark would change. `percentages` has the keys of the statistics
-// whose figures end in %.
+// whose figures end in %, and `only_dashes` the statistics that have nothing else.
 pub data Sheet {
   stats: List<Named>,
   unused_headers: List<Text>,
@@ -27,9 +27,10 @@ pub data Sheet {
   mark: Mark? = none,
   ambiguous: Text? = none,
   percentages: List<Text> = [],
+  only_dashes: List<Named> = [],
 }
 
-data StatColumn { at: Size, stat: Named, is_percentage: Bool }
+data StatColumn { at: Size, stat: Named, is_percentage: Bool, has_only_dashes: Bool }
 
 // `title` is the league of any row that doesn't name its own. If no `mark` is given, it's guessed.
 pub fn Sheet.read(title: Str, text: Str, mark: Mark? = none) -> Sheet {
@@ -73,6 +74,7 @@ pub fn Sheet.read(title: Str, text: Str, mark: Mark? = none) -> Sheet {
     percentages: found
       .filter(column => has_percent_signs(table, column))
       .map(column => column.stat.key),
+    only_dashes: found.filter(column => column.has_only_dashes).map(column => column.stat),
   }
 }
 
@@ -90,8 +92,8 @@ fn minutes_in(cell: Str, decimals: Mark?) -> RowMinutes? {
   RowMinutes.of(try numbers.read_minutes(cell, decimals: decimals))
 }
 
-// Every column that has a number, and is mostly numbers or dashes, which may be zeros. If a header
-// comes twice, the first is taken.
+// Every column that's mostly numbers or dashes, which may be zeros. If a header comes twice, the
+// first is taken.
 fn stat_columns(table: Grid) -> List<StatColumn> {
   var found = List<StatColumn>()
   for at, header in table.headers {
@@ -103,8 +105,13 @@ fn stat_columns(table: Grid) -> List<StatColumn> {
     filled = table.lines.map(line => line.cell(at)).filter(cell => not numbers.is_missing(cell))
     readable = filled.count(cell => numbers.read(cell, :point) is not none)
     dashes = table.lines.count(line => numbers.is_dash(line.cell(at)))
-    if readable > 0 and readable + dashes > filled.size - readable {
-      found.push(StatColumn { at, stat, is_percentage: headers.is_percentage(stat.key) })
+    if readable + dashes > filled.size - readable {
+      found.push(StatColumn {
+        at,
+        stat,
+        is_percentage: headers.is_percentage(stat.key),
+        has_only_dashes: filled.is_empty(),
+      })
     }
   }
 

@@ -141,12 +141,16 @@ test "a hyphen parts positions only if every part is short" {
   }
 }
 
-test "dashes help a column to be a statistic as zeros would, but not without a number" {
-  sheet =
-    Sheet.read("Coast", "Player,Min,Goals,Saves,Note\nAda,90,3,-,-\nBo,90,x,-,hurt\nCy,90,—,-,-")
-  expect stat_names(sheet) == ["Goals"] and sheet.unused_headers == ["Saves", "Note"]
+test "dashes help a column to be a statistic as zeros would" {
+  sheet = Sheet.read(
+    "Coast",
+    "Player,Min,Goals,Saves,Shots,Note,Cups\nAda,90,3,-,-,-,\nBo,90,x,-,x,hurt,n/a\nCy,90,—,-,-,,",
+  )
+  expect stat_names(sheet) == ["Goals", "Saves", "Shots"]
+    and sheet.unused_headers == ["Note", "Cups"]
+  expect sheet.only_dashes == [Named("Saves")]
   expect sheet.entries.map(entry => entry.row.amount("goals", Sense {})) == [3 * one, none, 0]
-  expect sheet.entries.all(entry => entry.row.amount("saves", Sense {}) is none)
+  expect sheet.entries.all(entry => entry.row.amount("saves", Sense {}) == 0)
 }
 
 test "the keepers' table under the forwards' isn't read as more goals" {

@@ -55,6 +55,11 @@ fn preview_table(sheet: Sheet, saved: Recipe) -> Preview {
   if not faults.is_empty() { findings.push("Less is better: {names_of(faults)}.") }
   if not (rates.is_empty() and faults.is_empty()) { findings.push("Change that under Weights.") }
 
+  if not sheet.only_dashes.is_empty() {
+    verb = if sheet.only_dashes.size == 1 { "has" } else { "have" }
+    findings.push("{names_of(sheet.only_dashes)} {verb} only dashes.")
+  }
+
   zeroed =
     sheet.stats.filter(stat => not recipe.sense(stat.key).is_rate and sheet.has_dash(stat.key))
   if not zeroed.is_empty() {
