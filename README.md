@@ -27,7 +27,7 @@ The proofs begin with the roster, which is the players and their rows as they've
 
 **A better statistic never earns a lower rating.** It's proved for any steps in any order, any weights and any spread, with all the rounding:
 
-- If figures on a player's counted rows improve, nothing else changes, and everyone is rated again, his rating doesn't fall.
+- If figures on a player's rows improve, on a total or a club row, nothing else changes, and everyone is rated again, his rating doesn't fall.
 - Of two players in one position, with the same minutes in equally strong leagues, one whose season is no worse at anything never has a lower calculated rating. An override can be anything.
 
 The proofs take "better" from the Weights screen, where it begins as a guess, and they would also allow everyone to get the same rating. That a better cell makes a better figure, and changes no other, is only tested. The tests draw several tables with decimals and thousands in both notations, and improve one cell step by step.
@@ -59,7 +59,9 @@ It's proved that:
 
 Reading those, and deciding which rows are one player, are only tested, by hand and on generated histories of tables with and without years and IDs. So is the rest of what IDs decide.
 
-**A season total is never counted on top of club rows.** It's proved that a row marked as a total only ever counts by itself, that if a player has club rows, just those count, and that the minutes and counts that he's rated on are the sums of the counted rows that record them. Recognizing a total, and joining rows that repeat, are only tested. That's on generated seasons with league and season totals of each kind, in one table or several, and pasted more than once. A row is taken for a total if:
+**A season total is never counted on top of club rows.** For each statistic, a player is rated on his club rows or on one total, never both. If none of his club rows records it, it comes from the longest total that does, and of those the last pasted, over that row's minutes and at its league's strength. His minutes stay those of his club rows, and his workings say which figures came from a total.
+
+It's proved that if a player has club rows, just those give his minutes, that each statistic's rows are chosen by that rule, and that the minutes and counts that he's rated on are the sums of the chosen rows that record them. Recognizing a total, numbering the rows as they were pasted, and joining rows that repeat, are only tested. That's on generated seasons with league and season totals of each kind, in one table or several, and pasted more than once. A row is taken for a total if:
 
 - its club or league says so, as "TOT", "Total", "2TM" and "3 Clubs" do,
 - its club lists two of his others, as in "Ash / Elm",
@@ -93,7 +95,7 @@ The owner has decided that these stay, though each can give a wrong rating.
 - A player's rating last year is the one with his name and year of birth. Where either list lacks the year, or has a date, it's the only one that could be his, if it could be nobody else's. The spreadsheets have a Born column for this. One with no year can go to a namesake who takes his place.
 - If two players share a name and a year, an override goes by their IDs too, and waits if those don't settle it. One that was only ever set while the other was absent can go to that other while he's listed alone, since he may be the same man under another league's ID. Two who end up with one ID as well are treated as having no year. If overrides with different years all fit one player who has no year, they all wait.
 - Changing an override keeps its year, even while the player's tables give none. "Go back" on his sheet also removes any that would take its place.
-- A row that repeats a player's club and league adds no minutes, if it's in a later table or has the same minutes. Its figures win, and an earlier figure that it lacks is still rated over the minutes that stood beside it. So a table can be pasted twice under one League, but a list of single matches isn't a season table. Two like rows do both count if his club rows in that table then add up to a total there.
+- A row that repeats a player's club and league adds no minutes, if it's in a later table or has the same minutes. Its figures win, and an earlier figure that it lacks is still rated over the minutes that stood beside it. That goes for a total too, so one that's pasted again under the same label and League is one total, even if it's now shorter. A table can thus be pasted twice under one League, but a list of single matches isn't a season table. Two like rows do both count if his club rows in that table then add up to a total there.
 - A table that's pasted under another, with other columns, is left out with a note.
 - If another tab changes or removes a table while you edit it, yours is saved as a new table. It's proved that saving a table loses none but the one that was opened.
 - A total that has no club rows beside it is used. The Tables screen warns if a club row seems to be missing. Check it if a real club is called "TOT", which has to be spelled out, or if one club's minutes happen to be the sum of the others', to within rounding, and no total says otherwise.

@@ -1,6 +1,6 @@
 // A statistic that only a player's total has.
-import test_tabs { BrowserTab, css }
-import ./helpers { listed, open_desk, open_player }
+import test_tabs { BrowserTab, css, role }
+import ./helpers { export, listed, open_desk, open_player }
 import ./reading/roster { Roster }
 import ./rules/project { Project }
 import ./rules/ratings { Ratings }
@@ -39,13 +39,29 @@ test "a transferred player is rated on the tackles that only her total has" with
   tab = open_tables(goals, tackles.replace("2 Clubs", each("2 Clubs", "Elm")))
   expect listed(tab) == "Ada 77, Bo 68, Cy 59"
   expect tab.texts(css(".players .minutes")) == ["2,700", "2,700", "2,700"]
-  expect workings(tab) == ["Goals|3|0.100", "Tackles (from a total)|90|3.00"]
+  expect workings(tab) == ["Goals|3|0.100", "Tackles (from a total)|90|3"]
+  expect tab.texts(css(".rows td")).chunks(6).map(cells => cells[2])
+    == ["Yes", "Yes", "Only for Tackles"]
+  expect tab.texts(css(".story li")).last()
+    == "A season total of 2,700 minutes is set aside. Tackles came from a total, for lack of any figure on a club row."
+  tab.click("Close")
+  expect export(tab, "Report").contains("<td>Tackles (from a total)</td><td>90</td>")
 }
 
 test "once a club row has tackles, she's rated on none of her total's" with test_tabs {
   tab = open_tables(goals.replace("Goals", "Goals,Tackles").replace("900,1", "900,1,5"), tackles)
   expect listed(tab) == "Bo 77, Cy 68, Ada 59"
   expect workings(tab) == ["Goals|3|0.100", "Tackles|5|0.500"]
+}
+
+test "a league that only has a total gets a slider, if that total supplies a figure"
+    with test_tabs {
+  (stat, leagues) = each(("Tackles", ["Top", "All"].list()), ("Goals", ["Top"].list()))
+  var project = Project()
+  project.save_table(none, "Top", goals)
+  project.save_table(none, "All", "Player,Club,Min,{stat}\nAda,TOT,2700,90")
+  tab = open_desk(project)
+  expect ["Top", "All"].filter(league => tab.is_visible(role(:field, league))) == leagues
 }
 
 type Cell = empty | dash | number

@@ -11,7 +11,7 @@ pub fn story(rated: Rated, group: Group, recipe: Recipe) -> List<Text> {
     some(standing(rated, group, found.score)),
     strengths(found.lines),
     journey(rated, recipe),
-    total_note(rated.player.stints),
+    total_note(rated.player.stints, found.lines),
     override_note(rated),
   ].filter_map(sentence => sentence)
 }
@@ -54,15 +54,25 @@ fn journey(rated: Rated, recipe: Recipe) -> Text? {
 }
 
 // What became of a season total, if he has one.
-pub fn total_note(stints: Stints) -> Text? {
+fn total_note(stints: Stints, lines: [Working]) -> Text? {
   if stints.counted.any(row => row.is_total) {
     return "There are no club rows, so the season total is used."
   }
 
   total = try stints.set_aside.max_by(row => row.minutes)
   note = "A season total of {total.minutes.with_commas()} minutes is set aside"
-  if not stints.may_lack_a_club() { return "{note}, and only the club rows count." }
-  "{note}. The club rows have only {stints.minutes().with_commas()}, so one may be missing."
+  supplied = lines.filter(line => line.is_from_a_total).map(line => line.stat).join(", ")
+  exception: Text = if supplied.is_empty() {
+    ""
+  } else {
+    " {supplied} came from a total, for lack of any figure on a club row."
+  }
+
+  if stints.may_lack_a_club() {
+    return "{note}. The club rows have only {stints.minutes().with_commas()}, so one may be missing.{exception}"
+  }
+
+  if supplied.is_empty() { "{note}, and only the club rows count." } else { "{note}.{exception}" }
 }
 
 fn override_note(rated: Rated) -> Text? {

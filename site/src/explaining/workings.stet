@@ -9,7 +9,7 @@ pub const key_to_marks =
   "↓ marks a statistic where less is better. One that wasn't recorded (–) counts as average."
 
 // `points` is what the statistic adds to a score of 100. `cells` has one for each heading.
-pub data Working { stat: Text, points: F64, cells: List<Text> }
+pub data Working { stat: Text, points: F64, is_from_a_total: Bool, cells: List<Text> }
 
 pub data Workings { headings: List<Text>, lines: List<Working>, score: F64 }
 
@@ -20,9 +20,11 @@ pub fn Workings.of(rated: Rated, group: Group) -> Workings {
     points = score_points(column.points(rated.place, group.averages[i], group.plan), all_weights)
     stat = group.stats[i].name
     var cells: List<Text> = [if column.sense.is_lower_better { "{stat} ↓" } else { copy stat }]
+    is_from_a_total = rated.player.stints.takes_from_a_total(group.stats[i].key, column.sense)
+    if is_from_a_total { cells[0].add(" (from a total)") }
     cells.append(figures(column.samples[rated.place], column, group.averages[i], group.plan))
     cells.append([words.percent(column.weight * one / all_weights), words.signed_tenths(points)])
-    lines.push(Working { stat, points, cells })
+    lines.push(Working { stat, points, is_from_a_total, cells })
   }
 
   score = 100.0 + score_points(rated.grade.points, all_weights)

@@ -1,6 +1,6 @@
 // A player's rows that give the same spell more than once.
 import unicode
-import ../rules/stints { Row }
+import ../rules/stints { Origin, Row }
 
 // A row, the positions of the tables that have it, and where it is among the player's rows as they
 // were read. If it's there more than once, `joined` gives its figures.
@@ -18,7 +18,7 @@ pub fn is_same(a: Str, b: Str) -> Bool { unicode.name_key(a) == unicode.name_key
 pub fn is_copy(a: Row, b: Row) -> Bool {
   a.minutes == b.minutes
     and a.is_total == b.is_total
-    and is_same(a.league, b.league)
+    and a.league_key == b.league_key
     and (is_same(a.club, b.club) or a.club.is_empty() or b.club.is_empty())
 }
 
@@ -26,7 +26,7 @@ pub fn is_copy(a: Row, b: Row) -> Bool {
 pub fn is_update(a: Listed, b: Listed) -> Bool {
   not a.shares_a_table(b)
     and a.row.is_total == b.row.is_total
-    and is_same(a.row.league, b.row.league)
+    and a.row.league_key == b.row.league_key
     and is_same(a.row.club, b.row.club)
 }
 
@@ -53,20 +53,21 @@ fn Listed.fold_in(edit self, later: Listed) {
   if not later.row.position.is_empty() { @row.position = later.row.position }
 }
 
-// The row with the latest figure for each statistic, and the minutes that stood beside that.
+// The row with the latest figure for each statistic, and where that stood.
 pub fn Listed.joined(self, as_read: [Listed]) -> Row {
-  var row = copy @row
+  var row = Row { ..@row, place: @places[0] }
   if @places.size == 1 { return row }
   for place in @places.sorted() {
     source = as_read[place].row
+    origin = Origin { minutes: source.minutes, place }
     for stat, amount in source.cells {
-      (row.cells[stat], row.cell_minutes[stat]) = (amount, source.minutes)
+      (row.cells[stat], row.cell_origins[stat]) = (amount, origin)
       row.dashes.swap_remove(stat)
     }
 
     for stat in source.dashes {
       row.dashes.add(stat)
-      row.dash_minutes[stat] = source.minutes
+      row.dash_origins[stat] = origin
     }
   }
 

@@ -2,6 +2,7 @@
 import unicode
 import ../rules/columns { max_players }
 import ../rules/owners { Identity, Known }
+import ../rules/steps { Sense }
 import ../rules/stints { Stints }
 import ./numbers
 import ./repeats { Listed }
@@ -58,16 +59,31 @@ pub fn Roster.of(sheets: [Sheet]) -> Roster {
       else panic("every player's position is listed")
   }
 
-  leagues =
-    distinct(players.flat_map(player => player.stints.counted.map(row => Named(row.league))))
+  stats = distinct(sheets.flat_map(sheet => sheet.stats))
+  leagues = distinct(players.flat_map(player => leagues_rated_in(player.stints, stats)))
   Roster {
     players,
-    stats: distinct(sheets.flat_map(sheet => sheet.stats)),
+    stats,
     leagues,
     positions,
     repeats: entries.size - players.sum(player => player.stints.row_count()),
     rows_left_out,
   }
+}
+
+// A total that supplies a statistic may be in a league of its own, whose strength then matters.
+fn leagues_rated_in(stints: Stints, stats: [Named]) -> List<Named> {
+  var leagues = stints.counted.map(row => Named(row.league))
+  if stints.set_aside.is_empty() { return leagues }
+  for stat in stats {
+    for is_rate in [false, true] {
+      for row in stints.rows_for(stat.key, Sense { is_rate }) {
+        if row.is_total { leagues.push(Named(row.league)) }
+      }
+    }
+  }
+
+  leagues
 }
 
 // One player's rows. His year and his id may be on only some of them.

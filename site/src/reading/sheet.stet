@@ -202,13 +202,15 @@ fn read_entry(
   club = line.cell(table.column(:club))
   league = line.cell(table.column(:league))
   names_a_league = not numbers.is_missing(league) and not headers.is_total_label(league)
+  home = Named(if names_a_league { league } else { title })
   Entry {
     name: line.cell(table.column(:player)),
     born: line.cell(table.column(:born)),
     id: line.cell(table.column(:id)),
     row: Row {
       club: if numbers.is_missing(club) { "" } else { club },
-      league: if names_a_league { league } else { title },
+      league: home.name,
+      league_key: home.key,
       position: first_position(line.cell(table.column(:position))),
       minutes,
       cells: read_cells(line, found, mark, edit notes),

@@ -1,5 +1,4 @@
 // Recognizes a player's totals that have no label, by their club cells or their minutes.
-import unicode
 import ../rules/stints { Row }
 import ./repeats { Listed, is_same, is_update }
 
@@ -15,7 +14,7 @@ pub fn has_a_totals_club(listed: [Listed], at: Size) -> Bool {
     }
 
     if row.club.is_empty() and not other.row.club.is_empty() and other.row.minutes > 0 {
-      if other.shares_a_table(listed[at]) or is_same(other.row.league, row.league) { return true }
+      if other.shares_a_table(listed[at]) or other.row.league_key == row.league_key { return true }
     }
   }
 
@@ -34,7 +33,7 @@ type Scope = league(key: Text) | table(Size) | season
 fn Scope.has(self, one: Listed) -> Bool {
   if one.row.is_total { return false }
   match self {
-    :league(key) => unicode.name_key(one.row.league) == key
+    :league(key) => one.row.league_key == key
     :table(table) => one.tables.has(table)
     :season => true
   }
@@ -46,7 +45,7 @@ fn club_rows(listed: [Listed], scope: Scope) -> List<Listed> {
 
 // The season comes last, since a total that's found sooner is left out of its sum.
 fn scopes(listed: [Listed]) -> Set<Scope> {
-  leagues = listed.map(one => Scope.league(unicode.name_key(one.row.league)))
+  leagues = listed.map(one => Scope.league(one.row.league_key))
   tables = listed.flat_map(one => one.tables.map(table => Scope.table(table)))
   Set.of(leagues + tables + [Scope.season])
 }

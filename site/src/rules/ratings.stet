@@ -1,15 +1,14 @@
 // Runs the whole pipeline, from the roster and the project to every player's rating.
-import unicode
 import ../reading/roster { Player, Roster }
 import ../reading/sheet { Named }
-import ./columns { Average, Column, Plan }
+import ./columns { Average, Column, Plan, max_players }
 import ./curve { Curve, Rating }
 import ./field { Field, Grade }
 import ./owners { Owner }
 import ./project { Override, Project }
 import ./recipe { Recipe }
 import ./steps { Minutes, Sample, Sense, ceiling }
-import ./stints { Row, Spell }
+import ./stints { Row, Spell, Stints }
 
 part proofs/ratings
 
@@ -226,9 +225,9 @@ fn column_of(members: [Player], position: Named, stat: Named, recipe: Recipe) ->
 
 // Minutes in a league that doesn't record a statistic aren't held against it.
 fn sample_of(player: Player, stat: Str, recipe: Recipe) -> Sample? {
-  // Only the rows that count are added up, and each of them once.
-  spec recorded =
-    player.stints.counted.filter(row => row.amount(stat, recipe.sense(stat)) is not none)
+  // Only the rows that count for it are added up, and each of them once.
+  spec recorded = player.stints.rows_for(stat, recipe.sense(stat))
+    .filter(row => row.amount(stat, recipe.sense(stat)) is not none)
   claim (result?.played.minutes else 0)
     == recorded.sum(row => Int(row.minutes_for(stat, recipe.sense(stat))))
   claim if result is some(sample) and not recipe.sense(stat).is_rate {
@@ -237,8 +236,9 @@ fn sample_of(player: Player, stat: Str, recipe: Recipe) -> Sample? {
   }
 
   sense = recipe.sense(stat)
-  spells = player.stints.counted.filter_map(row => spell_of(row, stat, sense, recipe))
-  proof spells_add_up(player.stints.counted, stat, sense, recipe)
+  rows = player.stints.rows_for(stat, sense)
+  spells = rows.filter_map(row => spell_of(row, stat, sense, recipe))
+  proof spells_add_up(rows, stat, sense, recipe)
   stints.combined(spells, sense)
 }
 
@@ -246,7 +246,7 @@ fn spell_of(row: Row, stat: Str, sense: Sense, recipe: Recipe) -> Spell? {
   Spell {
     amount: try row.amount(stat, sense),
     minutes: row.minutes_for(stat, sense),
-    strength: recipe.strength(unicode.name_key(row.league)),
+    strength: recipe.strength(row.league_key),
   }
 }
 

@@ -1,3 +1,4 @@
+import unicode
 import ../helpers { called }
 import ../reading/sheet { Sheet }
 import ./curve { Scale, Spread }
@@ -136,14 +137,22 @@ fn may_add_up(rows: [Drawn], name: Name, matches: Int) -> Bool {
   sums.has(matches)
 }
 
-test "a total row beside club rows changes nobody's rating" (
+test "a total row beside club rows that record its statistics changes nobody's rating" (
   row: Drawn,
   others: List<Drawn>,
   total: Drawn,
 ) {
   rows = [Drawn { ..row, club: :ash }] + others
-  with_total = [Drawn { ..total, name: row.name, club: :total }] + rows
-  (was, now) = (rate(table_of(rows), even_project()), rate(table_of(with_total), even_project()))
+  was = rate(table_of(rows), even_project())
+  has_goals = find(was, row.name.name).player.stints.counted.any(club => club.cells.has("goals"))
+  added = Drawn {
+    ..total,
+    name: row.name,
+    club: :total,
+    goals: if has_goals { total.goals } else { none },
+  }
+
+  now = rate(table_of([added] + rows), even_project())
   expect find(now, row.name.name).player.stints.counted.all(counted => counted.club != "total")
 
   // It may show that a club row which looked like a sum or a copy is neither.

@@ -7,20 +7,25 @@ pub const minutes_in_a_year = 366 * 24 * 60
 
 pub type RowMinutes = Int where 0 <= it <= minutes_in_a_year
 
+// Where a figure stood: beside how many minutes, and how late among the player's rows as pasted.
+pub data Origin { minutes: RowMinutes, place: Size }
+
 // One row of a table. `cells` has the statistics that have a number, by their keys, and `dashes`
 // those that have a dash. One is in both if a later table has a dash where an earlier had a number.
 pub data Row {
   club: Text,
   league: Text,
+  league_key: Text,
   position: Text,
   minutes: RowMinutes,
   cells: Map<Text, Value>,
   dashes: Set<Text> = Set(),
   is_total: Bool = false,
-  // A row that's joined from several has the minutes that stood beside each number and each dash,
-  // since the tables may be from different days.
-  cell_minutes: Map<Text, RowMinutes> = Map(),
-  dash_minutes: Map<Text, RowMinutes> = Map(),
+  place: Size = 0,
+  // A row that's joined from several has the origin of each number and each dash, since the tables
+  // may be from different days.
+  cell_origins: Map<Text, Origin> = Map(),
+  dash_origins: Map<Text, Origin> = Map(),
 }
 
 // A dash is 0 of something that's counted, but says nothing about a rate. The result is none if the
@@ -36,18 +41,32 @@ pub fn Row.amount(self, stat: Str, sense: Sense) -> Value? {
   @cells.get(stat)
 }
 
+pub fn Row.records(self, stat: Str, sense: Sense) -> Bool { @amount(stat, sense) is not none }
+
+pub fn Row.origin(self, stat: Str, sense: Sense) -> Origin {
+  own = Origin { minutes: @minutes, place: @place }
+  if @dashes.has(stat) and not sense.is_rate { return @dash_origins.get(stat) else own }
+  @cell_origins.get(stat) else own
+}
+
 // The minutes that his amount of a statistic was recorded over.
 pub fn Row.minutes_for(self, stat: Str, sense: Sense) -> RowMinutes {
-  claim if @cell_minutes.is_empty() and @dash_minutes.is_empty() { result == @minutes }
+  claim if @cell_origins.is_empty() and @dash_origins.is_empty() { result == @minutes }
 
-  if @dashes.has(stat) and not sense.is_rate { return @dash_minutes.get(stat) else @minutes }
-  @cell_minutes.get(stat) else @minutes
+  @origin(stat, sense).minutes
+}
+
+// Which total a statistic is best taken from. The size of the figure has no part in it.
+pub fn Row.precedence(self, stat: Str, sense: Sense) -> (Bool, RowMinutes, Size) {
+  origin = @origin(stat, sense)
+  (@records(stat, sense), origin.minutes, origin.place)
 }
 
 // Nothing else in the program can choose the rows that count.
 pub type Stints { pub readonly counted: List<Row>, pub readonly set_aside: List<Row> }
   // A season total is only ever counted by itself.
   claim every row in @counted { not row.is_total or @counted.size == 1 }
+  claim every row in @set_aside { row.is_total }
 
 // Counts every club row. If there are none, it counts the total that covers the most minutes.
 pub fn Stints.of(rows: [Row]) -> Stints {
@@ -68,6 +87,40 @@ pub fn Stints.of(rows: [Row]) -> Stints {
   }
 
   Stints { counted, set_aside }
+}
+
+// The rows that he's rated on for a statistic: his club rows, or if none of them records it, the
+// longest total that does, and of those the last pasted.
+pub fn Stints.rows_for(self, stat: Str, sense: Sense) -> [Row] {
+  // It's never both.
+  claim every row in result { not row.is_total or result.size == 1 }
+
+  spec recording = (@counted + @set_aside).filter(row => row.records(stat, sense))
+  claim if recording.is_empty() or recording.any(row => not row.is_total) {
+    result == @counted
+  } else {
+    result.size == 1 and recording.has(result[0]) and every total in recording {
+      (other, used) = (total.origin(stat, sense), result[0].origin(stat, sense))
+      other.minutes < used.minutes or (other.minutes == used.minutes and other.place <= used.place)
+    }
+  }
+
+  at = @best_set_aside(stat, sense) else return @counted
+  best = @set_aside[at]
+  is_outranked = @counted.any(row => {
+    row.records(stat, sense)
+      and (not row.is_total or row.precedence(stat, sense) >= best.precedence(stat, sense))
+  })
+
+  if is_outranked or not best.records(stat, sense) { @counted } else { @set_aside[at..at + 1] }
+}
+
+pub fn Stints.best_set_aside(self, stat: Str, sense: Sense) -> Int? {
+  @set_aside.find_max_by(row => row.precedence(stat, sense))
+}
+
+pub fn Stints.takes_from_a_total(self, stat: Str, sense: Sense) -> Bool {
+  @rows_for(stat, sense).any(row => row.is_total and row.records(stat, sense))
 }
 
 pub fn Stints.row_count(self) -> Int { @counted.size + @set_aside.size }

@@ -1,7 +1,7 @@
 import ./steps { one }
 
 fn row(club: Str, minutes: Int, is_total: Bool = false) -> Row {
-  Row { club, league: "", position: "FW", minutes, cells: Map(), is_total }
+  Row { club, league: "", league_key: "", position: "FW", minutes, cells: Map(), is_total }
 }
 
 fn clubs(rows: [Row]) -> List<Text> { rows.map(row => row.club) }

@@ -119,12 +119,24 @@ fn figure(row: Row, stat: Str, sense: Sense) -> Text {
   if minutes == row.minutes { amount } else { "{amount} in {minutes.with_commas()} minutes" }
 }
 
+// What a total that's set aside still counts for.
+fn use_of(total: Row, rated: Rated, group: Group) -> Text {
+  var supplied = List<Text>()
+  for i, stat in group.stats {
+    if rated.player.stints.rows_for(stat.key, group.field.columns[i].sense).has(total) {
+      supplied.push(stat.name)
+    }
+  }
+
+  if supplied.is_empty() { "No, it's a total" } else { "Only for {supplied.join(", ")}" }
+}
+
 view Rows(rated: Rated, group: Group) {
   fn cells(row: Row, is_counted: Bool) -> List<Text> {
     about: List<Text> = [
       row.club,
       row.league,
-      if is_counted { "Yes" } else { "No, it's a total" },
+      if is_counted { "Yes" } else { use_of(row, rated, group) },
       row.minutes.with_commas(),
     ]
     about + group.stats.map(stat => figure(row, stat.key, desk.recipe.sense(stat.key)))

@@ -51,7 +51,7 @@ pub proof fn better_rows_never_lower(
   }
 }
 
-// Whether two lists differ only in one player's counted figures, and none of those is worse.
+// Whether two lists differ only in one player's figures, on any row, and none of those is worse.
 spec fn only_he_improves(
   now: [Player],
   was: [Player],
@@ -73,7 +73,7 @@ spec fn is_no_worse_player(now: Player, was: Player, stats: [Named], recipe: Rec
     and now.position == was.position
     and minutes_of(now) == minutes_of(was)
     and every stat in stats {
-      has_no_worse_rows(now.stints.counted, was.stints.counted, stat.key, recipe.sense(stat.key))
+      has_no_worse_stints(now.stints, was.stints, stat.key, recipe.sense(stat.key))
     }
 }
 
@@ -141,10 +141,12 @@ proof fn grade_keeps_order(
   )
 }
 
-// Whether a row has the same minutes and league as it had, and is no worse at this statistic.
+// Whether a row has the same minutes, place and league as it had, and is no worse at this
+// statistic.
 spec fn is_no_worse_row(now: Row, was: Row, stat: Str, sense: Sense) -> Bool {
-  now.minutes_for(stat, sense) == was.minutes_for(stat, sense)
-    and now.league == was.league
+  now.origin(stat, sense) == was.origin(stat, sense)
+    and now.is_total == was.is_total
+    and now.league_key == was.league_key
     and match (now.amount(stat, sense), was.amount(stat, sense)) {
       (some(a), some(b)) => if sense.is_lower_better { a <= b } else { a >= b }
       (none, none) => true
@@ -156,10 +158,30 @@ spec fn has_no_worse_rows(now: [Row], was: [Row], stat: Str, sense: Sense) -> Bo
   now.size == was.size and every i in 0..was.size { is_no_worse_row(now[i], was[i], stat, sense) }
 }
 
+spec fn has_no_worse_stints(now: Stints, was: Stints, stat: Str, sense: Sense) -> Bool {
+  has_no_worse_rows(now.counted, was.counted, stat, sense)
+    and has_no_worse_rows(now.set_aside, was.set_aside, stat, sense)
+}
+
+// A better figure doesn't change which rows he's rated on.
+proof fn same_rows_count(now: Stints, was: Stints, stat: Str, sense: Sense) {
+  require has_no_worse_stints(now, was, stat, sense)
+
+  claim has_no_worse_rows(now.rows_for(stat, sense), was.rows_for(stat, sense), stat, sense)
+
+  prove every i in 0..was.set_aside.size {
+    now.set_aside[i].precedence(stat, sense) == was.set_aside[i].precedence(stat, sense)
+  }
+
+  prove every i in 0..was.counted.size {
+    now.counted[i].precedence(stat, sense) == was.counted[i].precedence(stat, sense)
+  }
+
+  prove now.best_set_aside(stat, sense) == was.best_set_aside(stat, sense)
+}
+
 proof fn spells_keep_order(now: [Row], was: [Row], stat: Str, sense: Sense, recipe: Recipe) {
   require has_no_worse_rows(now, was, stat, sense)
-  require every row in now { spell_of(row, stat, sense, recipe) returns _ }
-  require every row in was { spell_of(row, stat, sense, recipe) returns _ }
 
   spec before = was.filter_map(row => spell_of(row, stat, sense, recipe))
   spec after = now.filter_map(row => spell_of(row, stat, sense, recipe))
@@ -175,7 +197,7 @@ proof fn spells_keep_order(now: [Row], was: [Row], stat: Str, sense: Sense, reci
 }
 
 proof fn sample_keeps_order(now: Player, was: Player, stat: Str, recipe: Recipe) {
-  require has_no_worse_rows(now.stints.counted, was.stints.counted, stat, recipe.sense(stat))
+  require has_no_worse_stints(now.stints, was.stints, stat, recipe.sense(stat))
   require sample_of(now, stat, recipe) returns _, sample_of(was, stat, recipe) returns _
 
   claim columns.is_no_worse(
@@ -185,9 +207,13 @@ proof fn sample_keeps_order(now: Player, was: Player, stat: Str, recipe: Recipe)
   )
 
   sense = recipe.sense(stat)
-  before = was.stints.counted.filter_map(row => spell_of(row, stat, sense, recipe))
-  after = now.stints.counted.filter_map(row => spell_of(row, stat, sense, recipe))
-  spells_keep_order(now.stints.counted, was.stints.counted, stat, sense, recipe)
+  (now_rows, was_rows) = (now.stints.rows_for(stat, sense), was.stints.rows_for(stat, sense))
+  before = was_rows.filter_map(row => spell_of(row, stat, sense, recipe))
+  after = now_rows.filter_map(row => spell_of(row, stat, sense, recipe))
+  prove before.size <= max_players by { unfold sample_of(was, stat, recipe) 1 }
+  prove after.size <= max_players by { unfold sample_of(now, stat, recipe) 1 }
+  same_rows_count(now.stints, was.stints, stat, sense)
+  spells_keep_order(now_rows, was_rows, stat, sense, recipe)
   if sense.is_lower_better {
     stints.all_combined_keep_order(after, before, sense)
   } else {
@@ -196,8 +222,6 @@ proof fn sample_keeps_order(now: Player, was: Player, stat: Str, recipe: Recipe)
 }
 
 proof fn spells_add_up(rows: [Row], stat: Str, sense: Sense, recipe: Recipe) {
-  require every row in rows { spell_of(row, stat, sense, recipe) returns _ }
-
   spec spells = rows.filter_map(row => spell_of(row, stat, sense, recipe))
   spec recorded = rows.filter(row => row.amount(stat, sense) is not none)
   claim spells.sum(spell => Int(spell.minutes))
