@@ -32,10 +32,12 @@ pub fn small_season() -> Project {
   project
 }
 
-pub fn open_desk(project: Project = small_season()) -> BrowserTab {
+pub fn open_desk(project: Project = small_season()) -> BrowserTab { open_saved(json.encode(project)) }
+
+pub fn open_saved(saved: Str) -> BrowserTab {
   tab = open_blank_tab()
   tab.visit("/")
-  tab.store(:local, "project", json.encode(project))
+  tab.store(:local, "project", saved)
   tab.reload()
   tab
 }
