@@ -2,10 +2,12 @@
 import json
 import test_tabs { css }
 import ./helpers { choose, listed, open_desk, open_saved, paste_table, set_by_hand }
+import ./explaining/spreadsheets
 import ./reading/last_year { LastYear }
 import ./reading/roster { Roster }
-import ./rules/project { Project }
-import ./rules/ratings { Ratings }
+import ./rules/project { Override, Project }
+import ./rules/ratings { Rated, Ratings }
+import ./rules/steps { Sense }
 
 const header = "Player,Born,Pos,Club,Min,Goals"
 const top = "{header}\nAda Roe,1999,FW,Ash,1800,9\nBo,1995,FW,Ash,2700,8"
@@ -92,4 +94,115 @@ test "an override that was saved with a date stays when her year is pasted too" 
   expect listed(tab) == "Ada Roe 90, Bo 62"
   tab.reload()
   expect listed(tab) == "Ada Roe 90, Bo 62"
+}
+
+table Gap    | text: Str {
+  plain      | " "
+  double     | "  "
+  no_break   | "\u{a0}"
+  thin       | "\u{2009}"
+  mixed      | " \u{202f}\u{3000}"
+  zero_width | "\u{200b} "
+}
+
+table Birthday | cell: Str {
+  year         | "1999"
+  iso          | "1999-05-03"
+  slashed      | "03/05/1999"
+  worded       | "May\u{a0}3, 1999 (27)"
+}
+
+data Spelling { gap: Gap, birthday: Birthday }
+
+const plainly = Spelling { gap: :plain, birthday: :year }
+
+fn Spelling.of(self, name: Str) -> Text { name.replace(" ", @gap.text) }
+
+// Every name in it has a space. Her namesake was born in another year.
+fn Spelling.table(self, club: Str, has_namesake: Bool) -> Text {
+  var lines: List<Text> = [
+    @of("Player name;Born;Pos;Club;League;Minutes played;Key passes"),
+    @of("Ada Roe;BORN;Left back;{club} Town;;900;9").replace("BORN", @birthday.cell),
+    @of("Bo Lind;1995;Left back;{club} Town;Far Coast;900;4"),
+  ]
+  if has_namesake {
+    lines.push(@of("Ada Roe;2004-01-02;Left back;Yew Town;;90;0"))
+  }
+
+  lines.join("\n")
+}
+
+fn season(spellings: [(Spelling, Bool)], has_namesake: Bool) -> Project {
+  var project = Project()
+  for (spelling, has_moved) in spellings {
+    text = spelling.table(if has_moved { "Elm" } else { "Ash" }, has_namesake)
+    project.save_table(none, spelling.of("Top League"), text)
+  }
+
+  project
+}
+
+type Spellings = List<(Spelling, Bool)> where 1 <= it.size <= 3
+
+test "however spaces and births are written, the same players get the same ratings" (
+  drawn: Spellings,
+  has_namesake: Bool,
+) {
+  both = [drawn, drawn.map(((_, has_moved)) => (plainly, has_moved))].map(spellings => {
+    ratings = rate(season(spellings, has_namesake))
+    ratings.players.map(rated => {
+      (player, stats) = (rated.player, ratings.groups[rated.group].stats)
+      (player.name, player.position, player.stints, stats, rated.grade)
+    })
+  })
+
+  expect both[0] == both[1]
+}
+
+// Hers is the older Ada's line.
+fn ada(project: Project) -> Rated {
+  rate(project).players.first_where(
+    rated => rated.player.name.starts_with("Ada") and rated.player.stints.minutes() > 90
+  ) else panic("she's listed")
+}
+
+test "her override and her last rating follow her from one spelling to any others" (
+  first: Spelling,
+  had_namesake: Bool,
+  is_saved_before: Bool,
+  later: Spellings,
+  has_namesake: Bool,
+) {
+  var project = season([(first, false)], had_namesake)
+  if is_saved_before {
+    (name, born) = (first.of("Ada Roe"), first.birthday.cell)
+    shown = if had_namesake { "{name} ({born})" } else { copy name }
+    project.last_year = "Player;Born;Rating\n{shown};{born};90"
+    project = json.decode<Project>(saved_before(project, [override_before(name, born, 90)]))
+  } else {
+    her = ada(project).player
+    project.set_override(her.identity, Override { name: her.name, rating: 90, reason: "" })
+    project.last_year = spreadsheets.bare(rate(project).players)
+  }
+
+  project.start_next_season(copy project.last_year)
+  for table in season(later, has_namesake).tables {
+    project.save_table(none, table.title, table.text)
+  }
+
+  ratings = rate(json.decode<Project>(json.encode(project)))
+  expect ratings.waiting == 0 and ratings.players.count(rated => rated.override is not none) == 1
+  expect (ada(project).rating, ada(project).last_year) == (90, 90)
+}
+
+test "what was set for a league, a position or a column follows it, however it was spaced" (
+  spelling: Spelling,
+) {
+  var project = season([(spelling, false)], false)
+  project.recipe.strengths[spelling.of("far coast")] = 50
+  project.recipe.senses[spelling.of("key passes")] = Sense { is_lower_better: true }
+  project.recipe.set_weight(spelling.of("left back"), spelling.of("key passes"), 7)
+  column = rate(json.decode<Project>(saved_before(project, []))).groups[0].field.columns[0]
+  expect column.sense.is_lower_better and column.weight == 7
+  expect column.samples.map(sample => sample?.played.strength) == [100, 50]
 }
