@@ -43,21 +43,23 @@ A number such as "1.234" or "1,234" can be read two ways, so each table has one 
 
 **An override stays with the player that it was set on, and never goes to one with another year of birth.**
 
-- One that's set on a player who has a Born year belongs to that name and year, whether or not the page shows the year. If nobody has them, it applies to the only player of that name, provided that he has no year. Otherwise it waits.
+- One that's set on a player who has a Born year belongs to that name and year, whether or not the page shows the year. Where dates tell namesakes of one year apart, it goes by his date, and one that's set then never goes to another date. If nobody has them, it applies to the only player of that name, provided that he has no year. Otherwise it waits.
 - One that's set on a player with no year, or was saved before overrides had years, goes by the name as shown. **So it waits if the page adds a year to his name, and it can go to a namesake who takes his place.** Set it again once he has a year, and it's tied to that.
 - If one of each kind fits a player, the one with the year is used, and the other waits.
+- If two with a year were saved under spellings that are now one player, both wait, until one is removed or he's given another. Of two such with no year, the one with plain spaces is used, or else the first.
 - While any override is waiting, the Ratings screen and the report say how many are, and the Overrides screen says which.
 
 It's proved that:
 
 - a player has the override that was just set on him, with his year if he has one,
 - one with a year is never used for another name or another year, nor for a player who has no year and has a namesake,
-- it's used for the player of its name and year, or the only one of its name if he has no year, so long as no other override with a year matches him, and no two players have had to be told apart by ID,
-- if an override has a player's name, year and ID, he gets one that has all three,
+- it's used for the player of its name and year, and date where that matters, or the only one of its name if he has no year, so long as no other override with a year matches him, and no two players have had to be told apart by ID,
+- if an override has a player's name, birth and ID, he gets one that has all three, unless it was saved beside another spelling of him,
+- one that was saved beside another spelling isn't used while any other with a year fits him,
 - no override is used for two players, and the count of those that wait is the count of those that nobody uses, and
 - namesakes are counted rightly from the names, years and IDs that were read.
 
-Reading those, and deciding which rows are one player, are only tested, by hand and on generated histories of tables with and without years and IDs. So is the rest of what IDs decide.
+Reading those, deciding which rows are one player, and bringing along overrides that were saved under other spellings, are only tested, by hand and on generated histories of tables with and without years, dates and IDs. So is the rest of what IDs decide.
 
 **A season total is never counted on top of club rows.** For each statistic, a player is rated on his club rows or on one total, never both. If none of his club rows records it, it comes from the longest total that does, and of those the last pasted, over that row's minutes and at its league's strength. His minutes stay those of his club rows, and his workings say which figures came from a total.
 
@@ -91,10 +93,12 @@ The owner has decided that these stay, though each can give a wrong rating.
 
 ## Choices where the brief is silent
 
-- Rows with the same name are one player, unless their Born years differ, or their IDs within one table. Namesakes are then called "Danilo (1991)", or "Danilo (7)" by ID, or "Danilo (1991) (7)" where it takes both. Years are compared as they're written.
-- A player's rating last year is the one with his name and year of birth. Where either list lacks the year, or has a date, it's the only one that could be his, if it could be nobody else's. The spreadsheets have a Born column for this. One with no year can go to a namesake who takes his place.
+- Rows with the same name are one player, unless their Born years differ, or their IDs within one table. Namesakes are then called "Danilo (1991)", or "Danilo (7)" by ID, or "Danilo (1991) (7)" where it takes both.
+- In the names of players, clubs, leagues, positions and columns, any run of spaces of any kind is one space. Saved strengths and weights follow, and if two spellings each had one, the plain spelling's is kept.
+- Born means its year: the cell's first four-digit number, or else the cell as written. But if one table gives a name two different dates in one year, that name's Born cells are compared as written. A bare year isn't a date, and one day that's written in two ways is two dates.
+- A player's rating last year is the one with his name and his date of birth as it's written, or else his year. Failing that, it's the only one that could be his, if it could be nobody else's. The spreadsheets have a Born column for this, with his date if he has one. One with no year can go to a namesake who takes his place.
 - If two players share a name and a year, an override goes by their IDs too, and waits if those don't settle it. One that was only ever set while the other was absent can go to that other while he's listed alone, since he may be the same man under another league's ID. Two who end up with one ID as well are treated as having no year. If overrides with different years all fit one player who has no year, they all wait.
-- Changing an override keeps its year, even while the player's tables give none. "Go back" on his sheet also removes any that would take its place.
+- Changing an override keeps its year and its date, even while the player's tables give none. "Go back" on his sheet also removes any that would take its place.
 - A row that repeats a player's club and league adds no minutes, if it's in a later table or has the same minutes. Its figures win, and an earlier figure that it lacks is still rated over the minutes that stood beside it. That goes for a total too, so one that's pasted again under the same label and League is one total, even if it's now shorter. A table can thus be pasted twice under one League, but a list of single matches isn't a season table. Two like rows do both count if his club rows in that table then add up to a total there.
 - A table that's pasted under another, with other columns, is left out with a note.
 - If another tab changes or removes a table while you edit it, yours is saved as a new table. It's proved that saving a table loses none but the one that was opened.

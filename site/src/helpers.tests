@@ -32,7 +32,9 @@ pub fn small_season() -> Project {
   project
 }
 
-pub fn open_desk(project: Project = small_season()) -> BrowserTab { open_saved(json.encode(project)) }
+pub fn open_desk(project: Project = small_season()) -> BrowserTab {
+  open_saved(json.encode(project))
+}
 
 pub fn open_saved(saved: Str) -> BrowserTab {
   tab = open_blank_tab()

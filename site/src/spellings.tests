@@ -1,7 +1,7 @@
 // One player, whose name has odd spaces or whose birth is given as a date.
 import json
 import test_tabs { css }
-import ./helpers { choose, listed, open_desk, open_saved, paste_table, set_by_hand }
+import ./helpers { choose, listed, open_desk, open_saved, override_cells, paste_table, set_by_hand }
 import ./explaining/spreadsheets
 import ./reading/last_year { LastYear }
 import ./reading/roster { Roster }
@@ -205,4 +205,140 @@ test "what was set for a league, a position or a column follows it, however it w
   column = rate(json.decode<Project>(saved_before(project, []))).groups[0].field.columns[0]
   expect column.sense.is_lower_better and column.weight == 7
   expect column.samples.map(sample => sample?.played.strength) == [100, 50]
+}
+
+fn set_ada(edit project: Project, name: Str, rating: Int) {
+  her = rate(project).players.first_where(rated => rated.player.name == name)?.player
+    else panic("she's listed")
+  project.set_override(her.identity, Override { name: her.name, rating, reason: "" })
+}
+
+// Who has an override with these tables, and how many wait.
+fn overridden(project: Project, texts: [Str]) -> Text {
+  ratings = rate(with_tables(project, texts))
+  pinned = ratings.players.filter(rated => rated.override is not none)
+  (pinned.map(rated => "{rated.player.name} {rated.rating}") + ["{ratings.waiting} waiting"]).join(
+    ", "
+  )
+}
+
+test "two saved overrides that now fit one player both wait, until she's given another" {
+  (name, born) = each(("Ada Roe", "1999-05-03"), ("Ada\u{a0}Roe", "1999"))
+  has_ids = each(false, true)
+  var texts: List<Text> = [top, low.replace("Ada Roe,1999-05-03", "{name},{born}")]
+  if has_ids { texts = texts.map(text => text.replace("Club", "ID")) }
+  both = [
+    override_before("Ada Roe", "1999", 90, id: if has_ids { "Ash" } else { none }),
+    override_before(name, born, 80, id: if has_ids { "Oak" } else { none }),
+  ]
+  tables = texts.map(text => text[..])
+  var project = json.decode<Project>(saved_before(with_tables(Project(), tables), both))
+  expect overridden(project, tables) == "2 waiting"
+
+  var settled = copy project
+  settled.remove_override(project.overrides.key_at(0))
+  expect overridden(settled, tables) == "Ada Roe 80, 0 waiting"
+
+  set_ada(edit project, "Ada Roe", 85)
+  for left in [tables, tables[..1].list(), tables[1..].list()] {
+    expect overridden(project, left) == "Ada Roe 85, 2 waiting"
+  }
+}
+
+test "the Overrides screen says why those saved under two spellings wait" with test_tabs {
+  saved = [
+    override_before("Ada Roe", "1999", 90),
+    override_before("Ada Roe", "1999-05-03", 80),
+    override_before("Bo Lind", none, 70),
+    override_before("Bo  Lind", none, 60),
+  ]
+  tab = open_saved(
+    saved_before(with_tables(Project(), [top.replace("Bo,", "Bo Lind,"), low]), saved)
+  )
+  expect listed(tab) == "Ada Roe 74, Bo Lind 70" and tab.has_text(css(".waiting"), "3 overrides")
+  expect override_cells(tab)
+    == [
+      "Ada Roe (1999)|Waiting: another override fits him too|–|90",
+      "Ada Roe (1999-05-03)|Waiting: another override fits him too|–|80",
+      "Bo Lind|Waiting: another override fits him too|–|60",
+      "Bo Lind|In use|62|70",
+    ].join("|")
+}
+
+test "an override keeps to its date when a namesake of the same year comes or goes" {
+  var project = with_tables(Project(), [low])
+  set_ada(edit project, "Ada Roe", 90)
+  expect overridden(project, [top, low + twin]) == "Ada Roe (1999-05-03) 90, 0 waiting"
+  project = with_tables(project, [top])
+  set_ada(edit project, "Ada Roe", 91)
+  expect overridden(project, [low + twin]) == "Ada Roe (1999-05-03) 91, 0 waiting"
+
+  project = with_tables(Project(), [low + twin])
+  set_ada(edit project, "Ada Roe (1999-05-03)", 90)
+  expect overridden(project, [header + twin]) == "1 waiting"
+  expect overridden(project, [top]) == "Ada Roe 90, 0 waiting"
+  project = with_tables(project, [low])
+  set_ada(edit project, "Ada Roe", 91)
+  expect overridden(project, [header + twin]) == "1 waiting"
+}
+
+test "a year and its date are one player in one table too, and a date in another year changes nothing" {
+  expect summary(with_tables(Project(), [top + "\nAda Roe,1999-05-03,FW,Oak,900,3"]))
+    == "Ada Roe 2700 74, Bo 2700 62"
+  expect summary(with_tables(Project(), [top, low + twin.replace("1999", "2004")]))
+    == "Ada Roe (1999) 2700 74, Ada Roe (2004) 900 68, Bo 2700 62"
+}
+
+test "saved overrides that go by the name as shown follow its spaces and its date" {
+  namesakes = low + twin.replace("1999", "2004")
+  cases: List<(List<Text>, Text, Text)> = [
+    (["Ada\u{a0}Roe"], low, "Ada Roe 90, 0 waiting"),
+    (["Ada\u{a0}Roe", "Ada Roe"], low, "Ada Roe 91, 1 waiting"),
+    (["Ada Roe (1999-05-03)"], namesakes, "Ada Roe (1999) 90, 0 waiting"),
+    (["Ada Roe (1999-05-03)"], low + twin, "Ada Roe (1999-05-03) 90, 0 waiting"),
+    (
+      ["Ada (1999-05-03)"],
+      "Player,Min,Goals\nAda (1999-05-03),90,1",
+      "Ada (1999-05-03) 90, 0 waiting",
+    ),
+    (
+      ["Ada (2024-17)"],
+      "Player,ID,Min,Goals\nAda,2024-17,90,1\nAda,8,90,1",
+      "Ada (2024-17) 90, 0 waiting",
+    ),
+  ]
+  for (names, text, expected) in cases {
+    overrides = List.filled_by(names.size, at => override_before(names[at], none, 90 + at))
+    project = json.decode<Project>(saved_before(with_tables(Project(), [text]), overrides))
+    expect overridden(project, [text]) == expected
+  }
+}
+
+test "no saved override is lost, whichever spellings it stood beside" (
+  drawn: List<(Spelling, Bool)>,
+) {
+  distinct = Set.of(drawn.map(((spelling, has_year)) => {
+    (spelling.of("Ada Roe"), if has_year { some(Text(spelling.birthday.cell)) } else { none })
+  })).keys()
+
+  saved = List.filled_by(distinct.size, at => override_before(distinct[at].0, distinct[at].1, at))
+  project = json.decode<Project>(saved_before(Project(), saved))
+  expect project.overrides.values().map(override => Int(override.rating))
+    == List.filled_by(saved.size, at => at)
+}
+
+test "namesakes of one year keep their own last ratings, together or alone" {
+  var project = Project()
+  project.last_year = each(
+    "Player,Born,Rating\nAda Roe (1999-05-03),1999-05-03,80\nAda Roe (1999-11-20),1999-11-20,50",
+    "Player,Rating\nAda Roe (1999-05-03),80\nAda Roe (1999-11-20),50",
+  )
+  for (text, ratings) in [
+    (low + twin, [80, 50].list()),
+    (header + twin, [50].list()),
+    (copy top, [0, 0].list()),
+  ] {
+    expect rate(with_tables(project, [text])).players.map(rated => Int(rated.last_year else 0))
+      == ratings
+  }
 }

@@ -24,7 +24,7 @@ pub fn explained(players: [Rated], ratings: Ratings, recipe: Recipe) -> Text {
       rated.last_year.map(rating => "{rating}") else "",
       rated.change().map(change => "{change}") else "",
       story(rated, ratings.groups[rated.group], recipe).join(" "),
-      player.identity.year else "",
+      player.identity.born() else "",
     ])
   }
 
@@ -37,7 +37,7 @@ pub fn bare(players: [Rated]) -> Text {
   var sheet = csv.Writer.for_people(',', line_ending: :lf)
   sheet.write_row(["Player", "Born", "Rating"])
   for rated in players {
-    sheet.write_row([rated.player.name, rated.player.identity.year else "", "{rated.rating}"])
+    sheet.write_row([rated.player.name, rated.player.identity.born() else "", "{rated.rating}"])
   }
 
   sheet.take_text()

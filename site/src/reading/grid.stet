@@ -3,6 +3,7 @@ import csv
 import unicode
 import ./headers { Role }
 import ./numbers
+import ./spelling { tidy }
 
 // Why a table can't be used, in a sentence for the designer.
 pub data Unreadable { reason: Text }
@@ -20,6 +21,8 @@ pub data Grid {
 // A spreadsheet leaves off a row's last cells if they're empty.
 pub fn Line.cell(self, column: Size?) -> Str { @cells.get(column else return "") else "" }
 
+pub fn Line.name(self, column: Size?) -> Text { tidy(@cell(column)) }
+
 pub fn Grid.column(self, role: Role) -> Size? { @columns[role] }
 
 pub fn Grid.required(self, role: Role) -> Size { @column(role) else fail missing_column(role) }
@@ -35,12 +38,18 @@ pub fn Grid.read(text: Str) -> Grid {
     else fail missing_column(:player)
 
   columns = Map.of(Role.all, role => (role, headers.find(all[top].cells, role)))
-  var grid = Grid { headers: all[top].cells, columns, lines: [], notes: [] }
+  var grid = Grid {
+    headers: all[top].cells.map(header => tidy(header)),
+    columns,
+    lines: [],
+    notes: [],
+  }
+
   player = grid.required(:player)
   var is_in_another_table = false
   for line in all[top + 1..] {
     // Long tables repeat their header every so often, and a page may have several tables.
-    if line.cells == grid.headers or is_a_header(line, player) {
+    if line.cells == all[top].cells or is_a_header(line, player) {
       is_in_another_table = headers.meanings(line.cells) != headers.meanings(grid.headers)
       if is_in_another_table {
         grid.notes.push(
@@ -75,8 +84,9 @@ fn flaw(line: Line, width: Size, player: Size) -> Str? {
     return "it has more cells than the header"
   }
 
-  if line.cell(player).is_empty() { return "it has no player's name" }
-  if headers.is_footer_label(line.cell(player)) { return "it's a total, and not a player" }
+  name = line.name(player)
+  if name.is_empty() { return "it has no player's name" }
+  if headers.is_footer_label(name) { return "it's a total, and not a player" }
   none
 }
 

@@ -1,6 +1,7 @@
 // What a table's column headers mean.
 import unicode
 import ../rules/steps { Sense }
+import ./spelling { tidy }
 
 pub table Role | label: Str | names: Str {
   player       | "Player"   | "player|name|player name"
@@ -17,7 +18,7 @@ pub table Role | label: Str | names: Str {
 // A header's words, so that "Min." and "player_id" are known too.
 fn header_key(header: Str) -> Text {
   key = unicode.name_key(header).replace("_", " ")
-  unicode.words(unicode.trim_where(key, c => c is '.' | ':')).join(" ")
+  tidy(unicode.trim_where(key, c => c is '.' | ':'))
 }
 
 // The column that has this role. An earlier name in the table above wins.
@@ -60,7 +61,7 @@ pub fn stat_name(header: Str) -> Text {
 // What a header row says, without the ways in which two can differ and say the same.
 pub fn meanings(headers: [Text]) -> List<Text> {
   last = headers.find_last_where(header => not header.is_empty()) else return []
-  var all = headers[..last + 1].map(header => unicode.name_key(stat_name(header)))
+  var all = headers[..last + 1].map(header => unicode.name_key(stat_name(tidy(header))))
   for role in Role.all {
     if find(headers, role) is some(at) { all[at] = role.label }
   }

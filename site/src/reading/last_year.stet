@@ -5,23 +5,20 @@ import ../rules/curve { Rating }
 import ../rules/owners { Identity }
 import ./grid { Grid, Unreadable }
 import ./numbers
+import ./spelling { year_in }
 
 // Someone who was rated. `name` is a key, without the year that the page may have added to it.
 pub data Past { name: Text, born: Text? }
 
 fn Past.new(key: Str, born: Text?) -> Past {
-  year = born else return Past { name: key, born }
-  Past { name: key.replace(" ({unicode.name_key(year)})", ""), born }
+  written = unicode.name_key(born else return Past { name: key, born })
+  Past { name: key.replace(" ({written})", "").replace(" ({year_in(written)})", ""), born }
 }
 
 // One list may have the year of birth where the other has the date, or nothing.
 fn Past.could_be(self, other: Past) -> Bool {
   (some(a), some(b)) = (@born, other.born) else return true
   year_in(a) == year_in(b)
-}
-
-fn year_in(born: Str) -> Str {
-  unicode.split_where(born, c => not c.is_digit()).first_where(part => part.size == 4) else born
 }
 
 pub data LastYear { ratings: Map<Past, Rating> = Map(), notes: List<Text> = [] }
@@ -32,13 +29,13 @@ pub fn LastYear.read(text: Str) -> LastYear {
   born_at = table.column(:born)
   var found = LastYear { notes: table.notes }
   for line in table.lines {
-    (name, cell) = (csv.unescape_formula(line.cell(player_at)), line.cell(rating_at))
+    (name, cell) = (csv.unescape_formula(line.name(player_at)), line.cell(rating_at))
     rating = rating_in(cell) else {
       found.notes.push("Line {line.number} is left out, because “{cell}” isn't a whole rating.")
       continue
     }
 
-    born = line.cell(born_at)
+    born = line.name(born_at)
     key = Past(unicode.name_key(name), if numbers.is_missing(born) { none } else { born })
     if found.ratings.has(key) {
       found.notes.push("Line {line.number} is left out, because {name} is listed already.")
@@ -59,7 +56,7 @@ fn rating_in(cell: Str) -> Rating? { Rating.of(try cell.to_int()) }
 // Each player's rating last year, by his key. It's the one that has his name and year, or else the
 // only one that could be his, if it couldn't be anyone else's.
 pub fn LastYear.by_player(self, players: [Identity]) -> Map<Text, Rating> {
-  today = players.map(player => Past(player.shown, player.year))
+  today = players.map(player => Past(player.shown, player.born()))
   (was_named, is_named) = (by_name(@ratings.keys()), by_name(today))
   var found = Map<Text, Rating>(), taken = Set<Past>()
   for at, player in players {
@@ -77,9 +74,13 @@ pub fn LastYear.by_player(self, players: [Identity]) -> Map<Text, Rating> {
 
 // A list with no Born column may have his year in his name.
 fn listings(player: Identity) -> List<Past> {
-  own = Past(player.shown, player.year)
+  own = Past(player.shown, player.born())
   year = player.year else return [own]
-  [own, Past("{own.name} ({unicode.name_key(year)})", none), Past(player.shown, none)]
+  var births = copy player.dates
+  if births.is_empty() or not player.is_by_date { births.push(year) }
+  births.map(born => Past(player.shown, born))
+    + births.map(born => Past("{own.name} ({unicode.name_key(born)})", none))
+    + [Past(player.shown, none)]
 }
 
 fn by_name(all: [Past]) -> Map<Text, List<Past>> {

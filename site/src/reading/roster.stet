@@ -7,6 +7,7 @@ import ../rules/stints { Stints }
 import ./numbers
 import ./repeats { Listed }
 import ./sheet { Entry, Named, Sheet }
+import ./spelling { date_in, tidy, year_in }
 import ./transfers
 
 // `key` comes from the name as shown, and finds last year's rating. `identity` finds an override.
@@ -91,6 +92,7 @@ data Gathered {
   name: Text,
   bare_key: Text,
   year: Text? = none,
+  dates: Set<Text> = Set(),
   id: Text? = none,
   rows: List<Listed> = [],
 }
@@ -98,14 +100,16 @@ data Gathered {
 fn gather(entries: [(Size, Entry)]) -> List<Player> {
   claim are_all_told_apart(result)
 
-  names = full_names(entries)
+  by_date = names_told_by_date(entries)
+  names = full_names(entries, by_date)
   var found = Map<Text, Gathered>()
   for at, (table, entry) in entries {
     (name, key) = (names[at], unicode.name_key(names[at]))
     edit gathered =
       found.get_or_insert_by(key, () => Gathered { name, bare_key: unicode.name_key(entry.name) })
     if not numbers.is_missing(entry.born) {
-      (gathered.bare_key, gathered.year) = (unicode.name_key(entry.name), entry.born)
+      (gathered.bare_key, gathered.year) = (unicode.name_key(entry.name), year_in(entry.born))
+      if date_in(entry.born) is some(date) { gathered.dates.add(date) }
     }
 
     if gathered.id is none and not numbers.is_missing(entry.id) { gathered.id = entry.id }
@@ -117,6 +121,8 @@ fn gather(entries: [(Size, Entry)]) -> List<Player> {
     name: one.bare_key,
     year: one.year,
     id: one.id,
+    dates: one.dates.keys(),
+    is_by_date: by_date.has(one.bare_key),
   }))
 
   List.filled_by(found.size, at => {
@@ -132,11 +138,28 @@ fn gather(entries: [(Size, Entry)]) -> List<Player> {
   })
 }
 
+// The keys of the names to which one table gives two dates in one year. Only their Born cells are
+// compared as written, since two tables may just write one date in two ways.
+fn names_told_by_date(entries: [(Size, Entry)]) -> Set<Text> {
+  var first_dates = Map<(Size, Text, Text), Text>(), names = Set<Text>()
+  for (table, entry) in entries {
+    date = date_in(entry.born) else continue
+    key = unicode.name_key(entry.name)
+    if first_dates.get_or_insert((table, key, year_in(date)), date) != date { names.add(key) }
+  }
+
+  names
+}
+
 // Each entry's name, with his year of birth added if someone else has that name, and then his id if
 // that isn't enough. Years are compared across the tables, but ids only within one, since each
 // league may have its own.
-fn full_names(entries: [(Size, Entry)]) -> List<Text> {
-  with_years = told_apart(entries.map(((_, entry)) => (Size(0), entry.name[..], entry.born[..])))
+fn full_names(entries: [(Size, Entry)], by_date: Set<Text>) -> List<Text> {
+  with_years = told_apart(entries.map(((_, entry)) => {
+    is_by_date = not by_date.is_empty() and by_date.has(unicode.name_key(entry.name))
+    (Size(0), entry.name[..], if is_by_date { entry.born[..] } else { year_in(entry.born) })
+  }))
+
   told_apart(
     List.filled_by(entries.size, at => (entries[at].0, with_years[at][..], entries[at].1.id[..]))
   )
@@ -153,7 +176,7 @@ fn told_apart(tagged: [(Size, Str, Str)]) -> List<Text> {
 
   tagged.map(((_, name, tag)) => {
     is_needed = not shared.is_empty() and shared.has(unicode.name_key(name))
-    if is_needed and not numbers.is_missing(tag) { "{name} ({tag})" } else { Text(name) }
+    if is_needed and not numbers.is_missing(tag) { "{name} ({tidy(tag)})" } else { Text(name) }
   })
 }
 

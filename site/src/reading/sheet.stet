@@ -5,6 +5,7 @@ import ../rules/stints { Row, RowMinutes }
 import ./grid { Grid, Line, Unreadable }
 import ./headers
 import ./numbers { Mark }
+import ./spelling { tidy }
 
 const largest_cell = 1_000_000
 
@@ -199,19 +200,19 @@ fn read_entry(
   mark: Mark,
   edit notes: List<Text>,
 ) -> Entry {
-  club = line.cell(table.column(:club))
-  league = line.cell(table.column(:league))
+  club = line.name(table.column(:club))
+  league = line.name(table.column(:league))
   names_a_league = not numbers.is_missing(league) and not headers.is_total_label(league)
-  home = Named(if names_a_league { league } else { title })
+  home = Named(if names_a_league { league } else { tidy(title) })
   Entry {
-    name: line.cell(table.column(:player)),
-    born: line.cell(table.column(:born)),
+    name: line.name(table.column(:player)),
+    born: line.name(table.column(:born)),
     id: line.cell(table.column(:id)),
     row: Row {
       club: if numbers.is_missing(club) { "" } else { club },
       league: home.name,
       league_key: home.key,
-      position: first_position(line.cell(table.column(:position))),
+      position: first_position(line.name(table.column(:position))),
       minutes,
       cells: read_cells(line, found, mark, edit notes),
       dashes: dashed_stats(line, found),

@@ -6,6 +6,7 @@ import ../reading/sheet { Sheet }
 import ./curve { Rating }
 import ./owners { Birth, Identity, Owner }
 import ./recipe { Recipe }
+import ./upgrades
 
 // A table is kept just as it was pasted. Its decimal mark is kept too, so that correcting one cell
 // can't change the guess, and with it the other cells.
@@ -29,9 +30,29 @@ pub type Project {
 
 pub Project is Json {
   is_saved = true
-  version = 2
-  fn upgrade(take old: ProjectV1) -> Project {
+  version = 3
+  fn upgrade(take old: ProjectV2) -> Project {
     Project {
+      overrides: upgrades.respelled_overrides(old.overrides, old.tables),
+      recipe: upgrades.respelled_recipe(old.recipe),
+      last_year: old.last_year,
+      tables: old.tables,
+    }
+  }
+}
+
+// A project from when keys kept their odd spaces, and an override's year was the whole Born cell.
+data ProjectV2 {
+  recipe: Recipe,
+  last_year: Text,
+  tables: List<Table>,
+  overrides: Map<Owner, Override>,
+}
+
+pub ProjectV2 is Json {
+  version = 2
+  fn upgrade(take old: ProjectV1) -> ProjectV2 {
+    ProjectV2 {
       recipe: old.recipe,
       last_year: old.last_year,
       tables: old.tables,
@@ -103,35 +124,43 @@ pub fn Project.owner_in_use(self, player: Identity) -> Owner? {
 
   // If it has his id too, it's his whichever twins come or go.
   claim every birth: Birth {
-    if @overrides.has(:born(birth)) and birth.has_id_of(player) {
+    if @overrides.has(:born(birth)) and birth.has_id_of(player) and birth.saved_as is none {
       result is some(:born(found)) and found.has_id_of(player)
     }
   }
 
-  if player.owner() is :born(own) {
-    if @overrides.has(:born(own)) { return :born(own) }
-    other = Owner.born(Birth { ..own, had_twin: not own.had_twin })
-    if own.id is not none and @overrides.has(other) { return other }
+  claim if player.year is not none and @overrides.has(player.owner()) { result == player.owner() }
+
+  // One that was saved beside another spelling of him is only used if no other with a year fits.
+  claim if result is some(:born(found)) and found.saved_as is not none {
+    every other: Birth {
+      other == found or not (@overrides.has(:born(other)) and Owner.born(other).fits(player))
+    }
   }
 
-  fitting = @overrides.filter((owner, _) => owner is :born(_) and owner.fits(player))
-  if fitting.size == 1 { return fitting.key_at(0) }
+  if owners.surest(@fitting_with_a_year(player), player) is some(owner) { return owner }
   by_name = Owner.shown(player.shown)
   if @overrides.has(by_name) { by_name } else { none }
 }
 
-// Whether just one override has the player's name and, if he has a year, that year.
+fn Project.fitting_with_a_year(self, player: Identity) -> List<Owner> {
+  claim result == @overrides.keys().filter(owner => owner is :born(_) and owner.fits(player))
+
+  @overrides.filter((owner, _) => owner is :born(_) and owner.fits(player)).keys()
+}
+
+// Whether just one override has the player's name and, if he has a year, his birth.
 spec fn is_only_one_for(overrides: Map<Owner, Override>, birth: Birth, player: Identity) -> Bool {
   every other: Birth {
     (other == birth)
       == (overrides.has(:born(other))
         and other.name == player.name
-        and (player.year is none or player.year == other.year))
+        and (player.year is none or other.is_born_like(player)))
   }
 }
 
-// Takes the place of the override that he has. That keeps its year while his tables give none, and
-// doesn't forget a twin who has left them.
+// Takes the place of the override that he has. That keeps its year or its date while his tables
+// give none, and doesn't forget a namesake who has left them.
 pub fn Project.set_override(edit self, player: Identity, override: Override) {
   claim @owner_in_use(player) is some(owner) and @overrides.get(owner) == override
   claim if player.year is some(year) {
@@ -147,14 +176,20 @@ pub fn Project.set_override(edit self, player: Identity, override: Override) {
   var owner = player.owner()
   if @owner_in_use(player) is some(replaced) {
     knows_his_twin = replaced is :born(birth) and birth.had_twin and birth.has_id_of(player)
-    if player.year is none or knows_his_twin {
+    knows_his_date = replaced is :born(birth)
+      and birth.date is not none
+      and (birth.was_by_date or player.dates.is_empty())
+      and not player.has_twin
+    if player.year is none or knows_his_twin or knows_his_date {
       owner = replaced
     } else {
       @overrides.swap_remove(replaced)
     }
   }
 
+  spec keys = @overrides.keys()
   @overrides[owner] = override
+  prove if keys.has(owner) { @overrides.keys() == keys }
 }
 
 // Leaves a player to his calculated rating, so any that's waiting behind his override goes too.

@@ -1,6 +1,7 @@
 // Everything that the designer chooses about how ratings are worked out.
 import unicode
 import ../reading/headers
+import ../reading/spelling { tidy }
 import ./columns { Plan, Weight }
 import ./curve { Scale, Spread }
 import ./steps { Minutes, Sense, Step, Strength }
@@ -35,8 +36,8 @@ pub fn Recipe.strength(self, league: Str) -> Strength { @strengths.get(league) e
 
 // A league takes its strength along to a new name, unless that has one of its own.
 pub fn Recipe.rename_league(edit self, from: Str, to: Str) {
-  strength = @strengths.get(unicode.name_key(from)) else return
-  _ = @strengths.get_or_insert(unicode.name_key(to), strength)
+  strength = @strengths.get(unicode.name_key(tidy(from))) else return
+  _ = @strengths.get_or_insert(unicode.name_key(tidy(to)), strength)
 }
 
 pub fn Recipe.sense(self, stat: Str) -> Sense { @senses.get(stat) else headers.guess_sense(stat) }

@@ -3,6 +3,7 @@ import icons { Icon }
 import unicode
 import ../desk
 import ../reading/roster { Roster }
+import ../reading/spelling { tidy }
 import ../rules/owners { Identity, Owner }
 import ../rules/project { Override }
 import ../rules/ratings { Rated }
@@ -57,13 +58,18 @@ data Line { owner: Owner, override: Override, rated: Rated? }
 fn Line.name(self) -> Text {
   if @rated is some(rated) { return rated.player.name }
   :born(birth) = @owner else return @override.name
-  year = " ({birth.year})"
-  if @override.name.contains(year) { @override.name } else { @override.name + year }
+  (name, born) = (@override.name, birth.date else birth.year)
+  if name.contains(" ({born})") or name.contains(" ({birth.year})") {
+    name
+  } else {
+    "{name} ({born})"
+  }
 }
 
 fn status(line: Line, roster: Roster) -> Text {
   rated = line.rated else {
-    is_rivaled = roster.players.any(player => line.owner.fits(player.identity))
+    owner = if line.owner is :shown(key) { Owner.shown(tidy(key)) } else { line.owner }
+    is_rivaled = roster.players.any(player => owner.fits(player.identity))
     return if is_rivaled {
       "Waiting: another override fits him too"
     } else {
