@@ -155,3 +155,18 @@ test "saving an edit doesn't replace a table that another tab has pasted meanwhi
   tab.click("Save")
   expect tab.texts(css(".sources h2")) == ["Top", "New", "Low", "Last year"]
 }
+
+test "Escape under League doesn't throw away a pasted table, and Cancel does" {
+  tab = open_desk(Project())
+  tab.click("Paste a table")
+  tab.paste("Table", keepers)
+  tab.type(role(:field, "League"), "Top")
+  tab.press_in(role(:field, "League"), "escape")
+  expect tab.is_visible(css("dialog.paste"))
+  expect tab.value("Table") == keepers and tab.value(role(:field, "League")) == "Top"
+  tab.click("Cancel")
+  expect not tab.is_visible(css("dialog.paste")) and tab.is_disabled("Undo")
+  tab.click("Paste a table")
+  tab.press_in(role(:field, "League"), "escape")
+  expect not tab.is_visible(css("dialog.paste"))
+}
