@@ -2,6 +2,7 @@ import test_tabs { BrowserTab, css, open_tab, role }
 import ../helpers { listed, open_desk, paste_table, show, usual_list }
 import ../rules/project { Project }
 import ../rules/steps { Sense }
+import ../sample/sample
 
 with test_tabs
 
@@ -169,4 +170,55 @@ test "Escape under League doesn't throw away a pasted table, and Cancel does" {
   tab.click("Paste a table")
   tab.press_in(role(:field, "League"), "escape")
   expect not tab.is_visible(css("dialog.paste"))
+}
+
+type Form = new_table | saved_table | last_year
+type Edit = nothing | taken_back | text | title | choice
+
+fn open_form(form: Form) -> BrowserTab {
+  var project = sample.season()
+  for table in project.tables[1..].list() { project.remove_table(table.id) }
+
+  project.save_table(none, "Top", forwards(["1.234", "980", "500"]))
+  tab = open_desk(project)
+  show(tab, "Tables")
+  tab.click(match form {
+    :new_table => "Paste a table"
+    :saved_table => "Edit Top"
+    :last_year => "Edit last year's ratings"
+  })
+
+  tab
+}
+
+// A browser may close a dialog on a second Escape, whatever the page said to the first.
+test "wherever Escape is pressed, and however often, it closes just a dialog with no changes" {
+  set_time_limit(120s)
+  (form, change) = (each(Form.all), each(Edit.all))
+  if form == :last_year and change is :title | :choice { return }
+  tab = open_form(form)
+  text = tab.value("Table")
+  match change {
+    :nothing => {}
+    :taken_back => for typed in [text + "x", text] { tab.type("Table", typed) }
+    :text => tab.type("Table", text + "x")
+    :title => tab.type(role(:field, "League"), "Low")
+    :choice if form == :new_table => tab.click("Remove the invented players")
+    :choice => tab.type(css(".mark-choice select"), "thousands")
+  }
+
+  typed = tab.value("Table")
+  tab.focus("Cancel")
+  for _ in 0..3 { tab.press("escape") }
+
+  if change is not :nothing | :taken_back {
+    expect tab.is_visible(css("dialog.paste"))
+    tab.click(css("dialog.paste h2"))
+    for _ in 0..3 { tab.press("escape") }
+
+    expect tab.value("Table") == typed
+    tab.click("Cancel")
+  }
+
+  expect not tab.is_visible(css("dialog.paste")) and tab.is_disabled("Undo")
 }
