@@ -15,7 +15,7 @@ It opens on an invented season, with 231 footballers in three leagues.
 4. **Open a player** to see his workings, or to override his rating.
 5. **Export** a report that has the largest changes from last year and every player's workings, or spreadsheets of the ratings and the changes.
 
-The Project menu saves and opens a file, and starts the next season. The last 100 changes can be undone until the page is reloaded, or another tab changes the project.
+While a paste dialog has unsaved changes, Escape leaves it open, and Cancel discards them. The Project menu saves and opens a file, and starts the next season. The last 100 changes can be undone until the page is reloaded, or another tab changes the project.
 
 ## How a rating is made
 

@@ -20,14 +20,23 @@ pub fn open_paste_dialog(take what: Target) { @target = what }
 
 pub view PasteDialog() {
   if @target is some(what) {
-    <dialog.AlertDialog class="paste" aria-label="Paste" on.close={@target = none}>
-      match what {
-        :new_table => <TableForm table={none} key={0}/>
-        :table(table) => <TableForm table={table} key={table.id}/>
-        :last_year => <LastYearForm/>
-      }
-    </dialog.AlertDialog>
+    match what {
+      :new_table => <TableForm table={none} key={0}/>
+      :table(table) => <TableForm table={table} key={table.id}/>
+      :last_year => <LastYearForm/>
+    }
   }
+}
+
+// Only Cancel discards changes, so Escape leaves it open while it has any.
+view FormDialog(has_changes: Bool, on.save, children: view()) {
+  <dialog.AlertDialog
+    class="paste"
+    aria-label="Paste"
+    on.close={if not has_changes { @target = none }}
+  >
+    <form on.submit={on.save()}>children()</form>
+  </dialog.AlertDialog>
 }
 
 type Preview = blank | unreadable(reason: Text) | readable(findings: List<Text>, notes: List<Text>)
@@ -89,6 +98,8 @@ view TableForm(table: Table?) {
   var mark = mark_in_use(table)
   var drops_sample = true
 
+  live as_opened = (table?.title else "", table?.text else "", mark_in_use(table), true)
+  live has_changes = (@title, @text, @mark, @drops_sample) != @as_opened
   live tried = try_table(@text, @mark, desk.recipe)
   live preview = @tried.0
   live offers_to_drop = table is none and desk.tables.any(sample.is_invented)
@@ -107,7 +118,7 @@ view TableForm(table: Table?) {
     @target = none
   }
 
-  <form on.submit={save()}>
+  <FormDialog has_changes={@has_changes} on.save={save()}>
     <h2>
       if table is none { "Paste a season table" } else { "Edit a season table" }
     </h2>
@@ -130,7 +141,7 @@ view TableForm(table: Table?) {
       </label>
     }
     <Buttons can_save={@preview is :readable(..)}/>
-  </form>
+  </FormDialog>
 }
 
 view MarkChoice(cell: Str, mark: Mark, on.choose: Mark) {
@@ -147,6 +158,7 @@ view MarkChoice(cell: Str, mark: Mark, on.choose: Mark) {
 }
 
 view LastYearForm() {
+  var as_opened = desk.project.last_year
   var text = desk.project.last_year
 
   live preview = preview_last_year(@text)
@@ -158,7 +170,7 @@ view LastYearForm() {
     @target = none
   }
 
-  <form on.submit={save()}>
+  <FormDialog has_changes={@text != @as_opened} on.save={save()}>
     <h2>"Last year's ratings"</h2>
     <PasteBox
       text={edit @text}
@@ -167,7 +179,7 @@ view LastYearForm() {
       help="It needs columns for Player and Rating, and Born tells namesakes apart. Last year's exported spreadsheet has all three."
     />
     <Buttons can_save={@preview is not :unreadable(_)}/>
-  </form>
+  </FormDialog>
 }
 
 view PasteBox(edit text: Text, preview: Preview, example: Str, help: Str) {
