@@ -81,6 +81,16 @@ It's proved that if a player has club rows, just those give his minutes, that ea
     stet prove --thorough
     stet test --thorough --scripts
 
+## Doubts
+
+The tables can't settle some things, so these change no rating. The Tables screen names the player, the doubt and its remedy when:
+
+- he's counted with the same club and minutes, above 0, under two leagues, where a row with no club matches any,
+- a total of his is set aside, and isn't the sum of his club rows in its league, its table or the season, give or take half a minute for each, or
+- he's counted at different positions in two leagues, and one of those rows has no Born.
+
+Finding them is only tested.
+
 ## Limits
 
 The owner has decided that these stay, though each can give a wrong rating.

@@ -459,6 +459,7 @@ dialog.paste {
 .screen > p { margin: 0 }
 .welcome { color: var(--muted-foreground) }
 .transfers del { color: var(--muted-foreground) }
+.doubts td:not(:first-child) { min-width: 14rem; white-space: normal }
 
 /* The weights */
 

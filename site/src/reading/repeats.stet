@@ -4,7 +4,7 @@ import ../rules/stints { Origin, Row }
 
 // A row, the positions of the tables that have it, and where it is among the player's rows as they
 // were read. If it's there more than once, `joined` gives its figures.
-pub data Listed { tables: List<Size>, places: List<Size>, row: Row }
+pub data Listed { tables: List<Size>, places: List<Size>, row: Row, has_born: Bool }
 
 pub fn Listed.shares_a_table(self, other: Listed) -> Bool {
   @tables.any(table => other.tables.has(table))
@@ -16,10 +16,12 @@ pub fn is_same(a: Str, b: Str) -> Bool { unicode.name_key(a) == unicode.name_key
 
 // The same spell again, as when a league's attacking and defending tables are both pasted.
 pub fn is_copy(a: Row, b: Row) -> Bool {
-  a.minutes == b.minutes
-    and a.is_total == b.is_total
-    and a.league_key == b.league_key
-    and (is_same(a.club, b.club) or a.club.is_empty() or b.club.is_empty())
+  a.is_total == b.is_total and a.league_key == b.league_key and is_same_spell(a, b)
+}
+
+// The same minutes at the same club, as far as the rows name one.
+pub fn is_same_spell(a: Row, b: Row) -> Bool {
+  a.minutes == b.minutes and (is_same(a.club, b.club) or a.club.is_empty() or b.club.is_empty())
 }
 
 // Within one table, two rows for a club are two spells there. In a later table, it's newer figures.
@@ -48,6 +50,7 @@ pub fn add_row(edit kept: List<Listed>, added: Listed, is_repeat: fn(Listed) -> 
 fn Listed.fold_in(edit self, later: Listed) {
   @tables = Set.of(@tables + later.tables).keys()
   @places.extend(later.places)
+  @has_born = @has_born or later.has_born
   @row.minutes = later.row.minutes
   if not later.row.club.is_empty() { @row.club = later.row.club }
   if not later.row.position.is_empty() { @row.position = later.row.position }

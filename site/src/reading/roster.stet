@@ -4,6 +4,7 @@ import ../rules/columns { max_players }
 import ../rules/owners { Identity, Known }
 import ../rules/steps { Sense }
 import ../rules/stints { Stints }
+import ./doubts { Doubt }
 import ./numbers
 import ./repeats { Listed }
 import ./sheet { Entry, Named, Sheet }
@@ -11,7 +12,7 @@ import ./spelling { date_in, tidy, year_in }
 import ./transfers
 
 // `key` comes from the name as shown, and finds last year's rating. `identity` finds an override.
-pub data Player { key key: Text, name: Text, identity: Identity, position: Named, stints: Stints }
+pub data Player { key key: Text, name: Text, identity: Identity, position: Named, stints: Stints, doubts: List<Doubt> }
 
 pub fn Player.clubs(self) -> Text { once_each(@stints.counted.map(row => row.club)).join(", ") }
 pub fn Player.league_names(self) -> List<Text> { once_each(@stints.counted.map(row => row.league)) }
@@ -107,13 +108,14 @@ fn gather(entries: [(Size, Entry)]) -> List<Player> {
     (name, key) = (names[at], unicode.name_key(names[at]))
     edit gathered =
       found.get_or_insert_by(key, () => Gathered { name, bare_key: unicode.name_key(entry.name) })
-    if not numbers.is_missing(entry.born) {
+    has_born = not numbers.is_missing(entry.born)
+    if has_born {
       (gathered.bare_key, gathered.year) = (unicode.name_key(entry.name), year_in(entry.born))
       if date_in(entry.born) is some(date) { gathered.dates.add(date) }
     }
 
     if gathered.id is none and not numbers.is_missing(entry.id) { gathered.id = entry.id }
-    gathered.rows.push(Listed { tables: [table], places: [gathered.rows.size], row: entry.row })
+    gathered.rows.push(Listed { tables: [table], places: [gathered.rows.size], row: entry.row, has_born })
   }
 
   identities = owners.identities(found.map((key, one) => Known {
@@ -127,13 +129,14 @@ fn gather(entries: [(Size, Entry)]) -> List<Player> {
 
   List.filled_by(found.size, at => {
     (gathered, identity) = (found.value_at(at), identities[at])
-    stints = transfers.stints_of(gathered.rows)
+    (stints, found_doubts) = transfers.sort_out(gathered.rows)
     Player {
       key: identity.shown,
       name: gathered.name,
       identity,
       position: main_position(stints),
       stints,
+      doubts: found_doubts,
     }
   })
 }

@@ -54,6 +54,17 @@ pub fn is_a_sum(one: Listed, others: [Listed]) -> Bool {
   scopes([one]).any(scope => adds_up(club_rows(others, scope), one.row.minutes))
 }
 
+// Whether a total is the sum of his club rows in its league, its table or the season. Its own table
+// may give them as they were before a later one updated them.
+pub fn is_accounted_for(total: Listed, clubs: [Listed], as_read: [Listed]) -> Bool {
+  minutes = total.row.minutes
+  scopes([total]).any(scope => is_within_rounding(club_rows(clubs, scope), minutes))
+    or total.tables.any(table => {
+      as_given = clubs.filter_map(club => club.places.first_where(at => as_read[at].tables.has(table)))
+      is_within_rounding(as_given.map(at => as_read[at]), minutes)
+    })
+}
+
 // Whether his club rows in a table add up to a total there, which may be the longest of them.
 pub fn table_adds_up(listed: [Listed], table: Size) -> Bool {
   all = listed.filter(one => one.tables.has(table))
@@ -110,13 +121,16 @@ fn adds_up(parts: [Listed], whole: Int) -> Bool {
     and not parts.any(one => parts.any(other => is_update(one, other)))
 }
 
-// Each part may have been rounded by half a minute. That's no reason to take a row for the sum of
-// one that's as long and a cameo.
+// Rounding is no reason to take a row for the sum of one that's as long and a cameo.
 fn comes_to(parts: [Listed], whole: Int) -> Bool {
+  parts.sum(one => Int(one.row.minutes)) == whole
+    or (is_within_rounding(parts, whole) and parts.all(one => one.row.minutes < whole))
+}
+
+// Each part may have been rounded by half a minute.
+fn is_within_rounding(parts: [Listed], whole: Int) -> Bool {
   off = (parts.sum(one => Int(one.row.minutes)) - whole).abs()
-  off == 0
-    or (2 * off <= parts.count(one => one.row.minutes > 0)
-      and parts.all(one => one.row.minutes < whole))
+  2 * off <= parts.count(one => one.row.minutes > 0)
 }
 
 // Each league's table may give the same total for the season.

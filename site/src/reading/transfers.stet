@@ -1,10 +1,11 @@
 // Sorts out one player's rows from all the tables: the repeats, and the totals that have no label.
 // Only names and minutes decide this, so a better statistic can't change which rows count.
 import ../rules/stints { Stints }
+import ./doubts { Doubt }
 import ./repeats { Listed, add_row, is_copy, is_update }
 import ./totals
 
-pub fn stints_of(listed: [Listed]) -> Stints {
+pub fn sort_out(listed: [Listed]) -> (Stints, List<Doubt>) {
   // Copies go first, or they would hide a total.
   distinct = without_copies(listed)
   var marked = copy distinct
@@ -17,7 +18,9 @@ pub fn stints_of(listed: [Listed]) -> Stints {
   totals.mark_sums(edit marked)
   var updated = with_updates(marked)
   totals.mark_sums(edit updated)
-  Stints.of(updated.map(one => one.joined(listed)))
+  stints = Stints.of(updated.map(one => one.joined(listed)))
+  found = doubts.about_a_player(updated, listed, stints)
+  (stints, found)
 }
 
 // Two like rows in one table are two spells if it takes both to make up his total there.

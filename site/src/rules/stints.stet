@@ -28,6 +28,11 @@ pub data Row {
   dash_origins: Map<Text, Origin> = Map(),
 }
 
+// Its club and its minutes, as in "Ash 1,800".
+pub fn Row.label(self) -> Text {
+  "{if @club.is_empty() { "No club" } else { @club[..] }} {@minutes.with_commas()}"
+}
+
 // A dash is 0 of something that's counted, but says nothing about a rate. The result is none if the
 // statistic wasn't recorded.
 pub fn Row.amount(self, stat: Str, sense: Sense) -> Value? {

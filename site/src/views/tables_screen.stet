@@ -5,7 +5,7 @@ import ../desk
 import ../reading/roster { Player }
 import ../reading/sheet { Sheet }
 import ../rules/project { Table }
-import ../rules/stints { Row }
+import ./doubt_list { DoubtList }
 import ./paste_dialog { Notes, open_paste_dialog }
 import ./plain_table { PlainTable }
 import ./player_sheet { PlayerLink }
@@ -23,6 +23,7 @@ pub view TablesScreen() {
       "{desk.roster.repeats.with_noun("row repeats", "rows repeat")} a player's spell at a club, and so added no minutes. Where the figures differ, the later ones are used."
     </p>
   }
+  <DoubtList/>
   <Transfers/>
 }
 
@@ -111,17 +112,13 @@ view TransferCell(player: Player, column: Int) {
 
   match column {
     0 => <PlayerLink player={player.key} name={player.name}/>
-    1 => "{stints.counted.map(describe).join(" + ")}"
+    1 => "{stints.counted.map(row => row.label()).join(" + ")}"
     2 => {
-      <del>{stints.set_aside.map(describe).join(", ")}</del>
+      <del>{stints.set_aside.map(row => row.label()).join(", ")}</del>
       if stints.may_lack_a_club() {
         " " <span class="badge warning">"A club row may be missing"</span>
       }
     }
     else => "{stints.minutes().with_commas()}"
   }
-}
-
-fn describe(row: Row) -> Text {
-  "{if row.club.is_empty() { "No club" } else { row.club[..] }} {row.minutes.with_commas()}"
 }

@@ -1,0 +1,68 @@
+import ./roster { Roster }
+import ./sheet { Sheet }
+
+// Each table is its title, a colon, and the clubs, minutes, positions and births of Ada's rows.
+fn kinds(tables: [Str]) -> List<Kind> {
+  sheets = tables.map(table => {
+    (title, rows) = table.cut(':')
+    lines = (rows else "").split(';').list().map(row => "Ada,1,{row.trim()}")
+    Sheet.read(title, "Player,Goals,Club,Min,Pos,Born,League\n{lines.join("\n")}")
+  })
+
+  Roster.of(sheets).players.flat_map(player => player.doubts.map(doubt => doubt.kind))
+}
+
+test "the same club and minutes under two leagues are in doubt, if he played" {
+  expect kinds(["Top: Ash,900", "Low: {each("Ash", "ASH", "")},900"]) == [:counted_twice]
+  expect kinds(["Top: Ash,900,,,Cup; Ash,900"]) == [:counted_twice]
+  expect kinds(["Top: Ash,900", each("Low: Elm,900", "Low: Ash,901", "top: Ash,900")]).is_empty()
+  expect kinds(["Top: Ash,0", "Low: Ash,0"]).is_empty()
+}
+
+test "a total that's set aside is in doubt if it's longer or shorter than his club rows" {
+  total = each("TOT,1502", "TOT,1498", ",700", "Ash / Elm,2000")
+  expect kinds(["Top: Ash,600; Elm,900; {total}"]) == [:odd_total]
+  expect kinds(["Top: Ash,900; TOT,901"]) == [:odd_total]
+  expect kinds(["Top: TOT,900", "Low: TOT,1200"]) == [:odd_total]
+}
+
+test "a total isn't in doubt if it adds up his league, its table or the season, or is all he has" {
+  expect kinds(["Top: Ash,600; Elm,900; TOT,{each(1499, 1500, 1501)}", "Low: Oak,100"]).is_empty()
+  expect kinds(["Top: Ash,600", "Top: Elm,900", "Top: TOT,1500", "Low: Oak,100"]).is_empty()
+  expect kinds(["Home: Ash,600,,,Top; Elm,900,,,Low; TOT,1500", "Away: Oak,100"]).is_empty()
+  expect kinds(["Top: Ash,600", "Low: Elm,900", "All: TOT,1500"]).is_empty()
+  expect kinds(["Top: Ash,600; Elm,250; TOT,850", "Top: Ash,600; Elm,900"]).is_empty()
+  expect kinds(["Top: Ash,900; Elm,1; TOT,900"]).is_empty()
+  expect kinds(["Top: Ash,900; TOT,900"]).is_empty() and kinds(["Top: TOT,900"]).is_empty()
+}
+
+test "two positions in two leagues are in doubt, unless both rows have a Born" {
+  expect kinds(["Top: Ash,900,GK,{each("", "-", "1991")}", "Low: Oak,800,FW"]) == [:two_positions]
+  expect kinds(["Top: Ash,900,GK,1991", "Low: Oak,800,FW,{each(1991, 2001)}"]).is_empty()
+  expect kinds(["Top: Ash,900,GK,1991", "Top: Ash,900,GK", "Low: Oak,800,FW,1991"]).is_empty()
+  expect kinds(["Top: Ash,900,GK", each("Top: Oak,800,FW", "Low: Oak,800,gk", "Low: Oak,800")])
+    .is_empty()
+  expect kinds(["Top: Ash,900,GK", "Low: TOT,900,FW"]).is_empty()
+}
+
+type Club = ash | elm | tot
+type Matches = Int where 0 <= it <= 4
+type Spells = List<(Club, Matches)> where 1 <= it.size <= 3
+
+// These are the harms, worded without the rules.
+test "a table that's pasted under two leagues never adds minutes in silence" (spells: Spells) {
+  rows = spells.map(((club, matches)) => "Ada,{club.name},{matches * 90},1").join("\n")
+  sheets = ["Top", "Top defence"].map(title => Sheet.read(title, "Player,Club,Min,Goals\n{rows}"))
+  (once, twice) = (Roster.of(sheets[..1]).players[0], Roster.of(sheets).players[0])
+  expect twice.stints.minutes() <= once.stints.minutes() or not twice.doubts.is_empty()
+}
+
+test "a spell at Tottenham, of another length than the others together, is never lost in silence" (
+  tottenham: Matches,
+  others: List<Matches>,
+) {
+  spells = others.first_items(3)
+  rows = List.filled_by(spells.size, at => "Club {at},{spells[at] * 90 + at + 1}")
+  if rows.is_empty() { return }
+  expect kinds(["Top: TOT,{tottenham * 90 + 45}; {rows.join(";")}"]).has(:odd_total)
+}
