@@ -34,7 +34,7 @@ The proofs take "better" from the Weights screen, where it begins as a guess, an
 
 A number such as "1.234" or "1,234" can be read two ways, so each table has one decimal mark. It's guessed when the table is pasted: from the figures that can only be read one way, or else from the minutes, or else it's a point. If any cell depends on it, the dialog shows how that's read, and offers the other way. The mark is kept when the table is edited, so **one figure can't change how the others are read.** A column that's named as a percentage is never in thousands. Minutes such as "2.430" are thousands, unless more of their column is like "245.333". There are two limits:
 
-- A table with decimal commas that shows no sign of them is misread until you choose in the dialog, and that includes "1.234" beside "980". One that was saved before marks were kept goes by the guess until it's edited.
+- A table with decimal commas that shows no sign of them is misread until you choose in the dialog, and that includes "1.234" beside "980". One that was saved before marks were kept goes by the guess, and is in doubt, until it's edited.
 - A statistic that wasn't recorded counts as average, so filling in an empty cell can lower a rating.
 
 **Ratings are whole numbers within the chosen scale.** It's proved that each player of the roster is rated just once, and that his rating is on the scale, with or without an override. That the page and the exports show that number is only tested.
@@ -83,13 +83,15 @@ It's proved that if a player has club rows, just those give his minutes, that ea
 
 ## Doubts
 
-The tables can't settle some things, so these change no rating. The Tables screen names the player, the doubt and its remedy when:
+The tables can't settle some things, so these change no rating. The Tables screen names the player or the table, the doubt and its remedy when:
 
 - he's counted with the same club and minutes, above 0, under two leagues, where a row with no club matches any,
-- a total of his is set aside, and isn't the sum of his club rows in its league, its table or the season, give or take half a minute for each, or
-- he's counted at different positions in two leagues, and one of those rows has no Born.
+- a total of his is set aside, and isn't the sum of his club rows in its league, its table or the season, give or take half a minute for each,
+- he's counted at different positions in two leagues, and one of those rows has no Born,
+- a table's figures for a statistic that's named as a percentage are all 1 or less, and another table has one above 1, or
+- a table has a figure that can be read two ways, and no decimal mark has been saved for it.
 
-Finding them is only tested.
+The Ratings screen and the report say how many players and tables are in doubt, if any. Finding them is only tested.
 
 ## Limits
 

@@ -1,6 +1,7 @@
 // The page's state: the project, which is saved in the browser, and all that follows from it.
 import storage
 import extra/undo
+import ./reading/doubts
 import ./reading/last_year { LastYear }
 import ./reading/roster { Roster }
 import ./reading/sheet { Sheet }
@@ -31,6 +32,7 @@ pub live sheets = @tables.map(table => table.read() catch e {
   Sheet { stats: [], unused_headers: [], entries: [], notes: [e.reason] }
 })
 
+pub live table_doubts = doubts.about_tables(@tables, @sheets)
 pub live last_year = LastYear.read(@last_year_text) catch _ { LastYear {} }
 pub live roster = Roster.of(@sheets)
 live last_ratings = @last_year.by_player(@roster.players.map(player => player.identity))

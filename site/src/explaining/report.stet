@@ -1,17 +1,24 @@
 // The report: one HTML file that has the largest changes, the method and every player's workings.
 import markup
+import ../reading/doubts { Doubt }
 import ../reading/last_year { LastYear }
 import ../reading/roster { Roster }
 import ../rules/ratings { Rated, Ratings }
 import ../rules/recipe { Recipe, Stage }
 import ../words
 import ./changes { Changes, scale_warning }
-import ./story { story, waiting_note }
+import ./story { doubt_note, story, waiting_note }
 import ./workings { Workings, key_to_marks }
 
 const style: Html = embed "report_style.html"
 
-pub fn report(ratings: Ratings, roster: Roster, recipe: Recipe, last_year: LastYear) -> Html {
+pub fn report(
+  ratings: Ratings,
+  roster: Roster,
+  recipe: Recipe,
+  last_year: LastYear,
+  table_doubts: [List<Doubt>],
+) -> Html {
   """
     <!doctype html>
     <html lang="en">
@@ -20,7 +27,8 @@ pub fn report(ratings: Ratings, roster: Roster, recipe: Recipe, last_year: LastY
     <title>Player ratings</title>
     {style}
     <h1>Ratings for {ratings.players.size.with_noun("player", "players")}</h1>
-    {waiting_section(ratings)}
+    {warning(waiting_note(ratings))}
+    {warning(doubt_note(roster, table_doubts))}
     <h2>Largest changes from last year</h2>
     {changes_section(ratings, recipe, last_year)}
     <h2>Method</h2>
@@ -32,8 +40,8 @@ pub fn report(ratings: Ratings, roster: Roster, recipe: Recipe, last_year: LastY
     """
 }
 
-fn waiting_section(ratings: Ratings) -> Html {
-  note = waiting_note(ratings) else return ""
+fn warning(sentence: Text?) -> Html {
+  note = sentence else return ""
   "<p><b>{note}</b></p>"
 }
 

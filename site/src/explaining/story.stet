@@ -1,4 +1,6 @@
 // Why a player has his rating, in sentences. The page and the exports tell the same story.
+import ../reading/doubts { Doubt }
+import ../reading/roster { Roster }
 import ../rules/ratings { Group, Rated, Ratings }
 import ../rules/recipe { Recipe }
 import ../rules/stints { Stints }
@@ -85,6 +87,17 @@ fn override_note(rated: Rated) -> Text? {
 
   reason = if override.reason.is_empty() { "" } else { " (“{override.reason}”)" }
   "It's set by hand to {override.rating}{reason}{held}."
+}
+
+pub fn doubt_note(roster: Roster, table_doubts: [List<Doubt>]) -> Text? {
+  players = roster.players.count(player => not player.doubts.is_empty())
+  tables = table_doubts.count(found => not found.is_empty())
+  match (players, tables) {
+    (0, 0) => none
+    (_, 0) => "{players.with_noun("player is", "players are")} in doubt."
+    (0, _) => "{tables.with_noun("table is", "tables are")} in doubt."
+    else => "{players.with_noun("player", "players")} and {tables.with_noun("table", "tables")} are in doubt."
+  }
 }
 
 pub fn waiting_note(ratings: Ratings) -> Text? {

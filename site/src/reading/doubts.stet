@@ -1,13 +1,19 @@
 // What the tables leave in doubt. The input can't settle it, so it changes no rating, and the
 // designer is told.
+import ../rules/project { Table }
+import ../rules/steps { Value }
 import ../rules/stints { Row, Stints }
+import ./headers
 import ./repeats { Listed, is_same }
+import ./sheet { Sheet }
 import ./totals
 
 pub table Kind  | remedy: Str {
   counted_twice | "If that's one spell, give both rows the same League."
   odd_total     | "If it's a club, spell out its name. If it's a total, add the missing club row, or correct the minutes."
   two_positions | "Give both rows a Born year: the same one if he's one player, or each his own if they're two."
+  fractions     | "If they're fractions, write them as percentages, such as 90 for 0.9."
+  no_mark       | "Edit the table, choose how such numbers are read, and save it."
 }
 
 pub data Doubt { kind: Kind, sentence: Text }
@@ -61,4 +67,36 @@ fn two_positions(clubs: [Listed]) -> Doubt? {
 fn odd_total(total: Row) -> Doubt {
   sentence = "“{total.label()}” in {total.league} is set aside as a total, but isn't the sum of his club rows."
   Doubt { kind: :odd_total, sentence }
+}
+
+// Each table's doubts. `sheets` has what was read from each.
+pub fn about_tables(tables: [Table], sheets: [Sheet]) -> List<List<Doubt>> {
+  highest = sheets.map(highest_percentages)
+  List.filled_by(tables.size, at => {
+    var found = List<Doubt>()
+    for stat in sheets[at].stats {
+      if (highest[at].get(stat.key) else continue) > steps.one { continue }
+      other = highest.find_where(theirs => (theirs.get(stat.key) else 0) > steps.one) else continue
+      sentence = "Its figures for {stat.name} are all 1 or less, but “{tables[other].title}” has one above 1."
+      found.push(Doubt { kind: :fractions, sentence })
+    }
+
+    if tables[at].mark is none and sheets[at].ambiguous is some(cell) {
+      sentence = "“{cell}” can be read two ways, and no decimal mark has been saved."
+      found.push(Doubt { kind: :no_mark, sentence })
+    }
+
+    found
+  })
+}
+
+// The highest figure of each statistic that's named as a percentage, and has any.
+fn highest_percentages(sheet: Sheet) -> Map<Text, Value> {
+  var highest = Map<Text, Value>()
+  for stat in sheet.stats.filter(stat => headers.is_percentage(stat.key)) {
+    highest[stat.key] =
+      sheet.entries.filter_map(entry => entry.row.cells.get(stat.key)).max() else continue
+  }
+
+  highest
 }

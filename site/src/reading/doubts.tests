@@ -1,3 +1,5 @@
+import ../rules/project { Project }
+import ./numbers { Mark }
 import ./roster { Roster }
 import ./sheet { Sheet }
 
@@ -65,4 +67,31 @@ test "a spell at Tottenham, of another length than the others together, is never
   rows = List.filled_by(spells.size, at => "Club {at},{spells[at] * 90 + at + 1}")
   if rows.is_empty() { return }
   expect kinds(["Top: TOT,{tottenham * 90 + 45}; {rows.join(";")}"]).has(:odd_total)
+}
+
+// The doubts of two tables that have these cells, as in "fractions|".
+fn table_kinds(stat: Str, first: Str, second: Str, mark: Mark? = none) -> Text {
+  var project = Project()
+  for cells in [first, second] {
+    lines = cells.split(' ').list().map(cell => "Ada;90;1;{cell}")
+    project.save_table(none, "Top", "Player;Min;Goals;{stat}\n{lines.join("\n")}", mark: mark)
+  }
+
+  about_tables(project.tables, project.tables.map(table => table.read()))
+    .map(found => found.map(doubt => Text(doubt.kind.name)).join(" "))
+    .join("|")
+}
+
+test "percentages are in doubt if they're all 1 or less, and another table's aren't" {
+  expect table_kinds(each("Pass %", "FG Pct"), "0.9 1 -", "0.5 1.01") == "fractions|"
+  expect table_kinds("Pass %", "50", "0") == "|fractions"
+  expect table_kinds("Pass %", each("0.9 2", "-", ""), "50") == "|"
+  expect table_kinds("Pass %", "0.9", "1") == "|" and table_kinds("xG", "0.9", "50") == "|"
+}
+
+test "a number that can be read two ways is in doubt if its table has no mark" {
+  expect table_kinds("Passes", "1.234 980", "1.25") == "no_mark|"
+  expect table_kinds("Passes", "1,234 0.5", "1234") == "no_mark|"
+  expect table_kinds("Passes", "1.234", "1,234", mark: each(Mark.all)) == "|"
+  expect table_kinds("Pass %", "71.429", "50") == "|"
 }

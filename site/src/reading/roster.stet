@@ -12,7 +12,14 @@ import ./spelling { date_in, tidy, year_in }
 import ./transfers
 
 // `key` comes from the name as shown, and finds last year's rating. `identity` finds an override.
-pub data Player { key key: Text, name: Text, identity: Identity, position: Named, stints: Stints, doubts: List<Doubt> }
+pub data Player {
+  key key: Text,
+  name: Text,
+  identity: Identity,
+  position: Named,
+  stints: Stints,
+  doubts: List<Doubt>,
+}
 
 pub fn Player.clubs(self) -> Text { once_each(@stints.counted.map(row => row.club)).join(", ") }
 pub fn Player.league_names(self) -> List<Text> { once_each(@stints.counted.map(row => row.league)) }
@@ -115,7 +122,12 @@ fn gather(entries: [(Size, Entry)]) -> List<Player> {
     }
 
     if gathered.id is none and not numbers.is_missing(entry.id) { gathered.id = entry.id }
-    gathered.rows.push(Listed { tables: [table], places: [gathered.rows.size], row: entry.row, has_born })
+    gathered.rows.push(Listed {
+      tables: [table],
+      places: [gathered.rows.size],
+      row: entry.row,
+      has_born,
+    })
   }
 
   identities = owners.identities(found.map((key, one) => Known {

@@ -60,7 +60,8 @@ pub fn is_accounted_for(total: Listed, clubs: [Listed], as_read: [Listed]) -> Bo
   minutes = total.row.minutes
   scopes([total]).any(scope => is_within_rounding(club_rows(clubs, scope), minutes))
     or total.tables.any(table => {
-      as_given = clubs.filter_map(club => club.places.first_where(at => as_read[at].tables.has(table)))
+      as_given =
+        clubs.filter_map(club => club.places.first_where(at => as_read[at].tables.has(table)))
       is_within_rounding(as_given.map(at => as_read[at]), minutes)
     })
 }

@@ -1,15 +1,31 @@
 // Whatever the tables leave in doubt, and what to do about it.
 import ../desk
 import ../reading/doubts { Doubt }
+import ../reading/roster { Player }
+import ./paste_dialog { open_paste_dialog }
 import ./plain_table { PlainTable }
 import ./player_sheet { PlayerLink }
 
-data Line { player: Text, name: Text, doubt: Doubt }
+type Subject = table(at: Size) | player(key: Text, name: Text)
+data Line { subject: Subject, doubt: Doubt }
+
+fn lines_of(table_doubts: [List<Doubt>], players: [Player]) -> List<Line> {
+  var lines = List<Line>()
+  for at, found in table_doubts {
+    for doubt in found { lines.push(Line { subject: :table(at), doubt }) }
+  }
+
+  for player in players {
+    for doubt in player.doubts {
+      lines.push(Line { subject: :player(player.key, player.name), doubt })
+    }
+  }
+
+  lines
+}
 
 pub view DoubtList() {
-  live lines = desk.roster.players.flat_map(player => {
-    player.doubts.map(doubt => Line { player: player.key, name: player.name, doubt })
-  })
+  live lines = lines_of(desk.table_doubts, desk.roster.players)
 
   if @lines.is_empty() { return }
   <hgroup>
@@ -19,7 +35,7 @@ pub view DoubtList() {
   <PlainTable
     class="doubts"
     label="In doubt"
-    headings={["Player", "Doubt", "Remedy"]}
+    headings={["Player or table", "Doubt", "Remedy"]}
     row_count={@lines.size}
     first_number={3}
   >
@@ -31,7 +47,16 @@ pub view DoubtList() {
 
 view DoubtCell(line: Line, column: Int) {
   match column {
-    0 => <PlayerLink player={line.player} name={line.name}/>
+    0 => match line.subject {
+      :player(key, name) => <PlayerLink player={key} name={name}/>
+
+      // Two tables may have one title, so this opens the one that's meant.
+      :table(at) => if desk.tables.get(at) is some(table) {
+        <button type="button" class="plain name" on.click={open_paste_dialog(:table(table))}>
+          {table.title}
+        </button>
+      }
+    }
     1 => "{line.doubt.sentence}"
     else => "{line.doubt.kind.remedy}"
   }

@@ -1,5 +1,5 @@
-import test_tabs { BrowserTab, css, role }
-import ../helpers { listed, open_desk, show }
+import test_tabs { BrowserTab, css, open_tab, role }
+import ../helpers { export, listed, open_desk, show }
 import ../rules/project { Project }
 
 with test_tabs
@@ -22,6 +22,19 @@ fn doubted(tab: BrowserTab) -> List<Text> {
   lines
 }
 
+// What the Ratings screen says is in doubt, which the report has to say too.
+fn counted(tab: BrowserTab) -> Text {
+  note = tab.texts(css(".in-doubt")).join("").replace(" See the Tables screen.", "")
+  report = export(tab, "Report")
+  expect if note.is_empty() {
+    not report.contains("in doubt")
+  } else {
+    report.contains("<b>{note}</b>")
+  }
+
+  note
+}
+
 fn correct(tab: BrowserTab, title: Str, field: Str, text: Str) {
   show(tab, "Tables")
   tab.click("Edit {title}")
@@ -39,8 +52,9 @@ test "a table that's pasted under two leagues puts its players in doubt" {
     "{name}|“{club} 2,700” is counted under both Top and Top defence.|If that's one spell, give both rows the same League."
   })
 
+  expect counted(tab) == "3 players are in doubt."
   correct(tab, "Top defence", "League", "Top")
-  expect doubted(tab).is_empty()
+  expect doubted(tab).is_empty() and counted(tab) == ""
 }
 
 test "TOT beside another club is in doubt, until it's spelled out" {
@@ -48,6 +62,7 @@ test "TOT beside another club is in doubt, until it's spelled out" {
   text = "{header}\nAda,FW,TOT,900,6\nAda,FW,CHE,1200,2"
   tab = open_tables([("Top", text)])
   expect tab.texts(css(".players .minutes")) == ["1,200"]
+    and counted(tab) == "1 player is in doubt."
   [line] = doubted(tab) else panic("there's one doubt")
   expect line.starts_with(
     "Ada|“TOT 900” in Top is set aside as a total, but isn't the sum of his club rows.|If it's a club, spell out"
@@ -61,7 +76,7 @@ test "a keeper and a striker of one name are in doubt, until they have years" {
   (keeper, striker) =
     ("{header},Born\nDanilo,GK,Ash,3400,0", "{header},Born\nDanilo,FW,Oak,3000,20")
   tab = open_tables([("Top", keeper), ("Low", striker)])
-  expect listed(tab) == "Danilo 68"
+  expect listed(tab) == "Danilo 68" and counted(tab) == "1 player is in doubt."
   [line] = doubted(tab) else panic("there's one doubt")
   expect line.starts_with(
     "Danilo|He's counted as GK in Top and as FW in Low, and a row has no Born.|Give both rows a Born year"
@@ -71,4 +86,46 @@ test "a keeper and a striker of one name are in doubt, until they have years" {
     correct(tab, "Low", "Table", "{striker},{year}")
     expect listed(tab) == players and doubted(tab).is_empty()
   }
+}
+
+test "a table of fractions is in doubt beside one of percentages" {
+  set_time_limit(120s)
+  low = "Player,Min,Pass %\nCy,900,0.9"
+  tab = open_tables([("Top", "Player,Min,Pass %\nAda,900,50\nBo,900,60"), ("Low", low)])
+  expect listed(tab) == "Bo 77, Ada 68, Cy 59" and counted(tab) == "1 table is in doubt."
+  expect doubted(tab) == [
+    "Low|Its figures for Pass % are all 1 or less, but “Top” has one above 1.|If they're fractions, write them as percentages, such as 90 for 0.9.",
+  ]
+  correct(tab, "Low", "Table", low.replace("0.9", "90"))
+  expect doubted(tab).is_empty() and counted(tab) == ""
+}
+
+test "a table from before marks were kept is in doubt, until it's saved with either" {
+  set_time_limit(120s)
+  tab = open_tables([("Top", "Player,Min,Passes\nAda,900,1.234\nBo,900,980\nCy,900,500")])
+  expect listed(tab) == "Bo 77, Cy 68, Ada 59" and counted(tab) == "1 table is in doubt."
+  expect doubted(tab) == [
+    "Top|“1.234” can be read two ways, and no decimal mark has been saved.|Edit the table, choose how such numbers are read, and save it.",
+  ]
+  show(tab, "Tables")
+  tab.click(css(".doubts .name"))
+  if each(false, true) { tab.type(css(".mark-choice select"), "thousands") }
+  tab.click("Save")
+  expect doubted(tab).is_empty()
+  tab.reload()
+  expect counted(tab) == ""
+}
+
+test "a player or a table with several doubts is counted once" {
+  tab = open_tables([
+    ("Top", "Player,Pos,Club,Min,Pass %\nAda,GK,Ash,900,50\nAda,GK,TOT,1000,50"),
+    ("Low", "Player,Pos,Club,Min,Pass %,Shots\nAda,FW,Ash,900,0.5,1.234"),
+  ])
+  expect doubted(tab).map(line => Text(line.cut('|').0)) == ["Low", "Low", "Ada", "Ada", "Ada"]
+  expect counted(tab) == "1 player and 1 table are in doubt."
+}
+
+test "the invented season has no doubts" {
+  tab = open_tab("/")
+  expect not tab.is_visible(css(".in-doubt")) and doubted(tab).is_empty()
 }

@@ -1,7 +1,7 @@
 // The tabs of the main area.
 import widgets/tabs
 import ../desk
-import ../explaining/story { waiting_note }
+import ../explaining/story { doubt_note, waiting_note }
 import ../rules/columns { max_players }
 import ../sample/sample
 import ./changes_screen { ChangesScreen }
@@ -51,6 +51,9 @@ pub view Screens() {
     }
     if @shown == :ratings and waiting_note(desk.ratings) is some(note) {
       <p class="alert warning waiting">"{note} See the Overrides screen."</p>
+    }
+    if @shown == :ratings and doubt_note(desk.roster, desk.table_doubts) is some(note) {
+      <p class="alert warning in-doubt">"{note} See the Tables screen."</p>
     }
     match @shown {
       :ratings | :changes | :weights if desk.ratings.players.is_empty() => <NoPlayers/>
