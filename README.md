@@ -9,7 +9,7 @@ A web page that turns uneven season statistics into a sports game's ratings, and
 
 It opens on an invented season, with 231 footballers in three leagues.
 
-1. **Paste a table** for each league. It needs columns for Player and Minutes, and can have Position, Club, League, Born and ID. Other columns of numbers are statistics, apart from age, matches played and the like. Check the preview, which says which are taken as rates already, and for which less is better.
+1. **Paste a table** for each league. It needs columns for Player and Minutes, and can have Position, Club, League, Born and ID. Other columns of numbers or dashes are statistics, apart from age, matches played and the like. Check the preview, which says which are taken as rates already, and for which less is better.
 2. **Arrange the steps:** totals to rates, league strength, a pull to the position's average, and a cap on extremes. Each can be tuned, switched off or dragged into another order.
 3. **Weight** the statistics for each position, and choose the **scale and spread**.
 4. **Open a player** to see his workings, or to override his rating.
@@ -43,7 +43,8 @@ A number such as "1.234" or "1,234" can be read two ways, so each table has one 
 
 **An override stays with the player that it was set on, and never goes to one with another year of birth.**
 
-- One that's set on a player who has a Born year belongs to that name and year, whether or not the page shows the year. Where dates tell namesakes of one year apart, it goes by his date, and one that's set then never goes to another date. If nobody has them, it applies to the only player of that name, provided that he has no year. Otherwise it waits.
+- One that's set on a player who has a Born year belongs to that name and year, whether or not the page shows the year. If nobody has them, it applies to the only player of that name, provided that he has no year. Otherwise it waits.
+- Where dates tell namesakes of one year apart, it goes by his date, and one that's set then never goes to another date. One that was set while he was alone, or saved before Born meant its year, can go to a namesake of his year who takes his place.
 - One that's set on a player with no year, or was saved before overrides had years, goes by the name as shown. **So it waits if the page adds a year to his name, and it can go to a namesake who takes his place.** Set it again once he has a year, and it's tied to that.
 - If one of each kind fits a player, the one with the year is used, and the other waits.
 - If two with a year were saved under spellings that are now one player, both wait, until one is removed or he's given another. Of two such with no year, the one with plain spaces is used, or else the first.
@@ -59,7 +60,7 @@ It's proved that:
 - no override is used for two players, and the count of those that wait is the count of those that nobody uses, and
 - namesakes are counted rightly from the names, years and IDs that were read.
 
-Reading those, deciding which rows are one player, and bringing along overrides that were saved under other spellings, are only tested, by hand and on generated histories of tables with and without years, dates and IDs. So is the rest of what IDs decide.
+Reading those, deciding which rows are one player, and bringing along overrides that were saved under other spellings, are only tested, by hand and on generated histories of tables with and without years, dates and IDs. So is the rest of what dates and IDs decide.
 
 **A season total is never counted on top of club rows.** For each statistic, a player is rated on his club rows or on one total, never both. If none of his club rows records it, it comes from the longest total that does, and of those the last pasted, over that row's minutes and at its league's strength. His minutes stay those of his club rows, and his workings say which figures came from a total.
 
@@ -74,7 +75,7 @@ It's proved that if a player has club rows, just those give his minutes, that ea
 
 **Players at different positions are never ranked against each other.** It's proved that a player's calculated rating comes from the figures of those at his position, and nobody else's. Reading his position is only tested, on generated tables. A cell that lists several positions gives the first. Commas and slashes part them, and so does a hyphen where every part has at most three characters, as in "SG-PG". Otherwise a name keeps its hyphens, as "Centre-Back" does. Capitals make no difference.
 
-**Writing a dash for a 0 changes nobody's rating,** in any counted column. This is only tested, on generated tables and the invented season. A dash (-, – or —) is 0 in a statistic that's counted, and the preview says when a table has such dashes, and names any column that has nothing else. In one that's marked "Already a rate" it's not recorded, as an empty cell, "n/a" and "?" are everywhere. A table can't say which it means, so **a dash that stands for "unknown" has to be emptied.** A column is a statistic if its numbers and dashes outnumber its unreadable cells.
+**Writing a dash for a 0 changes nobody's rating,** in any counted column. This is only tested, on generated tables and the invented season. A dash (-, – or —) is 0 in a statistic that's counted, and the preview says when a table has such dashes, and names any column that has nothing else. In one that's marked "Already a rate" it's not recorded, as an empty cell, "n/a" and "?" are everywhere. A table can't say which it means, so **a dash that stands for "unknown" has to be emptied.** A column is a statistic if its numbers and dashes outnumber its unreadable cells. A zero that's written "0,0" or "0%" can also be what shows a new table's decimal mark, or that a column is a rate, and a dash shows neither.
 
 **Only tested:** that the scores are the right numbers (against sums done by hand, and a plain model in floats), that the ratings follow the spread, the explanations, the exports and all that the page draws. The proofs are about runs that finish, and don't rule out a panic. At run time, a saved or opened project is checked against the limits on its scale, ratings and settings, and refused if it breaks one.
 
