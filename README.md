@@ -10,7 +10,7 @@ A web page that turns uneven season statistics into a sports game's ratings, and
 It opens on an invented season, with 231 footballers in three leagues.
 
 1. **Paste a table** for each league. It needs columns for Player and Minutes, and can have Position, Club, League, Born and ID. Other columns of numbers or dashes are statistics, apart from age, matches played and the like. Check the preview, which says which are taken as rates already, and for which less is better.
-2. **Arrange the steps:** totals to rates, league strength, a pull to the position's average, and a cap on extremes. Each can be tuned, switched off or dragged into another order.
+2. **Arrange the steps:** totals to rates, league strength, a pull to the position's average, and a cap on extremes. Each can be tuned, switched off or dragged into another order. "Lean on last year" always comes last, and starts off.
 3. **Weight** the statistics for each position, and choose the **scale and spread**.
 4. **Open a player** to see his workings, or to override his rating.
 5. **Export** a report that has the largest changes from last year and every player's workings, or spreadsheets of the ratings and the changes.
@@ -19,7 +19,24 @@ While a paste dialog has unsaved changes, Escape leaves it open, and Cancel disc
 
 ## How a rating is made
 
-Each statistic runs through the steps, and becomes a percentage of the position's average by minutes played. That comparison comes just before the first pull or cap, or else at the end. A player's score is 100 plus his weighted distances from those averages. Each position is then ranked by score and fitted to the same spread, so an 80 means the same standing for a keeper as for a striker.
+Each statistic runs through the steps, and becomes a percentage of the position's average by minutes played. That comparison comes just before the first pull or cap, or else at the end. A player's score is 100 plus his weighted distances from those averages. Each position is then ranked by score and fitted to the same spread, so an 80 means the same standing for a keeper as for a striker. That gives his *season rating*, which is also his *calculated rating* unless the last step is on.
+
+## Leaning on last year
+
+With "Lean on last year" on, the calculated rating is
+
+    (season rating × his minutes + last year's × worth) ÷ (his minutes + worth)
+
+rounded to the nearest whole number, halves up. The worth is from 90 to 3,600 minutes, and starts at 900. A player with no rating last year keeps his season rating. Nothing is refitted afterwards, and an override still wins. His workings, his explanation and the report give both ratings and the share of each, and the ratings spreadsheet's last column is "Season rating".
+
+**Last year has its own scale.** Start next season records it. For a list that's pasted, or was saved before this, it starts as the project's scale, and Last year's dialog can change it. While the step is on, each of those ratings is brought within that scale, moved in proportion onto this year's and rounded, and the page and the exports show the result.
+
+**Players who didn't play are kept,** while the step is on and there's a table. Anyone in last year's list who's in no table is listed and exported, marked "Did not play", with 0 minutes, last year's rating, and the position that the list gives him, if any.
+
+- He isn't kept if he could be one of this season's players, by having the same name and no differing year of birth, or if the list gives him 0 Minutes. Start next season records minutes and positions, and passes kept players on, so nobody is kept two seasons running.
+- He's in no average, ranking or spread, and changes nobody else's name, override or rating. He has his year after his name if he has a namesake.
+- He can be overridden, and an override that he had applies by the usual rules.
+- The Changes screen has a Keep box for each, which starts ticked. One who isn't kept counts as Gone. The boxes are saved, can be undone, and start afresh each season.
 
 ## The rules, and what's proved
 
