@@ -91,6 +91,7 @@ hgroup p, .hint { margin: 0; color: var(--muted-foreground); font-size: 0.86rem 
   position: sticky;
   top: 3.5rem;
   display: grid;
+  grid-auto-rows: max-content;
   align-content: start;
   gap: 0.75rem;
   height: calc(100dvh - 3.5rem);
@@ -110,6 +111,14 @@ hgroup p, .hint { margin: 0; color: var(--muted-foreground); font-size: 0.86rem 
   padding-block: 0.35rem;
 
   &.off h3 { color: var(--muted-foreground) }
+}
+
+/* It's outside the list that can be dragged, and is drawn like a row of that. */
+.step-lean {
+  padding: 0.6rem 0.75rem 0.6rem 2.5rem;
+  border: 1px solid var(--border);
+  border-radius: var(--radius);
+  background: var(--card);
 }
 
 .step-title {

@@ -94,3 +94,39 @@ pub fn override_cells(tab: BrowserTab) -> Text {
   show(tab, "Overrides")
   tab.texts(css(".override-list td")).filter(cell => not cell.is_empty()).join("|")
 }
+
+pub fn switch_leaning(tab: BrowserTab) { tab.click(role(:switch, "Lean on last year")) }
+
+pub const four_forwards = """
+  Player,Pos,Club,Min,Goals
+  Ada,FW,Ash,2700,18
+  Bo,FW,Ash,900,3
+  Cy,FW,Elm,90,0
+  Di,FW,Elm,1800,2
+  """
+
+// The season ratings are Ada 78, Cy 71, Bo 65 and Di 58. Di is new, and Eve didn't play.
+pub fn leaning_season() -> Project {
+  var project = Project()
+  project.save_table(none, "Top", four_forwards)
+  project.last_year = "Player,Rating\nAda,70\nBo,60\nCy,88\nEve,81"
+  project.recipe.leans = true
+  project
+}
+
+// Edits the table called "Top", and goes back to the ratings.
+pub fn edit_top(tab: BrowserTab, text: Str) {
+  show(tab, "Tables")
+  tab.click("Edit Top")
+  tab.type("Table", text)
+  tab.click("Save")
+  show(tab, "Ratings")
+}
+
+pub fn paste_last_year(tab: BrowserTab, text: Str) {
+  show(tab, "Tables")
+  tab.click("Edit last year's ratings")
+  tab.type("Table", text)
+  tab.click("Save")
+  show(tab, "Ratings")
+}

@@ -20,7 +20,7 @@ pub fn explained(players: [Rated], ratings: Ratings, recipe: Recipe) -> Text {
       player.leagues(),
       "{player.stints.minutes()}",
       "{rated.rating}",
-      "{rated.grade.rating}",
+      "{rated.calculated}",
       rated.last_year.map(rating => "{rating}") else "",
       rated.change().map(change => "{change}") else "",
       story(rated, ratings.groups[rated.group], recipe).join(" "),

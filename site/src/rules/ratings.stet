@@ -28,8 +28,10 @@ pub data Rated {
   place: Size,
   // What he would be rated with no steps, then with the first one, and so on to all of them.
   journey: List<Rating>,
+  // This has his season rating, which the last step turns into the calculated one.
   grade: Grade,
   rank: Int,
+  calculated: Rating,
   // His override, and what it's kept under.
   override: Override?,
   owner: Owner?,
@@ -103,7 +105,7 @@ spec fn has_his_own_rating(rated: Rated, project: Project) -> Bool {
   scale.lowest <= rated.rating <= scale.highest
     and rated.owner == project.owner_in_use(rated.player.identity)
     and match rated.owner {
-      none => rated.override is none and rated.rating == rated.grade.rating
+      none => rated.override is none and rated.rating == rated.calculated
       some(owner) => rated.override is some(override)
         and project.overrides.get(owner) == override
         and rated.rating == min(max(override.rating, scale.lowest), scale.highest)
@@ -188,17 +190,22 @@ fn rate_position(
   var players = List<Rated>()
   for place, player in members {
     (grade, owner) = (grades[place], project.owner_in_use(player.identity))
+    was = last_year.get(player.key)
+    calculated = recipe.calculated(grade.rating, player.stints.minutes(), was)
+    var journey = runs.map(run => run[place].rating)
+    if recipe.leans { journey.push(calculated) }
     players.push(Rated {
       player,
       group,
       place,
-      journey: runs.map(run => run[place].rating),
+      journey,
       grade,
       rank: 1 + grades.count(other => other.points > grade.points),
+      calculated,
       override: project.override_of(owner),
       owner,
-      rating: project.final_rating(owner, grade.rating),
-      last_year: last_year.get(player.key),
+      rating: project.final_rating(owner, calculated),
+      last_year: was,
     })
   }
 

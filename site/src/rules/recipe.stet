@@ -3,7 +3,8 @@ import unicode
 import ../reading/headers
 import ../reading/spelling { tidy }
 import ./columns { Plan, Weight }
-import ./curve { Scale, Spread }
+import ./curve { Rating, Scale, Spread }
+import ./leaning { Worth }
 import ./steps { Minutes, Sense, Step, Strength }
 
 pub table Stage | title: Str        | short: Str {
@@ -12,6 +13,9 @@ pub table Stage | title: Str        | short: Str {
   pull          | "Pull to average" | "Pull"
   cap           | "Cap extremes"    | "Cap"
 }
+
+// The step that follows the fit to the spread. It's no Stage, since it can't be moved.
+pub const lean_title = "Lean on last year"
 
 pub type Order = List<Stage> where it.size == 4, Stage.all.all(stage => it.has(stage))
 pub type RateMinutes = Int where 1 <= it <= 1000, "Give a whole number of minutes, from 1 to 1,000."
@@ -30,6 +34,8 @@ pub data Recipe {
   weights: Map<Text, Map<Text, Weight>> = Map(),
   scale: Scale = Scale { lowest: 1, highest: 99 },
   spread: Spread = Spread { shape: :bell, middle: 683_673, width: 9 },
+  leans: Bool = false,
+  last_year_worth: Worth = 900,
 }
 
 pub fn Recipe.strength(self, league: Str) -> Strength { @strengths.get(league) else 100 }
@@ -68,9 +74,11 @@ pub fn Recipe.switch(edit self, stage: Stage, is_on: Bool) {
 // The stages that are switched on, in order.
 pub fn Recipe.stages(self) -> List<Stage> { @order.filter(stage => @is_on(stage)) }
 
-// What to call each point on a player's way through those stages.
+// What to call each point on a player's way through the steps that are on.
 pub fn Recipe.stop_names(self) -> List<Text> {
-  [Text("Totals")] + @stages().map(stage => Text(stage.short))
+  var names = [Text("Totals")] + @stages().map(stage => Text(stage.short))
+  if @leans { names.push("Lean") }
+  names
 }
 
 // Whether totals are compared with the average before they become rates, which inflates cameos.
@@ -98,4 +106,10 @@ pub fn Recipe.plan(self, stages: [Stage], usual_minutes: Minutes) -> Plan {
     before: all[..split].list(),
     after: all[split..].map(step => if step is :rate(_) { Step.rate(usual_minutes) } else { step }),
   }
+}
+
+// What a season rating comes to after the last step.
+pub fn Recipe.calculated(self, season: Rating, minutes: Int, last_year: Rating?) -> Rating {
+  if not @leans { return season }
+  leaning.leaned(season, minutes, last_year else return season, @last_year_worth)
 }

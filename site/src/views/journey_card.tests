@@ -30,6 +30,6 @@ test "pointing at a line picks its player" {
 
 test "with every step off, there's one stop" {
   tab = open_desk()
-  for step in tab.texts(css(".step h3")) { tab.click(role(:switch, step)) }
+  for step in tab.texts(css(".step:not(.off) h3")) { tab.click(role(:switch, step)) }
   expect tab.texts(css(".journeys .stop")) == ["Totals"]
 }

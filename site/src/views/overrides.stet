@@ -32,7 +32,7 @@ pub view OverrideForm(rated: Rated) {
   <form class="override" on.submit={save()}>
     <label>
       "Set by hand"
-      <input inputmode="numeric" placeholder="{rated.grade.rating}" value={edit @typed}/>
+      <input inputmode="numeric" placeholder="{rated.calculated}" value={edit @typed}/>
     </label>
     <label class="reason">
       "Reason" <input placeholder="Optional, and shown in the export" value={edit @reason}/>
@@ -40,7 +40,7 @@ pub view OverrideForm(rated: Rated) {
     <button class="primary"><Icon name={icons.pin}/>"Override"</button>
     if rated.override is not none {
       <button type="button" on.click={clear(rated.player.identity)}>
-        "Go back to {rated.grade.rating}"
+        "Go back to {rated.calculated}"
       </button>
     }
     if @is_refused {
@@ -125,7 +125,7 @@ view OverrideCell(line: Line, column: Int) {
     }
     1 => "{line.override.reason}"
     2 => "{status(line, desk.roster)}"
-    3 => if line.rated is some(rated) { "{rated.grade.rating}" } else { "–" }
+    3 => if line.rated is some(rated) { "{rated.calculated}" } else { "–" }
     4 => <b>"{line.override.rating}"</b>
     else => <button
       class="ghost icon small"

@@ -2,7 +2,7 @@
 import icons { Icon }
 import extra/sortable { Sortable }
 import ../desk
-import ../rules/recipe { RateMinutes, Stage }
+import ../rules/recipe { RateMinutes, Stage, lean_title }
 import ../words
 import ./slider { Slider }
 
@@ -40,6 +40,7 @@ pub view Pipeline() {
     >
       view row(stage) { <StepCard stage={stage}/> }
     </Sortable>
+    <LeanCard/>
   </aside>
 }
 
@@ -55,15 +56,11 @@ view StepCard(stage: Stage) {
   live place = desk.recipe.stages().find(stage)
 
   <section class="step step-{stage.name}" class.off={@place is none}>
-    <label class="step-title">
-      <h3>{stage.title}</h3>
-      <input
-        type="checkbox"
-        role="switch"
-        checked={@place is not none}
-        on.change={switch_step(stage, checked)}
-      />
-    </label>
+    <StepTitle
+      title={stage.title}
+      is_on={@place is not none}
+      on.switch={switch_step(stage, value)}
+    />
     if @place is some(at) {
       match stage {
         :rate if desk.recipe.has_late_rates() => <p class="hint">
@@ -77,6 +74,13 @@ view StepCard(stage: Stage) {
       <StepEffect at={at}/>
     }
   </section>
+}
+
+view StepTitle(title: Str, is_on: Bool, on.switch: Bool) {
+  <label class="step-title">
+    <h3>{title}</h3>
+    <input type="checkbox" role="switch" checked={is_on} on.change={on.switch(checked)}/>
+  </label>
 }
 
 fn switch_step(stage: Stage, is_on: Bool) {
@@ -173,4 +177,28 @@ view CapSettings() {
     step="10"
     on.slide={set(value)}
   />
+}
+
+view LeanCard() {
+  fn switch(is_on: Bool) { desk.change(project => project.recipe.leans = is_on) }
+  fn set(minutes: Int) {
+    desk.change(project => project.recipe.last_year_worth = minutes, slider: "lean")
+  }
+
+  <section class="step step-lean" class.off={not desk.recipe.leans}>
+    <StepTitle title={lean_title} is_on={desk.recipe.leans} on.switch={switch(value)}/>
+    <p class="hint">"It always comes last, after the fit to the spread."</p>
+    if desk.recipe.leans {
+      <Slider
+        label="Last year is worth"
+        number={desk.recipe.last_year_worth}
+        shown="{desk.recipe.last_year_worth.with_commas()} min"
+        min="90"
+        max="3600"
+        step="10"
+        on.slide={set(value)}
+      />
+      <StepEffect at={desk.recipe.stages().size}/>
+    }
+  </section>
 }

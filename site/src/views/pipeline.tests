@@ -56,8 +56,9 @@ test "steps can be reordered, and a harmful order gets a warning" {
   expect not tab.is_visible(css(".pipeline .alert"))
   tab.focus("Move Totals to rates")
   for key in ["space", "down", "down", "space"] { tab.press(key) }
-  expect tab.texts(css(".step h3"))
-    == ["League strength", "Pull to average", "Totals to rates", "Cap extremes"]
+  expect tab.texts(css(".step h3")) == [
+    "League strength", "Pull to average", "Totals to rates", "Cap extremes", "Lean on last year",
+  ]
   expect tab.is_visible(css(".pipeline .alert"))
   expect listed(tab) == "Cy 74, Bo 62, Ada 50, Gus 50, Di 38, Ed 26"
 }

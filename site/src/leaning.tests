@@ -1,0 +1,86 @@
+// The step that leans each rating on last year's.
+import csv
+import json
+import test_tabs { BrowserTab, css, open_tab, role }
+import ./helpers {
+  edit_top, export, four_forwards, leaning_season, listed, open_desk, open_player, open_saved,
+  paste_last_year, paste_table, switch_leaning,
+}
+import ./rules/project { Project }
+import ./sample/sample
+
+with test_tabs
+
+test "the step starts off, and leans each rating on last year's by his minutes" {
+  set_time_limit(120s)
+  tab = open_desk(Project())
+  paste_table(tab, "Top", four_forwards)
+  paste_last_year(tab, leaning_season().last_year)
+  expect listed(tab) == "Ada 78, Cy 71, Bo 65, Di 58"
+  switch_leaning(tab)
+  expect listed(tab) == "Cy 86, Ada 76, Bo 63, Di 58" and tab.value("Last year is worth") == "900"
+  tab.type("Last year is worth", "2700")
+  tab.reload()
+  expect listed(tab) == "Cy 87, Ada 74, Bo 61, Di 58"
+  switch_leaning(tab)
+  expect listed(tab) == "Ada 78, Cy 71, Bo 65, Di 58"
+}
+
+test "a season total adds no minutes to lean against" {
+  tab = open_desk(leaning_season())
+  moved = four_forwards.replace(
+    "Ada,FW,Ash,2700,18",
+    "Ada,FW,Ash,1800,12\nAda,FW,Elm,900,6\nAda,FW,TOT,2700,18",
+  )
+  edit_top(tab, moved)
+  expect listed(tab) == "Cy 86, Ada 76, Bo 63, Di 58"
+  edit_top(tab, moved.replace("90,0", "90,2"))
+  expect listed(tab) == "Cy 87, Ada 71, Bo 63, Di 58"
+}
+
+test "the step says whom it moves, and is the last stop on the chart and on a player's sheet" {
+  tab = open_desk(leaning_season())
+  expect tab.texts(css(".step-lean .effect")) == ["Moves 3, led by Cy +15"]
+  tab.click(role(:switch, "League strength"))
+  expect tab.texts(css(".step-lean .effect")) == ["Moves 3, led by Cy +15"]
+  expect tab.texts(css(".journeys .stop")) == ["Totals", "Rates", "Pull", "Cap", "Lean"]
+  expect tab.texts(css(".picked text")) == ["58", "58", "71", "71", "86"]
+  open_player(tab, "Ada")
+  expect tab.texts(css(".stops b")) == ["78", "78", "78", "78", "76"]
+}
+
+// A project as the page saved it before it had this step.
+fn saved_before(project: Project) -> Text {
+  (recipe, _) = json.encode(project).cut_text(`,"leans"`)
+  (_, rest) = json.encode(project).cut_text(`,"last_year":`)
+  recipe + `},"last_year":` + (rest else "")
+}
+
+fn exported_rows(tab: BrowserTab) -> List<List<Text>> {
+  csv.rows(export(tab, "Ratings spreadsheet"), ',')[1..].list()
+}
+
+fn number(cell: Str) -> Int { cell.to_int() else panic("it's a number") }
+
+test "the invented season is rated as it was, until the step is switched on" {
+  set_time_limit(120s)
+  tab = if each(true, false) { open_tab("/") } else { open_saved(saved_before(sample.season())) }
+  expect not tab.is_checked(role(:switch, "Lean on last year"))
+  before = exported_rows(tab)
+
+  // The page gave this sum of each rating times its place before it had the step.
+  expect List.filled_by(before.size, i => (i + 1) * number(before[i][5])).sum() == 1_690_134
+  switch_leaning(tab)
+  expect tab.texts(css(".step-lean .effect")) == ["Moves 172, led by Gunnar Nordahl −14"]
+  after = exported_rows(tab)
+  for (name, ratings) in [
+    ("Gunnar Nordahl", "65 to 51"),
+    ("Anton Dray", "86 to 82"),
+    ("Thiago Barragón", "63 to 74"),
+    ("Tico Maravel", "74 to 74"),
+  ] {
+    expect (before + after).filter(row => row[0] == name).map(row => row[5]).join(" to ") == ratings
+  }
+
+  expect after.size == 231 and after.count(row => row[8] != "" and number(row[8]).abs() >= 10) == 13
+}
