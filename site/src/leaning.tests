@@ -49,6 +49,54 @@ test "the step says whom it moves, and is the last stop on the chart and on a pl
   expect tab.texts(css(".stops b")) == ["78", "78", "78", "78", "76"]
 }
 
+test "a player's sheet gives both ratings, and the share of each" {
+  tab = open_desk(leaning_season())
+  for (name, cells, sentence) in [
+    (
+      "Ada",
+      "Season rating|78|2,700|75%|Last year|70|900|25%",
+      "The season rating of 78 counts for 75%, and last year's 70 for 25%, which gives 76.",
+    ),
+    (
+      "Cy",
+      "Season rating|71|90|9%|Last year|88|900|91%",
+      "The season rating of 71 counts for 9%, and last year's 88 for 91%, which gives 86.",
+    ),
+    (
+      "Di",
+      "Season rating|58|1,800|100%|Last year|–|–|0%",
+      "The season rating of 58 counts for 100%, since there's none from last year.",
+    ),
+  ] {
+    open_player(tab, name)
+    expect tab.texts(css(".shares td")).join("|") == cells
+    expect tab.texts(css(".story li")).last() == sentence
+    tab.click("Close")
+  }
+
+  switch_leaning(tab)
+  open_player(tab, "Ada")
+  expect tab.count(css(".shares")) == 0 and not tab.has_text(css(".story"), "last year")
+}
+
+test "the exports give the season rating, and the report has the step in its method" {
+  tab = open_desk(leaning_season())
+  rows = csv.rows(export(tab, "Ratings spreadsheet"), ',')
+  expect rows
+      .filter(row => row[0] is "Player" | "Ada")
+      .map(row => (row[5..9].list() + row[10..]).join("|"))
+    == ["Rating|Calculated|Last year|Change|Born|Season rating", "76|76|70|6||78"]
+  expect rows.any(row => row[9].contains("78 counts for 75%, and last year's 70 for 25%"))
+  expect csv.rows(export(tab, "Changes spreadsheet"), ',')[0].last() == "Born"
+
+  report = export(tab, "Report")
+  expect report.contains("<li>Lean on last year: ") and report.contains("against 900 for last year")
+  expect report.contains("<td>Season rating</td><td>78</td><td>2,700</td><td>75%</td>")
+  expect report.contains("<td>Last year</td><td>70</td><td>900</td><td>25%</td>")
+  switch_leaning(tab)
+  expect not export(tab, "Report").contains("Lean on last year")
+}
+
 // A project as the page saved it before it had this step.
 fn saved_before(project: Project) -> Text {
   (recipe, _) = json.encode(project).cut_text(`,"leans"`)

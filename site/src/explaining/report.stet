@@ -4,9 +4,10 @@ import ../reading/doubts { Doubt }
 import ../reading/last_year { LastYear }
 import ../reading/roster { Roster }
 import ../rules/ratings { Rated, Ratings }
-import ../rules/recipe { Recipe, Stage }
+import ../rules/recipe { Recipe, Stage, lean_title }
 import ../words
 import ./changes { Changes, scale_warning }
+import ./shares { Shares }
 import ./story { doubt_note, story, waiting_note }
 import ./workings { Workings, key_to_marks }
 
@@ -76,6 +77,12 @@ fn method(roster: Roster, recipe: Recipe) -> Html {
   sentences.push(
     "Each position is ranked by score, and fitted to the “{spread.shape.label}” spread around {spread.middle_on(scale)} ± {spread.width_on(scale).to_fixed(1)}, on a scale from {scale.lowest} to {scale.highest}."
   )
+  if recipe.leans {
+    sentences.push(
+      "{lean_title}: that season rating is averaged with last year's, by the player's minutes against {recipe.last_year_worth.with_commas()} for last year. Nothing is refitted afterwards."
+    )
+  }
+
   "<ol>{sentences.map(list_item)}</ol>"
 }
 
@@ -103,9 +110,18 @@ fn player_section(rated: Rated, ratings: Ratings, recipe: Recipe) -> Html {
     <article id="player-{rated.group}-{rated.place}">
     <h3><b>{rated.rating}</b> {player.name} <small>{about.filter(part => not part.is_empty()).join(" · ")}</small></h3>
     <p>{story(rated, group, recipe).join(" ")}</p>
-    <table><tr>{found.headings.map(heading_cell)}</tr>{found.lines.map(line => table_row(line.cells))}</table>
+    {table_of(found.headings, found.lines.map(line => line.cells))}{shares_table(rated, recipe)}
     </article>
     """
+}
+
+fn shares_table(rated: Rated, recipe: Recipe) -> Html {
+  found = Shares.of(rated, recipe) else return ""
+  table_of(shares.headings, found.rows())
+}
+
+fn table_of(headings: [Text], rows: [List<Text>]) -> Html {
+  "<table><tr>{headings.map(heading_cell)}</tr>{rows.map(row => table_row(row))}</table>"
 }
 
 fn list_item(text: Text) -> Html { "<li>{text}</li>" }

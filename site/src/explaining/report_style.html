@@ -8,6 +8,7 @@
   a { color: #0b6b4a }
   p { margin: 0.4rem 0 }
   table { width: 100%; border-collapse: collapse; font-variant-numeric: tabular-nums }
+  table + table { width: auto; min-width: 20rem; margin-top: 0.6rem }
   th, td { padding: 0.2rem 0.4rem; border-bottom: 1px solid #dde3df; text-align: right }
   :is(th, td):first-child { padding-left: 0; text-align: left }
   article { margin-top: 1.6rem; overflow-x: auto; break-inside: avoid }

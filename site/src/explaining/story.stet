@@ -5,6 +5,7 @@ import ../rules/ratings { Group, Rated, Ratings }
 import ../rules/recipe { Recipe }
 import ../rules/stints { Stints }
 import ../words
+import ./shares { Shares }
 import ./workings { Working, Workings }
 
 pub fn story(rated: Rated, group: Group, recipe: Recipe) -> List<Text> {
@@ -13,6 +14,7 @@ pub fn story(rated: Rated, group: Group, recipe: Recipe) -> List<Text> {
     some(standing(rated, group, found.score)),
     strengths(found.lines),
     journey(rated, recipe),
+    lean_note(rated, recipe),
     total_note(rated.player.stints, found.lines),
     override_note(rated),
   ].filter_map(sentence => sentence)
@@ -53,6 +55,13 @@ fn journey(rated: Rated, recipe: Recipe) -> Text? {
 
   if shifts.is_empty() { return none }
   "Raw totals would give {rated.journey[0]}, and the steps move that: {shifts.join(", ")}."
+}
+
+fn lean_note(rated: Rated, recipe: Recipe) -> Text? {
+  found = try Shares.of(rated, recipe)
+  season = "The season rating of {found.season} counts for {found.percent}%"
+  was = found.last_year else return "{season}, since there's none from last year."
+  "{season}, and last year's {was} for {100 - found.percent}%, which gives {rated.calculated}."
 }
 
 // What became of a season total, if he has one.

@@ -55,7 +55,7 @@ test "a player is compared with his own last rating, or with no years, his name'
 ) {
   before = rate(was, LastYear {})
   text = if is_exported {
-    spreadsheets.explained(before.players, before, Project().recipe)
+    spreadsheets.of_ratings(before, Project().recipe)
   } else {
     spreadsheets.bare(before.players)
   }

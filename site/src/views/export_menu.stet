@@ -4,7 +4,6 @@ import widgets/menus { Menu, MenuItem }
 import ../desk
 import ../explaining/report { report }
 import ../explaining/spreadsheets
-import ../rules/ratings { Rated }
 
 pub view ExportMenu() {
   <Menu class="export" popup_class="choices" disabled={desk.ratings.players.is_empty()}>
@@ -13,14 +12,11 @@ pub view ExportMenu() {
       <b>"Report"</b>
       <small>"The largest changes and every player's workings, to read or print"</small>
     </MenuItem>
-    <MenuItem on.click={download_sheet(desk.ratings.players, "ratings.csv")}>
+    <MenuItem on.click={download_ratings()}>
       <b>"Ratings spreadsheet"</b>
       <small>"A row for each player, with the reasons for the rating"</small>
     </MenuItem>
-    <MenuItem
-      disabled={desk.last_year.ratings.is_empty()}
-      on.click={download_sheet(desk.ratings.movers(), "changes.csv")}
-    >
+    <MenuItem disabled={desk.last_year.ratings.is_empty()} on.click={download_changes()}>
       <b>"Changes spreadsheet"</b><small>"Everyone who moved since last year, largest first"</small>
     </MenuItem>
   </Menu>
@@ -31,6 +27,10 @@ fn download_report() {
   Files.download(File([html.text()], "ratings-report.html"))
 }
 
-fn download_sheet(players: [Rated], name: Str) {
-  Files.download(File([spreadsheets.explained(players, desk.ratings, desk.recipe)], name))
+fn download_ratings() {
+  Files.download(File([spreadsheets.of_ratings(desk.ratings, desk.recipe)], "ratings.csv"))
+}
+
+fn download_changes() {
+  Files.download(File([spreadsheets.of_changes(desk.ratings, desk.recipe)], "changes.csv"))
 }

@@ -2,6 +2,7 @@
 import icons { Icon }
 import widgets/dialog
 import ../desk
+import ../explaining/shares { Shares }
 import ../explaining/story { story }
 import ../explaining/workings { Workings }
 import ../rules/ratings { Group, Rated }
@@ -49,6 +50,7 @@ pub view PlayerSheet() {
           <OverrideForm rated={rated} key={rated.override}/>
         </section>
         <Score rated={rated} group={group}/>
+        <Leaning rated={rated}/>
         <Rows rated={rated} group={group}/>
       </div>
     </dialog.Sheet>
@@ -110,6 +112,15 @@ view Score(rated: Rated, group: Group) {
       />
       <p class="hint">{workings.key_to_marks}</p>
     }
+  </section>
+}
+
+view Leaning(rated: Rated) {
+  found = Shares.of(rated, desk.recipe) else return
+
+  <section>
+    <h3>"Leaning on last year gives {rated.calculated}"</h3>
+    <TextTable class="shares" label="Shares" headings={shares.headings} rows={found.rows()}/>
   </section>
 }
 
