@@ -130,3 +130,18 @@ pub fn paste_last_year(tab: BrowserTab, text: Str) {
   tab.click("Save")
   show(tab, "Ratings")
 }
+
+// A project with no overrides, as the page saved it before it could lean on last year.
+pub fn saved_without_leaning(project: Project) -> Text {
+  saved = json.encode(project)
+  [
+    `{"stet_version":3,"recipe":` + between(saved, `"recipe":`, `,"leans"`) + "}",
+    `"last_year":` + json.encode(project.last_year),
+    `"tables":` + between(saved, `"tables":`, `,"overrides"`),
+    `"overrides":[]}`,
+  ].join(",")
+}
+
+fn between(text: Str, start: Str, end: Str) -> Str {
+  (text.cut_text(start).1 else panic("it's saved")).cut_text(end).0
+}

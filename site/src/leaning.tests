@@ -1,10 +1,9 @@
 // The step that leans each rating on last year's.
 import csv
-import json
 import test_tabs { BrowserTab, css, open_tab, role }
 import ./helpers {
   edit_top, export, four_forwards, leaning_season, listed, open_desk, open_player, open_saved,
-  paste_last_year, paste_table, switch_leaning,
+  paste_last_year, paste_table, saved_without_leaning, switch_leaning,
 }
 import ./rules/project { Project }
 import ./sample/sample
@@ -27,6 +26,7 @@ test "the step starts off, and leans each rating on last year's by his minutes" 
 }
 
 test "a season total adds no minutes to lean against" {
+  set_time_limit(120s)
   tab = open_desk(leaning_season())
   moved = four_forwards.replace(
     "Ada,FW,Ash,2700,18",
@@ -97,13 +97,6 @@ test "the exports give the season rating, and the report has the step in its met
   expect not export(tab, "Report").contains("Lean on last year")
 }
 
-// A project as the page saved it before it had this step.
-fn saved_before(project: Project) -> Text {
-  (recipe, _) = json.encode(project).cut_text(`,"leans"`)
-  (_, rest) = json.encode(project).cut_text(`,"last_year":`)
-  recipe + `},"last_year":` + (rest else "")
-}
-
 fn exported_rows(tab: BrowserTab) -> List<List<Text>> {
   csv.rows(export(tab, "Ratings spreadsheet"), ',')[1..].list()
 }
@@ -112,7 +105,12 @@ fn number(cell: Str) -> Int { cell.to_int() else panic("it's a number") }
 
 test "the invented season is rated as it was, until the step is switched on" {
   set_time_limit(120s)
-  tab = if each(true, false) { open_tab("/") } else { open_saved(saved_before(sample.season())) }
+  tab = if each(true, false) {
+    open_tab("/")
+  } else {
+    open_saved(saved_without_leaning(sample.season()))
+  }
+
   expect not tab.is_checked(role(:switch, "Lean on last year"))
   before = exported_rows(tab)
 

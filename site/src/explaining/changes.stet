@@ -1,7 +1,7 @@
 // How this season's ratings differ from last year's.
 import ../reading/last_year { LastYear }
-import ../rules/curve { Scale }
 import ../rules/ratings { Rated, Ratings }
+import ../rules/recipe { Recipe }
 
 // The page and the report each list this many rises, and this many falls.
 const most_listed = 10
@@ -24,7 +24,9 @@ pub fn Changes.of(ratings: Ratings, last_year: LastYear) -> Changes {
 pub fn Changes.largest_rises(self) -> [Rated] { @up.first_items(most_listed) }
 pub fn Changes.largest_falls(self) -> [Rated] { @down.first_items(most_listed) }
 
-pub fn scale_warning(last_year: LastYear, scale: Scale) -> Text? {
-  if last_year.ratings.all((_, rating) => scale.has(rating)) { return none }
+// While the last step is on, last year's ratings have been moved onto this scale.
+pub fn scale_warning(last_year: LastYear, recipe: Recipe) -> Text? {
+  scale = recipe.scale
+  if recipe.leans or last_year.ratings.all((_, rating) => scale.has(rating)) { return none }
   "Some of last year's ratings are outside {scale.lowest} to {scale.highest}, so the changes may only reflect a change of scale."
 }

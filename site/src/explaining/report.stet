@@ -3,6 +3,8 @@ import markup
 import ../reading/doubts { Doubt }
 import ../reading/last_year { LastYear }
 import ../reading/roster { Roster }
+import ../rules/curve { Scale }
+import ../rules/project { Project }
 import ../rules/ratings { Rated, Ratings }
 import ../rules/recipe { Recipe, Stage, lean_title }
 import ../words
@@ -16,10 +18,11 @@ const style: Html = embed "report_style.html"
 pub fn report(
   ratings: Ratings,
   roster: Roster,
-  recipe: Recipe,
+  project: Project,
   last_year: LastYear,
   table_doubts: [List<Doubt>],
 ) -> Html {
+  recipe = project.recipe
   """
     <!doctype html>
     <html lang="en">
@@ -33,7 +36,7 @@ pub fn report(
     <h2>Largest changes from last year</h2>
     {changes_section(ratings, recipe, last_year)}
     <h2>Method</h2>
-    {method(roster, recipe)}
+    {method(roster, recipe, project.last_year_scale)}
     <h2>Every player</h2>
     <p>{key_to_marks}</p>
     {ratings.players.map(rated => player_section(rated, ratings, recipe))}
@@ -51,7 +54,7 @@ fn changes_section(ratings: Ratings, recipe: Recipe, last_year: LastYear) -> Htm
   found = Changes.of(ratings, last_year)
   """
     <p>{found.up.size} up, {found.down.size} down, {found.unchanged} unchanged, {found.new} new and {found.gone} gone.
-    {scale_warning(last_year, recipe.scale) else ""}</p>
+    {scale_warning(last_year, recipe) else ""}</p>
     <div class="changes">{movers("Rises", found.largest_rises())}{movers("Falls", found.largest_falls())}</div>
     """
 }
@@ -68,7 +71,7 @@ fn movers(title: Str, players: [Rated]) -> Html {
   "<div><h3>{title}</h3><table><tr><th>Player<th>Last year<th>Now<th>Change</tr>{rows}</table></div>"
 }
 
-fn method(roster: Roster, recipe: Recipe) -> Html {
+fn method(roster: Roster, recipe: Recipe, last_scale: Scale) -> Html {
   (scale, spread) = (recipe.scale, recipe.spread)
   var sentences = recipe.stages().map(stage => "{stage.title}: {setting(stage, roster, recipe)}.")
   sentences.push(
@@ -79,7 +82,7 @@ fn method(roster: Roster, recipe: Recipe) -> Html {
   )
   if recipe.leans {
     sentences.push(
-      "{lean_title}: that season rating is averaged with last year's, by the player's minutes against {recipe.last_year_worth.with_commas()} for last year. Nothing is refitted afterwards."
+      "{lean_title}: that season rating is averaged with last year's, by the player's minutes against {recipe.last_year_worth.with_commas()} for last year. Last year's ratings are first moved in proportion from their own scale, {last_scale.lowest} to {last_scale.highest}. Nothing is refitted afterwards."
     )
   }
 

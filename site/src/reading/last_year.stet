@@ -53,6 +53,12 @@ pub fn LastYear.read(text: Str) -> LastYear {
 
 fn rating_in(cell: Str) -> Rating? { Rating.of(try cell.to_int()) }
 
+// Whether this is an earlier list with corrections, and not a new one that's pasted over it.
+pub fn LastYear.is_edit_of(self, earlier: LastYear) -> Bool {
+  shared = @ratings.count((past, rating) => earlier.ratings.get(past) == rating)
+  shared > 0 and 2 * shared >= min(@ratings.size, earlier.ratings.size)
+}
+
 // Each player's rating last year, by his key. It's the one that has his name and year, or else the
 // only one that could be his, if it couldn't be anyone else's.
 pub fn LastYear.by_player(self, players: [Identity]) -> Map<Text, Rating> {

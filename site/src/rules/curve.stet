@@ -6,6 +6,13 @@ pub type Rating = Int where 0 <= it <= 1000, "A rating is a whole number from 0 
 
 pub data Scale { lowest: Rating, highest: Rating } where lowest < highest
 
+// Reads the two ends, as they were typed.
+pub fn Scale.read(first: Str, last: Str) -> Scale? {
+  lowest = try Rating.of(try first.trim().to_int())
+  highest = try Rating.of(try last.trim().to_int())
+  if lowest < highest { Scale { lowest, highest } } else { none }
+}
+
 pub fn Scale.span(self) -> Int { @highest - @lowest }
 pub fn Scale.has(self, rating: Int) -> Bool { @lowest <= rating <= @highest }
 

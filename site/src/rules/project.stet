@@ -3,7 +3,8 @@
 import json { Json }
 import ../reading/numbers { Mark }
 import ../reading/sheet { Sheet }
-import ./curve { Rating }
+import ./curve { Rating, Scale }
+import ./leaning
 import ./owners { Birth, Identity, Owner }
 import ./recipe { Recipe }
 import ./upgrades
@@ -20,6 +21,7 @@ pub data Override { name: Text, rating: Rating, reason: Text }
 pub type Project {
   pub recipe: Recipe,
   pub last_year: Text,
+  pub last_year_scale: Scale,
   pub readonly tables: List<Table>,
   pub readonly overrides: Map<Owner, Override>,
 }
@@ -30,9 +32,30 @@ pub type Project {
 
 pub Project is Json {
   is_saved = true
-  version = 3
-  fn upgrade(take old: ProjectV2) -> Project {
+  version = 4
+  fn upgrade(take old: ProjectV3) -> Project {
     Project {
+      last_year_scale: old.recipe.scale,
+      recipe: old.recipe,
+      last_year: old.last_year,
+      tables: old.tables,
+      overrides: old.overrides,
+    }
+  }
+}
+
+// A project from when last year had no scale of its own.
+data ProjectV3 {
+  recipe: Recipe,
+  last_year: Text,
+  tables: List<Table>,
+  overrides: Map<Owner, Override>,
+}
+
+pub ProjectV3 is Json {
+  version = 3
+  fn upgrade(take old: ProjectV2) -> ProjectV3 {
+    ProjectV3 {
       overrides: upgrades.respelled_overrides(old.overrides, old.tables),
       recipe: upgrades.respelled_recipe(old.recipe),
       last_year: old.last_year,
@@ -72,7 +95,8 @@ data ProjectV1 {
 pub ProjectV1 is Json
 
 pub fn Project.new() -> Project {
-  Project { recipe: Recipe {}, last_year: "", tables: [], overrides: Map() }
+  recipe = Recipe {}
+  Project { last_year_scale: recipe.scale, recipe, last_year: "", tables: [], overrides: Map() }
 }
 
 // Replaces the table that was opened for editing. If there's none, or another tab has changed or
@@ -95,8 +119,13 @@ pub fn Project.remove_table(edit self, id: Int) { @tables.retain(table => table.
 
 // Makes these ratings last year's, and clears the tables for the new season's.
 pub fn Project.start_next_season(edit self, ratings: Str) {
-  @last_year = ratings
+  (@last_year, @last_year_scale) = (ratings, @recipe.scale)
   @tables.clear()
+}
+
+// A rating from last year's list, as it's shown, compared and leaned on.
+pub fn Project.last_rating(self, listed: Rating) -> Rating {
+  if @recipe.leans { leaning.rescaled(listed, @last_year_scale, @recipe.scale) } else { listed }
 }
 
 // Whose override a player has, or none if he's left to his calculated rating. One with a year comes

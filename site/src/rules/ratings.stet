@@ -190,7 +190,7 @@ fn rate_position(
   var players = List<Rated>()
   for place, player in members {
     (grade, owner) = (grades[place], project.owner_in_use(player.identity))
-    was = last_year.get(player.key)
+    was = last_year.get(player.key).map(listed => project.last_rating(listed))
     calculated = recipe.calculated(grade.rating, player.stints.minutes(), was)
     var journey = runs.map(run => run[place].rating)
     if recipe.leans { journey.push(calculated) }

@@ -26,7 +26,7 @@ pub view ChangesScreen() {
     return
   }
 
-  if scale_warning(desk.last_year, desk.scale) is some(warning) {
+  if scale_warning(desk.last_year, desk.recipe) is some(warning) {
     <p class="alert warning">{warning}</p>
   }
   <dl class="stats">

@@ -8,8 +8,9 @@ import ../desk
 import ../reading/last_year { LastYear }
 import ../reading/numbers { Mark }
 import ../reading/sheet { Named, Sheet }
+import ../rules/curve { Scale }
 import ../rules/project { Table }
-import ../rules/recipe { Recipe }
+import ../rules/recipe { Recipe, lean_title }
 import ../sample/sample
 
 pub type Target = new_table | table(Table) | last_year
@@ -80,10 +81,11 @@ fn preview_table(sheet: Sheet, saved: Recipe) -> Preview {
 
 fn names_of(stats: [Named]) -> Text { stats.map(stat => stat.name).join(", ") }
 
-fn preview_last_year(text: Str) -> Preview {
-  if text.is_blank() { return :blank }
-  found = LastYear.read(text) catch e { return :unreadable(e.reason) }
-  :readable(["{found.ratings.size.with_noun("rating", "ratings")}."], found.notes)
+// The list is none if the text can't be read.
+fn try_last_year(text: Str) -> (Preview, LastYear?) {
+  if text.is_blank() { return (:blank, none) }
+  found = LastYear.read(text) catch e { return (:unreadable(e.reason), none) }
+  (:readable(["{found.ratings.size.with_noun("rating", "ratings")}."], found.notes), found)
 }
 
 // A table that was saved with no mark is read by the guess, which then has to outlast the edit.
@@ -160,17 +162,31 @@ view MarkChoice(cell: Str, mark: Mark, on.choose: Mark) {
 view LastYearForm() {
   var as_opened = desk.project.last_year
   var text = desk.project.last_year
+  // The ends of its scale, once either has been typed.
+  var typed: (Text, Text)? = none
 
-  live preview = preview_last_year(@text)
+  live tried = try_last_year(@text)
+  live preview = @tried.0
+
+  // A corrected list keeps its scale, and a new one starts with the project's.
+  live is_edit = (@tried.1 else desk.last_year).is_edit_of(desk.last_year)
+  live offered = if @is_edit { desk.project.last_year_scale } else { desk.scale }
+  live ends = @typed else ("{@offered.lowest}", "{@offered.highest}")
+  live scale = Scale.read(@ends.0, @ends.1)
+  live can_save = @preview is not :unreadable(_) and @scale is not none
 
   fn save() {
-    if @preview is :unreadable(_) { return }
-    pasted = @text
-    desk.change(project => project.last_year = copy pasted)
+    if not @can_save { return }
+    (pasted, chosen) = (@text, @scale else return)
+    desk.change(project => {
+      project.last_year = copy pasted
+      if not pasted.is_blank() { project.last_year_scale = chosen }
+    })
+
     @target = none
   }
 
-  <FormDialog has_changes={@text != @as_opened} on.save={save()}>
+  <FormDialog has_changes={@text != @as_opened or @scale != @offered} on.save={save()}>
     <h2>"Last year's ratings"</h2>
     <PasteBox
       text={edit @text}
@@ -178,8 +194,43 @@ view LastYearForm() {
       example="Player,Rating\nAda Roe,78"
       help="It needs columns for Player and Rating, and Born tells namesakes apart. Last year's exported spreadsheet has all three."
     />
-    <Buttons can_save={@preview is not :unreadable(_)}/>
+    <LastScaleFields ends={@ends} on.type={@typed = value}/>
+    <LastScaleNote scale={@scale} list={@tried.1}/>
+    <Buttons can_save={@can_save}/>
   </FormDialog>
+}
+
+view LastScaleFields(ends: (Text, Text), on.type: (Text, Text)) {
+  <div class="inline" role="group" aria-label="Last year's scale">
+    "Last year's scale"
+    <input
+      inputmode="numeric"
+      aria-label="Last year's lowest rating"
+      value={ends.0}
+      on.input={on.type((value, ends.1))}
+    />
+    "to"
+    <input
+      inputmode="numeric"
+      aria-label="Last year's highest rating"
+      value={ends.1}
+      on.input={on.type((ends.0, value))}
+    />
+  </div>
+}
+
+view LastScaleNote(scale: Scale?, list: LastYear?) {
+  if scale is some(own) {
+    outside = list?.ratings.count((_, rating) => not own.has(rating)) else 0
+    <p class="hint scale-note">
+      "While “{lean_title}” is on, these ratings are moved from that scale onto this year's."
+      if outside > 0 {
+        <b>" {outside.with_noun("is", "are")} outside it, and will count as its nearer end."</b>
+      }
+    </p>
+  } else {
+    <p class="problem" role="alert">"Give two whole numbers from 0 to 1,000, the lower one first."</p>
+  }
 }
 
 view PasteBox(edit text: Text, preview: Preview, example: Str, help: Str) {

@@ -1,6 +1,6 @@
 // The scale and the spread that the designer wants, over a chart of what the ratings came to.
 import ../desk
-import ../rules/curve { Curve, Rating, Scale, Shape }
+import ../rules/curve { Curve, Scale, Shape }
 import ../rules/histogram { Bar }
 import ../rules/steps { one }
 import ./slider { Slider }
@@ -104,7 +104,7 @@ view ScaleFields() {
   }
 
   fn save() {
-    typed = read_scale(@lowest, @highest)
+    typed = Scale.read(@lowest, @highest)
     @is_refused = typed is none
     if typed is some(scale) { desk.change(project => project.recipe.scale = scale) }
   }
@@ -125,12 +125,6 @@ view ScaleFields() {
       "The scale is still {desk.scale.lowest} to {desk.scale.highest}. Give two whole numbers from 0 to 1,000, the lower one first."
     </p>
   }
-}
-
-fn read_scale(first: Str, last: Str) -> Scale? {
-  lowest = try Rating.of(try first.trim().to_int())
-  highest = try Rating.of(try last.trim().to_int())
-  if lowest < highest { Scale { lowest, highest } } else { none }
 }
 
 view SpreadSliders() {

@@ -1,0 +1,102 @@
+// Last year's own scale.
+import csv
+import test_tabs { BrowserTab, css }
+import ./helpers {
+  choose, export, four_forwards, leaning_season, listed, open_desk, open_player, open_saved,
+  paste_last_year, paste_table, saved_without_leaning, show, small_season, switch_leaning,
+}
+
+with test_tabs
+
+fn set_highest(tab: BrowserTab, rating: Str) {
+  tab.type("Highest rating", rating)
+  tab.press("enter")
+}
+
+fn open_last_year(tab: BrowserTab) {
+  show(tab, "Tables")
+  tab.click("Edit last year's ratings")
+}
+
+fn own_scale(tab: BrowserTab) -> Text {
+  "{tab.value("Last year's lowest rating")} to {tab.value("Last year's highest rating")}"
+}
+
+// Last year's ratings as they're exported, in order of name.
+fn last_ratings(tab: BrowserTab) -> Text {
+  rows = csv.rows(export(tab, "Ratings spreadsheet"), ',')[1..].filter(row => row[7] != "")
+  rows.map(row => "{row[0]} {row[7]}").sorted().join(", ")
+}
+
+fn warns_of_the_scale(tab: BrowserTab) -> Bool {
+  show(tab, "Changes")
+  is_shown = tab.has_text(css(".screen"), "are outside 1 to")
+  expect export(tab, "Report").contains("are outside 1 to") == is_shown
+  show(tab, "Ratings")
+  is_shown
+}
+
+test "while the step is on, last year's ratings are moved onto this year's scale" {
+  set_time_limit(120s)
+  tab = open_desk(leaning_season())
+  set_highest(tab, "20")
+  expect last_ratings(tab) == "Ada 14, Bo 12, Cy 18" and not warns_of_the_scale(tab)
+  expect listed(tab) == "Cy 18, Ada 16, Bo 13, Di 12"
+  expect export(tab, "Report").contains("from their own scale, 1 to 99.")
+  open_player(tab, "Ada")
+  expect tab.texts(css(".since")) == ["Last year 14 +2"]
+  tab.click("Close")
+  switch_leaning(tab)
+  expect last_ratings(tab) == "Ada 70, Bo 60, Cy 88" and warns_of_the_scale(tab)
+  switch_leaning(tab)
+  set_highest(tab, "99")
+  expect listed(tab) == "Cy 86, Ada 76, Bo 63, Di 58"
+}
+
+test "the dialog changes last year's scale, and a rating outside it counts as the nearer end" {
+  set_time_limit(120s)
+  tab = open_desk(leaning_season())
+  open_last_year(tab)
+  tab.type("Last year's highest rating", "1")
+  expect tab.is_disabled("Save")
+  tab.type("Last year's lowest rating", "65")
+  tab.type("Last year's highest rating", "85")
+  expect tab.has_text(css(".scale-note"), "2 are outside it")
+  tab.press("escape")
+  tab.click("Save")
+  tab.reload()
+  expect last_ratings(tab) == "Ada 26, Bo 1, Cy 99"
+  expect listed(tab) == "Cy 96, Ada 65, Di 58, Bo 33"
+}
+
+test "a corrected list keeps its scale, and a new one starts with the project's" {
+  set_time_limit(120s)
+  tab = open_desk(leaning_season())
+  set_highest(tab, "20")
+  paste_last_year(tab, leaning_season().last_year.replace("Bo,60", "Bo,99"))
+  expect last_ratings(tab) == "Ada 14, Bo 20, Cy 18"
+  if each(true, false) { paste_last_year(tab, "") }
+  paste_last_year(tab, "Player,Rating\nAda,15\nBo,10\nCy,20")
+  expect last_ratings(tab) == "Ada 15, Bo 10, Cy 20"
+  set_highest(tab, "99")
+  expect last_ratings(tab) == "Ada 73, Bo 47, Cy 99"
+}
+
+test "Start next season records the scale" {
+  set_time_limit(120s)
+  tab = open_desk(leaning_season())
+  set_highest(tab, "20")
+  choose(tab, "Start next season")
+  tab.click("Start")
+  paste_table(tab, "Top", four_forwards)
+  set_highest(tab, "99")
+  expect last_ratings(tab) == "Ada 78, Bo 63, Cy 89, Di 58"
+}
+
+test "a list that was already saved has the scale that its project had" {
+  tab = open_saved(saved_without_leaning(small_season()))
+  set_highest(tab, "20")
+  tab.reload()
+  open_last_year(tab)
+  expect own_scale(tab) == "0 to 100"
+}
