@@ -5,6 +5,7 @@ import ../rules/curve { Rating }
 import ../rules/owners { Identity }
 import ./grid { Grid, Unreadable }
 import ./numbers
+import ./sheet { first_position }
 import ./spelling { year_in }
 
 // Someone who was rated. `name` is a key, without the year that the page may have added to it.
@@ -21,13 +22,21 @@ fn Past.could_be(self, other: Past) -> Bool {
   year_in(a) == year_in(b)
 }
 
-pub data LastYear { ratings: Map<Past, Rating> = Map(), notes: List<Text> = [] }
+// What the list says of him besides his rating. `name` is as it's written.
+pub data PastPlayer { past: Past, name: Text, position: Text, has_no_minutes: Bool }
+
+pub data LastYear {
+  ratings: Map<Past, Rating> = Map(),
+  players: List<PastPlayer> = [],
+  has_born_column: Bool = false,
+  notes: List<Text> = [],
+}
 
 pub fn LastYear.read(text: Str) -> LastYear {
   table = Grid.read(text)
   (player_at, rating_at) = (table.required(:player), table.required(:rating))
   born_at = table.column(:born)
-  var found = LastYear { notes: table.notes }
+  var found = LastYear { has_born_column: born_at is not none, notes: table.notes }
   for line in table.lines {
     (name, cell) = (csv.unescape_formula(line.name(player_at)), line.cell(rating_at))
     rating = rating_in(cell) else {
@@ -41,6 +50,12 @@ pub fn LastYear.read(text: Str) -> LastYear {
       found.notes.push("Line {line.number} is left out, because {name} is listed already.")
     } else {
       found.ratings[key] = rating
+      found.players.push(PastPlayer {
+        past: key,
+        name,
+        position: first_position(csv.unescape_formula(line.name(table.column(:position)))),
+        has_no_minutes: is_zero(line.cell(table.column(:minutes))),
+      })
     }
   }
 
@@ -53,18 +68,26 @@ pub fn LastYear.read(text: Str) -> LastYear {
 
 fn rating_in(cell: Str) -> Rating? { Rating.of(try cell.to_int()) }
 
+// A dash is 0, as it is in a season's table, but an empty cell doesn't say.
+fn is_zero(minutes: Str) -> Bool { numbers.is_dash(minutes) or numbers.read_minutes(minutes) == 0 }
+
 // Whether this is an earlier list with corrections, and not a new one that's pasted over it.
 pub fn LastYear.is_edit_of(self, earlier: LastYear) -> Bool {
   shared = @ratings.count((past, rating) => earlier.ratings.get(past) == rating)
   shared > 0 and 2 * shared >= min(@ratings.size, earlier.ratings.size)
 }
 
-// Each player's rating last year, by his key. It's the one that has his name and year, or else the
-// only one that could be his, if it couldn't be anyone else's.
+// Each player's rating last year, by his key.
 pub fn LastYear.by_player(self, players: [Identity]) -> Map<Text, Rating> {
+  Map.of_pairs(@matches(players).map((key, past) => (key, @ratings[past])))
+}
+
+// Who each player was last year, by his key. It's the one who has his name and year, or else the
+// only one who could be him, if that couldn't be anyone else.
+pub fn LastYear.matches(self, players: [Identity]) -> Map<Text, Past> {
   today = players.map(player => Past(player.shown, player.born()))
   (was_named, is_named) = (by_name(@ratings.keys()), by_name(today))
-  var found = Map<Text, Rating>(), taken = Set<Past>()
+  var found = Map<Text, Past>(), taken = Set<Past>()
   for at, player in players {
     past = listings(player).first_where(listing => @ratings.has(listing)) else {
       candidate = only_match(today[at], was_named) else continue
@@ -72,7 +95,7 @@ pub fn LastYear.by_player(self, players: [Identity]) -> Map<Text, Rating> {
       candidate
     }
 
-    if taken.add(past) { found[player.shown] = @ratings[past] }
+    if taken.add(past) { found[player.shown] = past }
   }
 
   found

@@ -37,7 +37,8 @@ pub type Roster {
   pub readonly leagues: List<Named>,
   pub readonly positions: List<Named>,
   pub readonly repeats: Int,
-  pub readonly rows_left_out: Size,
+  // The rows that are past the limit, and so aren't rated.
+  pub readonly left_out: List<Entry>,
 }
   // Each player's position is listed, and none is listed twice.
   claim every player in @players {
@@ -58,7 +59,7 @@ pub fn Roster.of(sheets: [Sheet]) -> Roster {
     for entry in sheet.entries { entries.push((table, entry)) }
   }
 
-  rows_left_out = max(entries.size - max_players, 0)
+  left_out = entries[min(max_players, entries.size)..].map(((_, entry)) => entry)
   entries.truncate(max_players)
 
   var players = gather(entries)
@@ -76,7 +77,7 @@ pub fn Roster.of(sheets: [Sheet]) -> Roster {
     leagues,
     positions,
     repeats: entries.size - players.sum(player => player.stints.row_count()),
-    rows_left_out,
+    left_out,
   }
 }
 

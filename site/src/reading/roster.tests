@@ -89,7 +89,7 @@ test "a player's position is that of his longest row" {
 test "rows past the limit are left out, and counted" {
   text = "{header}\n" + List.filled_by(5003, i => "Player {i},FW,Ash,90,1").join("\n")
   found = roster([("Coast", text)])
-  expect (found.players.size, found.rows_left_out) == (5000, 3)
+  expect (found.players.size, found.left_out.size) == (5000, 3)
 }
 
 test "a hyphenated position is one position, in capitals or not" {

@@ -222,7 +222,7 @@ fn read_entry(
 }
 
 // "FW,MF" and "SG-PG" list the main position first, but "Centre-Back" is one name.
-fn first_position(cell: Str) -> Text {
+pub fn first_position(cell: Str) -> Text {
   if numbers.is_missing(cell) { return "" }
   (first, _) = cell.replace("/", ",").cut(',')
   is_list = first.split('-').all(part => unicode.grapheme_count(unicode.trim(part)) <= 3)

@@ -44,9 +44,9 @@ pub view Screens() {
         "Your saved project couldn't be read, so this is the invented season."
       </p>
     }
-    if desk.roster.rows_left_out > 0 {
+    if desk.roster.left_out.size > 0 {
       <p class="alert warning">
-        "Only the first {max_players.with_commas()} rows are rated, which leaves out {desk.roster.rows_left_out.with_commas()}."
+        "Only the first {max_players.with_commas()} rows are rated, which leaves out {desk.roster.left_out.size.with_commas()}."
       </p>
     }
     if @shown == :ratings and waiting_note(desk.ratings) is some(note) {

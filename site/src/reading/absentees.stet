@@ -1,0 +1,162 @@
+// Finds those in last year's list who are in none of this season's tables.
+import unicode
+import ../rules/curve { Rating }
+import ../rules/owners { Identity, Known }
+import ../rules/stints { Stints }
+import ./last_year { LastYear, Past, PastPlayer }
+import ./numbers
+import ./roster { Player, Roster }
+import ./sheet { Named }
+import ./spelling { date_in, year_in }
+
+// `player` has no rows, and `rating` is as last year's list has it.
+pub data Absentee { past: Past, player: Player, rating: Rating }
+
+// Everyone who can be kept, in the list's order. Nothing about this season's players changes.
+pub fn find(last_year: LastYear, roster: Roster) -> List<Absentee> {
+  today = years_by_name(roster)
+  taken = Set.of(last_year.matches(roster.players.map(player => player.identity)).values())
+  shown_today = Set.of(roster.players.map(player => player.identity.shown))
+  var found = List<Absentee>()
+  for (listed, name, identity) in identified(last_year, today) {
+    is_playing = taken.has(listed.past)
+      or shown_today.has(identity.shown)
+      or could_be_among(today, identity.name, identity.year)
+      or could_be_among(today, listed.past.name, identity.year)
+    if is_playing or listed.has_no_minutes { continue }
+
+    own = Named(listed.position)
+    position = roster.positions.first_where(known => known.key == own.key) else own
+    found.push(Absentee {
+      past: listed.past,
+      player: Player {
+        key: identity.shown,
+        name,
+        identity,
+        position,
+        stints: Stints.of([]),
+        doubts: [],
+      },
+      rating: last_year.ratings[listed.past],
+    })
+  }
+
+  found
+}
+
+// The years of birth of those in the tables, by their names' keys.
+type Years = Map<Text, List<Text?>>
+
+// Someone whose row is past the limit isn't rated, but he did play.
+fn years_by_name(roster: Roster) -> Years {
+  var years = Map<Text, List<Text?>>()
+  for player in roster.players {
+    years.get_or_insert(player.identity.name, []).push(player.identity.year)
+  }
+
+  for entry in roster.left_out {
+    year = if numbers.is_missing(entry.born) { none } else { some(Text(year_in(entry.born))) }
+    years.get_or_insert(unicode.name_key(entry.name), []).push(year)
+  }
+
+  years
+}
+
+fn could_be_among(today: Years, name: Str, year: Text?) -> Bool {
+  (today.get(name) else return false).any(other => may_be_the_same(year, other))
+}
+
+fn may_be_the_same(a: Text?, b: Text?) -> Bool { a is none or b is none or a == b }
+
+// Someone in the list. `name` is without the year and the id that the page may have added to it.
+data Person { name: Text, born: Text?, id: Text? = none }
+
+fn Person.key(self) -> Text { unicode.name_key(@name) }
+fn Person.year(self) -> Text? { year_in(try @born) }
+fn Person.date(self) -> Text? { date_in(try @born) }
+
+// Everyone in the list, with the name to show and what his override goes by. Two who would be shown
+// alike are one, as they are in the tables.
+fn identified(last_year: LastYear, today: Years) -> List<(PastPlayer, Text, Identity)> {
+  people = with_ids(last_year.players.map(listed => person_of(listed, last_year.has_born_column)))
+  by_date = names_told_by_date(people)
+  var with_name = Map<Text, Int>()
+  for person in people { with_name.increment(person.key()) }
+
+  var named = Map<Text, (Size, Text)>()
+  for at, person in people {
+    var name = copy person.name
+    has_namesake = with_name[person.key()] > 1 or today.has(person.key())
+    if has_namesake and person.born is some(born) {
+      name.add(" ({if by_date.has(person.key()) { born[..] } else { year_in(born) }})")
+    }
+
+    if person.id is some(id) { name.add(" ({id})") }
+    _ = named.get_or_insert(unicode.name_key(name), (at, name))
+  }
+
+  identities = owners.identities(named.map((shown, (at, _)) => {
+    (person, key) = (people[at], people[at].key())
+    Known {
+      shown,
+      name: key,
+      year: person.year(),
+      id: person.id,
+      dates: if person.date() is some(date) { [date] } else { [] },
+      is_by_date: by_date.has(key),
+    }
+  }))
+
+  List.filled_by(named.size, i => {
+    (at, name) = named.value_at(i)
+    (last_year.players[at], name, identities[i])
+  })
+}
+
+// A list with no Born column may have his year in his name.
+fn person_of(listed: PastPlayer, has_born_column: Bool) -> Person {
+  known = if has_born_column { listed.past.born } else { birth_in(listed.name) }
+  born = known else return Person { name: listed.name, born: none }
+  Person { name: listed.name.replace(" ({born})", "").replace(" ({year_in(born)})", ""), born }
+}
+
+// An id may have four digits too.
+fn birth_in(name: Str) -> Text? {
+  (tag, _) = (try name.cut_text(" (").1).cut(')')
+  if 1800 <= (try year_in(tag).to_int()) < 2100 { tag } else { none }
+}
+
+// The page only adds ids to namesakes whom no year tells apart, so a bracket at the end of a name
+// is one if such a namesake has another. Otherwise it's part of his name.
+fn with_ids(people: [Person]) -> List<Person> {
+  var tagged = Map<Text, List<Person>>()
+  for person in people.filter_map(split_off_id) {
+    tagged.get_or_insert(person.key(), []).push(person)
+  }
+
+  people.map(person => {
+    split = split_off_id(person) else return person
+    has_twin = tagged[split.key()].any(
+      other => other.id != split.id and may_be_the_same(other.year(), split.year())
+    )
+    if has_twin { split } else { person }
+  })
+}
+
+fn split_off_id(person: Person) -> Person? {
+  (name, id) = (try person.name.strip_suffix(")")).cut_last('(')
+  Person { ..person, name: try name.strip_suffix(" "), id: try id }
+}
+
+// The keys of the names that have two dates in one year.
+fn names_told_by_date(people: [Person]) -> Set<Text> {
+  var first_dates = Map<(Text, Text?), Text>(), names = Set<Text>()
+  for person in people {
+    date = person.date() else continue
+    if first_dates.get_or_insert((person.key(), person.year()), date) != date {
+      names.add(person.key())
+    }
+  }
+
+  names
+}
