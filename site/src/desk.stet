@@ -1,6 +1,7 @@
 // The page's state: the project, which is saved in the browser, and all that follows from it.
 import storage
 import extra/undo
+import ./reading/absentees
 import ./reading/doubts
 import ./reading/last_year { LastYear }
 import ./reading/roster { Roster }
@@ -26,6 +27,7 @@ pub live stop_names = @recipe.stop_names()
 // These stand between the project and its readers, so that moving a slider reads nothing again.
 pub live tables = @project.tables
 live last_year_text = @project.last_year
+live can_keep = @project.can_keep()
 
 // The page only saves a table that it can read, but an opened file may have any text.
 pub live sheets = @tables.map(table => table.read() catch e {
@@ -36,7 +38,8 @@ pub live table_doubts = doubts.about_tables(@tables, @sheets)
 pub live last_year = LastYear.read(@last_year_text) catch _ { LastYear {} }
 pub live roster = Roster.of(@sheets)
 live last_ratings = @last_year.by_player(@roster.players.map(player => player.identity))
-pub live ratings = Ratings.of(@roster, @project, @last_ratings)
+pub live absent = if @can_keep { absentees.find(@last_year, @roster) } else { [] }
+pub live ratings = Ratings.of(@roster, @project, @last_ratings, absent: @absent)
 
 pub live can_undo = @history.can_undo()
 pub live can_redo = @history.can_redo()

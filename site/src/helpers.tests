@@ -3,6 +3,7 @@ import test_tabs { BrowserTab, css, open_blank_tab, role }
 import ./rules/curve { Scale, Spread }
 import ./rules/owners { Identity }
 import ./rules/project { Project }
+import ./rules/ratings { Rated, Season }
 
 // Per 90, the forwards score 0.5, 0.6, 1, 0.8 and 0.1. Di's is 0.4 after her league, and the
 // average is then 0.37. The pull makes them 127%, 132%, 116%, 107% and 45% of that.
@@ -145,3 +146,5 @@ pub fn saved_without_leaning(project: Project) -> Text {
 fn between(text: Str, start: Str, end: Str) -> Str {
   (text.cut_text(start).1 else panic("it's saved")).cut_text(end).0
 }
+
+pub fn season_of(rated: Rated) -> Season { rated.season else panic("he played") }

@@ -40,8 +40,8 @@ test "while the step is on, last year's ratings are moved onto this year's scale
   set_time_limit(120s)
   tab = open_desk(leaning_season())
   set_highest(tab, "20")
-  expect last_ratings(tab) == "Ada 14, Bo 12, Cy 18" and not warns_of_the_scale(tab)
-  expect listed(tab) == "Cy 18, Ada 16, Bo 13, Di 12"
+  expect last_ratings(tab) == "Ada 14, Bo 12, Cy 18, Eve 17" and not warns_of_the_scale(tab)
+  expect listed(tab) == "Cy 18, Eve 17, Ada 16, Bo 13, Di 12"
   expect export(tab, "Report").contains("from their own scale, 1 to 99.")
   open_player(tab, "Ada")
   expect tab.texts(css(".since")) == ["Last year 14 +2"]
@@ -50,7 +50,7 @@ test "while the step is on, last year's ratings are moved onto this year's scale
   expect last_ratings(tab) == "Ada 70, Bo 60, Cy 88" and warns_of_the_scale(tab)
   switch_leaning(tab)
   set_highest(tab, "99")
-  expect listed(tab) == "Cy 86, Ada 76, Bo 63, Di 58"
+  expect listed(tab) == "Cy 86, Eve 81, Ada 76, Bo 63, Di 58"
 }
 
 test "the dialog changes last year's scale, and a rating outside it counts as the nearer end" {
@@ -65,8 +65,8 @@ test "the dialog changes last year's scale, and a rating outside it counts as th
   tab.press("escape")
   tab.click("Save")
   tab.reload()
-  expect last_ratings(tab) == "Ada 26, Bo 1, Cy 99"
-  expect listed(tab) == "Cy 96, Ada 65, Di 58, Bo 33"
+  expect last_ratings(tab) == "Ada 26, Bo 1, Cy 99, Eve 79"
+  expect listed(tab) == "Cy 96, Eve 79, Ada 65, Di 58, Bo 33"
 }
 
 test "a corrected list keeps its scale, and a new one starts with the project's" {
@@ -74,7 +74,7 @@ test "a corrected list keeps its scale, and a new one starts with the project's"
   tab = open_desk(leaning_season())
   set_highest(tab, "20")
   paste_last_year(tab, leaning_season().last_year.replace("Bo,60", "Bo,99"))
-  expect last_ratings(tab) == "Ada 14, Bo 20, Cy 18"
+  expect last_ratings(tab) == "Ada 14, Bo 20, Cy 18, Eve 17"
   if each(true, false) { paste_last_year(tab, "") }
   paste_last_year(tab, "Player,Rating\nAda,15\nBo,10\nCy,20")
   expect last_ratings(tab) == "Ada 15, Bo 10, Cy 20"
@@ -90,7 +90,7 @@ test "Start next season records the scale" {
   tab.click("Start")
   paste_table(tab, "Top", four_forwards)
   set_highest(tab, "99")
-  expect last_ratings(tab) == "Ada 78, Bo 63, Cy 89, Di 58"
+  expect last_ratings(tab) == "Ada 78, Bo 63, Cy 89, Di 58, Eve 84"
 }
 
 test "a list that was already saved has the scale that its project had" {

@@ -17,10 +17,11 @@ test "the step starts off, and leans each rating on last year's by his minutes" 
   paste_last_year(tab, leaning_season().last_year)
   expect listed(tab) == "Ada 78, Cy 71, Bo 65, Di 58"
   switch_leaning(tab)
-  expect listed(tab) == "Cy 86, Ada 76, Bo 63, Di 58" and tab.value("Last year is worth") == "900"
+  expect listed(tab) == "Cy 86, Eve 81, Ada 76, Bo 63, Di 58"
+    and tab.value("Last year is worth") == "900"
   tab.type("Last year is worth", "2700")
   tab.reload()
-  expect listed(tab) == "Cy 87, Ada 74, Bo 61, Di 58"
+  expect listed(tab) == "Cy 87, Eve 81, Ada 74, Bo 61, Di 58"
   switch_leaning(tab)
   expect listed(tab) == "Ada 78, Cy 71, Bo 65, Di 58"
 }
@@ -33,9 +34,9 @@ test "a season total adds no minutes to lean against" {
     "Ada,FW,Ash,1800,12\nAda,FW,Elm,900,6\nAda,FW,TOT,2700,18",
   )
   edit_top(tab, moved)
-  expect listed(tab) == "Cy 86, Ada 76, Bo 63, Di 58"
+  expect listed(tab) == "Cy 86, Eve 81, Ada 76, Bo 63, Di 58"
   edit_top(tab, moved.replace("90,0", "90,2"))
-  expect listed(tab) == "Cy 87, Ada 71, Bo 63, Di 58"
+  expect listed(tab) == "Cy 87, Eve 81, Ada 71, Bo 63, Di 58"
 }
 
 test "the step says whom it moves, and is the last stop on the chart and on a player's sheet" {
@@ -118,6 +119,7 @@ test "the invented season is rated as it was, until the step is switched on" {
   expect List.filled_by(before.size, i => (i + 1) * number(before[i][5])).sum() == 1_690_134
   switch_leaning(tab)
   expect tab.texts(css(".step-lean .effect")) == ["Moves 172, led by Gunnar Nordahl −14"]
+  expect tab.texts(css(".kept-note")) == ["No players are kept from last year."]
   after = exported_rows(tab)
   for (name, ratings) in [
     ("Gunnar Nordahl", "65 to 51"),

@@ -1,7 +1,7 @@
 // One player, whose name has odd spaces or whose birth is given as a date.
 import json
 import test_tabs { css }
-import ./helpers { choose, listed, open_desk, open_saved, override_cells, paste_table, set_by_hand }
+import ./helpers { choose, listed, open_desk, open_saved, override_cells, paste_table, set_by_hand, season_of }
 import ./explaining/spreadsheets
 import ./reading/last_year { LastYear }
 import ./reading/roster { Roster }
@@ -151,8 +151,8 @@ test "however spaces and births are written, the same players get the same ratin
   both = [drawn, drawn.map(((_, has_moved)) => (plainly, has_moved))].map(spellings => {
     ratings = rate(season(spellings, has_namesake))
     ratings.players.map(rated => {
-      (player, stats) = (rated.player, ratings.groups[rated.group].stats)
-      (player.name, player.position, player.stints, stats, rated.grade)
+      (player, stats) = (rated.player, ratings.groups[season_of(rated).group].stats)
+      (player.name, player.position, player.stints, stats, season_of(rated).grade)
     })
   })
 

@@ -1,6 +1,6 @@
 // A statistic that only a player's total has.
 import test_tabs { BrowserTab, css, role }
-import ./helpers { export, listed, open_desk, open_player }
+import ./helpers { export, listed, open_desk, open_player, season_of }
 import ./reading/roster { Roster }
 import ./rules/project { Project }
 import ./rules/ratings { Ratings }
@@ -150,7 +150,7 @@ test "a statistic comes from his club rows, or else from the longest and latest 
 
   ratings = Ratings.of(Roster.of(project.tables.map(table => table.read())), project, Map())
   ada = ratings.players.first_where(rated => rated.player.name == "Ada") else panic("she's listed")
-  sample = ratings.groups[0].field.columns[0].samples[ada.place]
+  sample = ratings.groups[0].field.columns[0].samples[season_of(ada).place]
   expect sample.map(found => {
     (found.amount / one, Int(found.played.minutes), Int(found.played.strength))
   }) == expected(clubs, totals, is_rate)

@@ -1,6 +1,6 @@
 // A spell that's in several of a league's tables, which may be from different days.
 import test_tabs { css }
-import ./helpers { listed, open_desk, open_player, paste_table }
+import ./helpers { listed, open_desk, open_player, paste_table, season_of }
 import ./reading/roster { Roster }
 import ./rules/project { Project }
 import ./rules/ratings { Ratings }
@@ -46,7 +46,7 @@ test "a figure is rated over the minutes that stood beside it" (pastes: Pastes, 
 
   ratings = Ratings.of(Roster.of(project.tables.map(table => table.read())), project, Map())
   ada = ratings.players.first_where(rated => rated.player.name == "Ada") else panic("she's listed")
-  sample = ratings.groups[0].field.columns[0].samples[ada.place]
+  sample = ratings.groups[0].field.columns[0].samples[season_of(ada).place]
   expect sample.map(found => (found.amount / one, Int(found.played.minutes))) == given.last()
   expect ada.player.stints.minutes() == pastes[pastes.size - 1].matches * 900
 }

@@ -1,4 +1,5 @@
 // The report: one HTML file that has the largest changes, the method and every player's workings.
+import codec
 import markup
 import ../reading/doubts { Doubt }
 import ../reading/last_year { LastYear }
@@ -10,7 +11,7 @@ import ../rules/recipe { Recipe, Stage, lean_title }
 import ../words
 import ./changes { Changes, scale_warning }
 import ./shares { Shares }
-import ./story { doubt_note, story, waiting_note }
+import ./story { clubs_or_absence, doubt_note, kept_note, story, waiting_note }
 import ./workings { Workings, key_to_marks }
 
 const style: Html = embed "report_style.html"
@@ -31,6 +32,7 @@ pub fn report(
     <title>Player ratings</title>
     {style}
     <h1>Ratings for {ratings.players.size.with_noun("player", "players")}</h1>
+    {warning(kept_note(ratings, project))}
     {warning(waiting_note(ratings))}
     {warning(doubt_note(roster, table_doubts))}
     <h2>Largest changes from last year</h2>
@@ -63,7 +65,7 @@ fn movers(title: Str, players: [Rated]) -> Html {
   if players.is_empty() { return "<div><h3>{title}</h3><p>There are none.</p></div>" }
   rows = players.map(rated => {
     (was, change) = (rated.last_year else panic("a mover was rated"), rated.change() else 0)
-    link: Html = "<a href=\"#player-{rated.group}-{rated.place}\">{rated.player.name}</a>"
+    link: Html = "<a href=\"#{anchor(rated)}\">{rated.player.name}</a>"
     row: Html = "<tr><td>{link}<td>{was}<td>{rated.rating}<td>{words.signed(change)}</tr>"
     row
   })
@@ -100,22 +102,32 @@ fn setting(stage: Stage, roster: Roster, recipe: Recipe) -> Text {
   }
 }
 
+fn anchor(rated: Rated) -> Text {
+  season = rated.season else return "kept-{codec.hex(rated.player.key)}"
+  "player-{season.group}-{season.place}"
+}
+
 fn player_section(rated: Rated, ratings: Ratings, recipe: Recipe) -> Html {
-  (player, group) = (rated.player, ratings.groups[rated.group])
-  found = Workings.of(rated, group)
+  player = rated.player
   about = [
     player.position.name,
-    player.clubs(),
+    clubs_or_absence(rated),
     player.leagues(),
     "{player.stints.minutes().with_commas()} minutes",
   ]
   """
-    <article id="player-{rated.group}-{rated.place}">
+    <article id="{anchor(rated)}">
     <h3><b>{rated.rating}</b> {player.name} <small>{about.filter(part => not part.is_empty()).join(" · ")}</small></h3>
-    <p>{story(rated, group, recipe).join(" ")}</p>
-    {table_of(found.headings, found.lines.map(line => line.cells))}{shares_table(rated, recipe)}
+    <p>{story(rated, ratings.groups, recipe).join(" ")}</p>
+    {workings_table(rated, ratings)}{shares_table(rated, recipe)}
     </article>
     """
+}
+
+fn workings_table(rated: Rated, ratings: Ratings) -> Html {
+  season = rated.season else return ""
+  found = Workings.of(rated.player, season, ratings.groups[season.group])
+  table_of(found.headings, found.lines.map(line => line.cells))
 }
 
 fn shares_table(rated: Rated, recipe: Recipe) -> Html {

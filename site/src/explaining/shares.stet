@@ -6,12 +6,12 @@ import ../rules/recipe { Recipe }
 // `percent` is the season's share. Last year has the rest, so the two add up however they round.
 pub data Shares { season: Int, minutes: Int, last_year: Int?, worth: Int, percent: Int }
 
-// The result is none while the step is off.
+// The result is none while the step is off, or if he didn't play.
 pub fn Shares.of(rated: Rated, recipe: Recipe) -> Shares? {
   if not recipe.leans { return none }
   (minutes, worth) = (rated.player.stints.minutes(), recipe.last_year_worth)
   Shares {
-    season: rated.grade.rating,
+    season: try rated.season?.grade.rating,
     minutes,
     last_year: rated.last_year.map(rating => Int(rating)),
     worth,

@@ -11,7 +11,10 @@ const headings: List<Text> = [
 
 // A row for everyone, from the highest rating down.
 pub fn of_ratings(ratings: Ratings, recipe: Recipe) -> Text {
-  rows = ratings.players.map(rated => explained(rated, ratings, recipe) + ["{rated.grade.rating}"])
+  rows = ratings.players.map(rated => {
+    explained(rated, ratings, recipe) + [rated.season.map(season => "{season.grade.rating}") else ""]
+  })
+
   for_excel(headings + [Text("Season rating")], rows)
 }
 
@@ -32,7 +35,7 @@ fn explained(rated: Rated, ratings: Ratings, recipe: Recipe) -> List<Text> {
     "{rated.calculated}",
     rated.last_year.map(rating => "{rating}") else "",
     rated.change().map(change => "{change}") else "",
-    story(rated, ratings.groups[rated.group], recipe).join(" "),
+    story(rated, ratings.groups, recipe).join(" "),
     player.identity.born() else "",
   ]
 }

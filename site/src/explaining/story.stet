@@ -1,32 +1,46 @@
 // Why a player has his rating, in sentences. The page and the exports tell the same story.
 import ../reading/doubts { Doubt }
 import ../reading/roster { Roster }
-import ../rules/ratings { Group, Rated, Ratings }
+import ../rules/project { Project }
+import ../rules/ratings { Group, Rated, Ratings, Season }
 import ../rules/recipe { Recipe }
 import ../rules/stints { Stints }
 import ../words
 import ./shares { Shares }
 import ./workings { Working, Workings }
 
-pub fn story(rated: Rated, group: Group, recipe: Recipe) -> List<Text> {
-  found = Workings.of(rated, group)
+pub const did_not_play = "Did not play"
+
+pub fn clubs_or_absence(rated: Rated) -> Text {
+  if rated.is_kept() { did_not_play } else { rated.player.clubs() }
+}
+
+pub fn story(rated: Rated, groups: [Group], recipe: Recipe) -> List<Text> {
+  season = rated.season
+    else return [some(kept_story(rated)), override_note(rated)].filter_map(sentence => sentence)
+  group = groups[season.group]
+  found = Workings.of(rated.player, season, group)
   [
-    some(standing(rated, group, found.score)),
+    some(standing(season, group, found.score)),
     strengths(found.lines),
-    journey(rated, recipe),
+    journey(season, recipe),
     lean_note(rated, recipe),
     total_note(rated.player.stints, found.lines),
     override_note(rated),
   ].filter_map(sentence => sentence)
 }
 
-fn standing(rated: Rated, group: Group, score: F64) -> Text {
-  (position, rating) = (group.position.name, rated.grade.rating)
+fn kept_story(rated: Rated) -> Text {
+  "{did_not_play}, so there's no season rating, and last year's {rated.calculated} counts for 100%."
+}
+
+fn standing(season: Season, group: Group, score: F64) -> Text {
+  (position, rating) = (group.position.name, season.grade.rating)
   if group.field.size == 1 {
     return "There's nobody else at {position} to compare with, which gives the middle rating, {rating}."
   }
 
-  "A score of {score.to_fixed(1)}, where 100 is average, ranks {words.ordinal(rated.rank)} of {group.field.size} at {position}, which the spread turns into {rating}."
+  "A score of {score.to_fixed(1)}, where 100 is average, ranks {words.ordinal(season.rank)} of {group.field.size} at {position}, which the spread turns into {rating}."
 }
 
 fn strengths(lines: [Working]) -> Text? {
@@ -44,17 +58,17 @@ fn strengths(lines: [Working]) -> Text? {
 
 fn mention(line: Working) -> Text { "{line.stat} ({words.signed_tenths(line.points)})" }
 
-fn journey(rated: Rated, recipe: Recipe) -> Text? {
+fn journey(season: Season, recipe: Recipe) -> Text? {
   var shifts = List<Text>()
   for at, stage in recipe.stages() {
-    shift = rated.shift(at)
+    shift = season.shift(at)
     if shift != 0 {
       shifts.push("{stage.title.lower_ascii()} {words.signed(shift)}")
     }
   }
 
   if shifts.is_empty() { return none }
-  "Raw totals would give {rated.journey[0]}, and the steps move that: {shifts.join(", ")}."
+  "Raw totals would give {season.journey[0]}, and the steps move that: {shifts.join(", ")}."
 }
 
 fn lean_note(rated: Rated, recipe: Recipe) -> Text? {
@@ -112,4 +126,10 @@ pub fn doubt_note(roster: Roster, table_doubts: [List<Doubt>]) -> Text? {
 pub fn waiting_note(ratings: Ratings) -> Text? {
   if ratings.waiting == 0 { return none }
   "{ratings.waiting.with_noun("override is", "overrides are")} waiting, and not used in these ratings."
+}
+
+pub fn kept_note(ratings: Ratings, project: Project) -> Text? {
+  if not project.can_keep() { return none }
+  if ratings.kept_count() == 0 { return "No players are kept from last year." }
+  "{ratings.kept_count().with_noun("player who did not play is", "players who did not play are")} kept from last year."
 }

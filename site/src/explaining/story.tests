@@ -1,23 +1,23 @@
-import ../helpers { called, small_season }
+import ../helpers { called, season_of, small_season }
 import ../reading/roster { Roster }
 import ../rules/project { Override, Project }
 import ../rules/ratings { Ratings }
 
-fn look_up(project: Project, name: Str) -> (Rated, Group) {
+fn look_up(project: Project, name: Str) -> (Rated, List<Group>) {
   roster = Roster.of(project.tables.map(table => table.read()))
   all = Ratings.of(roster, project, Map())
   rated = all.players.first_where(rated => rated.player.name == name) else panic("he's listed")
-  (rated, all.groups[rated.group])
+  (rated, all.groups)
 }
 
 fn story_of(project: Project, name: Str) -> List<Text> {
-  (rated, group) = look_up(project, name)
-  story(rated, group, project.recipe)
+  (rated, groups) = look_up(project, name)
+  story(rated, groups, project.recipe)
 }
 
 fn cells_of(project: Project, name: Str) -> List<Text> {
-  (rated, group) = look_up(project, name)
-  found = Workings.of(rated, group)
+  (rated, groups) = look_up(project, name)
+  found = Workings.of(rated.player, season_of(rated), groups[season_of(rated).group])
   [found.headings.join("|")] + found.lines.map(line => line.cells.join("|"))
 }
 

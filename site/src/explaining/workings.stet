@@ -1,7 +1,8 @@
 // The arithmetic behind one player's score, with a line for each statistic. Every figure comes from
 // the functions that made the rating, so the two can't drift apart.
+import ../reading/roster { Player }
 import ../rules/columns { Average, Column, Plan }
-import ../rules/ratings { Group, Rated }
+import ../rules/ratings { Group, Season }
 import ../rules/steps { Sample, Step, one }
 import ../words
 
@@ -13,21 +14,21 @@ pub data Working { stat: Text, points: F64, is_from_a_total: Bool, cells: List<T
 
 pub data Workings { headings: List<Text>, lines: List<Working>, score: F64 }
 
-pub fn Workings.of(rated: Rated, group: Group) -> Workings {
+pub fn Workings.of(player: Player, season: Season, group: Group) -> Workings {
   all_weights = max(group.field.columns.sum(column => Int(column.weight)), 1)
   var lines = List<Working>()
   for i, column in group.field.columns {
-    points = score_points(column.points(rated.place, group.averages[i], group.plan), all_weights)
+    points = score_points(column.points(season.place, group.averages[i], group.plan), all_weights)
     stat = group.stats[i].name
     var cells: List<Text> = [if column.sense.is_lower_better { "{stat} ↓" } else { copy stat }]
-    is_from_a_total = rated.player.stints.takes_from_a_total(group.stats[i].key, column.sense)
+    is_from_a_total = player.stints.takes_from_a_total(group.stats[i].key, column.sense)
     if is_from_a_total { cells[0].add(" (from a total)") }
-    cells.append(figures(column.samples[rated.place], column, group.averages[i], group.plan))
+    cells.append(figures(column.samples[season.place], column, group.averages[i], group.plan))
     cells.append([words.percent(column.weight * one / all_weights), words.signed_tenths(points)])
     lines.push(Working { stat, points, is_from_a_total, cells })
   }
 
-  score = 100.0 + score_points(rated.grade.points, all_weights)
+  score = 100.0 + score_points(season.grade.points, all_weights)
   Workings { headings: headings(group.plan), lines, score }
 }
 

@@ -1,4 +1,5 @@
 // Compares the pipeline's scores with a plain model in floats, which shares none of its code.
+import ../helpers { season_of }
 import ../reading/roster { Roster }
 import ../reading/sheet { Sheet }
 import ./project { Project }
@@ -66,10 +67,10 @@ test "scores agree with the model, for any steps in any order" (
   (found, stages) = rate(seasons, chosen)
   (goals, errors) = (outcomes(seasons, stages, false), outcomes(seasons, stages, true))
   for rated in found.players {
-    (scored, erred) = (goals[rated.place], errors[rated.place])
+    (scored, erred) = (goals[season_of(rated).place], errors[season_of(rated).place])
     expected = 3.0 * (scored - 1.0) - (erred - 1.0)
 
     // The smallest rate is 15,789 millionths, so rounding can cost it one part in about 8,000.
-    expect (F64(rated.grade.points) / 1e6 - expected).abs() <= (3.0 * scored + erred + 1.0) / 4000.0
+    expect (F64(season_of(rated).grade.points) / 1e6 - expected).abs() <= (3.0 * scored + erred + 1.0) / 4000.0
   }
 }

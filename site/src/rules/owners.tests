@@ -1,4 +1,5 @@
 import json
+import ../helpers { season_of }
 import ../reading/roster { Player, Roster }
 import ./project { Override, Project }
 import ./ratings { Rated, Ratings }
@@ -80,7 +81,7 @@ test "an override stays with the person that it was set on, whatever becomes of 
     expect ratings.waiting == by_hand.values()
       .count(rating => not everyone.any(rated => expected(rated, everyone, by_hand) == rating))
     for rated in everyone {
-      expect rated.rating == (expected(rated, everyone, by_hand) else rated.grade.rating)
+      expect rated.rating == (expected(rated, everyone, by_hand) else season_of(rated).grade.rating)
     }
   }
 }

@@ -128,6 +128,9 @@ pub fn Project.last_rating(self, listed: Rating) -> Rating {
   if @recipe.leans { leaning.rescaled(listed, @last_year_scale, @recipe.scale) } else { listed }
 }
 
+// Whether anyone who didn't play can be kept from last year.
+pub fn Project.can_keep(self) -> Bool { @recipe.leans and not @tables.is_empty() }
+
 // Whose override a player has, or none if he's left to his calculated rating. One with a year comes
 // first, unless there are several that could be his.
 pub fn Project.owner_in_use(self, player: Identity) -> Owner? {

@@ -1,4 +1,5 @@
 // Runs the whole pipeline, from the roster and the project to every player's rating.
+import ../reading/absentees { Absentee }
 import ../reading/roster { Player, Roster }
 import ../reading/sheet { Named }
 import ./columns { Average, Column, Plan, max_players }
@@ -21,8 +22,8 @@ pub data Group {
   averages: List<Average>,
 }
 
-pub data Rated {
-  player: Player,
+// What a player made of this season.
+pub data Season {
   // Where he is among the groups, and in his group's columns.
   group: Size,
   place: Size,
@@ -31,6 +32,15 @@ pub data Rated {
   // This has his season rating, which the last step turns into the calculated one.
   grade: Grade,
   rank: Int,
+}
+
+// What one step does to his rating. `at` is its place among the steps that are on.
+pub fn Season.shift(self, at: Size) -> Int { Int(@journey[at + 1]) - @journey[at] }
+
+pub data Rated {
+  player: Player,
+  // This is none if he didn't play, and is kept from last year.
+  season: Season?,
   calculated: Rating,
   // His override, and what it's kept under.
   override: Override?,
@@ -39,29 +49,58 @@ pub data Rated {
   last_year: Rating?,
 }
 
-pub fn Rated.change(self) -> Int? { @rating - (try @last_year) }
+fn Rated.new(
+  player: Player,
+  take season: Season?,
+  calculated: Rating,
+  last_year: Rating?,
+  project: Project,
+) -> Rated {
+  owner = project.owner_in_use(player.identity)
+  Rated {
+    player,
+    season,
+    calculated,
+    override: project.override_of(owner),
+    owner,
+    rating: project.final_rating(owner, calculated),
+    last_year,
+  }
+}
 
-// What one step does to his rating. `at` is its place among the steps that are on.
-pub fn Rated.shift(self, at: Size) -> Int { Int(@journey[at + 1]) - @journey[at] }
+pub fn Rated.is_kept(self) -> Bool { @season is none }
+pub fn Rated.change(self) -> Int? { @rating - (try @last_year) }
 
 // The players are listed from the highest rating down. `waiting` counts the overrides not in use.
 pub data Ratings { groups: List<Group>, players: List<Rated>, waiting: Int = 0 }
 
-pub fn Ratings.of(roster: Roster, project: Project, last_year: Map<Text, Rating>) -> Ratings {
+// `last_year` has the ratings that were found for the roster's players, as they're listed.
+pub fn Ratings.of(
+  roster: Roster,
+  project: Project,
+  last_year: Map<Text, Rating>,
+  absent: [Absentee] = [],
+) -> Ratings {
   // Everyone is rated, and only once.
-  claim is_permutation(result.players.map(rated => rated.player), roster.players)
+  claim is_permutation(
+    result.players.map(rated => rated.player),
+    roster.players + absent.filter(_ => project.can_keep()).map(one => one.player),
+  )
   claim every rated in result.players { has_his_own_rating(rated, project) }
 
   // He's graded among those at his position, and nobody else.
   claim every rated in result.players {
-    rated.group < result.groups.size
-      and is_graded_among(
-        rivals(roster.players, rated.player),
-        roster.stats,
-        rated,
-        result.groups[rated.group],
-        project.recipe,
-      )
+    if rated.season is some(season) {
+      season.group < result.groups.size
+        and is_graded_among(
+          rivals(roster.players, rated.player),
+          roster.stats,
+          rated.player,
+          season,
+          result.groups[season.group],
+          project.recipe,
+        )
+    }
   }
 
   // No override is used for two players, and the rest are counted as waiting.
@@ -87,7 +126,11 @@ pub fn Ratings.of(roster: Roster, project: Project, last_year: Map<Text, Rating>
     ratings.players.append(rated)
   }
 
-  ratings.players.sort_by(rated => (-rated.rating, -rated.grade.standing, rated.player.key[..]))
+  kept = absent.filter(_ => project.can_keep())
+  ratings.players.append(kept.map(one => rate_kept(one, project)))
+  ratings.players.sort_by(
+    rated => (-rated.rating, -(rated.season?.grade.standing else -1), rated.player.key[..])
+  )
   proof no_owner_is_shared(ratings.players, roster.players, project)
   in_use = Set.of(ratings.players.filter_map(rated => rated.owner))
   prove every owner: Owner {
@@ -96,6 +139,11 @@ pub fn Ratings.of(roster: Roster, project: Project, last_year: Map<Text, Rating>
 
   ratings.waiting = project.overrides.count((owner, _) => not in_use.has(owner))
   ratings
+}
+
+fn rate_kept(absentee: Absentee, project: Project) -> Rated {
+  was = project.last_rating(absentee.rating)
+  Rated(absentee.player, none, was, was, project)
 }
 
 // A player's rating is on the scale. It's the override that was found for him, as near as the scale
@@ -121,20 +169,21 @@ spec fn rivals(players: [Player], player: Player) -> [Player] {
 spec fn is_graded_among(
   members: [Player],
   stats: [Named],
-  rated: Rated,
+  player: Player,
+  season: Season,
   group: Group,
   recipe: Recipe,
 ) -> Bool {
   opaque
 
-  group.position.key == rated.player.position.key
+  group.position.key == player.position.key
     and group.stats == stats.filter(stat => recipe.weight(group.position.key, stat.key) > 0)
     and is_field_of(members, group, recipe)
-    and rated.place < members.size
-    and identical(members[rated.place], rated.player)
+    and season.place < members.size
+    and identical(members[season.place], player)
     and group.field.grades(group.plan, Curve(recipe.scale, recipe.spread)) returns _
-    and rated.grade
-      == group.field.grades(group.plan, Curve(recipe.scale, recipe.spread))[rated.place]
+    and season.grade
+      == group.field.grades(group.plan, Curve(recipe.scale, recipe.spread))[season.place]
 }
 
 spec fn is_field_of(members: [Player], group: Group, recipe: Recipe) -> Bool {
@@ -172,7 +221,9 @@ fn rate_position(
   claim identical(result.1.map(rated => rated.player), members)
   claim every rated in result.1 { has_his_own_rating(rated, project) }
   claim every rated in result.1 {
-    rated.group == group and is_graded_among(members, all_stats, rated, result.0, project.recipe)
+    rated.season is some(season)
+      and season.group == group
+      and is_graded_among(members, all_stats, rated.player, season, result.0, project.recipe)
   }
 
   recipe = project.recipe
@@ -189,24 +240,14 @@ fn rate_position(
   grades = runs[stages.size]
   var players = List<Rated>()
   for place, player in members {
-    (grade, owner) = (grades[place], project.owner_in_use(player.identity))
+    grade = grades[place]
     was = last_year.get(player.key).map(listed => project.last_rating(listed))
     calculated = recipe.calculated(grade.rating, player.stints.minutes(), was)
     var journey = runs.map(run => run[place].rating)
     if recipe.leans { journey.push(calculated) }
-    players.push(Rated {
-      player,
-      group,
-      place,
-      journey,
-      grade,
-      rank: 1 + grades.count(other => other.points > grade.points),
-      calculated,
-      override: project.override_of(owner),
-      owner,
-      rating: project.final_rating(owner, calculated),
-      last_year: was,
-    })
+    rank = 1 + grades.count(other => other.points > grade.points)
+    season = Season { group, place, journey, grade, rank }
+    players.push(Rated(player, season, calculated, was, project))
   }
 
   plan = recipe.plan(stages, usual)
@@ -257,6 +298,8 @@ fn spell_of(row: Row, stat: Str, sense: Sense, recipe: Recipe) -> Spell? {
   }
 }
 
+pub fn Ratings.kept_count(self) -> Size { @players.count(rated => rated.is_kept()) }
+
 // Everyone whose rating differs from last year's, with the largest change first.
 pub fn Ratings.movers(self) -> List<Rated> {
   moved = @players.filter(rated => (rated.change() else 0) != 0)
@@ -268,7 +311,7 @@ pub data Effect { moved: Size, furthest: Text, by: Int }
 
 // The result is none if the step moves nobody.
 pub fn Ratings.effect(self, at: Size) -> Effect? {
-  shifts = @players.map(rated => rated.shift(at))
+  shifts = @players.map(rated => rated.season?.shift(at) else 0)
   furthest = try shifts.find_max_by(shift => shift.abs())
   if shifts[furthest] == 0 { return none }
   Effect {

@@ -1,5 +1,5 @@
 import unicode
-import ../helpers { called }
+import ../helpers { called, season_of }
 import ../reading/sheet { Sheet }
 import ./curve { Scale, Spread }
 import ./recipe { Stage }
@@ -36,7 +36,7 @@ const forwards = """
 test "each step changes the order as it should" {
   ratings = rate(forwards, even_project())
   expect ratings.players.map(
-    rated => "{rated.rank} {rated.player.name} {rated.journey.map(rating => "{rating}").join(" ")}"
+    rated => "{season_of(rated).rank} {rated.player.name} {season_of(rated).journey.map(rating => "{rating}").join(" ")}"
   )
     == [
       "1 Bo 50 50 62 74 74",
@@ -159,8 +159,8 @@ test "a total row beside club rows that record its statistics changes nobody's r
   club_rows = rows.count(other => other.name == row.name and other.club != :total)
   had_doubts = find(was, row.name.name).player.stints.counted.size < club_rows
   if had_doubts and may_add_up(rows, row.name, total.matches) { return }
-  expect now.players.map(rated => (rated.player.key, rated.grade))
-    == was.players.map(rated => (rated.player.key, rated.grade))
+  expect now.players.map(rated => (rated.player.key, season_of(rated).grade))
+    == was.players.map(rated => (rated.player.key, season_of(rated).grade))
 }
 
 // Many of these begin or end alike, and `cell` lists a second position for some.
@@ -192,7 +192,8 @@ test "a player is rated just as if the other positions weren't there" (players: 
     together = rate(header + lines.map(line => line.1).join(""), even_project())
     for alone in rate(header + own.map(line => line.1).join(""), even_project()).players {
       rated = find(together, alone.player.name)
-      expect rated.grade == alone.grade and rated.player.position.name == post.position
+      expect season_of(rated).grade == season_of(alone).grade
+        and rated.player.position.name == post.position
     }
   }
 }
@@ -235,7 +236,7 @@ fn rate_dashed(
   }
 
   Ratings.of(Roster.of(sheets), project, Map()).players
-    .map(rated => "{rated.player.name} {rated.grade.points} {rated.rating}")
+    .map(rated => "{rated.player.name} {season_of(rated).grade.points} {rated.rating}")
 }
 
 test "in a counted statistic, writing dashes for zeros changes nobody's rating" (

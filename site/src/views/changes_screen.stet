@@ -1,6 +1,7 @@
 // The largest changes from last year.
 import ../desk
 import ../explaining/changes { Changes, scale_warning }
+import ../explaining/story { did_not_play }
 import ../rules/ratings { Rated }
 import ./marks { ChangeMark, RatingBadge }
 import ./paste_dialog { open_paste_dialog }
@@ -79,5 +80,6 @@ fn about(rated: Rated) -> Text {
     "set by hand"
   }
 
-  "{rated.player.position.name} · {basis}"
+  absence: Text = if rated.is_kept() { did_not_play } else { "" }
+  [rated.player.position.name, absence, basis].filter(part => not part.is_empty()).join(" · ")
 }

@@ -1,7 +1,7 @@
 // A line for each player, through the rating that he would have after each step.
 import ../desk
 import ../rules/histogram
-import ../rules/ratings { Rated }
+import ../rules/ratings { Rated, Season }
 import ./player_sheet { PlayerLink, open_player }
 
 const chart_width = 400.0
@@ -13,6 +13,20 @@ const bottom = 198.0
 
 // A record of fewer minutes than this is drawn in another color.
 const thin_minutes = 900
+
+data Line { key: Text, name: Text, position: Text, minutes: Int, season: Season }
+
+// Someone who didn't play went through no steps.
+fn line_of(rated: Rated) -> Line? {
+  player = rated.player
+  Line {
+    key: player.key,
+    name: player.name,
+    position: player.position.name,
+    minutes: player.stints.minutes(),
+    season: try rated.season,
+  }
+}
 
 // The ratings that the chart has room for, and the number of stops along it.
 data Frame { low: Int, high: Int, stops: Int }
@@ -29,35 +43,35 @@ fn Frame.y(self, rating: Int) -> F64 {
   bottom - F64(rating - @low) * (bottom - top) / F64(max(@high - @low, 1))
 }
 
-fn Frame.path(self, rated: Rated) -> Text {
-  var path = "M{(@x(0) - 6.0).to_fixed(1)},{@y(rated.journey[0]).to_fixed(1)}h6"
-  for stop in 1..rated.journey.size {
-    (x, y) = (@x(stop).to_fixed(1), @y(rated.journey[stop]).to_fixed(1))
+fn Frame.path(self, line: Line) -> Text {
+  var path = "M{(@x(0) - 6.0).to_fixed(1)},{@y(line.season.journey[0]).to_fixed(1)}h6"
+  for stop in 1..line.season.journey.size {
+    (x, y) = (@x(stop).to_fixed(1), @y(line.season.journey[stop]).to_fixed(1))
     bend = ((@x(stop - 1) + @x(stop)) / 2.0).to_fixed(1)
-    path.add("C{bend},{@y(rated.journey[stop - 1]).to_fixed(1)} {bend},{y} {x},{y}")
+    path.add("C{bend},{@y(line.season.journey[stop - 1]).to_fixed(1)} {bend},{y} {x},{y}")
   }
 
   path + "h6"
 }
 
 // How far a player's line is above or below a point. An S-curve stands in for the drawn one.
-fn Frame.distance(self, rated: Rated, x: F64, y: F64) -> F64 {
+fn Frame.distance(self, line: Line, x: F64, y: F64) -> F64 {
   along = ((x - left) / (right - left)).clamp(0.0, 1.0) * F64(@stops - 1)
   stop = along.floor().to_int_clamped(0, @stops - 1)
   part = along - F64(stop)
-  (from, to) = (@y(rated.journey[stop]), @y(rated.journey[min(stop + 1, @stops - 1)]))
+  (from, to) = (@y(line.season.journey[stop]), @y(line.season.journey[min(stop + 1, @stops - 1)]))
   (from + (to - from) * part * part * (3.0 - 2.0 * part) - y).abs()
 }
 
-fn travel(rated: Rated) -> Int {
-  List.filled_by(rated.journey.size - 1, at => rated.shift(at).abs()).sum()
+fn travel(line: Line) -> Int {
+  List.filled_by(line.season.journey.size - 1, at => line.season.shift(at).abs()).sum()
 }
 
 pub view JourneyCard() {
   var pointed_at: Text? = none
 
-  live players = desk.ratings.players
-  live reached = @players.flat_map(rated => rated.journey)
+  live lines = desk.ratings.players.filter_map(line_of)
+  live reached = @lines.flat_map(line => line.season.journey)
   live frame = Frame {
     low: @reached.min() else desk.scale.lowest,
     high: @reached.max() else desk.scale.highest,
@@ -65,13 +79,11 @@ pub view JourneyCard() {
   }
 
   // Until the pointer picks a line, the one that moves most is shown.
-  live picked =
-    @players.first_where(rated => rated.player.key == @pointed_at) else @players.max_by(travel)
+  live picked = @lines.first_where(line => line.key == @pointed_at) else @lines.max_by(travel)
 
   fn point(event: PointerEvent) {
     (x, y) = (event.x * chart_width / event.width, event.y * chart_width / event.width)
-    @pointed_at =
-      @players.min_by(rated => @frame.distance(rated, x, y).to_int_clamped())?.player.key
+    @pointed_at = @lines.min_by(line => @frame.distance(line, x, y).to_int_clamped())?.key
   }
 
   fn open_nearest(event: PointerEvent) {
@@ -96,16 +108,16 @@ pub view JourneyCard() {
         aria-label="Each player's rating after each step"
       >
         <Axes frame={@frame}/>
-        for rated in @players key rated.player.key {
-          <path class.thin={rated.player.stints.minutes() < thin_minutes} d={@frame.path(rated)}/>
+        for line in @lines key line.key {
+          <path class.thin={line.minutes < thin_minutes} d={@frame.path(line)}/>
         }
-        if @picked is some(rated) { <PickedLine frame={@frame} rated={rated}/> }
+        if @picked is some(line) { <PickedLine frame={@frame} line={line}/> }
       </svg>
     </div>
-    if @picked is some(rated) {
+    if @picked is some(line) {
       <p class="hint caption">
-        <PlayerLink player={rated.player.key} name={rated.player.name}/>
-        ", {rated.player.position.name}, {rated.player.stints.minutes().with_commas()} minutes. Point at any line."
+        <PlayerLink player={line.key} name={line.name}/>
+        ", {line.position}, {line.minutes.with_commas()} minutes. Point at any line."
       </p>
     }
   </section>
@@ -121,10 +133,10 @@ view Axes(frame: Frame) {
   }
 }
 
-view PickedLine(frame: Frame, rated: Rated) {
+view PickedLine(frame: Frame, line: Line) {
   <g class="picked">
-    <path d={frame.path(rated)}/>
-    for stop, rating in rated.journey key stop {
+    <path d={frame.path(line)}/>
+    for stop, rating in line.season.journey key stop {
       <circle cx={frame.x(stop)} cy={frame.y(rating)} r="3.5"/>
       <text x={frame.x(stop)} y={frame.y(rating) - 8.0} text-anchor="middle">"{rating}"</text>
     }

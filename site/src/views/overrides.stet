@@ -2,7 +2,6 @@
 import icons { Icon }
 import unicode
 import ../desk
-import ../reading/roster { Roster }
 import ../reading/spelling { tidy }
 import ../rules/owners { Identity, Owner }
 import ../rules/project { Override }
@@ -66,10 +65,10 @@ fn Line.name(self) -> Text {
   }
 }
 
-fn status(line: Line, roster: Roster) -> Text {
+fn status(line: Line, everyone: [Rated]) -> Text {
   rated = line.rated else {
     owner = if line.owner is :shown(key) { Owner.shown(tidy(key)) } else { line.owner }
-    is_rivaled = roster.players.any(player => owner.fits(player.identity))
+    is_rivaled = everyone.any(other => owner.fits(other.player.identity))
     return if is_rivaled {
       "Waiting: another override fits him too"
     } else {
@@ -124,7 +123,7 @@ view OverrideCell(line: Line, column: Int) {
       "{name}"
     }
     1 => "{line.override.reason}"
-    2 => "{status(line, desk.roster)}"
+    2 => "{status(line, desk.ratings.players)}"
     3 => if line.rated is some(rated) { "{rated.calculated}" } else { "–" }
     4 => <b>"{line.override.rating}"</b>
     else => <button

@@ -3,9 +3,9 @@ import icons { Icon }
 import widgets/dialog
 import ../desk
 import ../explaining/shares { Shares }
-import ../explaining/story { story }
+import ../explaining/story { clubs_or_absence, story }
 import ../explaining/workings { Workings }
-import ../rules/ratings { Group, Rated }
+import ../rules/ratings { Group, Rated, Season }
 import ../rules/steps { Sense }
 import ../rules/stints { Row }
 import ../words
@@ -33,7 +33,6 @@ pub view PlayerSheet() {
   }
 
   if @found is some(rated) {
-    group = desk.ratings.groups[rated.group]
     <dialog.Sheet
       side={:right}
       class="player"
@@ -45,13 +44,18 @@ pub view PlayerSheet() {
         <section>
           <h3>"Why {rated.rating}?"</h3>
           <ul class="story">
-            for i, sentence in story(rated, group, desk.recipe) key i { <li>{sentence}</li> }
+            for i, sentence in story(rated, desk.ratings.groups, desk.recipe) key i {
+              <li>{sentence}</li>
+            }
           </ul>
           <OverrideForm rated={rated} key={rated.override}/>
         </section>
-        <Score rated={rated} group={group}/>
-        <Leaning rated={rated}/>
-        <Rows rated={rated} group={group}/>
+        if rated.season is some(season) {
+          group = desk.ratings.groups[season.group]
+          <Score rated={rated} season={season} group={group}/>
+          <Leaning rated={rated}/>
+          <Rows rated={rated} group={group}/>
+        }
       </div>
     </dialog.Sheet>
   }
@@ -64,7 +68,11 @@ view Banner(rated: Rated) {
     <div class="shield"><b>"{rated.rating}"</b><span>{player.position.name}</span></div>
     <div class="who">
       <h2>{player.name}</h2>
-      <p>{[player.clubs(), player.leagues()].filter(part => not part.is_empty()).join(" · ")}</p>
+      <p>
+        {[clubs_or_absence(rated), player.leagues()]
+          .filter(part => not part.is_empty())
+          .join(" · ")}
+      </p>
       if rated.last_year is some(was) {
         <p class="since">"Last year {was} " <ChangeMark change={Int(rated.rating) - was}/></p>
       }
@@ -73,16 +81,20 @@ view Banner(rated: Rated) {
       <Icon name={icons.x}/>
     </button>
     <ol class="stops" aria-label="Rating after each step">
-      for stop, name in desk.stop_names key stop {
-        <li><small>{name}</small><b>"{rated.journey[stop]}"</b></li>
+      if rated.season is some(season) {
+        for stop, name in desk.stop_names key stop {
+          <li><small>{name}</small><b>"{season.journey[stop]}"</b></li>
+        }
+      } else {
+        <li><small>"Kept"</small><b>"{rated.calculated}"</b></li>
       }
       if rated.override is not none { <li><small>"By hand"</small><b>"{rated.rating}"</b></li> }
     </ol>
   </header>
 }
 
-view Score(rated: Rated, group: Group) {
-  live found = Workings.of(rated, group)
+view Score(rated: Rated, season: Season, group: Group) {
+  live found = Workings.of(rated.player, season, group)
   live longest = max(@found.lines.map(line => line.points.abs()).max() else 0.0, 10.0)
 
   <section>

@@ -3,6 +3,7 @@ import fields
 import icons { Icon }
 import extra/data_table { DataTable, column }
 import ../desk
+import ../explaining/story { clubs_or_absence }
 import ../rules/ratings { Rated }
 import ./marks { ChangeMark, RatingBadge }
 import ./player_sheet { PlayerLink }
@@ -26,7 +27,7 @@ fn line_of(rated: Rated) -> Line {
   Line {
     key: player.key,
     name: player.name,
-    clubs: player.clubs(),
+    clubs: clubs_or_absence(rated),
     position: player.position.name,
     leagues: player.league_names(),
     minutes: player.stints.minutes(),

@@ -1,7 +1,7 @@
 // The tabs of the main area.
 import widgets/tabs
 import ../desk
-import ../explaining/story { doubt_note, waiting_note }
+import ../explaining/story { doubt_note, kept_note, waiting_note }
 import ../rules/columns { max_players }
 import ../sample/sample
 import ./changes_screen { ChangesScreen }
@@ -93,6 +93,7 @@ view RatingsScreen() {
       "."
     </p>
   }
+  if kept_note(desk.ratings, desk.project) is some(note) { <p class="kept-note muted">{note}</p> }
   <div class="charts"><JourneyCard/><SpreadCard/></div>
   <PlayerTable/>
 }

@@ -28,7 +28,7 @@ pub view SpreadCard() {
 
 view Histogram() {
   live bars = histogram.bars(
-    desk.ratings.players.map(rated => Int(rated.rating)),
+    desk.ratings.players.filter_map(rated => rated.season.map(_ => Int(rated.rating))),
     Curve(desk.scale, desk.recipe.spread),
   )
   live peak = max(@bars.map(bar => max(F64(bar.players), bar.wanted)).max() else 1.0, 1.0)

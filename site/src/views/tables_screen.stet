@@ -61,7 +61,7 @@ view TableCard(table: Table, sheet: Sheet) {
 }
 
 view LastYearCard() {
-  live found = desk.ratings.players.count(rated => rated.last_year is not none)
+  live found = desk.ratings.players.count(rated => not rated.is_kept() and rated.last_year is not none)
 
   <article class="card">
     <header>
@@ -69,7 +69,7 @@ view LastYearCard() {
       <p class="hint">{desk.last_year.ratings.size.with_noun("rating", "ratings")}</p>
     </header>
     <p class="recorded">
-      "Found by name for {@found} of this season's {desk.ratings.players.size.with_noun("player", "players")}"
+      "Found by name for {@found} of this season's {desk.roster.players.size.with_noun("player", "players")}"
     </p>
     <Notes notes={desk.last_year.notes}/>
     <footer>

@@ -29,24 +29,27 @@ pub proof fn better_rows_never_lower(
         if before.player.key == key and after.player.key == key { after.rating >= before.rating }
       }
     } by {
-      prove was.players.has(before.player) and now.players.has(after.player)
-      prove identical(before.player, was.players[at]) and identical(after.player, now.players[at])
-      (was_rivals, now_rivals) =
-        (rivals(was.players, before.player), rivals(now.players, after.player))
-      rivals_keep_their_places(now.players, was.players, at, was.stats, project.recipe)
-      place = rivals(was.players[..at], before.player).size
-      prove only_he_improves(now_rivals, was_rivals, place, was.stats, project.recipe)
-      prove before.place == place and after.place == place
-      grade_keeps_order(
-        now_rivals,
-        was_rivals,
-        was.stats,
-        after,
-        before,
-        later.groups[after.group],
-        earlier.groups[before.group],
-        project.recipe,
-      )
+      if before.season is some(then) and after.season is some(season) {
+        prove was.players.has(before.player) and now.players.has(after.player)
+        prove identical(before.player, was.players[at]) and identical(after.player, now.players[at])
+        (was_rivals, now_rivals) =
+          (rivals(was.players, before.player), rivals(now.players, after.player))
+        rivals_keep_their_places(now.players, was.players, at, was.stats, project.recipe)
+        place = rivals(was.players[..at], before.player).size
+        prove only_he_improves(now_rivals, was_rivals, place, was.stats, project.recipe)
+        prove then.place == place and season.place == place
+        grade_keeps_order(
+          now_rivals,
+          was_rivals,
+          was.stats,
+          (after.player, before.player),
+          season,
+          then,
+          later.groups[season.group],
+          earlier.groups[then.group],
+          project.recipe,
+        )
+      }
     }
   }
 }
@@ -99,25 +102,26 @@ proof fn grade_keeps_order(
   now: [Player],
   was: [Player],
   stats: [Named],
-  after: Rated,
-  before: Rated,
+  him: (Player, Player),
+  after: Season,
+  before: Season,
   now_group: Group,
   was_group: Group,
   recipe: Recipe,
 ) {
   require only_he_improves(now, was, before.place, stats, recipe), after.place == before.place
-  require is_graded_among(now, stats, after, now_group, recipe)
-  require is_graded_among(was, stats, before, was_group, recipe)
+  require is_graded_among(now, stats, him.0, after, now_group, recipe)
+  require is_graded_among(was, stats, him.1, before, was_group, recipe)
 
   claim after.grade.rating >= before.grade.rating
 
   at = before.place
   prove is_field_of(now, now_group, recipe) by {
-    unfold is_graded_among(now, stats, after, now_group, recipe) 1
+    unfold is_graded_among(now, stats, him.0, after, now_group, recipe) 1
   }
 
   prove is_field_of(was, was_group, recipe) by {
-    unfold is_graded_among(was, stats, before, was_group, recipe) 1
+    unfold is_graded_among(was, stats, him.1, before, was_group, recipe) 1
   }
 
   prove now_group.position.key == was_group.position.key
