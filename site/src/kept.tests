@@ -1,9 +1,9 @@
 // Players who didn't play, and are kept from last year.
 import csv
-import test_tabs { BrowserTab, css }
+import test_tabs { BrowserTab, css, role }
 import ./helpers {
-  edit_top, export, leaning_season, listed, open_desk, open_player, override_cells, set_by_hand,
-  show, switch_leaning,
+  choose, edit_top, export, leaning_season, listed, open_desk, open_player, override_cells,
+  paste_table, set_by_hand, show, switch_leaning,
 }
 import ./rules/project { Project }
 
@@ -90,7 +90,7 @@ test "a namesake is kept only while their years differ, and shares no override" 
   switch_leaning(tab)
   expect listed(tab) == "Danilo (1991) 80, Danilo 64"
   tab.click(css(".players tbody tr:last-child .name"))
-  tab.type(test_tabs.role(:field, "Set by hand"), "90")
+  tab.type(role(:field, "Set by hand"), "90")
   tab.click("Override")
   tab.click("Close")
   expect listed(tab) == "Danilo 90, Danilo (1991) 80"
@@ -99,4 +99,21 @@ test "a namesake is kept only while their years differ, and shares no override" 
   edit_top(tab, top.replace("2001", ""))
   expect listed(tab) == "Danilo 68" and tab.texts(css(".players .change")) == ["new"]
   expect tab.texts(css(".kept-note")) == ["No players are kept from last year."]
+}
+
+test "next season has a kept player's rating if he returns, and doesn't keep him again" {
+  set_time_limit(120s)
+  tab = open_desk(leaning_season())
+  choose(tab, "Start next season")
+  tab.click("Start")
+  expect tab.is_checked(role(:switch, "Lean on last year"))
+  expect tab.is_visible("There's nobody to rate yet")
+  top = "Player,Pos,Club,Min,Goals\nAda,FW,Ash,2700,3\nBo,FW,Ash,900,9"
+  paste_table(tab, "Top", top)
+  rows = csv.rows(export(tab, "Ratings spreadsheet"), ',')
+  expect rows[1..].map(row => "{row[0]} {row[1]} {row[4]} {row[5]}")
+    == ["Cy FW 0 86", "Bo FW 900 69", "Ada FW 2700 66", "Di FW 0 58"]
+  expect counts(tab) == "Up 1 Down 1 Unchanged 2 New 0 Gone 1"
+  edit_top(tab, "{top}\nEve,FW,Ash,900,4")
+  expect listed(tab) == "Cy 86, Eve 75, Bo 70, Ada 63, Di 58"
 }

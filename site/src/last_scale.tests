@@ -90,7 +90,7 @@ test "Start next season records the scale" {
   tab.click("Start")
   paste_table(tab, "Top", four_forwards)
   set_highest(tab, "99")
-  expect last_ratings(tab) == "Ada 78, Bo 63, Cy 89, Di 58, Eve 84"
+  expect last_ratings(tab) == "Ada 78, Bo 63, Cy 89, Di 58"
 }
 
 test "a list that was already saved has the scale that its project had" {

@@ -49,12 +49,19 @@ fn for_excel(header: [Text], rows: [List<Text>]) -> Text {
   "\u{feff}{sheet.take_text()}"
 }
 
-// Just the players and their ratings, to compare with next year.
+// Just what next year needs to compare with these players, and to keep those who miss it.
 pub fn bare(players: [Rated]) -> Text {
   var sheet = csv.Writer.for_people(',', line_ending: :lf)
-  sheet.write_row(["Player", "Born", "Rating"])
+  sheet.write_row(["Player", "Born", "Position", "Minutes", "Rating"])
   for rated in players {
-    sheet.write_row([rated.player.name, rated.player.identity.born() else "", "{rated.rating}"])
+    player = rated.player
+    sheet.write_row([
+      player.name,
+      player.identity.born() else "",
+      player.position.name,
+      "{player.stints.minutes()}",
+      "{rated.rating}",
+    ])
   }
 
   sheet.take_text()

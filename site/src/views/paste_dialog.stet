@@ -192,7 +192,7 @@ view LastYearForm() {
       text={edit @text}
       preview={@preview}
       example="Player,Rating\nAda Roe,78"
-      help="It needs columns for Player and Rating, and Born tells namesakes apart. Last year's exported spreadsheet has all three."
+      help="It needs columns for Player and Rating, and Born tells namesakes apart. Position and Minutes are for keeping those who didn't play. Last year's exported spreadsheet has them all."
     />
     <LastScaleFields ends={@ends} on.type={@typed = value}/>
     <LastScaleNote scale={@scale} list={@tried.1}/>
