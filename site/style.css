@@ -541,6 +541,9 @@ dialog.paste {
 .stats { grid-template-columns: repeat(auto-fit, minmax(5.5rem, 1fr)); gap: 0.5rem 1rem; margin: 0 }
 .stats > div { padding: 0; border: 0 }
 
+.keep-header { display: flex; flex-wrap: wrap; align-items: end; gap: 0.5rem }
+.keep-header hgroup { flex: 1 1 18rem }
+
 /* Narrow windows */
 
 .fold { display: none }

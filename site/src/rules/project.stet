@@ -1,6 +1,7 @@
 // A designer's whole piece of work. Ratings aren't part of it, since they're worked out afresh from
 // it at each change, and so a rerun has nothing to overwrite.
 import json { Json }
+import ../reading/last_year { Past }
 import ../reading/numbers { Mark }
 import ../reading/sheet { Sheet }
 import ./curve { Rating, Scale }
@@ -22,6 +23,8 @@ pub type Project {
   pub recipe: Recipe,
   pub last_year: Text,
   pub last_year_scale: Scale,
+  // Those in last year's list whose Keep box has been cleared.
+  pub dropped: Set<Past> = Set(),
   pub readonly tables: List<Table>,
   pub readonly overrides: Map<Owner, Override>,
 }
@@ -121,6 +124,7 @@ pub fn Project.remove_table(edit self, id: Int) { @tables.retain(table => table.
 pub fn Project.start_next_season(edit self, ratings: Str) {
   (@last_year, @last_year_scale) = (ratings, @recipe.scale)
   @tables.clear()
+  @dropped.clear()
 }
 
 // A rating from last year's list, as it's shown, compared and leaned on.
@@ -130,6 +134,14 @@ pub fn Project.last_rating(self, listed: Rating) -> Rating {
 
 // Whether anyone who didn't play can be kept from last year.
 pub fn Project.can_keep(self) -> Bool { @recipe.leans and not @tables.is_empty() }
+
+pub fn Project.keeps(self, absentee: Past) -> Bool { @can_keep() and not @dropped.has(absentee) }
+
+pub fn Project.set_kept(edit self, absentees: [Past], is_kept: Bool) {
+  for past in absentees {
+    if is_kept { @dropped.swap_remove(past) } else { @dropped.add(past) }
+  }
+}
 
 // Whose override a player has, or none if he's left to his calculated rating. One with a year comes
 // first, unless there are several that could be his.

@@ -84,7 +84,7 @@ pub fn Ratings.of(
   // Everyone is rated, and only once.
   claim is_permutation(
     result.players.map(rated => rated.player),
-    roster.players + absent.filter(_ => project.can_keep()).map(one => one.player),
+    roster.players + absent.filter(one => project.keeps(one.past)).map(one => one.player),
   )
   claim every rated in result.players { has_his_own_rating(rated, project) }
 
@@ -126,7 +126,7 @@ pub fn Ratings.of(
     ratings.players.append(rated)
   }
 
-  kept = absent.filter(_ => project.can_keep())
+  kept = absent.filter(one => project.keeps(one.past))
   ratings.players.append(kept.map(one => rate_kept(one, project)))
   ratings.players.sort_by(
     rated => (-rated.rating, -(rated.season?.grade.standing else -1), rated.player.key[..])

@@ -3,6 +3,7 @@ import ../desk
 import ../explaining/changes { Changes, scale_warning }
 import ../explaining/story { did_not_play }
 import ../rules/ratings { Rated }
+import ./keep_list { KeepList }
 import ./marks { ChangeMark, RatingBadge }
 import ./paste_dialog { open_paste_dialog }
 import ./player_sheet { PlayerLink }
@@ -41,6 +42,7 @@ pub view ChangesScreen() {
     <Movers class="card rises" title="Largest rises" movers={@found.largest_rises()} axis={@axis}/>
     <Movers class="card falls" title="Largest falls" movers={@found.largest_falls()} axis={@axis}/>
   </div>
+  <KeepList/>
 }
 
 view Movers(title: Str, movers: [Rated], axis: (Int, Int), ...section) {

@@ -168,7 +168,7 @@ view LastYearForm() {
   live tried = try_last_year(@text)
   live preview = @tried.0
 
-  // A corrected list keeps its scale, and a new one starts with the project's.
+  // A corrected list keeps its scale and its Keep boxes, and a new one starts afresh.
   live is_edit = (@tried.1 else desk.last_year).is_edit_of(desk.last_year)
   live offered = if @is_edit { desk.project.last_year_scale } else { desk.scale }
   live ends = @typed else ("{@offered.lowest}", "{@offered.highest}")
@@ -177,10 +177,11 @@ view LastYearForm() {
 
   fn save() {
     if not @can_save { return }
-    (pasted, chosen) = (@text, @scale else return)
+    (pasted, chosen, is_new) = (@text, @scale else return, not @is_edit)
     desk.change(project => {
       project.last_year = copy pasted
       if not pasted.is_blank() { project.last_year_scale = chosen }
+      if is_new { project.dropped.clear() }
     })
 
     @target = none
