@@ -28,7 +28,7 @@ test "someone who did not play is listed with last year's rating, while the step
   expect tab.texts(css(".kept-note")) == ["1 player who did not play is kept from last year."]
   expect counts(tab) == "Up 2 Down 1 Unchanged 1 New 1 Gone 0"
   open_player(tab, "Eve")
-  expect tab.texts(css(".who p")) == ["Did not play", "Last year 81 0"]
+  expect tab.texts(css(".who p")) == ["Did not play"]
   expect tab.texts(css(".story li"))
     == ["Did not play, so there's no season rating, and last year's 81 counts for 100%."]
   tab.click("Close")

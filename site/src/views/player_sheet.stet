@@ -73,7 +73,7 @@ view Banner(rated: Rated) {
           .filter(part => not part.is_empty())
           .join(" · ")}
       </p>
-      if rated.last_year is some(was) {
+      if rated.last_year is some(was) and not (rated.is_kept() and rated.rating == was) {
         <p class="since">"Last year {was} " <ChangeMark change={Int(rated.rating) - was}/></p>
       }
     </div>
