@@ -52,12 +52,13 @@ fn for_excel(header: [Text], rows: [List<Text>]) -> Text {
 // Just what next year needs to compare with these players, and to keep those who miss it.
 pub fn bare(players: [Rated]) -> Text {
   var sheet = csv.Writer.for_people(',', line_ending: :lf)
-  sheet.write_row(["Player", "Born", "Position", "Minutes", "Rating"])
+  sheet.write_row(["Player", "Born", "ID", "Position", "Minutes", "Rating"])
   for rated in players {
     player = rated.player
     sheet.write_row([
       player.name,
       player.identity.born() else "",
+      player.identity.id else "",
       player.position.name,
       "{player.stints.minutes()}",
       "{rated.rating}",

@@ -7,7 +7,7 @@ import ./last_year { LastYear, Past, PastPlayer }
 import ./numbers
 import ./roster { Player, Roster }
 import ./sheet { Named }
-import ./spelling { date_in, year_in }
+import ./spelling { date_in, tidy, year_in }
 
 // `player` has no rows, and `rating` is as last year's list has it.
 pub data Absentee { past: Past, player: Player, rating: Rating }
@@ -69,7 +69,7 @@ fn could_be_among(today: Years, name: Str, year: Text?) -> Bool {
 fn may_be_the_same(a: Text?, b: Text?) -> Bool { a is none or b is none or a == b }
 
 // Someone in the list. `name` is without the year and the id that the page may have added to it.
-data Person { name: Text, born: Text?, id: Text? = none }
+data Person { name: Text, born: Text?, id: Text?, shows_id: Bool = false }
 
 fn Person.key(self) -> Text { unicode.name_key(@name) }
 fn Person.year(self) -> Text? { year_in(try @born) }
@@ -91,7 +91,7 @@ fn identified(last_year: LastYear, today: Years) -> List<(PastPlayer, Text, Iden
       name.add(" ({if by_date.has(person.key()) { born[..] } else { year_in(born) }})")
     }
 
-    if person.id is some(id) { name.add(" ({id})") }
+    if person.shows_id and person.id is some(id) { name.add(" ({id})") }
     _ = named.get_or_insert(unicode.name_key(name), (at, name))
   }
 
@@ -116,8 +116,9 @@ fn identified(last_year: LastYear, today: Years) -> List<(PastPlayer, Text, Iden
 // A list with no Born column may have his year in his name.
 fn person_of(listed: PastPlayer, has_born_column: Bool) -> Person {
   known = if has_born_column { listed.past.born } else { birth_in(listed.name) }
-  born = known else return Person { name: listed.name, born: none }
-  Person { name: listed.name.replace(" ({born})", "").replace(" ({year_in(born)})", ""), born }
+  born = known else return Person { name: listed.name, born: none, id: listed.id }
+  name = listed.name.replace(" ({born})", "").replace(" ({year_in(born)})", "")
+  Person { name, born, id: listed.id }
 }
 
 // An id may have four digits too.
@@ -126,8 +127,8 @@ fn birth_in(name: Str) -> Text? {
   if 1800 <= (try year_in(tag).to_int()) < 2100 { tag } else { none }
 }
 
-// The page only adds ids to namesakes whom no year tells apart, so a bracket at the end of a name
-// is one if such a namesake has another. Otherwise it's part of his name.
+// A bracket at the end of a name may be his id, or just part of the name. The page only adds ids to
+// namesakes whom no year tells apart, so if the list gives him none, it takes such a namesake.
 fn with_ids(people: [Person]) -> List<Person> {
   var tagged = Map<Text, List<Person>>()
   for person in people.filter_map(split_off_id) {
@@ -136,6 +137,10 @@ fn with_ids(people: [Person]) -> List<Person> {
 
   people.map(person => {
     split = split_off_id(person) else return person
+    if person.id is some(id) {
+      return if split.id == tidy(id) { Person { ..split, id } } else { person }
+    }
+
     has_twin = tagged[split.key()].any(
       other => other.id != split.id and may_be_the_same(other.year(), split.year())
     )
@@ -145,7 +150,7 @@ fn with_ids(people: [Person]) -> List<Person> {
 
 fn split_off_id(person: Person) -> Person? {
   (name, id) = (try person.name.strip_suffix(")")).cut_last('(')
-  Person { ..person, name: try name.strip_suffix(" "), id: try id }
+  Person { ..person, name: try name.strip_suffix(" "), id: try id, shows_id: true }
 }
 
 // The keys of the names that have two dates in one year.

@@ -47,6 +47,12 @@ test "a bracket that was typed to tell two apart is part of the name" {
   expect names(list, ["Danilo", "Bo (GK)"]) == "Danilo (Porto), Bo (FW)"
 }
 
+test "an ID column says which bracket is an id, and gives one to a twin who was alone" {
+  list = "Player,Born,ID,Rating\nAda (7),,7,80\nBo (GK),,1,60\nBo (FW),,2,50\nDanilo,1991,8,70"
+  expect absent(list, ["Cy"]).map(one => "{one.name}|{one.identity.name}|{one.identity.id else ""}")
+    == ["Ada (7)|ada|7", "Bo (GK)|bo (gk)|1", "Bo (FW)|bo (fw)|2", "Danilo|danilo|8"]
+}
+
 test "0 minutes or a dash rule him out, and an empty cell doesn't" {
   list = "Player;Min;Rating\nA;0;1\nB;-;1\nC;0,0;1\nD;;1\nE;1;1\nF;n/a;1\nG;2.430;1"
   expect names(list, ["Bo"]) == "D, E, F, G"

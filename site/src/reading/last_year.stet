@@ -23,7 +23,7 @@ fn Past.could_be(self, other: Past) -> Bool {
 }
 
 // What the list says of him besides his rating. `name` is as it's written.
-pub data PastPlayer { past: Past, name: Text, position: Text, has_no_minutes: Bool }
+pub data PastPlayer { past: Past, name: Text, id: Text?, position: Text, has_no_minutes: Bool }
 
 pub data LastYear {
   ratings: Map<Past, Rating> = Map(),
@@ -50,9 +50,11 @@ pub fn LastYear.read(text: Str) -> LastYear {
       found.notes.push("Line {line.number} is left out, because {name} is listed already.")
     } else {
       found.ratings[key] = rating
+      id = csv.unescape_formula(line.cell(table.column(:id)))
       found.players.push(PastPlayer {
         past: key,
         name,
+        id: if numbers.is_missing(id) { none } else { id },
         position: first_position(csv.unescape_formula(line.name(table.column(:position)))),
         has_no_minutes: is_zero(line.cell(table.column(:minutes))),
       })
