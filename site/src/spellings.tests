@@ -1,7 +1,9 @@
 // One player, whose name has odd spaces or whose birth is given as a date.
 import json
 import test_tabs { css }
-import ./helpers { choose, listed, open_desk, open_saved, override_cells, paste_table, set_by_hand, season_of }
+import ./helpers {
+  choose, listed, open_desk, open_saved, override_cells, paste_table, set_by_hand, season_of,
+}
 import ./explaining/spreadsheets
 import ./reading/last_year { LastYear }
 import ./reading/roster { Roster }

@@ -15,7 +15,11 @@ pub fn Shares.of(rated: Rated, recipe: Recipe) -> Shares? {
     minutes,
     last_year: rated.last_year.map(rating => Int(rating)),
     worth,
-    percent: if rated.last_year is none { 100 } else { leaning.nearest(100 * minutes, minutes + worth) },
+    percent: if rated.last_year is none {
+      100
+    } else {
+      leaning.nearest(100 * minutes, minutes + worth)
+    },
   }
 }
 

@@ -12,7 +12,8 @@ const headings: List<Text> = [
 // A row for everyone, from the highest rating down.
 pub fn of_ratings(ratings: Ratings, recipe: Recipe) -> Text {
   rows = ratings.players.map(rated => {
-    explained(rated, ratings, recipe) + [rated.season.map(season => "{season.grade.rating}") else ""]
+    explained(rated, ratings, recipe)
+      + [rated.season.map(season => "{season.grade.rating}") else ""]
   })
 
   for_excel(headings + [Text("Season rating")], rows)

@@ -14,11 +14,23 @@ pub data Absentee { past: Past, player: Player, rating: Rating }
 
 // Everyone who can be kept, in the list's order. Nothing about this season's players changes.
 pub fn find(last_year: LastYear, roster: Roster) -> List<Absentee> {
+  claim are_all_apart(result, roster.players)
+  claim every one in result { one.player.stints.row_count() == 0 }
+
   today = years_by_name(roster)
   taken = Set.of(last_year.matches(roster.players.map(player => player.identity)).values())
   shown_today = Set.of(roster.players.map(player => player.identity.shown))
   var found = List<Absentee>()
-  for (listed, name, identity) in identified(last_year, today) {
+  everyone = identified(last_year, today)
+  for at, (listed, name, identity) in everyone {
+    invariant are_all_apart(found, roster.players)
+    invariant every one in found {
+      every later in at..everyone.size {
+        owners.are_told_apart(one.player.identity, everyone[later].2)
+          and owners.are_told_apart(everyone[later].2, one.player.identity)
+      }
+    }
+
     is_playing = taken.has(listed.past)
       or shown_today.has(identity.shown)
       or could_be_among(today, identity.name, identity.year)
@@ -44,11 +56,22 @@ pub fn find(last_year: LastYear, roster: Roster) -> List<Absentee> {
   found
 }
 
+// None of them could be one of this season's players, and an override can tell any two apart.
+pub spec fn are_all_apart(absent: [Absentee], playing: [Player]) -> Bool {
+  roster.are_all_told_apart(absent.map(one => one.player)) and every one in absent {
+    every player in playing { owners.are_strangers(one.player.identity, player.identity) }
+  }
+}
+
 // The years of birth of those in the tables, by their names' keys.
 type Years = Map<Text, List<Text?>>
 
 // Someone whose row is past the limit isn't rated, but he did play.
 fn years_by_name(roster: Roster) -> Years {
+  claim every player in roster.players {
+    result.get(player.identity.name) is some(years) and years.has(player.identity.year)
+  }
+
   var years = Map<Text, List<Text?>>()
   for player in roster.players {
     years.get_or_insert(player.identity.name, []).push(player.identity.year)
@@ -78,6 +101,10 @@ fn Person.date(self) -> Text? { date_in(try @born) }
 // Everyone in the list, with the name to show and what his override goes by. Two who would be shown
 // alike are one, as they are in the tables.
 fn identified(last_year: LastYear, today: Years) -> List<(PastPlayer, Text, Identity)> {
+  claim every i, a in result {
+    every j, b in result { i == j or owners.are_told_apart(a.2, b.2) }
+  }
+
   people = with_ids(last_year.players.map(listed => person_of(listed, last_year.has_born_column)))
   by_date = names_told_by_date(people)
   var with_name = Map<Text, Int>()

@@ -71,7 +71,9 @@ pub fn LastYear.read(text: Str) -> LastYear {
 fn rating_in(cell: Str) -> Rating? { Rating.of(try cell.to_int()) }
 
 // A dash is 0, as it is in a season's table, but an empty cell doesn't say.
-fn is_zero(minutes: Str) -> Bool { numbers.is_dash(minutes) or numbers.read_minutes(minutes) == 0 }
+fn is_zero(minutes: Str) -> Bool {
+  numbers.is_dash(minutes) or numbers.read_minutes(minutes) == 0
+}
 
 // Whether this is an earlier list with corrections, and not a new one that's pasted over it.
 pub fn LastYear.is_edit_of(self, earlier: LastYear) -> Bool {

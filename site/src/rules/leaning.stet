@@ -8,10 +8,7 @@ pub type Worth = Int where 90 <= it <= 3600
 pub fn leaned(season: Rating, minutes: Int, last_year: Rating, worth: Worth) -> Rating {
   require minutes >= 0
 
-  // It's the nearest whole number, with halves going up.
-  spec sum = season * minutes + last_year * worth
-  spec weight = minutes + worth
-  claim (2 * result - 1) * weight <= 2 * sum < (2 * result + 1) * weight
+  claim is_nearest(result, season * minutes + last_year * worth, minutes + worth)
 
   // It never carries a player past either rating.
   claim min(season, last_year) <= result <= max(season, last_year)
@@ -21,10 +18,9 @@ pub fn leaned(season: Rating, minutes: Int, last_year: Rating, worth: Worth) -> 
 
 // Brings a rating within one scale, and moves it in proportion onto another.
 pub fn rescaled(rating: Rating, from: Scale, to: Scale) -> Rating {
-  spec span = from.highest - from.lowest
   spec exact =
     (min(max(rating, from.lowest), from.highest) - from.lowest) * (to.highest - to.lowest)
-  claim (2 * (result - to.lowest) - 1) * span <= 2 * exact < (2 * (result - to.lowest) + 1) * span
+  claim is_nearest(result - to.lowest, exact, from.highest - from.lowest)
   claim to.lowest <= result <= to.highest
 
   // A rating stays as it was if the scale does.
@@ -32,6 +28,24 @@ pub fn rescaled(rating: Rating, from: Scale, to: Scale) -> Rating {
 
   above_lowest = rating.clamp(from.lowest, from.highest) - from.lowest
   to.lowest + nearest(above_lowest * to.span(), from.span())
+}
+
+// Whether it's the nearest whole number to sum ÷ over, with halves going up.
+pub spec fn is_nearest(whole: Int, sum: Int, over: Int) -> Bool {
+  (2 * whole - 1) * over <= 2 * sum < (2 * whole + 1) * over
+}
+
+pub proof fn nearest_keeps_order(lower: Int, less: Int, higher: Int, more: Int, over: Int) {
+  require is_nearest(lower, less, over), is_nearest(higher, more, over), less <= more
+
+  claim lower <= higher
+}
+
+// A better rating last year is never a worse one on this year's scale.
+pub proof fn rescaled_keeps_order(worse: Rating, better: Rating, from: Scale, to: Scale) {
+  require worse <= better
+
+  claim rescaled(worse, from, to) <= rescaled(better, from, to)
 }
 
 // Divides, and rounds halves up.

@@ -71,6 +71,7 @@ test "scores agree with the model, for any steps in any order" (
     expected = 3.0 * (scored - 1.0) - (erred - 1.0)
 
     // The smallest rate is 15,789 millionths, so rounding can cost it one part in about 8,000.
-    expect (F64(season_of(rated).grade.points) / 1e6 - expected).abs() <= (3.0 * scored + erred + 1.0) / 4000.0
+    expect (F64(season_of(rated).grade.points) / 1e6 - expected).abs()
+      <= (3.0 * scored + erred + 1.0) / 4000.0
   }
 }

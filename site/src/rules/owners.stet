@@ -225,7 +225,13 @@ pub fn surest(fitting: [Owner], player: Identity) -> Owner? {
 }
 
 pub proof fn fits_only_one(owner: Owner, a: Identity, b: Identity) {
-  require are_told_apart(a, b)
+  require are_told_apart(a, b) or are_strangers(a, b)
 
   claim not (owner.fits(a) and owner.fits(b))
+}
+
+// Whether nothing could take one for the other, by name or by year of birth.
+pub spec fn are_strangers(a: Identity, b: Identity) -> Bool {
+  a.shown != b.shown
+    and (a.name != b.name or (a.year is not none and b.year is not none and a.year != b.year))
 }

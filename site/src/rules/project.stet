@@ -135,7 +135,11 @@ pub fn Project.last_rating(self, listed: Rating) -> Rating {
 // Whether anyone who didn't play can be kept from last year.
 pub fn Project.can_keep(self) -> Bool { @recipe.leans and not @tables.is_empty() }
 
-pub fn Project.keeps(self, absentee: Past) -> Bool { @can_keep() and not @dropped.has(absentee) }
+pub fn Project.keeps(self, absentee: Past) -> Bool {
+  claim result == (@recipe.leans and @tables.size > 0 and not @dropped.has(absentee))
+
+  @can_keep() and not @dropped.has(absentee)
+}
 
 pub fn Project.set_kept(edit self, absentees: [Past], is_kept: Bool) {
   for past in absentees {

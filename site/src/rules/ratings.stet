@@ -5,6 +5,7 @@ import ../reading/sheet { Named }
 import ./columns { Average, Column, Plan, max_players }
 import ./curve { Curve, Rating }
 import ./field { Field, Grade }
+import ./leaning
 import ./owners { Owner }
 import ./project { Override, Project }
 import ./recipe { Recipe }
@@ -88,50 +89,45 @@ pub fn Ratings.of(
   )
   claim every rated in result.players { has_his_own_rating(rated, project) }
 
-  // He's graded among those at his position, and nobody else.
+  // No rating from last year but his own has a part in his calculated rating.
   claim every rated in result.players {
-    if rated.season is some(season) {
-      season.group < result.groups.size
-        and is_graded_among(
-          rivals(roster.players, rated.player),
-          roster.stats,
-          rated.player,
-          season,
-          result.groups[season.group],
-          project.recipe,
-        )
+    if rated.season is none {
+      any one in absent { project.keeps(one.past) and is_kept_as(rated, one, project) }
+    } else {
+      roster.players.has(rated.player) and leans_on_his_own(rated, project, last_year)
     }
   }
 
+  claim every rated in result.players {
+    rated.season is none or is_graded_at_his_position(rated, roster, result.groups, project.recipe)
+  }
+
   // No override is used for two players, and the rest are counted as waiting.
-  claim every i, a in result.players {
-    every j, b in result.players { i == j or a.owner is none or a.owner != b.owner }
+  claim if absentees.are_all_apart(absent, roster.players) {
+    every i, a in result.players {
+      every j, b in result.players { i == j or a.owner is none or a.owner != b.owner }
+    }
   }
 
   claim result.waiting
     == project.overrides.count((owner, _) => not result.players.any(rated => rated.owner == owner))
 
-  var ratings = Ratings { groups: [], players: [] }
-  for at, position in roster.positions {
-    invariant is_permutation(
-      ratings.players.map(rated => rated.player),
-      players_at(roster.players, roster.positions[..at]),
-    )
-    invariant every rated in ratings.players { has_his_own_rating(rated, project) }
-    invariant ratings.groups.size == at
-
-    members = roster.players.filter(player => player.position.key == position.key)
-    (group, rated) = rate_position(position, at, members, roster.stats, project, last_year)
-    ratings.groups.push(group)
-    ratings.players.append(rated)
-  }
-
+  var ratings = rate_roster(roster, project, last_year)
   kept = absent.filter(one => project.keeps(one.past))
-  ratings.players.append(kept.map(one => rate_kept(one, project)))
+  rated_kept = kept.map(one => rate_kept(one, project))
+  prove identical(rated_kept.map(rated => rated.player), kept.map(one => one.player))
+  ratings.players.append(rated_kept)
+  prove is_permutation(
+    ratings.players.map(rated => rated.player),
+    roster.players + kept.map(one => one.player),
+  )
   ratings.players.sort_by(
     rated => (-rated.rating, -(rated.season?.grade.standing else -1), rated.player.key[..])
   )
-  proof no_owner_is_shared(ratings.players, roster.players, project)
+  proof if absentees.are_all_apart(absent, roster.players) {
+    no_owner_is_shared(ratings.players, roster.players, absent, project)
+  }
+
   in_use = Set.of(ratings.players.filter_map(rated => rated.owner))
   prove every owner: Owner {
     in_use.has(owner) == ratings.players.any(rated => rated.owner == owner)
@@ -141,7 +137,41 @@ pub fn Ratings.of(
   ratings
 }
 
+fn rate_roster(roster: Roster, project: Project, last_year: Map<Text, Rating>) -> Ratings {
+  claim is_permutation(result.players.map(rated => rated.player), roster.players)
+  claim every rated in result.players {
+    has_his_own_rating(rated, project) and leans_on_his_own(rated, project, last_year)
+  }
+
+  claim every rated in result.players {
+    is_graded_at_his_position(rated, roster, result.groups, project.recipe)
+  }
+
+  var ratings = Ratings { groups: [], players: [] }
+  for at, position in roster.positions {
+    invariant is_permutation(
+      ratings.players.map(rated => rated.player),
+      players_at(roster.players, roster.positions[..at]),
+    )
+    invariant every rated in ratings.players { has_his_own_rating(rated, project) }
+    invariant every rated in ratings.players { leans_on_his_own(rated, project, last_year) }
+    invariant ratings.groups.size == at
+
+    members = roster.players.filter(player => player.position.key == position.key)
+    (group, rated) = rate_position(position, at, members, roster.stats, project, last_year)
+    ratings.groups.push(group)
+    ratings.players.append(rated)
+  }
+
+  ratings
+}
+
 fn rate_kept(absentee: Absentee, project: Project) -> Rated {
+  claim identical(result.player, absentee.player) and result.season is none
+  claim if project.recipe.leans {
+    is_kept_as(result, absentee, project) and has_his_own_rating(result, project)
+  }
+
   was = project.last_rating(absentee.rating)
   Rated(absentee.player, none, was, was, project)
 }
@@ -158,6 +188,53 @@ spec fn has_his_own_rating(rated: Rated, project: Project) -> Bool {
         and project.overrides.get(owner) == override
         and rated.rating == min(max(override.rating, scale.lowest), scale.highest)
     }
+}
+
+// With the last step on, his calculated rating is between his season rating and last year's.
+// Without the step, or without such a rating, it's his season rating.
+spec fn leans_on_his_own(rated: Rated, project: Project, last_year: Map<Text, Rating>) -> Bool {
+  season = rated.season?.grade.rating else return false
+  listed = last_year.get(rated.player.key)
+    else return rated.last_year is none and rated.calculated == season
+  if not project.recipe.leans {
+    return rated.last_year == listed and rated.calculated == season
+  }
+
+  was = leaning.rescaled(listed, project.last_year_scale, project.recipe.scale)
+  rated.last_year == was
+    and min(season, was) <= rated.calculated <= max(season, was)
+    and leaning.is_nearest(
+      rated.calculated,
+      season * minutes_of(rated.player) + was * project.recipe.last_year_worth,
+      minutes_of(rated.player) + project.recipe.last_year_worth,
+    )
+}
+
+// His calculated rating is last year's, on this year's scale.
+spec fn is_kept_as(rated: Rated, absentee: Absentee, project: Project) -> Bool {
+  identical(rated.player, absentee.player)
+    and rated.calculated
+      == leaning.rescaled(absentee.rating, project.last_year_scale, project.recipe.scale)
+    and rated.last_year == rated.calculated
+}
+
+// He's graded among those of the roster who are at his position, and nobody else.
+spec fn is_graded_at_his_position(
+  rated: Rated,
+  roster: Roster,
+  groups: [Group],
+  recipe: Recipe,
+) -> Bool {
+  rated.season is some(season)
+    and season.group < groups.size
+    and is_graded_among(
+      rivals(roster.players, rated.player),
+      roster.stats,
+      rated.player,
+      season,
+      groups[season.group],
+      recipe,
+    )
 }
 
 // Those at his position, himself included.
@@ -220,6 +297,7 @@ fn rate_position(
   proved require every player in members { player.position.key == position.key }
   claim identical(result.1.map(rated => rated.player), members)
   claim every rated in result.1 { has_his_own_rating(rated, project) }
+  claim every rated in result.1 { leans_on_his_own(rated, project, last_year) }
   claim every rated in result.1 {
     rated.season is some(season)
       and season.group == group

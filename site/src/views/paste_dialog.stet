@@ -162,6 +162,7 @@ view MarkChoice(cell: Str, mark: Mark, on.choose: Mark) {
 view LastYearForm() {
   var as_opened = desk.project.last_year
   var text = desk.project.last_year
+
   // The ends of its scale, once either has been typed.
   var typed: (Text, Text)? = none
 
@@ -230,7 +231,9 @@ view LastScaleNote(scale: Scale?, list: LastYear?) {
       }
     </p>
   } else {
-    <p class="problem" role="alert">"Give two whole numbers from 0 to 1,000, the lower one first."</p>
+    <p class="problem" role="alert">
+      "Give two whole numbers from 0 to 1,000, the lower one first."
+    </p>
   }
 }
 

@@ -61,7 +61,8 @@ view TableCard(table: Table, sheet: Sheet) {
 }
 
 view LastYearCard() {
-  live found = desk.ratings.players.count(rated => not rated.is_kept() and rated.last_year is not none)
+  live found =
+    desk.ratings.players.count(rated => not rated.is_kept() and rated.last_year is not none)
 
   <article class="card">
     <header>

@@ -87,7 +87,9 @@ view WeightSlider(stat: Named, position: Named) {
 }
 
 view Leaders(position: Named) {
-  live members = desk.ratings.players.filter(rated => not rated.is_kept() and rated.player.position.key == position.key)
+  live members = desk.ratings.players.filter(
+    rated => not rated.is_kept() and rated.player.position.key == position.key
+  )
 
   <section class="card">
     <header>

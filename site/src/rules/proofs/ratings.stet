@@ -1,35 +1,45 @@
 part of ratings
 
-// If one player's rows improve and everyone is rated again, his rating doesn't fall. That's the
-// rating that goes into the game, with any override.
+// If one player's rows improve, or his rating last year, and everyone is rated again, his rating
+// doesn't fall. That's the rating that goes into the game, with any override. Everyone else's last
+// ratings can change in any way, and so can who's absent.
 pub proof fn better_rows_never_lower(
   was: Roster,
   now: Roster,
   at: Int,
   project: Project,
-  last_year: Map<Text, Rating>,
+  was_listed: Map<Text, Rating>,
+  now_listed: Map<Text, Rating>,
+  was_absent: [Absentee],
+  now_absent: [Absentee],
 ) {
   require was.stats == now.stats,
     only_he_improves(now.players, was.players, at, was.stats, project.recipe)
+  require is_no_lower(now_listed.get(was.players[at].key), was_listed.get(was.players[at].key))
 
   spec key = was.players[at].key
-  claim if Ratings.of(was, project, last_year) returns earlier
-      and Ratings.of(now, project, last_year) returns later {
+  claim if Ratings.of(was, project, was_listed, absent: was_absent) returns earlier
+      and Ratings.of(now, project, now_listed, absent: now_absent) returns later {
     every before in earlier.players {
       every after in later.players {
-        if before.player.key == key and after.player.key == key { after.rating >= before.rating }
+        if played_as(before, key) and played_as(after, key) { after.rating >= before.rating }
       }
     }
   }
 
-  if Ratings.of(was, project, last_year) returns earlier
-      and Ratings.of(now, project, last_year) returns later {
+  if Ratings.of(was, project, was_listed, absent: was_absent) returns earlier
+      and Ratings.of(now, project, now_listed, absent: now_absent) returns later {
     prove every before in earlier.players {
       every after in later.players {
-        if before.player.key == key and after.player.key == key { after.rating >= before.rating }
+        if played_as(before, key) and played_as(after, key) { after.rating >= before.rating }
       }
     } by {
-      if before.season is some(then) and after.season is some(season) {
+      if before.season is some(was_season) and after.season is some(now_season) {
+        prove is_graded_at_his_position(before, was, earlier.groups, project.recipe)
+        prove is_graded_at_his_position(after, now, later.groups, project.recipe)
+        prove has_his_own_rating(before, project) and has_his_own_rating(after, project)
+        prove leans_on_his_own(before, project, was_listed)
+        prove leans_on_his_own(after, project, now_listed)
         prove was.players.has(before.player) and now.players.has(after.player)
         prove identical(before.player, was.players[at]) and identical(after.player, now.players[at])
         (was_rivals, now_rivals) =
@@ -37,20 +47,57 @@ pub proof fn better_rows_never_lower(
         rivals_keep_their_places(now.players, was.players, at, was.stats, project.recipe)
         place = rivals(was.players[..at], before.player).size
         prove only_he_improves(now_rivals, was_rivals, place, was.stats, project.recipe)
-        prove then.place == place and season.place == place
+        prove was_season.place == place and now_season.place == place
         grade_keeps_order(
           now_rivals,
           was_rivals,
           was.stats,
           (after.player, before.player),
-          season,
-          then,
-          later.groups[season.group],
-          earlier.groups[then.group],
+          now_season,
+          was_season,
+          later.groups[now_season.group],
+          earlier.groups[was_season.group],
           project.recipe,
         )
+        leaning_keeps_order(after, before, project, now_listed, was_listed)
+        prove after.calculated >= before.calculated and after.owner == before.owner
       }
     }
+  }
+}
+
+spec fn played_as(rated: Rated, key: Str) -> Bool {
+  rated.season is not none and rated.player.key == key
+}
+
+spec fn is_no_lower(now: Rating?, was: Rating?) -> Bool {
+  match (now, was) {
+    (some(a), some(b)) => a >= b
+    (none, none) => true
+    else => false
+  }
+}
+
+// Of two with the same minutes, one whose season rating and last year's are no lower never has a
+// lower calculated rating. They may be two players, or one player in two runs.
+pub proof fn leaning_keeps_order(
+  better: Rated,
+  worse: Rated,
+  project: Project,
+  better_listed: Map<Text, Rating>,
+  worse_listed: Map<Text, Rating>,
+) {
+  require leans_on_his_own(better, project, better_listed),
+    leans_on_his_own(worse, project, worse_listed)
+  require minutes_of(better.player) == minutes_of(worse.player)
+  require is_no_lower(better.season?.grade.rating, worse.season?.grade.rating)
+  require is_no_lower(better_listed.get(better.player.key), worse_listed.get(worse.player.key))
+
+  claim better.calculated >= worse.calculated
+
+  if better_listed.get(better.player.key) is some(high)
+      and worse_listed.get(worse.player.key) is some(low) {
+    leaning.rescaled_keeps_order(low, high, project.last_year_scale, project.recipe.scale)
   }
 }
 
@@ -236,9 +283,17 @@ proof fn spells_add_up(rows: [Row], stat: Str, sense: Sense, recipe: Recipe) {
   if rows.size > 0 { spells_add_up(rows[..rows.size - 1], stat, sense, recipe) }
 }
 
-proof fn no_owner_is_shared(everyone: [Rated], players: [Player], project: Project) {
-  require is_permutation(everyone.map(rated => rated.player), players),
-    roster.are_all_told_apart(players)
+proof fn no_owner_is_shared(
+  everyone: [Rated],
+  players: [Player],
+  absent: [Absentee],
+  project: Project,
+) {
+  require is_permutation(
+    everyone.map(rated => rated.player),
+    players + absent.filter(one => project.keeps(one.past)).map(one => one.player),
+  )
+  require roster.are_all_told_apart(players), absentees.are_all_apart(absent, players)
   require every rated in everyone { has_his_own_rating(rated, project) }
 
   claim every i, a in everyone {
