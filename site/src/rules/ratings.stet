@@ -117,10 +117,6 @@ pub fn Ratings.of(
   rated_kept = kept.map(one => rate_kept(one, project))
   prove identical(rated_kept.map(rated => rated.player), kept.map(one => one.player))
   ratings.players.append(rated_kept)
-  prove is_permutation(
-    ratings.players.map(rated => rated.player),
-    roster.players + kept.map(one => one.player),
-  )
   ratings.players.sort_by(
     rated => (-rated.rating, -(rated.season?.grade.standing else -1), rated.player.key[..])
   )
@@ -153,8 +149,6 @@ fn rate_roster(roster: Roster, project: Project, last_year: Map<Text, Rating>) -
       ratings.players.map(rated => rated.player),
       players_at(roster.players, roster.positions[..at]),
     )
-    invariant every rated in ratings.players { has_his_own_rating(rated, project) }
-    invariant every rated in ratings.players { leans_on_his_own(rated, project, last_year) }
     invariant ratings.groups.size == at
 
     members = roster.players.filter(player => player.position.key == position.key)

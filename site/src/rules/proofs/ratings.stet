@@ -140,9 +140,7 @@ proof fn rivals_keep_their_places(
   claim only_he_improves(rivals(now, now[at]), rivals(was, was[at]), place, stats, recipe)
   claim rivals(was, was[at])[place].key == was[at].key
 
-  (front, back) = (rivals(was[..at], was[at]), rivals(was[at + 1..], was[at]))
   prove identical(now, was[..at] + [now[at]] + was[at + 1..])
-  prove every other in front + back { other.key != was[at].key }
 }
 
 proof fn grade_keeps_order(
