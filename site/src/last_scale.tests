@@ -5,6 +5,7 @@ import ./helpers {
   choose, export, four_forwards, leaning_season, listed, open_desk, open_player, open_saved,
   paste_last_year, paste_table, saved_without_leaning, show, small_season, switch_leaning,
 }
+import ./rules/curve { Scale }
 
 with test_tabs
 
@@ -80,6 +81,18 @@ test "a corrected list keeps its scale, and a new one starts with the project's"
   expect last_ratings(tab) == "Ada 15, Bo 10, Cy 20"
   set_highest(tab, "99")
   expect last_ratings(tab) == "Ada 73, Bo 47, Cy 99"
+}
+
+test "correcting everyone else's rating, or the only one, leaves the list's scale alone" {
+  set_time_limit(120s)
+  (was, now) =
+    each(("Ada,70\nBo,60\nCy,88\nEve,81", "Ada,70\nBo,1\nCy,2\nEve,3"), ("Ada,69", "Ada,70"))
+  var project = leaning_season()
+  project.last_year = "Player,Rating\n{was}"
+  project.last_year_scale = Scale { lowest: 65, highest: 85 }
+  tab = open_desk(project)
+  paste_last_year(tab, "Player,Rating\n{now}")
+  expect last_ratings(tab).starts_with("Ada 26")
 }
 
 test "Start next season records the scale" {

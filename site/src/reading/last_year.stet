@@ -75,10 +75,11 @@ fn is_zero(minutes: Str) -> Bool {
   numbers.is_dash(minutes) or numbers.read_minutes(minutes) == 0
 }
 
-// Whether this is an earlier list with corrections, and not a new one that's pasted over it.
+// Whether this is an earlier list with corrections, and not a new one that's pasted over it. One
+// rating that's left as it was is enough, so that changing the others can't move that player.
 pub fn LastYear.is_edit_of(self, earlier: LastYear) -> Bool {
-  shared = @ratings.count((past, rating) => earlier.ratings.get(past) == rating)
-  shared > 0 and 2 * shared >= min(@ratings.size, earlier.ratings.size)
+  is_alone = @ratings.size == 1 and earlier.ratings.size == 1
+  @ratings.any((past, now) => earlier.ratings.get(past) is some(was) and (was == now or is_alone))
 }
 
 // Each player's rating last year, by his key.
