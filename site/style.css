@@ -266,6 +266,7 @@ button.name:hover { text-decoration: underline }
 }
 
 .spread-controls {
+  position: relative;
   display: grid;
   grid-template-columns: 1fr 1fr;
   align-items: center;
@@ -274,7 +275,17 @@ button.name:hover { text-decoration: underline }
   .segmented { justify-self: start; white-space: nowrap }
   .inline { gap: 0.35rem; justify-content: end }
   .inline input { width: 3.4rem; padding-inline: 0.2rem }
-  .problem { grid-column: 1 / -1 }
+
+  /* It appears as a field loses the focus, so it mustn't move what's being clicked. */
+  .problem {
+    position: absolute;
+    inset: auto 0 calc(100% + 0.4rem);
+    padding: 0.4rem 0.6rem;
+    border: 1px solid var(--destructive);
+    border-radius: var(--radius);
+    background: var(--card);
+    pointer-events: none;
+  }
 }
 
 .problem { margin: 0; color: var(--destructive); font-size: 0.9rem }
@@ -588,5 +599,6 @@ dialog.paste {
   .shield { width: 5rem; height: 6.2rem }
   .shield b { font-size: 2.2rem }
   .stops li { padding-inline-start: 0.85rem }
+  .stops:has(li:nth-child(7)) { flex-wrap: wrap }
   .sheet-body { padding-inline: 1rem }
 }

@@ -1,5 +1,5 @@
 import test_tabs { css, open_tab, role }
-import ./helpers { listed, open_desk, usual_list }
+import ./helpers { leaning_season, listed, open_desk, usual_list }
 
 with test_tabs
 
@@ -62,8 +62,24 @@ test "every screen fits a phone, where the steps unfold" {
   expect tab.is_visible("Pull to average") and not tab.overflows_horizontally(css("html"))
 }
 
+test "a sheet with every stop, and the Keep boxes, fit a phone" {
+  tab = open_desk(leaning_season())
+  tab.resize(375, 760)
+  helpers.set_by_hand(tab, "Ada", "90")
+  helpers.open_player(tab, "Ada")
+  expect tab.count(css(".stops li")) == 7 and not tab.overflows_horizontally(css("dialog.player"))
+  tab.click("Close")
+  helpers.show(tab, "Changes")
+  expect tab.is_checked("Keep Eve") and not tab.overflows_horizontally(css("html"))
+}
+
 test "nothing that's clicked or typed at random breaks the page" {
   set_time_limit(120s)
   tab = open_desk()
   tab.run_random_steps(150)
+}
+
+test "nor does it while the page leans on last year, and keeps a player" {
+  set_time_limit(120s)
+  open_desk(leaning_season()).run_random_steps(150)
 }

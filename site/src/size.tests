@@ -1,7 +1,7 @@
 // The page at the size of a real game's database.
 import csv
 import test_tabs { css }
-import ./helpers { open_desk }
+import ./helpers { export, open_desk, show }
 import ./rules/project { Project }
 
 with test_tabs
@@ -33,6 +33,20 @@ test "a thousand players are fitted to the spread, and all exported" {
   for position in ["P0", "P1", "P2", "P3"] {
     expect rows.count(row => row[1] == position and (row[5].to_int() else 0) >= 77) == 42
   }
+}
+
+test "a thousand players who didn't play are all exported, and all cleared at once" {
+  set_time_limit(120s)
+  var project = season(200)
+  project.last_year =
+    "Player,Rating\n" + List.filled_by(1200, i => "Player {i},{1 + i % 99}").join("\n")
+  project.recipe.leans = true
+  tab = open_desk(project)
+  rows = csv.rows(export(tab, "Ratings spreadsheet"), ',')[1..].list()
+  expect rows.size == 1200 and rows.count(row => row[11] == "" and row[5] == row[7]) == 1000
+  show(tab, "Changes")
+  tab.click("Keep none")
+  expect tab.texts(css(".stats dd")).last() == "1000"
 }
 
 test "past the limit on rows, the page says how many are left out" {

@@ -66,3 +66,10 @@ test "a scale that makes no sense is refused, until its other end mends it" {
   expect not tab.is_visible(css(".problem"))
   expect listed(tab) == "Bo 274, Ada 262, Cy 250, Gus 250, Di 238, Ed 226"
 }
+
+test "refusing a scale doesn't move the table from under a click" {
+  tab = open_desk()
+  before = tab.bounding_box(css(".players table")).y
+  set_end(tab, "Lowest", "-1")
+  expect tab.is_visible(css(".problem")) and tab.bounding_box(css(".players table")).y == before
+}
