@@ -33,19 +33,20 @@ rounded to the nearest whole number, halves up. The worth is from 90 to 3,600 mi
 
 **Players who didn't play are kept,** while the step is on and there's a table. Anyone in last year's list who's in no table is listed and exported, marked "Did not play", with 0 minutes, last year's rating, and the position that the list gives him, if any.
 
-- He isn't kept if he could be one of this season's players, by having the same name and no differing year of birth, or if the list gives him 0 Minutes. Start next season records minutes and positions, and passes kept players on, so nobody is kept two seasons running.
+- He isn't kept if he could be one of this season's players, by having the same name and no differing year of birth, or if the list gives him 0 Minutes. Start next season records minutes, positions and IDs, and passes kept players on, so nobody is kept two seasons running.
 - He's in no average, ranking or spread, and changes nobody else's name, override or rating. He has his year after his name if he has a namesake.
 - He can be overridden, and an override that he had applies by the usual rules.
 - The Changes screen has a Keep box for each, which starts ticked. One who isn't kept counts as Gone. The boxes are saved, can be undone, and start afresh each season.
 
 ## The rules, and what's proved
 
-The proofs begin with the roster, which is the players and their rows as they've been read, and end with the list of ratings. Reading the pasted text before that, and drawing or exporting the list after it, are only tested.
+The proofs begin with the roster, which is the players and their rows as they've been read, and with last year's ratings as they've been read and matched to them. They end with the list of ratings. Reading the pasted text before that, and drawing or exporting the list after it, are only tested.
 
-**A better statistic never earns a lower rating.** It's proved for any steps in any order, any weights and any spread, with all the rounding:
+**A better statistic, or a better rating last year, never earns a lower rating.** It's proved for any steps in any order, any weights and any spread, with all the rounding:
 
-- If figures on a player's rows improve, on a total or a club row, nothing else changes, and everyone is rated again, his rating doesn't fall.
-- Of two players in one position, with the same minutes in equally strong leagues, one whose season is no worse at anything never has a lower calculated rating. An override can be anything.
+- If figures on a player's rows improve, on a total or a club row, or his rating last year does, nothing else changes, and everyone is rated again, his rating doesn't fall.
+- Of two players in one position, with the same minutes in equally strong leagues, one whose season is no worse at anything never has a lower season rating. Nor has he a lower calculated rating, if his rating last year is no lower too, or neither had one. An override can be anything.
+- A better rating in last year's list is never a lower one on this year's scale, which covers a kept player.
 
 The proofs take "better" from the Weights screen, where it begins as a guess, and they would also allow everyone to get the same rating. That a better cell makes a better figure, and changes no other, is only tested. The tests draw several tables with decimals and thousands in both notations, and improve one cell step by step.
 
@@ -54,7 +55,11 @@ A number such as "1.234" or "1,234" can be read two ways, so each table has one 
 - A table with decimal commas that shows no sign of them is misread until you choose in the dialog, and that includes "1.234" beside "980". One that was saved before marks were kept goes by the guess, and is in doubt, until it's edited.
 - A statistic that wasn't recorded counts as average, so filling in an empty cell can lower a rating.
 
-**Ratings are whole numbers within the chosen scale.** It's proved that each player of the roster is rated just once, and that his rating is on the scale, with or without an override. That the page and the exports show that number is only tested.
+**A calculated rating lies between a player's season rating and his last year's, and nobody else's rating last year moves it.** It's proved that with the step on it's the formula's number, with the rounding and the change of scale, and that with the step off, or no rating last year, it's his season rating. Finding which rating was his is only tested.
+
+**A kept player changes nobody else's rating.** It's proved that season ratings come from the roster alone, that of those who are found to be absent, just those are listed whose box is ticked, while the step is on and there's a table, and that their calculated rating is last year's, on this year's scale. It's also proved that none of them is shown under the name of one of this season's players, or has such a player's name without a differing year. That everyone else in the list is found, and his name, position and minutes, are only tested, by hand and against a plain model on generated seasons of namesakes.
+
+**Ratings are whole numbers within the chosen scale.** It's proved that each player of the roster, and each who's kept, is rated just once, and that his rating is on the scale, with or without an override. That the page and the exports show that number is only tested.
 
 **Overrides survive reruns.** It's proved that no change to the tables, the steps or the season alters an override, that removing one from the list leaves the others alone, and that setting one replaces only the one that its player had. It's also proved that each player's rating is the override that the rules below find for him, or the nearer end of the scale if that has become too small for it, and his calculated rating if they find none. Saving and reloading are only tested. Undo, opening a file and starting over replace the whole project, overrides included.
 
@@ -74,7 +79,7 @@ It's proved that:
 - it's used for the player of its name and year, and date where that matters, or the only one of its name if he has no year, so long as no other override with a year matches him, and no two players have had to be told apart by ID,
 - if an override has a player's name, birth and ID, he gets one that has all three, unless it was saved beside another spelling of him,
 - one that was saved beside another spelling isn't used while any other with a year fits him,
-- no override is used for two players, and the count of those that wait is the count of those that nobody uses, and
+- no override is used for two players, kept ones included, and the count of those that wait is the count of those that nobody uses, and
 - namesakes are counted rightly from the names, years and IDs that were read.
 
 Reading those, deciding which rows are one player, and bringing along overrides that were saved under other spellings, are only tested, by hand and on generated histories of tables with and without years, dates and IDs. So is the rest of what dates and IDs decide.
@@ -90,7 +95,7 @@ It's proved that if a player has club rows, just those give his minutes, that ea
 
 **A total with none of these signs counts as a club,** as "Gesamt" does if a club row is missing. Call it "Total". The Tables screen lists what was counted for each transfer.
 
-**Players at different positions are never ranked against each other.** It's proved that a player's calculated rating comes from the figures of those at his position, and nobody else's. Reading his position is only tested, on generated tables. A cell that lists several positions gives the first. Commas and slashes part them, and so does a hyphen where every part has at most three characters, as in "SG-PG". Otherwise a name keeps its hyphens, as "Centre-Back" does. Capitals make no difference.
+**Players at different positions are never ranked against each other.** It's proved that a player's season rating comes from the figures of those at his position, and nobody else's. Reading his position is only tested, on generated tables. A cell that lists several positions gives the first. Commas and slashes part them, and so does a hyphen where every part has at most three characters, as in "SG-PG". Otherwise a name keeps its hyphens, as "Centre-Back" does. Capitals make no difference.
 
 **Writing a dash for a 0 changes nobody's rating,** in any counted column. This is only tested, on generated tables and the invented season. A dash (-, – or —) is 0 in a statistic that's counted, and the preview says when a table has such dashes, and names any column that has nothing else. In one that's marked "Already a rate" it's not recorded, as an empty cell, "n/a" and "?" are everywhere. A table can't say which it means, so **a dash that stands for "unknown" has to be emptied.** A column is a statistic if its numbers and dashes outnumber its unreadable cells. A zero that's written "0,0" or "0%" can also be what shows a new table's decimal mark, or that a column is a rate, and a dash shows neither.
 
@@ -127,6 +132,10 @@ The owner has decided that these stay, though each can give a wrong rating.
 - In the names of players, clubs, leagues, positions and columns, any run of spaces of any kind is one space. Saved strengths and weights follow, and if two spellings each had one, the plain spelling's is kept.
 - Born means its year: the cell's first four-digit number, or else the cell as written. But if one table gives a name two different dates in one year, that name's Born cells are compared as written. A bare year isn't a date, and one day that's written in two ways is two dates.
 - A player's rating last year is the one with his name and his date of birth as it's written, or else his year. Failing that, it's the only one that could be his, if it could be nobody else's. The spreadsheets have a Born column for this, with his date if he has one. One with no year can go to a namesake who takes his place.
+- Last year's list keeps its scale and its Keep boxes when it's corrected. One that's pasted over it is a new list if no player's rating is as it was, unless both have just the same one player. **If one rating happens to match, the old scale stays,** so check it in the dialog, which counts the ratings outside it.
+- In last year's list a dash under Minutes is 0, and an empty cell isn't. Someone whose row is past the limit of 5,000 isn't kept, but one whose only line is left out as unreadable is.
+- A kept player's namesakes include everyone of his name in last year's list, kept or not, so clearing a box renames nobody. A bracket after his name there is his year if it matches Born, or if the list has no such column. It's his ID if it matches that column, or with no ID, if a namesake whom no year tells from him has another.
+- A kept player counts as unchanged, unless he's overridden. The chart of the spread has the final ratings of those who played. The changes spreadsheet has no "Season rating" column.
 - If two players share a name and a year, an override goes by their IDs too, and waits if those don't settle it. One that was only ever set while the other was absent can go to that other while he's listed alone, since he may be the same man under another league's ID. Two who end up with one ID as well are treated as having no year. If overrides with different years all fit one player who has no year, they all wait.
 - Changing an override keeps its year and its date, even while the player's tables give none. "Go back" on his sheet also removes any that would take its place.
 - A row that repeats a player's club and league adds no minutes, if it's in a later table or has the same minutes. Its figures win, and an earlier figure that it lacks is still rated over the minutes that stood beside it. That goes for a total too, so one that's pasted again under the same label and League is one total, even if it's now shorter. A table can thus be pasted twice under one League, but a list of single matches isn't a season table. Two like rows do both count if his club rows in that table then add up to a total there.
