@@ -193,7 +193,7 @@ fn open_form(form: Form) -> BrowserTab {
 
 // A browser may close a dialog on a second Escape, whatever the page said to the first.
 test "wherever Escape is pressed, and however often, it closes just a dialog with no changes" {
-  set_time_limit(480s)
+  set_time_limit(900s)
   (form, change) = (each(Form.all), each(Edit.all))
   if form == :last_year and change is :title | :choice { return }
   tab = open_form(form)

@@ -30,6 +30,7 @@ test "starting over asks first, and can be undone" {
 }
 
 test "a saved file opens in another browser, and a wrong one changes nothing" {
+  set_time_limit(120s)
   tab = open_desk()
   set_by_hand(tab, "Ed", "90")
   choose(tab, "Save to a file")
