@@ -19,11 +19,11 @@ While a paste dialog has unsaved changes, Escape leaves it open, and Cancel disc
 
 ## How a rating is made
 
-Each statistic runs through the steps, and becomes a percentage of the position's average by minutes played. That comparison comes just before the first pull or cap, or else at the end. A player's score is 100 plus his weighted distances from those averages. Each position is then ranked by score and fitted to the same spread, so an 80 means the same standing for a keeper as for a striker. That gives his *season rating*, which is also his *calculated rating* unless the last step is on.
+Each statistic runs through the steps, and becomes a percentage of the position's average by minutes played. That comparison comes just before the first pull or cap, or else at the end. A player's score is 100 plus his weighted distances from those averages. Each position is then ranked by score and fitted to the same spread, so an 80 means the same standing for a keeper as for a striker. That gives his *season rating*, which is also his *calculated rating* unless the last step is on, or he's held by a limit.
 
 ## Leaning on last year
 
-With "Lean on last year" on, the calculated rating is
+With "Lean on last year" on, the calculated rating, before any limit, is
 
     (season rating × his minutes + last year's × worth) ÷ (his minutes + worth)
 
@@ -37,6 +37,19 @@ rounded to the nearest whole number, halves up. The worth is from 90 to 3,600 mi
 - He's in no average, ranking or spread, and changes nobody else's name, override or rating. He has his year after his name if he has a namesake.
 - He can be overridden, and an override that he had applies by the usual rules.
 - The Changes screen has a Keep box for each, which starts ticked. One who isn't kept counts as Gone. The boxes are saved, can be undone, and start afresh each season.
+
+## Limiting how far a rating moves
+
+"Most a rating may move", on the Changes screen, is a whole number from 0 to 1,000, or empty for no limit, as it starts. Anything else is refused with a message. It's saved, can be undone, and outlasts Start next season.
+
+The limit comes after "Lean on last year", whether that's on or off. A player who would rise or fall from last year's rating by more than the limit is *held* at that distance from it, and that's his calculated rating. One who moves by exactly the limit isn't held, nor is a new player. Nothing is refitted, and season ratings stay as they are.
+
+A held player's workings and explanation say so, and give what he would have had. While there's a limit, the Changes screen and the report say how many are held, and the report's method gives the limit. It isn't a step, so the steps' list and their chart don't change.
+
+Two older rules come before the limit, and the Changes screen and the report say how many players move further because of them:
+
+- **An override still wins,** however far it is from last year's rating. Its player isn't counted as held, though "Go back" gives him the held rating.
+- **A rating stays on the scale.** With "Lean on last year" off, last year's rating is taken as it's listed and shown, so it can be further outside this year's scale than the limit. Such a player gets the nearer end of the scale, and counts as held unless he had that anyway. **So after a change of scale, switch the step on,** or most players may be held at one end.
 
 ## The rules, and what's proved
 
