@@ -1,9 +1,11 @@
-// Several seasons of namesakes who come and go, against a plain model of leaning and keeping.
+// Several seasons of namesakes who come and go, against a plain model of leaning, keeping and
+// holding.
 import ./explaining/spreadsheets
 import ./reading/absentees
 import ./reading/last_year { LastYear }
 import ./reading/roster { Roster }
 import ./rules/curve { Scale }
+import ./rules/holding { Limit }
 import ./rules/leaning { Worth }
 import ./rules/project { Override, Project }
 import ./rules/ratings { Rated, Ratings }
@@ -32,6 +34,7 @@ data Year {
   born: Born,
   range: Range,
   worth: Worth,
+  limit: Limit?,
   retired: Set<Person>,
   by_hand: Map<Person, Percent>,
 }
@@ -75,6 +78,16 @@ fn moved(rating: Int, from: Range, to: Range) -> Int {
   rounded(F64(to.lowest) + part * F64(to.highest - to.lowest))
 }
 
+// He walks from last year's rating toward the new one, for as many points as the limit allows.
+fn walked(from: Int, to: Int, limit: Limit?) -> Int {
+  var reached = from
+  for _ in 0..(limit else return to) {
+    if reached < to { reached += 1 } else if reached > to { reached -= 1 }
+  }
+
+  reached
+}
+
 fn is_kept(was: Rated, last: Year, now: Year) -> Bool {
   person = who(was)
   has_no_year = was.player.identity.year is none or now.born == :not_given
@@ -98,10 +111,13 @@ fn expect_as_modeled(ratings: Ratings, now: Year, before: [Rated], last: Year) {
     expect now.range.lowest <= rated.rating <= now.range.highest
     season = F64(rated.season?.grade.rating else continue)
     (minutes, worth) = (F64(now.minutes(who(rated))), F64(now.worth))
-    expect rated.calculated == match rated.last_year {
+    unheld = match rated.last_year {
       some(was) => rounded((season * minutes + F64(was) * worth) / (minutes + worth))
       none => rounded(season)
     }
+
+    expect rated.unheld == unheld
+    expect rated.calculated == walked(Int(rated.last_year else rated.unheld), unheld, now.limit)
   }
 }
 
@@ -111,6 +127,7 @@ test "those who are kept, and every calculated rating, agree with the model" (ye
   for at, year in years.first_items(4) {
     project.recipe.scale = Scale { lowest: year.range.lowest, highest: year.range.highest }
     project.recipe.last_year_worth = year.worth
+    project.recipe.move_limit = year.limit
     project.save_table(none, "Top", year.table())
     ratings = rate(edit project, year.retired)
     expect_as_modeled(ratings, year, before, years[max(at - 1, 0)])

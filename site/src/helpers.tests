@@ -115,6 +115,14 @@ pub fn leaning_season() -> Project {
   project
 }
 
+// The same season with that step off and a limit of 5, which holds Ada at 75 and Cy at 83.
+pub fn limited_season() -> Project {
+  var project = leaning_season()
+  project.recipe.leans = false
+  project.recipe.move_limit = 5
+  project
+}
+
 // Edits the table called "Top", and goes back to the ratings.
 pub fn edit_top(tab: BrowserTab, text: Str) {
   show(tab, "Tables")

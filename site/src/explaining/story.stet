@@ -75,7 +75,7 @@ fn lean_note(rated: Rated, recipe: Recipe) -> Text? {
   found = try Shares.of(rated, recipe)
   season = "The season rating of {found.season} counts for {found.percent}%"
   was = found.last_year else return "{season}, since there's none from last year."
-  "{season}, and last year's {was} for {100 - found.percent}%, which gives {rated.calculated}."
+  "{season}, and last year's {was} for {100 - found.percent}%, which gives {rated.unheld}."
 }
 
 // What became of a season total, if he has one.

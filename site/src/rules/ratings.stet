@@ -30,7 +30,7 @@ pub data Season {
   place: Size,
   // What he would be rated with no steps, then with the first one, and so on to all of them.
   journey: List<Rating>,
-  // This has his season rating, which the last step turns into the calculated one.
+  // This has his season rating, which the last step and the limit turn into the calculated one.
   grade: Grade,
   rank: Int,
 }
@@ -42,6 +42,8 @@ pub data Rated {
   player: Player,
   // This is none if he didn't play, and is kept from last year.
   season: Season?,
+  // What his calculated rating would be with no limit on its move.
+  unheld: Rating,
   calculated: Rating,
   // His override, and what it's kept under.
   override: Override?,
@@ -53,14 +55,16 @@ pub data Rated {
 fn Rated.new(
   player: Player,
   take season: Season?,
-  calculated: Rating,
+  unheld: Rating,
   last_year: Rating?,
   project: Project,
 ) -> Rated {
   owner = project.owner_in_use(player.identity)
+  calculated = project.recipe.held(unheld, last_year)
   Rated {
     player,
     season,
+    unheld,
     calculated,
     override: project.override_of(owner),
     owner,
@@ -71,6 +75,9 @@ fn Rated.new(
 
 pub fn Rated.is_kept(self) -> Bool { @season is none }
 pub fn Rated.change(self) -> Int? { @rating - (try @last_year) }
+
+// An override wins over the limit, so its player isn't held.
+pub fn Rated.is_held(self) -> Bool { @calculated != @unheld and @override is none }
 
 // The players are listed from the highest rating down. `waiting` counts the overrides not in use.
 pub data Ratings { groups: List<Group>, players: List<Rated>, waiting: Int = 0 }
@@ -314,12 +321,12 @@ fn rate_position(
   for place, player in members {
     grade = grades[place]
     was = last_year.get(player.key).map(listed => project.last_rating(listed))
-    calculated = recipe.calculated(grade.rating, player.stints.minutes(), was)
+    unheld = recipe.leaned(grade.rating, player.stints.minutes(), was)
     var journey = runs.map(run => run[place].rating)
-    if recipe.leans { journey.push(calculated) }
+    if recipe.leans { journey.push(unheld) }
     rank = 1 + grades.count(other => other.points > grade.points)
     season = Season { group, place, journey, grade, rank }
-    players.push(Rated(player, season, calculated, was, project))
+    players.push(Rated(player, season, unheld, was, project))
   }
 
   plan = recipe.plan(stages, usual)
@@ -371,6 +378,7 @@ fn spell_of(row: Row, stat: Str, sense: Sense, recipe: Recipe) -> Spell? {
 }
 
 pub fn Ratings.kept_count(self) -> Size { @players.count(rated => rated.is_kept()) }
+pub fn Ratings.held_count(self) -> Size { @players.count(rated => rated.is_held()) }
 
 // Everyone whose rating differs from last year's, with the largest change first.
 pub fn Ratings.movers(self) -> List<Rated> {

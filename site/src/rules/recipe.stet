@@ -4,6 +4,7 @@ import ../reading/headers
 import ../reading/spelling { tidy }
 import ./columns { Plan, Weight }
 import ./curve { Rating, Scale, Spread }
+import ./holding { Limit }
 import ./leaning { Worth }
 import ./steps { Minutes, Sense, Step, Strength }
 
@@ -36,6 +37,7 @@ pub data Recipe {
   spread: Spread = Spread { shape: :bell, middle: 683_673, width: 9 },
   leans: Bool = false,
   last_year_worth: Worth = 900,
+  move_limit: Limit? = none,
 }
 
 pub fn Recipe.strength(self, league: Str) -> Strength { @strengths.get(league) else 100 }
@@ -109,7 +111,13 @@ pub fn Recipe.plan(self, stages: [Stage], usual_minutes: Minutes) -> Plan {
 }
 
 // What a season rating comes to after the last step.
-pub fn Recipe.calculated(self, season: Rating, minutes: Int, last_year: Rating?) -> Rating {
+pub fn Recipe.leaned(self, season: Rating, minutes: Int, last_year: Rating?) -> Rating {
   if not @leans { return season }
   leaning.leaned(season, minutes, last_year else return season, @last_year_worth)
+}
+
+// What that comes to under the limit.
+pub fn Recipe.held(self, unheld: Rating, last_year: Rating?) -> Rating {
+  (some(was), some(limit)) = (last_year, @move_limit) else return unheld
+  holding.held(unheld, was, limit, @scale)
 }

@@ -131,7 +131,7 @@ view Leaning(rated: Rated) {
   found = Shares.of(rated, desk.recipe) else return
 
   <section>
-    <h3>"Leaning on last year gives {rated.calculated}"</h3>
+    <h3>"Leaning on last year gives {rated.unheld}"</h3>
     <TextTable class="shares" label="Shares" headings={shares.headings} rows={found.rows()}/>
   </section>
 }

@@ -1,0 +1,20 @@
+// The limit on how far a rating may move from last year's.
+import ./curve { Rating, Scale }
+
+pub type Limit = Int where 0 <= it <= 1000
+
+// Brings a rating to within the limit of last year's. That may be from another scale, and then he's
+// only brought as near as this one allows.
+pub fn held(rating: Rating, last_year: Rating, limit: Limit, scale: Scale) -> Rating {
+  rating.clamp(last_year - limit, last_year + limit).clamp(scale.lowest, scale.highest)
+}
+
+const usual = Scale { lowest: 1, highest: 99 }
+
+expect [64, 65, 66, 75, 76].map(rating => Int(held(rating, 70, 5, usual))) == [65, 65, 66, 75, 75]
+expect held(99, 70, 0, usual) == 70 and held(99, 1, 1000, usual) == 99
+
+test "last year's rating on another scale never takes a player off this one" {
+  expect [103, 104, 105, 1000].map(was => Int(held(60, was, 5, usual))) == [98, 99, 99, 99]
+  expect held(60, 0, 0, usual) == 1
+}
