@@ -509,6 +509,19 @@ dialog.paste {
 
 /* The changes */
 
+.move-limit {
+  display: flex;
+  flex-wrap: wrap;
+  align-items: center;
+  gap: 0.25rem 1rem;
+
+  label { font-weight: 600 }
+  p { margin: 0 }
+
+  /* One replaces the other as the field loses the focus, which mustn't move what's being clicked. */
+  .hint, .problem { flex-basis: 100%; font-size: 0.86rem }
+}
+
 .rises { --tone: var(--success-mark) }
 .falls { --tone: var(--destructive) }
 .rises, .falls { align-content: start }
@@ -592,6 +605,7 @@ dialog.paste {
   [role="tab"] .badge { display: none }
   .movers { grid-template-columns: minmax(0, 1fr) auto auto 2.2rem }
   .arrow { display: none }
+  .move-limit :is(.hint, .problem) { min-height: 2lh }
   .spread-controls { grid-template-columns: 1fr }
   .spread-controls .inline { justify-content: start }
   .banner { grid-template-areas: "shield who close" "stops stops stops"; gap: 0.8rem; padding: 1rem }

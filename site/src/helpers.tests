@@ -123,6 +123,23 @@ pub fn limited_season() -> Project {
   project
 }
 
+pub const limit_label = "Most a rating may move"
+
+// Enters a limit, and stays on the Changes screen.
+pub fn set_limit(tab: BrowserTab, typed: Str) {
+  show(tab, "Changes")
+  tab.type(limit_label, typed)
+  tab.press("enter")
+}
+
+// The count of held players and then their ratings, as in "1 player is held. Cy 80, Ada 78".
+pub fn held_and_listed(tab: BrowserTab) -> Text {
+  show(tab, "Changes")
+  note = tab.texts(css(".held-note")).join("")
+  show(tab, "Ratings")
+  Text("{note} {listed(tab)}".trim())
+}
+
 // Edits the table called "Top", and goes back to the ratings.
 pub fn edit_top(tab: BrowserTab, text: Str) {
   show(tab, "Tables")

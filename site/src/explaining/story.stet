@@ -133,3 +133,16 @@ pub fn kept_note(ratings: Ratings, project: Project) -> Text? {
   if ratings.kept_count() == 0 { return "No players are kept from last year." }
   "{ratings.kept_count().with_noun("player who did not play is", "players who did not play are")} kept from last year."
 }
+
+// The result is none while there's no limit.
+pub fn held_count_note(ratings: Ratings, recipe: Recipe) -> Text? {
+  limit = try recipe.move_limit
+  held: Text = match ratings.held_count() {
+    0 => "No players are held."
+    count => "{count.with_noun("player is", "players are")} held."
+  }
+
+  further = ratings.players.count(rated => (rated.change() else 0).abs() > limit)
+  if further == 0 { return held }
+  "{held} {further.with_noun("player moves", "players move")} further than the limit, by an override or to stay on the scale."
+}

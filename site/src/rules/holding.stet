@@ -3,11 +3,23 @@ import ./curve { Rating, Scale }
 
 pub type Limit = Int where 0 <= it <= 1000
 
+// The page writes the largest with a comma, so it can be typed that way too.
+pub fn read_limit(typed: Str) -> Limit? {
+  if typed.trim() == "1,000" { 1000 } else { Limit.of(try typed.trim().to_int()) }
+}
+
 // Brings a rating to within the limit of last year's. That may be from another scale, and then he's
 // only brought as near as this one allows.
 pub fn held(rating: Rating, last_year: Rating, limit: Limit, scale: Scale) -> Rating {
   rating.clamp(last_year - limit, last_year + limit).clamp(scale.lowest, scale.highest)
 }
+
+expect ["0", " 7 ", "1000", "1,000"].map(typed => Int(read_limit(typed) else -1))
+  == [0, 7, 1000, 1000]
+
+expect ["2.5", "2,5", "-1", "ten", "1001", "1 0", "9".repeat(30)].all(
+  typed => read_limit(typed) is none
+)
 
 const usual = Scale { lowest: 1, highest: 99 }
 

@@ -6,6 +6,7 @@ import ../rules/columns { max_players }
 import ../sample/sample
 import ./changes_screen { ChangesScreen }
 import ./journey_card { JourneyCard }
+import ./limit_field { LimitField }
 import ./overrides { OverrideList }
 import ./paste_dialog { open_paste_dialog }
 import ./player_table { PlayerTable }
@@ -55,6 +56,8 @@ pub view Screens() {
     if @shown == :ratings and doubt_note(desk.roster, desk.table_doubts) is some(note) {
       <p class="alert warning in-doubt">"{note} See the Tables screen."</p>
     }
+    // The limit outlasts the tables and last year's list, so its field is shown without them too.
+    if @shown == :changes { <LimitField/> }
     match @shown {
       :ratings | :changes | :weights if desk.ratings.players.is_empty() => <NoPlayers/>
       :ratings => <RatingsScreen/>
