@@ -395,7 +395,7 @@ dialog.player {
   i.down { inset: 0 50% 0 auto; border-radius: 3px 0 0 3px; background: var(--destructive) }
 }
 
-:is(.workings, .shares, .rows) :is(td, th) { height: 2rem; padding: 0.2rem 0.4rem; font-size: 0.9rem }
+:is(.workings, .shares, .hold, .rows) :is(td, th) { height: 2rem; padding: 0.2rem 0.4rem; font-size: 0.9rem }
 
 .override {
   display: flex;

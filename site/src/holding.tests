@@ -1,12 +1,21 @@
 // The limit on how far a rating moves in one year.
-import test_tabs { css }
+import csv
+import test_tabs { BrowserTab, css }
 import ./helpers {
-  choose, edit_top, four_forwards, limit_label, limited_season, held_and_listed, open_desk,
-  paste_table, set_by_hand, show, switch_leaning,
+  choose, edit_top, export, open_player, set_limit, four_forwards, limit_label, limited_season,
+  held_and_listed, open_desk, paste_table, set_by_hand, show, switch_leaning,
 }
 import ./rules/curve { Scale }
 
 with test_tabs
+
+// The sentences of a player's explanation that have this word.
+fn told(tab: BrowserTab, name: Str, word: Str) -> Text {
+  open_player(tab, name)
+  found = tab.texts(css(".story li")).filter(sentence => sentence.contains(word)).join(" ")
+  tab.click("Close")
+  found
+}
 
 test "a held player follows his figures, up to the limit" {
   set_time_limit(120s)
@@ -25,6 +34,60 @@ test "the limit comes after leaning, which still says what it moves" {
   expect tab.texts(css(".step-lean .effect")) == ["Moves 3, led by Cy +15"]
 }
 
+test "a held player's sheet says what he would have had, and nobody else's speaks of it" {
+  set_time_limit(120s)
+  tab = open_desk(limited_season())
+  expect told(tab, "Cy", "held")
+    == "Would have had 71, but was held at 83, since a rating may move at most 5 from last year's 88."
+  open_player(tab, "Cy")
+  expect tab.texts(css(".hold td")) == ["71", "88", "5", "83"]
+  expect tab.texts(css(".stops li > *"))[8..] == ["Cap", "71", "Held", "83"]
+  tab.click("Close")
+  for name in ["Bo", "Di"] {
+    open_player(tab, name)
+    expect tab.count(css(".hold")) == 0 and tab.count(css(".stops li")) == 5
+    expect not tab.has_text(css(".story"), "held") and not tab.has_text(css(".story"), "limit")
+    tab.click("Close")
+  }
+}
+
+test "a held player's shares still come to what leaning gave" {
+  tab = open_desk(limited_season())
+  switch_leaning(tab)
+  expect told(tab, "Ada", "76")
+    == "The season rating of 78 counts for 75%, and last year's 70 for 25%, which gives 76. Would have had 76, but was held at 75, since a rating may move at most 5 from last year's 70."
+  open_player(tab, "Ada")
+  expect tab.texts(css(".shares td")).join("|") == "Season rating|78|2,700|75%|Last year|70|900|25%"
+  expect tab.is_visible("Leaning on last year gives 76")
+  expect tab.texts(css(".stops b"))[4..] == ["78", "76", "75"]
+}
+
+test "the spreadsheets have the held rating, and no new column" {
+  tab = open_desk(limited_season())
+  rows = csv.rows(export(tab, "Ratings spreadsheet"), ',')
+  expect rows[0].join("|")
+    == "Player|Position|Club|League|Minutes|Rating|Calculated|Last year|Change|Explanation|Born|Season rating"
+  expect (rows[2][..9].list() + rows[2][10..]).join("|") == "Ada|FW|Ash|Top|2700|75|75|70|5||78"
+  expect rows[1][9].contains("Would have had 71, but was held at 83")
+  changes = csv.rows(export(tab, "Changes spreadsheet"), ',')
+  expect changes[0] == rows[0][..11] and changes[1..].map(row => row[8]) == ["-5", "5", "5"]
+}
+
+test "the report gives the limit and who's held, and says nothing of one that's been emptied" {
+  set_time_limit(120s)
+  tab = open_desk(limited_season())
+  report = export(tab, "Report")
+  expect report.contains("</ol><p>There's then a limit of 5 on how far a rating may move")
+  expect report.contains("<b>2 players are held.</b>")
+  expect report.contains("<tr><td>71</td><td>88</td><td>5</td><td>83</td></tr>")
+  expect report.split_text("<th>Would have had</th>").list().size == 3
+  set_limit(tab, "17")
+  expect export(tab, "Report").contains("<b>No players are held.</b>")
+  set_limit(tab, "")
+  without = export(tab, "Report").lower_ascii()
+  expect not without.contains("limit") and not without.contains("held")
+}
+
 test "the limit outlasts Start next season, which records the held ratings" {
   set_time_limit(120s)
   tab = open_desk(limited_season())
@@ -34,22 +97,34 @@ test "the limit outlasts Start next season, which records the held ratings" {
   expect tab.value(limit_label) == "5"
   paste_table(tab, "Top", four_forwards)
   expect held_and_listed(tab) == "1 player is held. Ada 78, Cy 78, Bo 65, Di 58"
+  expect told(tab, "Cy", "held").starts_with("Would have had 71, but was held at 78")
   expect tab.texts(css(".players .change")) == ["+3", "−5", "0", "0"]
 }
 
 test "an override wins over the limit" {
+  set_time_limit(120s)
   tab = open_desk(limited_season())
   set_by_hand(tab, "Ada", "90")
   expect held_and_listed(tab)
     == "1 player is held. 1 player moves further than the limit, by an override or to stay on the scale. Ada 90, Cy 83, Bo 65, Di 58"
+  expect told(tab, "Ada", "78 into")
+    == "The limit would turn 78 into 75, but doesn't apply to an override."
+  open_player(tab, "Ada")
+  expect tab.count(css(".hold")) == 0 and not tab.has_text(css(".stops"), "Held")
+  tab.click("Go back to 75")
+  tab.click("Close")
+  expect held_and_listed(tab) == "2 players are held. Cy 83, Ada 75, Bo 65, Di 58"
 }
 
 test "nobody is held off the scale, and leaning brings last year's ratings onto it" {
+  set_time_limit(120s)
   var project = limited_season()
   project.recipe.scale = Scale { lowest: 1, highest: 20 }
   tab = open_desk(project)
   expect held_and_listed(tab)
     == "3 players are held. 3 players move further than the limit, by an override or to stay on the scale. Ada 20, Cy 20, Bo 20, Di 12"
+  expect told(tab, "Ada", "held")
+    == "Would have had 16, but was held at 20, as near to last year's 70 as this scale allows."
   switch_leaning(tab)
   expect held_and_listed(tab) == "No players are held. Cy 18, Eve 17, Ada 16, Bo 13, Di 12"
 }

@@ -10,8 +10,9 @@ import ../rules/ratings { Rated, Ratings }
 import ../rules/recipe { Recipe, Stage, lean_title }
 import ../words
 import ./changes { Changes, scale_warning }
+import ./hold { Hold }
 import ./shares { Shares }
-import ./story { clubs_or_absence, doubt_note, kept_note, story, waiting_note }
+import ./story { clubs_or_absence, doubt_note, held_count_note, kept_note, story, waiting_note }
 import ./workings { Workings, key_to_marks }
 
 const style: Html = embed "report_style.html"
@@ -36,6 +37,7 @@ pub fn report(
     {warning(waiting_note(ratings))}
     {warning(doubt_note(roster, table_doubts))}
     <h2>Largest changes from last year</h2>
+    {warning(held_count_note(ratings, recipe))}
     {changes_section(ratings, recipe, last_year)}
     <h2>Method</h2>
     {method(roster, recipe, project.last_year_scale)}
@@ -88,7 +90,13 @@ fn method(roster: Roster, recipe: Recipe, last_scale: Scale) -> Html {
     )
   }
 
-  "<ol>{sentences.map(list_item)}</ol>"
+  "<ol>{sentences.map(list_item)}</ol>{limit_paragraph(recipe)}"
+}
+
+// It isn't a step, so it follows their list.
+fn limit_paragraph(recipe: Recipe) -> Html {
+  limit = recipe.move_limit else return ""
+  "<p>There's then a limit of {limit} on how far a rating may move from last year's. A player who would move further is held at that distance, or as near to it as the scale allows. Nothing is refitted, and an override still wins.</p>"
 }
 
 fn setting(stage: Stage, roster: Roster, recipe: Recipe) -> Text {
@@ -119,7 +127,7 @@ fn player_section(rated: Rated, ratings: Ratings, recipe: Recipe) -> Html {
     <article id="{anchor(rated)}">
     <h3><b>{rated.rating}</b> {player.name} <small>{about.filter(part => not part.is_empty()).join(" · ")}</small></h3>
     <p>{story(rated, ratings.groups, recipe).join(" ")}</p>
-    {workings_table(rated, ratings)}{shares_table(rated, recipe)}
+    {workings_table(rated, ratings)}{shares_table(rated, recipe)}{hold_table(rated, recipe)}
     </article>
     """
 }
@@ -133,6 +141,11 @@ fn workings_table(rated: Rated, ratings: Ratings) -> Html {
 fn shares_table(rated: Rated, recipe: Recipe) -> Html {
   found = Shares.of(rated, recipe) else return ""
   table_of(shares.headings, found.rows())
+}
+
+fn hold_table(rated: Rated, recipe: Recipe) -> Html {
+  found = Hold.of(rated, recipe) else return ""
+  table_of(hold.headings, found.rows())
 }
 
 fn table_of(headings: [Text], rows: [List<Text>]) -> Html {

@@ -6,6 +6,7 @@ import ../rules/ratings { Group, Rated, Ratings, Season }
 import ../rules/recipe { Recipe }
 import ../rules/stints { Stints }
 import ../words
+import ./hold { Hold }
 import ./shares { Shares }
 import ./workings { Working, Workings }
 
@@ -25,6 +26,7 @@ pub fn story(rated: Rated, groups: [Group], recipe: Recipe) -> List<Text> {
     strengths(found.lines),
     journey(season, recipe),
     lean_note(rated, recipe),
+    hold_note(rated, recipe),
     total_note(rated.player.stints, found.lines),
     override_note(rated),
   ].filter_map(sentence => sentence)
@@ -76,6 +78,12 @@ fn lean_note(rated: Rated, recipe: Recipe) -> Text? {
   season = "The season rating of {found.season} counts for {found.percent}%"
   was = found.last_year else return "{season}, since there's none from last year."
   "{season}, and last year's {was} for {100 - found.percent}%, which gives {rated.unheld}."
+}
+
+fn hold_note(rated: Rated, recipe: Recipe) -> Text? {
+  if Hold.of(rated, recipe) is some(found) { return found.sentence() }
+  if rated.calculated == rated.unheld { return none }
+  "The limit would turn {rated.unheld} into {rated.calculated}, but doesn't apply to an override."
 }
 
 // What became of a season total, if he has one.

@@ -2,6 +2,7 @@
 import icons { Icon }
 import widgets/dialog
 import ../desk
+import ../explaining/hold { Hold }
 import ../explaining/shares { Shares }
 import ../explaining/story { clubs_or_absence, story }
 import ../explaining/workings { Workings }
@@ -54,6 +55,7 @@ pub view PlayerSheet() {
           group = desk.ratings.groups[season.group]
           <Score rated={rated} season={season} group={group}/>
           <Leaning rated={rated}/>
+          <Holding rated={rated}/>
           <Rows rated={rated} group={group}/>
         }
       </div>
@@ -88,6 +90,7 @@ view Banner(rated: Rated) {
       } else {
         <li><small>"Kept"</small><b>"{rated.calculated}"</b></li>
       }
+      if rated.is_held() { <li><small>"Held"</small><b>"{rated.calculated}"</b></li> }
       if rated.override is not none { <li><small>"By hand"</small><b>"{rated.rating}"</b></li> }
     </ol>
   </header>
@@ -133,6 +136,21 @@ view Leaning(rated: Rated) {
   <section>
     <h3>"Leaning on last year gives {rated.unheld}"</h3>
     <TextTable class="shares" label="Shares" headings={shares.headings} rows={found.rows()}/>
+  </section>
+}
+
+view Holding(rated: Rated) {
+  found = Hold.of(rated, desk.recipe) else return
+
+  <section>
+    <h3>"The limit holds it at {found.held_at}"</h3>
+    <TextTable
+      class="hold"
+      label="Limit on the move"
+      headings={hold.headings}
+      rows={found.rows()}
+      first_number={0}
+    />
   </section>
 }
 
