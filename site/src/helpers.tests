@@ -1,3 +1,4 @@
+import csv
 import json
 import test_tabs { BrowserTab, css, open_blank_tab, role }
 import ./rules/curve { Scale, Spread }
@@ -85,6 +86,12 @@ pub fn export(tab: BrowserTab, choice: Str) -> Text {
   tab.click(css("[role=menuitem] b", text: choice))
   (tab.downloads().last() else panic("nothing was downloaded")).text()
 }
+
+pub fn exported_rows(tab: BrowserTab) -> List<List<Text>> {
+  csv.rows(export(tab, "Ratings spreadsheet"), ',')[1..].list()
+}
+
+pub fn number(cell: Str) -> Int { cell.to_int() else panic("it's a number") }
 
 // A player who has no year of birth and no namesake.
 pub fn called(key: Str) -> Identity {

@@ -1,11 +1,15 @@
 // The limit on how far a rating moves in one year.
 import csv
-import test_tabs { BrowserTab, css }
+import json
+import test_tabs { BrowserTab, css, open_tab }
 import ./helpers {
-  choose, edit_top, export, open_player, set_limit, four_forwards, limit_label, limited_season,
-  held_and_listed, open_desk, paste_table, set_by_hand, show, switch_leaning,
+  choose, edit_top, export, exported_rows, number, open_saved, open_player, set_limit,
+  four_forwards, limit_label, limited_season, held_and_listed, open_desk, paste_table, set_by_hand,
+  show, switch_leaning,
 }
 import ./rules/curve { Scale }
+import ./rules/project { Project }
+import ./sample/sample
 
 with test_tabs
 
@@ -127,4 +131,61 @@ test "nobody is held off the scale, and leaning brings last year's ratings onto 
     == "Would have had 16, but was held at 20, as near to last year's 70 as this scale allows."
   switch_leaning(tab)
   expect held_and_listed(tab) == "No players are held. Cy 18, Eve 17, Ada 16, Bo 13, Di 12"
+}
+
+test "the limit leaves the steps' list and their chart alone, even where two players tie" {
+  set_time_limit(120s)
+
+  // Rates swap these two, so each moves as far as the other. A limit of 0 swaps them in the table.
+  var project = Project()
+  project.save_table(none, "Top", "Player,Min,Goals\nAda,900,8\nBo,2700,9")
+  project.last_year = "Player,Rating\nAda,50\nBo,90"
+  tab = open_desk(project)
+  steps = css(".pipeline, .journeys")
+  before = tab.texts(steps)
+  expect tab.texts(css(".effect"))[0] == "Moves 2, led by Ada +12"
+  set_limit(tab, "0")
+  expect held_and_listed(tab) == "2 players are held. Bo 90, Ada 50"
+  expect tab.texts(steps) == before
+}
+
+// Some players' exported ratings, and then the count on the Changes screen.
+fn spot_check(tab: BrowserTab, names: [Str]) -> Text {
+  rows = exported_rows(tab)
+  ratings = names.flat_map(name => rows.filter(row => row[0] == name).map(row => row[5]))
+  "{ratings.join(" ")} {tab.texts(css(".held-note")).join("")}"
+}
+
+test "the invented season is rated as it was, until it's given a limit" {
+  set_time_limit(120s)
+
+  // A project that was saved before there were limits lacks just that field.
+  saved = json.encode(sample.season()).replace(`,"move_limit":null`, "")
+  expect saved.starts_with(`{"stet_version":4,`) and not saved.contains("move_limit")
+  tab = if each(true, false) { open_tab("/") } else { open_saved(saved) }
+  before = exported_rows(tab)
+  steps = tab.texts(css(".pipeline, .journeys"))
+  show(tab, "Changes")
+  expect tab.value(limit_label) == ""
+
+  // The page gave this sum of each rating times its place before it had a limit.
+  expect List.filled_by(before.size, i => (i + 1) * number(before[i][5])).sum() == 1_690_134
+  expect spot_check(tab, ["Yago Pardal", "Anton Dray", "Tico Maravel"]) == "57 86 74 "
+  set_limit(tab, "10")
+  expect spot_check(tab, ["Yago Pardal", "Anton Dray", "Tico Maravel"])
+    == "67 79 74 33 players are held."
+
+  // Every other row is just as it was, with its explanation.
+  after = exported_rows(tab)
+  expect after.count(row => not before.has(row)) == 33
+  expect after.all(row => row[8] == "" or number(row[8]).abs() <= 10)
+  show(tab, "Ratings")
+  expect tab.texts(css(".pipeline, .journeys")) == steps
+
+  show(tab, "Changes")
+  switch_leaning(tab)
+  expect spot_check(tab, ["Anton Dray", "Gunnar Nordahl"]) == "79 51 9 players are held."
+  held = exported_rows(tab).filter(row => row[9].contains("was held"))
+  expect held.any(row => row[0] == "Anton Dray" and row[9].contains("Would have had 82"))
+  expect held.size == 9 and held.all(row => row[0] != "Gunnar Nordahl")
 }

@@ -1,9 +1,9 @@
 // The step that leans each rating on last year's.
 import csv
-import test_tabs { BrowserTab, css, open_tab, role }
+import test_tabs { css, open_tab, role }
 import ./helpers {
-  edit_top, export, four_forwards, leaning_season, listed, open_desk, open_player, open_saved,
-  paste_last_year, paste_table, saved_without_leaning, switch_leaning,
+  edit_top, export, exported_rows, number, four_forwards, leaning_season, listed, open_desk,
+  open_player, open_saved, paste_last_year, paste_table, saved_without_leaning, switch_leaning,
 }
 import ./rules/project { Project }
 import ./sample/sample
@@ -97,12 +97,6 @@ test "the exports give the season rating, and the report has the step in its met
   switch_leaning(tab)
   expect not export(tab, "Report").contains("Lean on last year")
 }
-
-fn exported_rows(tab: BrowserTab) -> List<List<Text>> {
-  csv.rows(export(tab, "Ratings spreadsheet"), ',')[1..].list()
-}
-
-fn number(cell: Str) -> Int { cell.to_int() else panic("it's a number") }
 
 test "the invented season is rated as it was, until the step is switched on" {
   set_time_limit(120s)

@@ -79,6 +79,13 @@ pub fn Rated.change(self) -> Int? { @rating - (try @last_year) }
 // An override wins over the limit, so its player isn't held.
 pub fn Rated.is_held(self) -> Bool { @calculated != @unheld and @override is none }
 
+// Where he would be listed with no limit. That settles ties in what's shown of the steps, which the
+// limit leaves alone.
+pub fn Rated.unheld_order(self) -> (Int, Int, Text) {
+  rating = if @is_held() { @unheld } else { @rating }
+  (-rating, -(@season?.grade.standing else -1), @player.key)
+}
+
 // The players are listed from the highest rating down. `waiting` counts the overrides not in use.
 pub data Ratings { groups: List<Group>, players: List<Rated>, waiting: Int = 0 }
 
@@ -392,8 +399,10 @@ pub data Effect { moved: Size, furthest: Text, by: Int }
 // The result is none if the step moves nobody.
 pub fn Ratings.effect(self, at: Size) -> Effect? {
   shifts = @players.map(rated => rated.season?.shift(at) else 0)
-  furthest = try shifts.find_max_by(shift => shift.abs())
-  if shifts[furthest] == 0 { return none }
+  most = try shifts.map(shift => shift.abs()).max()
+  if most == 0 { return none }
+  leaders = List.filled_by(shifts.size, i => i).filter(i => shifts[i].abs() == most)
+  furthest = try leaders.min_by(i => @players[i].unheld_order())
   Effect {
     moved: shifts.count(shift => shift != 0),
     furthest: @players[furthest].player.name,

@@ -14,7 +14,14 @@ const bottom = 198.0
 // A record of fewer minutes than this is drawn in another color.
 const thin_minutes = 900
 
-data Line { key: Text, name: Text, position: Text, minutes: Int, season: Season }
+data Line {
+  key: Text,
+  name: Text,
+  position: Text,
+  minutes: Int,
+  season: Season,
+  order: (Int, Int, Text),
+}
 
 // Someone who didn't play went through no steps.
 fn line_of(rated: Rated) -> Line? {
@@ -25,6 +32,7 @@ fn line_of(rated: Rated) -> Line? {
     position: player.position.name,
     minutes: player.stints.minutes(),
     season: try rated.season,
+    order: rated.unheld_order(),
   }
 }
 
@@ -70,7 +78,7 @@ fn travel(line: Line) -> Int {
 pub view JourneyCard() {
   var pointed_at: Text? = none
 
-  live lines = desk.ratings.players.filter_map(line_of)
+  live lines = desk.ratings.players.filter_map(line_of).sorted_by(line => line.order)
   live reached = @lines.flat_map(line => line.season.journey)
   live frame = Frame {
     low: @reached.min() else desk.scale.lowest,
