@@ -1,5 +1,5 @@
 import test_tabs { css, open_tab, role }
-import ./helpers { leaning_season, listed, open_desk, usual_list }
+import ./helpers { leaning_season, limited_season, listed, open_desk, usual_list }
 
 with test_tabs
 
@@ -73,6 +73,18 @@ test "a sheet with every stop, and the Keep boxes, fit a phone" {
   expect tab.is_checked("Keep Eve") and not tab.overflows_horizontally(css("html"))
 }
 
+test "a held player's sheet, and the limit's field, fit a phone" {
+  var project = limited_season()
+  project.recipe.leans = true
+  tab = open_desk(project)
+  tab.resize(375, 760)
+  helpers.open_player(tab, "Ada")
+  expect tab.count(css(".stops li")) == 7 and not tab.overflows_horizontally(css("dialog.player"))
+  tab.click("Close")
+  helpers.show(tab, "Changes")
+  expect tab.is_visible("1 player is held.") and not tab.overflows_horizontally(css("html"))
+}
+
 test "nothing that's clicked or typed at random breaks the page" {
   set_time_limit(120s)
   tab = open_desk()
@@ -82,4 +94,11 @@ test "nothing that's clicked or typed at random breaks the page" {
 test "nor does it while the page leans on last year, and keeps a player" {
   set_time_limit(120s)
   open_desk(leaning_season()).run_random_steps(150)
+}
+
+test "nor while a limit holds players" {
+  set_time_limit(120s)
+  tab = open_desk(limited_season())
+  helpers.show(tab, "Changes")
+  tab.run_random_steps(150)
 }

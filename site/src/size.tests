@@ -49,6 +49,19 @@ test "a thousand players who didn't play are all exported, and all cleared at on
   expect tab.texts(css(".stats dd")).last() == "1000"
 }
 
+test "a limit of 0 leaves each of a thousand players at last year's rating" {
+  set_time_limit(120s)
+  var project = season(1000)
+  project.last_year =
+    "Player,Rating\n" + List.filled_by(1000, i => "Player {i},{1 + i % 99}").join("\n")
+  project.recipe.move_limit = 0
+  tab = open_desk(project)
+  rows = helpers.exported_rows(tab)
+  expect rows.size == 1000 and rows.all(row => row[5] == row[7])
+  show(tab, "Changes")
+  expect tab.is_visible("{rows.count(row => row[11] != row[7])} players are held.")
+}
+
 test "past the limit on rows, the page says how many are left out" {
   set_time_limit(120s)
   tab = open_desk(season(5002))
