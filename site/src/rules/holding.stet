@@ -11,6 +11,21 @@ pub fn read_limit(typed: Str) -> Limit? {
 // Brings a rating to within the limit of last year's. That may be from another scale, and then he's
 // only brought as near as this one allows.
 pub fn held(rating: Rating, last_year: Rating, limit: Limit, scale: Scale) -> Rating {
+  claim scale.lowest <= result <= scale.highest
+
+  // One who moves by no more than the limit is left alone, and any other is held at that distance.
+  spec at_limit = if rating > last_year { last_year + limit } else { last_year - limit }
+  claim if scale.has(rating) {
+    if (rating - last_year).abs() <= limit {
+      result == rating
+    } else {
+      result == min(max(at_limit, scale.lowest), scale.highest)
+    }
+  }
+
+  // It only brings him nearer to last year's rating, and never past it.
+  claim if scale.has(rating) { min(rating, last_year) <= result <= max(rating, last_year) }
+
   rating.clamp(last_year - limit, last_year + limit).clamp(scale.lowest, scale.highest)
 }
 

@@ -13,6 +13,7 @@ import ./steps { Minutes, Sample, Sense, ceiling }
 import ./stints { Row, Spell, Stints }
 
 part proofs/ratings
+part proofs/holding
 
 // One position, with a column and an average for each statistic that counts there.
 pub data Group {
@@ -112,6 +113,23 @@ pub fn Ratings.of(
     }
   }
 
+  claim every rated in result.players { is_held_by_the_rule(rated, project.recipe) }
+
+  // Holding a player only brings him nearer to last year's rating, and never past it.
+  claim every rated in result.players {
+    was = rated.last_year else rated.unheld
+    min(rated.unheld, was) <= rated.calculated <= max(rated.unheld, was)
+  }
+
+  // Nobody moves further than the limit, unless by hand, or from a rating that's off the scale.
+  claim every rated in result.players {
+    if project.recipe.move_limit is some(limit) and rated.last_year is some(was) {
+      (rated.rating - was).abs() <= limit
+        or rated.override is not none
+        or not project.recipe.scale.has(was)
+    }
+  }
+
   claim every rated in result.players {
     rated.season is none or is_graded_at_his_position(rated, roster, result.groups, project.recipe)
   }
@@ -153,6 +171,8 @@ fn rate_roster(roster: Roster, project: Project, last_year: Map<Text, Rating>) -
     has_his_own_rating(rated, project) and leans_on_his_own(rated, project, last_year)
   }
 
+  claim every rated in result.players { is_held_by_the_rule(rated, project.recipe) }
+
   claim every rated in result.players {
     is_graded_at_his_position(rated, roster, result.groups, project.recipe)
   }
@@ -177,7 +197,9 @@ fn rate_roster(roster: Roster, project: Project, last_year: Map<Text, Rating>) -
 fn rate_kept(absentee: Absentee, project: Project) -> Rated {
   claim identical(result.player, absentee.player) and result.season is none
   claim if project.recipe.leans {
-    is_kept_as(result, absentee, project) and has_his_own_rating(result, project)
+    is_kept_as(result, absentee, project)
+      and has_his_own_rating(result, project)
+      and is_held_by_the_rule(result, project.recipe)
   }
 
   was = project.last_rating(absentee.rating)
@@ -198,24 +220,34 @@ spec fn has_his_own_rating(rated: Rated, project: Project) -> Bool {
     }
 }
 
-// With the last step on, his calculated rating is between his season rating and last year's.
+// With the last step on, his rating before the limit is between his season rating and last year's.
 // Without the step, or without such a rating, it's his season rating.
 spec fn leans_on_his_own(rated: Rated, project: Project, last_year: Map<Text, Rating>) -> Bool {
   season = rated.season?.grade.rating else return false
-  listed = last_year.get(rated.player.key)
-    else return rated.last_year is none and rated.calculated == season
-  if not project.recipe.leans {
-    return rated.last_year == listed and rated.calculated == season
-  }
+  listed =
+    last_year.get(rated.player.key) else return rated.last_year is none and rated.unheld == season
+  if not project.recipe.leans { return rated.last_year == listed and rated.unheld == season }
 
   was = leaning.rescaled(listed, project.last_year_scale, project.recipe.scale)
   rated.last_year == was
-    and min(season, was) <= rated.calculated <= max(season, was)
+    and min(season, was) <= rated.unheld <= max(season, was)
     and leaning.is_nearest(
-      rated.calculated,
+      rated.unheld,
       season * minutes_of(rated.player) + was * project.recipe.last_year_worth,
       minutes_of(rated.player) + project.recipe.last_year_worth,
     )
+}
+
+// If he would move further than the limit, he's held at that distance from last year's rating, or
+// at the nearer end of the scale. Otherwise the limit does nothing to him.
+spec fn is_held_by_the_rule(rated: Rated, recipe: Recipe) -> Bool {
+  scale = recipe.scale
+  scale.lowest <= rated.unheld <= scale.highest
+    and rated.calculated == match (rated.last_year, recipe.move_limit) {
+      (some(was), some(limit)) if rated.unheld - was > limit => max(was + limit, scale.lowest)
+      (some(was), some(limit)) if was - rated.unheld > limit => min(was - limit, scale.highest)
+      else => rated.unheld
+    }
 }
 
 // His calculated rating is last year's, on this year's scale.
@@ -224,6 +256,7 @@ spec fn is_kept_as(rated: Rated, absentee: Absentee, project: Project) -> Bool {
     and rated.calculated
       == leaning.rescaled(absentee.rating, project.last_year_scale, project.recipe.scale)
     and rated.last_year == rated.calculated
+    and rated.unheld == rated.calculated
 }
 
 // He's graded among those of the roster who are at his position, and nobody else.
@@ -306,6 +339,7 @@ fn rate_position(
   claim identical(result.1.map(rated => rated.player), members)
   claim every rated in result.1 { has_his_own_rating(rated, project) }
   claim every rated in result.1 { leans_on_his_own(rated, project, last_year) }
+  claim every rated in result.1 { is_held_by_the_rule(rated, project.recipe) }
   claim every rated in result.1 {
     rated.season is some(season)
       and season.group == group

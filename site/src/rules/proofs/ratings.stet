@@ -40,6 +40,8 @@ pub proof fn better_rows_never_lower(
         prove has_his_own_rating(before, project) and has_his_own_rating(after, project)
         prove leans_on_his_own(before, project, was_listed)
         prove leans_on_his_own(after, project, now_listed)
+        prove is_held_by_the_rule(before, project.recipe)
+        prove is_held_by_the_rule(after, project.recipe)
         prove was.players.has(before.player) and now.players.has(after.player)
         prove identical(before.player, was.players[at]) and identical(after.player, now.players[at])
         (was_rivals, now_rivals) =
@@ -79,7 +81,7 @@ spec fn is_no_lower(now: Rating?, was: Rating?) -> Bool {
 }
 
 // Of two with the same minutes, one whose season rating and last year's are no lower never has a
-// lower calculated rating. They may be two players, or one player in two runs.
+// lower calculated rating, with or without a limit. They may be two players, or one in two runs.
 pub proof fn leaning_keeps_order(
   better: Rated,
   worse: Rated,
@@ -89,6 +91,7 @@ pub proof fn leaning_keeps_order(
 ) {
   require leans_on_his_own(better, project, better_listed),
     leans_on_his_own(worse, project, worse_listed)
+  require is_held_by_the_rule(better, project.recipe), is_held_by_the_rule(worse, project.recipe)
   require minutes_of(better.player) == minutes_of(worse.player)
   require is_no_lower(better.season?.grade.rating, worse.season?.grade.rating)
   require is_no_lower(better_listed.get(better.player.key), worse_listed.get(worse.player.key))
@@ -99,6 +102,8 @@ pub proof fn leaning_keeps_order(
       and worse_listed.get(worse.player.key) is some(low) {
     leaning.rescaled_keeps_order(low, high, project.last_year_scale, project.recipe.scale)
   }
+
+  prove better.unheld >= worse.unheld
 }
 
 // Whether two lists differ only in one player's figures, on any row, and none of those is worse.
