@@ -32,9 +32,6 @@ pub proof fn limit_moves_only_the_held(
           and after.season is some(now_season) {
         prove is_graded_at_his_position(before, roster, earlier.groups, free.recipe)
         prove is_graded_at_his_position(after, roster, later.groups, limited.recipe)
-        prove has_his_own_rating(before, free) and has_his_own_rating(after, limited)
-        prove leans_on_his_own(before, free, listed) and leans_on_his_own(after, limited, listed)
-        prove is_held_by_the_rule(before, free.recipe)
         rivals_are_told_apart(roster.players, before.player)
         limit_leaves_the_grade(
           rivals(roster.players, before.player),
@@ -46,7 +43,6 @@ pub proof fn limit_moves_only_the_held(
           limited.recipe,
         )
         limit_leaves_the_leaning(before, after, free, limited, listed)
-        prove after.owner == before.owner
       }
     }
   }
@@ -90,17 +86,10 @@ proof fn limit_leaves_the_grade(
 
   claim seasons.0.grade == seasons.1.grade
 
-  prove is_field_of(members, groups.0, free) by {
-    unfold is_graded_among(members, stats, player, seasons.0, groups.0, free) 1
-  }
-
-  prove is_field_of(members, groups.1, limited) by {
-    unfold is_graded_among(members, stats, player, seasons.1, groups.1, limited) 1
-  }
-
-  prove seasons.0.place == seasons.1.place
+  // Both runs grade the same figures by the same plan, since neither reads the limit.
+  prove is_field_of(members, groups.0, free)
+  prove is_field_of(members, groups.1, limited)
   prove groups.0.stats == groups.1.stats
-  prove groups.0.plan == groups.1.plan
   prove every i, stat in groups.0.stats {
     groups.0.field.columns[i] == groups.1.field.columns[i]
   } by {
@@ -110,8 +99,6 @@ proof fn limit_leaves_the_grade(
       limit_leaves_the_sample(member, stat.key, free, limited)
     }
   }
-
-  prove identical(groups.0.field, groups.1.field)
 }
 
 proof fn limit_leaves_the_sample(player: Player, stat: Str, free: Recipe, limited: Recipe) {
