@@ -144,13 +144,7 @@ view Holding(rated: Rated) {
 
   <section>
     <h3>"The limit holds it at {found.held_at}"</h3>
-    <TextTable
-      class="hold"
-      label="Limit on the move"
-      headings={hold.headings}
-      rows={found.rows()}
-      first_number={0}
-    />
+    <TextTable class="hold" label="Limit on the move" headings={hold.headings} rows={found.rows()}/>
   </section>
 }
 
