@@ -55,7 +55,7 @@ Two older rules come before the limit, and the Changes screen and the report say
 
 The proofs begin with the roster, which is the players and their rows as they've been read, and with last year's ratings as they've been read and matched to them. They end with the list of ratings. Reading the pasted text before that, and drawing or exporting the list after it, are only tested.
 
-**A better statistic, or a better rating last year, never earns a lower rating.** It's proved for any steps in any order, any weights and any spread, with all the rounding:
+**A better statistic, or a better rating last year, never earns a lower rating.** It's proved for any steps in any order, any weights, any spread and any limit, with all the rounding:
 
 - If figures on a player's rows improve, on a total or a club row, or his rating last year does, nothing else changes, and everyone is rated again, his rating doesn't fall.
 - Of two players in one position, with the same minutes in equally strong leagues, one whose season is no worse at anything never has a lower season rating. Nor has he a lower calculated rating, if his rating last year is no lower too, or neither had one. An override can be anything.
@@ -68,7 +68,16 @@ A number such as "1.234" or "1,234" can be read two ways, so each table has one 
 - A table with decimal commas that shows no sign of them is misread until you choose in the dialog, and that includes "1.234" beside "980". One that was saved before marks were kept goes by the guess, and is in doubt, until it's edited.
 - A statistic that wasn't recorded counts as average, so filling in an empty cell can lower a rating.
 
-**A calculated rating lies between a player's season rating and his last year's, and nobody else's rating last year moves it.** It's proved that with the step on it's the formula's number, with the rounding and the change of scale, and that with the step off, or no rating last year, it's his season rating. Finding which rating was his is only tested.
+**A calculated rating lies between a player's season rating and his last year's, and nobody else's rating last year moves it.** It's proved that, before any limit, with the step on it's the formula's number, with the rounding and the change of scale, and that with the step off, or no rating last year, it's his season rating. Finding which rating was his is only tested.
+
+**Holding a player only brings his rating nearer to last year's, and moves nobody else.** It's proved that:
+
+- with no limit, no rating last year, or a move of no more than the limit, his calculated rating is as the paragraph above gives it,
+- otherwise it's at the limit's distance from last year's, or at the nearer end of the scale if that's off it, and so lies between what he would have had and last year's,
+- no rating is further than the limit from last year's, unless it's an override or last year's is off this scale, and
+- if a limit is set and everyone is rated again, no season rating changes, nor the rating of anyone who isn't held, and what a held player "would have had" is what he had with no limit.
+
+Reading the field, the counts of those who are held or move further, and that the steps' list and chart stay the same, are only tested.
 
 **A kept player changes nobody else's rating.** It's proved that season ratings come from the roster alone, that of those who are found to be absent, just those are listed whose box is ticked, while the step is on and there's a table, and that their calculated rating is last year's, on this year's scale. It's also proved that none of them is shown under the name of one of this season's players, or has such a player's name without a differing year. That everyone else in the list is found, and his name, position and minutes, are only tested, by hand and against a plain model on generated seasons of namesakes.
 
@@ -148,6 +157,7 @@ The owner has decided that these stay, though each can give a wrong rating.
 - Last year's list keeps its scale and its Keep boxes when it's corrected. One that's pasted over it is a new list if no player's rating is as it was, unless both have just the same one player. **If one rating happens to match, the old scale stays,** so check it in the dialog, which counts the ratings outside it.
 - In last year's list a dash under Minutes is 0, and an empty cell isn't. Someone whose row is past the limit of 5,000 isn't kept, but one whose only line is left out as unreadable is.
 - A kept player's namesakes include everyone of his name in last year's list, kept or not, so clearing a box renames nobody. A bracket after his name there is his year if it matches Born, or if the list has no such column. It's his ID if it matches that column, or with no ID, if a namesake whom no year tells from him has another.
+- The limit's field is shown even while there's no table or no list from last year. It takes effect on Enter or on leaving it, and takes "1,000" as well as "1000". A held player's sheet has a last stop, "Held", where an overridden one's has "By hand".
 - A kept player counts as unchanged, unless he's overridden. The chart of the spread has the final ratings of those who played. The changes spreadsheet has no "Season rating" column.
 - If two players share a name and a year, an override goes by their IDs too, and waits if those don't settle it. One that was only ever set while the other was absent can go to that other while he's listed alone, since he may be the same man under another league's ID. Two who end up with one ID as well are treated as having no year. If overrides with different years all fit one player who has no year, they all wait.
 - Changing an override keeps its year and its date, even while the player's tables give none. "Go back" on his sheet also removes any that would take its place.
