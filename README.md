@@ -53,37 +53,51 @@ Two older rules come before the limit, and the Changes screen and the report say
 
 ## The rules, and what's proved
 
-The proofs begin with the roster, which is the players and their rows as they've been read, and with last year's ratings as they've been read and matched to them. They end with the list of ratings. Reading the pasted text before that, and drawing or exporting the list after it, are only tested.
+The proofs cover the way from the players' rows to the list of ratings. **What comes before and after is only tested:**
+
+- reading the pasted text: which lines are players, and their figures, minutes and positions,
+- deciding which rows are one player, and which are totals,
+- finding each player's rating last year. One whose rating isn't found is new, so he doesn't lean on it, and no limit holds him,
+- saving, drawing and exporting.
+
+So a rule can be proved and still fail on a table that's misread. REVIEWS.md has such tables.
 
 **A better statistic, or a better rating last year, never earns a lower rating.** It's proved for any steps in any order, any weights, any spread and any limit, with all the rounding:
 
-- If figures on a player's rows improve, on a total or a club row, or his rating last year does, nothing else changes, and everyone is rated again, his rating doesn't fall.
+- Improve a player's figures, on a total or a club row, or his rating last year, and change nothing else. When everyone is rated again, his rating doesn't fall.
 - Of two players in one position, with the same minutes in equally strong leagues, one whose season is no worse at anything never has a lower season rating. Nor has he a lower calculated rating, if his rating last year is no lower too, or neither had one. An override can be anything.
 - A better rating in last year's list is never a lower one on this year's scale, which covers a kept player.
 
-The proofs take "better" from the Weights screen, where it begins as a guess, and they would also allow everyone to get the same rating. That a better cell makes a better figure, and changes no other, is only tested. The tests draw several tables with decimals and thousands in both notations, and improve one cell step by step.
+The proofs take "better" from the Weights screen, where it begins as a guess, and they would also allow everyone to get the same rating. That a better number in a cell is read as better, and changes how no other is read, is tested on generated tables in both decimal notations.
 
 A number such as "1.234" or "1,234" can be read two ways, so each table has one decimal mark. It's guessed when the table is pasted: from the figures that can only be read one way, or else from the minutes, or else it's a point. If any cell depends on it, the dialog shows how that's read, and offers the other way. The mark is kept when the table is edited, so **one figure can't change how the others are read.** A column that's named as a percentage is never in thousands. Minutes such as "2.430" are thousands, unless more of their column is like "245.333". There are two limits:
 
 - A table with decimal commas that shows no sign of them is misread until you choose in the dialog, and that includes "1.234" beside "980". One that was saved before marks were kept goes by the guess, and is in doubt, until it's edited.
 - A statistic that wasn't recorded counts as average, so filling in an empty cell can lower a rating.
 
-**A calculated rating lies between a player's season rating and his last year's, and nobody else's rating last year moves it.** It's proved that, before any limit, with the step on it's the formula's number, with the rounding and the change of scale, and that with the step off, or no rating last year, it's his season rating. Finding which rating was his is only tested.
+**A calculated rating lies between a player's season rating and his last year's, and nobody else's rating last year moves it.** Both are proved, and so is the number itself. Before any limit, it's what the formula under "Leaning on last year" gives. If that step is off, or he had no rating last year, it's his season rating.
 
 **Holding a player only brings his rating nearer to last year's, and moves nobody else.** It's proved that:
 
-- with no limit, no rating last year, or a move of no more than the limit, his calculated rating is as the paragraph above gives it,
-- otherwise it's at the limit's distance from last year's, or at the nearer end of the scale if that's off it, and so lies between what he would have had and last year's,
+- a player is left alone if there's no limit, if he had no rating last year, or if he moves by no more than the limit,
+- anyone else's calculated rating is at the limit's distance from last year's, or as near to that as the scale allows,
 - no rating is further than the limit from last year's, unless it's an override or last year's is off this scale, and
 - if a limit is set and everyone is rated again, no season rating changes, nor the rating of anyone who isn't held, and what a held player "would have had" is what he had with no limit.
 
-Reading the field, the counts of those who are held or move further, and that the steps' list and chart stay the same, are only tested.
+While "Lean on last year" is off, "last year's" here is the number in the list, even if it was on another scale. Reading the limit's field, counting those who are held or move further, and leaving the steps' list and chart alone are only tested.
 
-**A kept player changes nobody else's rating.** It's proved that season ratings come from the roster alone, that of those who are found to be absent, just those are listed whose box is ticked, while the step is on and there's a table, and that their calculated rating is last year's, on this year's scale. It's also proved that none of them is shown under the name of one of this season's players, or has such a player's name without a differing year. That everyone else in the list is found, and his name, position and minutes, are only tested, by hand and against a plain model on generated seasons of namesakes.
+**A kept player changes nobody else's rating.** It's proved that:
 
-**Ratings are whole numbers within the chosen scale.** It's proved that each player of the roster, and each who's kept, is rated just once, and that his rating is on the scale, with or without an override. That the page and the exports show that number is only tested.
+- season ratings come from this season's players alone,
+- someone who's found to be absent is listed exactly when his Keep box is ticked, the step is on and there's a table,
+- his calculated rating is last year's, on this year's scale, and
+- he differs from each of this season's players in his name or his year of birth.
 
-**Overrides survive reruns.** It's proved that no change to the tables, the steps or the season alters an override, that removing one from the list leaves the others alone, and that setting one replaces only the one that its player had. It's also proved that each player's rating is the override that the rules below find for him, or the nearer end of the scale if that has become too small for it, and his calculated rating if they find none. Saving and reloading are only tested. Undo, opening a file and starting over replace the whole project, overrides included.
+Finding everyone who's absent, and the name, position and minutes that are shown for him, are only tested, by hand and against a plain model on generated seasons of namesakes.
+
+**Ratings are whole numbers within the chosen scale.** It's proved that each player in the first 5,000 rows, and each who's kept, is rated just once, and that his rating is on the scale, with or without an override.
+
+**Overrides survive reruns.** It's proved that no change to the tables, the steps or the season alters an override, that removing one from the list leaves the others alone, and that setting one replaces only the one that its player had. It's also proved that each player's rating is the override that the rules below find for him, or the nearer end of the scale if that has become too small for it, and his calculated rating if they find none. Undo, opening a file and starting over replace the whole project, overrides included.
 
 **An override stays with the player that it was set on, and never goes to one with another year of birth.**
 
@@ -98,30 +112,31 @@ It's proved that:
 
 - a player has the override that was just set on him, with his year if he has one,
 - one with a year is never used for another name or another year, nor for a player who has no year and has a namesake,
-- it's used for the player of its name and year, and date where that matters, or the only one of its name if he has no year, so long as no other override with a year matches him, and no two players have had to be told apart by ID,
+- one with a year is used for the player of that name and year (and date, where that matters), or for the only player of that name if he has no year. This leaves out a player whom two such overrides match, and namesakes who have been told apart by ID,
 - if an override has a player's name, birth and ID, he gets one that has all three, unless it was saved beside another spelling of him,
 - one that was saved beside another spelling isn't used while any other with a year fits him,
-- no override is used for two players, kept ones included, and the count of those that wait is the count of those that nobody uses, and
-- namesakes are counted rightly from the names, years and IDs that were read.
+- no override is used for two players, kept ones included,
+- the overrides that are counted as waiting are just those that nobody uses, and
+- who has a namesake is worked out rightly from the names, years and IDs that were read.
 
-Reading those, deciding which rows are one player, and bringing along overrides that were saved under other spellings, are only tested, by hand and on generated histories of tables with and without years, dates and IDs. So is the rest of what dates and IDs decide.
+The rest of what dates and IDs decide, and bringing along overrides that were saved under other spellings, are only tested, by hand and on generated histories of tables.
 
 **A season total is never counted on top of club rows.** For each statistic, a player is rated on his club rows or on one total, never both. If none of his club rows records it, it comes from the longest total that does, and of those the last pasted, over that row's minutes and at its league's strength. His minutes stay those of his club rows, and his workings say which figures came from a total.
 
-It's proved that if a player has club rows, just those give his minutes, that each statistic's rows are chosen by that rule, and that the minutes and counts that he's rated on are the sums of the chosen rows that record them. Recognizing a total, numbering the rows as they were pasted, and joining rows that repeat, are only tested. That's on generated seasons with league and season totals of each kind, in one table or several, and pasted more than once. A row is taken for a total if:
+It's proved that if a player has club rows, just those give his minutes, that each statistic's rows are chosen by that rule, and that the minutes and counts that he's rated on are the sums of the chosen rows that record them. Recognizing a total, telling which was pasted last, and joining rows that repeat, are only tested, on generated seasons with each kind of total. A row is taken for a total if:
 
-- its club or league says so, as "TOT", "Total", "2TM" and "3 Clubs" do,
+- its club or league says so, as "TOT", "Total", "2TM" and "3 Clubs" do, though the page doesn't know every such label,
 - its club lists two of his others, as in "Ash / Elm",
 - it has no club, and he has a row with one in the same table or league, or
 - its minutes are the sum of two or more club rows, give or take half a minute for each, being all of his in its league, in its table or in the season. It isn't if all those rows, itself included, add up to another total. Where he never played for one of two clubs, a row that repeats the other's minutes is a total too.
 
 **A total with none of these signs counts as a club,** as "Gesamt" does if a club row is missing. Call it "Total". The Tables screen lists what was counted for each transfer.
 
-**Players at different positions are never ranked against each other.** It's proved that a player's season rating comes from the figures of those at his position, and nobody else's. Reading his position is only tested, on generated tables. A cell that lists several positions gives the first. Commas and slashes part them, and so does a hyphen where every part has at most three characters, as in "SG-PG". Otherwise a name keeps its hyphens, as "Centre-Back" does. Capitals make no difference.
+**Players at different positions are never ranked against each other.** It's proved that a player's season rating comes from the figures of those at his position, and nobody else's. Those who are given no position are ranked together, as "Any". A cell that lists several positions gives the first. Commas and slashes part them, and so does a hyphen where every part has at most three characters, as in "SG-PG". Otherwise a name keeps its hyphens, as "Centre-Back" does. Capitals make no difference.
 
 **Writing a dash for a 0 changes nobody's rating,** in any counted column. This is only tested, on generated tables and the invented season. A dash (-, – or —) is 0 in a statistic that's counted, and the preview says when a table has such dashes, and names any column that has nothing else. In one that's marked "Already a rate" it's not recorded, as an empty cell, "n/a" and "?" are everywhere. A table can't say which it means, so **a dash that stands for "unknown" has to be emptied.** A column is a statistic if its numbers and dashes outnumber its unreadable cells. A zero that's written "0,0" or "0%" can also be what shows a new table's decimal mark, or that a column is a rate, and a dash shows neither.
 
-**Only tested:** that the scores are the right numbers (against sums done by hand, and a plain model in floats), that the ratings follow the spread, the explanations, the exports and all that the page draws. The proofs are about runs that finish, and don't rule out a panic. At run time, a saved or opened project is checked against the limits on its scale, ratings and settings, and refused if it breaks one.
+**Also only tested:** that the scores are the right numbers (against sums done by hand, and a plain model in floats), that the ratings follow the spread, and that the explanations are true. The proofs are about runs that finish, and don't rule out a panic. At run time, a saved or opened project is checked against the limits on its scale, ratings and settings, and refused if it breaks one.
 
     stet prove --thorough
     stet test --thorough --scripts
