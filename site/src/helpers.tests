@@ -38,6 +38,16 @@ pub fn open_desk(project: Project = small_season()) -> BrowserTab {
   open_saved(json.encode(project))
 }
 
+// An empty project in which these tables have been saved, each under its League.
+pub fn project_of(tables: [(Str, Str)]) -> Project {
+  var project = Project()
+  for (title, text) in tables { project.save_table(none, title, text) }
+
+  project
+}
+
+pub fn open_tables(tables: [(Str, Str)]) -> BrowserTab { open_desk(project_of(tables)) }
+
 pub fn open_saved(saved: Str) -> BrowserTab {
   tab = open_blank_tab()
   tab.visit("/")
@@ -180,3 +190,6 @@ fn between(text: Str, start: Str, end: Str) -> Str {
 }
 
 pub fn season_of(rated: Rated) -> Season { rated.season else panic("he played") }
+
+// The players' minutes, in the order of the table of ratings.
+pub fn minutes_listed(tab: BrowserTab) -> Text { tab.texts(css(".players .minutes")).join(" ") }

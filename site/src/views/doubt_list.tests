@@ -1,18 +1,10 @@
 import test_tabs { BrowserTab, css, open_tab, role }
-import ../helpers { export, listed, open_desk, show }
-import ../rules/project { Project }
+import ../helpers { export, listed, minutes_listed, open_tables, show }
 
 with test_tabs
 
 const header = "Player,Pos,Club,Min,Goals"
 const forwards = "{header}\nAda,FW,Ash,2700,12\nBo,FW,Ash,2700,8\nCy,FW,Elm,2700,2"
-
-fn open_tables(tables: [(Str, Str)]) -> BrowserTab {
-  var project = Project()
-  for (title, text) in tables { project.save_table(none, title, text) }
-
-  open_desk(project)
-}
 
 // The lines of the Tables screen's list.
 fn doubted(tab: BrowserTab) -> List<Text> {
@@ -123,6 +115,69 @@ test "a player or a table with several doubts is counted once" {
   ])
   expect doubted(tab).map(line => Text(line.cut('|').0)) == ["Low", "Low", "Ada", "Ada", "Ada"]
   expect counted(tab) == "1 player and 1 table are in doubt."
+}
+
+const defenders = """
+  Player,Born,Pos,Club,Min,Goals
+  Ada,1999,DF,Ash,1800,2
+  Ada,1999,DF,Elm,900,1
+  Bo,1995,DF,Ash,2700,3
+  Cy,1997,DF,Elm,2700,3
+  """
+
+const tackles = """
+  Player,Pos,Club,Min,Tackles
+  Ada,DF,2 Clubs,2700,90
+  Bo,DF,Ash,2700,60
+  Cy,DF,Elm,2700,30
+  """
+
+const namesake = "Player,Born,Pos,Club,Min,Goals\nAda,2004,GK,Yew,900,0"
+
+test "a namesake in another league leaves a player her total, in whatever order they're pasted" {
+  set_time_limit(120s)
+  var tables: List<(Str, Str)> = [("Top", defenders), ("Top", tackles)]
+  if each(false, true) { tables.reverse() }
+  tables.insert(each(0..=2), ("Low", namesake))
+  tab = open_tables(tables)
+  expect listed(tab) == "Ada (1999) 77, Ada (2004) 68, Bo 68, Cy 59"
+  expect minutes_listed(tab) == "2,700 900 2,700 2,700" and not tab.is_visible(css(".in-doubt"))
+}
+
+test "a total that could be either namesake's is left out and in doubt, until it has a Born" {
+  set_time_limit(120s)
+  tab = open_tables([("Top", defenders), ("Top", tackles), ("Top", namesake)])
+  expect listed(tab) == "Bo 77, Ada (1999) 68, Ada (2004) 68, Cy 59"
+  expect doubted(tab) == [
+    "Ada|“2 Clubs 2,700” in Top is left out, since it's a total, and neither club nor league says whose.|Give each such row the Born or ID that tells its player from his namesakes.",
+  ]
+  expect counted(tab) == "1 player is in doubt."
+  show(tab, "Tables")
+  expect not tab.is_visible(css(".screen > .alert"))
+  tab.click(css(".sources .card:nth-child(2) button", text: "Edit"))
+  tab.type("Table", tackles.replace("Tackles", "Tackles,Born").replace(",90", ",90,1999"))
+  tab.click("Save")
+  expect doubted(tab).is_empty() and counted(tab) == ""
+  expect listed(tab) == "Ada (1999) 77, Ada (2004) 68, Bo 68, Cy 59"
+}
+
+test "namesakes' rows go by their clubs, and one that's at neither's is a player in doubt" {
+  set_time_limit(120s)
+  tab = open_tables([
+    (
+      "Top",
+      "Player,Born,Pos,Club,Min,Goals\nBo,1998,DF,Ash,2700,3\nBo,2001,DF,Elm,900,3\nCy,1997,DF,Elm,2700,3",
+    ),
+    ("Top", "Player,Pos,Club,Min,Tackles\nBo,DF,Ash,2700,90\nBo,DF,Elm,900,10\nCy,DF,Elm,2700,30"),
+  ])
+  expect listed(tab) == "Bo (2001) 77, Bo (1998) 68, Cy 59"
+  expect minutes_listed(tab) == "900 2,700 2,700" and counted(tab) == ""
+  helpers.paste_table(tab, "Low", "{header}\nBo,FW,Oak,900,2")
+  expect listed(tab) == "Bo (2001) 77, Bo 68, Bo (1998) 68, Cy 59"
+  expect minutes_listed(tab) == "900 900 2,700 2,700" and counted(tab) == "1 player is in doubt."
+  expect doubted(tab) == [
+    "Bo|“Oak 900” in Low is rated apart from his namesakes, since neither club nor league says whose it is.|Give each such row the Born or ID that tells its player from his namesakes.",
+  ]
 }
 
 test "the invented season has no doubts" {
