@@ -141,17 +141,28 @@ It's proved that if a player has club rows, just those give his minutes, that ea
     stet prove --thorough
     stet test --thorough --scripts
 
+## Namesakes
+
+Rows with the same name are one player, unless their Born years differ, or their IDs within one table. Namesakes are then called "Danilo (1991)", or "Danilo (7)" by ID, or "Danilo (1991) (7)" where it takes both.
+
+A row that lacks the Born or ID that parts them goes to the only one of them at its club, or else to the only one in its league. Their clubs and leagues are those of the rows that say whose they are, so the order of the tables doesn't matter, and a total's label is no club. Rows that this doesn't settle are in doubt. They stay one player of their own, unless they're all totals, which are then left out. This is only tested, by hand and on generated seasons of namesakes.
+
+- Whatever the row does have comes first. It never goes to a player of another year, or of another ID in its table, and it does go to one who has its ID there. Two IDs in one table are never joined.
+- An unsettled row is a total if it would be one for any of the namesakes that it could belong to, unless it repeats a spell of one of theirs.
+- **A row that has the wrong kind of Born or ID isn't settled, and isn't in doubt.** A bare year beside namesakes who are told apart by date is one more player, and so is another table's own ID beside those who are told apart by ID. Correct that cell, or empty it.
+
 ## Doubts
 
-The tables can't settle some things, so these change no rating. The Tables screen names the player or the table, the doubt and its remedy when:
+The tables can't settle some things. The Tables screen names the player or the table, the doubt and its remedy when:
 
+- a row could be any of several namesakes', whether it's rated apart or left out,
 - he's counted with the same club and minutes, above 0, under two leagues, where a row with no club matches any,
 - a total of his is set aside, and isn't the sum of his club rows in its league, its table or the season, give or take half a minute for each,
 - he's counted at different positions in two leagues, and one of those rows has no Born,
 - a table's figures for a statistic that's named as a percentage are all 1 or less, and another table has one above 1, or
 - a table has a figure that can be read two ways, and no decimal mark has been saved for it.
 
-The Ratings screen and the report say how many players and tables are in doubt, if any. Finding them is only tested.
+The Ratings screen and the report say how many players and tables are in doubt, if any, and a name whose totals are left out counts as one player. Finding them is only tested.
 
 ## Limits
 
@@ -165,7 +176,6 @@ The owner has decided that these stay, though each can give a wrong rating.
 
 ## Choices where the brief is silent
 
-- Rows with the same name are one player, unless their Born years differ, or their IDs within one table. Namesakes are then called "Danilo (1991)", or "Danilo (7)" by ID, or "Danilo (1991) (7)" where it takes both.
 - In the names of players, clubs, leagues, positions and columns, any run of spaces of any kind is one space. Saved strengths and weights follow, and if two spellings each had one, the plain spelling's is kept.
 - Born means its year: the cell's first four-digit number, or else the cell as written. But if one table gives a name two different dates in one year, that name's Born cells are compared as written. A bare year isn't a date, and one day that's written in two ways is two dates.
 - A player's rating last year is the one with his name and his date of birth as it's written, or else his year. Failing that, it's the only one that could be his, if it could be nobody else's. The spreadsheets have a Born column for this, with his date if he has one. One with no year can go to a namesake who takes his place.

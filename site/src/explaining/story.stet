@@ -121,7 +121,7 @@ fn override_note(rated: Rated) -> Text? {
 }
 
 pub fn doubt_note(roster: Roster, table_doubts: [List<Doubt>]) -> Text? {
-  players = roster.players.count(player => not player.doubts.is_empty())
+  players = roster.players.count(player => not player.doubts.is_empty()) + roster.unclaimed.size
   tables = table_doubts.count(found => not found.is_empty())
   match (players, tables) {
     (0, 0) => none

@@ -1,5 +1,4 @@
-// What the tables leave in doubt. The input can't settle it, so it changes no rating, and the
-// designer is told.
+// What the tables leave in doubt. The input can't settle it, so the designer is told.
 import ../rules/project { Table }
 import ../rules/steps { Value }
 import ../rules/stints { Row, Stints }
@@ -12,6 +11,7 @@ pub table Kind  | remedy: Str {
   counted_twice | "If that's one spell, give both rows the same League."
   odd_total     | "If it's a club, spell out its name. If it's a total, add the missing club row, or correct the minutes."
   two_positions | "Give both rows a Born year: the same one if he's one player, or each his own if they're two."
+  whose_row     | "Give each such row the Born or ID that tells its player from his namesakes."
   fractions     | "If they're fractions, write them as percentages, such as 90 for 0.9."
   no_mark       | "Edit the table, choose how such numbers are read, and save it."
 }
@@ -67,6 +67,19 @@ fn two_positions(clubs: [Listed]) -> Doubt? {
 fn odd_total(total: Row) -> Doubt {
   sentence = "“{total.label()}” in {total.league} is set aside as a total, but isn't the sum of his club rows."
   Doubt { kind: :odd_total, sentence }
+}
+
+// The rows that could be any of several namesakes', and are rated as a player of their own.
+pub fn about_unsettled(rows: [Row]) -> List<Doubt> {
+  rows.map(row => Doubt {
+    kind: :whose_row,
+    sentence: "“{row.label()}” in {row.league} is rated apart from his namesakes, since neither club nor league says whose it is.",
+  })
+}
+
+pub fn about_unclaimed(total: Row) -> Doubt {
+  sentence = "“{total.label()}” in {total.league} is left out, since it's a total, and neither club nor league says whose."
+  Doubt { kind: :whose_row, sentence }
 }
 
 // Each table's doubts. `sheets` has what was read from each.

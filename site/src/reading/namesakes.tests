@@ -124,3 +124,77 @@ test "a row goes to its own player or is in doubt, and no total ever adds minute
     == if spells.is_empty() { [] } else { [("Ada", spells.sum(line => line.minutes), false)] }
   if not unsettled.is_empty() { expect doubt_note(roster, []) is not none }
 }
+
+// Each table is its title, a colon, and the births, ids, clubs and minutes of its Adas.
+fn roster_of(tables: [Str]) -> Roster {
+  Roster.of(tables.map(table => {
+    (title, rows) = table.cut(':')
+    lines = (rows else "").split(';').list().map(row => "Ada,1,{row.trim()}")
+    Sheet.read(title, "Player,Goals,Born,ID,Club,Min\n{lines.join("\n")}")
+  }))
+}
+
+// The players and their minutes, with a question mark for a doubt, and then what's left out.
+fn gathered(tables: [Str]) -> Text {
+  roster = roster_of(tables)
+  players = roster.players.map(player => {
+    "{player.name} {player.stints.minutes()}{if player.doubts.is_empty() { "" } else { "?" }}"
+  })
+
+  (players + roster.unclaimed.map(left => "no {left.name}")).join(", ")
+}
+
+const two = "Top: 1999,,Ash,1800; 1999,,Elm,900; 2004,,Yew,500"
+const two_listed = "Ada (1999) 2700, Ada (2004) 500"
+
+test "a total that could be either's is left out, whatever gives it away" {
+  total = each("TOT", "Gesamt", "Ash / Elm", "")
+  expect gathered(["{two}; ,,{total},2700"]) == "{two_listed}, no Ada"
+  expect gathered([two, "Top: ,,Ash,1800; ,,Elm,900; ,,{total},2700"]) == "{two_listed}, no Ada"
+  expect gathered([two, "Top: ,,Oak,100; ,,{total},2700"]) == "{two_listed}, Ada 100?"
+}
+
+test "a row with no club that only repeats a spell isn't taken for a total" {
+  expect gathered([two, "Top: ,,,500"]) == "{two_listed}, Ada 500?"
+}
+
+test "a total's label isn't a club that two rows can share" {
+  label = each("TOT", "Gesamt")
+  expect gathered([
+    "Top: 1999,,Ash,1800; 1999,,Elm,900; 1999,,{label},2700",
+    "Low: 2004,,Yew,500; 2004,,Oak,200; ,,{label},700",
+  ]) == "Ada (1999) 2700, Ada (2004) 700"
+}
+
+test "the club comes before the league" {
+  expect gathered(["Top: 1999,,Ash,900", "Cup: 2004,,Yew,500; ,,Ash,90"])
+    == "Ada (1999) 990, Ada (2004) 500"
+}
+
+test "a row with a year and no id goes to one of that year" {
+  twins = "Top: 1999,7,Ash,900; 1999,8,Elm,800; 2004,9,Oak,500"
+  listed = "Ada (1999) (7) 900, Ada (1999) (8) 800, Ada (2004) 500"
+  expect gathered([twins, "Top: 1999,,Elm,800"]) == listed
+  expect gathered([twins, "Top: 1999,,Oak,100"]) == "{listed}, Ada (1999) 100?"
+}
+
+test "an id in the same table says whose a row with no year is, or that it's neither's" {
+  both = "Top: 1999,7,Ash,900; 2004,8,Yew,500"
+  expect gathered(["{both}; ,7,Yew,100"]) == "Ada (1999) 1000, Ada (2004) 500"
+  expect gathered(["{both}; ,9,Ash,100"]) == "Ada (1999) 900, Ada (2004) 500, Ada 100"
+  expect gathered(["{both}; ,9,Oak,100", "Top: ,,Oak,200"])
+    == "Ada (1999) 900, Ada (2004) 500, Ada 200"
+  expect gathered([two, "Top: ,7,Ash,1800; ,7,TOT,2700"]) == two_listed
+}
+
+test "two ids in one table never go to one player" {
+  apart = ["Top: 1999,,Ash,900", "Low: 2004,,Yew,500"].list()
+  listed = "Ada (1999) 900, Ada (2004) 500"
+  expect gathered(apart + ["Top: ,7,Ash,900; ,8,Oak,100"]) == "{listed}, Ada (8) 100?"
+  expect gathered(apart + ["Top: ,7,Ash,900; ,8,Ash,100"]) == "{listed}, Ada (7) 900?, Ada (8) 100?"
+}
+
+test "a row's id from another table doesn't replace the one that an override goes by" {
+  roster = roster_of(["Top: ,x,Ash,900", "Top: 1999,7,Ash,900; 1999,8,Elm,800; 2004,9,Oak,500"])
+  expect roster.players.map(player => player.identity.id else "") == ["7", "8", "9"]
+}

@@ -3,8 +3,9 @@ import unicode
 import ../rules/columns { max_players }
 import ../rules/owners { Identity, Known }
 import ../rules/steps { Sense }
-import ../rules/stints { Stints }
+import ../rules/stints { Row, Stints }
 import ./doubts { Doubt }
+import ./namesakes { Claimed }
 import ./numbers
 import ./repeats { Listed }
 import ./sheet { Entry, Named, Sheet }
@@ -30,6 +31,9 @@ fn once_each(names: [Text]) -> List<Text> {
   distinct(given.map(name => Named(name))).map(named => named.name)
 }
 
+// Totals that are left out, since they could be any of several namesakes'.
+pub data Unclaimed { name: Text, totals: List<Row> }
+
 // Each list is in the order of first appearance.
 pub type Roster {
   pub readonly players: List<Player>,
@@ -39,6 +43,7 @@ pub type Roster {
   pub readonly repeats: Int,
   // The rows that are past the limit, and so aren't rated.
   pub readonly left_out: List<Entry>,
+  pub readonly unclaimed: List<Unclaimed>,
 }
   // Each player's position is listed, and none is listed twice.
   claim every player in @players {
@@ -62,7 +67,11 @@ pub fn Roster.of(sheets: [Sheet]) -> Roster {
   left_out = entries[min(max_players, entries.size)..].map(((_, entry)) => entry)
   entries.truncate(max_players)
 
-  var players = gather(entries)
+  by_date = names_told_by_date(entries)
+  var rows = with_full_names(entries, by_date)
+  namesakes.settle(edit rows)
+  unclaimed = remove_unclaimed(edit rows)
+  var players = gather(rows, by_date)
   positions = distinct(players.map(player => player.position))
   for edit player in players {
     player.position = positions.first_where(first => first.key == player.position.key)
@@ -76,9 +85,26 @@ pub fn Roster.of(sheets: [Sheet]) -> Roster {
     stats,
     leagues,
     positions,
-    repeats: entries.size - players.sum(player => player.stints.row_count()),
+    repeats: rows.size - players.sum(player => player.stints.row_count()),
     left_out,
+    unclaimed,
   }
+}
+
+// The unsettled rows of a name are a player of their own, unless they're all totals.
+fn remove_unclaimed(edit rows: List<Claimed>) -> List<Unclaimed> {
+  spells = rows.filter(one => one.is_unsettled and not one.entry.row.is_total)
+  players = Set.of(spells.map(one => unicode.name_key(one.name)))
+  var found = Map<Text, Unclaimed>()
+  rows.retain(one => {
+    if not one.is_unsettled { return true }
+    key = unicode.name_key(one.name)
+    if players.has(key) { return true }
+    found.get_or_insert(key, Unclaimed { name: one.name, totals: [] }).totals.push(one.entry.row)
+    false
+  })
+
+  found.values()
 }
 
 // A total that supplies a statistic may be in a league of its own, whose strength then matters.
@@ -104,31 +130,25 @@ data Gathered {
   dates: Set<Text> = Set(),
   id: Text? = none,
   rows: List<Listed> = [],
+  unsettled: List<Row> = [],
 }
 
-fn gather(entries: [(Size, Entry)]) -> List<Player> {
+fn gather(rows: [Claimed], by_date: Set<Text>) -> List<Player> {
   claim are_all_told_apart(result)
 
-  by_date = names_told_by_date(entries)
-  names = full_names(entries, by_date)
   var found = Map<Text, Gathered>()
-  for at, (table, entry) in entries {
-    (name, key) = (names[at], unicode.name_key(names[at]))
+  for one in rows {
+    (entry, name, key) = (one.entry, one.name, unicode.name_key(one.name))
     edit gathered =
       found.get_or_insert_by(key, () => Gathered { name, bare_key: unicode.name_key(entry.name) })
-    has_born = not numbers.is_missing(entry.born)
-    if has_born {
+    if not numbers.is_missing(entry.born) {
       (gathered.bare_key, gathered.year) = (unicode.name_key(entry.name), year_in(entry.born))
       if date_in(entry.born) is some(date) { gathered.dates.add(date) }
     }
 
     if gathered.id is none and not numbers.is_missing(entry.id) { gathered.id = entry.id }
-    gathered.rows.push(Listed {
-      tables: [table],
-      places: [gathered.rows.size],
-      row: entry.row,
-      has_born,
-    })
+    gathered.rows.push(one.listed(gathered.rows.size))
+    if one.is_unsettled { gathered.unsettled.push(entry.row) }
   }
 
   identities = owners.identities(found.map((key, one) => Known {
@@ -149,7 +169,7 @@ fn gather(entries: [(Size, Entry)]) -> List<Player> {
       identity,
       position: main_position(stints),
       stints,
-      doubts: found_doubts,
+      doubts: doubts.about_unsettled(gathered.unsettled) + found_doubts,
     }
   })
 }
@@ -170,19 +190,31 @@ fn names_told_by_date(entries: [(Size, Entry)]) -> Set<Text> {
 // Each entry's name, with his year of birth added if someone else has that name, and then his id if
 // that isn't enough. Years are compared across the tables, but ids only within one, since each
 // league may have its own.
-fn full_names(entries: [(Size, Entry)], by_date: Set<Text>) -> List<Text> {
+fn with_full_names(entries: [(Size, Entry)], by_date: Set<Text>) -> List<Claimed> {
   with_years = told_apart(entries.map(((_, entry)) => {
     is_by_date = not by_date.is_empty() and by_date.has(unicode.name_key(entry.name))
     (Size(0), entry.name[..], if is_by_date { entry.born[..] } else { year_in(entry.born) })
   }))
 
-  told_apart(
-    List.filled_by(entries.size, at => (entries[at].0, with_years[at][..], entries[at].1.id[..]))
+  with_ids = told_apart(
+    List.filled_by(entries.size, at => (entries[at].0, with_years[at].name[..], entries[at].1.id[..]))
   )
+
+  List.filled_by(entries.size, at => Claimed {
+    table: entries[at].0,
+    entry: entries[at].1,
+    name: with_ids[at].name,
+    with_year: with_years[at].name,
+    lacks_born: with_years[at].lacks_tag,
+    is_unsettled: with_years[at].lacks_tag or with_ids[at].lacks_tag,
+  })
 }
 
+// `lacks_tag` says that the name needs a tag, and its row has none.
+data Tagged { name: Text, lacks_tag: Bool }
+
 // Adds the tag to each name that has two different tags within one scope.
-fn told_apart(tagged: [(Size, Str, Str)]) -> List<Text> {
+fn told_apart(tagged: [(Size, Str, Str)]) -> List<Tagged> {
   var first_tags = Map<(Size, Text), Text>(), shared = Set<Text>()
   for (scope, name, tag) in tagged {
     if numbers.is_missing(tag) { continue }
@@ -192,7 +224,11 @@ fn told_apart(tagged: [(Size, Str, Str)]) -> List<Text> {
 
   tagged.map(((_, name, tag)) => {
     is_needed = not shared.is_empty() and shared.has(unicode.name_key(name))
-    if is_needed and not numbers.is_missing(tag) { "{name} ({tidy(tag)})" } else { Text(name) }
+    if is_needed and not numbers.is_missing(tag) {
+      Tagged { name: "{name} ({tidy(tag)})", lacks_tag: false }
+    } else {
+      Tagged { name, lacks_tag: is_needed }
+    }
   })
 }
 

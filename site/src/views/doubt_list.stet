@@ -1,23 +1,29 @@
 // Whatever the tables leave in doubt, and what to do about it.
 import ../desk
 import ../reading/doubts { Doubt }
-import ../reading/roster { Player }
+import ../reading/roster { Roster }
 import ./paste_dialog { open_paste_dialog }
 import ./plain_table { PlainTable }
 import ./player_sheet { PlayerLink }
 
-type Subject = table(at: Size) | player(key: Text, name: Text)
+type Subject = table(at: Size) | player(key: Text, name: Text) | unclaimed(name: Text)
 data Line { subject: Subject, doubt: Doubt }
 
-fn lines_of(table_doubts: [List<Doubt>], players: [Player]) -> List<Line> {
+fn lines_of(table_doubts: [List<Doubt>], roster: Roster) -> List<Line> {
   var lines = List<Line>()
   for at, found in table_doubts {
     for doubt in found { lines.push(Line { subject: :table(at), doubt }) }
   }
 
-  for player in players {
+  for player in roster.players {
     for doubt in player.doubts {
       lines.push(Line { subject: :player(player.key, player.name), doubt })
+    }
+  }
+
+  for one in roster.unclaimed {
+    for total in one.totals {
+      lines.push(Line { subject: :unclaimed(one.name), doubt: doubts.about_unclaimed(total) })
     }
   }
 
@@ -25,12 +31,12 @@ fn lines_of(table_doubts: [List<Doubt>], players: [Player]) -> List<Line> {
 }
 
 pub view DoubtList() {
-  live lines = lines_of(desk.table_doubts, desk.roster.players)
+  live lines = lines_of(desk.table_doubts, desk.roster)
 
   if @lines.is_empty() { return }
   <hgroup>
     <h2>"In doubt"</h2>
-    <p>"The tables can't settle these, so they're rated as they stand, which may be wrong."</p>
+    <p>"The tables can't settle these, so some ratings may be wrong."</p>
   </hgroup>
   <PlainTable
     class="doubts"
@@ -49,6 +55,7 @@ view DoubtCell(line: Line, column: Int) {
   match column {
     0 => match line.subject {
       :player(key, name) => <PlayerLink player={key} name={name}/>
+      :unclaimed(name) => <span class="name">{name}</span>
 
       // Two tables may have one title, so this opens the one that's meant.
       :table(at) => if desk.tables.get(at) is some(table) {

@@ -153,7 +153,7 @@ test "a total that could be either namesake's is left out and in doubt, until it
   ]
   expect counted(tab) == "1 player is in doubt."
   show(tab, "Tables")
-  expect not tab.is_visible(css(".screen > .alert"))
+  expect tab.has_text(css(".screen > .alert"), "2 rows repeat")
   tab.click(css(".sources .card:nth-child(2) button", text: "Edit"))
   tab.type("Table", tackles.replace("Tackles", "Tackles,Born").replace(",90", ",90,1999"))
   tab.click("Save")

@@ -1,0 +1,177 @@
+// Works out whose a row is, when it lacks the Born or the ID that parts the players of its name.
+import unicode
+import ../rules/stints { Row, Stints }
+import ./headers
+import ./numbers
+import ./repeats { Listed, is_copy, is_same_spell }
+import ./sheet { Entry }
+import ./transfers
+
+// A row, and the name that its player is shown by. `with_year` is that name before any id is added.
+// It's unsettled while it could be a namesake's, and nothing has said whose it is.
+pub data Claimed {
+  table: Size,
+  entry: Entry,
+  name: Text,
+  with_year: Text,
+  lacks_born: Bool,
+  is_unsettled: Bool,
+}
+
+// `place` is where it is among its player's rows.
+pub fn Claimed.listed(self, place: Size) -> Listed {
+  Listed {
+    tables: [@table],
+    places: [place],
+    row: @entry.row,
+    has_born: not numbers.is_missing(@entry.born),
+  }
+}
+
+fn Claimed.id(self) -> Text? {
+  if numbers.is_missing(@entry.id) { none } else { @entry.id }
+}
+
+// One of the players of a name. `clubs` and `leagues` are keys, from the rows that say they're his,
+// and `ids` has his id in each table that gives one.
+data Namesake {
+  name: Text,
+  with_year: Text,
+  rows: List<Listed>,
+  stints: Stints,
+  clubs: Set<Text>,
+  leagues: Set<Text>,
+  ids: Map<Size, Text>,
+}
+
+fn Namesake.of(own: [Claimed]) -> Namesake {
+  rows = List.filled_by(own.size, at => own[at].listed(at))
+  (stints, _) = transfers.sort_out(rows)
+  clubs = stints.counted
+    .map(row => row.club)
+    .filter(club => not club.is_empty() and not headers.is_total_label(club))
+  Namesake {
+    name: own[0].name,
+    with_year: unicode.name_key(own[0].with_year),
+    clubs: Set.of(clubs.map(club => unicode.name_key(club))),
+    leagues: Set.of(rows.map(one => one.row.league_key)),
+    ids: Map.of_pairs(own.filter_map(one => one.id().map(id => (one.table, id)))),
+    rows,
+    stints,
+  }
+}
+
+// Gives each unsettled row to a namesake if its club or its league says which. Any of the rest that
+// would be a namesake's total is marked as a total.
+pub fn settle(edit all: List<Claimed>) {
+  var by_name = Map<Text, List<Size>>()
+  for one in all.filter(one => one.is_unsettled) { by_name[unicode.name_key(one.entry.name)] = [] }
+
+  if by_name.is_empty() { return }
+  for at, one in all {
+    if edit by_name.get(unicode.name_key(one.entry.name)) is some(places) { places.push(at) }
+  }
+
+  for _, places in by_name {
+    var rows = places.map(at => all[at])
+    settle_one_name(edit rows)
+    for i, at in places { all[at] = rows[i] }
+  }
+}
+
+type Clue = club | league
+
+fn settle_one_name(edit rows: List<Claimed>) {
+  // One whose id parts him from everyone who has a year is one more namesake.
+  release_strangers(edit rows, namesakes_in(rows))
+  var known = namesakes_in(rows)
+  for clue in Clue.all { settle_by(clue, edit rows, edit known) }
+
+  release_strangers(edit rows, known)
+  for edit one in rows {
+    if one.is_unsettled and is_a_total(one, candidates(one, known), known) {
+      one.entry.row.is_total = true
+    }
+  }
+}
+
+fn namesakes_in(rows: [Claimed]) -> List<Namesake> {
+  var own = Map<Text, List<Claimed>>()
+  for one in rows.filter(one => not one.is_unsettled) {
+    own.get_or_insert(unicode.name_key(one.name), []).push(one)
+  }
+
+  own.map((_, his) => Namesake.of(his))
+}
+
+fn release_strangers(edit rows: List<Claimed>, known: [Namesake]) {
+  for edit one in rows {
+    if one.is_unsettled and candidates(one, known).is_empty() { one.is_unsettled = false }
+  }
+}
+
+// The places of those whom neither its Born nor its table's ids tell it from.
+fn candidates(one: Claimed, known: [Namesake]) -> List<Size> {
+  (with_year, id) = (unicode.name_key(one.with_year), one.id())
+  List.filled_by(known.size, at => Size(at)).filter(at => {
+    their_id = known[at].ids.get(one.table)
+    (one.lacks_born or known[at].with_year == with_year)
+      and (id is none or their_id is none or their_id == id)
+  })
+}
+
+fn settle_by(clue: Clue, edit rows: List<Claimed>, edit known: List<Namesake>) {
+  found = rows.map(one => if one.is_unsettled { owner_by(clue, one, known) } else { none })
+
+  // Two ids in one table are two players, so if both point to one namesake, neither is taken.
+  var ids = Map<(Size, Size), Set<Text>>()
+  for i, one in rows {
+    if found[i] is some(at) and one.id() is some(id) {
+      ids.get_or_insert((at, one.table), Set()).add(id)
+    }
+  }
+
+  for i, edit one in rows {
+    at = found[i] else continue
+    if one.id() is some(id) {
+      if ids[(at, one.table)].size > 1 { continue }
+      known[at].ids[one.table] = id
+    }
+
+    // Its id may be another league's, and mustn't replace the one that his override goes by.
+    (one.name, one.entry.id, one.is_unsettled) = (known[at].name, "", false)
+    known[at].rows.push(one.listed(known[at].rows.size))
+  }
+}
+
+// The one who has its id in its table, or else the only one who has its club or its league.
+fn owner_by(clue: Clue, one: Claimed, known: [Namesake]) -> Size? {
+  possible = candidates(one, known)
+  if one.id() is some(id) and possible.filter(at => known[at].ids.get(one.table) == id) is [only] {
+    return only
+  }
+
+  club = unicode.name_key(one.entry.row.club)
+  [only] = possible.filter(at => match clue {
+    :club => known[at].clubs.has(club)
+    :league => known[at].leagues.has(one.entry.row.league_key)
+  }) else return none
+
+  only
+}
+
+// Whether it's a total when it's tried among one of their rows, and repeats nobody's spell.
+fn is_a_total(one: Claimed, possible: [Size], known: [Namesake]) -> Bool {
+  row = one.entry.row
+  if row.is_total { return true }
+  if possible.any(at => has_spell(known[at].stints, row)) { return false }
+  possible.any(at => {
+    (stints, _) = transfers.sort_out(known[at].rows + [one.listed(known[at].rows.size)])
+    not has_spell(stints, row)
+      and (stints.counted + stints.set_aside).any(
+        other => other.is_total and is_same_spell(other, row)
+      )
+  })
+}
+
+fn has_spell(stints: Stints, row: Row) -> Bool { stints.counted.any(spell => is_copy(spell, row)) }
