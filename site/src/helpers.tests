@@ -115,6 +115,15 @@ pub fn override_cells(tab: BrowserTab) -> Text {
 
 pub fn switch_leaning(tab: BrowserTab) { tab.click(role(:switch, "Lean on last year")) }
 
+// By themselves they're rated Ada 78, Cy 71, Bo 65 and Di 58.
+pub const the_four = """
+  Player,Club,Min,Goals
+  Ada,Ash,2700,18
+  Bo,Ash,900,3
+  Cy,Elm,90,0
+  Di,Elm,1800,2
+  """
+
 pub const four_forwards = """
   Player,Pos,Club,Min,Goals
   Ada,FW,Ash,2700,18
