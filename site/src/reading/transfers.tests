@@ -149,6 +149,50 @@ test "no club row is taken for a total, if they all add up to one" (
   expect stints.counted.size == spells.size and stints.minutes() == minutes
 }
 
+type HomeSpells = List<Matches> where 2 <= it.size <= 3
+
+test "a league's total is never counted, however long he played in another league" (
+  home: HomeSpells,
+  cameo: Matches?,
+  is_home_first: Bool,
+) {
+  minutes = home.sum(matches => matches * 90)
+  spells = List.filled_by(home.size, i => "Club {i},,{home[i] * 90}").join(";")
+  rest = minutes + (cameo else 0) * 90
+  for away in 90..=3000 by 90 {
+    // A row that's the sum of all his real spells is the season's total.
+    if away == rest or (cameo else 0) * 90 == minutes + away { continue }
+    var tables: List<Text> = ["Top: {spells}; Gesamt,,{minutes}", "Low: Oak,,{away}"]
+    if cameo is some(matches) { tables.push("Cup: Yew,,{matches * 90}") }
+    if not is_home_first { tables.reverse() }
+    expect counted_minutes(tables.map(table => table[..])) == rest + away
+  }
+}
+
+// Where a row is pasted: under a league, or under a total's label, with or without a league of its
+// own.
+type Heading = league | label | label_and_own_league
+type Headings = List<Heading> where 1 <= it.size <= 4
+
+test "rows under a total's label add no minutes, unless they're all that he has" (
+  headings: Headings,
+  is_one_table: Bool,
+) {
+  label = each("Total", "All competitions", "2 Leagues")
+  var tables = Map<(Text, Int), List<Text>>(), marked = 0, unmarked = 0
+  for i, heading in headings {
+    title = if heading == :league { "Top" } else { label }
+    own = if heading == :label_and_own_league { "Low" } else { "" }
+    tables.get_or_insert((title, if is_one_table { 0 } else { i }), [])
+      .push("Club {i},{own},{lengths[i]}")
+    if heading == :label { marked += lengths[i] } else { unmarked += lengths[i] }
+  }
+
+  pasted = tables.map(((title, _), rows) => "{title}: {rows.join(";")}")
+  expect counted_minutes(pasted.map(table => table[..]))
+    == if unmarked > 0 { unmarked } else { marked }
+}
+
 type Club = ash | elm | oak
 type Visits = List<(Club, Matches)> where 2 <= it.size <= 4
 
