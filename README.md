@@ -126,9 +126,12 @@ The rest of what dates and IDs decide, and bringing along overrides that were sa
 It's proved that if a player has club rows, just those give his minutes, that each statistic's rows are chosen by that rule, and that the minutes and counts that he's rated on are the sums of the chosen rows that record them. Recognizing a total, telling which was pasted last, and joining rows that repeat, are only tested, on generated seasons with each kind of total. A row is taken for a total if:
 
 - its club or league says so, as "TOT", "Total", "2TM" and "3 Clubs" do, though the page doesn't know every such label,
+- its table's League field says so, as "Total" and "All competitions" do, and it names no league of its own. If a player has no other rows, that field marks none of his,
 - its club lists two of his others, as in "Ash / Elm",
 - it has no club, and he has a row with one in the same table or league, or
 - its minutes are the sum of two or more club rows, give or take half a minute for each, being all of his in its league, in its table or in the season. It isn't if all those rows, itself included, add up to another total. Where he never played for one of two clubs, a row that repeats the other's minutes is a total too.
+
+**Where minutes can be read in two ways, the sum within one league is the total.** With 200, 700 and 900 in one league and 1,800 in another, the 900 is set aside and the 1,800 counts. That's wrong if the three are all clubs and the 1,800 is his season's total, since he then loses a club and has the total counted, with no doubt raised. Call it "Total", and all three count.
 
 **A total with none of these signs counts as a club,** as "Gesamt" does if a club row is missing. Call it "Total". The Tables screen lists what was counted for each transfer.
 

@@ -154,6 +154,12 @@ test "a total that could be either's is left out, whatever gives it away" {
   expect gathered([two, "Top: ,,Oak,100; ,,{total},2700"]) == "{two_listed}, Ada 100?"
 }
 
+test "a League field marks an unsettled row as a total, unless it marks all of the name's rows" {
+  expect gathered([two, "Total: ,,Oak,100"]) == "{two_listed}, no Ada"
+  expect gathered([two, "Total: ,,Ash,2700"]) == two_listed
+  expect gathered([two.replace("Top", "Total"), "Total: ,,Oak,100"]) == "{two_listed}, Ada 100?"
+}
+
 test "a row with no club that only repeats a spell isn't taken for a total" {
   expect gathered([two, "Top: ,,,500"]) == "{two_listed}, Ada 500?"
 }

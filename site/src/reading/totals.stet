@@ -1,6 +1,17 @@
-// Recognizes a player's totals that have no label, by their club cells or their minutes.
+// Recognizes a player's totals that have no label of their own: by their table's League, their club
+// cells or their minutes.
 import ../rules/stints { Row }
+import ./headers
 import ./repeats { Listed, is_same, is_update }
+
+// A League field such as "All competitions" marks the rows that name no league. If he has no others,
+// they may be a row for each of his clubs, so it marks none.
+pub fn mark_by_league(edit listed: List<Listed>) {
+  if listed.all(one => headers.is_total_label(one.row.league)) { return }
+  for edit one in listed {
+    if headers.is_total_label(one.row.league) { one.row.is_total = true }
+  }
+}
 
 // Whether a row's club cell lists two of his other clubs, or is empty beside one that isn't.
 pub fn has_a_totals_club(listed: [Listed], at: Size) -> Bool {
@@ -79,22 +90,26 @@ pub fn table_adds_up(listed: [Listed], table: Size) -> Bool {
 pub fn mark_sums(edit listed: List<Listed>) {
   if listed.size < 3 or has_their_total(listed, :season) { return }
 
+  // A league's total and its parts may happen to add up to a club elsewhere, so that sum comes first.
+  mark_in_each(edit listed, scopes(listed).keys().filter(scope => scope is :league(_)))
+  if has_their_total(listed, :season) { return }
+
   // A season's total would hide a league's beside it, and that would hide the season's. So suppose
   // that his longest club row is the season's total, and see whether the rest then add up to it.
   rows = club_rows(listed, :season)
   longest = rows.max_by(one => one.row.minutes)?.row else return
   var supposed = copy listed
   mark_alike(edit supposed, longest)
-  mark_in_each_scope(edit supposed)
+  mark_in_each(edit supposed, scopes(listed).keys())
   if adds_up(club_rows(supposed, :season), longest.minutes) {
     listed = supposed
   } else {
-    mark_in_each_scope(edit listed)
+    mark_in_each(edit listed, scopes(listed).keys())
   }
 }
 
-fn mark_in_each_scope(edit listed: List<Listed>) {
-  for scope in scopes(listed) {
+fn mark_in_each(edit listed: List<Listed>, in_order: [Scope]) {
+  for scope in in_order {
     if listed.count(one => scope.has(one)) < 3 { continue }
 
     // Rows that add up to a total are all club rows, even if one is as long as the rest together.

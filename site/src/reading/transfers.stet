@@ -5,7 +5,9 @@ import ./doubts { Doubt }
 import ./repeats { Listed, add_row, is_copy, is_update }
 import ./totals
 
-pub fn sort_out(listed: [Listed]) -> (Stints, List<Doubt>) {
+pub fn sort_out(take listed: List<Listed>) -> (Stints, List<Doubt>) {
+  totals.mark_by_league(edit listed)
+
   // Copies go first, or they would hide a total.
   distinct = without_copies(listed)
   var marked = copy distinct

@@ -146,7 +146,15 @@ test "no club row is taken for a total, if they all add up to one" (
   minutes = spells.sum(spell => spell.1 * 90)
   text.add("\nAda,{if is_labeled { "TOT" } else { "Gesamt" }},,{minutes},{spells.size}")
   stints = Roster.of([Sheet.read("Top", text)]).players[0].stints
-  expect stints.counted.size == spells.size and stints.minutes() == minutes
+
+  // If one of Low's rows is the sum of the rest there, that's the total, and "Gesamt" is a club.
+  low = spells.filter(spell => spell.0 == :low).map(spell => spell.1 * 90)
+  lost = low.max() else 0
+  if not is_labeled and low.size >= 3 and low.sum() == 2 * lost {
+    expect stints.set_aside.map(row => (row.league[..], Int(row.minutes))) == [("low", lost)]
+  } else {
+    expect stints.counted.size == spells.size and stints.minutes() == minutes
+  }
 }
 
 type HomeSpells = List<Matches> where 2 <= it.size <= 3
@@ -158,14 +166,18 @@ test "a league's total is never counted, however long he played in another leagu
 ) {
   minutes = home.sum(matches => matches * 90)
   spells = List.filled_by(home.size, i => "Club {i},,{home[i] * 90}").join(";")
-  rest = minutes + (cameo else 0) * 90
   for away in 90..=3000 by 90 {
-    // A row that's the sum of all his real spells is the season's total.
-    if away == rest or (cameo else 0) * 90 == minutes + away { continue }
     var tables: List<Text> = ["Top: {spells}; Gesamt,,{minutes}", "Low: Oak,,{away}"]
     if cameo is some(matches) { tables.push("Cup: Yew,,{matches * 90}") }
     if not is_home_first { tables.reverse() }
-    expect counted_minutes(tables.map(table => table[..])) == rest + away
+    found = counted_minutes(tables.map(table => table[..]))
+    labeled = tables.map(table => table.replace("Gesamt", "TOT"))
+    expect found == counted_minutes(labeled.map(table => table[..]))
+
+    // A real spell may still happen to be the sum of the others, but not one that's longer than
+    // that.
+    rest = minutes + (cameo else 0) * 90
+    if away > rest { expect found == rest + away }
   }
 }
 
@@ -236,6 +248,12 @@ fn counted_minutes(tables: [Str]) -> Int {
 test "a league's total is known in a table that has several leagues, and beside the season's" {
   rows = "Top: Ash,Top,600; Elm,Top,900; Gesamt,Top,1500; Oak,Low,100"
   expect counted_minutes([rows]) == 1600 and counted_minutes(["{rows}; Gesamt,,1600"]) == 1600
+}
+
+test "where minutes can be read in two ways, a league's sum is the total, unless a label says otherwise" {
+  south = "South: Ash,,200; Elm,,700; Yew,,900"
+  expect counted_minutes([south, "East: Gesamt,,1800"]) == 2700
+  expect counted_minutes([south, each("East: Total,,1800", "Total: Gesamt,,1800")]) == 1800
 }
 
 test "a season's total is known when each league's table has it" {
