@@ -1,0 +1,44 @@
+// A line whose minutes aren't known.
+import test_tabs { BrowserTab, css, role }
+import ./helpers { listed, open_desk, show, the_four }
+import ./rules/project { Project }
+
+with test_tabs
+
+// Pastes a table as "Top", and returns its notes, which the Tables screen has to give too.
+fn noted(tab: BrowserTab, text: Str) -> List<Text> {
+  tab.click("Paste a table")
+  tab.type(role(:field, "League"), "Top")
+  tab.type("Table", text)
+  notes = tab.texts(css(".preview .notes li"))
+  tab.click("Save")
+  show(tab, "Tables")
+  expect tab.texts(css(".sources .notes li")) == notes
+  show(tab, "Ratings")
+  notes
+}
+
+fn left_out(line: Int) -> Text {
+  "Line {line} is left out, because its minutes aren't given. Write 0 for someone who didn't play."
+}
+
+test "goals with unknown minutes are left out, with a note" {
+  set_time_limit(120s)
+  tab = open_desk(Project())
+  line = each("Cy,Oak,n/a,4", "Cy,Oak,,4", "Cy,Oak,?,4", "Source: league office")
+  notes = noted(tab, "{the_four}\n{line}")
+  expect listed(tab) == "Ada 78, Cy 71, Bo 65, Di 58" and notes == [left_out(6)]
+}
+
+test "a player whose only line has no minutes isn't rated" {
+  tab = open_desk(Project())
+  notes = noted(tab, the_four.replace("2700", ""))
+  expect listed(tab) == "Bo 77, Cy 68, Di 59" and notes == [left_out(2)]
+}
+
+test "a 0 or a dash is 0 minutes" {
+  set_time_limit(120s)
+  tab = open_desk(Project())
+  expect noted(tab, "{the_four}\n{each("Ed,Oak,0,0", "Ed,Oak,-,-")}").is_empty()
+  expect listed(tab) == "Ada 79, Ed 73, Cy 68, Bo 63, Di 57"
+}
