@@ -205,6 +205,41 @@ test "of tables pasted together, just those with the first one's columns are rea
   )
 }
 
+table MinutesCell | cell: Str | minutes: Int? {
+  whole           | "900"     | 900
+  zero            | "0"       | 0
+  hyphen          | "-"       | 0
+  long_dash       | "—"       | 0
+  empty           | ""        | none
+  spaces          | "\u{a0} " | none
+  not_available   | "N/A"     | none
+  no_slash        | "na"      | none
+  question        | "?"       | none
+  word            | "unknown" | none
+  negative        | "-90"     | none
+}
+
+// Each line's goals are its number.
+test "a line is read just if it says how long he played, and any other gets a note" (
+  cells: List<MinutesCell>,
+) {
+  var text = "Player,Min,Goals\nBo,90,2", read: List<(Int, Int)> = [(2, 90)], noted = List<Text>()
+  for i, drawn in cells {
+    text.add("\nAda,{drawn.cell},{i + 3}")
+    match drawn.minutes {
+      some(minutes) => read.push((i + 3, minutes))
+      none => noted.push("Line {i + 3} is left out")
+    }
+  }
+
+  sheet = Sheet.read("Coast", text)
+  expect sheet.entries.map(entry => {
+    ((entry.row.cells.get("goals") else 0) / one, Int(entry.row.minutes))
+  }) == read
+
+  expect sheet.notes.map(note => Text(note.cut(',').0)) == noted
+}
+
 test "245.333 minutes aren't 245,333" {
   sheet = Sheet.read("Coast", "Player,Min,PTS\nAda,1834.517,900\nBo,245.333,200\nCy,2.667,1")
   expect sheet.entries.map(entry => entry.row.minutes) == [1835, 245, 3]
