@@ -139,6 +139,8 @@ It's proved that if a player has club rows, just those give his minutes, that ea
 
 **Writing a dash for a 0 changes nobody's rating,** in any counted column. This is only tested, on generated tables and the invented season. A dash (-, – or —) is 0 in a statistic that's counted, and the preview says when a table has such dashes, and names any column that has nothing else. In one that's marked "Already a rate" it's not recorded, as an empty cell, "n/a" and "?" are everywhere. A table can't say which it means, so **a dash that stands for "unknown" has to be emptied.** A column is a statistic if its numbers and dashes outnumber its unreadable cells. A zero that's written "0,0" or "0%" can also be what shows a new table's decimal mark, or that a column is a rate, and a dash shows neither.
 
+**The figures on a line with unknown minutes are never rated.** A line whose minutes are empty, "n/a", "?" or unreadable is left out, with a note in the preview and on the Tables screen. A 0 or a dash is 0 minutes, so write one of those for someone who didn't play. This is only tested, on generated tables.
+
 **Also only tested:** that the scores are the right numbers (against sums done by hand, and a plain model in floats), that the ratings follow the spread, and that the explanations are true. The proofs are about runs that finish, and don't rule out a panic. At run time, a saved or opened project is checked against the limits on its scale, ratings and settings, and refused if it breaks one.
 
     stet prove --thorough

@@ -49,6 +49,10 @@ pub fn Sheet.read(title: Str, text: Str, mark: Mark? = none) -> Sheet {
   for line in table.lines {
     if minutes_in(line.cell(minutes_at), decimals) is some(minutes) {
       entries.push(read_entry(table, line, title, minutes, found, used, edit notes))
+    } else if numbers.is_missing(line.cell(minutes_at)) {
+      notes.push(
+        "Line {line.number} is left out, because its minutes aren't given. Write 0 for someone who didn't play."
+      )
     } else {
       notes.push(
         "Line {line.number} is left out, because “{line.cell(minutes_at)}” isn't a season's minutes."
@@ -89,7 +93,7 @@ fn has_percent_signs(table: Grid, column: StatColumn) -> Bool {
 pub fn Sheet.has_dash(self, stat: Str) -> Bool { @entries.any(entry => entry.row.dashes.has(stat)) }
 
 fn minutes_in(cell: Str, decimals: Mark?) -> RowMinutes? {
-  if numbers.is_missing(cell) { return 0 }
+  if numbers.is_dash(cell) { return 0 }
   RowMinutes.of(try numbers.read_minutes(cell, decimals: decimals))
 }
 

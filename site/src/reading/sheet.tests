@@ -91,6 +91,7 @@ test "whatever is left out or changed gets a note" {
       Ed,90,-2
       Flo,90,5000000
       Gus,,1
+      Hal,-,1
       """,
   )
 
@@ -101,6 +102,7 @@ test "whatever is left out or changed gets a note" {
     "Line 5: Goals is “x”, so it counts as not recorded.",
     "Line 6: Goals is -2, which counts as 0.",
     "Line 7: Goals is 5000000, which counts as 1,000,000.",
+    "Line 8 is left out, because its minutes aren't given. Write 0 for someone who didn't play.",
   ]
   expect sheet.entries.map(entry => entry.row.cells.get("goals")) == [none, 0, 1_000_000 * one, one]
 }
