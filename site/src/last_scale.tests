@@ -4,6 +4,7 @@ import test_tabs { BrowserTab, css }
 import ./helpers {
   choose, export, four_forwards, leaning_season, listed, open_desk, open_player, open_saved,
   paste_last_year, paste_table, saved_without_leaning, show, small_season, switch_leaning,
+  held_and_listed, open_tables, set_limit, the_four,
 }
 import ./rules/curve { Scale }
 
@@ -104,6 +105,44 @@ test "Start next season records the scale" {
   paste_table(tab, "Top", four_forwards)
   set_highest(tab, "99")
   expect last_ratings(tab) == "Ada 78, Bo 63, Cy 89, Di 58"
+}
+
+test "while there's a limit, last year's ratings are moved onto this year's scale too" {
+  set_time_limit(120s)
+  tab = open_tables([("Top", the_four)])
+  set_highest(tab, "20")
+  expect listed(tab) == "Ada 16, Cy 15, Bo 13, Di 12"
+  set_limit(tab, "5")
+  choose(tab, "Start next season")
+  tab.click("Start")
+  paste_table(tab, "Top", the_four)
+  show(tab, "Ratings")
+  set_highest(tab, "99")
+  expect held_and_listed(tab) == "No players are held. Ada 78, Cy 71, Bo 65, Di 58"
+  expect last_ratings(tab) == "Ada 78, Bo 63, Cy 73, Di 58"
+  expect tab.texts(css(".players .change")) == ["0", "−2", "+2", "0"]
+  changes = csv.rows(export(tab, "Changes spreadsheet"), ',')[1..].list()
+  expect changes.map(row => "{row[0]} {row[7]}") == ["Cy 73", "Bo 63"]
+  expect export(tab, "Report").contains("from their own scale, 1 to 20.")
+  set_limit(tab, "1")
+  expect held_and_listed(tab) == "2 players are held. Ada 78, Cy 72, Bo 64, Di 58"
+  set_limit(tab, "0")
+  expect held_and_listed(tab) == "2 players are held. Ada 78, Cy 73, Bo 63, Di 58"
+  set_limit(tab, "")
+  expect held_and_listed(tab) == "Ada 78, Cy 71, Bo 65, Di 58"
+  expect last_ratings(tab) == "Ada 16, Bo 13, Cy 15, Di 12"
+}
+
+test "on a scale of 20, a limit of 3 holds four invented players, and keeps nobody" {
+  set_time_limit(120s)
+  tab = test_tabs.open_tab("/")
+  set_highest(tab, "20")
+  set_limit(tab, "3")
+  expect tab.texts(css(".held-note")) == ["4 players are held."] and not warns_of_the_scale(tab)
+  rows = helpers.exported_rows(tab)
+  expect rows.size == 231
+  expect rows.filter(row => row[9].contains("was held")).map(row => "{row[0]} {row[5]}").sorted()
+    == ["Anton Dray 17", "Leandro Almonte 13", "Yago Pardal 13", "Óscar Figueral 12"]
 }
 
 test "a list that was already saved has the scale that its project had" {
