@@ -197,7 +197,10 @@ fn with_full_names(entries: [(Size, Entry)], by_date: Set<Text>) -> List<Claimed
   }))
 
   with_ids = told_apart(
-    List.filled_by(entries.size, at => (entries[at].0, with_years[at].name[..], entries[at].1.id[..]))
+    List.filled_by(
+      entries.size,
+      at => (entries[at].0, with_years[at].name[..], entries[at].1.id[..]),
+    )
   )
 
   List.filled_by(entries.size, at => Claimed {

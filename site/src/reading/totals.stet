@@ -4,8 +4,8 @@ import ../rules/stints { Row }
 import ./headers
 import ./repeats { Listed, is_same, is_update }
 
-// A League field such as "All competitions" marks the rows that name no league. If he has no others,
-// they may be a row for each of his clubs, so it marks none.
+// A League field such as "All competitions" marks the rows that name no league. If he has no
+// others, they may be a row for each of his clubs, so it marks none.
 pub fn mark_by_league(edit listed: List<Listed>) {
   if listed.all(one => headers.is_total_label(one.row.league)) { return }
   for edit one in listed {
@@ -90,7 +90,8 @@ pub fn table_adds_up(listed: [Listed], table: Size) -> Bool {
 pub fn mark_sums(edit listed: List<Listed>) {
   if listed.size < 3 or has_their_total(listed, :season) { return }
 
-  // A league's total and its parts may happen to add up to a club elsewhere, so that sum comes first.
+  // A league's total and its parts may happen to add up to a club elsewhere, so that sum comes
+  // first.
   mark_in_each(edit listed, scopes(listed).keys().filter(scope => scope is :league(_)))
   if has_their_total(listed, :season) { return }
 
