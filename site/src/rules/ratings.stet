@@ -121,12 +121,19 @@ pub fn Ratings.of(
     min(rated.unheld, was) <= rated.calculated <= max(rated.unheld, was)
   }
 
-  // Nobody moves further than the limit, unless by hand, or from a rating that's off the scale.
+  // Nobody moves further than the limit, unless by hand.
   claim every rated in result.players {
     if project.recipe.move_limit is some(limit) and rated.last_year is some(was) {
-      (rated.rating - was).abs() <= limit
-        or rated.override is not none
-        or not project.recipe.scale.has(was)
+      (rated.rating - was).abs() <= limit or rated.override is not none
+    }
+  }
+
+  // That's measured on this year's scale, whichever steps are on.
+  claim every rated in result.players {
+    if project.recipe.move_limit is not none
+        and rated.season is not none
+        and last_year.get(rated.player.key) is some(listed) {
+      rated.last_year == leaning.rescaled(listed, project.last_year_scale, project.recipe.scale)
     }
   }
 
