@@ -29,7 +29,7 @@ With "Lean on last year" on, the calculated rating, before any limit, is
 
 rounded to the nearest whole number, halves up. The worth is from 90 to 3,600 minutes, and starts at 900. A player with no rating last year keeps his season rating. Nothing is refitted afterwards, and an override still wins. His workings, his explanation and the report give both ratings and the share of each, and the ratings spreadsheet's last column is "Season rating".
 
-**Last year has its own scale.** Start next season records it. For a list that's pasted, or was saved before this, it starts as the project's scale, and Last year's dialog can change it. While the step is on, each of those ratings is brought within that scale, moved in proportion onto this year's and rounded, and the page and the exports show the result.
+**Last year has its own scale.** Start next season records it. For a list that's pasted, or was saved before this, it starts as the project's scale, and Last year's dialog can change it. While the step is on or there's a limit, even 0, each of those ratings is brought within that scale, moved in proportion onto this year's and rounded, and the page and the exports show the result. With neither, they're shown as listed.
 
 **Players who didn't play are kept,** while the step is on and there's a table. Anyone in last year's list who's in no table is listed and exported, marked "Did not play", with 0 minutes, last year's rating, and the position that the list gives him, if any.
 
@@ -42,14 +42,11 @@ rounded to the nearest whole number, halves up. The worth is from 90 to 3,600 mi
 
 "Most a rating may move", on the Changes screen, is a whole number from 0 to 1,000, or empty for no limit, as it starts. Anything else is refused with a message. It's saved, can be undone, and outlasts Start next season.
 
-The limit comes after "Lean on last year", whether that's on or off. A player who would rise or fall from last year's rating by more than the limit is *held* at that distance from it, and that's his calculated rating. One who moves by exactly the limit isn't held, nor is a new player. Nothing is refitted, and season ratings stay as they are.
+The limit comes after "Lean on last year", whether that's on or off, and by itself it keeps nobody who didn't play. A player who would rise or fall from last year's rating, on this year's scale, by more than the limit is *held* at that distance from it, and that's his calculated rating. One who moves by exactly the limit isn't held, nor is a new player. Nothing is refitted, and season ratings stay as they are.
 
 A held player's workings and explanation say so, and give what he would have had. While there's a limit, the Changes screen and the report say how many are held, and the report's method gives the limit. It isn't a step, so the steps' list and their chart don't change.
 
-Two older rules come before the limit, and the Changes screen and the report say how many players move further because of them:
-
-- **An override still wins,** however far it is from last year's rating. Its player isn't counted as held, though "Go back" gives him the held rating.
-- **A rating stays on the scale.** With "Lean on last year" off, last year's rating is taken as it's listed and shown, so it can be further outside this year's scale than the limit. Such a player gets the nearer end of the scale, and counts as held unless he had that anyway. **So after a change of scale, switch the step on,** or most players may be held at one end.
+**An override still wins,** however far it is from last year's rating. Its player isn't counted as held, though "Go back" gives him the held rating. The Changes screen and the report say how many players move further than the limit in this way.
 
 ## The rules, and what's proved
 
@@ -80,11 +77,11 @@ A number such as "1.234" or "1,234" can be read two ways, so each table has one 
 **Holding a player only brings his rating nearer to last year's, and moves nobody else.** It's proved that:
 
 - a player is left alone if there's no limit, if he had no rating last year, or if he moves by no more than the limit,
-- anyone else's calculated rating is at the limit's distance from last year's, or as near to that as the scale allows,
-- no rating is further than the limit from last year's, unless it's an override or last year's is off this scale, and
+- anyone else's calculated rating is at the limit's distance from last year's,
+- while there's a limit, only an override is further than that from last year's rating, on this year's scale, and
 - if a limit is set and everyone is rated again, no season rating changes, nor the rating of anyone who isn't held, and what a held player "would have had" is what he had with no limit.
 
-While "Lean on last year" is off, "last year's" here is the number in the list, even if it was on another scale. Reading the limit's field, counting those who are held or move further, and leaving the steps' list and chart alone are only tested.
+That takes last year's scale as it's recorded, which for a pasted list is a guess until you check it. Reading the limit's field, counting those who are held or move further, and leaving the steps' list and chart alone are only tested.
 
 **A kept player changes nobody else's rating.** It's proved that:
 

@@ -110,7 +110,7 @@ test "an override wins over the limit" {
   tab = open_desk(limited_season())
   set_by_hand(tab, "Ada", "90")
   expect held_and_listed(tab)
-    == "1 player is held. 1 player moves further than the limit, by an override or to stay on the scale. Ada 90, Cy 83, Bo 65, Di 58"
+    == "1 player is held. 1 player moves further than the limit, by an override. Ada 90, Cy 83, Bo 65, Di 58"
   expect told(tab, "Ada", "78 into")
     == "The limit would turn 78 into 75, but doesn't apply to an override."
   open_player(tab, "Ada")
@@ -120,17 +120,25 @@ test "an override wins over the limit" {
   expect held_and_listed(tab) == "2 players are held. Cy 83, Ada 75, Bo 65, Di 58"
 }
 
-test "nobody is held off the scale, and leaning brings last year's ratings onto it" {
+test "on a smaller scale, a player is held to what last year's rating comes to there" {
   set_time_limit(120s)
   var project = limited_season()
   project.recipe.scale = Scale { lowest: 1, highest: 20 }
   tab = open_desk(project)
-  expect held_and_listed(tab)
-    == "3 players are held. 3 players move further than the limit, by an override or to stay on the scale. Ada 20, Cy 20, Bo 20, Di 12"
-  expect told(tab, "Ada", "held")
-    == "Would have had 16, but was held at 20, as near to last year's 70 as this scale allows."
+  expect held_and_listed(tab) == "No players are held. Ada 16, Cy 15, Bo 13, Di 12"
+  set_limit(tab, "2")
+  expect held_and_listed(tab) == "1 player is held. Ada 16, Cy 16, Bo 13, Di 12"
+  expect told(tab, "Cy", "held")
+    == "Would have had 15, but was held at 16, since a rating may move at most 2 from last year's 18."
   switch_leaning(tab)
   expect held_and_listed(tab) == "No players are held. Cy 18, Eve 17, Ada 16, Bo 13, Di 12"
+}
+
+test "a listed rating that's outside its own scale holds nobody off this one" {
+  var project = limited_season()
+  project.last_year = "Player,Rating\nAda,1000\nBo,0"
+  project.recipe.move_limit = 0
+  expect held_and_listed(open_desk(project)) == "2 players are held. Ada 99, Cy 71, Di 58, Bo 1"
 }
 
 test "the limit leaves the steps' list and their chart alone, even where two players tie" {

@@ -24,9 +24,13 @@ pub fn Changes.of(ratings: Ratings, last_year: LastYear) -> Changes {
 pub fn Changes.largest_rises(self) -> [Rated] { @up.first_items(most_listed) }
 pub fn Changes.largest_falls(self) -> [Rated] { @down.first_items(most_listed) }
 
-// While the last step is on, last year's ratings have been moved onto this scale.
+// While the last step is on or there's a limit, last year's ratings have been moved onto this
+// scale.
 pub fn scale_warning(last_year: LastYear, recipe: Recipe) -> Text? {
   scale = recipe.scale
-  if recipe.leans or last_year.ratings.all((_, rating) => scale.has(rating)) { return none }
+  if recipe.uses_last_year() or last_year.ratings.all((_, rating) => scale.has(rating)) {
+    return none
+  }
+
   "Some of last year's ratings are outside {scale.lowest} to {scale.highest}, so the changes may only reflect a change of scale."
 }

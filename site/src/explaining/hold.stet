@@ -22,11 +22,5 @@ pub fn Hold.rows(self) -> List<List<Text>> {
 }
 
 pub fn Hold.sentence(self) -> Text {
-  reason: Text = if (@held_at - @last_year).abs() > @limit {
-    "as near to last year's {@last_year} as this scale allows"
-  } else {
-    "since a rating may move at most {@limit} from last year's {@last_year}"
-  }
-
-  "Would have had {@unheld}, but was held at {@held_at}, {reason}."
+  "Would have had {@unheld}, but was held at {@held_at}, since a rating may move at most {@limit} from last year's {@last_year}."
 }

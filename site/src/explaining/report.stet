@@ -86,17 +86,22 @@ fn method(roster: Roster, recipe: Recipe, last_scale: Scale) -> Html {
   )
   if recipe.leans {
     sentences.push(
-      "{lean_title}: that season rating is averaged with last year's, by the player's minutes against {recipe.last_year_worth.with_commas()} for last year. Last year's ratings are first moved in proportion from their own scale, {last_scale.lowest} to {last_scale.highest}. Nothing is refitted afterwards."
+      "{lean_title}: that season rating is averaged with last year's, by the player's minutes against {recipe.last_year_worth.with_commas()} for last year. {rescaling(last_scale)} Nothing is refitted afterwards."
     )
   }
 
-  "<ol>{sentences.map(list_item)}</ol>{limit_paragraph(recipe)}"
+  "<ol>{sentences.map(list_item)}</ol>{limit_paragraph(recipe, last_scale)}"
 }
 
 // It isn't a step, so it follows their list.
-fn limit_paragraph(recipe: Recipe) -> Html {
+fn limit_paragraph(recipe: Recipe, last_scale: Scale) -> Html {
   limit = recipe.move_limit else return ""
-  "<p>There's then a limit of {limit} on how far a rating may move from last year's. A player who would move further is held at that distance, or as near to it as the scale allows. Nothing is refitted, and an override still wins.</p>"
+  unless_said: Text = if recipe.leans { "" } else { " {rescaling(last_scale)}" }
+  "<p>There's then a limit of {limit} on how far a rating may move from last year's.{unless_said} A player who would move further is held at that distance. Nothing is refitted, and an override still wins.</p>"
+}
+
+fn rescaling(last_scale: Scale) -> Text {
+  "Last year's ratings are first moved in proportion from their own scale, {last_scale.lowest} to {last_scale.highest}."
 }
 
 fn setting(stage: Stage, roster: Roster, recipe: Recipe) -> Text {

@@ -152,5 +152,5 @@ pub fn held_count_note(ratings: Ratings, recipe: Recipe) -> Text? {
 
   further = ratings.players.count(rated => (rated.change() else 0).abs() > limit)
   if further == 0 { return held }
-  "{held} {further.with_noun("player moves", "players move")} further than the limit, by an override or to stay on the scale."
+  "{held} {further.with_noun("player moves", "players move")} further than the limit, by an override."
 }

@@ -1,5 +1,5 @@
 // The limit on how far a rating may move from last year's.
-import ./curve { Rating, Scale }
+import ./curve { Rating }
 
 pub type Limit = Int where 0 <= it <= 1000
 
@@ -8,25 +8,16 @@ pub fn read_limit(typed: Str) -> Limit? {
   if typed.trim() == "1,000" { 1000 } else { Limit.of(try typed.trim().to_int()) }
 }
 
-// Brings a rating to within the limit of last year's. That may be from another scale, and then he's
-// only brought as near as this one allows.
-pub fn held(rating: Rating, last_year: Rating, limit: Limit, scale: Scale) -> Rating {
-  claim scale.lowest <= result <= scale.highest
-
+// Brings a rating to within the limit of last year's, which is on the same scale.
+pub fn held(rating: Rating, last_year: Rating, limit: Limit) -> Rating {
   // One who moves by no more than the limit is left alone, and any other is held at that distance.
   spec at_limit = if rating > last_year { last_year + limit } else { last_year - limit }
-  claim if scale.has(rating) {
-    if (rating - last_year).abs() <= limit {
-      result == rating
-    } else {
-      result == min(max(at_limit, scale.lowest), scale.highest)
-    }
-  }
+  claim result == if (rating - last_year).abs() <= limit { rating } else { at_limit }
 
   // It only brings him nearer to last year's rating, and never past it.
-  claim if scale.has(rating) { min(rating, last_year) <= result <= max(rating, last_year) }
+  claim min(rating, last_year) <= result <= max(rating, last_year)
 
-  rating.clamp(last_year - limit, last_year + limit).clamp(scale.lowest, scale.highest)
+  rating.clamp(last_year - limit, last_year + limit)
 }
 
 expect ["0", " 7 ", "1000", "1,000"].map(typed => Int(read_limit(typed) else -1))
@@ -36,12 +27,5 @@ expect ["2.5", "2,5", "-1", "ten", "1001", "1 0", "9".repeat(30)].all(
   typed => read_limit(typed) is none
 )
 
-const usual = Scale { lowest: 1, highest: 99 }
-
-expect [64, 65, 66, 75, 76].map(rating => Int(held(rating, 70, 5, usual))) == [65, 65, 66, 75, 75]
-expect held(99, 70, 0, usual) == 70 and held(99, 1, 1000, usual) == 99
-
-test "last year's rating on another scale never takes a player off this one" {
-  expect [103, 104, 105, 1000].map(was => Int(held(60, was, 5, usual))) == [98, 99, 99, 99]
-  expect held(60, 0, 0, usual) == 1
-}
+expect [64, 65, 66, 75, 76].map(rating => Int(held(rating, 70, 5))) == [65, 65, 66, 75, 75]
+expect held(99, 70, 0) == 70 and held(99, 1, 1000) == 99

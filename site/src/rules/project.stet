@@ -127,9 +127,10 @@ pub fn Project.start_next_season(edit self, ratings: Str) {
   @dropped.clear()
 }
 
-// A rating from last year's list, as it's shown, compared and leaned on.
+// A rating from last year's list, as it's shown, compared, leaned on and held to.
 pub fn Project.last_rating(self, listed: Rating) -> Rating {
-  if @recipe.leans { leaning.rescaled(listed, @last_year_scale, @recipe.scale) } else { listed }
+  if not @recipe.uses_last_year() { return listed }
+  leaning.rescaled(listed, @last_year_scale, @recipe.scale)
 }
 
 // Whether anyone who didn't play can be kept from last year.

@@ -228,14 +228,18 @@ spec fn has_his_own_rating(rated: Rated, project: Project) -> Bool {
 }
 
 // With the last step on, his rating before the limit is between his season rating and last year's.
-// Without the step, or without such a rating, it's his season rating.
+// Without the step, or without such a rating, it's his season rating. Last year's is on this year's
+// scale, unless there's neither that step nor a limit.
 spec fn leans_on_his_own(rated: Rated, project: Project, last_year: Map<Text, Rating>) -> Bool {
   season = rated.season?.grade.rating else return false
   listed =
     last_year.get(rated.player.key) else return rated.last_year is none and rated.unheld == season
-  if not project.recipe.leans { return rated.last_year == listed and rated.unheld == season }
-
   was = leaning.rescaled(listed, project.last_year_scale, project.recipe.scale)
+  if not project.recipe.leans {
+    return rated.unheld == season
+      and rated.last_year == if project.recipe.move_limit is none { listed } else { was }
+  }
+
   rated.last_year == was
     and min(season, was) <= rated.unheld <= max(season, was)
     and leaning.is_nearest(
@@ -245,14 +249,14 @@ spec fn leans_on_his_own(rated: Rated, project: Project, last_year: Map<Text, Ra
     )
 }
 
-// If he would move further than the limit, he's held at that distance from last year's rating, or
-// at the nearer end of the scale. Otherwise the limit does nothing to him.
+// If he would move further than the limit, he's held at that distance from last year's rating.
+// Otherwise the limit does nothing to him.
 spec fn is_held_by_the_rule(rated: Rated, recipe: Recipe) -> Bool {
   scale = recipe.scale
   scale.lowest <= rated.unheld <= scale.highest
     and rated.calculated == match (rated.last_year, recipe.move_limit) {
-      (some(was), some(limit)) if rated.unheld - was > limit => max(was + limit, scale.lowest)
-      (some(was), some(limit)) if was - rated.unheld > limit => min(was - limit, scale.highest)
+      (some(was), some(limit)) if rated.unheld - was > limit => was + limit
+      (some(was), some(limit)) if was - rated.unheld > limit => was - limit
       else => rated.unheld
     }
 }

@@ -110,6 +110,9 @@ pub fn Recipe.plan(self, stages: [Stage], usual_minutes: Minutes) -> Plan {
   }
 }
 
+// Whether last year's rating can move this year's, so that the two have to be on one scale.
+pub fn Recipe.uses_last_year(self) -> Bool { @leans or @move_limit is not none }
+
 // What a season rating comes to after the last step.
 pub fn Recipe.leaned(self, season: Rating, minutes: Int, last_year: Rating?) -> Rating {
   if not @leans { return season }
@@ -119,5 +122,5 @@ pub fn Recipe.leaned(self, season: Rating, minutes: Int, last_year: Rating?) -> 
 // What that comes to under the limit.
 pub fn Recipe.held(self, unheld: Rating, last_year: Rating?) -> Rating {
   (some(was), some(limit)) = (last_year, @move_limit) else return unheld
-  holding.held(unheld, was, limit, @scale)
+  holding.held(unheld, was, limit)
 }

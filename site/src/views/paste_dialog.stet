@@ -225,7 +225,7 @@ view LastScaleNote(scale: Scale?, list: LastYear?) {
   if scale is some(own) {
     outside = list?.ratings.count((_, rating) => not own.has(rating)) else 0
     <p class="hint scale-note">
-      "While “{lean_title}” is on, these ratings are moved from that scale onto this year's."
+      "While “{lean_title}” is on or there's a limit, these ratings are moved from that scale onto this year's."
       if outside > 0 {
         <b>" {outside.with_noun("is", "are")} outside it, and will count as its nearer end."</b>
       }

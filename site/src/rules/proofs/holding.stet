@@ -15,7 +15,7 @@ pub proof fn limit_moves_only_the_held(
       and Ratings.of(roster, limited, listed, absent: absent) returns later {
     every before in earlier.players {
       every after in later.players {
-        if played_in_both(before, after) { is_moved_only_if_held(before, after) }
+        if played_in_both(before, after) { is_moved_only_if_held(before, after, free) }
       }
     }
   }
@@ -24,7 +24,7 @@ pub proof fn limit_moves_only_the_held(
       and Ratings.of(roster, limited, listed, absent: absent) returns later {
     prove every before in earlier.players {
       every after in later.players {
-        if played_in_both(before, after) { is_moved_only_if_held(before, after) }
+        if played_in_both(before, after) { is_moved_only_if_held(before, after, free) }
       }
     } by {
       if played_in_both(before, after)
@@ -58,10 +58,18 @@ spec fn played_in_both(before: Rated, after: Rated) -> Bool {
   before.season is not none and after.season is not none and identical(before.player, after.player)
 }
 
-spec fn is_moved_only_if_held(before: Rated, after: Rated) -> Bool {
+spec fn is_moved_only_if_held(before: Rated, after: Rated, free: Project) -> Bool {
   after.season?.grade == before.season?.grade
-    and after.last_year == before.last_year
+    and has_the_same_last_year(before, after, free)
     and if after.is_held() { after.unheld == before.rating } else { after.rating == before.rating }
+}
+
+// A limit may bring it onto this year's scale, if leaning hasn't already.
+spec fn has_the_same_last_year(before: Rated, after: Rated, free: Project) -> Bool {
+  after.last_year == before.last_year
+    or (not free.recipe.leans
+      and before.last_year is some(listed)
+      and after.last_year == leaning.rescaled(listed, free.last_year_scale, free.recipe.scale))
 }
 
 proof fn rivals_are_told_apart(players: [Player], player: Player) {
@@ -119,5 +127,5 @@ proof fn limit_leaves_the_leaning(
   require leans_on_his_own(before, free, listed), leans_on_his_own(after, limited, listed)
   require after.season?.grade == before.season?.grade
 
-  claim after.unheld == before.unheld and after.last_year == before.last_year
+  claim after.unheld == before.unheld and has_the_same_last_year(before, after, free)
 }
