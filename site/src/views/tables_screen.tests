@@ -1,4 +1,4 @@
-import test_tabs { BrowserTab, css }
+import test_tabs { BrowserTab, css, role }
 import ../helpers { listed, open_desk, paste_table, set_by_hand, show, usual_list }
 
 with test_tabs
@@ -37,6 +37,28 @@ test "a corrected table is rated again, and a renamed league keeps its strength"
   tab.click("Save")
   expect tab.value("Lower") == "50" and tab.count(css(".card")) == 3
   expect ratings(tab) == "Di 74, Bo 62, Cy 50, Gus 50, Ada 38, Ed 26"
+}
+
+test "a table that's moved into a league takes that league's strength, and into a new one its own" {
+  set_time_limit(120s)
+  header = "Player,Club,Min,Goals"
+  tab = helpers.open_tables([
+    ("Top", helpers.the_four),
+    ("Low", "{header}\nEd,Oak,2700,20\nFay,Oak,1800,8"),
+    ("Second", "{header}\nGus,Yew,900,2"),
+  ])
+  tab.type(role(:field, "Low"), "70")
+  tab.type(role(:field, "Second"), "50")
+  (league, strength, middle) = each(("Top", "100", "Cy 71, Bo 68"), ("Third", "50", "Bo 71, Cy 68"))
+  show(tab, "Tables")
+  tab.click("Edit Second")
+  tab.type("League", league)
+  tab.click("Save")
+  for _ in 0..2 {
+    expect ratings(tab) == "Ada 81, Ed 75, {middle}, Fay 65, Gus 61, Di 55"
+    expect tab.value(role(:field, league)) == strength and tab.value(role(:field, "Top")) == "100"
+    tab.reload()
+  }
 }
 
 test "an override waits while its player's table is gone" {
