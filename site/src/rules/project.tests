@@ -1,5 +1,7 @@
 import ../helpers { called }
+import ../reading/roster { Roster }
 import ./curve { Scale }
+import ./steps { Strength }
 
 fn with_override() -> Project {
   var project = Project()
@@ -32,4 +34,43 @@ test "a project reads back as it was saved" (recipe: Recipe) {
   var project = with_override()
   project.recipe = recipe
   expect json.try_decode<Project>(json.encode(project)) == project
+}
+
+table League | key: Str | typed: Str {
+  top        | "top"    | " TOP"
+  low        | "low"    | "Low"
+  cup        | "a cup"  | "A\u{a0}Cup"
+}
+
+// Each row may name a league of its own.
+type Rows = List<League?> where 1 <= it.size <= 2
+data Save { opened: u8?, title: League, rows: Rows }
+
+fn leagues_with_players(project: Project) -> List<Text> {
+  Roster.of(project.tables.map(table => table.read())).leagues.map(league => league.key)
+}
+
+test "saving a table never changes the strength of a league that has players" (
+  strengths: Map<League, Strength>,
+  saves: List<Save>,
+) {
+  var project = Project(), titles = List<League>()
+  for league, strength in strengths { project.recipe.strengths[league.key] = strength }
+
+  for number, save in saves.first_items(8) {
+    (before, had_players) = (copy project.recipe, leagues_with_players(project))
+    lines = List.filled_by(save.rows.size, i => "P{number} {i},{save.rows[i]?.typed else ""},90,1")
+    at = save.opened.map(drawn => drawn % (titles.size + 1)) else titles.size
+    was_called = titles.get(at)
+    if was_called is none { titles.push(save.title) } else { titles[at] = save.title }
+    text = "Player,League,Min,Goals\n{lines.join("\n")}"
+    project.save_table(copy project.tables.get(at), save.title.typed, text)
+
+    for league in League.all {
+      // Only a name that has neither players nor a strength gets the old name's.
+      is_new = not had_players.has(league.key) and not before.strengths.has(league.key)
+      source = if league == save.title and is_new { was_called else league } else { league }
+      expect project.recipe.strength(league.key) == before.strength(source.key)
+    }
+  }
 }
