@@ -194,6 +194,7 @@ The owner has decided that these stay, though each can give a wrong rating.
 - A total that has no club rows beside it is used. The Tables screen warns if a club row seems to be missing. Check it if a real club is called "TOT", which has to be spelled out, or if one club's minutes happen to be the sum of the others', to within rounding, and no total says otherwise.
 - A player in two leagues gets their strengths blended by minutes, and the position of his longest row.
 - A statistic that wasn't recorded counts as average. One below 0 counts as 0, and one above a million as a million, with a note.
+- When a table's League is changed, the old name's strength goes along, unless the new name has a strength already, or has rows in any table. That's only tested, on generated saves.
 - A new league starts at 100%, and a new statistic or position at weights of 1. Whether less of a statistic is better, and whether it's a rate already, are guessed from its name, and can be changed under Weights. One whose figures end in % is marked as a rate when its table is saved, unless you've already chosen.
 - Rates may be taken after the pull or the cap, though that inflates thin records. The page warns of it.
 - Only the first 5,000 rows are rated. Sliders keep up with a thousand players, and lag at the limit.

@@ -3,7 +3,8 @@
 import json { Json }
 import ../reading/last_year { Past }
 import ../reading/numbers { Mark }
-import ../reading/sheet { Sheet }
+import ../reading/sheet { Named, Sheet }
+import ../reading/spelling { tidy }
 import ./curve { Rating, Scale }
 import ./leaning
 import ./owners { Birth, Identity, Owner }
@@ -109,13 +110,25 @@ pub fn Project.save_table(edit self, opened: Table?, title: Str, text: Str, mark
   claim @tables.any(table => table.title == title and table.text == text and table.mark == mark)
   claim every i, table in old @tables { table == opened or @tables.get(i) == table }
 
-  if edit @tables.first_where(table => table == opened) is some(table) {
-    @recipe.rename_league(table.title, title)
-    (table.title, table.text, table.mark) = (title, text, mark)
+  if @tables.find_where(table => table == opened) is some(at) {
+    // A league that has players keeps its strength, even if none has been saved for it.
+    if @tables[at].title != title and not @has_players_in(title) {
+      @recipe.rename_league(@tables[at].title, title)
+    }
+
+    @tables[at] = Table { id: @tables[at].id, title, text, mark }
   } else {
     newest = @tables.map(table => table.id).max() else 0
     @tables.push(Table { id: newest + 1, title, text, mark })
   }
+}
+
+fn Project.has_players_in(self, league: Str) -> Bool {
+  key = Named(tidy(league)).key
+  @tables.any(table => {
+    sheet = table.read() catch _ { return false }
+    sheet.entries.any(entry => entry.row.league_key == key)
+  })
 }
 
 pub fn Project.remove_table(edit self, id: Int) { @tables.retain(table => table.id != id) }
