@@ -67,3 +67,19 @@ test "past the limit on rows, the page says how many are left out" {
   tab = open_desk(season(5002))
   expect tab.is_visible("Only the first 5,000 rows are rated, which leaves out 2.")
 }
+
+test "five thousand rows of namesakes go to their players, and the totals are left out" {
+  set_time_limit(120s)
+  var goals = "Player,Born,Club,Min,Goals", tackles = "Player,Club,Min,Tackles"
+  for i in 0..1250 {
+    (name, born) = ("Player {i / 10}", 1990 + i % 10)
+    goals.add("\n{name},{born},Ash {born},600,{i % 7}\n{name},{born},Elm {born},{born},{i % 5}")
+    tackles.add("\n{name},Ash {born},600,{i % 11}\n{name},Gesamt,{600 + born},{i % 13}")
+  }
+
+  tab = helpers.open_tables([("Top", goals), ("Top", tackles)])
+  expect tab.has_text(css(".in-doubt"), "125 players are in doubt.")
+  rows = helpers.exported_rows(tab)
+  expect rows.size == 1250
+  expect rows.all(row => helpers.number(row[4]) == 600 + helpers.number(row[10]))
+}

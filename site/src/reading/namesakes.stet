@@ -1,10 +1,9 @@
 // Works out whose a row is, when it lacks the Born or the ID that parts the players of its name.
 import unicode
-import ../rules/stints { Row, Stints }
-import ./headers
 import ./numbers
-import ./repeats { Listed, is_copy, is_same_spell }
+import ./repeats { Listed, is_copy }
 import ./sheet { Entry }
+import ./totals
 import ./transfers
 
 // A row, and the name that its player is shown by. `with_year` is that name before any id is added.
@@ -38,7 +37,6 @@ data Namesake {
   name: Text,
   with_year: Text,
   rows: List<Listed>,
-  stints: Stints,
   clubs: Set<Text>,
   leagues: Set<Text>,
   ids: Map<Size, Text>,
@@ -46,18 +44,14 @@ data Namesake {
 
 fn Namesake.of(own: [Claimed]) -> Namesake {
   rows = List.filled_by(own.size, at => own[at].listed(at))
-  (stints, _) = transfers.sort_out(rows)
-  clubs = stints.counted
-    .map(row => row.club)
-    .filter(club => not club.is_empty() and not headers.is_total_label(club))
+  spells = transfers.settled(rows).filter(one => not one.row.is_total and one.row.club != "")
   Namesake {
     name: own[0].name,
     with_year: unicode.name_key(own[0].with_year),
-    clubs: Set.of(clubs.map(club => unicode.name_key(club))),
+    clubs: Set.of(spells.map(one => unicode.name_key(one.row.club))),
     leagues: Set.of(rows.map(one => one.row.league_key)),
     ids: Map.of_pairs(own.filter_map(one => one.id().map(id => (one.table, id)))),
     rows,
-    stints,
   }
 }
 
@@ -88,8 +82,12 @@ fn settle_one_name(edit rows: List<Claimed>) {
   for clue in Clue.all { settle_by(clue, edit rows, edit known) }
 
   release_strangers(edit rows, known)
+  seasons = known.map(namesake => transfers.settled(namesake.rows))
+  has_a_league = rows.any(one => not totals.is_under_a_label(one.entry.row))
   for edit one in rows {
-    if one.is_unsettled and is_a_total(one, candidates(one, known), known) {
+    if not one.is_unsettled { continue }
+    if (has_a_league and totals.is_under_a_label(one.entry.row))
+        or totals_any(one.listed(0), candidates(one, known), seasons) {
       one.entry.row.is_total = true
     }
   }
@@ -160,18 +158,8 @@ fn owner_by(clue: Clue, one: Claimed, known: [Namesake]) -> Size? {
   only
 }
 
-// Whether it's a total when it's tried among one of their rows, and repeats nobody's spell.
-fn is_a_total(one: Claimed, possible: [Size], known: [Namesake]) -> Bool {
-  row = one.entry.row
-  if row.is_total { return true }
-  if possible.any(at => has_spell(known[at].stints, row)) { return false }
-  possible.any(at => {
-    (stints, _) = transfers.sort_out(known[at].rows + [one.listed(known[at].rows.size)])
-    not has_spell(stints, row)
-      and (stints.counted + stints.set_aside).any(
-        other => other.is_total and is_same_spell(other, row)
-      )
-  })
+// Whether it would be a total in one of the `possible` seasons, and repeats a spell in none.
+fn totals_any(one: Listed, possible: [Size], seasons: [List<Listed>]) -> Bool {
+  not possible.any(at => seasons[at].any(other => not other.row.is_total and is_copy(other.row, one.row)))
+    and possible.any(at => totals.would_total(one, seasons[at]))
 }
-
-fn has_spell(stints: Stints, row: Row) -> Bool { stints.counted.any(spell => is_copy(spell, row)) }

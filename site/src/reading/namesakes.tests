@@ -154,6 +154,11 @@ test "a total that could be either's is left out, whatever gives it away" {
   expect gathered([two, "Top: ,,Oak,100; ,,{total},2700"]) == "{two_listed}, Ada 100?"
 }
 
+test "a total is left out if it repeats the minutes of one who never played for his other club" {
+  idle = "Top: 1999,,Ash,0; 1999,,Elm,900; 2004,,Yew,500"
+  expect gathered(["{idle}; ,,Gesamt,900"]) == "Ada (1999) 900, Ada (2004) 500, no Ada"
+}
+
 test "a League field marks an unsettled row as a total, unless it marks all of the name's rows" {
   expect gathered([two, "Total: ,,Oak,100"]) == "{two_listed}, no Ada"
   expect gathered([two, "Total: ,,Ash,2700"]) == two_listed

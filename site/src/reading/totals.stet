@@ -7,25 +7,38 @@ import ./repeats { Listed, is_same, is_update }
 // A League field such as "All competitions" marks the rows that name no league. If he has no
 // others, they may be a row for each of his clubs, so it marks none.
 pub fn mark_by_league(edit listed: List<Listed>) {
-  if listed.all(one => headers.is_total_label(one.row.league)) { return }
+  if listed.all(one => is_under_a_label(one.row)) { return }
   for edit one in listed {
-    if headers.is_total_label(one.row.league) { one.row.is_total = true }
+    if is_under_a_label(one.row) { one.row.is_total = true }
   }
 }
 
+pub fn is_under_a_label(row: Row) -> Bool { headers.is_total_label(row.league) }
+
+// Whether its club cell or its minutes would make it a total, if it were the same player's as these.
+pub fn would_total(one: Listed, others: [Listed]) -> Bool {
+  if has_a_totals_club(one, others) { return true }
+  if others.size < 2 { return false }
+  is_a_sum(one, others)
+    or (others.any(other => other.row.minutes == one.row.minutes) and scopes([one]).any(scope => {
+      rows = club_rows(others, scope).map(other => other.row)
+      rows.any(row => row.minutes > 0) and is_one_spell(rows, one.row.minutes)
+    }))
+}
+
 // Whether a row's club cell lists two of his other clubs, or is empty beside one that isn't.
-pub fn has_a_totals_club(listed: [Listed], at: Size) -> Bool {
-  row = listed[at].row
+pub fn has_a_totals_club(one: Listed, listed: [Listed]) -> Bool {
+  row = one.row
   var clubs_listed = 0, minutes_listed = 0
-  for i, other in listed {
-    if i == at or other.row.is_total { continue }
+  for other in listed {
+    if other.row.is_total { continue }
     if lists_club(row.club, other.row.club) {
       clubs_listed += 1
       minutes_listed += other.row.minutes
     }
 
     if row.club.is_empty() and not other.row.club.is_empty() and other.row.minutes > 0 {
-      if other.shares_a_table(listed[at]) or other.row.league_key == row.league_key { return true }
+      if other.shares_a_table(one) or other.row.league_key == row.league_key { return true }
     }
   }
 

@@ -5,14 +5,22 @@ import ./doubts { Doubt }
 import ./repeats { Listed, add_row, is_copy, is_update }
 import ./totals
 
-pub fn sort_out(take listed: List<Listed>) -> (Stints, List<Doubt>) {
+pub fn sort_out(listed: [Listed]) -> (Stints, List<Doubt>) {
+  rows = settled(listed)
+  stints = Stints.of(rows.map(one => one.joined(listed)))
+  found = doubts.about_a_player(rows, listed, stints)
+  (stints, found)
+}
+
+// Each of his spells and totals once, with the totals marked.
+pub fn settled(take listed: List<Listed>) -> List<Listed> {
   totals.mark_by_league(edit listed)
 
   // Copies go first, or they would hide a total.
   distinct = without_copies(listed)
   var marked = copy distinct
-  for at in 0..distinct.size {
-    if totals.has_a_totals_club(distinct, at) { marked[at].row.is_total = true }
+  for at, one in distinct {
+    if totals.has_a_totals_club(one, distinct) { marked[at].row.is_total = true }
   }
 
   // Sums are looked for before the updates, or a total could pass for one, and again after them,
@@ -20,9 +28,7 @@ pub fn sort_out(take listed: List<Listed>) -> (Stints, List<Doubt>) {
   totals.mark_sums(edit marked)
   var updated = with_updates(marked)
   totals.mark_sums(edit updated)
-  stints = Stints.of(updated.map(one => one.joined(listed)))
-  found = doubts.about_a_player(updated, listed, stints)
-  (stints, found)
+  updated
 }
 
 // Two like rows in one table are two spells if it takes both to make up his total there.
