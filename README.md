@@ -120,7 +120,7 @@ The rest of what dates and IDs decide, and bringing along overrides that were sa
 
 **A season total is never counted on top of club rows.** For each statistic, a player is rated on his club rows or on one total, never both. If none of his club rows records it, it comes from the longest total that does, and of those the last pasted, over that row's minutes and at its league's strength. His minutes stay those of his club rows, and his workings say which figures came from a total.
 
-It's proved that if a player has club rows, just those give his minutes, that each statistic's rows are chosen by that rule, and that the minutes and counts that he's rated on are the sums of the chosen rows that record them. Recognizing a total, telling which was pasted last, and joining rows that repeat, are only tested, on generated seasons with each kind of total. A row is taken for a total if:
+It's proved that if a player has club rows, just those give his minutes, that each statistic's rows are chosen by that rule, and that the minutes and counts that he's rated on are the sums of the chosen rows that record them. Recognizing a total, telling which was pasted last, and joining rows that repeat, are only tested, on generated seasons with each kind of total. So is keeping a total from becoming an extra player when there's a namesake (see "Namesakes"). A row is taken for a total if:
 
 - its club or league says so, as "TOT", "Total", "2TM" and "3 Clubs" do, though the page doesn't know every such label,
 - its table's League field says so, as "Total" and "All competitions" do, and it names no league of its own. If a player has no other rows, that field marks none of his,
@@ -182,7 +182,7 @@ The owner has decided that these stay, though each can give a wrong rating.
 - Born means its year: the cell's first four-digit number, or else the cell as written. But if one table gives a name two different dates in one year, that name's Born cells are compared as written. A bare year isn't a date, and one day that's written in two ways is two dates.
 - A player's rating last year is the one with his name and his date of birth as it's written, or else his year. Failing that, it's the only one that could be his, if it could be nobody else's. The spreadsheets have a Born column for this, with his date if he has one. One with no year can go to a namesake who takes his place.
 - Last year's list keeps its scale and its Keep boxes when it's corrected. One that's pasted over it is a new list if no player's rating is as it was, unless both have just the same one player. **If one rating happens to match, the old scale stays,** so check it in the dialog, which counts the ratings outside it.
-- In last year's list a dash under Minutes is 0, and an empty cell isn't. Someone whose row is past the limit of 5,000 isn't kept, but one whose only line is left out as unreadable is.
+- In last year's list a dash under Minutes is 0, and an empty cell isn't. Someone whose row is past the limit of 5,000 isn't kept, but one whose only line is left out, as unreadable or for unknown minutes, is.
 - A kept player's namesakes include everyone of his name in last year's list, kept or not, so clearing a box renames nobody. A bracket after his name there is his year if it matches Born, or if the list has no such column. It's his ID if it matches that column, or with no ID, if a namesake whom no year tells from him has another.
 - The limit's field is shown even while there's no table or no list from last year. It takes effect on Enter or on leaving it, and takes "1,000" as well as "1000". A held player's sheet has a last stop, "Held", where an overridden one's has "By hand".
 - A kept player counts as unchanged, unless he's overridden. The chart of the spread has the final ratings of those who played. The changes spreadsheet has no "Season rating" column.
@@ -197,7 +197,7 @@ The owner has decided that these stay, though each can give a wrong rating.
 - When a table's League is changed, the old name's strength goes along, unless the new name has a strength already, or has rows in any table. That's only tested, on generated saves.
 - A new league starts at 100%, and a new statistic or position at weights of 1. Whether less of a statistic is better, and whether it's a rate already, are guessed from its name, and can be changed under Weights. One whose figures end in % is marked as a rate when its table is saved, unless you've already chosen.
 - Rates may be taken after the pull or the cap, though that inflates thin records. The page warns of it.
-- Only the first 5,000 rows are rated. Sliders keep up with a thousand players, and lag at the limit.
+- Only the first 5,000 rows are rated. Sliders keep up with a thousand players, and lag at the limit. If over a thousand players share one name, and thousands of rows don't say whose they are, the page can take a minute to open.
 
 ## The code
 

@@ -82,12 +82,18 @@ fn settle_one_name(edit rows: List<Claimed>) {
   for clue in Clue.all { settle_by(clue, edit rows, edit known) }
 
   release_strangers(edit rows, known)
+  mark_totals(edit rows, known)
+}
+
+fn mark_totals(edit rows: List<Claimed>, known: [Namesake]) {
   seasons = known.map(namesake => transfers.settled(namesake.rows))
+
+  // As for one player, a League field marks nothing if all of the name's rows are under it.
   has_a_league = rows.any(one => not totals.is_under_a_label(one.entry.row))
   for edit one in rows {
     if not one.is_unsettled { continue }
     if (has_a_league and totals.is_under_a_label(one.entry.row))
-        or totals_any(one.listed(0), candidates(one, known), seasons) {
+        or is_anyones_total(one.listed(0), candidates(one, known), seasons) {
       one.entry.row.is_total = true
     }
   }
@@ -159,7 +165,10 @@ fn owner_by(clue: Clue, one: Claimed, known: [Namesake]) -> Size? {
 }
 
 // Whether it would be a total in one of the `possible` seasons, and repeats a spell in none.
-fn totals_any(one: Listed, possible: [Size], seasons: [List<Listed>]) -> Bool {
-  not possible.any(at => seasons[at].any(other => not other.row.is_total and is_copy(other.row, one.row)))
-    and possible.any(at => totals.would_total(one, seasons[at]))
+fn is_anyones_total(one: Listed, possible: [Size], seasons: [List<Listed>]) -> Bool {
+  is_a_repeat = possible.any(at => {
+    seasons[at].any(other => not other.row.is_total and is_copy(other.row, one.row))
+  })
+
+  not is_a_repeat and possible.any(at => totals.would_total(one, seasons[at]))
 }

@@ -15,7 +15,8 @@ pub fn mark_by_league(edit listed: List<Listed>) {
 
 pub fn is_under_a_label(row: Row) -> Bool { headers.is_total_label(row.league) }
 
-// Whether its club cell or its minutes would make it a total, if it were the same player's as these.
+// Whether its club cell or its minutes would make it a total, if it were the same player's as
+// these.
 pub fn would_total(one: Listed, others: [Listed]) -> Bool {
   if has_a_totals_club(one, others) { return true }
   if others.size < 2 { return false }
