@@ -1,13 +1,11 @@
 // Several seasons of namesakes who come and go, against a plain model of leaning, keeping and
 // holding.
 import ./explaining/spreadsheets
-import ./reading/absentees
-import ./reading/last_year { LastYear }
-import ./reading/roster { Roster }
+import ./helpers { absent_from, give_override, rate }
 import ./rules/curve { Scale }
 import ./rules/holding { Limit }
 import ./rules/leaning { Worth }
-import ./rules/project { Override, Project }
+import ./rules/project { Project }
 import ./rules/ratings { Rated, Ratings }
 
 // Each has a position of his own, which is how the test knows him.
@@ -59,15 +57,9 @@ fn Year.table(self) -> Text {
 fn person_of(position: Str) -> Person { Person.from_name(position) else panic("it's his own") }
 fn who(rated: Rated) -> Person { person_of(rated.player.position.name) }
 
-// Rates the project as the page does, after clearing the boxes of the retired.
-fn rate(edit project: Project, retired: Set<Person>, with_absent: Bool = true) -> Ratings {
-  roster = Roster.of(project.tables.map(table => table.read()))
-  list = LastYear.read(project.last_year) catch _ { LastYear {} }
-  absent = if with_absent { absentees.find(list, roster) } else { [] }
-  leaving = absent.filter(one => retired.has(person_of(one.player.position.name)))
+fn clear_boxes(edit project: Project, retired: Set<Person>) {
+  leaving = absent_from(project).filter(one => retired.has(person_of(one.player.position.name)))
   project.set_kept(leaving.map(one => one.past), false)
-  found = list.by_player(roster.players.map(player => player.identity))
-  Ratings.of(roster, project, found, absent: absent)
 }
 
 // The nudge is far smaller than any real distance from a half, and covers the floats' error.
@@ -129,12 +121,13 @@ test "those who are kept, and every calculated rating, agree with the model" (ye
     project.recipe.last_year_worth = year.worth
     project.recipe.move_limit = year.limit
     project.save_table(none, "Top", year.table())
-    ratings = rate(edit project, year.retired)
+    clear_boxes(edit project, year.retired)
+    ratings = rate(project)
     expect_as_modeled(ratings, year, before, years[max(at - 1, 0)])
 
     // A kept player changes nobody else, and shares no name or override.
     expect ratings.players.filter(rated => not rated.is_kept())
-      == rate(edit project, Set(), with_absent: false).players
+      == rate(project, with_absent: false).players
     owners = ratings.players.filter_map(rated => rated.owner)
     expect Set.of(ratings.players.map(rated => rated.player.key)).size == ratings.players.size
     expect Set.of(owners).size == owners.size
@@ -147,14 +140,10 @@ test "those who are kept, and every calculated rating, agree with the model" (ye
 
     for rated in ratings.players {
       rating = year.by_hand.get(who(rated)) else continue
-      project.set_override(rated.player.identity, Override {
-        name: rated.player.name,
-        rating,
-        reason: "",
-      })
+      give_override(edit project, rated.player, rating)
     }
 
-    before = rate(edit project, Set()).players
+    before = rate(project).players
     project.start_next_season(spreadsheets.bare(before))
   }
 }
@@ -165,16 +154,15 @@ test "a twin who was alone last year is kept with his own override, and never th
   has_his_own = each(true, false)
   for rows in ["Danilo,1991,7,older,900,1\nDanilo,1991,8,twin,900,2", "Danilo,1991,8,twin,900,2"] {
     project.save_table(none, "Top", "Player,Born,ID,Pos,Min,Goals\n{rows}")
-    players = rate(edit project, Set()).players
+    players = rate(project).players
     for rated in players.filter(rated => who(rated) == :older or has_his_own) {
-      override = Override { name: rated.player.name, rating: 10 + Int(who(rated)), reason: "" }
-      project.set_override(rated.player.identity, override)
+      give_override(edit project, rated.player, 10 + Int(who(rated)))
     }
 
-    project.start_next_season(spreadsheets.bare(rate(edit project, Set()).players))
+    project.start_next_season(spreadsheets.bare(rate(project).players))
   }
 
   project.save_table(none, "Top", "Player,Pos,Min,Goals\nBo,bo,900,1")
-  expect rate(edit project, Set()).players.map(rated => "{rated.player.name} {rated.rating}")
+  expect rate(project).players.map(rated => "{rated.player.name} {rated.rating}")
     == ["Bo 68", if has_his_own { "Danilo 11" } else { "Danilo 68" }]
 }

@@ -1,8 +1,6 @@
 // A dash in a pasted table, which is 0 or not recorded, depending on the statistic.
 import test_tabs { BrowserTab, css, role }
-import ./helpers { listed, open_desk, open_player, paste_table, show }
-import ./reading/roster { Roster }
-import ./reading/sheet { Sheet }
+import ./helpers { listed, open_desk, open_player, paste_table, rate, show }
 import ./rules/project { Project }
 import ./rules/ratings { Ratings }
 import ./sample/sample
@@ -85,19 +83,17 @@ test "a dash in a percentage is not recorded, and the preview names the columns 
 
 test "the invented season is rated the same with its zeros written as dashes" {
   project = sample.season()
-  written = project.tables.map(table => table.read())
-  dashed = project.tables.map(table => {
+  var dashed = copy project
+  for table in project.tables {
     lines = table.text.lines().map(line => {
       line.split(',').list().map(cell => Text(if cell == "0" { "-" } else { cell })).join(",")
     })
 
-    Sheet.read(table.title, lines.join("\n"))
-  })
+    dashed.save_table(table, table.title, lines.join("\n"))
+  }
 
-  expect Ratings.of(Roster.of(dashed), project, Map()).players
-      .map(rated => (rated.player.key, rated.rating))
-    == Ratings.of(Roster.of(written), project, Map()).players
-      .map(rated => (rated.player.key, rated.rating))
+  expect rate(dashed).players.map(rated => (rated.player.key, rated.rating))
+    == rate(project).players.map(rated => (rated.player.key, rated.rating))
 }
 
 fn low(di: Str, ed: Str) -> Text {

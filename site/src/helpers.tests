@@ -1,10 +1,15 @@
+// What the tests share: seasons, the way from a project to its ratings, and steps on the page. A
+// plain model belongs beside its test, and never here.
 import csv
 import json
 import test_tabs { BrowserTab, css, open_blank_tab, role }
+import ./reading/absentees { Absentee }
+import ./reading/last_year { LastYear }
+import ./reading/roster { Player, Roster }
 import ./rules/curve { Scale, Spread }
 import ./rules/owners { Identity }
-import ./rules/project { Project }
-import ./rules/ratings { Rated, Season }
+import ./rules/project { Override, Project }
+import ./rules/ratings { Rated, Ratings, Season }
 
 // Per 90, the forwards score 0.5, 0.6, 1, 0.8 and 0.1. Di's is 0.4 after her league, and the
 // average is then 0.37. The pull makes them 127%, 132%, 116%, 107% and 45% of that.
@@ -34,16 +39,119 @@ pub fn small_season() -> Project {
   project
 }
 
-pub fn open_desk(project: Project = small_season()) -> BrowserTab {
-  open_saved(json.encode(project))
+// By themselves they're rated Ada 78, Cy 71, Bo 65 and Di 58.
+pub const the_four = """
+  Player,Club,Min,Goals
+  Ada,Ash,2700,18
+  Bo,Ash,900,3
+  Cy,Elm,90,0
+  Di,Elm,1800,2
+  """
+
+pub const four_forwards = """
+  Player,Pos,Club,Min,Goals
+  Ada,FW,Ash,2700,18
+  Bo,FW,Ash,900,3
+  Cy,FW,Elm,90,0
+  Di,FW,Elm,1800,2
+  """
+
+// The season ratings are Ada 78, Cy 71, Bo 65 and Di 58. Di is new, and Eve didn't play.
+pub fn leaning_season() -> Project {
+  var project = Project()
+  project.save_table(none, "Top", four_forwards)
+  project.last_year = "Player,Rating\nAda,70\nBo,60\nCy,88\nEve,81"
+  project.recipe.leans = true
+  project
 }
 
-// An empty project in which these tables have been saved, each under its League.
-pub fn project_of(tables: [(Str, Str)]) -> Project {
-  var project = Project()
+// The same season with that step off and a limit of 5, which holds Ada at 75 and Cy at 83.
+pub fn limited_season() -> Project {
+  var project = leaning_season()
+  project.recipe.leans = false
+  project.recipe.move_limit = 5
+  project
+}
+
+// A project with no overrides, as the page saved it before it could lean on last year.
+pub fn saved_without_leaning(project: Project) -> Text {
+  saved = json.encode(project)
+  [
+    `{"stet_version":3,"recipe":` + between(saved, `"recipe":`, `,"leans"`) + "}",
+    `"last_year":` + json.encode(project.last_year),
+    `"tables":` + between(saved, `"tables":`, `,"overrides"`),
+    `"overrides":[]}`,
+  ].join(",")
+}
+
+fn between(text: Str, start: Str, end: Str) -> Str {
+  (text.cut_text(start).1 else panic("it's saved")).cut_text(end).0
+}
+
+// Saves each table under its League.
+pub fn with_tables(take project: Project, tables: [(Str, Str)]) -> Project {
   for (title, text) in tables { project.save_table(none, title, text) }
 
   project
+}
+
+pub fn project_of(tables: [(Str, Str)]) -> Project { with_tables(Project(), tables) }
+
+pub fn roster_of(project: Project) -> Roster {
+  Roster.of(project.tables.map(table => table.read()))
+}
+
+// Tables in which every row is Ada's, and has one goal. Each is its League, a colon, and its rows'
+// cells under `columns`, as in "Top: Ash,600; Elm,900".
+pub fn roster_of_adas(columns: Str, tables: [Str]) -> Roster {
+  var project = Project()
+  for table in tables {
+    (title, rows) = table.cut(':')
+    lines = (rows else "").split(';').list().map(row => "Ada,1,{row.trim()}")
+    project.save_table(none, title, "Player,Goals,{columns}\n{lines.join("\n")}")
+  }
+
+  roster_of(project)
+}
+
+fn last_year_of(project: Project) -> LastYear {
+  LastYear.read(project.last_year) catch _ { LastYear {} }
+}
+
+pub fn absent_from(project: Project) -> List<Absentee> {
+  absentees.find(last_year_of(project), roster_of(project))
+}
+
+// Rates a project as the page does.
+pub fn rate(project: Project, with_absent: Bool = true) -> Ratings {
+  roster = roster_of(project)
+  found = last_year_of(project).by_player(roster.players.map(player => player.identity))
+  absent = if with_absent and project.can_keep() { absent_from(project) } else { [] }
+  Ratings.of(roster, project, found, absent: absent)
+}
+
+pub fn rated_as(ratings: Ratings, name: Str) -> Rated {
+  ratings.players.first_where(rated => rated.player.name == name) else panic("he's listed")
+}
+
+pub fn season_of(rated: Rated) -> Season { rated.season else panic("he played") }
+
+// A player who has no year of birth and no namesake.
+pub fn called(key: Str) -> Identity {
+  Identity { shown: key, name: key, year: none, id: none, has_twin: false }
+}
+
+pub fn give_override(edit project: Project, player: Player, rating: Int) {
+  project.set_override(player.identity, Override { name: player.name, rating, reason: "" })
+}
+
+pub fn override_named(edit project: Project, name: Str, rating: Int) {
+  player = rated_as(rate(project), name).player
+  give_override(edit project, player, rating)
+}
+
+pub fn open_desk(project: Project = small_season()) -> BrowserTab {
+  open_saved(json.encode(project))
 }
 
 pub fn open_tables(tables: [(Str, Str)]) -> BrowserTab { open_desk(project_of(tables)) }
@@ -103,51 +211,12 @@ pub fn exported_rows(tab: BrowserTab) -> List<List<Text>> {
 
 pub fn number(cell: Str) -> Int { cell.to_int() else panic("it's a number") }
 
-// A player who has no year of birth and no namesake.
-pub fn called(key: Str) -> Identity {
-  Identity { shown: key, name: key, year: none, id: none, has_twin: false }
-}
-
 pub fn override_cells(tab: BrowserTab) -> Text {
   show(tab, "Overrides")
   tab.texts(css(".override-list td")).filter(cell => not cell.is_empty()).join("|")
 }
 
 pub fn switch_leaning(tab: BrowserTab) { tab.click(role(:switch, "Lean on last year")) }
-
-// By themselves they're rated Ada 78, Cy 71, Bo 65 and Di 58.
-pub const the_four = """
-  Player,Club,Min,Goals
-  Ada,Ash,2700,18
-  Bo,Ash,900,3
-  Cy,Elm,90,0
-  Di,Elm,1800,2
-  """
-
-pub const four_forwards = """
-  Player,Pos,Club,Min,Goals
-  Ada,FW,Ash,2700,18
-  Bo,FW,Ash,900,3
-  Cy,FW,Elm,90,0
-  Di,FW,Elm,1800,2
-  """
-
-// The season ratings are Ada 78, Cy 71, Bo 65 and Di 58. Di is new, and Eve didn't play.
-pub fn leaning_season() -> Project {
-  var project = Project()
-  project.save_table(none, "Top", four_forwards)
-  project.last_year = "Player,Rating\nAda,70\nBo,60\nCy,88\nEve,81"
-  project.recipe.leans = true
-  project
-}
-
-// The same season with that step off and a limit of 5, which holds Ada at 75 and Cy at 83.
-pub fn limited_season() -> Project {
-  var project = leaning_season()
-  project.recipe.leans = false
-  project.recipe.move_limit = 5
-  project
-}
 
 pub const limit_label = "Most a rating may move"
 
@@ -182,23 +251,6 @@ pub fn paste_last_year(tab: BrowserTab, text: Str) {
   tab.click("Save")
   show(tab, "Ratings")
 }
-
-// A project with no overrides, as the page saved it before it could lean on last year.
-pub fn saved_without_leaning(project: Project) -> Text {
-  saved = json.encode(project)
-  [
-    `{"stet_version":3,"recipe":` + between(saved, `"recipe":`, `,"leans"`) + "}",
-    `"last_year":` + json.encode(project.last_year),
-    `"tables":` + between(saved, `"tables":`, `,"overrides"`),
-    `"overrides":[]}`,
-  ].join(",")
-}
-
-fn between(text: Str, start: Str, end: Str) -> Str {
-  (text.cut_text(start).1 else panic("it's saved")).cut_text(end).0
-}
-
-pub fn season_of(rated: Rated) -> Season { rated.season else panic("he played") }
 
 // The players' minutes, in the order of the table of ratings.
 pub fn minutes_listed(tab: BrowserTab) -> Text { tab.texts(css(".players .minutes")).join(" ") }

@@ -1,14 +1,13 @@
 // One player, whose name has odd spaces or whose birth is given as a date.
 import json
 import test_tabs { css }
-import ./helpers {
-  choose, listed, open_desk, open_saved, override_cells, paste_table, set_by_hand, season_of,
-}
 import ./explaining/spreadsheets
-import ./reading/last_year { LastYear }
-import ./reading/roster { Roster }
-import ./rules/project { Override, Project }
-import ./rules/ratings { Rated, Ratings }
+import ./helpers {
+  choose, give_override, listed, open_desk, open_saved, override_cells, override_named, paste_table,
+  rate, season_of, set_by_hand,
+}
+import ./rules/project { Project }
+import ./rules/ratings { Rated }
 import ./rules/steps { Sense }
 
 const header = "Player,Born,Pos,Club,Min,Goals"
@@ -16,18 +15,12 @@ const top = "{header}\nAda Roe,1999,FW,Ash,1800,9\nBo,1995,FW,Ash,2700,8"
 const low = "{header}\nAda Roe,1999-05-03,FW,Oak,900,3"
 const twin = "\nAda Roe,1999-11-20,DF,Yew,900,0"
 
-// The first table is "Top", and the second "Low".
-fn with_tables(take project: Project, texts: [Str]) -> Project {
+// These take the place of its tables. The first is "Top", and the second "Low".
+fn repasted(take project: Project, texts: [Str]) -> Project {
   project.start_next_season(copy project.last_year)
   for at, text in texts { project.save_table(none, ["Top", "Low"][at], text) }
 
   project
-}
-
-fn rate(project: Project) -> Ratings {
-  roster = Roster.of(project.tables.map(table => table.read()))
-  last_year = LastYear.read(project.last_year) catch _ { LastYear {} }
-  Ratings.of(roster, project, last_year.by_player(roster.players.map(player => player.identity)))
 }
 
 fn summary(project: Project) -> Text {
@@ -66,17 +59,17 @@ test "a date beside its year, or an odd space, doesn't make two players" {
     ("Ada  Roe", "1999-05-03"),
   )
   text = low.replace("Ada Roe,1999-05-03", "{name},{born}")
-  expect summary(with_tables(Project(), [top, text])) == "Ada Roe 2700 74, Bo 2700 62"
+  expect summary(repasted(Project(), [top, text])) == "Ada Roe 2700 74, Bo 2700 62"
 }
 
 test "two dates in one year and one table are two players, and the bare year a third" {
-  expect summary(with_tables(Project(), [top, low + twin]))
+  expect summary(repasted(Project(), [top, low + twin]))
     == "Ada Roe (1999) 1800 77, Ada Roe (1999-05-03) 900 68, Ada Roe (1999-11-20) 900 68, Bo 2700 59"
 }
 
 test "an override set on a year goes to next season's date" with test_tabs {
   set_time_limit(120s)
-  tab = open_desk(with_tables(Project(), [top]))
+  tab = open_desk(repasted(Project(), [top]))
   set_by_hand(tab, "Ada Roe", "90")
   choose(tab, "Start next season")
   tab.click("Start")
@@ -183,7 +176,7 @@ test "her override and her last rating follow her from one spelling to any other
     project = json.decode<Project>(saved_before(project, [override_before(name, born, 90)]))
   } else {
     her = ada(project).player
-    project.set_override(her.identity, Override { name: her.name, rating: 90, reason: "" })
+    give_override(edit project, her, 90)
     project.last_year = spreadsheets.bare(rate(project).players)
   }
 
@@ -209,15 +202,9 @@ test "what was set for a league, a position or a column follows it, however it w
   expect column.samples.map(sample => sample?.played.strength) == [100, 50]
 }
 
-fn set_ada(edit project: Project, name: Str, rating: Int) {
-  her = rate(project).players.first_where(rated => rated.player.name == name)?.player
-    else panic("she's listed")
-  project.set_override(her.identity, Override { name: her.name, rating, reason: "" })
-}
-
 // Who has an override with these tables, and how many wait.
 fn overridden(project: Project, texts: [Str]) -> Text {
-  ratings = rate(with_tables(project, texts))
+  ratings = rate(repasted(project, texts))
   pinned = ratings.players.filter(rated => rated.override is not none)
   (pinned.map(rated => "{rated.player.name} {rated.rating}") + ["{ratings.waiting} waiting"]).join(
     ", "
@@ -234,14 +221,14 @@ test "two saved overrides that now fit one player both wait, until she's given a
     override_before(name, born, 80, id: if has_ids { "Oak" } else { none }),
   ]
   tables = texts.map(text => text[..])
-  var project = json.decode<Project>(saved_before(with_tables(Project(), tables), both))
+  var project = json.decode<Project>(saved_before(repasted(Project(), tables), both))
   expect overridden(project, tables) == "2 waiting"
 
   var settled = copy project
   settled.remove_override(project.overrides.key_at(0))
   expect overridden(settled, tables) == "Ada Roe 80, 0 waiting"
 
-  set_ada(edit project, "Ada Roe", 85)
+  override_named(edit project, "Ada Roe", 85)
   for left in [tables, tables[..1].list(), tables[1..].list()] {
     expect overridden(project, left) == "Ada Roe 85, 2 waiting"
   }
@@ -254,9 +241,7 @@ test "the Overrides screen says why those saved under two spellings wait" with t
     override_before("Bo Lind", none, 70),
     override_before("Bo  Lind", none, 60),
   ]
-  tab = open_saved(
-    saved_before(with_tables(Project(), [top.replace("Bo,", "Bo Lind,"), low]), saved)
-  )
+  tab = open_saved(saved_before(repasted(Project(), [top.replace("Bo,", "Bo Lind,"), low]), saved))
   expect listed(tab) == "Ada Roe 74, Bo Lind 70" and tab.has_text(css(".waiting"), "3 overrides")
   expect override_cells(tab)
     == [
@@ -268,26 +253,26 @@ test "the Overrides screen says why those saved under two spellings wait" with t
 }
 
 test "an override keeps to its date when a namesake of the same year comes or goes" {
-  var project = with_tables(Project(), [low])
-  set_ada(edit project, "Ada Roe", 90)
+  var project = repasted(Project(), [low])
+  override_named(edit project, "Ada Roe", 90)
   expect overridden(project, [top, low + twin]) == "Ada Roe (1999-05-03) 90, 0 waiting"
-  project = with_tables(project, [top])
-  set_ada(edit project, "Ada Roe", 91)
+  project = repasted(project, [top])
+  override_named(edit project, "Ada Roe", 91)
   expect overridden(project, [low + twin]) == "Ada Roe (1999-05-03) 91, 0 waiting"
 
-  project = with_tables(Project(), [low + twin])
-  set_ada(edit project, "Ada Roe (1999-05-03)", 90)
+  project = repasted(Project(), [low + twin])
+  override_named(edit project, "Ada Roe (1999-05-03)", 90)
   expect overridden(project, [header + twin]) == "1 waiting"
   expect overridden(project, [top]) == "Ada Roe 90, 0 waiting"
-  project = with_tables(project, [low])
-  set_ada(edit project, "Ada Roe", 91)
+  project = repasted(project, [low])
+  override_named(edit project, "Ada Roe", 91)
   expect overridden(project, [header + twin]) == "1 waiting"
 }
 
 test "a year and its date are one player in one table too, and a date in another year changes nothing" {
-  expect summary(with_tables(Project(), [top + "\nAda Roe,1999-05-03,FW,Oak,900,3"]))
+  expect summary(repasted(Project(), [top + "\nAda Roe,1999-05-03,FW,Oak,900,3"]))
     == "Ada Roe 2700 74, Bo 2700 62"
-  expect summary(with_tables(Project(), [top, low + twin.replace("1999", "2004")]))
+  expect summary(repasted(Project(), [top, low + twin.replace("1999", "2004")]))
     == "Ada Roe (1999) 2700 74, Ada Roe (2004) 900 68, Bo 2700 62"
 }
 
@@ -311,7 +296,7 @@ test "saved overrides that go by the name as shown follow its spaces and its dat
   ]
   for (names, text, expected) in cases {
     overrides = List.filled_by(names.size, at => override_before(names[at], none, 90 + at))
-    project = json.decode<Project>(saved_before(with_tables(Project(), [text]), overrides))
+    project = json.decode<Project>(saved_before(repasted(Project(), [text]), overrides))
     expect overridden(project, [text]) == expected
   }
 }
@@ -340,7 +325,7 @@ test "namesakes of one year keep their own last ratings, together or alone" {
     (header + twin, [50].list()),
     (copy top, [0, 0].list()),
   ] {
-    expect rate(with_tables(project, [text])).players.map(rated => Int(rated.last_year else 0))
+    expect rate(repasted(project, [text])).players.map(rated => Int(rated.last_year else 0))
       == ratings
   }
 }

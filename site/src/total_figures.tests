@@ -1,9 +1,7 @@
 // A statistic that only a player's total has.
 import test_tabs { BrowserTab, css, role }
-import ./helpers { export, listed, open_desk, open_player, season_of }
-import ./reading/roster { Roster }
+import ./helpers { export, listed, open_desk, open_player, rate, rated_as, season_of }
 import ./rules/project { Project }
-import ./rules/ratings { Ratings }
 import ./rules/steps { Sense, one }
 
 const goals = """
@@ -148,8 +146,8 @@ test "a statistic comes from his club rows, or else from the longest and latest 
     project.save_table(none, if line.is_low { "Low" } else { "Top" }, text)
   }
 
-  ratings = Ratings.of(Roster.of(project.tables.map(table => table.read())), project, Map())
-  ada = ratings.players.first_where(rated => rated.player.name == "Ada") else panic("she's listed")
+  ratings = rate(project)
+  ada = rated_as(ratings, "Ada")
   sample = ratings.groups[0].field.columns[0].samples[season_of(ada).place]
   expect sample.map(found => {
     (found.amount / one, Int(found.played.minutes), Int(found.played.strength))

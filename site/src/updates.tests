@@ -1,9 +1,7 @@
 // A spell that's in several of a league's tables, which may be from different days.
 import test_tabs { css }
-import ./helpers { listed, open_desk, open_player, paste_table, season_of }
-import ./reading/roster { Roster }
+import ./helpers { listed, open_desk, open_player, paste_table, rate, rated_as, season_of }
 import ./rules/project { Project }
-import ./rules/ratings { Ratings }
 import ./rules/steps { Sense, one }
 
 test "assists from October aren't spread over May's minutes" with test_tabs {
@@ -44,8 +42,8 @@ test "a figure is rated over the minutes that stood beside it" (pastes: Pastes, 
     if paste.cell == :dash and not is_rate { given.push((0, paste.matches * 900)) }
   }
 
-  ratings = Ratings.of(Roster.of(project.tables.map(table => table.read())), project, Map())
-  ada = ratings.players.first_where(rated => rated.player.name == "Ada") else panic("she's listed")
+  ratings = rate(project)
+  ada = rated_as(ratings, "Ada")
   sample = ratings.groups[0].field.columns[0].samples[season_of(ada).place]
   expect sample.map(found => (found.amount / one, Int(found.played.minutes))) == given.last()
   expect ada.player.stints.minutes() == pastes[pastes.size - 1].matches * 900

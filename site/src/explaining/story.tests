@@ -1,13 +1,9 @@
-import ../helpers { called, season_of, small_season }
-import ../reading/roster { Roster }
+import ../helpers { called, rate, rated_as, season_of, small_season }
 import ../rules/project { Override, Project }
-import ../rules/ratings { Ratings }
 
 fn look_up(project: Project, name: Str) -> (Rated, List<Group>) {
-  roster = Roster.of(project.tables.map(table => table.read()))
-  all = Ratings.of(roster, project, Map())
-  rated = all.players.first_where(rated => rated.player.name == name) else panic("he's listed")
-  (rated, all.groups)
+  all = rate(project)
+  (rated_as(all, name), all.groups)
 }
 
 fn story_of(project: Project, name: Str) -> List<Text> {

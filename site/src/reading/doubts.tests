@@ -1,17 +1,12 @@
+import ../helpers { roster_of_adas }
 import ../rules/project { Project }
 import ./numbers { Mark }
 import ./roster { Roster }
 import ./sheet { Sheet }
 
-// Each table is its title, a colon, and the clubs, minutes, positions and births of Ada's rows.
 fn kinds(tables: [Str]) -> List<Kind> {
-  sheets = tables.map(table => {
-    (title, rows) = table.cut(':')
-    lines = (rows else "").split(';').list().map(row => "Ada,1,{row.trim()}")
-    Sheet.read(title, "Player,Goals,Club,Min,Pos,Born,League\n{lines.join("\n")}")
-  })
-
-  Roster.of(sheets).players.flat_map(player => player.doubts.map(doubt => doubt.kind))
+  roster = roster_of_adas("Club,Min,Pos,Born,League", tables)
+  roster.players.flat_map(player => player.doubts.map(doubt => doubt.kind))
 }
 
 test "the same club and minutes under two leagues are in doubt, if he played" {

@@ -1,6 +1,7 @@
 // Draws the seasons of several players of one name. One table tells them apart, and another, which
 // has their tackles, doesn't.
 import ../explaining/story { doubt_note }
+import ../helpers { roster_of_adas }
 import ../rules/steps { one }
 import ./roster { Player, Roster }
 import ./sheet { Sheet }
@@ -125,18 +126,11 @@ test "a row goes to its own player or is in doubt, and no total ever adds minute
   if not unsettled.is_empty() { expect doubt_note(roster, []) is not none }
 }
 
-// Each table is its title, a colon, and the births, ids, clubs and minutes of its Adas.
-fn roster_of(tables: [Str]) -> Roster {
-  Roster.of(tables.map(table => {
-    (title, rows) = table.cut(':')
-    lines = (rows else "").split(';').list().map(row => "Ada,1,{row.trim()}")
-    Sheet.read(title, "Player,Goals,Born,ID,Club,Min\n{lines.join("\n")}")
-  }))
-}
+const columns = "Born,ID,Club,Min"
 
 // The players and their minutes, with a question mark for a doubt, and then what's left out.
 fn gathered(tables: [Str]) -> Text {
-  roster = roster_of(tables)
+  roster = roster_of_adas(columns, tables)
   players = roster.players.map(player => {
     "{player.name} {player.stints.minutes()}{if player.doubts.is_empty() { "" } else { "?" }}"
   })
@@ -206,6 +200,9 @@ test "two ids in one table never go to one player" {
 }
 
 test "a row's id from another table doesn't replace the one that an override goes by" {
-  roster = roster_of(["Top: ,x,Ash,900", "Top: 1999,7,Ash,900; 1999,8,Elm,800; 2004,9,Oak,500"])
+  roster = roster_of_adas(columns, [
+    "Top: ,x,Ash,900",
+    "Top: 1999,7,Ash,900; 1999,8,Elm,800; 2004,9,Oak,500",
+  ])
   expect roster.players.map(player => player.identity.id else "") == ["7", "8", "9"]
 }

@@ -1,10 +1,8 @@
 // Takes one season's ratings through an export into the next, among players who share a name.
 import ../explaining/spreadsheets
+import ../helpers { project_of, rate }
 import ../rules/project { Project }
-import ../rules/ratings { Rated, Ratings }
-import ./last_year { LastYear }
-import ./roster { Roster }
-import ./sheet { Sheet }
+import ../rules/ratings { Rated }
 
 table Person | called: Str | year: Int {
   older      | "Danilo"    | 1991
@@ -25,9 +23,9 @@ fn Season.people(self) -> List<Person> {
 }
 
 // A player's club is his person, which is how the test knows him. No two are rated alike.
-fn rate(season: Season, last_year: LastYear) -> Ratings {
-  lines = season.people().map(person => {
-    born: Text = match season.born {
+fn Season.project(self, last_year: Str) -> Project {
+  lines = @people().map(person => {
+    born: Text = match @born {
       :year => "{person.year}"
       :date => "{person.year}-05-03"
       :not_given => ""
@@ -36,8 +34,9 @@ fn rate(season: Season, last_year: LastYear) -> Ratings {
     "{person.called},{born},{person.name},900,{Int(person)}"
   })
 
-  roster = Roster.of([Sheet.read("Top", "Player,Born,Club,Min,Goals\n{lines.join("\n")}")])
-  Ratings.of(roster, Project(), last_year.by_player(roster.players.map(player => player.identity)))
+  var project = project_of([("Top", "Player,Born,Club,Min,Goals\n{lines.join("\n")}")])
+  project.last_year = last_year
+  project
 }
 
 fn person_of(rated: Rated) -> Person {
@@ -53,14 +52,14 @@ test "a player is compared with his own last rating, or with no years, his name'
   now: Season,
   is_exported: Bool,
 ) {
-  before = rate(was, LastYear {})
+  before = rate(was.project(""))
   text = if is_exported {
     spreadsheets.of_ratings(before, Project().recipe)
   } else {
     spreadsheets.bare(before.players)
   }
 
-  players = rate(now, LastYear.read(text)).players
+  players = rate(now.project(text)).players
   for rated in players {
     namesakes = named_like(rated, before.players)
     own = if was.born != :not_given and now.born != :not_given {

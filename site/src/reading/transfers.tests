@@ -1,5 +1,6 @@
 // Draws a transferred player's season, writes it out with totals in the ways that tables do, and
 // expects to get that season back.
+import ../helpers { roster_of_adas }
 import ../rules/steps { one }
 import ./roster { Roster }
 import ./sheet { Sheet }
@@ -234,15 +235,8 @@ test "of one club's row in several pastes, the latest counts, even if it's the s
   expect counted_minutes(tables.map(table => table[..])) == pastes[pastes.size - 1] * 900
 }
 
-// Each table is its title, a colon, and its rows' clubs, leagues and minutes.
 fn counted_minutes(tables: [Str]) -> Int {
-  sheets = tables.map(table => {
-    (title, rows) = table.cut(':')
-    lines = (rows else "").split(';').list().map(row => "Ada,{row.trim()},1")
-    Sheet.read(title, "Player,Club,League,Min,Goals\n{lines.join("\n")}")
-  })
-
-  Roster.of(sheets).players[0].stints.minutes()
+  roster_of_adas("Club,League,Min", tables).players[0].stints.minutes()
 }
 
 test "a league's total is known in a table that has several leagues, and beside the season's" {

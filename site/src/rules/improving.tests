@@ -1,9 +1,8 @@
 // The proofs start from numbers. These tests cover the way there from figures as they're written,
 // in several tables.
+import ../helpers { rate, rated_as }
 import ../reading/numbers { Mark }
-import ../reading/roster { Roster }
 import ./project { Project }
-import ./ratings { Ratings }
 import ./recipe { Recipe, Stage }
 
 // In rising order. They cross each point at which a number gains a digit or a separator, and many
@@ -133,10 +132,7 @@ test "as one cell of several tables improves, its player's rating never falls" (
     }
 
     paste(edit project, at, tables[at], stat, is_kept)
-    everyone =
-      Ratings.of(Roster.of(project.tables.map(table => table.read())), project, Map()).players
-    rated = everyone.first_where(rated => rated.player.name == tables[at].rows[0].name.name)
-      else panic("he's listed")
+    rated = rated_as(rate(project), tables[at].rows[0].name.name)
     expect rated.rating >= was
     was = rated.rating
   }

@@ -1,9 +1,6 @@
 // Compares the pipeline's scores with a plain model in floats, which shares none of its code.
-import ../helpers { season_of }
-import ../reading/roster { Roster }
-import ../reading/sheet { Sheet }
+import ../helpers { rate, season_of, with_tables }
 import ./project { Project }
-import ./ratings { Ratings }
 import ./recipe { Stage }
 
 type Matches = Int where 1 <= it <= 38
@@ -43,7 +40,7 @@ fn outcomes(seasons: [Season], stages: [Stage], is_errors: Bool) -> List<F64> {
   if is_compared { values } else { as_shares(values, seasons) }
 }
 
-fn rate(seasons: [Season], chosen: [Stage]) -> (Ratings, List<Stage>) {
+fn drawn_project(seasons: [Season], chosen: [Stage]) -> Project {
   var project = Project(), text = "Player,League,Min,Goals,Errors"
   for i, season in seasons {
     text.add(
@@ -55,7 +52,7 @@ fn rate(seasons: [Season], chosen: [Stage]) -> (Ratings, List<Stage>) {
   project.recipe.set_weight("any", "goals", 3)
   project.recipe.order = Stage.all.sorted_by(stage => chosen.find(stage) else chosen.size)
   project.recipe.skipped = Stage.all.filter(stage => not chosen.has(stage))
-  (Ratings.of(Roster.of([Sheet.read("", text)]), project, Map()), project.recipe.stages())
+  with_tables(project, [("", text)])
 }
 
 test "scores agree with the model, for any steps in any order" (
@@ -64,7 +61,8 @@ test "scores agree with the model, for any steps in any order" (
   chosen: List<Stage>,
 ) {
   seasons = [first] + others
-  (found, stages) = rate(seasons, chosen)
+  project = drawn_project(seasons, chosen)
+  (found, stages) = (rate(project), project.recipe.stages())
   (goals, errors) = (outcomes(seasons, stages, false), outcomes(seasons, stages, true))
   for rated in found.players {
     (scored, erred) = (goals[season_of(rated).place], errors[season_of(rated).place])

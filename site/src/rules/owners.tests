@@ -1,17 +1,7 @@
 import json
-import ../helpers { season_of }
-import ../reading/roster { Player, Roster }
-import ./project { Override, Project }
-import ./ratings { Rated, Ratings }
-
-fn rate(project: Project) -> Ratings {
-  sheets = project.tables.map(table => table.read())
-  Ratings.of(Roster.of(sheets), project, Map())
-}
-
-fn set_by_hand(edit project: Project, player: Player, rating: Int) {
-  project.set_override(player.identity, Override { name: player.name, rating, reason: "" })
-}
+import ../helpers { give_override, override_named, rate, rated_as, season_of }
+import ./project { Project }
+import ./ratings { Rated }
 
 table Person | called: Str | year: Int {
   older      | "Danilo"    | 1991
@@ -69,7 +59,7 @@ test "an override stays with the person that it was set on, whatever becomes of 
       :remove(slot) => if project.tables.get(slot)?.id is some(id) { project.remove_table(id) }
       :set(person) => if rate(project).players.first_where(rated => person_of(rated) == person)
           is some(rated) {
-        set_by_hand(edit project, rated.player, at + 1)
+        give_override(edit project, rated.player, at + 1)
         by_hand[person] = at + 1
       }
       :next_season => project.start_next_season("")
@@ -93,16 +83,6 @@ fn list_danilos(edit project: Project, danilos: [Str]) {
   project.save_table(opened, "Top", "Player,Born,ID,Club,Min,Goals\n{lines.join("\n")}")
 }
 
-fn player_called(project: Project, name: Str) -> Player {
-  rate(project).players.first_where(rated => rated.player.name == name)?.player
-    else panic("he's listed")
-}
-
-fn set_named(edit project: Project, name: Str, rating: Int) {
-  player = player_called(project, name)
-  set_by_hand(edit project, player, rating)
-}
-
 // Who has an override among these Danilos, as in "Danilo (7) 88".
 fn overridden(take project: Project, danilos: [Str]) -> Text {
   list_danilos(edit project, danilos)
@@ -113,10 +93,10 @@ fn overridden(take project: Project, danilos: [Str]) -> Text {
 test "two who share a name and a year each keep their own override" {
   var project = Project()
   list_danilos(edit project, ["1991,7", "1991,8"])
-  set_named(edit project, "Danilo (7)", 88)
+  override_named(edit project, "Danilo (7)", 88)
   expect overridden(project, ["1991,7", "1991,8"]) == "Danilo (7) 88"
   expect overridden(project, ["1991,8"]) == ""
-  set_named(edit project, "Danilo (8)", 50)
+  override_named(edit project, "Danilo (8)", 50)
   expect overridden(project, ["1991,8", "1991,7"]) == "Danilo (7) 88, Danilo (8) 50"
   expect overridden(project, ["1991,7"]) == "Danilo 88"
   expect overridden(project, ["1991,8"]) == "Danilo 50"
@@ -126,25 +106,25 @@ test "two who share a name and a year each keep their own override" {
 test "twins are told apart though a third namesake has another year" {
   var project = Project()
   list_danilos(edit project, ["1991,7", "1991,8"])
-  set_named(edit project, "Danilo (8)", 88)
+  override_named(edit project, "Danilo (8)", 88)
   expect overridden(project, ["1991,7", "1991,8", "2001,9"]) == "Danilo (1991) (8) 88"
 }
 
 test "a twin keeps his override when the other goes, though the other's was set before he came" {
   var project = Project()
   list_danilos(edit project, ["1991,7"])
-  set_named(edit project, "Danilo", 88)
+  override_named(edit project, "Danilo", 88)
   list_danilos(edit project, ["1991,7", "1991,8"])
-  set_named(edit project, "Danilo (8)", 50)
+  override_named(edit project, "Danilo (8)", 50)
   expect overridden(project, ["1991,8"]) == "Danilo 50"
 }
 
 test "changing an override while his twin is away doesn't open it to that twin" {
   var project = Project()
   list_danilos(edit project, ["1991,7", "1991,8"])
-  set_named(edit project, "Danilo (7)", 88)
+  override_named(edit project, "Danilo (7)", 88)
   list_danilos(edit project, ["1991,7"])
-  set_named(edit project, "Danilo", 90)
+  override_named(edit project, "Danilo", 90)
   expect overridden(project, ["1991,7"]) == "Danilo 90" and overridden(project, ["1991,8"]) == ""
 }
 
@@ -154,7 +134,7 @@ test "two players who end up with one name, year and id don't share an override"
   // The first row is joined to the second by its name, and gives it the third's id.
   text = "Player,Born,ID,Min,Goals\nDanilo (7),,8,90,1\nDanilo,1991,7,900,1\nDanilo,1991,8,900,2"
   project.save_table(none, "Top", text)
-  set_named(edit project, "Danilo (8)", 88)
+  override_named(edit project, "Danilo (8)", 88)
   ratings = rate(project)
   expect ratings.players.filter(rated => rated.rating == 88).map(rated => rated.player.name)
     == ["Danilo (8)"]
@@ -164,7 +144,7 @@ test "two players who end up with one name, year and id don't share an override"
 test "an id only matters once there's another player of his name and year" {
   var project = Project()
   list_danilos(edit project, ["1991,7"])
-  set_named(edit project, "Danilo", 88)
+  override_named(edit project, "Danilo", 88)
   expect overridden(project, ["1991,55"]) == "Danilo 88"
   expect overridden(project, ["1991,55", ",56"]) == "Danilo (55) 88"
   expect overridden(project, ["1991,8", "1991,7"]) == "Danilo (7) 88"
@@ -176,13 +156,13 @@ test "an id only matters once there's another player of his name and year" {
 test "an override with a year comes before one without, and going back removes both" {
   var project = Project()
   list_danilos(edit project, [","])
-  set_named(edit project, "Danilo", 70)
+  override_named(edit project, "Danilo", 70)
   list_danilos(edit project, ["1991,", "2001,"])
-  set_named(edit project, "Danilo (1991)", 88)
+  override_named(edit project, "Danilo (1991)", 88)
   expect overridden(project, ["1991,"]) == "Danilo 88" and overridden(project, [","]) == "Danilo 88"
   expect overridden(project, ["2001,"]) == "Danilo 70"
   list_danilos(edit project, ["1991,"])
-  danilo = player_called(project, "Danilo")
+  danilo = rated_as(rate(project), "Danilo").player
   project.clear_overrides(danilo.identity)
   expect project.overrides.is_empty()
 }
@@ -191,7 +171,7 @@ test "changing an override gives it the player's year, or keeps its own if he ha
   var project = Project()
   for at, danilo in [",", "1991,", ","] {
     list_danilos(edit project, [danilo])
-    set_named(edit project, "Danilo", 80 + at)
+    override_named(edit project, "Danilo", 80 + at)
     expect overridden(project, [danilo]) == "Danilo {80 + at}" and project.overrides.size == 1
   }
 
@@ -202,11 +182,11 @@ test "changing an override gives it the player's year, or keeps its own if he ha
 test "two overrides with different years both wait for a player who has none" {
   var project = Project()
   list_danilos(edit project, ["1991,", "2001,"])
-  set_named(edit project, "Danilo (1991)", 88)
-  set_named(edit project, "Danilo (2001)", 50)
+  override_named(edit project, "Danilo (1991)", 88)
+  override_named(edit project, "Danilo (2001)", 50)
   expect overridden(project, [","]) == ""
   list_danilos(edit project, [","])
-  set_named(edit project, "Danilo", 70)
+  override_named(edit project, "Danilo", 70)
   expect overridden(project, [","]) == "Danilo 70"
   expect overridden(project, ["1991,", "2001,"]) == "Danilo (1991) 88, Danilo (2001) 50"
 }
@@ -225,7 +205,7 @@ test "whatever the years and ids, setting an override rates that player and nobo
     list_danilos(edit project, danilos.map(about => about[..]))
     before = rate(project).players
     chosen = before[at % before.size].player
-    set_by_hand(edit project, chosen, at + 1)
+    give_override(edit project, chosen, at + 1)
     after = rate(project).players
     for was in before {
       rating = if was.player.key == chosen.key { at + 1 } else { Int(was.rating) }

@@ -1,5 +1,4 @@
-import ../helpers { called }
-import ../reading/roster { Roster }
+import ../helpers { called, roster_of }
 import ./curve { Scale }
 import ./steps { Strength }
 
@@ -47,7 +46,7 @@ type Rows = List<League?> where 1 <= it.size <= 2
 data Save { opened: u8?, title: League, rows: Rows }
 
 fn leagues_with_players(project: Project) -> List<Text> {
-  Roster.of(project.tables.map(table => table.read())).leagues.map(league => league.key)
+  roster_of(project).leagues.map(league => league.key)
 }
 
 test "saving a table never changes the strength of a league that has players" (

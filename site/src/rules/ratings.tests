@@ -1,16 +1,11 @@
 import unicode
-import ../helpers { called, season_of }
-import ../reading/sheet { Sheet }
+import ../helpers { called, rate, rated_as, season_of, with_tables }
 import ./curve { Scale, Spread }
 import ./recipe { Stage }
 import ./steps { Sense, one }
 
-fn rate(text: Str, project: Project, last_year: Map<Text, Rating> = Map()) -> Ratings {
-  Ratings.of(Roster.of([Sheet.read("Top", text)]), project, last_year)
-}
-
-fn find(ratings: Ratings, name: Str) -> Rated {
-  ratings.players.first_where(rated => rated.player.name == name) else panic("he's listed")
+fn rate_table(text: Str, project: Project) -> Ratings {
+  rate(with_tables(project, [("Top", text)]))
 }
 
 // A rating is 20 + 60 × the standing, so five players get 26, 38, 50, 62 and 74.
@@ -34,7 +29,7 @@ const forwards = """
   """
 
 test "each step changes the order as it should" {
-  ratings = rate(forwards, even_project())
+  ratings = rate_table(forwards, even_project())
   expect ratings.players.map(
     rated => "{season_of(rated).rank} {rated.player.name} {season_of(rated).journey.map(rating => "{rating}").join(" ")}"
   )
@@ -51,18 +46,15 @@ test "each position gets the whole spread, from its own weights" {
   var project = even_project()
   project.recipe.set_weight("df", "goals", 0)
   text = "Player,Pos,Min,Goals,Tackles\nA,FW,900,9,1\nB,FW,900,5,1\nC,DF,900,0,50\nD,DF,900,2,40"
-  expect rate(text, project).players.map(rated => "{rated.player.name} {rated.rating}")
+  expect rate_table(text, project).players.map(rated => "{rated.player.name} {rated.rating}")
     == ["A 65", "C 65", "B 35", "D 35"]
 }
 
 test "an override moves nobody else, and counts as a change from last year" {
   var project = even_project()
   project.set_override(called("ed"), Override { name: "Ed", rating: 90, reason: "" })
-  last_year = Map.of(
-    [("ed", 30), ("bo", 74), ("ada", 60), ("di", 50)],
-    ((key, rating)) => (Text(key), Rating(rating)),
-  )
-  ratings = rate(forwards, project, last_year)
+  project.last_year = "Player,Rating\nEd,30\nBo,74\nAda,60\nDi,50"
+  ratings = rate_table(forwards, project)
   expect ratings.players.map(rated => Int(rated.rating)) == [90, 74, 62, 50, 38]
   expect ratings.movers().map(rated => "{rated.player.name} {rated.change() else 0}")
     == ["Ed 60", "Di -12", "Ada 2"]
@@ -71,7 +63,7 @@ test "an override moves nobody else, and counts as a change from last year" {
 test "going from 99 to 100 doesn't turn the others' decimals into thousands" {
   (stat, best) = (each("Pass %", "Distance"), each("99", "100"))
   text = "Player,Pos,Min,{stat}\nAda,MF,900,71.429\nBo,MF,900,66.667\nCy,MF,900,{best}"
-  expect rate(text, Project()).players.map(rated => "{rated.player.name} {rated.rating}")
+  expect rate_table(text, Project()).players.map(rated => "{rated.player.name} {rated.rating}")
     == ["Cy 77", "Ada 68", "Bo 59"]
 }
 
@@ -116,14 +108,14 @@ test "improving any cell of a pasted table never lowers that player's rating" (
   by: Few,
 ) {
   project = drawn_project(recipe, first)
-  was = find(rate(table_of([row] + others), project), row.name.name).rating
+  was = rated_as(rate_table(table_of([row] + others), project), row.name.name).rating
   expect recipe.scale.has(was)
   for better in [
     Drawn { ..row, goals: row.goals.map(goals => min(goals + by, 30)) },
     Drawn { ..row, errors: max(row.errors - by, 0) },
     Drawn { ..row, passing: min(row.passing + by, 30) },
   ] {
-    expect find(rate(table_of([better] + others), project), row.name.name).rating >= was
+    expect rated_as(rate_table(table_of([better] + others), project), row.name.name).rating >= was
   }
 }
 
@@ -143,8 +135,9 @@ test "a total row beside club rows that record its statistics changes nobody's r
   total: Drawn,
 ) {
   rows = [Drawn { ..row, club: :ash }] + others
-  was = rate(table_of(rows), even_project())
-  has_goals = find(was, row.name.name).player.stints.counted.any(club => club.cells.has("goals"))
+  was = rate_table(table_of(rows), even_project())
+  has_goals =
+    rated_as(was, row.name.name).player.stints.counted.any(club => club.cells.has("goals"))
   added = Drawn {
     ..total,
     name: row.name,
@@ -152,12 +145,12 @@ test "a total row beside club rows that record its statistics changes nobody's r
     goals: if has_goals { total.goals } else { none },
   }
 
-  now = rate(table_of([added] + rows), even_project())
-  expect find(now, row.name.name).player.stints.counted.all(counted => counted.club != "total")
+  now = rate_table(table_of([added] + rows), even_project())
+  expect rated_as(now, row.name.name).player.stints.counted.all(counted => counted.club != "total")
 
   // It may show that a club row which looked like a sum or a copy is neither.
   club_rows = rows.count(other => other.name == row.name and other.club != :total)
-  had_doubts = find(was, row.name.name).player.stints.counted.size < club_rows
+  had_doubts = rated_as(was, row.name.name).player.stints.counted.size < club_rows
   if had_doubts and may_add_up(rows, row.name, total.matches) { return }
   expect now.players.map(rated => (rated.player.key, season_of(rated).grade))
     == was.players.map(rated => (rated.player.key, season_of(rated).grade))
@@ -189,9 +182,9 @@ test "a player is rated just as if the other positions weren't there" (players: 
   for post in Post.all {
     own = lines.filter(line => line.0 == post)
     if own.is_empty() { continue }
-    together = rate(header + lines.map(line => line.1).join(""), even_project())
-    for alone in rate(header + own.map(line => line.1).join(""), even_project()).players {
-      rated = find(together, alone.player.name)
+    together = rate_table(header + lines.map(line => line.1).join(""), even_project())
+    for alone in rate_table(header + own.map(line => line.1).join(""), even_project()).players {
+      rated = rated_as(together, alone.player.name)
       expect season_of(rated).grade == season_of(alone).grade
         and rated.player.position.name == post.position
     }
@@ -217,7 +210,7 @@ fn rate_dashed(
   is_rate: Bool,
   zero: fn(Dashed) -> Text,
 ) -> List<Text> {
-  var project = even_project(), sheets = List<Sheet>()
+  var project = even_project()
   project.recipe.senses[unicode.name_key(stat)] = Sense { is_rate }
   for is_later in [false, true] {
     var text = "Player,Club,Min,Tackles,{stat}\nEd,Ash,900,1,{eds[Int(is_later)]}"
@@ -232,10 +225,10 @@ fn rate_dashed(
       text.add("\n{row.name.name},{row.club.name},{row.matches * 90},1,{cell}")
     }
 
-    sheets.push(Sheet.read("Top", text))
+    project.save_table(none, "Top", text)
   }
 
-  Ratings.of(Roster.of(sheets), project, Map()).players
+  rate(project).players
     .map(rated => "{rated.player.name} {season_of(rated).grade.points} {rated.rating}")
 }
 

@@ -1,7 +1,7 @@
 // Overrides on drawn histories of tables that have IDs, where two players share a name and a year.
 import json
-import ../reading/roster { Roster }
-import ./project { Override, Project }
+import ../helpers { give_override, rate }
+import ./project { Project }
 import ./ratings { Rated, Ratings }
 
 table Person | year: Int | id: Int {
@@ -34,22 +34,10 @@ fn paste(edit project: Project, slot: Int, pasted: Pasted) {
   project.save_table(project.tables.first_where(table => table.title == "{slot}"), "{slot}", text)
 }
 
-fn rate(project: Project) -> Ratings {
-  Ratings.of(Roster.of(project.tables.map(table => table.read())), project, Map())
-}
-
 fn find(ratings: Ratings, person: Person, slot: Int) -> Rated? {
   ratings.players.first_where(rated => {
     stints = rated.player.stints
     (stints.counted + stints.set_aside).any(row => row.club == "{person.name} {slot}")
-  })
-}
-
-fn set_by_hand(edit project: Project, rated: Rated, rating: Int) {
-  project.set_override(rated.player.identity, Override {
-    name: rated.player.name,
-    rating,
-    reason: "",
   })
 }
 
@@ -84,7 +72,7 @@ test "whatever the years and ids, no override has two players, and the rest are 
         tables.swap_remove(slot)
       }
       :set(person, slot) => if find(rate(project), person, slot) is some(rated) {
-        set_by_hand(edit project, rated, at + 1)
+        give_override(edit project, rated.player, at + 1)
         years[at + 1] = rated.player.identity.year
         expect find(rate(project), person, slot)?.rating == at + 1
       }
@@ -142,7 +130,7 @@ test "where everyone has a year and an id, an override stays with the twin that 
         paste(edit project, 0, Pasted { people })
       }
       :set(person) => if find(rate(project), person, 0) is some(rated) {
-        set_by_hand(edit project, rated, at + 1)
+        give_override(edit project, rated.player, at + 1)
         is_sure = wishes.get(person)?.is_sure == true
           or people.any(other => other != person and other.year == person.year)
         if wisher(person, people, wishes) is some(replaced) { wishes.swap_remove(replaced) }
