@@ -1,6 +1,8 @@
 // A dash in a pasted table, which is 0 or not recorded, depending on the statistic.
-import test_tabs { BrowserTab, css, role }
-import ./helpers { listed, open_desk, open_player, paste_table, rate, show }
+import test_tabs { BrowserTab, css }
+import ./helpers {
+  listed, open_desk, open_player, open_tables, paste_table, rate, show, type_table,
+}
 import ./rules/project { Project }
 import ./rules/ratings { Ratings }
 import ./sample/sample
@@ -13,9 +15,7 @@ fn forwards(last_cell: Str) -> Text {
 
 // Pastes a table as "Top", and returns what its preview said.
 fn previewed(tab: BrowserTab, text: Str) -> Text {
-  tab.click("Paste a table")
-  tab.type(role(:field, "League"), "Top")
-  tab.type("Table", text)
+  type_table(tab, "Top", text)
   preview = tab.texts(css(".preview .alert")).join(" ")
   tab.click("Save")
   preview
@@ -101,9 +101,7 @@ fn low(di: Str, ed: Str) -> Text {
 }
 
 fn open_top() -> BrowserTab {
-  var project = Project()
-  project.save_table(none, "Top", forwards("2").replace("2700,1\n", "2700,8\n"))
-  open_desk(project)
+  open_tables([("Top", forwards("2").replace("2700,1\n", "2700,8\n"))])
 }
 
 test "a league's first goal lifts its scorer above where a column of dashes had him" {

@@ -177,11 +177,52 @@ pub fn open_player(tab: BrowserTab, name: Str) { tab.click(css(".players .name",
 
 pub fn show(tab: BrowserTab, screen: Str) { tab.click(role(:tab, screen)) }
 
-pub fn paste_table(tab: BrowserTab, league: Str, text: Str) {
+// Goes to the Ratings screen, and reads its table.
+pub fn ratings_listed(tab: BrowserTab) -> Text {
+  show(tab, "Ratings")
+  listed(tab)
+}
+
+// What the Ratings screen says is waiting, up to the comma.
+pub fn waiting(tab: BrowserTab) -> Text { tab.texts(css(".waiting")).join("").cut(',').0 }
+
+// Fills in the dialog for a new table, and leaves it open.
+pub fn type_table(tab: BrowserTab, league: Str, text: Str) {
   tab.click("Paste a table")
   tab.type(role(:field, "League"), league)
   tab.type("Table", text)
+}
+
+pub fn paste_table(tab: BrowserTab, league: Str, text: Str) {
+  type_table(tab, league, text)
   tab.click("Save")
+}
+
+// Edits a table's text or its League, and goes back to the ratings.
+pub fn correct(tab: BrowserTab, title: Str, text: Str, field: Str = "Table") {
+  show(tab, "Tables")
+  tab.click("Edit {title}")
+  tab.type(role(:field, field), text)
+  tab.click("Save")
+  show(tab, "Ratings")
+}
+
+pub fn open_last_year(tab: BrowserTab) {
+  show(tab, "Tables")
+  tab.click("Edit last year's ratings")
+}
+
+pub fn paste_last_year(tab: BrowserTab, text: Str) {
+  open_last_year(tab)
+  tab.type("Table", text)
+  tab.click("Save")
+  show(tab, "Ratings")
+}
+
+// Types the scale's "Lowest" or "Highest" rating.
+pub fn set_end(tab: BrowserTab, end: Str, typed: Str) {
+  tab.type("{end} rating", typed)
+  tab.press("enter")
 }
 
 // Overrides a rating from the player's sheet, and closes that.
@@ -197,6 +238,11 @@ pub fn set_by_hand(tab: BrowserTab, name: Str, rating: Str, reason: Str = "") {
 pub fn choose(tab: BrowserTab, choice: Str) {
   tab.click("Project")
   tab.click(css("[role=menuitem] b", text: choice))
+}
+
+pub fn start_next_season(tab: BrowserTab) {
+  choose(tab, "Start next season")
+  tab.click("Start")
 }
 
 pub fn export(tab: BrowserTab, choice: Str) -> Text {
@@ -233,23 +279,6 @@ pub fn held_and_listed(tab: BrowserTab) -> Text {
   note = tab.texts(css(".held-note")).join("")
   show(tab, "Ratings")
   Text("{note} {listed(tab)}".trim())
-}
-
-// Edits the table called "Top", and goes back to the ratings.
-pub fn edit_top(tab: BrowserTab, text: Str) {
-  show(tab, "Tables")
-  tab.click("Edit Top")
-  tab.type("Table", text)
-  tab.click("Save")
-  show(tab, "Ratings")
-}
-
-pub fn paste_last_year(tab: BrowserTab, text: Str) {
-  show(tab, "Tables")
-  tab.click("Edit last year's ratings")
-  tab.type("Table", text)
-  tab.click("Save")
-  show(tab, "Ratings")
 }
 
 // The players' minutes, in the order of the table of ratings.

@@ -3,9 +3,9 @@ import csv
 import json
 import test_tabs { BrowserTab, css, open_tab }
 import ./helpers {
-  choose, edit_top, export, exported_rows, number, open_saved, open_player, set_limit,
-  four_forwards, limit_label, limited_season, held_and_listed, open_desk, paste_table, set_by_hand,
-  show, switch_leaning,
+  correct, export, exported_rows, four_forwards, held_and_listed, limit_label, limited_season,
+  number, open_desk, open_player, open_saved, paste_table, set_by_hand, set_limit, show,
+  start_next_season, switch_leaning,
 }
 import ./rules/curve { Scale }
 import ./rules/project { Project }
@@ -25,7 +25,7 @@ test "a held player follows his figures, up to the limit" {
   set_time_limit(120s)
   tab = open_desk(limited_season())
   expect held_and_listed(tab) == "2 players are held. Cy 83, Ada 75, Bo 65, Di 58"
-  edit_top(tab, four_forwards.replace("2700,18", "2700,1"))
+  correct(tab, "Top", four_forwards.replace("2700,18", "2700,1"))
 
   // Equal ratings are listed by season rating, and Bo's is now 78 to Ada's 58.
   expect held_and_listed(tab) == "3 players are held. Cy 83, Di 71, Bo 65, Ada 65"
@@ -95,8 +95,7 @@ test "the report gives the limit and who's held, and says nothing of one that's 
 test "the limit outlasts Start next season, which records the held ratings" {
   set_time_limit(120s)
   tab = open_desk(limited_season())
-  choose(tab, "Start next season")
-  tab.click("Start")
+  start_next_season(tab)
   show(tab, "Changes")
   expect tab.value(limit_label) == "5"
   paste_table(tab, "Top", four_forwards)

@@ -2,8 +2,8 @@
 import csv
 import test_tabs { BrowserTab, css, role }
 import ./helpers {
-  choose, edit_top, export, leaning_season, listed, open_desk, open_player, override_cells,
-  paste_table, set_by_hand, show, switch_leaning,
+  correct, export, leaning_season, listed, open_desk, open_player, override_cells, paste_table,
+  set_by_hand, show, start_next_season, switch_leaning, waiting,
 }
 import ./rules/project { Project }
 
@@ -17,8 +17,6 @@ fn counts(tab: BrowserTab) -> Text {
   show(tab, "Ratings")
   found
 }
-
-fn waiting(tab: BrowserTab) -> Text { tab.texts(css(".waiting")).join("").cut(',').0 }
 
 test "someone who did not play is listed with last year's rating, while the step is on" {
   tab = open_desk(leaning_season())
@@ -96,7 +94,7 @@ test "a namesake is kept only while their years differ, and shares no override" 
   expect listed(tab) == "Danilo 90, Danilo (1991) 80"
   show(tab, "Overrides")
   tab.click("Remove the override for Danilo")
-  edit_top(tab, top.replace("2001", ""))
+  correct(tab, "Top", top.replace("2001", ""))
   expect listed(tab) == "Danilo 68" and tab.texts(css(".players .change")) == ["new"]
   expect tab.texts(css(".kept-note")) == ["No players are kept from last year."]
 }
@@ -104,8 +102,7 @@ test "a namesake is kept only while their years differ, and shares no override" 
 test "next season has a kept player's rating if he returns, and doesn't keep him again" {
   set_time_limit(120s)
   tab = open_desk(leaning_season())
-  choose(tab, "Start next season")
-  tab.click("Start")
+  start_next_season(tab)
   expect tab.is_checked(role(:switch, "Lean on last year"))
   expect tab.is_visible("There's nobody to rate yet")
   top = "Player,Pos,Club,Min,Goals\nAda,FW,Ash,2700,3\nBo,FW,Ash,900,9"
@@ -114,6 +111,6 @@ test "next season has a kept player's rating if he returns, and doesn't keep him
   expect rows[1..].map(row => "{row[0]} {row[1]} {row[4]} {row[5]}")
     == ["Cy FW 0 86", "Bo FW 900 69", "Ada FW 2700 66", "Di FW 0 58"]
   expect counts(tab) == "Up 1 Down 1 Unchanged 2 New 0 Gone 1"
-  edit_top(tab, "{top}\nEve,FW,Ash,900,4")
+  correct(tab, "Top", "{top}\nEve,FW,Ash,900,4")
   expect listed(tab) == "Cy 86, Eve 75, Bo 70, Ada 63, Di 58"
 }

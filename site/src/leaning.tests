@@ -2,7 +2,7 @@
 import csv
 import test_tabs { css, open_tab, role }
 import ./helpers {
-  edit_top, export, exported_rows, number, four_forwards, leaning_season, listed, open_desk,
+  correct, export, exported_rows, four_forwards, leaning_season, listed, number, open_desk,
   open_player, open_saved, paste_last_year, paste_table, saved_without_leaning, switch_leaning,
 }
 import ./rules/project { Project }
@@ -33,9 +33,9 @@ test "a season total adds no minutes to lean against" {
     "Ada,FW,Ash,2700,18",
     "Ada,FW,Ash,1800,12\nAda,FW,Elm,900,6\nAda,FW,TOT,2700,18",
   )
-  edit_top(tab, moved)
+  correct(tab, "Top", moved)
   expect listed(tab) == "Cy 86, Eve 81, Ada 76, Bo 63, Di 58"
-  edit_top(tab, moved.replace("90,0", "90,2"))
+  correct(tab, "Top", moved.replace("90,0", "90,2"))
   expect listed(tab) == "Cy 87, Eve 81, Ada 71, Bo 63, Di 58"
 }
 

@@ -1,15 +1,13 @@
 // A line whose minutes aren't known.
-import test_tabs { BrowserTab, css, role }
-import ./helpers { listed, open_desk, show, the_four }
+import test_tabs { BrowserTab, css }
+import ./helpers { listed, open_desk, show, the_four, type_table }
 import ./rules/project { Project }
 
 with test_tabs
 
 // Pastes a table as "Top", and returns its notes, which the Tables screen has to give too.
 fn noted(tab: BrowserTab, text: Str) -> List<Text> {
-  tab.click("Paste a table")
-  tab.type(role(:field, "League"), "Top")
-  tab.type("Table", text)
+  type_table(tab, "Top", text)
   notes = tab.texts(css(".preview .notes li"))
   tab.click("Save")
   show(tab, "Tables")

@@ -2,7 +2,8 @@
 import csv
 import test_tabs { BrowserTab, css, wait }
 import ./helpers {
-  choose, export, listed, open_desk, open_player, override_cells, paste_table, set_by_hand, show,
+  choose, export, listed, open_desk, open_player, open_saved, override_cells, paste_table,
+  set_by_hand, show, start_next_season, waiting,
 }
 import ./rules/project { Project }
 
@@ -17,9 +18,6 @@ fn remove_table(tab: BrowserTab, title: Str) {
   tab.click("Remove {title}")
   show(tab, "Ratings")
 }
-
-// What the Ratings screen says is waiting, up to the comma.
-fn waiting(tab: BrowserTab) -> Text { tab.texts(css(".waiting")).join("").cut(',').0 }
 
 test "an override stays with its player when a namesake comes, and waits when he goes" {
   set_time_limit(120s)
@@ -52,8 +50,7 @@ test "an override stays when a namesake goes, and next season, in a table with n
   set_by_hand(tab, "Danilo (1991)", "88")
   remove_table(tab, "Low")
   expect listed(tab) == "Danilo 88, Bo 74"
-  choose(tab, "Start next season")
-  tab.click("Start")
+  start_next_season(tab)
   expect waiting(tab) == "1 override is waiting"
 
   // The three toasts so far would cover Save, since the test's clock has stood still.
@@ -72,16 +69,9 @@ const first_version = [
   `"overrides":{"danilo":{"name":"Danilo","rating":88,"reason":""}}}`,
 ].join("")
 
-fn open_first_version() -> BrowserTab {
-  tab = open_desk()
-  tab.store(:local, "project", first_version)
-  tab.reload()
-  tab
-}
-
 test "an override that was saved with no year goes by the name as shown" {
   set_time_limit(120s)
-  tab = open_first_version()
+  tab = open_saved(first_version)
   expect listed(tab) == "Danilo 88, Bo 74"
   paste_table(tab, "Low", low)
   expect listed(tab) == "Bo 74, Danilo (2001) 68, Danilo (1991) 62"
@@ -95,7 +85,7 @@ test "an override that was saved with no year goes by the name as shown" {
 
 test "an override with no year waits behind one with a year, and going back removes both" {
   set_time_limit(120s)
-  tab = open_first_version()
+  tab = open_saved(first_version)
   paste_table(tab, "Low", low)
   set_by_hand(tab, "Danilo (1991)", "90")
   set_by_hand(tab, "Danilo (2001)", "50")
@@ -135,8 +125,7 @@ test "last year's rating stays with its player when a namesake comes, or takes h
   tab = open_desk(Project())
   paste_table(tab, "Top", top)
   set_by_hand(tab, "Danilo", "88")
-  choose(tab, "Start next season")
-  tab.click("Start")
+  start_next_season(tab)
   paste_table(tab, "Low", low)
   expect listed(tab) == "Danilo 68" and tab.texts(css(".players .change")) == ["new"]
   paste_table(tab, "Top", top)

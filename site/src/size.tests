@@ -1,7 +1,7 @@
 // The page at the size of a real game's database.
 import csv
 import test_tabs { css }
-import ./helpers { export, open_desk, show }
+import ./helpers { exported_rows, number, open_desk, open_tables, show }
 import ./rules/project { Project }
 
 with test_tabs
@@ -42,7 +42,7 @@ test "a thousand players who didn't play are all exported, and all cleared at on
     "Player,Rating\n" + List.filled_by(1200, i => "Player {i},{1 + i % 99}").join("\n")
   project.recipe.leans = true
   tab = open_desk(project)
-  rows = csv.rows(export(tab, "Ratings spreadsheet"), ',')[1..].list()
+  rows = exported_rows(tab)
   expect rows.size == 1200 and rows.count(row => row[11] == "" and row[5] == row[7]) == 1000
   show(tab, "Changes")
   tab.click("Keep none")
@@ -56,7 +56,7 @@ test "a limit of 0 leaves each of a thousand players at last year's rating" {
     "Player,Rating\n" + List.filled_by(1000, i => "Player {i},{1 + i % 99}").join("\n")
   project.recipe.move_limit = 0
   tab = open_desk(project)
-  rows = helpers.exported_rows(tab)
+  rows = exported_rows(tab)
   expect rows.size == 1000 and rows.all(row => row[5] == row[7])
   show(tab, "Changes")
   expect tab.is_visible("{rows.count(row => row[11] != row[7])} players are held.")
@@ -77,9 +77,9 @@ test "five thousand rows of namesakes go to their players, and the totals are le
     tackles.add("\n{name},Ash {born},600,{i % 11}\n{name},Gesamt,{600 + born},{i % 13}")
   }
 
-  tab = helpers.open_tables([("Top", goals), ("Top", tackles)])
+  tab = open_tables([("Top", goals), ("Top", tackles)])
   expect tab.has_text(css(".in-doubt"), "125 players are in doubt.")
-  rows = helpers.exported_rows(tab)
+  rows = exported_rows(tab)
   expect rows.size == 1250
-  expect rows.all(row => helpers.number(row[4]) == 600 + helpers.number(row[10]))
+  expect rows.all(row => number(row[4]) == 600 + number(row[10]))
 }

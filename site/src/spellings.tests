@@ -3,8 +3,8 @@ import json
 import test_tabs { css }
 import ./explaining/spreadsheets
 import ./helpers {
-  choose, give_override, listed, open_desk, open_saved, override_cells, override_named, paste_table,
-  rate, season_of, set_by_hand,
+  give_override, listed, open_desk, open_saved, override_cells, override_named, paste_table, rate,
+  season_of, set_by_hand, start_next_season,
 }
 import ./rules/project { Project }
 import ./rules/ratings { Rated }
@@ -71,8 +71,7 @@ test "an override set on a year goes to next season's date" with test_tabs {
   set_time_limit(120s)
   tab = open_desk(repasted(Project(), [top]))
   set_by_hand(tab, "Ada Roe", "90")
-  choose(tab, "Start next season")
-  tab.click("Start")
+  start_next_season(tab)
   expect tab.is_visible(css(".waiting"))
   paste_table(tab, "Low", low)
   expect listed(tab) == "Ada Roe 90" and not tab.is_visible(css(".waiting"))

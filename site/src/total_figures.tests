@@ -1,6 +1,6 @@
 // A statistic that only a player's total has.
 import test_tabs { BrowserTab, css, role }
-import ./helpers { export, listed, open_desk, open_player, rate, rated_as, season_of }
+import ./helpers { export, listed, open_player, open_tables, rate, rated_as, season_of }
 import ./rules/project { Project }
 import ./rules/steps { Sense, one }
 
@@ -19,13 +19,6 @@ const tackles = """
   Cy,DF,Elm,2700,30
   """
 
-fn open_tables(first: Str, second: Str) -> BrowserTab {
-  var project = Project()
-  project.save_table(none, "Top", first)
-  project.save_table(none, "Top", second)
-  open_desk(project)
-}
-
 // Each statistic in Ada's workings, with her season's figure and that per 90 minutes.
 fn workings(tab: BrowserTab) -> List<Text> {
   open_player(tab, "Ada")
@@ -34,7 +27,7 @@ fn workings(tab: BrowserTab) -> List<Text> {
 
 test "a transferred player is rated on the tackles that only her total has" with test_tabs {
   set_time_limit(120s)
-  tab = open_tables(goals, tackles.replace("2 Clubs", each("2 Clubs", "Elm")))
+  tab = open_tables([("Top", goals), ("Top", tackles.replace("2 Clubs", each("2 Clubs", "Elm")))])
   expect listed(tab) == "Ada 77, Bo 68, Cy 59"
   expect tab.texts(css(".players .minutes")) == ["2,700", "2,700", "2,700"]
   expect workings(tab) == ["Goals|3|0.100", "Tackles (from a total)|90|3"]
@@ -47,7 +40,10 @@ test "a transferred player is rated on the tackles that only her total has" with
 }
 
 test "once a club row has tackles, she's rated on none of her total's" with test_tabs {
-  tab = open_tables(goals.replace("Goals", "Goals,Tackles").replace("900,1", "900,1,5"), tackles)
+  tab = open_tables([
+    ("Top", goals.replace("Goals", "Goals,Tackles").replace("900,1", "900,1,5")),
+    ("Top", tackles),
+  ])
   expect listed(tab) == "Bo 77, Cy 68, Ada 59"
   expect workings(tab) == ["Goals|3|0.100", "Tackles|5|0.500"]
 }
@@ -55,10 +51,7 @@ test "once a club row has tackles, she's rated on none of her total's" with test
 test "a league that only has a total gets a slider, if that total supplies a figure"
     with test_tabs {
   (stat, leagues) = each(("Tackles", ["Top", "All"].list()), ("Goals", ["Top"].list()))
-  var project = Project()
-  project.save_table(none, "Top", goals)
-  project.save_table(none, "All", "Player,Club,Min,{stat}\nAda,TOT,2700,90")
-  tab = open_desk(project)
+  tab = open_tables([("Top", goals), ("All", "Player,Club,Min,{stat}\nAda,TOT,2700,90")])
   expect ["Top", "All"].filter(league => tab.is_visible(role(:field, league))) == leagues
 }
 

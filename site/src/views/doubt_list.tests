@@ -1,5 +1,5 @@
-import test_tabs { BrowserTab, css, open_tab, role }
-import ../helpers { export, listed, minutes_listed, open_tables, show }
+import test_tabs { BrowserTab, css, open_tab }
+import ../helpers { correct, export, listed, minutes_listed, open_tables, paste_table, show }
 
 with test_tabs
 
@@ -27,14 +27,6 @@ fn counted(tab: BrowserTab) -> Text {
   note
 }
 
-fn correct(tab: BrowserTab, title: Str, field: Str, text: Str) {
-  show(tab, "Tables")
-  tab.click("Edit {title}")
-  tab.type(role(:field, field), text)
-  tab.click("Save")
-  show(tab, "Ratings")
-}
-
 test "a table that's pasted under two leagues puts its players in doubt" {
   set_time_limit(120s)
   tab = open_tables([("Top", forwards), ("Top defence", forwards)])
@@ -45,7 +37,7 @@ test "a table that's pasted under two leagues puts its players in doubt" {
   })
 
   expect counted(tab) == "3 players are in doubt."
-  correct(tab, "Top defence", "League", "Top")
+  correct(tab, "Top defence", "Top", field: "League")
   expect doubted(tab).is_empty() and counted(tab) == ""
 }
 
@@ -59,7 +51,7 @@ test "TOT beside another club is in doubt, until it's spelled out" {
   expect line.starts_with(
     "Ada|“TOT 900” in Top is set aside as a total, but isn't the sum of his club rows.|If it's a club, spell out"
   )
-  correct(tab, "Top", "Table", text.replace("TOT", "Tottenham"))
+  correct(tab, "Top", text.replace("TOT", "Tottenham"))
   expect tab.texts(css(".players .minutes")) == ["2,100"] and doubted(tab).is_empty()
 }
 
@@ -73,9 +65,9 @@ test "a keeper and a striker of one name are in doubt, until they have years" {
   expect line.starts_with(
     "Danilo|He's counted as GK in Top and as FW in Low, and a row has no Born.|Give both rows a Born year"
   )
-  correct(tab, "Top", "Table", "{keeper},1991")
+  correct(tab, "Top", "{keeper},1991")
   for (year, players) in [(2001, "Danilo (1991) 68, Danilo (2001) 68"), (1991, "Danilo 68")] {
-    correct(tab, "Low", "Table", "{striker},{year}")
+    correct(tab, "Low", "{striker},{year}")
     expect listed(tab) == players and doubted(tab).is_empty()
   }
 }
@@ -88,7 +80,7 @@ test "a table of fractions is in doubt beside one of percentages" {
   expect doubted(tab) == [
     "Low|Its figures for Pass % are all 1 or less, but “Top” has one above 1.|If they're fractions, write them as percentages, such as 90 for 0.9.",
   ]
-  correct(tab, "Low", "Table", low.replace("0.9", "90"))
+  correct(tab, "Low", low.replace("0.9", "90"))
   expect doubted(tab).is_empty() and counted(tab) == ""
 }
 
@@ -172,7 +164,7 @@ test "namesakes' rows go by their clubs, and one that's at neither's is a player
   ])
   expect listed(tab) == "Bo (2001) 77, Bo (1998) 68, Cy 59"
   expect minutes_listed(tab) == "900 2,700 2,700" and counted(tab) == ""
-  helpers.paste_table(tab, "Low", "{header}\nBo,FW,Oak,900,2")
+  paste_table(tab, "Low", "{header}\nBo,FW,Oak,900,2")
   expect listed(tab) == "Bo (2001) 77, Bo 68, Bo (1998) 68, Cy 59"
   expect minutes_listed(tab) == "900 900 2,700 2,700" and counted(tab) == "1 player is in doubt."
   expect doubted(tab) == [

@@ -1,6 +1,6 @@
 import csv
 import test_tabs { css }
-import ../helpers { export, open_desk, paste_table, set_by_hand, show }
+import ../helpers { export, open_desk, open_last_year, paste_table, set_by_hand, show }
 
 with test_tabs
 
@@ -80,8 +80,7 @@ test "a name can't run as a script or a formula, and the export reads back as la
   expect not export(tab, "Report").contains("<script")
   sheet = export(tab, "Ratings spreadsheet")
   expect sheet.contains("'=1+1")
-  show(tab, "Tables")
-  tab.click("Edit last year's ratings")
+  open_last_year(tab)
   tab.type("Table", "")
   tab.paste("Table", sheet)
   tab.click("Save")

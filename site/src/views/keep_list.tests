@@ -1,18 +1,15 @@
 import test_tabs { BrowserTab, css, open_tab }
 import ../helpers {
-  choose, edit_top, four_forwards, leaning_season, listed, open_desk, paste_last_year, paste_table,
-  show, switch_leaning,
+  correct, four_forwards, leaning_season, open_desk, open_player, paste_last_year, paste_table,
+  ratings_listed, show, start_next_season, switch_leaning,
 }
 
 with test_tabs
 
-fn gone(tab: BrowserTab) -> Text { tab.texts(css(".stats dd"))[4] }
-
-fn ratings(tab: BrowserTab) -> Text {
-  show(tab, "Ratings")
-  found = listed(tab)
+// Goes to the Changes screen, and reads how many are gone.
+fn gone(tab: BrowserTab) -> Text {
   show(tab, "Changes")
-  found
+  tab.texts(css(".stats dd"))[4]
 }
 
 fn with_two_absent() -> BrowserTab {
@@ -30,17 +27,17 @@ test "someone whose box is cleared is gone, until he's in a table" {
   expect tab.is_checked("Keep Eve") and gone(tab) == "0"
   tab.click("Keep Eve")
   for _ in 0..2 {
-    expect ratings(tab) == "Cy 86, Ada 76, Bo 63, Di 58"
-    expect not tab.is_checked("Keep Eve") and gone(tab) == "1"
+    expect ratings_listed(tab) == "Cy 86, Ada 76, Bo 63, Di 58"
+    expect gone(tab) == "1" and not tab.is_checked("Keep Eve")
     tab.reload()
   }
 
-  edit_top(tab, "{four_forwards}\nEve,FW,Elm,0,0")
-  helpers.open_player(tab, "Eve")
+  correct(tab, "Top", "{four_forwards}\nEve,FW,Elm,0,0")
+  open_player(tab, "Eve")
   expect tab.texts(css(".shares td")).join("|") == "Season rating|73|0|0%|Last year|81|900|100%"
   tab.click("Close")
-  expect ratings(tab) == "Cy 86, Eve 81, Ada 77, Bo 62, Di 57"
-  expect tab.count(css(".absent")) == 0 and gone(tab) == "0"
+  expect ratings_listed(tab) == "Cy 86, Eve 81, Ada 77, Bo 62, Di 57"
+  expect gone(tab) == "0" and tab.count(css(".absent")) == 0
 }
 
 test "all the boxes are cleared or ticked at once, which is one step to undo" {
@@ -50,7 +47,8 @@ test "all the boxes are cleared or ticked at once, which is one step to undo" {
   tab.click("Keep none")
   expect gone(tab) == "2"
   tab.click("Keep Fay")
-  expect ratings(tab) == "Fay 90, Ada 76, Cy 71, Bo 65, Di 58"
+  expect ratings_listed(tab) == "Fay 90, Ada 76, Cy 71, Bo 65, Di 58"
+  show(tab, "Changes")
   tab.click("Keep all")
   expect gone(tab) == "0" and tab.is_checked("Keep Eve")
   for count in ["1", "2", "0"] {
@@ -76,14 +74,12 @@ test "the boxes outlast a correction to the list, and start afresh with a new se
   tab = with_two_absent()
   tab.click("Keep none")
   paste_last_year(tab, "Player,Rating\nFay,90\nAda,71\nEve,81")
-  show(tab, "Changes")
   expect gone(tab) == "2"
   if each(true, false) {
     paste_last_year(tab, "Player,Rating\nEve,75")
   } else {
-    edit_top(tab, "{four_forwards}\nEve,FW,Elm,90,0")
-    choose(tab, "Start next season")
-    tab.click("Start")
+    correct(tab, "Top", "{four_forwards}\nEve,FW,Elm,90,0")
+    start_next_season(tab)
     paste_table(tab, "Top", four_forwards)
   }
 

@@ -1,6 +1,6 @@
 import test_tabs { css, role }
 import ../helpers {
-  called, listed, open_desk, open_player, override_cells, set_by_hand, show, small_season,
+  called, listed, open_desk, open_player, override_cells, set_by_hand, set_end, show, small_season,
   usual_list,
 }
 
@@ -52,8 +52,7 @@ test "a half-typed override isn't saved, or carried to the next player" {
 test "a smaller scale holds an override at its end, and says so" {
   tab = open_desk()
   set_by_hand(tab, "Ed", "90")
-  tab.type("Highest rating", "20")
-  tab.press("enter")
+  set_end(tab, "Highest", "20")
   expect listed(tab) == "Ed 20, Bo 15, Ada 12, Cy 10, Gus 10, Di 8"
   expect override_cells(tab) == "Ed|Held at 20 by the scale|5|90"
 }

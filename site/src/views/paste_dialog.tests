@@ -1,5 +1,7 @@
 import test_tabs { BrowserTab, css, open_tab, role }
-import ../helpers { listed, open_desk, paste_table, show, usual_list }
+import ../helpers {
+  correct, listed, open_desk, paste_table, show, small_season, type_table, usual_list,
+}
 import ../rules/project { Project }
 import ../rules/steps { Sense }
 import ../sample/sample
@@ -46,7 +48,7 @@ test "the keyboard can leave the table's field without losing what was pasted" {
 
 test "pasting a table twice counts it once" {
   tab = open_desk()
-  paste_table(tab, "Top", helpers.small_season().tables[0].text)
+  paste_table(tab, "Top", small_season().tables[0].text)
   expect listed(tab) == usual_list
   expect tab.texts(css(".players .minutes")) == ["900", "2,700", "90", "2,700", "2,700", "2,700"]
 }
@@ -78,20 +80,10 @@ fn forwards(cells: [Str]) -> Text {
   "Player;Min;Shots\nAda;900;{cells[0]}\nBo;900;{cells[1]}\nCy;900;{cells[2]}"
 }
 
-fn correct(tab: BrowserTab, text: Str) {
-  show(tab, "Tables")
-  tab.click("Edit Top")
-  tab.type("Table", text)
-  tab.click("Save")
-  show(tab, "Ratings")
-}
-
 test "the designer can say that 1.234 is over a thousand, and that's kept" {
   set_time_limit(120s)
   tab = open_desk(Project())
-  tab.click("Paste a table")
-  tab.type(role(:field, "League"), "Top")
-  tab.type("Table", forwards(["999", "980", "500"]))
+  type_table(tab, "Top", forwards(["999", "980", "500"]))
   expect not tab.is_visible(css(".mark-choice"))
   tab.type("Table", forwards(["1.234", "980", "500"]))
   expect tab.has_text(css(".mark-choice"), "“1.234”")
@@ -101,7 +93,7 @@ test "the designer can say that 1.234 is over a thousand, and that's kept" {
   tab.click("Save")
   tab.reload()
   expect listed(tab) == "Ada 77, Bo 68, Cy 59"
-  correct(tab, forwards(["1.234", "980", "1.300"]))
+  correct(tab, "Top", forwards(["1.234", "980", "1.300"]))
   expect listed(tab) == "Cy 77, Ada 68, Bo 59"
 }
 
@@ -115,7 +107,7 @@ test "improving the one cell that showed the mark doesn't change how the others 
   tab = open_desk(project)
   if not is_old { paste_table(tab, "Top", text) }
   expect listed(tab) == "Cy 77, Ada 68, Bo 59"
-  correct(tab, forwards(["1,250", "1,125", "2"]))
+  correct(tab, "Top", forwards(["1,250", "1,125", "2"]))
   expect listed(tab) == "Cy 77, Ada 68, Bo 59"
 }
 
@@ -123,7 +115,7 @@ test "a table of whole numbers has no mark to keep, so its replacement's is gues
   set_time_limit(120s)
   tab = open_desk(Project())
   paste_table(tab, "Top", forwards(["1", "2", "3"]))
-  correct(tab, forwards(["1,250", "1,125", "1,3"]))
+  correct(tab, "Top", forwards(["1,250", "1,125", "1,3"]))
   expect listed(tab) == "Cy 77, Ada 68, Bo 59"
 }
 

@@ -1,13 +1,14 @@
 import test_tabs { css, open_tab }
-import ../helpers { choose, listed, open_desk, paste_table, set_by_hand, usual_list }
+import ../helpers {
+  choose, listed, open_desk, paste_table, set_by_hand, start_next_season, usual_list,
+}
 
 with test_tabs
 
 test "next season keeps the overrides and the steps, and compares with this one" {
   tab = open_desk()
   set_by_hand(tab, "Ed", "90")
-  choose(tab, "Start next season")
-  tab.click("Start")
+  start_next_season(tab)
   expect tab.is_visible("There's nobody to rate yet")
   paste_table(tab, "Low", "Player,Min,Goals\nBo,900,1\nEd,900,2\nDi,900,3")
   expect listed(tab) == "Ed 90, Di 70, Bo 30" and tab.value("Low") == "50"

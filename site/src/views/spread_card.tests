@@ -1,12 +1,7 @@
-import test_tabs { BrowserTab, css, role }
-import ../helpers { listed, open_desk, usual_list }
+import test_tabs { css }
+import ../helpers { listed, open_desk, set_end, usual_list }
 
 with test_tabs
-
-fn set_end(tab: BrowserTab, end: Str, typed: Str) {
-  tab.type("{end} rating", typed)
-  tab.press("enter")
-}
 
 test "the chart has a bar for each range of ratings, as tall as its count" {
   tab = open_desk()

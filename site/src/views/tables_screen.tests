@@ -1,12 +1,10 @@
-import test_tabs { BrowserTab, css, role }
-import ../helpers { listed, open_desk, paste_table, set_by_hand, show, usual_list }
+import test_tabs { css, role }
+import ../helpers {
+  listed, open_desk, open_last_year, open_tables, paste_table, ratings_listed, set_by_hand, show,
+  the_four, usual_list,
+}
 
 with test_tabs
-
-fn ratings(tab: BrowserTab) -> Text {
-  show(tab, "Ratings")
-  listed(tab)
-}
 
 test "the cards count each table's rows, and a transfer shows what was counted" {
   tab = open_desk()
@@ -36,14 +34,14 @@ test "a corrected table is rated again, and a renamed league keeps its strength"
   tab.type("Table", tab.value("Table").replace("2700,24", "2700,48"))
   tab.click("Save")
   expect tab.value("Lower") == "50" and tab.count(css(".card")) == 3
-  expect ratings(tab) == "Di 74, Bo 62, Cy 50, Gus 50, Ada 38, Ed 26"
+  expect ratings_listed(tab) == "Di 74, Bo 62, Cy 50, Gus 50, Ada 38, Ed 26"
 }
 
 test "a table that's moved into a league takes that league's strength, and into a new one its own" {
   set_time_limit(120s)
   header = "Player,Club,Min,Goals"
-  tab = helpers.open_tables([
-    ("Top", helpers.the_four),
+  tab = open_tables([
+    ("Top", the_four),
     ("Low", "{header}\nEd,Oak,2700,20\nFay,Oak,1800,8"),
     ("Second", "{header}\nGus,Yew,900,2"),
   ])
@@ -55,7 +53,7 @@ test "a table that's moved into a league takes that league's strength, and into 
   tab.type("League", league)
   tab.click("Save")
   for _ in 0..2 {
-    expect ratings(tab) == "Ada 81, Ed 75, {middle}, Fay 65, Gus 61, Di 55"
+    expect ratings_listed(tab) == "Ada 81, Ed 75, {middle}, Fay 65, Gus 61, Di 55"
     expect tab.value(role(:field, league)) == strength and tab.value(role(:field, "Top")) == "100"
     tab.reload()
   }
@@ -67,7 +65,7 @@ test "an override waits while its player's table is gone" {
   show(tab, "Tables")
   tab.click("Remove Low")
   tab.click("Remove Top")
-  expect ratings(tab) == "" and tab.is_visible("There's nobody to rate yet")
+  expect ratings_listed(tab) == "" and tab.is_visible("There's nobody to rate yet")
   paste_table(tab, "New", "Player,Min,Goals\nDI,90,0")
   expect listed(tab) == "DI 99"
 }
@@ -78,12 +76,12 @@ test "last year's ratings can be replaced or cleared, but not with nonsense" {
     ("Name;OVR\nbo;70", "+4 new new new new new"),
     ("", "new new new new new new"),
   ] {
-    show(tab, "Tables")
-    tab.click("Edit last year's ratings")
+    open_last_year(tab)
     tab.type("Table", "Player,Goals\nBo,3")
     expect tab.is_disabled("Save")
     tab.type("Table", text)
     tab.click("Save")
-    expect ratings(tab) == usual_list and tab.texts(css(".players .change")).join(" ") == changes
+    expect ratings_listed(tab) == usual_list
+      and tab.texts(css(".players .change")).join(" ") == changes
   }
 }
