@@ -56,6 +56,10 @@ pub const four_forwards = """
   Di,FW,Elm,1800,2
   """
 
+pub const danilo_and_bo = "Player,Born,Pos,Club,Min,Goals\nDanilo,1991,DF,Ash,2700,1\nBo,1995,DF,Ash,2700,3"
+
+pub const younger_danilo = "Player,Born,Pos,Club,Min,Goals\nDanilo,2001,FW,Oak,900,2"
+
 // The season ratings are Ada 78, Cy 71, Bo 65 and Di 58. Di is new, and Eve didn't play.
 pub fn leaning_season() -> Project {
   var project = Project()
@@ -283,3 +287,24 @@ pub fn held_and_listed(tab: BrowserTab) -> Text {
 
 // The players' minutes, in the order of the table of ratings.
 pub fn minutes_listed(tab: BrowserTab) -> Text { tab.texts(css(".players .minutes")).join(" ") }
+
+// The lines of the Tables screen's list of doubts.
+pub fn doubted(tab: BrowserTab) -> List<Text> {
+  show(tab, "Tables")
+  lines = tab.texts(css(".doubts td")).chunks(3).map(cells => cells.join("|"))
+  show(tab, "Ratings")
+  lines
+}
+
+// What the Ratings screen says is in doubt, which the report has to say too.
+pub fn doubt_count(tab: BrowserTab) -> Text {
+  note = tab.texts(css(".in-doubt")).join("").replace(" See the Tables screen.", "")
+  report = export(tab, "Report")
+  expect if note.is_empty() {
+    not report.contains("in doubt")
+  } else {
+    report.contains("<b>{note}</b>")
+  }
+
+  note
+}

@@ -1,134 +1,86 @@
-// Overrides among players who share a name.
-import csv
-import test_tabs { BrowserTab, css, wait }
+// Players who share a name: whose a row is, and whose a rating last year.
+import test_tabs { css }
 import ./helpers {
-  choose, export, listed, open_desk, open_player, open_saved, override_cells, paste_table,
-  set_by_hand, show, start_next_season, waiting,
+  danilo_and_bo, doubt_count, doubted, listed, minutes_listed, open_desk, open_tables, paste_table,
+  set_by_hand, show, start_next_season, younger_danilo,
 }
 import ./rules/project { Project }
 
 with test_tabs
 
-const top = "Player,Born,Pos,Club,Min,Goals\nDanilo,1991,DF,Ash,2700,1\nBo,1995,DF,Ash,2700,3"
-const low = "Player,Born,Pos,Club,Min,Goals\nDanilo,2001,FW,Oak,900,2"
-const top_without_years = "Player,Pos,Club,Min,Goals\nDanilo,DF,Ash,2700,1\nBo,DF,Ash,2700,3"
+const defenders = """
+  Player,Born,Pos,Club,Min,Goals
+  Ada,1999,DF,Ash,1800,2
+  Ada,1999,DF,Elm,900,1
+  Bo,1995,DF,Ash,2700,3
+  Cy,1997,DF,Elm,2700,3
+  """
 
-fn remove_table(tab: BrowserTab, title: Str) {
+const tackles = """
+  Player,Pos,Club,Min,Tackles
+  Ada,DF,2 Clubs,2700,90
+  Bo,DF,Ash,2700,60
+  Cy,DF,Elm,2700,30
+  """
+
+const namesake = "Player,Born,Pos,Club,Min,Goals\nAda,2004,GK,Yew,900,0"
+
+test "a namesake in another league leaves a player her total, in whatever order they're pasted" {
+  set_time_limit(120s)
+  var tables: List<(Str, Str)> = [("Top", defenders), ("Top", tackles)]
+  if each(false, true) { tables.reverse() }
+  tables.insert(each(0..=2), ("Low", namesake))
+  tab = open_tables(tables)
+  expect listed(tab) == "Ada (1999) 77, Ada (2004) 68, Bo 68, Cy 59"
+  expect minutes_listed(tab) == "2,700 900 2,700 2,700" and not tab.is_visible(css(".in-doubt"))
+}
+
+test "a total that could be either namesake's is left out and in doubt, until it has a Born" {
+  set_time_limit(120s)
+  tab = open_tables([("Top", defenders), ("Top", tackles), ("Top", namesake)])
+  expect listed(tab) == "Bo 77, Ada (1999) 68, Ada (2004) 68, Cy 59"
+  expect doubted(tab) == [
+    "Ada|“2 Clubs 2,700” in Top is left out, since it's a total, and neither club nor league says whose.|Give each such row the Born or ID that tells its player from his namesakes.",
+  ]
+  expect doubt_count(tab) == "1 player is in doubt."
   show(tab, "Tables")
-  tab.click("Remove {title}")
-  show(tab, "Ratings")
+  expect tab.has_text(css(".screen > .alert"), "2 rows repeat")
+  tab.click(css(".sources .card:nth-child(2) button", text: "Edit"))
+  tab.type("Table", tackles.replace("Tackles", "Tackles,Born").replace(",90", ",90,1999"))
+  tab.click("Save")
+  expect doubted(tab).is_empty() and doubt_count(tab) == ""
+  expect listed(tab) == "Ada (1999) 77, Ada (2004) 68, Bo 68, Cy 59"
 }
 
-test "an override stays with its player when a namesake comes, and waits when he goes" {
+test "namesakes' rows go by their clubs, and one that's at neither's is a player in doubt" {
   set_time_limit(120s)
-  tab = open_desk(Project())
-  paste_table(tab, "Top", top)
-  set_by_hand(tab, "Danilo", "88")
-  paste_table(tab, "Low", low)
-  for _ in 0..2 {
-    expect listed(tab) == "Danilo (1991) 88, Bo 74, Danilo (2001) 68" and waiting(tab) == ""
-    rows = csv.rows(export(tab, "Ratings spreadsheet"), ',')
-    expect rows[1..].map(row => "{row[0]} {row[5]}").join(", ") == listed(tab)
-    tab.reload()
-  }
-
-  expect not export(tab, "Report").contains("waiting")
-  remove_table(tab, "Top")
-  expect listed(tab) == "Danilo 68" and waiting(tab) == "1 override is waiting"
-  expect export(tab, "Report").contains("1 override is waiting")
-  expect override_cells(tab) == "Danilo (1991)|Waiting: not in the tables|–|88"
-  tab.click("Remove the override for Danilo (1991)")
-  show(tab, "Ratings")
-  expect waiting(tab) == ""
-}
-
-test "an override stays when a namesake goes, and next season, in a table with no years" {
-  set_time_limit(120s)
-  tab = open_desk(Project())
-  paste_table(tab, "Top", top)
-  paste_table(tab, "Low", low)
-  set_by_hand(tab, "Danilo (1991)", "88")
-  remove_table(tab, "Low")
-  expect listed(tab) == "Danilo 88, Bo 74"
-  start_next_season(tab)
-  expect waiting(tab) == "1 override is waiting"
-
-  // The three toasts so far would cover Save, since the test's clock has stood still.
-  wait(30s)
-  paste_table(tab, "Top", top_without_years)
-  expect listed(tab) == "Danilo 88, Bo 74" and waiting(tab) == ""
-}
-
-// The page saved this when overrides had no years.
-const first_version = [
-  `{"recipe":{"order":["rate","league","pull","cap"],"skipped":[],"rate_minutes":90,`,
-  `"pull_minutes":900,"cap_percent":250,"strengths":{},"senses":{},"weights":{},`,
-  `"scale":{"lowest":1,"highest":99},"spread":{"shape":"bell","middle":683673,"width":9}},`,
-  `"last_year":"","tables":[{"id":1,"title":"Top","text":"Player,Born,Pos,Club,Min,Goals\n`,
-  `Danilo,1991,DF,Ash,2700,1\nBo,1995,DF,Ash,2700,3"}],`,
-  `"overrides":{"danilo":{"name":"Danilo","rating":88,"reason":""}}}`,
-].join("")
-
-test "an override that was saved with no year goes by the name as shown" {
-  set_time_limit(120s)
-  tab = open_saved(first_version)
-  expect listed(tab) == "Danilo 88, Bo 74"
-  paste_table(tab, "Low", low)
-  expect listed(tab) == "Bo 74, Danilo (2001) 68, Danilo (1991) 62"
-  expect waiting(tab) == "1 override is waiting"
-
-  tab.add_file("old.json", "application/json", first_version.bytes)
-  choose(tab, "Open a file")
-  tab.drop_files(css(".drop-zone"), ["old.json"])
-  expect listed(tab) == "Danilo 88, Bo 74" and waiting(tab) == ""
-}
-
-test "an override with no year waits behind one with a year, and going back removes both" {
-  set_time_limit(120s)
-  tab = open_saved(first_version)
-  paste_table(tab, "Low", low)
-  set_by_hand(tab, "Danilo (1991)", "90")
-  set_by_hand(tab, "Danilo (2001)", "50")
-  remove_table(tab, "Low")
-  expect listed(tab) == "Danilo 90, Bo 74" and waiting(tab) == "2 overrides are waiting"
-  expect override_cells(tab)
-    == [
-      "Danilo|Waiting: another override fits him too|–|88",
-      "Danilo|In use|62|90",
-      "Danilo (2001)|Waiting: not in the tables|–|50",
-    ].join("|")
-  show(tab, "Ratings")
-  open_player(tab, "Danilo")
-  tab.click("Go back to 62")
-  tab.click("Close")
-  expect listed(tab) == "Bo 74, Danilo 62" and waiting(tab) == "1 override is waiting"
-}
-
-test "twins beside a third namesake are listed apart, and a waiting override names its twin" {
-  set_time_limit(120s)
-  tab = open_desk(Project())
-  paste_table(
-    tab,
-    "Top",
-    "Player,Born,ID,Pos,Min,Goals\nDanilo,1991,7,DF,900,1\nDanilo,1991,8,DF,900,3",
-  )
-  paste_table(tab, "Low", low)
-  set_by_hand(tab, "Danilo (1991) (7)", "88")
-  expect listed(tab) == "Danilo (1991) (7) 88, Danilo (1991) (8) 74, Danilo (2001) 68"
-  remove_table(tab, "Top")
-  expect waiting(tab) == "1 override is waiting"
-  expect override_cells(tab) == "Danilo (1991) (7)|Waiting: not in the tables|–|88"
+  tab = open_tables([
+    (
+      "Top",
+      "Player,Born,Pos,Club,Min,Goals\nBo,1998,DF,Ash,2700,3\nBo,2001,DF,Elm,900,3\nCy,1997,DF,Elm,2700,3",
+    ),
+    ("Top", "Player,Pos,Club,Min,Tackles\nBo,DF,Ash,2700,90\nBo,DF,Elm,900,10\nCy,DF,Elm,2700,30"),
+  ])
+  expect listed(tab) == "Bo (2001) 77, Bo (1998) 68, Cy 59"
+  expect minutes_listed(tab) == "900 2,700 2,700" and doubt_count(tab) == ""
+  paste_table(tab, "Low", "Player,Pos,Club,Min,Goals\nBo,FW,Oak,900,2")
+  expect listed(tab) == "Bo (2001) 77, Bo 68, Bo (1998) 68, Cy 59"
+  expect minutes_listed(tab) == "900 900 2,700 2,700"
+    and doubt_count(tab) == "1 player is in doubt."
+  expect doubted(tab) == [
+    "Bo|“Oak 900” in Low is rated apart from his namesakes, since neither club nor league says whose it is.|Give each such row the Born or ID that tells its player from his namesakes.",
+  ]
 }
 
 test "last year's rating stays with its player when a namesake comes, or takes his place" {
   set_time_limit(120s)
   tab = open_desk(Project())
-  paste_table(tab, "Top", top)
+  paste_table(tab, "Top", danilo_and_bo)
   set_by_hand(tab, "Danilo", "88")
   start_next_season(tab)
-  paste_table(tab, "Low", low)
+  paste_table(tab, "Low", younger_danilo)
   expect listed(tab) == "Danilo 68" and tab.texts(css(".players .change")) == ["new"]
-  paste_table(tab, "Top", top)
+  paste_table(tab, "Top", danilo_and_bo)
   expect listed(tab) == "Danilo (1991) 88, Bo 74, Danilo (2001) 68"
   expect tab.texts(css(".players .change")) == ["0", "0", "new"]
 }
