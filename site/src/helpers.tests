@@ -10,6 +10,7 @@ import ./rules/curve { Scale, Spread }
 import ./rules/owners { Identity }
 import ./rules/project { Override, Project }
 import ./rules/ratings { Rated, Ratings, Season }
+import ./rules/steps { one }
 
 // Per 90, the forwards score 0.5, 0.6, 1, 0.8 and 0.1. Di's is 0.4 after her league, and the
 // average is then 0.37. The pull makes them 127%, 132%, 116%, 107% and 45% of that.
@@ -116,6 +117,13 @@ pub fn roster_of_adas(columns: Str, tables: [Str]) -> Roster {
   }
 
   roster_of(project)
+}
+
+// What counts for the only player in these tables.
+pub fn minutes_and_goals(tables: [(Str, Str)]) -> (Int, Int) {
+  [player] = roster_of(project_of(tables)).players else panic("there's one player")
+  goals = player.stints.counted.sum(row => Int(row.cells.get("goals") else 0))
+  (player.stints.minutes(), goals / one)
 }
 
 fn last_year_of(project: Project) -> LastYear {

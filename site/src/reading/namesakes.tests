@@ -1,7 +1,7 @@
 // Draws the seasons of several players of one name. One table tells them apart, and another, which
 // has their tackles, doesn't.
 import ../explaining/story { doubt_note }
-import ../helpers { roster_of_adas }
+import ../helpers { project_of, roster_of, roster_of_adas }
 import ../rules/steps { one }
 import ./roster { Player, Roster }
 import ./sheet { Sheet }
@@ -205,4 +205,26 @@ test "a row's id from another table doesn't replace the one that an override goe
     "Top: 1999,7,Ash,900; 1999,8,Elm,800; 2004,9,Oak,500",
   ])
   expect roster.players.map(player => player.identity.id else "") == ["7", "8", "9"]
+}
+
+test "namesakes are told apart by their years of birth" {
+  text =
+    "Player,Born,Club,Min,Goals\nDanilo,1991,Ash,900,1\nDanilo,2001,Elm,800,4\nAda,1999,Ash,90,0"
+  expect roster_of(project_of([("Coast", text)])).players.map(player => player.name)
+    == ["Danilo (1991)", "Danilo (2001)", "Ada"]
+}
+
+test "a year of birth separates namesakes in two leagues, but each league's own id doesn't" {
+  for (column, names) in [("Born", "Danilo (1991), Danilo (2001)"), ("ID", "Danilo")] {
+    top = "Player,{column},Club,Min,Goals"
+    found = roster_of(project_of([
+      ("Coast", "{top}\nDanilo,1991,Ash,900,1"),
+      ("Isles", "{top}\nDanilo,2001,Elm,800,4"),
+    ]))
+    expect found.players.map(player => player.name).join(", ") == names
+  }
+
+  text = "Player,ID,Club,Min,Goals\nDanilo,7,Ash,900,1\nDanilo,8,Elm,800,4"
+  expect roster_of(project_of([("Coast", text)])).players.map(player => player.name)
+    == ["Danilo (7)", "Danilo (8)"]
 }

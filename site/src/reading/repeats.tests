@@ -1,8 +1,11 @@
 // A spell that's in several of a league's tables, which may be from different days.
 import test_tabs { css }
-import ./helpers { listed, open_desk, open_player, paste_table, rate, rated_as, season_of }
-import ./rules/project { Project }
-import ./rules/steps { Sense, one }
+import ../helpers {
+  listed, minutes_and_goals, open_desk, open_player, paste_table, project_of, rate, rated_as,
+  roster_of, season_of,
+}
+import ../rules/project { Project }
+import ../rules/steps { Sense, one }
 
 test "assists from October aren't spread over May's minutes" with test_tabs {
   set_time_limit(120s)
@@ -27,8 +30,8 @@ fn text_of(paste: Paste, number: Int) -> Text {
     :number => "{number}"
   }
 
-  header = if paste.cell == :no_column { "Tackles" } else { "Shots" }
-  "Player,Club,Min,{header}\nAda,Ash,{paste.matches * 900},{figure}\nBo,Ash,90,1"
+  stat = if paste.cell == :no_column { "Tackles" } else { "Shots" }
+  "Player,Club,Min,{stat}\nAda,Ash,{paste.matches * 900},{figure}\nBo,Ash,90,1"
 }
 
 test "a figure is rated over the minutes that stood beside it" (pastes: Pastes, is_rate: Bool) {
@@ -47,4 +50,36 @@ test "a figure is rated over the minutes that stood beside it" (pastes: Pastes, 
   sample = ratings.groups[0].field.columns[0].samples[season_of(ada).place]
   expect sample.map(found => (found.amount / one, Int(found.played.minutes))) == given.last()
   expect ada.player.stints.minutes() == pastes[pastes.size - 1].matches * 900
+}
+
+const header = "Player,Pos,Club,Min,Goals"
+
+test "two spells at one club both count, but a later table's figures replace an earlier one's" {
+  expect minutes_and_goals([("Coast", "{header}\nAda,FW,Ash,600,2\nAda,FW,Ash,300,1")]) == (900, 3)
+  expect minutes_and_goals([
+    ("Coast", "{header}\nAda,FW,Ash,600,2"),
+    ("coast", "{header}\nAda,FW,Ash,900,3"),
+  ]) == (900, 3)
+}
+
+test "a second table for a league adds its columns, and not its minutes" {
+  found = roster_of(project_of([
+    ("Coast", "{header}\nAda,FW,Ash,600,2"),
+    ("Coast", "Player,Min,Tkl\nAda,600,9"),
+  ]))
+  [row] = found.players[0].stints.counted else panic("there's one row")
+  expect (row.club, row.minutes, row.cells.keys()) == ("Ash", 600, ["goals", "tackles"])
+  expect found.stats.map(stat => stat.name) == ["Goals", "Tackles"]
+}
+
+test "a later table's dash replaces a count but not a rate, and a later number replaces a dash" {
+  for (earlier, later, count, rate) in [("2", "-", 0, 2), ("-", "3", 3, 3)] {
+    tables = [earlier, later].map(cell => "{header}\nAda,FW,Ash,600,{cell}\nBo,FW,Ash,90,1")
+    [row] = roster_of(project_of([
+      ("Coast", tables[0]),
+      ("Coast", tables[1]),
+    ])).players[0].stints.counted else panic("there's one row")
+    expect row.amount("goals", Sense {}) == count * one
+    expect row.amount("goals", Sense { is_rate: true }) == rate * one
+  }
 }

@@ -1,6 +1,6 @@
-// Draws a transferred player's season, writes it out with totals in the ways that tables do, and
-// expects to get that season back.
-import ../helpers { roster_of_adas }
+// The signs of a total. The first test draws a transferred player's season, writes it out with
+// totals in the ways that tables do, and expects to get that season back.
+import ../helpers { minutes_and_goals, roster_of_adas }
 import ../rules/steps { one }
 import ./roster { Roster }
 import ./sheet { Sheet }
@@ -341,4 +341,39 @@ test "a labeled total that adds up nothing doesn't hide those with no label" {
   expect counted_minutes(["Top: ,,900; ,,900; ,,1800; TOT,,1900"]) == 1800
   cameos = "Ash,Top,180; Elm,Top,180; Elm,Top,90; Oak,Low,90"
   expect counted_minutes(["Top: TOT,Top,180; {cameos}"]) == counted_minutes(["Top: {cameos}"])
+}
+
+const header = "Player,Pos,Club,Min,Goals"
+
+test "a total isn't added to the club rows, whatever it's called and wherever it stands" {
+  label = each("TOT", "2 Clubs", "", "-", "Gesamt", "Ash / Elm", "Elm")
+  var rows: List<Text> = ["Ada,FW,Ash,600,2", "Ada,FW,Elm,900,5"]
+  rows.insert(each(0..=2), "Ada,FW,{label},1500,7")
+  text = "{header}\n{rows.join("\n")}"
+  expect minutes_and_goals([("Coast", text)]) == (1500, 7)
+  expect minutes_and_goals([("Coast", text), ("Coast", text)]) == (1500, 7)
+}
+
+test "a total is known even if its minutes are a little off" {
+  label = each("TOT", "", "Ash / Elm")
+  text = "{header}\nAda,FW,Ash,600,2\nAda,FW,Elm,900,5\nAda,FW,{label},1501,7"
+  expect minutes_and_goals([("Coast", text)]) == (1500, 7)
+}
+
+test "a total may be in another table than the club rows" {
+  total = "{header}\nADA,FW,{each("Total", "Elm", "")},1500,7"
+  expect minutes_and_goals([
+    ("Coast", "{header}\nAda,FW,Ash,600,2"),
+    ("Isles", "{header}\nAda,FW,Elm,900,5"),
+    (each("Isles", "Everywhere"), total),
+  ]) == (1500, 7)
+}
+
+test "one league's total is set aside, and his club in another league still counts" {
+  coast = "{header}\nAda,FW,Ash,600,2\nAda,FW,Elm,900,5\nAda,FW,{each("2TM", "Gesamt")},1500,7"
+  expect minutes_and_goals([("Coast", coast), ("Isles", "{header}\nAda,FW,Oak,100,1")]) == (1600, 8)
+}
+
+test "a total with no club rows is his season" {
+  expect minutes_and_goals([("Coast", "{header}\nAda,FW,TOT,1500,7")]) == (1500, 7)
 }
