@@ -2,7 +2,7 @@
 import test_tabs { css }
 import ./helpers {
   danilo_and_bo, doubt_count, doubted, listed, minutes_listed, open_desk, open_tables, paste_table,
-  set_by_hand, show, start_next_season, younger_danilo,
+  set_by_hand, show, start_next_season, switch_leaning, waiting, younger_danilo,
 }
 import ./rules/project { Project }
 
@@ -83,4 +83,23 @@ test "last year's rating stays with its player when a namesake comes, or takes h
   paste_table(tab, "Top", danilo_and_bo)
   expect listed(tab) == "Danilo (1991) 88, Bo 74, Danilo (2001) 68"
   expect tab.texts(css(".players .change")) == ["0", "0", "new"]
+}
+
+test "twins keep their years and ids when they're kept, and the one who played loses his" {
+  set_time_limit(120s)
+  header = "Player,Born,ID,Club,Min,Goals"
+  twins = "Danilo,1991,7,Ash,2700,18\nDanilo,1991,8,Elm,900,3"
+  tab = open_tables([
+    ("Top", "{header}\n{twins}\nDanilo,2001,9,Oak,1800,2\nBo,1995,5,Yew,90,0"),
+    ("Top", "Player,Club,Min,Tackles\nDanilo,Ash,2700,30\nDanilo,Elm,900,40\nBo,Yew,90,1"),
+  ])
+  expect listed(tab) == "Danilo (1991) (8) 78, Danilo (1991) (7) 71, Bo 65, Danilo (2001) 58"
+  expect doubt_count(tab) == ""
+  set_by_hand(tab, "Danilo (1991) (8)", "90")
+  switch_leaning(tab)
+  start_next_season(tab)
+  paste_table(tab, "Top", "{header}\nDanilo,2001,9,Oak,900,2\nBo,1995,5,Yew,900,5")
+  expect listed(tab) == "Danilo (1991) (8) 90, Danilo (1991) (7) 71, Bo 70, Danilo 60"
+  expect tab.texts(css(".players .clubs")) == ["Did not play", "Did not play", "Yew", "Oak"]
+  expect tab.texts(css(".players .change"))[2..] == ["+5", "+2"] and waiting(tab) == ""
 }

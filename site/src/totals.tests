@@ -2,8 +2,8 @@
 // his club rows lack. reading/totals.tests has the signs by which it's known.
 import test_tabs { BrowserTab, css, role }
 import ./helpers {
-  export, listed, minutes_listed, open_player, open_tables, paste_table, rate, rated_as, season_of,
-  show, the_four,
+  doubted, export, listed, minutes_listed, open_player, open_tables, paste_table, rate, rated_as,
+  season_of, show, the_four,
 }
 import ./rules/project { Project }
 import ./rules/steps { Sense, one }
@@ -37,6 +37,36 @@ test "a club in another league isn't taken for the sum of two spells and their t
   show(tab, "Tables")
   expect tab.texts(css(".transfers td"))
     == ["Ada", "Ash 200 + Elm 700 + Oak 1,800", "Whole year 900", "2,700"]
+}
+
+test "a total is in doubt past half a minute a club, and a club may be missing past a whole one"
+    with test_tabs {
+  set_time_limit(120s)
+  (total, doubts, set_aside) = each(
+    (1501, 0, "TOT 1,501"),
+    (1502, 1, "TOT 1,502"),
+    (1503, 1, "TOT 1,503 A club row may be missing"),
+  )
+  tab = open_tables([
+    ("Top", "{header}\nAda,Ash,600,2\nAda,Elm,900,5\nAda,TOT,{total},7\nBo,Ash,900,3"),
+  ])
+  expect listed(tab) == "Ada 74, Bo 62" and minutes_listed(tab) == "1,500 900"
+  expect doubted(tab).map(line => Text(line.cut('|').0)) == List.filled(doubts, Text("Ada"))
+  show(tab, "Tables")
+  expect tab.texts(css(".transfers td"))[2] == set_aside
+}
+
+test "a table whose League field says it's a total supplies what the club rows lack"
+    with test_tabs {
+  set_time_limit(120s)
+  tab = open_tables([("Top", the_four)])
+  paste_table(tab, "All competitions", "Player,Club,Min,Tackles\nBo,Ash,900,40\nDi,Elm,1800,20")
+  expect listed(tab) == "Ada 78, Bo 71, Cy 65, Di 58"
+  expect minutes_listed(tab) == "2,700 900 90 1,800" and not tab.is_visible(css(".in-doubt"))
+  expect tab.value(role(:field, "All competitions")) == "100"
+  open_player(tab, "Bo")
+  expect tab.texts(css(".rows td")).chunks(6).map(cells => "{cells[1]}: {cells[2]}")
+    == ["Top: Yes", "All competitions: Only for Tackles"]
 }
 
 const goals = """

@@ -92,3 +92,20 @@ test "the invented season has no doubts" {
   tab = open_tab("/")
   expect not tab.is_visible(css(".in-doubt")) and doubted(tab).is_empty()
 }
+
+test "totals that are left out are listed last, and their name counts as one player" {
+  adas =
+    "Ada,1999,DF,Ash,1800,2\nAda,1999,DF,Elm,900,1\nAda,2004,DF,Yew,500,0\nAda,2004,DF,Oak,200,1"
+  totals = "Ada,DF,2 Clubs,2700,90\nAda,DF,2 Clubs,700,10\nBo,DF,TOT,900,20"
+  tab = open_tables([
+    ("Top", "Player,Born,Pos,Club,Min,Goals\n{adas}\nBo,1995,DF,Ash,600,3"),
+    ("Top", "Player,Pos,Club,Min,Tackles\n{totals}"),
+  ])
+  expect listed(tab) == "Bo 77, Ada (2004) 68, Ada (1999) 59"
+  expect doubt_count(tab) == "2 players are in doubt."
+  expect doubted(tab).map(line => Text(line.cut_text(", but").0.cut_text(", since").0)) == [
+    "Bo|“TOT 900” in Top is set aside as a total",
+    "Ada|“2 Clubs 2,700” in Top is left out",
+    "Ada|“2 Clubs 700” in Top is left out",
+  ]
+}

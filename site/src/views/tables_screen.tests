@@ -1,7 +1,7 @@
 import test_tabs { css, role }
 import ../helpers {
-  listed, open_desk, open_last_year, open_tables, paste_table, ratings_listed, set_by_hand, show,
-  the_four, usual_list,
+  choose, correct, listed, open_desk, open_last_year, open_tables, paste_table, ratings_listed,
+  set_by_hand, show, the_four, usual_list,
 }
 
 with test_tabs
@@ -84,4 +84,24 @@ test "last year's ratings can be replaced or cleared, but not with nonsense" {
     expect ratings_listed(tab) == usual_list
       and tab.texts(css(".players .change")).join(" ") == changes
   }
+}
+
+test "an opened table that can't be read says why, and its League has no players" {
+  set_time_limit(120s)
+  tab = open_tables([("Top", the_four), ("Low", "Player,Club,Mins,Goals\nEd,Oak,2700,20")])
+  tab.type(role(:field, "Top"), "50")
+  choose(tab, "Save to a file")
+  tab.add_file(
+    "bad.json",
+    "application/json",
+    tab.downloads()[0].text().replace("Mins", "Mn").bytes,
+  )
+  choose(tab, "Open a file")
+  tab.drop_files(css(".drop-zone"), ["bad.json"])
+  expect listed(tab) == "Ada 78, Cy 71, Bo 65, Di 58"
+  show(tab, "Tables")
+  expect tab.texts(css(".sources .card:nth-child(2) :is(header > *, .notes li)"))
+    == ["Low", "0 rows", "The header row needs a column called “Minutes”."]
+  correct(tab, "Top", "Low", field: "League")
+  expect tab.value(role(:field, "Low")) == "50" and not tab.is_visible(role(:field, "Top"))
 }
