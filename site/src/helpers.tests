@@ -57,7 +57,8 @@ pub const four_forwards = """
   Di,FW,Elm,1800,2
   """
 
-pub const danilo_and_bo = "Player,Born,Pos,Club,Min,Goals\nDanilo,1991,DF,Ash,2700,1\nBo,1995,DF,Ash,2700,3"
+pub const danilo_and_bo =
+  "Player,Born,Pos,Club,Min,Goals\nDanilo,1991,DF,Ash,2700,1\nBo,1995,DF,Ash,2700,3"
 
 pub const younger_danilo = "Player,Born,Pos,Club,Min,Goals\nDanilo,2001,FW,Oak,900,2"
 

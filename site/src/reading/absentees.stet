@@ -4,9 +4,11 @@ import ../rules/curve { Rating }
 import ../rules/owners { Identity, Known }
 import ../rules/stints { Stints }
 import ./last_year { LastYear, Past, PastPlayer }
+import ./namesakes
 import ./numbers
 import ./roster { Player, Roster }
 import ./sheet { Named }
+import ./shown_name
 import ./spelling { date_in, tidy, year_in }
 
 // `player` has no rows, and `rating` is as last year's list has it.
@@ -98,6 +100,18 @@ fn Person.key(self) -> Text { unicode.name_key(@name) }
 fn Person.year(self) -> Text? { year_in(try @born) }
 fn Person.date(self) -> Text? { date_in(try @born) }
 
+// His id keeps any odd spaces, which the tables' namesakes lose. Nothing needs that difference, but
+// a saved override may go by the name that it gives.
+fn Person.shown(self, has_namesake: Bool, is_by_date: Bool) -> Text {
+  birth: Str? = if has_namesake and @born is some(born) {
+    shown_name.birth_shown(born, is_by_date)
+  } else {
+    none
+  }
+
+  shown_name.put_together(@name, birth: birth, id: if @shows_id { @id } else { none })
+}
+
 // Everyone in the list, with the name to show and what his override goes by. Two who would be shown
 // alike are one, as they are in the tables.
 fn identified(last_year: LastYear, today: Years) -> List<(PastPlayer, Text, Identity)> {
@@ -106,19 +120,19 @@ fn identified(last_year: LastYear, today: Years) -> List<(PastPlayer, Text, Iden
   }
 
   people = with_ids(last_year.players.map(listed => person_of(listed, last_year.has_born_column)))
-  by_date = names_told_by_date(people)
+
+  // The list is one table, so any two of its dates can tell namesakes apart.
+  by_date = namesakes.names_told_by_date(
+    people.map(person => (Size(0), person.name[..], person.born else ""))
+  )
   var with_name = Map<Text, Int>()
   for person in people { with_name.increment(person.key()) }
 
   var named = Map<Text, (Size, Text)>()
   for at, person in people {
-    var name = copy person.name
-    has_namesake = with_name[person.key()] > 1 or today.has(person.key())
-    if has_namesake and person.born is some(born) {
-      name.add(" ({if by_date.has(person.key()) { born[..] } else { year_in(born) }})")
-    }
-
-    if person.shows_id and person.id is some(id) { name.add(" ({id})") }
+    key = person.key()
+    has_namesake = with_name[key] > 1 or today.has(key)
+    name = person.shown(has_namesake, by_date.has(key))
     _ = named.get_or_insert(unicode.name_key(name), (at, name))
   }
 
@@ -142,16 +156,9 @@ fn identified(last_year: LastYear, today: Years) -> List<(PastPlayer, Text, Iden
 
 // A list with no Born column may have his year in his name.
 fn person_of(listed: PastPlayer, has_born_column: Bool) -> Person {
-  known = if has_born_column { listed.past.born } else { birth_in(listed.name) }
+  known = if has_born_column { listed.past.born } else { shown_name.birth_in(listed.name) }
   born = known else return Person { name: listed.name, born: none, id: listed.id }
-  name = listed.name.replace(" ({born})", "").replace(" ({year_in(born)})", "")
-  Person { name, born, id: listed.id }
-}
-
-// An id may have four digits too.
-fn birth_in(name: Str) -> Text? {
-  (tag, _) = (try name.cut_text(" (").1).cut(')')
-  if 1800 <= (try year_in(tag).to_int()) < 2100 { tag } else { none }
+  Person { name: shown_name.without_birth(listed.name, born), born, id: listed.id }
 }
 
 // A bracket at the end of a name may be his id, or just part of the name. The page only adds ids to
@@ -176,19 +183,6 @@ fn with_ids(people: [Person]) -> List<Person> {
 }
 
 fn split_off_id(person: Person) -> Person? {
-  (name, id) = (try person.name.strip_suffix(")")).cut_last('(')
-  Person { ..person, name: try name.strip_suffix(" "), id: try id, shows_id: true }
-}
-
-// The keys of the names that have two dates in one year.
-fn names_told_by_date(people: [Person]) -> Set<Text> {
-  var first_dates = Map<(Text, Text?), Text>(), names = Set<Text>()
-  for person in people {
-    date = person.date() else continue
-    if first_dates.get_or_insert((person.key(), person.year()), date) != date {
-      names.add(person.key())
-    }
-  }
-
-  names
+  (name, id) = try shown_name.cut_last_bracket(person.name)
+  Person { ..person, name, id, shows_id: true }
 }

@@ -6,6 +6,7 @@ import ../rules/owners { Identity }
 import ./grid { Grid, Unreadable }
 import ./numbers
 import ./sheet { first_position }
+import ./shown_name
 import ./spelling { year_in }
 
 // Someone who was rated. `name` is a key, without the year that the page may have added to it.
@@ -13,7 +14,7 @@ pub data Past { name: Text, born: Text? }
 
 fn Past.new(key: Str, born: Text?) -> Past {
   written = unicode.name_key(born else return Past { name: key, born })
-  Past { name: key.replace(" ({written})", "").replace(" ({year_in(written)})", ""), born }
+  Past { name: shown_name.without_birth(key, written), born }
 }
 
 // One list may have the year of birth where the other has the date, or nothing.
@@ -113,7 +114,9 @@ fn listings(player: Identity) -> List<Past> {
   var births = copy player.dates
   if births.is_empty() or not player.is_by_date { births.push(year) }
   births.map(born => Past(player.shown, born))
-    + births.map(born => Past("{own.name} ({unicode.name_key(born)})", none))
+    + births.map(
+      born => Past(shown_name.put_together(own.name, birth: unicode.name_key(born)), none)
+    )
     + [Past(player.shown, none)]
 }
 

@@ -3,6 +3,7 @@ import unicode
 import ./numbers
 import ./repeats { Listed, is_copy }
 import ./sheet { Entry }
+import ./spelling { date_in, year_in }
 import ./totals
 import ./transfers
 
@@ -53,6 +54,20 @@ fn Namesake.of(own: [Claimed]) -> Namesake {
     ids: Map.of_pairs(own.filter_map(one => one.id().map(id => (one.table, id)))),
     rows,
   }
+}
+
+// The keys of the names to which one table gives two dates in one year. Only their Born cells are
+// compared as written, since two tables may just write one date in two ways. `births` has each
+// row's table, name and Born.
+pub fn names_told_by_date(births: [(Size, Str, Str)]) -> Set<Text> {
+  var first_dates = Map<(Size, Text, Text), Text>(), names = Set<Text>()
+  for (table, name, born) in births {
+    date = date_in(born) else continue
+    key = unicode.name_key(name)
+    if first_dates.get_or_insert((table, key, year_in(date)), date) != date { names.add(key) }
+  }
+
+  names
 }
 
 // Gives each unsettled row to a namesake if its club or its league says which. Any of the rest that

@@ -9,6 +9,7 @@ import ./namesakes { Claimed }
 import ./numbers
 import ./repeats { Listed }
 import ./sheet { Entry, Named, Sheet }
+import ./shown_name
 import ./spelling { date_in, tidy, year_in }
 import ./transfers
 
@@ -67,7 +68,9 @@ pub fn Roster.of(sheets: [Sheet]) -> Roster {
   left_out = entries[min(max_players, entries.size)..].map(((_, entry)) => entry)
   entries.truncate(max_players)
 
-  by_date = names_told_by_date(entries)
+  by_date = namesakes.names_told_by_date(
+    entries.map(((table, entry)) => (table, entry.name[..], entry.born[..]))
+  )
   var rows = with_full_names(entries, by_date)
   namesakes.settle(edit rows)
   unclaimed = remove_unclaimed(edit rows)
@@ -174,50 +177,42 @@ fn gather(rows: [Claimed], by_date: Set<Text>) -> List<Player> {
   })
 }
 
-// The keys of the names to which one table gives two dates in one year. Only their Born cells are
-// compared as written, since two tables may just write one date in two ways.
-fn names_told_by_date(entries: [(Size, Entry)]) -> Set<Text> {
-  var first_dates = Map<(Size, Text, Text), Text>(), names = Set<Text>()
-  for (table, entry) in entries {
-    date = date_in(entry.born) else continue
-    key = unicode.name_key(entry.name)
-    if first_dates.get_or_insert((table, key, year_in(date)), date) != date { names.add(key) }
-  }
-
-  names
-}
-
 // Each entry's name, with his year of birth added if someone else has that name, and then his id if
 // that isn't enough. Years are compared across the tables, but ids only within one, since each
 // league may have its own.
 fn with_full_names(entries: [(Size, Entry)], by_date: Set<Text>) -> List<Claimed> {
-  with_years = told_apart(entries.map(((_, entry)) => {
+  births = brackets(entries.map(((_, entry)) => {
     is_by_date = not by_date.is_empty() and by_date.has(unicode.name_key(entry.name))
-    (Size(0), entry.name[..], if is_by_date { entry.born[..] } else { year_in(entry.born) })
+    (Size(0), entry.name[..], shown_name.birth_shown(entry.born, is_by_date))
   }))
 
-  with_ids = told_apart(
-    List.filled_by(
-      entries.size,
-      at => (entries[at].0, with_years[at].name[..], entries[at].1.id[..]),
-    )
+  with_years = List.filled_by(
+    entries.size,
+    at => shown_name.put_together(entries[at].1.name, birth: births[at].tag()),
   )
-
+  ids = brackets(
+    List.filled_by(entries.size, at => (entries[at].0, with_years[at][..], entries[at].1.id[..]))
+  )
   List.filled_by(entries.size, at => Claimed {
     table: entries[at].0,
     entry: entries[at].1,
-    name: with_ids[at].name,
-    with_year: with_years[at].name,
-    lacks_born: with_years[at].lacks_tag,
-    is_unsettled: with_years[at].lacks_tag or with_ids[at].lacks_tag,
+    name: shown_name.put_together(with_years[at], id: ids[at].tag()),
+    with_year: with_years[at],
+    lacks_born: births[at] == :lacking,
+    is_unsettled: births[at] == :lacking or ids[at] == :lacking,
   })
 }
 
-// `lacks_tag` says that the name needs a tag, and its row has none.
-data Tagged { name: Text, lacks_tag: Bool }
+// A birth or an id, as a row's name needs it.
+type Bracket = not_needed | given(Text) | lacking
 
-// Adds the tag to each name that has two different tags within one scope.
-fn told_apart(tagged: [(Size, Str, Str)]) -> List<Tagged> {
+fn Bracket.tag(self) -> Str? {
+  :given(tag) = self else return none
+  tag
+}
+
+// A name needs a bracket if it has two different tags within one scope.
+fn brackets(tagged: [(Size, Str, Str)]) -> List<Bracket> {
   var first_tags = Map<(Size, Text), Text>(), shared = Set<Text>()
   for (scope, name, tag) in tagged {
     if numbers.is_missing(tag) { continue }
@@ -226,12 +221,8 @@ fn told_apart(tagged: [(Size, Str, Str)]) -> List<Tagged> {
   }
 
   tagged.map(((_, name, tag)) => {
-    is_needed = not shared.is_empty() and shared.has(unicode.name_key(name))
-    if is_needed and not numbers.is_missing(tag) {
-      Tagged { name: "{name} ({tidy(tag)})", lacks_tag: false }
-    } else {
-      Tagged { name, lacks_tag: is_needed }
-    }
+    if shared.is_empty() or not shared.has(unicode.name_key(name)) { return Bracket.not_needed }
+    if numbers.is_missing(tag) { :lacking } else { :given(tidy(tag)) }
   })
 }
 

@@ -59,7 +59,8 @@ fn tidy_birth(birth: Birth) -> Birth {
 fn is_born_with(a: Birth, b: Birth) -> Bool { a.name == b.name and a.year == b.year }
 
 // The page no longer shows "Danilo (1991-05-03)", so an override that went by such a name is tied
-// to that birth. It isn't if the name was typed so, or if he has a newer override.
+// to that birth. It isn't if the name was typed so, or if he has a newer override. This reads
+// names as they were shown then, so it mustn't follow reading/shown_name.stet.
 fn shown_with_a_date(shown: Str, births: [Birth], tables: [Table]) -> Owner? {
   (name, tags) = shown.cut_text(" (")
   (born, id) = (try (try tags).strip_suffix(")")).cut_text(") (")

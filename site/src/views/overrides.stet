@@ -2,6 +2,7 @@
 import icons { Icon }
 import unicode
 import ../desk
+import ../reading/shown_name
 import ../reading/spelling { tidy }
 import ../rules/owners { Identity, Owner }
 import ../rules/project { Override }
@@ -53,16 +54,10 @@ pub view OverrideForm(rated: Rated) {
 // `rated` is none while the override is waiting.
 data Line { owner: Owner, override: Override, rated: Rated? }
 
-// One that's waiting shows its year, since a namesake may be in the tables.
 fn Line.name(self) -> Text {
   if @rated is some(rated) { return rated.player.name }
   :born(birth) = @owner else return @override.name
-  (name, born) = (@override.name, birth.date else birth.year)
-  if name.contains(" ({born})") or name.contains(" ({birth.year})") {
-    name
-  } else {
-    "{name} ({born})"
-  }
+  shown_name.with_birth(@override.name, birth.year, birth.date)
 }
 
 fn status(line: Line, everyone: [Rated]) -> Text {
