@@ -5,7 +5,7 @@ import ../rules/stints { Row, Stints }
 import ./headers
 import ./repeats { Listed, is_same }
 import ./sheet { Sheet }
-import ./totals
+import ./sums { add_up, club_rows, scopes }
 
 pub table Kind  | remedy: Str {
   counted_twice | "If that's one spell, give both rows the same League."
@@ -18,14 +18,14 @@ pub table Kind  | remedy: Str {
 
 pub data Doubt { kind: Kind, sentence: Text }
 
-// `settled` is what his rows `as_read` came to, and `stints` says which of those count.
-pub fn about_a_player(settled: [Listed], as_read: [Listed], stints: Stints) -> List<Doubt> {
-  if settled.size < 2 { return [] }
-  clubs = settled.filter(one => not one.row.is_total)
-  odd_totals = settled.filter(one => {
+// `marked` is what his rows `as_read` came to, and `stints` says which of those count.
+pub fn about_a_player(marked: [Listed], as_read: [Listed], stints: Stints) -> List<Doubt> {
+  if marked.size < 2 { return [] }
+  clubs = marked.filter(one => not one.row.is_total)
+  odd_totals = marked.filter(one => {
     one.row.is_total
       and stints.set_aside.any(row => row.place == one.places[0])
-      and not totals.is_accounted_for(one, clubs, as_read)
+      and is_odd(one, clubs, as_read)
   })
 
   [counted_twice(clubs), two_positions(clubs)].filter_map(doubt => doubt)
@@ -62,6 +62,21 @@ fn two_positions(clubs: [Listed]) -> Doubt? {
 
   sentence = "He's counted as {a.position} in {a.league} and as {b.position} in {b.league}, and a row has no Born."
   Doubt { kind: :two_positions, sentence }
+}
+
+// Whether a total is off the sum of his club rows in its league, its table and the season. Its own
+// table may give them as they were before a later one updated them.
+fn is_odd(total: Listed, clubs: [Listed], as_read: [Listed]) -> Bool {
+  minutes = total.row.minutes
+  if scopes([total]).any(scope => add_up(club_rows(clubs, scope), minutes, :to_clear_a_doubt)) {
+    return false
+  }
+
+  not total.tables.any(table => {
+    as_given =
+      clubs.filter_map(club => club.places.first_where(at => as_read[at].tables.has(table)))
+    add_up(as_given.map(at => as_read[at]), minutes, :to_clear_a_doubt)
+  })
 }
 
 fn odd_total(total: Row) -> Doubt {

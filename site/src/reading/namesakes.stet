@@ -1,11 +1,10 @@
 // Works out whose a row is, when it lacks the Born or the ID that parts the players of its name.
 import unicode
 import ./numbers
-import ./repeats { Listed, is_copy }
+import ./repeats { Listed }
 import ./sheet { Entry }
 import ./spelling { date_in, year_in }
-import ./totals
-import ./transfers
+import ./totals { Seasons }
 
 // A row, and the name that its player is shown by. `with_year` is that name before any id is added.
 // It's unsettled while it could be a namesake's, and nothing has said whose it is.
@@ -45,7 +44,7 @@ data Namesake {
 
 fn Namesake.of(own: [Claimed]) -> Namesake {
   rows = List.filled_by(own.size, at => own[at].listed(at))
-  spells = transfers.settled(rows).filter(one => not one.row.is_total and one.row.club != "")
+  spells = totals.marked(rows).filter(one => not one.row.is_total and one.row.club != "")
   Namesake {
     name: own[0].name,
     with_year: unicode.name_key(own[0].with_year),
@@ -96,20 +95,16 @@ fn settle_one_name(edit rows: List<Claimed>) {
   var known = namesakes_in(rows)
   for clue in Clue.all { settle_by(clue, edit rows, edit known) }
 
-  release_strangers(edit rows, known)
-  mark_totals(edit rows, known)
-}
-
-fn mark_totals(edit rows: List<Claimed>, known: [Namesake]) {
-  seasons = known.map(namesake => transfers.settled(namesake.rows))
-
-  // As for one player, a League field marks nothing if all of the name's rows are under it.
-  has_a_league = rows.any(one => not totals.is_under_a_label(one.entry.row))
+  seasons = Seasons(rows.map(one => one.entry.row.league[..]), known.map(namesake => namesake.rows))
   for edit one in rows {
     if not one.is_unsettled { continue }
-    if (has_a_league and totals.is_under_a_label(one.entry.row))
-        or is_anyones_total(one.listed(0), candidates(one, known), seasons) {
-      one.entry.row.is_total = true
+
+    // The ids that were just settled may have parted it from everyone.
+    possible = candidates(one, known)
+    if possible.is_empty() {
+      one.is_unsettled = false
+    } else {
+      one.entry.row.is_total = seasons.show_a_total(one.listed(0), possible)
     }
   }
 }
@@ -177,13 +172,4 @@ fn owner_by(clue: Clue, one: Claimed, known: [Namesake]) -> Size? {
   }) else return none
 
   only
-}
-
-// Whether it would be a total in one of the `possible` seasons, and repeats a spell in none.
-fn is_anyones_total(one: Listed, possible: [Size], seasons: [List<Listed>]) -> Bool {
-  is_a_repeat = possible.any(at => {
-    seasons[at].any(other => not other.row.is_total and is_copy(other.row, one.row))
-  })
-
-  not is_a_repeat and possible.any(at => totals.would_total(one, seasons[at]))
 }

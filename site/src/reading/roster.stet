@@ -11,7 +11,7 @@ import ./repeats { Listed }
 import ./sheet { Entry, Named, Sheet }
 import ./shown_name
 import ./spelling { date_in, tidy, year_in }
-import ./transfers
+import ./totals
 
 // `key` comes from the name as shown, and finds last year's rating. `identity` finds an override.
 pub data Player {
@@ -165,14 +165,15 @@ fn gather(rows: [Claimed], by_date: Set<Text>) -> List<Player> {
 
   List.filled_by(found.size, at => {
     (gathered, identity) = (found.value_at(at), identities[at])
-    (stints, found_doubts) = transfers.sort_out(gathered.rows)
+    rows_once = totals.marked(gathered.rows)
+    stints = Stints.of(rows_once.map(one => one.joined(gathered.rows)))
     Player {
       key: identity.shown,
       name: gathered.name,
       identity,
       position: main_position(stints),
       stints,
-      doubts: doubts.about_unsettled(gathered.unsettled) + found_doubts,
+      doubts: doubts.about_unsettled(gathered.unsettled) + doubts.about_a_player(rows_once, gathered.rows, stints),
     }
   })
 }

@@ -6,6 +6,7 @@ import ./grid { Grid, Line, Unreadable }
 import ./headers
 import ./numbers { Mark }
 import ./spelling { tidy }
+import ./totals
 
 const largest_cell = 1_000_000
 
@@ -220,7 +221,7 @@ fn read_entry(
       minutes,
       cells: read_cells(line, found, mark, edit notes),
       dashes: dashed_stats(line, found),
-      is_total: headers.is_total_label(club) or headers.is_total_label(league),
+      is_total: totals.is_labeled(club, league),
     },
   }
 }

@@ -250,6 +250,13 @@ test "where minutes can be read in two ways, a league's sum is the total, unless
   expect counted_minutes([south, each("East: Total,,1800", "Total: Gesamt,,1800")]) == 1800
 }
 
+// Low gives away the 1,400. Unless Top is then tried again, Yew passes for its table's sum.
+test "a league's total is known once another league has given away the one that hid it" {
+  top = "Ash,Top,200; Elm,Top,300; Gesamt,Top,500; Insgesamt,Top,1400"
+  low = "Oak,Low,200; Yew,Low,1200; Insgesamt,Low,1400"
+  expect counted_minutes(["Home: {top}; {low}", "Cup: Fir,,2000"]) == 3900
+}
+
 test "a season's total is known when each league's table has it" {
   expect counted_minutes(["Top: Ash,,600; Gesamt,,1500", "Low: Elm,,900; Gesamt,,1500"]) == 1500
 }

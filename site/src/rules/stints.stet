@@ -131,7 +131,10 @@ pub fn Stints.takes_from_a_total(self, stat: Str, sense: Sense) -> Bool {
 pub fn Stints.row_count(self) -> Int { @counted.size + @set_aside.size }
 pub fn Stints.minutes(self) -> Int { @counted.sum(row => Int(row.minutes)) }
 
-// Whether a total covers more minutes than the club rows do, by more than each could be rounded.
+// Whether a total covers more minutes than the club rows do, by over a minute for each. That's
+// twice what reading/sums.stet allows. A total that's further off than half a minute is in doubt,
+// but this goes on to blame a missing club, and a table that drops each row's seconds could be
+// short by this much with none missing.
 pub fn Stints.may_lack_a_club(self) -> Bool {
   @set_aside.any(total => total.minutes > @minutes() + @counted.size)
 }
