@@ -2,7 +2,7 @@
 import storage
 import extra/undo
 import ./reading/absentees
-import ./reading/doubts
+import ./reading/doubts { about_tables }
 import ./reading/last_year { LastYear }
 import ./reading/roster { Roster }
 import ./reading/sheet { Sheet }
@@ -34,9 +34,10 @@ pub live sheets = @tables.map(table => table.read() catch e {
   Sheet { stats: [], unused_headers: [], entries: [], notes: [e.reason] }
 })
 
-pub live table_doubts = doubts.about_tables(@tables, @sheets)
+live table_doubts = about_tables(@tables, @sheets)
 pub live last_year = LastYear.read(@last_year_text) catch _ { LastYear {} }
 pub live roster = Roster.of(@sheets)
+pub live doubts = @table_doubts + @roster.doubts
 live last_ratings = @last_year.by_player(@roster.players.map(player => player.identity))
 pub live absent = if @can_keep { absentees.find(@last_year, @roster) } else { [] }
 pub live ratings = Ratings.of(@roster, @project, @last_ratings, absent: @absent)

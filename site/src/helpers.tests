@@ -127,6 +127,10 @@ pub fn minutes_and_goals(tables: [(Str, Str)]) -> (Int, Int) {
   (player.stints.minutes(), goals / one)
 }
 
+pub fn is_in_doubt(roster: Roster, player: Player) -> Bool {
+  roster.doubts.any(doubt => doubt.subject == :player(player.key, player.name))
+}
+
 fn last_year_of(project: Project) -> LastYear {
   LastYear.read(project.last_year) catch _ { LastYear {} }
 }

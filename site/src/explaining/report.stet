@@ -11,8 +11,9 @@ import ../rules/recipe { Recipe, Stage, lean_title }
 import ../words
 import ./changes { Changes, scale_warning }
 import ./hold { Hold }
+import ./project_notes { doubt_note, held_count_note, kept_note, waiting_note }
 import ./shares { Shares }
-import ./story { clubs_or_absence, doubt_note, held_count_note, kept_note, story, waiting_note }
+import ./story { clubs_or_absence, story }
 import ./workings { Workings, key_to_marks }
 
 const style: Html = embed "report_style.html"
@@ -22,7 +23,7 @@ pub fn report(
   roster: Roster,
   project: Project,
   last_year: LastYear,
-  table_doubts: [List<Doubt>],
+  doubts: [Doubt],
 ) -> Html {
   recipe = project.recipe
   """
@@ -35,7 +36,7 @@ pub fn report(
     <h1>Ratings for {ratings.players.size.with_noun("player", "players")}</h1>
     {warning(kept_note(ratings, project))}
     {warning(waiting_note(ratings))}
-    {warning(doubt_note(roster, table_doubts))}
+    {warning(doubt_note(doubts))}
     <h2>Largest changes from last year</h2>
     {warning(held_count_note(ratings, recipe))}
     {changes_section(ratings, recipe, last_year)}

@@ -1,8 +1,5 @@
 // Why a player has his rating, in sentences. The page and the exports tell the same story.
-import ../reading/doubts { Doubt }
-import ../reading/roster { Roster }
-import ../rules/project { Project }
-import ../rules/ratings { Group, Rated, Ratings, Season }
+import ../rules/ratings { Group, Rated, Season }
 import ../rules/recipe { Recipe }
 import ../rules/stints { Stints }
 import ../words
@@ -118,39 +115,4 @@ fn override_note(rated: Rated) -> Text? {
 
   reason = if override.reason.is_empty() { "" } else { " (“{override.reason}”)" }
   "It's set by hand to {override.rating}{reason}{held}."
-}
-
-pub fn doubt_note(roster: Roster, table_doubts: [List<Doubt>]) -> Text? {
-  players = roster.players.count(player => not player.doubts.is_empty()) + roster.unclaimed.size
-  tables = table_doubts.count(found => not found.is_empty())
-  match (players, tables) {
-    (0, 0) => none
-    (_, 0) => "{players.with_noun("player is", "players are")} in doubt."
-    (0, _) => "{tables.with_noun("table is", "tables are")} in doubt."
-    else => "{players.with_noun("player", "players")} and {tables.with_noun("table", "tables")} are in doubt."
-  }
-}
-
-pub fn waiting_note(ratings: Ratings) -> Text? {
-  if ratings.waiting == 0 { return none }
-  "{ratings.waiting.with_noun("override is", "overrides are")} waiting, and not used in these ratings."
-}
-
-pub fn kept_note(ratings: Ratings, project: Project) -> Text? {
-  if not project.can_keep() { return none }
-  if ratings.kept_count() == 0 { return "No players are kept from last year." }
-  "{ratings.kept_count().with_noun("player who did not play is", "players who did not play are")} kept from last year."
-}
-
-// The result is none while there's no limit.
-pub fn held_count_note(ratings: Ratings, recipe: Recipe) -> Text? {
-  limit = try recipe.move_limit
-  held: Text = match ratings.held_count() {
-    0 => "No players are held."
-    count => "{count.with_noun("player is", "players are")} held."
-  }
-
-  further = ratings.players.count(rated => (rated.change() else 0).abs() > limit)
-  if further == 0 { return held }
-  "{held} {further.with_noun("player moves", "players move")} further than the limit, by an override."
 }

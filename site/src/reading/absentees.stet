@@ -43,14 +43,7 @@ pub fn find(last_year: LastYear, roster: Roster) -> List<Absentee> {
     position = roster.positions.first_where(known => known.key == own.key) else own
     found.push(Absentee {
       past: listed.past,
-      player: Player {
-        key: identity.shown,
-        name,
-        identity,
-        position,
-        stints: Stints.of([]),
-        doubts: [],
-      },
+      player: Player { key: identity.shown, name, identity, position, stints: Stints.of([]) },
       rating: last_year.ratings[listed.past],
     })
   }

@@ -16,10 +16,18 @@ pub table Kind  | remedy: Str {
   no_mark       | "Edit the table, choose how such numbers are read, and save it."
 }
 
-pub data Doubt { kind: Kind, sentence: Text }
+// What's in doubt. A name stands for a player where it isn't known which of that name is meant.
+pub type Subject = table(at: Size) | player(key: Text, name: Text) | name(Text)
+
+pub data Doubt { subject: Subject, kind: Kind, sentence: Text }
 
 // `marked` is what his rows `as_read` came to, and `stints` says which of those count.
-pub fn about_a_player(marked: [Listed], as_read: [Listed], stints: Stints) -> List<Doubt> {
+pub fn about_a_player(
+  subject: Subject,
+  marked: [Listed],
+  as_read: [Listed],
+  stints: Stints,
+) -> List<Doubt> {
   if marked.size < 2 { return [] }
   clubs = marked.filter(one => not one.row.is_total)
   odd_totals = marked.filter(one => {
@@ -28,8 +36,8 @@ pub fn about_a_player(marked: [Listed], as_read: [Listed], stints: Stints) -> Li
       and is_odd(one, clubs, as_read)
   })
 
-  [counted_twice(clubs), two_positions(clubs)].filter_map(doubt => doubt)
-    + odd_totals.map(one => odd_total(one.row))
+  [counted_twice(subject, clubs), two_positions(subject, clubs)].filter_map(doubt => doubt)
+    + odd_totals.map(one => odd_total(subject, one.row))
 }
 
 // The first two of his rows, in different leagues, that are alike in this way.
@@ -43,16 +51,16 @@ fn in_two_leagues(clubs: [Listed], are_alike: fn(Listed, Listed) -> Bool) -> (Ro
   none
 }
 
-fn counted_twice(clubs: [Listed]) -> Doubt? {
+fn counted_twice(subject: Subject, clubs: [Listed]) -> Doubt? {
   (a, b) = try in_two_leagues(clubs, (one, other) => {
     one.row.minutes > 0 and repeats.is_same_spell(one.row, other.row)
   })
 
   sentence = "“{a.label()}” is counted under both {a.league} and {b.league}."
-  Doubt { kind: :counted_twice, sentence }
+  Doubt { subject, kind: :counted_twice, sentence }
 }
 
-fn two_positions(clubs: [Listed]) -> Doubt? {
+fn two_positions(subject: Subject, clubs: [Listed]) -> Doubt? {
   (a, b) = try in_two_leagues(
     clubs.filter(one => not one.row.position.is_empty()),
     (one, other) => {
@@ -61,7 +69,7 @@ fn two_positions(clubs: [Listed]) -> Doubt? {
   )
 
   sentence = "He's counted as {a.position} in {a.league} and as {b.position} in {b.league}, and a row has no Born."
-  Doubt { kind: :two_positions, sentence }
+  Doubt { subject, kind: :two_positions, sentence }
 }
 
 // Whether a total is off the sum of his club rows in its league, its table and the season. Its own
@@ -79,43 +87,45 @@ fn is_odd(total: Listed, clubs: [Listed], as_read: [Listed]) -> Bool {
   })
 }
 
-fn odd_total(total: Row) -> Doubt {
+fn odd_total(subject: Subject, total: Row) -> Doubt {
   sentence = "“{total.label()}” in {total.league} is set aside as a total, but isn't the sum of his club rows."
-  Doubt { kind: :odd_total, sentence }
+  Doubt { subject, kind: :odd_total, sentence }
 }
 
 // The rows that could be any of several namesakes', and are rated as a player of their own.
-pub fn about_unsettled(rows: [Row]) -> List<Doubt> {
+pub fn about_unsettled(subject: Subject, rows: [Row]) -> List<Doubt> {
   rows.map(row => Doubt {
+    subject,
     kind: :whose_row,
     sentence: "“{row.label()}” in {row.league} is rated apart from his namesakes, since neither club nor league says whose it is.",
   })
 }
 
-pub fn about_unclaimed(total: Row) -> Doubt {
+// A total that could be any of several namesakes'.
+pub fn about_left_out(name: Str, total: Row) -> Doubt {
   sentence = "“{total.label()}” in {total.league} is left out, since it's a total, and neither club nor league says whose."
-  Doubt { kind: :whose_row, sentence }
+  Doubt { subject: :name(name), kind: :whose_row, sentence }
 }
 
-// Each table's doubts. `sheets` has what was read from each.
-pub fn about_tables(tables: [Table], sheets: [Sheet]) -> List<List<Doubt>> {
+// `sheets` has what was read from each table.
+pub fn about_tables(tables: [Table], sheets: [Sheet]) -> List<Doubt> {
   highest = sheets.map(highest_percentages)
-  List.filled_by(tables.size, at => {
-    var found = List<Doubt>()
+  var found = List<Doubt>()
+  for at, table in tables {
     for stat in sheets[at].stats {
       if (highest[at].get(stat.key) else continue) > steps.one { continue }
       other = highest.find_where(theirs => (theirs.get(stat.key) else 0) > steps.one) else continue
       sentence = "Its figures for {stat.name} are all 1 or less, but “{tables[other].title}” has one above 1."
-      found.push(Doubt { kind: :fractions, sentence })
+      found.push(Doubt { subject: :table(at), kind: :fractions, sentence })
     }
 
-    if tables[at].mark is none and sheets[at].ambiguous is some(cell) {
+    if table.mark is none and sheets[at].ambiguous is some(cell) {
       sentence = "“{cell}” can be read two ways, and no decimal mark has been saved."
-      found.push(Doubt { kind: :no_mark, sentence })
+      found.push(Doubt { subject: :table(at), kind: :no_mark, sentence })
     }
+  }
 
-    found
-  })
+  found
 }
 
 // The highest figure of each statistic that's named as a percentage, and has any.

@@ -1,12 +1,11 @@
-import ../helpers { roster_of_adas }
+import ../helpers { is_in_doubt, roster_of_adas }
 import ../rules/project { Project }
 import ./numbers { Mark }
 import ./roster { Roster }
 import ./sheet { Sheet }
 
 fn kinds(tables: [Str]) -> List<Kind> {
-  roster = roster_of_adas("Club,Min,Pos,Born,League", tables)
-  roster.players.flat_map(player => player.doubts.map(doubt => doubt.kind))
+  roster_of_adas("Club,Min,Pos,Born,League", tables).doubts.map(doubt => doubt.kind)
 }
 
 test "the same club and minutes under two leagues are in doubt, if he played" {
@@ -50,8 +49,9 @@ type Spells = List<(Club, Matches)> where 1 <= it.size <= 3
 test "a table that's pasted under two leagues never adds minutes in silence" (spells: Spells) {
   rows = spells.map(((club, matches)) => "Ada,{club.name},{matches * 90},1").join("\n")
   sheets = ["Top", "Top defence"].map(title => Sheet.read(title, "Player,Club,Min,Goals\n{rows}"))
-  (once, twice) = (Roster.of(sheets[..1]).players[0], Roster.of(sheets).players[0])
-  expect twice.stints.minutes() <= once.stints.minutes() or not twice.doubts.is_empty()
+  (once, twice) = (Roster.of(sheets[..1]), Roster.of(sheets))
+  ada = twice.players[0]
+  expect ada.stints.minutes() <= once.players[0].stints.minutes() or is_in_doubt(twice, ada)
 }
 
 test "a spell at Tottenham, of another length than the others together, is never lost in silence" (
@@ -72,8 +72,14 @@ fn table_kinds(stat: Str, first: Str, second: Str, mark: Mark? = none) -> Text {
     project.save_table(none, "Top", "Player;Min;Goals;{stat}\n{lines.join("\n")}", mark: mark)
   }
 
-  about_tables(project.tables, project.tables.map(table => table.read()))
-    .map(found => found.map(doubt => Text(doubt.kind.name)).join(" "))
+  found = about_tables(project.tables, project.tables.map(table => table.read()))
+  List
+    .filled_by(2, at => {
+      found
+        .filter(doubt => doubt.subject == :table(at))
+        .map(doubt => Text(doubt.kind.name))
+        .join(" ")
+    })
     .join("|")
 }
 

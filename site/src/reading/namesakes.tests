@@ -1,7 +1,7 @@
 // Draws the seasons of several players of one name. One table tells them apart, and another, which
 // has their tackles, doesn't.
-import ../explaining/story { doubt_note }
-import ../helpers { project_of, roster_of, roster_of_adas }
+import ../explaining/project_notes { doubt_note }
+import ../helpers { is_in_doubt, project_of, roster_of, roster_of_adas }
 import ../rules/steps { one }
 import ./roster { Player, Roster }
 import ./sheet { Sheet }
@@ -121,9 +121,10 @@ test "a row goes to its own player or is in doubt, and no total ever adds minute
   unsettled = bare.filter(line => not is_settled(line, careers))
   spells = unsettled.filter(line => line.club is not none)
   extra = roster.players.filter(player => player.name != "Bo" and not people.has(player))
-  expect extra.map(player => (player.name[..], player.stints.minutes(), player.doubts.is_empty()))
-    == if spells.is_empty() { [] } else { [("Ada", spells.sum(line => line.minutes), false)] }
-  if not unsettled.is_empty() { expect doubt_note(roster, []) is not none }
+  expect extra.map(
+    player => (player.name[..], player.stints.minutes(), is_in_doubt(roster, player))
+  ) == if spells.is_empty() { [] } else { [("Ada", spells.sum(line => line.minutes), true)] }
+  if not unsettled.is_empty() { expect doubt_note(roster.doubts) is not none }
 }
 
 const columns = "Born,ID,Club,Min"
@@ -132,10 +133,14 @@ const columns = "Born,ID,Club,Min"
 fn gathered(tables: [Str]) -> Text {
   roster = roster_of_adas(columns, tables)
   players = roster.players.map(player => {
-    "{player.name} {player.stints.minutes()}{if player.doubts.is_empty() { "" } else { "?" }}"
+    "{player.name} {player.stints.minutes()}{if is_in_doubt(roster, player) { "?" } else { "" }}"
   })
 
-  (players + roster.unclaimed.map(left => "no {left.name}")).join(", ")
+  left_out = roster.doubts.filter_map(doubt => {
+    if doubt.subject is :name(name) { some("no {name}") } else { none }
+  })
+
+  (players + left_out).join(", ")
 }
 
 const two = "Top: 1999,,Ash,1800; 1999,,Elm,900; 2004,,Yew,500"

@@ -4,7 +4,7 @@ import ../rules/columns { max_players }
 import ../rules/owners { Identity, Known }
 import ../rules/steps { Sense }
 import ../rules/stints { Row, Stints }
-import ./doubts { Doubt }
+import ./doubts { Doubt, Subject }
 import ./namesakes { Claimed }
 import ./numbers
 import ./repeats { Listed }
@@ -14,14 +14,7 @@ import ./spelling { date_in, tidy, year_in }
 import ./totals
 
 // `key` comes from the name as shown, and finds last year's rating. `identity` finds an override.
-pub data Player {
-  key key: Text,
-  name: Text,
-  identity: Identity,
-  position: Named,
-  stints: Stints,
-  doubts: List<Doubt>,
-}
+pub data Player { key key: Text, name: Text, identity: Identity, position: Named, stints: Stints }
 
 pub fn Player.clubs(self) -> Text { once_each(@stints.counted.map(row => row.club)).join(", ") }
 pub fn Player.league_names(self) -> List<Text> { once_each(@stints.counted.map(row => row.league)) }
@@ -32,9 +25,6 @@ fn once_each(names: [Text]) -> List<Text> {
   distinct(given.map(name => Named(name))).map(named => named.name)
 }
 
-// Totals that are left out, since they could be any of several namesakes'.
-pub data Unclaimed { name: Text, totals: List<Row> }
-
 // Each list is in the order of first appearance.
 pub type Roster {
   pub readonly players: List<Player>,
@@ -44,7 +34,8 @@ pub type Roster {
   pub readonly repeats: Int,
   // The rows that are past the limit, and so aren't rated.
   pub readonly left_out: List<Entry>,
-  pub readonly unclaimed: List<Unclaimed>,
+  // The players' doubts, and then those about the totals that are left out.
+  pub readonly doubts: List<Doubt>,
 }
   // Each player's position is listed, and none is listed twice.
   claim every player in @players {
@@ -73,8 +64,9 @@ pub fn Roster.of(sheets: [Sheet]) -> Roster {
   )
   var rows = with_full_names(entries, by_date)
   namesakes.settle(edit rows)
-  unclaimed = remove_unclaimed(edit rows)
-  var players = gather(rows, by_date)
+  about_left_out = leave_out_totals(edit rows)
+  var found_doubts = List<Doubt>()
+  var players = gather(rows, by_date, edit found_doubts)
   positions = distinct(players.map(player => player.position))
   for edit player in players {
     player.position = positions.first_where(first => first.key == player.position.key)
@@ -90,24 +82,25 @@ pub fn Roster.of(sheets: [Sheet]) -> Roster {
     positions,
     repeats: rows.size - players.sum(player => player.stints.row_count()),
     left_out,
-    unclaimed,
+    doubts: found_doubts + about_left_out,
   }
 }
 
 // The unsettled rows of a name are a player of their own, unless they're all totals.
-fn remove_unclaimed(edit rows: List<Claimed>) -> List<Unclaimed> {
+fn leave_out_totals(edit rows: List<Claimed>) -> List<Doubt> {
   spells = rows.filter(one => one.is_unsettled and not one.entry.row.is_total)
   players = Set.of(spells.map(one => unicode.name_key(one.name)))
-  var found = Map<Text, Unclaimed>()
+  var found = Map<Text, (Text, List<Row>)>()
   rows.retain(one => {
     if not one.is_unsettled { return true }
     key = unicode.name_key(one.name)
     if players.has(key) { return true }
-    found.get_or_insert(key, Unclaimed { name: one.name, totals: [] }).totals.push(one.entry.row)
+    found.get_or_insert(key, (one.name, [])).1.push(one.entry.row)
     false
   })
 
   found.values()
+    .flat_map(((name, left_out)) => left_out.map(row => doubts.about_left_out(name, row)))
 }
 
 // A total that supplies a statistic may be in a league of its own, whose strength then matters.
@@ -136,7 +129,7 @@ data Gathered {
   unsettled: List<Row> = [],
 }
 
-fn gather(rows: [Claimed], by_date: Set<Text>) -> List<Player> {
+fn gather(rows: [Claimed], by_date: Set<Text>, edit found_doubts: List<Doubt>) -> List<Player> {
   claim are_all_told_apart(result)
 
   var found = Map<Text, Gathered>()
@@ -167,13 +160,15 @@ fn gather(rows: [Claimed], by_date: Set<Text>) -> List<Player> {
     (gathered, identity) = (found.value_at(at), identities[at])
     rows_once = totals.marked(gathered.rows)
     stints = Stints.of(rows_once.map(one => one.joined(gathered.rows)))
+    subject = Subject.player(identity.shown, gathered.name)
+    found_doubts.append(doubts.about_unsettled(subject, gathered.unsettled))
+    found_doubts.append(doubts.about_a_player(subject, rows_once, gathered.rows, stints))
     Player {
       key: identity.shown,
       name: gathered.name,
       identity,
       position: main_position(stints),
       stints,
-      doubts: doubts.about_unsettled(gathered.unsettled) + doubts.about_a_player(rows_once, gathered.rows, stints),
     }
   })
 }

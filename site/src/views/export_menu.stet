@@ -23,7 +23,7 @@ pub view ExportMenu() {
 }
 
 fn download_report() {
-  html = report(desk.ratings, desk.roster, desk.project, desk.last_year, desk.table_doubts)
+  html = report(desk.ratings, desk.roster, desk.project, desk.last_year, desk.doubts)
   Files.download(File([html.text()], "ratings-report.html"))
 }
 

@@ -1,6 +1,6 @@
 // The most that a rating may move from last year's, and how many players that holds.
 import ../desk
-import ../explaining/story { held_count_note }
+import ../explaining/project_notes { held_count_note }
 import ../rules/holding { Limit }
 
 pub view LimitField() {

@@ -1,7 +1,7 @@
 // The tabs of the main area.
 import widgets/tabs
 import ../desk
-import ../explaining/story { doubt_note, kept_note, waiting_note }
+import ../explaining/project_notes { doubt_note, kept_note, waiting_note }
 import ../rules/columns { max_players }
 import ../sample/sample
 import ./changes_screen { ChangesScreen }
@@ -53,7 +53,7 @@ pub view Screens() {
     if @shown == :ratings and waiting_note(desk.ratings) is some(note) {
       <p class="alert warning waiting">"{note} See the Overrides screen."</p>
     }
-    if @shown == :ratings and doubt_note(desk.roster, desk.table_doubts) is some(note) {
+    if @shown == :ratings and doubt_note(desk.doubts) is some(note) {
       <p class="alert warning in-doubt">"{note} See the Tables screen."</p>
     }
     // The limit outlasts the tables and last year's list, so its field is shown without them too.
