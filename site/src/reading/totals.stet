@@ -71,8 +71,8 @@ pub fn is_labeled(club: Str, league: Str) -> Bool {
 // Sign 2: which of these rows' leagues mark totals. If all would, there may be a row for each of
 // his clubs under "All competitions", so none does.
 fn labels_in_league_fields(leagues: [Str]) -> Set<Text> {
-  if leagues.all(league => headers.is_total_label(league)) { return Set() }
-  Set.of(leagues.filter(league => headers.is_total_label(league)).map(league => Text(league)))
+  labels = leagues.filter(league => headers.is_total_label(league))
+  if labels.size == leagues.size { Set() } else { Set.of(labels.map(label => Text(label))) }
 }
 
 // Sign 3.
