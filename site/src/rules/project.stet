@@ -9,7 +9,7 @@ import ./curve { Rating, Scale }
 import ./leaning
 import ./owners { Birth, Identity, Owner }
 import ./recipe { Recipe }
-import ./upgrades
+import ./upgrades { ProjectV3 }
 
 // A table is kept just as it was pasted. Its decimal mark is kept too, so that correcting one cell
 // can't change the guess, and with it the other cells.
@@ -47,56 +47,6 @@ pub Project is Json {
     }
   }
 }
-
-// A project from when last year had no scale of its own.
-data ProjectV3 {
-  recipe: Recipe,
-  last_year: Text,
-  tables: List<Table>,
-  overrides: Map<Owner, Override>,
-}
-
-pub ProjectV3 is Json {
-  version = 3
-  fn upgrade(take old: ProjectV2) -> ProjectV3 {
-    ProjectV3 {
-      overrides: upgrades.respelled_overrides(old.overrides, old.tables),
-      recipe: upgrades.respelled_recipe(old.recipe),
-      last_year: old.last_year,
-      tables: old.tables,
-    }
-  }
-}
-
-// A project from when keys kept their odd spaces, and an override's year was the whole Born cell.
-data ProjectV2 {
-  recipe: Recipe,
-  last_year: Text,
-  tables: List<Table>,
-  overrides: Map<Owner, Override>,
-}
-
-pub ProjectV2 is Json {
-  version = 2
-  fn upgrade(take old: ProjectV1) -> ProjectV2 {
-    ProjectV2 {
-      recipe: old.recipe,
-      last_year: old.last_year,
-      tables: old.tables,
-      overrides: Map.of_pairs(old.overrides.map((key, override) => (Owner.shown(key), override))),
-    }
-  }
-}
-
-// A project from when every override went by the name as shown.
-data ProjectV1 {
-  recipe: Recipe,
-  last_year: Text,
-  tables: List<Table>,
-  overrides: Map<Text, Override>,
-}
-
-pub ProjectV1 is Json
 
 pub fn Project.new() -> Project {
   recipe = Recipe {}

@@ -1,11 +1,62 @@
-// Brings along what was saved while odd spaces and dates still made a difference.
+// The forms in which a project used to be saved, newest first, and how each is brought up to date.
+import json { Json }
 import unicode
 import ../reading/spelling { date_in, tidy, year_in }
 import ./owners { Birth, Owner }
 import ./project { Override, Table }
 import ./recipe { Recipe }
 
-pub fn respelled_recipe(take recipe: Recipe) -> Recipe {
+// A project from when last year had no scale of its own.
+pub data ProjectV3 {
+  recipe: Recipe,
+  last_year: Text,
+  tables: List<Table>,
+  overrides: Map<Owner, Override>,
+}
+
+pub ProjectV3 is Json {
+  version = 3
+  fn upgrade(take old: ProjectV2) -> ProjectV3 {
+    ProjectV3 {
+      overrides: respelled_overrides(old.overrides, old.tables),
+      recipe: respelled_recipe(old.recipe),
+      last_year: old.last_year,
+      tables: old.tables,
+    }
+  }
+}
+
+// A project from when keys kept their odd spaces, and an override's year was the whole Born cell.
+data ProjectV2 {
+  recipe: Recipe,
+  last_year: Text,
+  tables: List<Table>,
+  overrides: Map<Owner, Override>,
+}
+
+pub ProjectV2 is Json {
+  version = 2
+  fn upgrade(take old: ProjectV1) -> ProjectV2 {
+    ProjectV2 {
+      recipe: old.recipe,
+      last_year: old.last_year,
+      tables: old.tables,
+      overrides: Map.of_pairs(old.overrides.map((key, override) => (Owner.shown(key), override))),
+    }
+  }
+}
+
+// A project from when every override went by the name as shown.
+data ProjectV1 {
+  recipe: Recipe,
+  last_year: Text,
+  tables: List<Table>,
+  overrides: Map<Text, Override>,
+}
+
+pub ProjectV1 is Json
+
+fn respelled_recipe(take recipe: Recipe) -> Recipe {
   recipe.strengths = with_tidy_keys(recipe.strengths)
   recipe.senses = with_tidy_keys(recipe.senses)
   recipe.weights = with_tidy_keys(recipe.weights)
@@ -26,7 +77,7 @@ fn with_tidy_keys<T: Copy>(saved: Map<Text, T>) -> Map<Text, T> {
 }
 
 // None is lost. One whose new key is taken keeps its old one, and waits.
-pub fn respelled_overrides(saved: Map<Owner, Override>, tables: [Table]) -> Map<Owner, Override> {
+fn respelled_overrides(saved: Map<Owner, Override>, tables: [Table]) -> Map<Owner, Override> {
   births = saved.keys().filter_map(owner => if owner is :born(birth) { some(birth) } else { none })
   var overrides = Map<Owner, Override>()
   for owner, override in saved {
