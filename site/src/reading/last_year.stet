@@ -76,13 +76,6 @@ fn is_zero(minutes: Str) -> Bool {
   numbers.is_dash(minutes) or numbers.read_minutes(minutes) == 0
 }
 
-// Whether this is an earlier list with corrections, and not a new one that's pasted over it. One
-// rating that's left as it was is enough, so that changing the others can't move that player.
-pub fn LastYear.is_edit_of(self, earlier: LastYear) -> Bool {
-  is_alone = @ratings.size == 1 and earlier.ratings.size == 1
-  @ratings.any((past, now) => earlier.ratings.get(past) is some(was) and (was == now or is_alone))
-}
-
 // Each player's rating last year, by his key.
 pub fn LastYear.by_player(self, players: [Identity]) -> Map<Text, Rating> {
   Map.of_pairs(@matches(players).map((key, past) => (key, @ratings[past])))

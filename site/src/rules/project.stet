@@ -1,7 +1,7 @@
 // A designer's whole piece of work. Ratings aren't part of it, since they're worked out afresh from
 // it at each change, and so a rerun has nothing to overwrite.
 import json { Json }
-import ../reading/last_year { Past }
+import ../reading/last_year { LastYear, Past }
 import ../reading/numbers { Mark }
 import ../reading/sheet { Named, Sheet }
 import ../reading/spelling { tidy }
@@ -88,6 +88,32 @@ pub fn Project.start_next_season(edit self, ratings: Str) {
   (@last_year, @last_year_scale) = (ratings, @recipe.scale)
   @tables.clear()
   @dropped.clear()
+}
+
+// A corrected list from last year keeps its scale and its Keep boxes, and a new one starts afresh.
+pub type ListChange = correction | new_list
+
+// One rating that's left as it was makes a correction, so that changing the others can't move that
+// player. So does any rating for a list's only player. `pasted` is none if the text has no list,
+// and is then taken to be the saved one.
+pub fn ListChange.between(saved: LastYear, pasted: LastYear?) -> ListChange {
+  ratings = (pasted else saved).ratings
+  is_alone = ratings.size == 1 and saved.ratings.size == 1
+  is_correction =
+    ratings.any((past, now) => saved.ratings.get(past) is some(was) and (was == now or is_alone))
+  if is_correction { :correction } else { :new_list }
+}
+
+// The scale that last year's list has after this change, unless the designer gives another.
+pub fn Project.scale_after(self, change: ListChange) -> Scale {
+  if change == :correction { @last_year_scale } else { @recipe.scale }
+}
+
+// A blank text clears the list, and has no scale to record.
+pub fn Project.save_last_year(edit self, text: Str, scale: Scale, change: ListChange) {
+  @last_year = text
+  if not text.is_blank() { @last_year_scale = scale }
+  if change == :new_list { @dropped.clear() }
 }
 
 // A rating from last year's list, as it's shown, compared, leaned on and held to.

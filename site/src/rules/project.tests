@@ -73,3 +73,18 @@ test "saving a table never changes the strength of a league that has players" (
     }
   }
 }
+
+test "a corrected list keeps its scale and its Keep boxes, and a new one starts afresh" {
+  (rows, is_correction) = each(("Ada,15\nEve,1", true), ("Ada,14\nEve,1", false), ("Bo,15", false))
+  (text, own_scale) = ("Player,Rating\nAda,15\nEve,16", Scale { lowest: 1, highest: 20 })
+  var project = Project()
+  project.save_last_year(text, own_scale, :new_list)
+  saved = LastYear.read(text)
+  project.set_kept(saved.ratings.keys(), false)
+
+  pasted = "Player,Rating\n{rows}"
+  change = ListChange.between(saved, LastYear.read(pasted))
+  project.save_last_year(pasted, project.scale_after(change), change)
+  expect (project.last_year_scale, project.dropped.size)
+    == if is_correction { (own_scale, 2) } else { (project.recipe.scale, 0) }
+}

@@ -9,7 +9,7 @@ import ../reading/last_year { LastYear }
 import ../reading/numbers { Mark }
 import ../reading/sheet { Named, Sheet }
 import ../rules/curve { Scale }
-import ../rules/project { Table }
+import ../rules/project { ListChange, Table }
 import ../rules/recipe { Recipe, lean_title }
 import ../sample/sample
 
@@ -168,23 +168,16 @@ view LastYearForm() {
 
   live tried = try_last_year(@text)
   live preview = @tried.0
-
-  // A corrected list keeps its scale and its Keep boxes, and a new one starts afresh.
-  live is_edit = (@tried.1 else desk.last_year).is_edit_of(desk.last_year)
-  live offered = if @is_edit { desk.project.last_year_scale } else { desk.scale }
+  live change = ListChange.between(desk.last_year, @tried.1)
+  live offered = desk.project.scale_after(@change)
   live ends = @typed else ("{@offered.lowest}", "{@offered.highest}")
   live scale = Scale.read(@ends.0, @ends.1)
   live can_save = @preview is not :unreadable(_) and @scale is not none
 
   fn save() {
     if not @can_save { return }
-    (pasted, chosen, is_new) = (@text, @scale else return, not @is_edit)
-    desk.change(project => {
-      project.last_year = copy pasted
-      if not pasted.is_blank() { project.last_year_scale = chosen }
-      if is_new { project.dropped.clear() }
-    })
-
+    (pasted, chosen, kind) = (@text, @scale else return, @change)
+    desk.change(project => project.save_last_year(pasted, chosen, kind))
     @target = none
   }
 
