@@ -6,7 +6,8 @@ import ../reading/roster { Player }
 import ../reading/sheet { Sheet }
 import ../rules/project { Table }
 import ./doubt_list { DoubtList }
-import ./paste_dialog { Notes, open_paste_dialog }
+import ./notes { Notes }
+import ./paste_dialog { open_paste_dialog }
 import ./plain_table { PlainTable }
 import ./player_sheet { PlayerLink }
 
