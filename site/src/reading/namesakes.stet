@@ -17,9 +17,7 @@ pub data Person { name: Text, identity: Identity, rows: List<Listed>, unsettled:
 // Everyone in these rows, and the doubts about any totals that are left out. Each row comes with
 // its table's place among the tables.
 pub fn people_in(entries: [(Size, Entry)]) -> (List<Person>, List<Doubt>) {
-  claim every i, a in result.0 {
-    every j, b in result.0 { i == j or owners.are_told_apart(a.identity, b.identity) }
-  }
+  claim are_all_told_apart(result.0)
 
   by_date =
     names_told_by_date(entries.map(((table, entry)) => (table, entry.name[..], entry.born[..])))
@@ -27,6 +25,12 @@ pub fn people_in(entries: [(Size, Entry)]) -> (List<Person>, List<Doubt>) {
   settle(edit rows)
   about_left_out = leave_out_totals(edit rows)
   (gather(rows, by_date), about_left_out)
+}
+
+spec fn are_all_told_apart(people: [Person]) -> Bool {
+  every i, a in people {
+    every j, b in people { i == j or owners.are_told_apart(a.identity, b.identity) }
+  }
 }
 
 // The keys of the names to which one table gives two dates in one year. Only their Born cells are
@@ -274,6 +278,8 @@ data Gathered {
 }
 
 fn gather(rows: [NamedRow], by_date: Set<Text>) -> List<Person> {
+  claim are_all_told_apart(result)
+
   var found = Map<Text, Gathered>()
   for one in rows {
     (entry, name, key) = (one.entry, one.name, unicode.name_key(one.name))
@@ -298,7 +304,7 @@ fn gather(rows: [NamedRow], by_date: Set<Text>) -> List<Person> {
     is_by_date: by_date.has(one.bare_key),
   }))
 
-  List.filled_by(found.size, at => {
+  people = List.filled_by(found.size, at => {
     edit gathered = found[identities[at].shown]
     Person {
       name: gathered.name,
@@ -307,4 +313,7 @@ fn gather(rows: [NamedRow], by_date: Set<Text>) -> List<Person> {
       unsettled: replace(edit gathered.unsettled, []),
     }
   })
+
+  prove every i, person in people { person.identity == identities[i] }
+  people
 }
