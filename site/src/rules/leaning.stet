@@ -35,12 +35,6 @@ pub spec fn is_nearest(whole: Int, sum: Int, over: Int) -> Bool {
   (2 * whole - 1) * over <= 2 * sum < (2 * whole + 1) * over
 }
 
-pub proof fn nearest_keeps_order(lower: Int, less: Int, higher: Int, more: Int, over: Int) {
-  require is_nearest(lower, less, over), is_nearest(higher, more, over), less <= more
-
-  claim lower <= higher
-}
-
 // A better rating last year is never a worse one on this year's scale.
 pub proof fn rescaled_keeps_order(worse: Rating, better: Rating, from: Scale, to: Scale) {
   require worse <= better

@@ -12,6 +12,7 @@ import ./recipe { Recipe }
 import ./steps { Minutes, Sample, Sense, ceiling }
 import ./stints { Row, Spell, Stints }
 
+part proofs/specs
 part proofs/ratings
 part proofs/holding
 
@@ -97,59 +98,24 @@ pub fn Ratings.of(
   last_year: Map<Text, Rating>,
   absent: [Absentee] = [],
 ) -> Ratings {
-  // Everyone is rated, and only once.
-  claim is_permutation(
-    result.players.map(rated => rated.player),
-    roster.players + absent.filter(one => project.keeps(one.past)).map(one => one.player),
-  )
+  // proofs/specs.stet spells each of these out.
+  claim are_all_rated_once(result.players, roster.players, absent, project)
+  claim if absentees.are_all_apart(absent, roster.players) { share_no_override(result.players) }
+  claim result.waiting == unused_overrides(result.players, project)
   claim every rated in result.players { has_his_own_rating(rated, project) }
-
-  // No rating from last year but his own has a part in his calculated rating.
+  claim every rated in result.players { is_held_by_the_rule(rated, project.recipe) }
+  claim every rated in result.players { is_only_held_nearer(rated) }
+  claim every rated in result.players { is_within_the_limit(rated, project.recipe) }
   claim every rated in result.players {
     if rated.season is none {
       any one in absent { project.keeps(one.past) and is_kept_as(rated, one, project) }
     } else {
-      roster.players.has(rated.player) and leans_on_his_own(rated, project, last_year)
+      roster.players.has(rated.player)
+        and is_graded_at_his_position(rated, roster, result.groups, project.recipe)
+        and has_his_own_last_year(rated, project, last_year)
+        and is_leaned_by_the_rule(rated, project.recipe)
     }
   }
-
-  claim every rated in result.players { is_held_by_the_rule(rated, project.recipe) }
-
-  // Holding a player only brings him nearer to last year's rating, and never past it.
-  claim every rated in result.players {
-    was = rated.last_year else rated.unheld
-    min(rated.unheld, was) <= rated.calculated <= max(rated.unheld, was)
-  }
-
-  // Nobody moves further than the limit, unless by hand.
-  claim every rated in result.players {
-    if project.recipe.move_limit is some(limit) and rated.last_year is some(was) {
-      (rated.rating - was).abs() <= limit or rated.override is not none
-    }
-  }
-
-  // That's measured on this year's scale, whichever steps are on.
-  claim every rated in result.players {
-    if project.recipe.move_limit is not none
-        and rated.season is not none
-        and last_year.get(rated.player.key) is some(listed) {
-      rated.last_year == leaning.rescaled(listed, project.last_year_scale, project.recipe.scale)
-    }
-  }
-
-  claim every rated in result.players {
-    rated.season is none or is_graded_at_his_position(rated, roster, result.groups, project.recipe)
-  }
-
-  // No override is used for two players, and the rest are counted as waiting.
-  claim if absentees.are_all_apart(absent, roster.players) {
-    every i, a in result.players {
-      every j, b in result.players { i == j or a.owner is none or a.owner != b.owner }
-    }
-  }
-
-  claim result.waiting
-    == project.overrides.count((owner, _) => not result.players.any(rated => rated.owner == owner))
 
   var ratings = rate_roster(roster, project, last_year)
   kept = absent.filter(one => project.keeps(one.past))
@@ -174,12 +140,10 @@ pub fn Ratings.of(
 
 fn rate_roster(roster: Roster, project: Project, last_year: Map<Text, Rating>) -> Ratings {
   claim is_permutation(result.players.map(rated => rated.player), roster.players)
-  claim every rated in result.players {
-    has_his_own_rating(rated, project) and leans_on_his_own(rated, project, last_year)
-  }
-
+  claim every rated in result.players { has_his_own_rating(rated, project) }
+  claim every rated in result.players { has_his_own_last_year(rated, project, last_year) }
+  claim every rated in result.players { is_leaned_by_the_rule(rated, project.recipe) }
   claim every rated in result.players { is_held_by_the_rule(rated, project.recipe) }
-
   claim every rated in result.players {
     is_graded_at_his_position(rated, roster, result.groups, project.recipe)
   }
@@ -213,130 +177,6 @@ fn rate_kept(absentee: Absentee, project: Project) -> Rated {
   Rated(absentee.player, none, was, was, project)
 }
 
-// A player's rating is on the scale. It's the override that was found for him, as near as the scale
-// allows, or else his calculated rating.
-spec fn has_his_own_rating(rated: Rated, project: Project) -> Bool {
-  scale = project.recipe.scale
-  scale.lowest <= rated.rating <= scale.highest
-    and rated.owner == project.owner_in_use(rated.player.identity)
-    and match rated.owner {
-      none => rated.override is none and rated.rating == rated.calculated
-      some(owner) => rated.override is some(override)
-        and project.overrides.get(owner) == override
-        and rated.rating == min(max(override.rating, scale.lowest), scale.highest)
-    }
-}
-
-// With the last step on, his rating before the limit is between his season rating and last year's.
-// Without the step, or without such a rating, it's his season rating. Last year's is on this year's
-// scale, unless there's neither that step nor a limit.
-spec fn leans_on_his_own(rated: Rated, project: Project, last_year: Map<Text, Rating>) -> Bool {
-  season = rated.season?.grade.rating else return false
-  listed =
-    last_year.get(rated.player.key) else return rated.last_year is none and rated.unheld == season
-  was = leaning.rescaled(listed, project.last_year_scale, project.recipe.scale)
-  if not project.recipe.leans {
-    return rated.unheld == season
-      and rated.last_year == if project.recipe.move_limit is none { listed } else { was }
-  }
-
-  rated.last_year == was
-    and min(season, was) <= rated.unheld <= max(season, was)
-    and leaning.is_nearest(
-      rated.unheld,
-      season * minutes_of(rated.player) + was * project.recipe.last_year_worth,
-      minutes_of(rated.player) + project.recipe.last_year_worth,
-    )
-}
-
-// If he would move further than the limit, he's held at that distance from last year's rating.
-// Otherwise the limit does nothing to him.
-spec fn is_held_by_the_rule(rated: Rated, recipe: Recipe) -> Bool {
-  scale = recipe.scale
-  scale.lowest <= rated.unheld <= scale.highest
-    and rated.calculated == match (rated.last_year, recipe.move_limit) {
-      (some(was), some(limit)) if rated.unheld - was > limit => was + limit
-      (some(was), some(limit)) if was - rated.unheld > limit => was - limit
-      else => rated.unheld
-    }
-}
-
-// His calculated rating is last year's, on this year's scale.
-spec fn is_kept_as(rated: Rated, absentee: Absentee, project: Project) -> Bool {
-  identical(rated.player, absentee.player)
-    and rated.calculated
-      == leaning.rescaled(absentee.rating, project.last_year_scale, project.recipe.scale)
-    and rated.last_year == rated.calculated
-    and rated.unheld == rated.calculated
-}
-
-// He's graded among those of the roster who are at his position, and nobody else.
-spec fn is_graded_at_his_position(
-  rated: Rated,
-  roster: Roster,
-  groups: [Group],
-  recipe: Recipe,
-) -> Bool {
-  rated.season is some(season)
-    and season.group < groups.size
-    and is_graded_among(
-      rivals(roster.players, rated.player),
-      roster.stats,
-      rated.player,
-      season,
-      groups[season.group],
-      recipe,
-    )
-}
-
-// Those at his position, himself included.
-spec fn rivals(players: [Player], player: Player) -> [Player] {
-  players.filter(other => other.position.key == player.position.key)
-}
-
-// His grade is the one that Field's proofs are about, for a field of just these players' figures.
-spec fn is_graded_among(
-  members: [Player],
-  stats: [Named],
-  player: Player,
-  season: Season,
-  group: Group,
-  recipe: Recipe,
-) -> Bool {
-  opaque
-
-  group.position.key == player.position.key
-    and group.stats == stats.filter(stat => recipe.weight(group.position.key, stat.key) > 0)
-    and is_field_of(members, group, recipe)
-    and season.place < members.size
-    and identical(members[season.place], player)
-    and group.field.grades(group.plan, Curve(recipe.scale, recipe.spread)) returns _
-    and season.grade
-      == group.field.grades(group.plan, Curve(recipe.scale, recipe.spread))[season.place]
-}
-
-spec fn is_field_of(members: [Player], group: Group, recipe: Recipe) -> Bool {
-  opaque
-
-  group.field.size == members.size
-    and usual_minutes(members) returns _
-    and group.plan == recipe.plan(recipe.stages(), usual_minutes(members))
-    and group.field.columns.size == group.stats.size
-    and every i, stat in group.stats {
-      column = group.field.columns[i]
-      column.sense == recipe.sense(stat.key)
-        and column.weight == recipe.weight(group.position.key, stat.key)
-        and every place, player in members {
-          sample_of(player, stat.key, recipe) returns _
-            and column.samples[place] == sample_of(player, stat.key, recipe)
-        }
-    }
-}
-
-spec fn players_at(players: [Player], positions: [Named]) -> [Player] {
-  players.filter(player => positions.any(position => position.key == player.position.key))
-}
-
 // `group` is where this position is among them all.
 fn rate_position(
   position: Named,
@@ -349,7 +189,8 @@ fn rate_position(
   proved require every player in members { player.position.key == position.key }
   claim identical(result.1.map(rated => rated.player), members)
   claim every rated in result.1 { has_his_own_rating(rated, project) }
-  claim every rated in result.1 { leans_on_his_own(rated, project, last_year) }
+  claim every rated in result.1 { has_his_own_last_year(rated, project, last_year) }
+  claim every rated in result.1 { is_leaned_by_the_rule(rated, project.recipe) }
   claim every rated in result.1 { is_held_by_the_rule(rated, project.recipe) }
   claim every rated in result.1 {
     rated.season is some(season)
@@ -385,8 +226,6 @@ fn rate_position(
   averages = field.columns.map(column => column.average(plan))
   (Group { position, stats, field, plan, averages }, players)
 }
-
-spec fn minutes_of(player: Player) -> Int { player.stints.counted.sum(row => Int(row.minutes)) }
 
 fn usual_minutes(members: [Player]) -> Minutes {
   claim result == max(members.sum(player => minutes_of(player)) / members.size, 1)

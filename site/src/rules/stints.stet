@@ -178,18 +178,6 @@ pub fn combined(spells: [Spell], sense: Sense) -> Sample? {
   Sample { amount: Int(min(amount, ceiling)), played: Played { minutes, strength } }
 }
 
-// A higher number at one club never makes a lower sample, and changes nothing else about it.
-pub proof fn combined_keeps_order(spells: [Spell], at: Int, more: Value, sense: Sense) {
-  require 0 <= at < spells.size <= max_players, spells[at].amount <= more
-
-  spec raised = spells[..at] + [Spell { ..spells[at], amount: more }] + spells[at + 1..]
-  claim if combined(spells, sense) returns was and combined(raised, sense) returns now {
-    was?.played == now?.played and (was?.amount else 0) <= (now?.amount else 0)
-  }
-
-  all_combined_keep_order(spells, raised, sense)
-}
-
 pub spec fn is_no_higher(low: [Spell], high: [Spell]) -> Bool {
   low.size == high.size and every i in 0..low.size {
     low[i].minutes == high[i].minutes
@@ -198,7 +186,7 @@ pub spec fn is_no_higher(low: [Spell], high: [Spell]) -> Bool {
   }
 }
 
-// The same, for any number of clubs at once.
+// Higher numbers at any of his clubs never make a lower sample, and change nothing else about it.
 pub proof fn all_combined_keep_order(low: [Spell], high: [Spell], sense: Sense) {
   require is_no_higher(low, high), low.size <= max_players
 

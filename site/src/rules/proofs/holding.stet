@@ -60,12 +60,12 @@ spec fn played_in_both(before: Rated, after: Rated) -> Bool {
 
 spec fn is_moved_only_if_held(before: Rated, after: Rated, free: Project) -> Bool {
   after.season?.grade == before.season?.grade
-    and has_the_same_last_year(before, after, free)
+    and is_last_year_at_most_rescaled(before, after, free)
     and if after.is_held() { after.unheld == before.rating } else { after.rating == before.rating }
 }
 
-// A limit may bring it onto this year's scale, if leaning hasn't already.
-spec fn has_the_same_last_year(before: Rated, after: Rated, free: Project) -> Bool {
+// A limit leaves his rating last year alone, or brings it onto this year's scale if leaning hasn't.
+spec fn is_last_year_at_most_rescaled(before: Rated, after: Rated, free: Project) -> Bool {
   after.last_year == before.last_year
     or (not free.recipe.leans
       and before.last_year is some(listed)
@@ -124,8 +124,9 @@ proof fn limit_leaves_the_leaning(
   listed: Map<Text, Rating>,
 ) {
   require differ_only_by_a_limit(free, limited), played_in_both(before, after)
-  require leans_on_his_own(before, free, listed), leans_on_his_own(after, limited, listed)
+  require has_his_own_last_year(before, free, listed), has_his_own_last_year(after, limited, listed)
+  require is_leaned_by_the_rule(before, free.recipe), is_leaned_by_the_rule(after, limited.recipe)
   require after.season?.grade == before.season?.grade
 
-  claim after.unheld == before.unheld and has_the_same_last_year(before, after, free)
+  claim after.unheld == before.unheld and is_last_year_at_most_rescaled(before, after, free)
 }

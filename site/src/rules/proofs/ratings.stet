@@ -38,8 +38,10 @@ pub proof fn better_rows_never_lower(
         prove is_graded_at_his_position(before, was, earlier.groups, project.recipe)
         prove is_graded_at_his_position(after, now, later.groups, project.recipe)
         prove has_his_own_rating(before, project) and has_his_own_rating(after, project)
-        prove leans_on_his_own(before, project, was_listed)
-        prove leans_on_his_own(after, project, now_listed)
+        prove has_his_own_last_year(before, project, was_listed)
+        prove has_his_own_last_year(after, project, now_listed)
+        prove is_leaned_by_the_rule(before, project.recipe)
+        prove is_leaned_by_the_rule(after, project.recipe)
         prove is_held_by_the_rule(before, project.recipe)
         prove is_held_by_the_rule(after, project.recipe)
         prove was.players.has(before.player) and now.players.has(after.player)
@@ -89,8 +91,10 @@ pub proof fn leaning_keeps_order(
   better_listed: Map<Text, Rating>,
   worse_listed: Map<Text, Rating>,
 ) {
-  require leans_on_his_own(better, project, better_listed),
-    leans_on_his_own(worse, project, worse_listed)
+  require has_his_own_last_year(better, project, better_listed),
+    has_his_own_last_year(worse, project, worse_listed)
+  require is_leaned_by_the_rule(better, project.recipe),
+    is_leaned_by_the_rule(worse, project.recipe)
   require is_held_by_the_rule(better, project.recipe), is_held_by_the_rule(worse, project.recipe)
   require minutes_of(better.player) == minutes_of(worse.player)
   require is_no_lower(better.season?.grade.rating, worse.season?.grade.rating)
@@ -292,16 +296,11 @@ proof fn no_owner_is_shared(
   absent: [Absentee],
   project: Project,
 ) {
-  require is_permutation(
-    everyone.map(rated => rated.player),
-    players + absent.filter(one => project.keeps(one.past)).map(one => one.player),
-  )
+  require are_all_rated_once(everyone, players, absent, project)
   require roster.are_all_told_apart(players), absentees.are_all_apart(absent, players)
   require every rated in everyone { has_his_own_rating(rated, project) }
 
-  claim every i, a in everyone {
-    every j, b in everyone { i == j or a.owner is none or a.owner != b.owner }
-  }
+  claim share_no_override(everyone)
 
   // An override fits the player who uses it, and can't fit two who are told apart.
   prove every i, a in everyone {
