@@ -1,5 +1,9 @@
 import test_tabs { css, open_tab, role }
-import ./helpers { leaning_season, limited_season, listed, open_desk, usual_list }
+import ./helpers {
+  choose, export, held_and_listed, leaning_season, limited_season, listed, minutes_listed,
+  open_desk, open_player, paste_last_year, paste_table, set_by_hand, set_limit, show,
+  switch_leaning, usual_list,
+}
 
 with test_tabs
 
@@ -7,6 +11,43 @@ test "the first visit rates the invented season" {
   tab = open_tab("/")
   expect tab.count(css(".players .rating")) == 25
   expect tab.is_visible(css(".welcome")) and not open_desk().is_visible(css(".welcome"))
+}
+
+test "the example in README.md runs as shown" {
+  set_time_limit(120s)
+  tab = open_tab("/")
+  choose(tab, "Start empty")
+  tab.click("Replace")
+  paste_table(
+    tab,
+    "Top",
+    """
+      Player,Club,Min,Goals
+      Ada,Ash,1800,12
+      Ada,Elm,900,6
+      Ada,TOT,2700,18
+      Bo,Ash,900,3
+      Cy,Elm,90,0
+      Di,Elm,1800,2
+      """,
+  )
+  expect listed(tab) == "Ada 78, Cy 71, Bo 65, Di 58" and minutes_listed(tab).starts_with("2,700")
+  tab.click(role(:switch, "Pull to average"))
+  expect listed(tab) == "Ada 78, Bo 71, Di 65, Cy 58"
+  tab.click(role(:switch, "Pull to average"))
+  paste_last_year(tab, "Player,Rating\nAda,70\nBo,60\nCy,88\nEve,81")
+  switch_leaning(tab)
+  expect listed(tab) == "Cy 86, Eve 81, Ada 76, Bo 63, Di 58"
+  set_limit(tab, "5")
+  expect held_and_listed(tab) == "1 player is held. Cy 86, Eve 81, Ada 75, Bo 63, Di 58"
+  set_by_hand(tab, "Di", "62")
+  report = export(tab, "Report")
+  for part in [
+    "Ada</a><td>70<td>75<td>+5", "Bo</a><td>60<td>63<td>+3", "Cy</a><td>88<td>86<td>−2",
+    "<b>62</b> Di",
+  ] {
+    expect report.contains(part)
+  }
 }
 
 test "the table lists each player once, with his clubs, minutes and change" {
@@ -23,7 +64,7 @@ test "the table can be searched by club, and a player of two leagues is found un
   tab.type("Search", "elm")
   expect listed(tab) == "Ada 62, Cy 50, Ed 26"
   tab.type("Search", "")
-  helpers.paste_table(tab, "Low", "Player,Club,Min,Goals\nGus,Oak,90,0")
+  paste_table(tab, "Low", "Player,Club,Min,Goals\nGus,Oak,90,0")
   tab.click("Filter by League")
   tab.click(role(:checkbox, "Low"))
   expect listed(tab) == "Gus 50, Di 38"
@@ -39,7 +80,7 @@ test "a saved project that can't be read is reported" {
 test "when the browser's storage is full, the designer is told" {
   tab = open_desk()
   tab.set_storage_full(true)
-  helpers.set_by_hand(tab, "Ed", "90")
+  set_by_hand(tab, "Ed", "90")
   expect tab.has_text(role(:alert), "couldn't be saved") and listed(tab).starts_with("Ed 90")
 }
 
@@ -53,7 +94,7 @@ test "every screen fits a phone, where the steps unfold" {
   tab = open_tab("/")
   tab.resize(375, 760)
   for screen in ["Ratings", "Changes", "Weights", "Overrides", "Tables"] {
-    helpers.show(tab, screen)
+    show(tab, screen)
     expect not tab.overflows_horizontally(css("html"))
   }
 
@@ -65,11 +106,11 @@ test "every screen fits a phone, where the steps unfold" {
 test "a sheet with every stop, and the Keep boxes, fit a phone" {
   tab = open_desk(leaning_season())
   tab.resize(375, 760)
-  helpers.set_by_hand(tab, "Ada", "90")
-  helpers.open_player(tab, "Ada")
+  set_by_hand(tab, "Ada", "90")
+  open_player(tab, "Ada")
   expect tab.count(css(".stops li")) == 7 and not tab.overflows_horizontally(css("dialog.player"))
   tab.click("Close")
-  helpers.show(tab, "Changes")
+  show(tab, "Changes")
   expect tab.is_checked("Keep Eve") and not tab.overflows_horizontally(css("html"))
 }
 
@@ -78,10 +119,10 @@ test "a held player's sheet, and the limit's field, fit a phone" {
   project.recipe.leans = true
   tab = open_desk(project)
   tab.resize(375, 760)
-  helpers.open_player(tab, "Ada")
+  open_player(tab, "Ada")
   expect tab.count(css(".stops li")) == 7 and not tab.overflows_horizontally(css("dialog.player"))
   tab.click("Close")
-  helpers.show(tab, "Changes")
+  show(tab, "Changes")
   expect tab.is_visible("1 player is held.") and not tab.overflows_horizontally(css("html"))
 }
 
@@ -99,6 +140,6 @@ test "nor does it while the page leans on last year, and keeps a player" {
 test "nor while a limit holds players" {
   set_time_limit(120s)
   tab = open_desk(limited_season())
-  helpers.show(tab, "Changes")
+  show(tab, "Changes")
   tab.run_random_steps(150)
 }
